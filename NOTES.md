@@ -1,0 +1,32 @@
+# Notes
+
+## Open questions for the owner
+- **Does the register need one date?** The brief says that tied months are all shown, so an approval fixes all of them. Nobody picks one, and the app never makes up a day.
+- **May a supervisor approve an interview of their own?** For now they may, since a small office may have nobody else. The approval names both the interviewer and the approver, so it shows.
+- **Is one district enough?** A server has one calendar. It may have several supervisors, who are equals.
+
+## Rules that always hold
+Who may see and do what:
+- Nobody gets in without a supervisor's invitation. A visitor sees no case and no calendar.
+- A registrar reads the calendar, opens cases, and sees only their own.
+- A supervisor can do what a registrar can, sees every case, and looks after the accounts.
+- Only a supervisor changes the calendar.
+- Only a case's own registrar changes its details and answers, and not while it waits for approval.
+- Only a supervisor approves a case, and only one that has been sent for approval.
+- Only a supervisor sends a case back, or hands it to another registrar.
+
+The estimate:
+- The estimate is the months that fit the most answers. When several fit equally well, all are shown.
+- "Don't know" never shifts the estimate.
+- If every answer is true, and the range and the calendar are right, the real month is in the estimate.
+- The next question is the one that best halves the remaining months, and is never one that was already asked.
+- Every answer that disagrees with a month of the estimate is marked.
+- A supervisor approves just what they were shown. If the answers or their dates have changed since, they have to look again.
+- An approved case never changes and is never deleted, even if the calendar is corrected.
+- A case's history is only ever added to.
+
+## Other rules that a user would notice
+- Someone born in the month of a flood may have come before it, during it or after it. So an event's first month also fits "before", and its last month also fits "after".
+- A season may run over the new year, but can't fill the whole year.
+- "Best halves" means that the least helpful answer leaves the fewest months. A question is only suggested if some answer to it would narrow the estimate.
+- Years begin at 1900. An event can't be in the future, and a case's range stops at the month in which it was opened. A month counts as begun once it has begun anywhere on Earth.
