@@ -1,0 +1,43 @@
+// Months, and runs of them. A month is a number, so that months can be compared and counted.
+import time
+
+pub type Year = Int where 1900 <= it <= 9999, "Enter a year of four digits, from 1900 on."
+
+// January is 0.
+pub type MonthOfYear = Int where 0 <= it <= 11, "Choose a month."
+
+// Counted from January of the year 0.
+pub type Month = Int where 1900 * 12 <= it < 10_000 * 12
+
+pub fn month_in(year: Year, month: MonthOfYear) -> Month {
+  claim year_of(result) == year and of_year(result) == month
+
+  year * 12 + month
+}
+
+pub fn year_of(month: Month) -> Year { month / 12 }
+pub fn of_year(month: Month) -> MonthOfYear { month % 12 }
+
+// The latest month that has begun anywhere. The server doesn't know the district's time zone, and
+// none is more than 14 hours ahead of UTC.
+pub fn current(now: Moment) -> Month {
+  today = time.date(now + 14h)
+  month_in(Year.of(today.year) else panic("the clock is before 1900"), today.month - 1)
+}
+
+pub fn name(month: MonthOfYear) -> Text { time.month_names[month] }
+pub fn short_name(month: MonthOfYear) -> Text { time.month_names[month].first_bytes(3) }
+pub fn label(month: Month) -> Text { "{short_name(of_year(month))} {year_of(month)}" }
+
+// A run of months, with both ends included.
+pub data Span { first: Month, last: Month } where first <= last
+
+pub fn Span.has(self, month: Month) -> Bool { @first <= month <= @last }
+pub fn Span.size(self) -> Int { @last - @first + 1 }
+
+pub fn Span.label(self) -> Text {
+  if @first == @last { return label(@first) }
+  is_in_one_year = year_of(@first) == year_of(@last)
+  start = if is_in_one_year { short_name(of_year(@first)) } else { label(@first) }
+  "{start} – {label(@last)}"
+}
