@@ -30,3 +30,4 @@ The estimate:
 - A season may run over the new year, but can't fill the whole year.
 - "Best halves" means that the least helpful answer leaves the fewest months. A question is only suggested if some answer to it would narrow the estimate.
 - Years begin at 1900. An event can't be in the future, and a case's range stops at the month in which it was opened. A month counts as begun once it has begun anywhere on Earth.
+- A supervisor can change their own name. A registrar keeps the one that they were invited under.

@@ -11,4 +11,5 @@
 .sign-in-again[open] { display: grid; gap: 1rem }
 .sign-in-again > .row { order: -1 }
 .sign-in-again::backdrop { background: var(--background) }
-fieldset[name=code] { display: contents }
+.sign-in hgroup svg { width: 2.5rem; height: 2.5rem; color: var(--primary-text) }
+.short-form { max-width: 32rem }

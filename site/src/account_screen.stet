@@ -1,14 +1,38 @@
 // A user's own account.
+import editing { Draft }
 import ../../src/account
 import ./layout { Field, Shell }
 
 view AccountScreen() at "/account" in Shell {
-  var is_changed = false
+  live name = await Server.account.my_name()
+  live is_supervisor = await Server.account.is_supervisor()
 
   <title>"Your account"</title>
   <h1>"Your account"</h1>
+  if @is_supervisor and account.UserName.of(@name) is some(saved) { <NameForm name={saved}/> }
+  <PasswordForm/>
+}
+
+view NameForm(name: account.UserName) {
+  var draft = Draft.of(name)
+
   <form
-    class="card"
+    class="card short-form"
+    edits={edit @draft}
+    key={1}
+    on.submit={await Server.account.rename(form)}
+  >
+    <Field label="Your name" value={edit @draft} required autocomplete="name"/>
+    <p class="muted">"This goes on the estimates that you approve from now on."</p>
+    <footer><button>"Change name"</button></footer>
+  </form>
+}
+
+view PasswordForm() {
+  var is_changed = false
+
+  <form
+    class="card short-form"
     on.submit={
       @is_changed = false
       await Server.account.change_password(form)

@@ -26,7 +26,7 @@ pub view Layout(children: view()) {
 // Goes around the screens that need an account.
 pub view Shell(children: view()) in Layout {
   live name = await Server.account.my_name()
-  live is_supervisor = await Server.account.is_staff()
+  live is_supervisor = await Server.account.is_supervisor()
   live section = Text(router.segments().first() else "")
 
   task live { await Server.follow_changes() }
