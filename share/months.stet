@@ -41,3 +41,25 @@ pub fn Span.label(self) -> Text {
   start = if is_in_one_year { short_name(of_year(@first)) } else { label(@first) }
   "{start} – {label(@last)}"
 }
+
+pub fn Span.months(self) -> List<Month> {
+  var all = List<Month>()
+  for month in @first..=@last { all.push(month) }
+  all
+}
+
+// Joins months that follow one another, so that a long list of them can be shown in a few words.
+pub fn runs(months: [Month]) -> List<Span> {
+  claim every month: Month { months.has(month) == any run in result { run.has(month) } }
+
+  var joined = List<Span>()
+  for month in months {
+    if joined.last() is some(run) and run.last + 1 == month {
+      joined[joined.size - 1] = Span { first: run.first, last: month }
+    } else {
+      joined.push(Span { first: month, last: month })
+    }
+  }
+
+  joined
+}

@@ -1,0 +1,119 @@
+// What an interview's answers say about the month of birth.
+import ./landmarks { Landmark, Note, Timing }
+import ./months { Month, Span }
+
+pub table Reply | label: Str {
+  before        | "Before"
+  during        | "During"
+  after         | "After"
+  not_during    | "Not during"
+  dont_know     | "Don't know"
+}
+
+// The replies to choose from, apart from "don't know", which any question allows.
+pub fn replies_to(timing: Timing) -> List<Reply> {
+  match timing {
+    :event(_) => [:before, :during, :after]
+    :season(_) => [:during, :not_during]
+  }
+}
+
+// Whether someone born in `month` could truthfully give this reply. An event seldom begins or ends
+// with its month, so the months at its edges fit more than one reply.
+pub fn allows(timing: Timing, reply: Reply, month: Month) -> Bool {
+  match (timing, reply) {
+    (:event(span), :before) => month <= span.first
+    (:event(span), :during) => span.has(month)
+    (:event(span), :after) => month >= span.last
+    (:season(season), :during) => season.has(months.of_year(month))
+    (:season(season), :not_during) => not season.has(months.of_year(month))
+    else => false
+  }
+}
+
+// An answer, together with the landmark that it's about.
+pub data Clue { landmark: Landmark, reply: Reply, remark: Note = "" }
+
+pub fn Clue.counts(self) -> Bool { @reply != :dont_know and not @landmark.is_withdrawn }
+
+pub fn Clue.fits(self, month: Month) -> Bool {
+  @counts() and allows(@landmark.timing, @reply, month)
+}
+
+// How many of the answers this month fits.
+pub fn score(clues: [Clue], month: Month) -> Int { clues.count(clue => clue.fits(month)) }
+
+spec fn is_best(range: Span, clues: [Clue], month: Month) -> Bool {
+  range.first <= month <= range.last and every other: Month {
+    if range.first <= other <= range.last { score(clues, other) <= score(clues, month) }
+  }
+}
+
+fn a_best_month(range: Span, clues: [Clue]) -> Month {
+  claim is_best(range, clues, result)
+
+  var best = range.first
+  for month in range.first..=range.last {
+    if score(clues, month) > score(clues, best) { best = month }
+  }
+
+  best
+}
+
+// The estimate: the months of the range that fit the most answers, in order.
+pub fn best_months(range: Span, clues: [Clue]) -> List<Month> {
+  claim every month: Month { result.has(month) == is_best(range, clues, month) }
+  claim every i in 1..result.size { result[i - 1] < result[i] }
+  claim not result.is_empty()
+
+  top_score = score(clues, a_best_month(range, clues))
+  var best = List<Month>()
+  for month in range.first..=range.last {
+    invariant every done: Month {
+      best.has(done) == (range.first <= done < month and score(clues, done) == top_score)
+    }
+
+    if score(clues, month) == top_score { best.push(month) }
+  }
+
+  best
+}
+
+// An answer that's `disputed` fits only some months of the estimate, so other answers pull just as
+// hard another way. One that's `outvoted` fits none of them.
+pub type Verdict = agrees | disputed | outvoted | not_counted
+
+pub fn Verdict.disagrees(self) -> Bool { self is :disputed | :outvoted }
+
+pub fn Clue.verdict(self, best: [Month]) -> Verdict {
+  claim result.disagrees() == (@counts() and any month in best { not @fits(month) })
+
+  if not @counts() { return :not_counted }
+  if best.all(month => @fits(month)) { return :agrees }
+  if best.any(month => @fits(month)) { :disputed } else { :outvoted }
+}
+
+// Wherever in an interview "don't know" is said, the estimate is what it would be without it.
+pub proof fn dont_know_never_shifts(
+  range: Span,
+  earlier: [Clue],
+  shrug: Clue,
+  later: [Clue],
+  with_it: [Clue],
+  without: [Clue],
+) {
+  require shrug.reply == :dont_know
+  require identical(with_it, earlier + [shrug] + later) and identical(without, earlier + later)
+  claim every month: Month {
+    best_months(range, with_it).has(month) == best_months(range, without).has(month)
+  }
+}
+
+// Someone whose answers are all true is never given an estimate that leaves out their real month,
+// and none of their answers is marked as disagreeing.
+pub proof fn the_truth_is_never_ruled_out(range: Span, clues: [Clue], born: Month) {
+  require range.has(born)
+  require every clue in clues { not clue.counts() or clue.fits(born) }
+  claim best_months(range, clues).has(born)
+  claim every clue in clues { not clue.verdict(best_months(range, clues)).disagrees() }
+}
