@@ -1,0 +1,63 @@
+// Choosing what to ask next.
+import ./estimate { Clue, Reply, allows, replies_to }
+import ./landmarks { Landmark, Timing }
+import ./months { Month }
+
+pub fn wording(landmark: Landmark) -> Text {
+  match landmark.timing {
+    :event(_) => "Was the birth before, during or after {landmark.name}?"
+    :season(_) => "Was the birth during {landmark.name}?"
+  }
+}
+
+// How many of the remaining months fit this reply.
+pub fn months_left(timing: Timing, reply: Reply, remaining: [Month]) -> Int {
+  remaining.count(month => allows(timing, reply, month))
+}
+
+// How many months the least helpful reply would leave.
+fn most_left(timing: Timing, remaining: [Month]) -> Int {
+  claim every reply: Reply { months_left(timing, reply, remaining) <= result }
+  claim any reply: Reply { months_left(timing, reply, remaining) == result }
+
+  during = months_left(timing, :during, remaining)
+  match timing {
+    :event(_) => max(
+      during,
+      max(months_left(timing, :before, remaining), months_left(timing, :after, remaining)),
+    )
+    :season(_) => max(during, months_left(timing, :not_during, remaining))
+  }
+}
+
+pub fn can_narrow(timing: Timing, remaining: [Month]) -> Bool {
+  replies_to(timing).any(reply => 0 < months_left(timing, reply, remaining) < remaining.size)
+}
+
+pub fn is_unasked(landmark: Landmark, clues: [Clue]) -> Bool {
+  not landmark.is_withdrawn and not clues.any(clue => clue.landmark.id == landmark.id)
+}
+
+fn is_worth_asking(landmark: Landmark, clues: [Clue], remaining: [Month]) -> Bool {
+  is_unasked(landmark, clues) and can_narrow(landmark.timing, remaining)
+}
+
+// The landmark that best halves the remaining months, or none if nothing can narrow them.
+pub fn next(calendar: [Landmark], clues: [Clue], remaining: [Month]) -> Landmark? {
+  claim (result is none) == every other in calendar { not is_worth_asking(other, clues, remaining) }
+  claim if result is some(chosen) {
+    calendar.has(chosen) and can_narrow(chosen.timing, remaining) and every other in calendar {
+      if is_worth_asking(other, clues, remaining) {
+        most_left(chosen.timing, remaining) <= most_left(other.timing, remaining)
+      }
+    }
+  }
+
+  // Nobody is asked the same thing twice, or about something that has been withdrawn.
+  claim if result is some(chosen) {
+    not chosen.is_withdrawn and every clue in clues { clue.landmark.id != chosen.id }
+  }
+
+  candidates = calendar.filter(landmark => is_worth_asking(landmark, clues, remaining))
+  candidates.min_by(landmark => most_left(landmark.timing, remaining))
+}
