@@ -31,3 +31,5 @@ The estimate:
 - "Best halves" means that the least helpful answer leaves the fewest months. A question is only suggested if some answer to it would narrow the estimate.
 - Years begin at 1900. An event can't be in the future, and a case's range stops at the month in which it was opened. A month counts as begun once it has begun anywhere on Earth.
 - A supervisor can change their own name. A registrar keeps the one that they were invited under.
+- An event or a season is withdrawn, and never deleted. It's then not asked about, and answers about it stop counting in cases that aren't approved. It can be restored.
+- Two events or seasons that are in use can't share a name, and an event can't be turned into a season.

@@ -50,7 +50,9 @@ pub fn Span.months(self) -> List<Month> {
 
 // Joins months that follow one another, so that a long list of them can be shown in a few words.
 pub fn runs(months: [Month]) -> List<Span> {
-  claim every month: Month { months.has(month) == any run in result { run.has(month) } }
+  claim every month: Month {
+    months.has(month) == any run in result { run.has(month) }
+  }
 
   var joined = List<Span>()
   for month in months {

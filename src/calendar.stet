@@ -1,6 +1,73 @@
-// The district's calendar of events and seasons.
-import server/backend { User }
-import ../share/landmarks { Landmark }
+// The district's calendar of events and seasons. Everyone reads it, and supervisors keep it.
+import calls { Edit, Seen }
+import unicode
+import server/backend { Staff, Tx, User }
+import ../share/landmark_details { Details, Listing }
+import ../share/landmarks { Landmark, Timing }
+import ../share/months { Span }
 import ./state { State }
 
 export query list(_: User, db: State) -> List<Landmark> { db.calendar.all().values() }
+
+export mutation add(_: Staff, edit db: State, edit tx: Tx, details: Details) {
+  timing = timing_of(details, tx.now)
+  save(edit db, Landmark { id: tx.new_id(), name: details.name, cue: details.cue, timing })
+}
+
+export mutation correct(
+  _: Staff,
+  edit db: State,
+  edit tx: Tx,
+  id: Text,
+  change: Edit<Details>,
+) -> Details {
+  saved = find(db, id)
+  details = change.over(Details.of_landmark(saved))
+  timing = timing_of(details, tx.now)
+  if (timing is :event(_)) != (saved.timing is :event(_)) {
+    fail calls.invalid("An event can't become a season, or a season an event. Add a new one.")
+  }
+
+  corrected = Landmark { ..saved, name: details.name, cue: details.cue, timing }
+  save(edit db, corrected)
+  Details.of_landmark(corrected)
+}
+
+// A landmark is never deleted, since answers refer to it.
+export mutation set_withdrawn(_: Staff, edit db: State, seen: Seen<Listing>, is_withdrawn: Bool) {
+  saved = find(db, seen.value.id)
+  seen.check_unchanged(Listing.of_landmark(saved))
+  save(edit db, Landmark { ..saved, is_withdrawn })
+}
+
+pub fn find(db: State, id: Str) -> Landmark {
+  db.calendar.get(id) else fail calls.not_found("That isn't in the calendar.")
+}
+
+// With two landmarks of one name, a single memory would count as two answers.
+fn save(edit db: State, landmark: Landmark) {
+  wanted = name_key(landmark.name)
+  is_taken = db.calendar.all().values().any(other => {
+    other.id != landmark.id and not other.is_withdrawn and name_key(other.name) == wanted
+  })
+
+  if is_taken and not landmark.is_withdrawn {
+    fail calls.invalid("The calendar already has “{landmark.name}”.", field: "name")
+  }
+
+  db.calendar.put(landmark.id, landmark)
+}
+
+fn name_key(name: Str) -> Text { unicode.name_key(name).replace(" ", "") }
+
+fn timing_of(details: Details, now: Moment) -> Timing {
+  match details.dates {
+    :season(season) => :season(season)
+    :event(dates) => {
+      (first, last) = (dates.start.month(), (dates.end else dates.start).month())
+      if last < first { fail calls.invalid("An event can't end before it begins.") }
+      if last > months.current(now) { fail calls.invalid("An event can't be in the future.") }
+      :event(Span { first, last })
+    }
+  }
+}

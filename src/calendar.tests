@@ -1,11 +1,83 @@
 import test_tabs
-import server/scenarios { anonymous }
-import ./account { registrar }
+import server/scenarios { TestClient, anonymous }
+import ../share/estimate { event, season }
+import ./account { registrar, supervisor }
 import ./main { play }
+
+pub fn add_landmark(boss: TestClient, landmark: Landmark) {
+  boss.send(Server.calendar.add(Details.of_landmark(landmark)))
+}
+
+pub fn named(reader: TestClient, name: Str) -> Landmark {
+  everything = reader.send(Server.calendar.list())
+  everything.first_where(landmark => landmark.name == name) else panic("not in the calendar")
+}
+
+// Gives new dates to the landmark that has the same name.
+pub fn correct_to(boss: TestClient, wanted: Landmark) {
+  saved = named(boss, wanted.name)
+  change = Edit.of(Details.of_landmark(saved), Details.of_landmark(wanted))
+  _ = boss.send(Server.calendar.correct(saved.id, change))
+}
+
+pub fn withdraw(boss: TestClient, name: Str, is_withdrawn: Bool = true) {
+  seen = Seen.of(Listing.of_landmark(named(boss, name)))
+  boss.send(Server.calendar.set_withdrawn(seen, is_withdrawn))
+}
 
 test "a new district's calendar is empty, and a visitor can't read it" with scenarios, test_tabs {
   play(() => {
     expect registrar("ann").open_tab("/").is_visible("The calendar is empty.")
     expect anonymous().send(Server.calendar.list()) fails e and e.kind is :signed_out
+  })
+}
+
+test "a registrar reads the calendar, but can't change it" with scenarios {
+  play(() => {
+    ann = registrar("ann")
+    add_landmark(supervisor(), event("the flood", "1978-08", "1978-09"))
+    expect add_landmark(ann, season("the rains", 5, 8)) fails e and e.kind is :forbidden
+    expect correct_to(ann, event("the flood", "1979-08", "1979-08")) fails e
+      and e.kind is :forbidden
+    expect withdraw(ann, "the flood") fails e and e.kind is :forbidden
+    expect named(ann, "the flood").timing.label() == "Aug – Sep 1978"
+  })
+}
+
+test "an event can't be in the future, or turn into a season" with scenarios {
+  play(() => {
+    boss = supervisor()
+    add_landmark(boss, event("the fair", "2027-03", "2027-03"))
+    expect correct_to(boss, event("the fair", "2027-03", "2027-04")) fails e
+      and e.message == "An event can't be in the future."
+    expect correct_to(boss, season("the fair", 2, 2)) fails e
+      and e.message.starts_with("An event can't become a season")
+  })
+}
+
+test "two landmarks that are in use never share a name" with scenarios {
+  play(() => {
+    boss = supervisor()
+    add_landmark(boss, event("the flood", "1978-08", "1978-09"))
+    twin = event("The  Flood ", "1988-08", "1988-08")
+    expect add_landmark(boss, twin) fails e and e.message.starts_with("The calendar already has")
+    withdraw(boss, "the flood")
+    add_landmark(boss, twin)
+    expect withdraw(boss, "the flood", is_withdrawn: false) fails e
+      and e.message.starts_with("The calendar already has")
+  })
+}
+
+test "a screen that's out of date can't undo a correction, or withdraw it unseen" with scenarios {
+  play(() => {
+    boss = supervisor()
+    add_landmark(boss, event("the flood", "1978-08", "1978-09"))
+    stale = Listing.of_landmark(named(boss, "the flood"))
+    correct_to(boss, event("the flood", "1979-08", "1979-08"))
+    change = Edit.of(stale.details, Details { ..stale.details, cue: "The bridge fell." })
+    expect boss.send(Server.calendar.correct(stale.id, change)) fails e
+      and e.code == "changed_elsewhere"
+    expect boss.send(Server.calendar.set_withdrawn(Seen.of(stale), true)) fails e
+      and e.code == "changed_elsewhere"
   })
 }
