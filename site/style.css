@@ -13,3 +13,9 @@
 .sign-in-again::backdrop { background: var(--background) }
 .sign-in hgroup svg { width: 2.5rem; height: 2.5rem; color: var(--primary-text) }
 .short-form { max-width: 32rem }
+.subline { display: block; color: var(--muted-foreground); font-weight: normal; overflow-wrap: anywhere }
+.field-pair { display: grid; grid-template-columns: 1fr 1fr; gap: 0.75rem; align-items: start }
+
+/* A name is saved as it reads in the middle of a question, as in "the great flood". */
+.landmark-name { display: inline-block; font-weight: 600; overflow-wrap: anywhere }
+.landmark-name::first-letter { text-transform: uppercase }

@@ -1,5 +1,5 @@
-import test_tabs
-import server/scenarios { TestClient, anonymous }
+import test_tabs { css }
+import server/scenarios { TestClient, anonymous, becomes_true }
 import ../share/estimate { event, season }
 import ./account { registrar, supervisor }
 import ./main { play }
@@ -79,5 +79,58 @@ test "a screen that's out of date can't undo a correction, or withdraw it unseen
       and e.code == "changed_elsewhere"
     expect boss.send(Server.calendar.set_withdrawn(Seen.of(stale), true)) fails e
       and e.code == "changed_elsewhere"
+  })
+}
+
+// ## Through the page
+
+test "a supervisor adds an event, is told of a mistake, and corrects it" with scenarios, test_tabs {
+  play(() => {
+    boss = supervisor()
+    add_landmark(boss, event("the new road", "1983-04", "1983-04"))
+    (tab, anns_tab) = (boss.open_tab("/"), registrar("ann").open_tab("/"))
+    tab.click("Add an event or season")
+    tab.click("A dated event")
+    tab.type("Name", "the flood")
+    tab.type("Month", "August")
+    tab.type("Year", "1978")
+    tab.click("It went on into a later month")
+    tab.type("Month it ended", "January")
+    tab.type("Year it ended", "1978")
+    tab.click("Add")
+    expect tab.is_visible("An event can't end before it begins.")
+    tab.type("Year it ended", "1979")
+    tab.click("Add")
+    expect tab.texts(css(".dates")) == ["Aug 1978 – Jan 1979", "Apr 1983"]
+
+    tab.click("Edit the flood")
+    tab.click("It went on into a later month")
+    tab.type("Year", "1988")
+    tab.click("Save")
+    expect becomes_true(15s, () => anns_tab.texts(css(".dates")) == ["Apr 1983", "Aug 1988"])
+    expect not anns_tab.is_visible("Edit the flood")
+      and not anns_tab.is_visible("Add an event or season")
+  })
+}
+
+test "a season is drawn over the new year, and can be withdrawn" with scenarios, test_tabs {
+  play(() => {
+    tab = supervisor().open_tab("/")
+    tab.click("Add an event or season")
+    tab.click("A yearly season")
+    tab.type("Name", "the harvest")
+    tab.type("First month", "November")
+    tab.type("Last month", "October")
+    tab.click("Add")
+    expect tab.has_text(css("dialog"), "A season can't fill the whole year.")
+    tab.type("Last month", "January")
+    tab.click("Add")
+    expect tab.texts(css(".in-season")) == ["Jan", "Nov", "Dec"]
+
+    for verb in ["Withdraw", "Restore"] {
+      tab.click("Edit the harvest")
+      tab.click(verb)
+      expect tab.is_visible("Withdrawn") == (verb == "Withdraw")
+    }
   })
 }
