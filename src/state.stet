@@ -1,9 +1,12 @@
 // What the server saves, and the rules that it follows. Rows are held in memory, and each change is
 // synced to a log on disk before the reply is sent.
 import server/members
+import server/private_rows { Private }
 import server/saved_state
 import server/store
+import ../share/case_details { Status }
 import ../share/landmarks { Landmark }
+import ./case_file { CaseFile }
 import ./roles { Role }
 
 // A form shows the message that follows each `where`.
@@ -14,6 +17,10 @@ pub type State {
   // By user id. Show these to others, and not email addresses.
   pub names: store.Table<Text, UserName> = store.Table(),
   pub calendar: store.Table<Text, Landmark> = store.Table(),  // by id
+
+  // By id. A case's owner is its registrar, and access.stet says who else may look inside.
+  pub cases: store.Table<Text, Private<CaseFile>> = store.Table(),
+  pub last_case_number: Int = 0,
 }
 
 pub State is store.Tables
@@ -35,20 +42,70 @@ pub State is saved_state.Stored {
   keeps_jobs = true
   staff_role = Role.supervisor.rank()  // The lowest rank for an export that takes `Staff`.
 
-  // This runs after every change, whichever mutation, job or sign-up made it. If a rule is broken,
-  // nothing is saved. To add a rule, copy one of these, and test it in state.tests.
+  // This runs after every change, and nothing is saved if a rule is broken. Each `proved require`
+  // also shows that no mutation can break its rule.
   fn rules(before: State, after: State, edit tx: saved_state.Tx) {
-    // A new table won't compile until it's listed here. Give it a rule, or write `name: _`.
-    State { names, calendar } = after
+    State { names, calendar, cases, last_case_number: _ } = after
+    is_supervisor = roles.is_supervisor(tx.role)
 
-    only_own_name = names.all_changes(before.names, (member_id, _, _) => member_id == tx.user_id)
-    tx.guard_rule(
-      "only a supervisor can set someone else's name",
-      only_own_name or roles.is_supervisor(tx.role),
+    names_are_kept =
+      names.all_changes(before.names, (id, _, _) => is_supervisor or id == tx.user_id)
+    tx.guard_rule("only a supervisor can set someone else's name", names_are_kept)
+
+    calendar_is_kept = calendar.all_changes(before.calendar, (_, _, _) => is_supervisor)
+    kept_calendar = tx.keeps_rule("only a supervisor changes the calendar", calendar_is_kept)
+    proved require kept_calendar
+
+    landmarks_stay = calendar.all_changes(before.calendar, (_, _, landmark) => landmark is not none)
+    kept_landmarks = tx.keeps_rule("a landmark is never deleted", landmarks_stay)
+    proved require kept_landmarks
+
+    approved_is_fixed =
+      cases.all_old_rows(before.cases, row => inside(row).stage is not :approved(_))
+    kept_fixed = tx.keeps_rule("an approved case never changes", approved_is_fixed)
+    proved require kept_fixed
+
+    rightly_approved = cases.all_changes(before.cases, (_, old_row, new_row) => {
+      status_of(new_row) != :approved or (is_supervisor and status_of(old_row) == :waiting)
+    })
+
+    kept_approval =
+      tx.keeps_rule("only a supervisor approves, and only a case that's waiting", rightly_approved)
+    proved require kept_approval
+
+    only_own_cases = cases.all_old_rows(before.cases, row => row.owner == tx.user_id)
+      and cases.all_new_values(before.cases, row => row.owner, owner => owner == tx.user_id)
+    kept_own_cases =
+      tx.keeps_rule("a registrar touches only their own cases", is_supervisor or only_own_cases)
+    proved require kept_own_cases
+
+    evidence_is_kept = cases.all_changes(before.cases, (_, old_row, new_row) => {
+      (some(was), some(now)) = (old_row, new_row) else return true
+      inside(was).has_same_evidence(inside(now))
+        or (was.owner == tx.user_id and inside(was).stage is not :waiting)
+    })
+
+    kept_evidence = tx.keeps_rule(
+      "only its registrar changes a case's evidence, and not while it's waiting",
+      evidence_is_kept,
     )
+    proved require kept_evidence
 
-    calendar_is_kept =
-      calendar.all_changes(before.calendar, (_, _, _) => roles.is_supervisor(tx.role))
-    tx.guard_rule("only a supervisor changes the calendar", calendar_is_kept)
+    history_grows = cases.all_changes(before.cases, (_, old_row, new_row) => {
+      (some(was), some(now)) = (old_row, new_row) else return true
+      (earlier, later) = (inside(was).history, inside(now).history)
+      earlier.size <= later.size and later[..earlier.size] == earlier
+    })
+
+    tx.guard_rule("a case's history is only added to", history_grows)
   }
 }
+
+// The rules may look inside any case, since they send nothing to anyone.
+fn inside(row: Private<CaseFile>) -> read CaseFile {
+  from row
+
+  row.read(private_rows.read_as(row.owner)) else never
+}
+
+fn status_of(row: Private<CaseFile>?) -> Status? { inside(try row).status() }

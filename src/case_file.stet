@@ -1,0 +1,39 @@
+// A case, as it's saved.
+import ../share/case_details { CaseDetails, Status }
+import ../share/estimate { Clue, Reply }
+import ../share/landmarks { Note }
+import ../share/months { Month, Span }
+
+// This has no dates of its own, so it follows a correction to the calendar.
+pub data Answer { landmark_id: Text, reply: Reply, remark: Note, interviewer: Text }
+
+// An approval has its own copy of the estimate and of the dates that it rested on.
+pub data Approval { supervisor: Text, at: Moment, clues: List<Clue>, months: List<Month> }
+
+pub type Stage = interviewing | sent_back(reason: Text) | waiting | approved(Approval)
+
+// A line of a case's history. People are named as they were at the time.
+pub data Step { at: Moment, who: Text, what: Text }
+
+pub data CaseFile {
+  number: Int,
+  opened_at: Moment,
+  details: CaseDetails,
+  range: Span,
+  answers: List<Answer> = [],
+  stage: Stage = :interviewing,
+  history: List<Step> = [],
+}
+
+pub fn CaseFile.status(self) -> Status {
+  match @stage {
+    :interviewing => :interviewing
+    :sent_back(_) => :sent_back
+    :waiting => :waiting
+    :approved(_) => :approved
+  }
+}
+
+pub fn CaseFile.has_same_evidence(self, other: CaseFile) -> Bool {
+  @details == other.details and @range == other.range and @answers == other.answers
+}
