@@ -33,3 +33,4 @@ The estimate:
 - A supervisor can change their own name. A registrar keeps the one that they were invited under.
 - An event or a season is withdrawn, and never deleted. It's then not asked about, and answers about it stop counting in cases that aren't approved. It can be restored.
 - Two events or seasons that are in use can't share a name, and an event can't be turned into a season.
+- A registrar can delete their own case unless it's waiting or approved. Its number isn't used again.

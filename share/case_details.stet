@@ -28,8 +28,8 @@ pub fn CaseDetails.range(self, opened_in: Month) -> Span? {
 }
 
 pub table Status | label: Str {
-  interviewing | "In interview"
-  sent_back    | "Sent back"
-  waiting      | "Awaiting approval"
-  approved     | "Approved"
+  interviewing   | "In interview"
+  sent_back      | "Sent back"
+  waiting        | "Awaiting approval"
+  approved       | "Approved"
 }

@@ -1,0 +1,54 @@
+// Who may see and do what. Every query and mutation gets its cases from here.
+import calls
+import server/backend { User }
+import server/private_rows { Private }
+import ../share/case_details { Status }
+import ./case_file { CaseFile }
+import ./roles
+import ./state { State }
+
+// To `work_on` a case is to change its details or answers, send it for approval or delete it. To
+// `decide` is to approve it or send it back.
+pub type Action = look | work_on | take_back | decide | hand_over
+
+// Why someone who can see a case may not do this to it. The first row that matches wins.
+table refusal(action: Action, status: Status, is_owner: Bool, is_supervisor: Bool) -> Str? {
+  :look                  | _         | _     | _     => none
+  _                      | :approved | _     | _     => "This case has been approved, so it can't be changed."
+  :work_on or :take_back | _         | false | _     => "Only this case's registrar can do that."
+  :decide or :hand_over  | _         | _     | false => "Only a supervisor can do that."
+  :work_on               | :waiting  | _     | _     => "This case is awaiting approval. Take it back to change it."
+  :work_on or :hand_over | _         | _     | _     => none
+  :take_back or :decide  | :waiting  | _     | _     => none
+  :take_back or :decide  | _         | _     | _     => "This case isn't awaiting approval."
+}
+
+pub data Case { id: Text, registrar_id: Text, file: CaseFile }
+
+fn refusal_for(user: User, case: Case, action: Action) -> Text? {
+  is_owner = case.registrar_id == user.id
+  Text(try refusal(action, case.file.status(), is_owner, roles.is_supervisor(user.role)))
+}
+
+// The page offers just these.
+pub fn allowed(user: User, case: Case) -> List<Action> {
+  Action.all.filter(action => refusal_for(user, case, action) is none)
+}
+
+pub fn unlock(user: User, row: Private<CaseFile>) -> read CaseFile? {
+  from row
+
+  claim (result is not none) == (row.owner == user.id or roles.is_supervisor(user.role))
+
+  row.read(private_rows.read_as(if roles.is_supervisor(user.role) { row.owner } else { user.id }))
+}
+
+// Another registrar's case is refused just as one that doesn't exist is.
+pub fn case_to(action: Action, db: State, user: User, id: Str) -> Case {
+  missing = "This case isn't among yours. It may have been deleted or handed over."
+  row = db.cases.get(id) else fail calls.not_found(missing)
+  file = unlock(user, row) else fail calls.not_found(missing)
+  case = Case { id, registrar_id: row.owner, file }
+  if refusal_for(user, case, action) is some(reason) { fail calls.forbidden(reason) }
+  case
+}

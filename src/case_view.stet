@@ -1,0 +1,76 @@
+// A case as the page is shown it, with its estimate and its next question.
+import server/backend { User }
+import ../share/case_details { CaseDetails, Status }
+import ../share/estimate { Clue }
+import ../share/landmarks { Landmark }
+import ../share/months { Month, Span }
+import ../share/questions
+import ./access { Action, Case }
+import ./account
+import ./case_file { CaseFile }
+import ./state { State }
+
+// What a decision about a case rests on. The page sends it back, so that nobody decides on a case
+// that has changed since they looked. The `revision` moves with each line of the history.
+pub data Basis { id: Text, revision: Int, clues: List<Clue> }
+
+pub data HistoryLine { at: Moment, who: Text, what: Text }
+
+pub data CaseView {
+  basis: Basis,
+  number: Int,
+  details: CaseDetails,
+  registrar: Text,
+  status: Status,
+  range: Span,
+  best_months: List<Month>,
+  next_question: Landmark?,
+  history: List<HistoryLine>,
+  allowed: List<Action>,
+}
+
+// The answers, with the dates that the calendar has today.
+pub fn todays_clues(db: State, file: CaseFile) -> List<Clue> {
+  file.answers.map(answer => Clue {
+    landmark: db.calendar.get(answer.landmark_id) else panic("a landmark is never deleted"),
+    reply: answer.reply,
+    remark: answer.remark,
+  })
+}
+
+pub data Findings { clues: List<Clue>, best_months: List<Month> }
+
+pub fn findings(db: State, file: CaseFile) -> Findings {
+  // Whatever the calendar says now, an approved case shows what was approved.
+  claim if file.stage is :approved(approval) {
+    result.best_months == approval.months and result.clues == approval.clues
+  }
+
+  if file.stage is :approved(approval) {
+    return Findings { clues: approval.clues, best_months: approval.months }
+  }
+
+  clues = todays_clues(db, file)
+  Findings { best_months: estimate.best_months(file.range, clues), clues }
+}
+
+pub fn basis(db: State, case: Case) -> Basis {
+  Basis { id: case.id, revision: case.file.history.size, clues: findings(db, case.file).clues }
+}
+
+pub fn CaseView.new(db: State, user: User, case: Case) -> CaseView {
+  file = case.file
+  Findings { clues, best_months } = findings(db, file)
+  CaseView {
+    basis: basis(db, case),
+    number: file.number,
+    details: file.details,
+    registrar: account.name_of(db, case.registrar_id),
+    status: file.status(),
+    range: file.range,
+    next_question: questions.next(db.calendar.all().values(), clues, best_months),
+    best_months,
+    history: file.history.map(step => HistoryLine { at: step.at, who: step.who, what: step.what }),
+    allowed: access.allowed(user, case),
+  }
+}

@@ -1,0 +1,75 @@
+// Opening a case, reading it, correcting its details and deleting it.
+import calls { Edit, Seen }
+import server/backend { Tx, User }
+import server/private_rows { Private }
+import ../share/case_details { CaseDetails }
+import ../share/months { Span }
+import ./access { Case }
+import ./account
+import ./case_file { CaseFile, Step }
+import ./case_view { Basis, CaseView }
+import ./state { State }
+
+export query get(user: User, db: State, id: Text) -> CaseView {
+  CaseView(db, user, access.case_to(:look, db, user, id))
+}
+
+export mutation open(user: User, edit db: State, edit tx: Tx, details: CaseDetails) -> Text {
+  range = range_of(details, opened_at: tx.now)
+  db.last_case_number += 1
+  file = CaseFile { number: db.last_case_number, opened_at: tx.now, details, range }
+  id = tx.new_id()
+  save_step(
+    edit db,
+    tx,
+    Case { id, registrar_id: user.id, file },
+    "Opened the case for {range.label()}",
+  )
+  id
+}
+
+export mutation correct(
+  user: User,
+  edit db: State,
+  edit tx: Tx,
+  id: Text,
+  change: Edit<CaseDetails>,
+) -> CaseDetails {
+  var case = access.case_to(:work_on, db, user, id)
+  details = change.over(case.file.details)
+  if details == case.file.details { return details }
+
+  range = range_of(details, case.file.opened_at)
+  case.file.details = details
+  case.file.range = range
+  save_step(edit db, tx, case, "Corrected the details: {details.name}, {range.label()}")
+  details
+}
+
+// allow(mass-assignment): what was seen is only compared.
+export mutation delete(user: User, edit db: State, seen: Seen<Basis>) {
+  case = access.case_to(:work_on, db, user, seen.value.id)
+  seen.check_unchanged(case_view.basis(db, case))
+  db.cases.remove(case.id)
+}
+
+fn range_of(details: CaseDetails, opened_at: Moment) -> Span {
+  opened_in = months.current(opened_at)
+  year = months.year_of(opened_in)
+  if details.latest_year > year {
+    fail calls.invalid("The birth can't be later than {year}.", field: "latest_year")
+  }
+
+  details.range(opened_in)
+    else fail calls.invalid("The latest year can't be before the earliest.", field: "latest_year")
+}
+
+pub fn save(edit db: State, take case: Case) {
+  db.cases.put(case.id, Private(case.registrar_id, case.file))
+}
+
+// Saves the case with a new line in its history.
+pub fn save_step(edit db: State, tx: Tx, take case: Case, what: Str) {
+  case.file.history.push(Step { at: tx.now, who: account.name_of(db, tx.user_id), what })
+  save(edit db, case)
+}

@@ -1,0 +1,79 @@
+import server/scenarios { TestClient, anonymous, kill, start, wait }
+import ../share/case_details { PersonName }
+import ../share/months { Year }
+import ./account { registrar, signed_in, supervisor }
+import ./main { play }
+
+pub fn born_between(
+  earliest_year: Year,
+  latest_year: Year,
+  name: PersonName = "Mina Das",
+) -> CaseDetails {
+  CaseDetails {
+    name,
+    birthplace: "Char Alipur",
+    informant: "Her mother",
+    earliest_year,
+    latest_year,
+  }
+}
+
+// Opens a case for the 120 months from 1975 to 1984, and returns its id.
+pub fn open_case(owner: TestClient, name: PersonName = "Mina Das") -> Text {
+  owner.send(Server.cases.open(born_between(1975, 1984, name)))
+}
+
+pub fn look(reader: TestClient, id: Str) -> CaseView { reader.send(Server.cases.get(id)) }
+pub fn as_seen(reader: TestClient, id: Str) -> Seen<Basis> { Seen.of(look(reader, id).basis) }
+
+pub fn estimate_of(reader: TestClient, id: Str) -> List<Text> {
+  months.runs(look(reader, id).best_months).map(run => run.label())
+}
+
+test "a case is seen by its registrar and the supervisor, and nobody else" with scenarios {
+  play(() => {
+    (ann, bo, boss) = (registrar("ann"), registrar("bo"), supervisor())
+    id = open_case(ann)
+    expect estimate_of(ann, id) == ["Jan 1975 – Dec 1984"] and look(boss, id).registrar == "ann"
+    expect look(bo, id) fails e and e.kind is :not_found
+    expect look(anonymous(), id) fails e and e.kind is :signed_out
+
+    deleting = Server.cases.delete(as_seen(ann, id))
+    expect bo.send(deleting) fails e and e.kind is :not_found
+    expect boss.send(deleting) fails e and e.message == "Only this case's registrar can do that."
+    ann.send(deleting)
+    expect look(ann, id) fails e and e.kind is :not_found
+    expect look(ann, open_case(ann)).number == 2
+  })
+}
+
+test "a range runs forward, and stops at the month in which the case was opened" with scenarios {
+  play(() => {
+    ann = registrar("ann")
+    expect ann.send(Server.cases.open(born_between(1980, 1979))) fails e
+      and e.message == "The latest year can't be before the earliest."
+    expect ann.send(Server.cases.open(born_between(2020, 2028))) fails e
+      and e.message == "The birth can't be later than 2027."
+    id = ann.send(Server.cases.open(born_between(2027, 2027)))
+    expect estimate_of(ann, id) == ["Jan – Mar 2027"]
+
+    kill()
+    wait(24h * 40)
+    start([])
+    later = signed_in("ann")
+    _ = later.send(
+      Server.cases.correct(id, Edit.of(born_between(2027, 2027), born_between(2026, 2027)))
+    )
+    expect estimate_of(later, id) == ["Jan 2026 – Mar 2027"]
+  })
+}
+
+test "a case is opened once, even if it's sent again after the server is killed" with scenarios {
+  play(() => {
+    same_call = registrar("ann").with_header("idempotency-key", "k1")
+    id = open_case(same_call)
+    kill()
+    start([])
+    expect open_case(same_call) == id
+  })
+}
