@@ -34,3 +34,4 @@ The estimate:
 - An event or a season is withdrawn, and never deleted. It's then not asked about, and answers about it stop counting in cases that aren't approved. It can be restored.
 - Two events or seasons that are in use can't share a name, and an event can't be turned into a season.
 - A registrar can delete their own case unless it's waiting or approved. Its number isn't used again.
+- A case has one answer for each event or season. Changing or removing one is written in its history.
