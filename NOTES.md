@@ -35,3 +35,5 @@ The estimate:
 - Two events or seasons that are in use can't share a name, and an event can't be turned into a season.
 - A registrar can delete their own case unless it's waiting or approved. Its number isn't used again.
 - A case has one answer for each event or season. Changing or removing one is written in its history.
+- A case needs at least one answer before it's sent for approval, and "don't know" will do. Its registrar can take it back until it's decided. A supervisor who sends it back has to say why.
+- A wide estimate, or one whose answers disagree, can still be approved. That's the supervisor's judgment.

@@ -19,6 +19,7 @@ export mutation open(user: User, edit db: State, edit tx: Tx, details: CaseDetai
   db.last_case_number += 1
   file = CaseFile { number: db.last_case_number, opened_at: tx.now, details, range }
   id = tx.new_id()
+  if db.cases.has(id) { panic("a new id is already in use") }
   save_step(
     edit db,
     tx,

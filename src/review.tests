@@ -1,0 +1,148 @@
+import tasks
+import server/scenarios { TestClient, kill, start }
+import ../share/estimate { event }
+import ./account { registrar }
+import ./calendar { correct_to, named, withdraw }
+import ./cases { as_seen, born_between, estimate_of, look }
+import ./interview { Response, answer, play_with_case }
+import ./people { invited }
+
+// Leaves the case waiting, with Nov 1979 – Jan 1980 and the next two harvests as its estimate.
+pub fn interview_and_submit(owner: TestClient, id: Str) {
+  answer(owner, id, "the flood", :after)
+  answer(owner, id, "the election", :before)
+  answer(owner, id, "the harvest", :during)
+  owner.send(Server.review.submit(as_seen(owner, id)))
+}
+
+pub const three_harvests: List<Text> = [
+  "Nov 1979 – Jan 1980",
+  "Nov 1980 – Jan 1981",
+  "Nov 1981 – Jan 1982",
+]
+
+fn expect_locked(owner: TestClient, id: Str, why: Str) {
+  (flood, said) = (named(owner, "the flood").id, Response { reply: :after })
+  changing = calls.Edit.of(said, Response { reply: :before })
+  widening = calls.Edit.of(born_between(1975, 1984), born_between(1960, 1984))
+  expect answer(owner, id, "the fire", :after) fails e and e.message == why
+  expect owner.send(Server.interview.change(id, flood, changing)) fails e and e.message == why
+  expect owner.send(Server.interview.remove(id, flood, Seen.of(said))) fails e and e.message == why
+  expect owner.send(Server.cases.correct(id, widening)) fails e and e.message == why
+  expect owner.send(Server.cases.delete(as_seen(owner, id))) fails e and e.message == why
+}
+
+test "only a supervisor approves, and only once the case has been sent" with scenarios {
+  play_with_case((boss, ann, id) => {
+    expect ann.send(Server.review.submit(as_seen(ann, id))) fails e
+      and e.message == "Ask at least one question first."
+    expect boss.send(Server.review.approve(as_seen(boss, id))) fails e
+      and e.message == "This case isn't awaiting approval."
+    interview_and_submit(ann, id)
+    seen = as_seen(ann, id)
+    for call in [
+      Server.review.approve(seen),
+      Server.review.send_back(seen, "No."),
+      Server.review.hand_over(seen, ""),
+    ] {
+      expect ann.send(call) fails e and e.message == "Only a supervisor can do that."
+    }
+
+    expect registrar("bo").send(Server.review.approve(seen)) fails e and e.kind is :not_found
+    boss.send(Server.review.approve(seen))
+    expect look(ann, id).status is :approved
+  })
+}
+
+test "a waiting case is locked until its registrar takes it back" with scenarios {
+  play_with_case((boss, ann, id) => {
+    interview_and_submit(ann, id)
+    expect_locked(ann, id, "This case is awaiting approval. Take it back to change it.")
+    expect boss.send(Server.review.take_back(as_seen(boss, id))) fails e and e.kind is :forbidden
+    ann.send(Server.review.take_back(as_seen(ann, id)))
+    answer(ann, id, "the fire", :after)
+  })
+}
+
+test "an approved estimate outlasts corrections, a restart and everyone's calls" with scenarios {
+  play_with_case((boss, ann, id) => {
+    interview_and_submit(ann, id)
+    boss.send(Server.review.approve(as_seen(boss, id)))
+    approved = look(ann, id).basis
+    correct_to(boss, event("the flood", "1981-08", "1981-08"))
+    withdraw(boss, "the harvest")
+    kill()
+    start([])
+
+    why = "This case has been approved, so it can't be changed."
+    expect_locked(ann, id, why)
+    seen = Seen.of(approved)
+    expect ann.send(Server.review.take_back(seen)) fails e and e.message == why
+    for call in [
+      Server.review.approve(seen),
+      Server.review.send_back(seen, "No."),
+      Server.review.hand_over(seen, ""),
+    ] {
+      expect boss.send(call) fails e and e.message == why
+    }
+
+    expect estimate_of(ann, id) == three_harvests and look(ann, id).basis == approved
+  })
+}
+
+test "a supervisor can't approve what has changed since they looked" with scenarios {
+  play_with_case((boss, ann, id) => {
+    interview_and_submit(ann, id)
+    stale = as_seen(boss, id)
+    if each(true, false) {
+      correct_to(boss, event("the flood", "1981-08", "1981-08"))
+    } else {
+      ann.send(Server.review.take_back(stale))
+      _ = ann.send(
+        Server.cases.correct(id, calls.Edit.of(born_between(1975, 1984), born_between(1981, 1984)))
+      )
+      ann.send(Server.review.submit(as_seen(ann, id)))
+    }
+
+    expect boss.send(Server.review.approve(stale)) fails e and e.code == "changed_elsewhere"
+  })
+}
+
+test "when an approval races a taking back, just one of them happens" with scenarios {
+  play_with_case((boss, ann, id) => {
+    interview_and_submit(ann, id)
+    seen = as_seen(ann, id)
+    racing = [(copy boss, Server.review.approve(seen)), (copy ann, Server.review.take_back(seen))]
+    simulate(only: [], () => {
+      won = tasks.map_index(2, i => racing[i].0.post_call(racing[i].1).status() == 200)
+      expect won[0] != won[1] and (look(ann, id).status is :approved) == won[0]
+    })
+  })
+}
+
+test "an approval is saved once, even if the server crashes or its disk fails" with scenarios {
+  set_time_limit(5m)
+  play_with_case((boss, ann, id) => {
+    interview_and_submit(ann, id)
+    same_call = boss.with_header("idempotency-key", "approval")
+    approving = Server.review.approve(as_seen(boss, id))
+    _ = simulate(() => same_call.post_call(approving))
+    same_call.send(approving)
+    expect look(ann, id).history.count(line => line.what == "Approved the estimate") == 1
+  })
+}
+
+test "a case that's handed over moves to someone who can sign in" with scenarios {
+  play_with_case((boss, ann, id) => {
+    ((bo, bo_id), (_, cy_id)) = (invited("bo"), invited("cy"))
+    boss.send(Server.people.set_disabled(cy_id, true))
+    for nobody in [cy_id, "no such id"] {
+      expect boss.send(Server.review.hand_over(as_seen(boss, id), nobody)) fails e
+        and e.message == "Choose someone who can sign in."
+    }
+
+    boss.send(Server.review.hand_over(as_seen(boss, id), bo_id))
+    answer(bo, id, "the flood", :after)
+    expect look(ann, id) fails e and e.kind is :not_found
+  })
+}
