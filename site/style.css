@@ -19,3 +19,6 @@
 /* A name is saved as it reads in the middle of a question, as in "the great flood". */
 .landmark-name { display: inline-block; font-weight: 600; overflow-wrap: anywhere }
 .landmark-name::first-letter { text-transform: uppercase }
+
+.eyebrow { color: var(--muted-foreground); font-size: 0.75rem; font-weight: 600; letter-spacing: 0.06em; text-transform: uppercase }
+h1 .badge { font-family: var(--font-sans); letter-spacing: normal; vertical-align: middle }

@@ -5,6 +5,7 @@ import site
 import ./layout { Lobby }
 import ./account_screen
 import ./calendar_screen
+import ./case_screen
 import ./people_screen
 import ./reset_screens
 import ./sign_in { SignInForm }

@@ -1,0 +1,60 @@
+// One case: its interview, its estimate and its timeline.
+import locale
+import ../../share/case_details { Status }
+import ../../src/case_view { CaseView, HistoryLine }
+import ../../src/cases
+import ./estimate_card { EstimateCard }
+import ./layout { Shell }
+import ./question_card { QuestionCard }
+
+view CaseScreen(id: Text) at "/cases/{id}" in Shell {
+  live case = await Server.cases.get(id)
+
+  <title>"{@case.details.name} · Case {@case.number}"</title>
+  <header>
+    <hgroup>
+      <h1>"{@case.details.name} " <StatusBadge status={@case.status}/></h1>
+      <p>{byline(@case)}</p>
+    </hgroup>
+  </header>
+  <div class="columns">
+    if @case.allowed.has(:work_on) {
+      // The card starts over, with the best question, whenever the case itself has changed.
+      <QuestionCard key={(@case.basis.revision, @case.basis.clues.size)} case={@case}/>
+    }
+    <EstimateCard case={@case}/>
+  </div>
+  <History lines={@case.history}/>
+}
+
+fn byline(case: CaseView) -> Text {
+  var parts: List<Text> = ["Case {case.number}"]
+  if not case.details.birthplace.is_blank() { parts.push("Born in {case.details.birthplace}") }
+  if not case.details.informant.is_blank() { parts.push("Informant: {case.details.informant}") }
+  parts.push("Registrar: {case.registrar}")
+  parts.join(" · ")
+}
+
+pub view StatusBadge(status: Status) {
+  <span
+    class="badge"
+    class.danger={status is :sent_back}
+    class.warning={status is :waiting}
+    class.success={status is :approved}
+  >
+    {status.label}
+  </span>
+}
+
+view History(lines: List<HistoryLine>) {
+  <section>
+    <h2>"History"</h2>
+    <ol class="list history">
+      for i, line in lines key i {
+        <li>
+          <div><p>{line.what}</p><small>"{line.who} · {locale.date_time(line.at)}"</small></div>
+        </li>
+      }
+    </ol>
+  </section>
+}

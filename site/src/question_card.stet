@@ -1,0 +1,121 @@
+// The question to ask now, with a button for each answer.
+import icons { Icon }
+import text_search
+import widgets/combobox
+import ../../share/estimate { Reply }
+import ../../share/landmarks { Landmark }
+import ../../share/questions
+import ../../src/calendar
+import ../../src/case_view { CaseView }
+import ../../src/interview { Asked }
+import ./layout { Field }
+
+pub view QuestionCard(case: CaseView) {
+  // Once a question is on the screen it stays until it's answered, even if a change to the calendar
+  // brings a better one. Otherwise an answer could be filed under a question that nobody asked.
+  var held: Landmark? = case.next_question
+  live landmarks = Server.calendar.list()
+  live unasked = (@landmarks else []).filter(it => questions.is_unasked(it, case.basis.clues))
+
+  task hold_next {
+    restart on case.next_question
+
+    if @held is none { @held = case.next_question }
+  }
+
+  <section class="card stack wide question" aria-label="Interview">
+    <p class="eyebrow">
+      if @held is none { "Interview" } else { "Question {case.basis.clues.size + 1}" }
+    </p>
+    if @held is some(landmark) {
+      if @landmarks is none
+          or @unasked.any(it => it.id == landmark.id and it.name == landmark.name) {
+        <QuestionForm
+          key={landmark.id}
+          case={case}
+          landmark={@unasked.first_where(it => it.id == landmark.id) else landmark}
+        />
+      } else {
+        <h2>"The question about {landmark.name} has just been reworded or withdrawn."</h2>
+        <div><button on.click={@held = case.next_question}>"Go to the next question"</button></div>
+      }
+    } else if case.basis.clues.is_empty() {
+      <h2>"The calendar has nothing for these years."</h2>
+      <p class="muted">
+        "A supervisor needs to add events or seasons before the interview can begin."
+      </p>
+    } else {
+      <h2>"Nothing else in the calendar can narrow this down."</h2>
+      <p class="muted">
+        "Send the case for approval, or ask about something else to check the answers."
+      </p>
+    }
+    if not @unasked.is_empty() {
+      <OtherQuestions unasked={@unasked} on.pick={@held = value}/>
+    }
+  </section>
+}
+
+view QuestionForm(case: CaseView, landmark: Landmark) {
+  live asked = Asked { landmark_id: landmark.id, name: landmark.name }
+
+  // allow(unchecked-edit): this only adds an answer, and the server refuses to replace one.
+  <form on.submit={await Server.interview.record(case.basis.id, @asked, form)}>
+    <h2 tabindex="-1" autofocus>{questions.wording(landmark)}</h2>
+    <p class="cue muted">
+      <Icon name={if landmark.timing is :event(_) { icons.flag } else { icons.sprout }}/>
+      <span>"{landmark.timing.label()}. {landmark.cue}"</span>
+    </p>
+
+    // Enter presses a form's first button, and typing a remark mustn't choose an answer.
+    <button hidden disabled>"No answer"</button>
+    <Field label="What they said (optional)" name="remark" autocomplete="off"/>
+    <div class="replies">
+      for reply in estimate.replies_to(landmark.timing) key reply {
+        left = questions.months_left(landmark.timing, reply, case.best_months)
+        <ReplyButton
+          reply={reply}
+          effect={
+            if left == 0 { "would disagree" } else { "leaves {left.with_noun("month", "months")}" }
+          }
+        />
+      }
+      <ReplyButton reply={:dont_know} effect="changes nothing"/>
+    </div>
+  </form>
+}
+
+view ReplyButton(reply: Reply, effect: Str) {
+  <button
+    name="reply"
+    value={reply.name}
+    aria-label={reply.label}
+    class.unsure={reply is :dont_know}
+    // The second half of a double click would land on the next question.
+    on.click={if event.click_count > 1 { event.prevent_default() }}
+  >
+    <strong>{reply.label}</strong>
+    <small>{effect}</small>
+  </button>
+}
+
+// People often offer a memory before they're asked for it.
+view OtherQuestions(unasked: List<Landmark>, on.pick: Landmark) {
+  var typed = ""
+
+  <div class="other-questions">
+    <combobox.Combobox
+      aria-label="Ask about something else"
+      placeholder="They remember something else? Search the calendar…"
+      text={@typed}
+      options={unasked.filter(it => text_search.contains("{it.name} {it.cue}", @typed))}
+      on.input={@typed = value}
+      on.pick={
+        @typed = ""
+        on.pick(value)
+      }
+    >
+      view row(landmark) { "{landmark.name} ({landmark.timing.label()})" }
+    </combobox.Combobox>
+  </div>
+}

@@ -1,0 +1,87 @@
+// The interview, as a registrar sees it.
+import test_tabs { BrowserTab, css }
+import server/scenarios { wait }
+import ../share/estimate { event }
+import ./calendar { add_landmark, withdraw }
+import ./cases { look }
+import ./interview { answer, play_with_case }
+import ./review { three_harvests }
+
+with scenarios, test_tabs
+
+fn question(tab: BrowserTab) -> Text { tab.texts(css(".question h2")).join("") }
+pub fn shown_estimate(tab: BrowserTab) -> List<Text> { tab.texts(css(".runs li")) }
+
+const about_the_flood = "Was the birth before, during or after the flood?"
+
+test "each answer narrows the estimate, until nothing more can" {
+  play_with_case((_, ann, id) => {
+    tab = ann.open_tab("/cases/{id}")
+    expect tab.is_visible("120 months fit equally well") and question(tab) == about_the_flood
+    expect tab.texts(css(".replies small"))
+      == ["leaves 56 months", "leaves 2 months", "leaves 64 months", "changes nothing"]
+    tab.click("After")
+    expect shown_estimate(tab) == ["Sep 1979 – Dec 1984"]
+    expect question(tab) == "Was the birth before, during or after the election?"
+    tab.click("Before")
+    expect question(tab) == "Was the birth during the harvest?" and tab.is_visible("Question 3")
+    tab.click("During")
+    expect shown_estimate(tab) == three_harvests and tab.is_visible("9 months fit equally well")
+    expect tab.is_visible("Each fits 3 of 3 answers. The range began with 120 months.")
+    expect question(tab) == "Nothing else in the calendar can narrow this down."
+  })
+}
+
+test "don't know moves on to another question, and leaves the estimate alone" {
+  play_with_case((_, ann, id) => {
+    tab = ann.open_tab("/cases/{id}")
+    tab.click("Don't know")
+    expect shown_estimate(tab) == ["Jan 1975 – Dec 1984"]
+    expect question(tab) == "Was the birth before, during or after the election?"
+    tab.click("During")
+    expect tab.texts(css(".estimate h2")) == ["May 1982"]
+    expect tab.is_visible("It fits 1 of 1 answer. The range began with 120 months.")
+  })
+}
+
+test "a registrar asks about something else, and is warned of an answer that would disagree" {
+  play_with_case((_, ann, id) => {
+    answer(ann, id, "the flood", :after)
+    tab = ann.open_tab("/cases/{id}")
+    tab.type("Ask about something else", "fire")
+    tab.click("the fire (Feb 1977)")
+    expect tab.texts(css(".replies small"))[..3]
+      == ["would disagree", "would disagree", "leaves 64 months"]
+    tab.type("What they said (optional)", "We ran with the baby.")
+    tab.press_in("What they said (optional)", "enter")
+    expect look(ann, id).basis.clues.size == 1
+    tab.click("During")
+    expect look(ann, id).basis.clues[1].remark == "We ran with the baby."
+    expect shown_estimate(tab) == ["Feb 1977", "Sep 1979 – Dec 1984"]
+    expect tab.is_visible("2 answers disagree. See the timeline.")
+  })
+}
+
+test "one answer is saved, whatever a double click or the network does" {
+  play_with_case((_, ann, id) => {
+    tab = ann.open_tab("/cases/{id}")
+    tab.set_network(each(:ok, :lost_request(1), :lost_reply(1), :repeat(5s)))
+    tab.double_click("After")
+    wait(45s)
+    expect look(ann, id).basis.clues.size == 1 and tab.is_visible("Question 2")
+  })
+}
+
+test "a change to the calendar never swaps the question that's being asked" {
+  play_with_case((boss, ann, id) => {
+    tab = ann.open_tab("/cases/{id}")
+    add_landmark(boss, event("the eclipse", "1980-01", "1980-01"))
+    wait(15s)
+    expect question(tab) == about_the_flood
+    withdraw(boss, "the flood")
+    wait(15s)
+    expect not tab.is_visible("After")
+    tab.click("Go to the next question")
+    expect question(tab) == "Was the birth before, during or after the eclipse?"
+  })
+}
