@@ -22,3 +22,5 @@
 
 .eyebrow { color: var(--muted-foreground); font-size: 0.75rem; font-weight: 600; letter-spacing: 0.06em; text-transform: uppercase }
 h1 .badge { font-family: var(--font-sans); letter-spacing: normal; vertical-align: middle }
+
+@media print { .screen-only { display: none } }

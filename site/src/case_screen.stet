@@ -6,6 +6,7 @@ import ../../src/cases
 import ./estimate_card { EstimateCard }
 import ./layout { Shell }
 import ./question_card { QuestionCard }
+import ./timeline { Timeline }
 
 view CaseScreen(id: Text) at "/cases/{id}" in Shell {
   live case = await Server.cases.get(id)
@@ -24,6 +25,7 @@ view CaseScreen(id: Text) at "/cases/{id}" in Shell {
     }
     <EstimateCard case={@case}/>
   </div>
+  <Timeline case={@case}/>
   <History lines={@case.history}/>
 }
 

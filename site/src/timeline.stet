@@ -1,0 +1,152 @@
+// The timeline: how many answers each month fits, and under that the months that each answer fits.
+import ../../share/estimate { Clue, Verdict }
+import ../../share/months { Span }
+import ../../src/case_view { CaseView }
+import ./timeline_scale { bars, close_up, left_percent, runs_where, width_percent, year_ticks }
+
+// Any more months than this are too narrow to label.
+const most_labeled_months = 36
+
+pub view Timeline(case: CaseView) {
+  var is_close_up = false
+  live near = close_up(case.range, case.best_months)
+  live window = if @is_close_up { @near } else { case.range }
+
+  <section class="timeline" aria-label="Timeline">
+    <header>
+      <h2>"Timeline"</h2>
+      if @near != case.range {
+        <div class="segmented screen-only" role="group" aria-label="Zoom">
+          <button aria-pressed={not @is_close_up} on.click={@is_close_up = false}>
+            "Whole range"
+          </button>
+          <button aria-pressed={@is_close_up} on.click={@is_close_up = true}>"Close up"</button>
+        </div>
+      }
+    </header>
+    <div>
+      <Axis window={@window}/>
+      <Scores case={case} window={@window}/>
+      for clue in case.basis.clues key clue.landmark.id {
+        <ClueLane case={case} clue={clue} window={@window}/>
+      }
+    </div>
+    <ul class="legend">
+      <li><span class="best"></span>"Best fit"</li>
+      <li><span class="band"></span>"Fits the answer"</li>
+      <li class="disagrees"><span class="band"></span>"Fits an answer that disagrees"</li>
+      <li><span class="event"></span>"When the event was"</li>
+    </ul>
+  </section>
+}
+
+view Axis(window: Span) {
+  <div class="lane axis" aria-hidden="true">
+    <div class="track">
+      for tick in year_ticks(window) key tick.first {
+        <Mark class="year" window={window} span={tick}>"{months.year_of(tick.first)}"</Mark>
+      }
+      if window.size() <= most_labeled_months {
+        for month in window.months() {
+          <Mark class="initial" window={window} span={Span { first: month, last: month }}>
+            {months.name(months.of_year(month)).first_bytes(1)}
+          </Mark>
+        }
+      }
+    </div>
+  </div>
+}
+
+view Scores(case: CaseView, window: Span) {
+  live counted = case.basis.clues.count(clue => clue.counts())
+
+  <div class="lane scores">
+    <div>
+      <strong>"All answers together"</strong>
+      <small class="subline">"A taller month fits more answers."</small>
+    </div>
+    <div class="track" role="img" aria-label="How many answers each month fits">
+      for bar in bars(window, case.basis.clues) key bar.span.first {
+        <Mark
+          class={if case.best_months.has(bar.span.first) { "bar best" } else { "bar" }}
+          window={window}
+          span={bar.span}
+          style.height="{bar.score * 100 / max(@counted, 1)}%"
+          data-tip="{bar.span.label()}: {bar.score} of {@counted}"
+        />
+      }
+    </div>
+  </div>
+}
+
+view ClueLane(case: CaseView, clue: Clue, window: Span) {
+  live verdict = clue.verdict(case.best_months)
+
+  <div
+    class="lane clue"
+    class.disagrees={@verdict.disagrees()}
+    class.muted={@verdict is :not_counted}
+  >
+    <div class="caption">
+      <div>
+        <strong>{statement(clue)}</strong>
+        <small class="subline">{clue.landmark.timing.label()}</small>
+        if not clue.remark.is_blank() { <small class="subline"><q>{clue.remark}</q></small> }
+        if @verdict.disagrees() {
+          <small class="objection">{objection(case, clue, @verdict)}</small>
+        }
+      </div>
+    </div>
+    <div class="track">
+      for run in months.runs(case.best_months) key run.first {
+        <Mark class="beam" window={window} span={run}/>
+      }
+      for run in runs_where(window, month => clue.fits(month)) key run.first {
+        <Mark class="band" window={window} span={run} data-tip={run.label()}/>
+      }
+      if not clue.counts() {
+        <small class="uncounted">
+          if clue.landmark.is_withdrawn {
+            "Withdrawn from the calendar, so not counted"
+          } else {
+            "Not counted"
+          }
+        </small>
+      } else if clue.landmark.timing is :event(dates) {
+        for run in runs_where(window, month => dates.has(month)) key run.first {
+          <Mark class="event" window={window} span={run}/>
+        }
+      }
+    </div>
+  </div>
+}
+
+view Mark(window: Span, span: Span, children: view(), ...div) {
+  <div style.left="{left_percent(window, span)}%" style.width="{width_percent(window, span)}%" ...>
+    children()
+  </div>
+}
+
+fn statement(clue: Clue) -> Text {
+  about = if clue.reply is :dont_know { " about" } else { "" }
+  "{clue.reply.label}{about} {clue.landmark.name}"
+}
+
+// Says what an answer disagrees with.
+fn objection(case: CaseView, clue: Clue, verdict: Verdict) -> Text {
+  own_months = case.range.months().filter(month => clue.fits(month))
+  if own_months.is_empty() {
+    return "Disagrees with the range of years, which may be too narrow."
+  }
+
+  rivals = case.basis.clues.filter(
+    other => other.counts() and not own_months.any(month => other.fits(month))
+  )
+  names = rivals.map(rival => "“{statement(rival)}”").join(" and ")
+  opponent = if rivals.is_empty() { "the other answers taken together" } else { names }
+  if verdict is :outvoted {
+    "Disagrees with {opponent}, and is outvoted."
+  } else {
+    "Disagrees with {opponent}."
+  }
+}

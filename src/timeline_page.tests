@@ -1,0 +1,87 @@
+// These read the timeline's drawing back.
+import test_tabs { BrowserTab, css }
+import server/scenarios
+import ./cases { born_between }
+import ./interview { answer, play_with_case }
+
+with scenarios, test_tabs
+
+// The attribute of each mark of this class in a lane, from left to right. The first lane is 1.
+fn marks(tab: BrowserTab, lane: Int, class: Str, attribute: Str) -> List<Text> {
+  track = ".lane:nth-child({lane + 1}) .track"
+  var found = List<Text>()
+  for position in 1..=tab.count(css("{track} > *")) {
+    mark = css("{track} > .{class}:nth-child({position})")
+    if tab.count(mark) == 1 { found.push(tab.attribute(mark, attribute) else "") }
+  }
+
+  found
+}
+
+test "the timeline draws each answer's months, and how many answers each month fits" {
+  play_with_case((_, ann, id) => {
+    answer(ann, id, "the flood", :after)
+    answer(ann, id, "the election", :before)
+    answer(ann, id, "the harvest", :dont_know)
+    tab = ann.open_tab("/cases/{id}")
+    expect marks(tab, 1, "bar", "data-tip") == [
+      "Jan 1975 – Aug 1979: 1 of 2",
+      "Sep 1979 – May 1982: 2 of 2",
+      "Jun 1982 – Dec 1984: 1 of 2",
+    ]
+    expect marks(tab, 1, "best", "data-tip") == ["Sep 1979 – May 1982: 2 of 2"]
+    expect marks(tab, 2, "band", "data-tip") == ["Sep 1979 – Dec 1984"]
+    expect marks(tab, 3, "band", "data-tip") == ["Jan 1975 – May 1982"]
+    expect marks(tab, 4, "band", "data-tip").is_empty() and tab.is_visible("Not counted")
+    expect tab.count(css(".objection")) == 0
+  })
+}
+
+test "a mark is as far along and as wide as its months, in the whole range and close up" {
+  play_with_case((_, ann, id) => {
+    answer(ann, id, "the flood", :after)
+    answer(ann, id, "the election", :before)
+    tab = ann.open_tab("/cases/{id}")
+    expect tab.count(css(".year")) == 10
+
+    // The 33 best months come after 56 of the 120, and after 8 of the 48 that are shown close up.
+    expect marks(tab, 1, "best", "style") == ["height: 100%; left: 46.6667%; width: 27.5%;"]
+    tab.click("Close up")
+    expect tab.texts(css(".year")) == ["1979", "1980", "1981", "1982"]
+    expect marks(tab, 1, "best", "style") == ["height: 100%; left: 16.6667%; width: 68.75%;"]
+  })
+}
+
+test "an answer that disagrees says with what" {
+  play_with_case((_, ann, id) => {
+    answer(ann, id, "the fire", :before)
+    answer(ann, id, "the flood", :after)
+    tab = ann.open_tab("/cases/{id}")
+    expect tab.texts(css(".objection"))
+      == ["Disagrees with “After the flood”.", "Disagrees with “Before the fire”."]
+    answer(ann, id, "the election", :after)
+    tab.reload()
+    expect tab.texts(css(".lane.disagrees strong")) == ["Before the fire"]
+    expect tab.texts(css(".objection"))
+      == ["Disagrees with “After the flood” and “After the election”, and is outvoted."]
+  })
+}
+
+test "an answer that points outside the range says so" {
+  play_with_case((_, ann, _) => {
+    id = ann.send(Server.cases.open(born_between(1980, 1984)))
+    answer(ann, id, "the fire", :before)
+    tab = ann.open_tab("/cases/{id}")
+    expect tab.is_visible("Disagrees with the range of years, which may be too narrow.")
+  })
+}
+
+test "the widest range is drawn, with room for its labels" {
+  play_with_case((_, ann, _) => {
+    id = ann.send(Server.cases.open(born_between(1900, 2027)))
+    answer(ann, id, "the harvest", :during)
+    tab = ann.open_tab("/cases/{id}")
+    expect tab.texts(css(".year")) == ["1900", "1920", "1940", "1960", "1980", "2000", "2020"]
+    expect tab.is_visible("382 months fit equally well") and tab.count(css(".runs li")) == 128
+  })
+}
