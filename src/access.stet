@@ -52,3 +52,14 @@ pub fn case_to(action: Action, db: State, user: User, id: Str) -> Case {
   if refusal_for(user, case, action) is some(reason) { fail calls.forbidden(reason) }
   case
 }
+
+pub fn visible_cases(db: State, user: User) -> List<Case> {
+  var visible = List<Case>()
+  for entry in db.cases.all() {
+    row = entry.value()
+    file = unlock(user, row) else continue
+    visible.push(Case { id: entry.key(), registrar_id: row.owner, file })
+  }
+
+  visible
+}

@@ -27,7 +27,7 @@ pub fn withdraw(boss: TestClient, name: Str, is_withdrawn: Bool = true) {
 
 test "a new district's calendar is empty, and a visitor can't read it" with scenarios, test_tabs {
   play(() => {
-    expect registrar("ann").open_tab("/").is_visible("The calendar is empty.")
+    expect registrar("ann").open_tab("/calendar").is_visible("The calendar is empty.")
     expect anonymous().send(Server.calendar.list()) fails e and e.kind is :signed_out
   })
 }
@@ -88,7 +88,7 @@ test "a supervisor adds an event, is told of a mistake, and corrects it" with sc
   play(() => {
     boss = supervisor()
     add_landmark(boss, event("the new road", "1983-04", "1983-04"))
-    (tab, anns_tab) = (boss.open_tab("/"), registrar("ann").open_tab("/"))
+    (tab, anns_tab) = (boss.open_tab("/calendar"), registrar("ann").open_tab("/calendar"))
     tab.click("Add an event or season")
     tab.click("A dated event")
     tab.type("Name", "the flood")
@@ -115,7 +115,7 @@ test "a supervisor adds an event, is told of a mistake, and corrects it" with sc
 
 test "a season is drawn over the new year, and can be withdrawn" with scenarios, test_tabs {
   play(() => {
-    tab = supervisor().open_tab("/")
+    tab = supervisor().open_tab("/calendar")
     tab.click("Add an event or season")
     tab.click("A yearly season")
     tab.type("Name", "the harvest")

@@ -4,6 +4,7 @@ import server/http
 import ./account
 import ./account_mail
 import ./calendar
+import ./case_list
 import ./cases
 import ./interview
 import ./people
@@ -22,6 +23,7 @@ pub fn config() -> http.Config {
 pub fn add(edit router: backend.Router) {
   account.add_routes(edit router)
   calendar.add_routes(edit router)
+  case_list.add_routes(edit router)
   cases.add_routes(edit router)
   interview.add_routes(edit router)
   people.add_routes(edit router)

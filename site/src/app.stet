@@ -6,6 +6,7 @@ import ./layout { Lobby }
 import ./account_screen
 import ./calendar_screen
 import ./case_screen
+import ./cases_screen
 import ./people_screen
 import ./reset_screens
 import ./sign_in { SignInForm }
@@ -21,6 +22,6 @@ view ErrorPage(error: CallError) at else in Lobby {
     <SignInForm/>
   } else {
     <h1>{error.message}</h1>
-    <a href="/">"Go to the first screen"</a>
+    <a href="/">"Go to the cases"</a>
   }
 }

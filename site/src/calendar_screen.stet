@@ -9,7 +9,7 @@ import ../../src/calendar
 import ./landmark_forms { CorrectionDialog, NewLandmarkDialog }
 import ./layout { Shell }
 
-view CalendarScreen() at "/" in Shell {
+view CalendarScreen() at "/calendar" in Shell {
   live landmarks = await Server.calendar.list()
   live may_edit = await Server.account.is_supervisor()
   var is_adding = false

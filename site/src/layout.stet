@@ -35,7 +35,10 @@ pub view Shell(children: view()) in Layout {
     <header>
       <a class="brand" href="/"><Icon name={icons.wheat}/>"Birth Months"</a>
       <nav>
-        <a href="/" aria-current={if @section == "" { "page" }}>
+        <a href="/" aria-current={if @section is "" | "cases" { "page" }}>
+          <Icon name={icons.folder_open}/>"Cases"
+        </a>
+        <a href="/calendar" aria-current={if @section == "calendar" { "page" }}>
           <Icon name={icons.calendar_range}/>"Calendar"
         </a>
         if @is_supervisor {

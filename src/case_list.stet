@@ -1,0 +1,74 @@
+// The list of the cases that someone may see.
+import fields
+import text_search
+import extra/data_table { Query, ServerPage }
+import server/backend { User }
+import ../share/case_details { Status }
+import ../share/months { Span }
+import ./access { Case }
+import ./account
+import ./case_view { Findings }
+import ./state { State }
+
+// A list has no room for every month of an estimate, so `estimate` gives their number and bounds.
+pub data CaseRow {
+  id: Text,
+  number: Int,
+  name: Text,
+  birthplace: Text,
+  registrar: Text,
+  status: Status,
+  estimate: Text,
+  disagreeing: Int,
+}
+
+pub CaseRow is fields.Fields
+
+// `counts` covers all of the user's cases, whatever they've searched for.
+pub data CaseList { page: ServerPage<CaseRow>, counts: List<(Status, Int)> }
+
+export query list(user: User, db: State, query: Query) -> CaseList {
+  var found = access.visible_cases(db, user)
+  counts =
+    Status.all.map(status => (status, Int(found.count(case => case.file.status() == status))))
+
+  (words, statuses) = (query.search_words(), query.filter_values("status"))
+  found.retain(case => statuses.is_empty() or statuses.has(case.file.status().name))
+  found.retain(case => words.all(word => text_search.contains(searched_text(db, case), word)))
+  sort(edit found, query.order("-number"))
+
+  // Only the cases on this page have their estimates worked out.
+  page = query.page_of(found)
+  rows = page.rows.map(case => row(db, case))
+  CaseList { page: ServerPage { rows, total: page.total, query: page.query }, counts }
+}
+
+fn searched_text(db: State, case: Case) -> Text {
+  details = case.file.details
+  "{case.file.number} {details.name} {details.birthplace} {account.name_of(db, case.registrar_id)}"
+}
+
+fn sort(edit found: List<Case>, order: data_table.Sort) {
+  match order.field {
+    "name" => found.sort_by(case => text_search.fold(case.file.details.name))
+    "status" => found.sort_by(case => Int(case.file.status()))
+    else => found.sort_by(case => case.file.number)
+  }
+
+  if order.is_descending { found.reverse() }
+}
+
+fn row(db: State, case: Case) -> CaseRow {
+  Findings { clues, best_months: best } = case_view.findings(db, case.file)
+  bounds = Span { first: best[0], last: best[best.size - 1] }.label()
+  CaseRow {
+    id: case.id,
+    number: case.file.number,
+    name: case.file.details.name,
+    birthplace: case.file.details.birthplace,
+    registrar: account.name_of(db, case.registrar_id),
+    status: case.file.status(),
+    estimate: if best.size == 1 { bounds } else { "{best.size} months in {bounds}" },
+    disagreeing: clues.count(clue => clue.verdict(best).disagrees()),
+  }
+}

@@ -1,0 +1,65 @@
+import test_tabs { css }
+import server/scenarios
+import ./account { registrar }
+import ./cases { open_case }
+import ./interview { answer, play_with_case }
+import ./main { play }
+import ./review { interview_and_submit }
+
+with scenarios
+
+test "a registrar opens a first case, after a mistake in its years" with test_tabs {
+  play(() => {
+    tab = registrar("ann").open_tab("/")
+    expect tab.is_visible("There are no cases yet. Open one to begin an interview.")
+    tab.click("Open a case")
+    tab.type("Person's name", "Mina Das")
+    tab.type("Earliest year", "1984")
+    tab.type("Latest year", "1975")
+    tab.click("Begin the interview")
+    expect tab.is_visible("The latest year can't be before the earliest.")
+    tab.type("Latest year", "1985")
+    tab.click("Begin the interview")
+    expect tab.is_visible("24 months fit equally well")
+    expect tab.is_visible("The calendar has nothing for these years.")
+  })
+}
+
+test "the list and its counts cover just the cases that their reader may see" with test_tabs {
+  play_with_case((boss, ann, id) => {
+    interview_and_submit(ann, id)
+    bo = registrar("bo")
+    ravi = open_case(bo, "Ravi Sen")
+    answer(bo, ravi, "the election", :during)
+    answer(bo, ravi, "the flood", :after)
+    answer(bo, ravi, "the fire", :before)
+    _ = open_case(bo, "Asha Roy")
+
+    tab = boss.open_tab("/")
+    expect tab.texts(css(".row-link")) == ["Asha Roy", "Ravi Sen", "Mina Das"]
+    expect tab.texts(css(".summary"))
+      == ["120 months in Jan 1975 – Dec 1984", "May 1982", "9 months in Nov 1979 – Jan 1982"]
+    expect tab.texts(css("td .danger")) == ["1 answer disagrees"]
+    expect tab.texts(css(".counts strong")) == ["2", "0", "1", "0"]
+    tab.click("1 Awaiting approval")
+    expect tab.texts(css(".row-link")) == ["Mina Das"]
+
+    bos_tab = bo.open_tab("/")
+    expect bos_tab.texts(css(".row-link")) == ["Asha Roy", "Ravi Sen"]
+    expect bos_tab.texts(css(".counts strong")) == ["2", "0", "0", "0"]
+  })
+}
+
+test "the list is searched, sorted and cut into pages" {
+  play_with_case((boss, ann, _) => {
+    _ = open_case(ann, "Émile Roy")
+    _ = open_case(registrar("bo"), "asha Roy")
+    (query, names): (Query, Text) = each(
+      (Query { search: "roy emile" }, "Émile Roy"),
+      (Query { search: "bo" }, "asha Roy"),
+      (Query { sort: "name" }, "asha Roy, Émile Roy, Mina Das"),
+      (Query { page: 2, page_size: 2 }, "Mina Das"),
+    )
+    expect boss.send(Server.case_list.list(query)).page.rows.map(it => it.name).join(", ") == names
+  })
+}
