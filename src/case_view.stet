@@ -16,12 +16,22 @@ pub data Basis { id: Text, revision: Int, clues: List<Clue> }
 
 pub data HistoryLine { at: Moment, who: Text, what: Text }
 
+// `corrected_since` names the landmarks that have been given new dates, withdrawn or restored.
+pub data Seal {
+  supervisor: Text,
+  at: Moment,
+  interviewers: List<Text>,
+  corrected_since: List<Text>,
+}
+
 pub data CaseView {
   basis: Basis,
   number: Int,
   details: CaseDetails,
   registrar: Text,
   status: Status,
+  sent_back_because: Text?,
+  seal: Seal?,
   range: Span,
   best_months: List<Month>,
   next_question: Landmark?,
@@ -30,7 +40,7 @@ pub data CaseView {
 }
 
 // The answers, with the dates that the calendar has today.
-pub fn todays_clues(db: State, file: CaseFile) -> List<Clue> {
+fn todays_clues(db: State, file: CaseFile) -> List<Clue> {
   file.answers.map(answer => Clue {
     landmark: db.calendar.get(answer.landmark_id) else panic("a landmark is never deleted"),
     reply: answer.reply,
@@ -67,10 +77,33 @@ pub fn CaseView.new(db: State, user: User, case: Case) -> CaseView {
     details: file.details,
     registrar: account.name_of(db, case.registrar_id),
     status: file.status(),
+    sent_back_because: if file.stage is :sent_back(reason) { reason } else { none },
+    seal: seal(db, file),
     range: file.range,
     next_question: questions.next(db.calendar.all().values(), clues, best_months),
     best_months,
     history: file.history.map(step => HistoryLine { at: step.at, who: step.who, what: step.what }),
     allowed: access.allowed(user, case),
   }
+}
+
+fn seal(db: State, file: CaseFile) -> Seal? {
+  :approved(approval) = file.stage else return none
+  corrected = approval.clues.filter(clue => has_been_corrected(db, clue.landmark))
+  var interviewers = List<Text>()
+  for answer in file.answers {
+    if not interviewers.has(answer.interviewer) { interviewers.push(answer.interviewer) }
+  }
+
+  Seal {
+    supervisor: approval.supervisor,
+    at: approval.at,
+    interviewers,
+    corrected_since: corrected.map(clue => Text(clue.landmark.name)),
+  }
+}
+
+fn has_been_corrected(db: State, used: Landmark) -> Bool {
+  today = db.calendar.get(used.id) else panic("a landmark is never deleted")
+  today.timing != used.timing or today.is_withdrawn != used.is_withdrawn
 }

@@ -3,6 +3,8 @@ import locale
 import ../../share/case_details { Status }
 import ../../src/case_view { CaseView, HistoryLine }
 import ../../src/cases
+import ./approval_card { ApprovalCard }
+import ./case_actions { CaseActions }
 import ./estimate_card { EstimateCard }
 import ./layout { Shell }
 import ./question_card { QuestionCard }
@@ -17,13 +19,16 @@ view CaseScreen(id: Text) at "/cases/{id}" in Shell {
       <h1>"{@case.details.name} " <StatusBadge status={@case.status}/></h1>
       <p>{byline(@case)}</p>
     </hgroup>
+    <CaseActions key={@case.status} case={@case}/>
   </header>
+  if @case.sent_back_because is some(reason) { <p class="alert danger">"Sent back: {reason}"</p> }
   <div class="columns">
     if @case.allowed.has(:work_on) {
       // The card starts over, with the best question, whenever the case itself has changed.
       <QuestionCard key={(@case.basis.revision, @case.basis.clues.size)} case={@case}/>
     }
     <EstimateCard case={@case}/>
+    if @case.seal is some(seal) { <ApprovalCard seal={seal}/> }
   </div>
   <Timeline case={@case}/>
   <History lines={@case.history}/>

@@ -1,0 +1,22 @@
+// Who approved a case, and when.
+import icons { Icon }
+import locale
+import ../../src/case_view { Seal }
+
+pub view ApprovalCard(seal: Seal) {
+  <section class="card stack seal" aria-label="Approval">
+    <p class="eyebrow">"Approval"</p>
+    <h2 class="row"><Icon name={icons.stamp}/>"Approved by {seal.supervisor}"</h2>
+    <p>
+      {locale.date_time(seal.at)}
+      <small class="subline">"Interviewed by {seal.interviewers.join(" and ")}"</small>
+    </p>
+    if seal.corrected_since.is_empty() {
+      <p class="muted">"This estimate is fixed, even if the calendar is corrected."</p>
+    } else {
+      <p class="alert">
+        "The calendar has since changed for {seal.corrected_since.join(" and ")}. This estimate stays as it was approved, and its timeline shows the dates that were used."
+      </p>
+    }
+  </section>
+}

@@ -1,0 +1,93 @@
+// The buttons that move a case along. The server says which of them this user gets.
+import calls
+import icons { Icon }
+import widgets/dialog
+import widgets/toasts
+import ../../share/months
+import ../../src/case_view { CaseView }
+import ../../src/review { Reason }
+
+type OpenDialog = send_back
+
+pub view CaseActions(case: CaseView) {
+  live decision = calls.deciding_on(case.basis)
+  var open: OpenDialog? = none
+
+  fn approve() {
+    detail = "{estimate_in_words(case)} An approval can never be changed."
+    if await dialog.confirm(
+      "Approve the estimate for {case.details.name}?",
+      detail,
+      accept: "Approve for good",
+    ) {
+      await Server.review.approve(@decision.seen)
+      toasts.show("The estimate is approved.", kind: :success)
+    }
+  }
+
+  <div class="row screen-only">
+    if case.allowed.has(:work_on) {
+      <button
+        class.primary={case.next_question is none}
+        disabled={case.basis.clues.is_empty()}
+        on.click={
+          await Server.review.submit(@decision.seen)
+          toasts.show("The case has been sent for approval.", kind: :success)
+        }
+      >
+        <Icon name={icons.send}/>"Send for approval"
+      </button>
+    }
+    if case.allowed.has(:take_back) {
+      <button on.click={await Server.review.take_back(@decision.seen)}>"Take back"</button>
+    }
+    if case.allowed.has(:decide) {
+      <button on.click={@open = :send_back}>"Send back"</button>
+      <button class="primary" on.click={await approve()}>
+        <Icon name={icons.stamp}/>"Approve"
+      </button>
+    }
+    if case.status is :approved {
+      <button on.click={Window.print()}><Icon name={icons.printer}/>"Print"</button>
+    }
+  </div>
+  match @open {
+    some(:send_back) => <SendBackDialog
+      on.send={await Server.review.send_back(@decision.seen, value)}
+      on.close={@open = none}
+    />
+    none => {}
+  }
+}
+
+fn estimate_in_words(case: CaseView) -> Text {
+  listed = months.runs(case.best_months).map(run => run.label()).join(", ")
+  count = case.best_months.size
+  if count == 1 {
+    "The estimate is {listed}."
+  } else {
+    "{count} months fit equally well: {listed}."
+  }
+}
+
+view SendBackDialog(on.send: Reason, on.close) {
+  fn send(reason: Reason) {
+    await on.send(reason)
+    await on.close()
+  }
+
+  <dialog.Dialog aria-label="Send the case back" on.close={on.close()}>
+    <h2>"Send the case back"</h2>
+    <form on.submit={await send(form)}>
+      <div>
+        <label>
+          "What should the registrar do?" <textarea name="reason" required autofocus></textarea>
+        </label>
+      </div>
+      <footer>
+        <button type="button" on.click={on.close()}>"Cancel"</button>
+        <button class="primary">"Send to the registrar"</button>
+      </footer>
+    </form>
+  </dialog.Dialog>
+}

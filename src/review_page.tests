@@ -1,0 +1,64 @@
+// A case's way to approval, as the registrar and the supervisor each see it.
+import test_tabs { css }
+import server/scenarios { becomes_true, wait }
+import ../share/estimate { event }
+import ./calendar { correct_to }
+import ./cases { look }
+import ./interview { play_with_case }
+import ./interview_page { shown_estimate }
+import ./review { interview_and_submit, three_harvests }
+
+with scenarios, test_tabs
+
+test "a case is sent, sent back with a reason, sent again and taken back" {
+  play_with_case((boss, ann, id) => {
+    desk = ann.open_tab("/cases/{id}")
+    expect desk.is_disabled("Send for approval")
+    desk.click("After")
+    desk.click("Send for approval")
+    expect not desk.is_visible("Before") and not desk.is_visible("Approve")
+
+    office = boss.open_tab("/cases/{id}")
+    office.click("Send back")
+    office.type("What should the registrar do?", "Ask about the harvest.")
+    office.click("Send to the registrar")
+    expect office.count(css("dialog")) == 0 and not office.is_visible("Before")
+    expect becomes_true(15s, () => desk.is_visible("Sent back: Ask about the harvest."))
+    desk.click("Before")
+    desk.click("Send for approval")
+    desk.click("Take back")
+    expect desk.is_visible("In interview") and desk.is_visible("Question 3")
+  })
+}
+
+test "an approved estimate stays on the screen when the calendar is corrected" {
+  play_with_case((boss, ann, id) => {
+    interview_and_submit(ann, id)
+    office = boss.open_tab("/cases/{id}")
+    office.click("Approve")
+    expect office.has_text(css("dialog"), "9 months fit equally well: {three_harvests.join(", ")}.")
+    office.click("Approve for good")
+    expect office.is_visible("Approved by Supervisor") and office.is_visible("Interviewed by ann")
+    expect not office.has_text(css(".seal"), "has since changed")
+
+    correct_to(boss, event("the flood", "1981-08", "1981-08"))
+    desk = ann.open_tab("/cases/{id}")
+    expect shown_estimate(desk) == three_harvests and desk.is_visible("Aug – Sep 1979")
+    expect desk.has_text(css(".seal"), "The calendar has since changed for the flood.")
+    desk.click("Cases")
+    expect desk.texts(css(".summary")) == ["9 months in Nov 1979 – Jan 1982"]
+  })
+}
+
+test "an approval is stopped if the estimate moves while the supervisor is confirming it" {
+  play_with_case((boss, ann, id) => {
+    interview_and_submit(ann, id)
+    office = boss.open_tab("/cases/{id}")
+    office.click("Approve")
+    correct_to(boss, event("the flood", "1981-08", "1981-08"))
+    wait(15s)
+    office.click("Approve for good")
+    expect office.has_text(css("body"), "has changed since") and look(ann, id).status is :waiting
+    expect shown_estimate(office) == ["Nov 1981 – Jan 1982"]
+  })
+}
