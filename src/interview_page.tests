@@ -85,3 +85,34 @@ test "a change to the calendar never swaps the question that's being asked" {
     expect question(tab) == "Was the birth before, during or after the eclipse?"
   })
 }
+
+test "an answer is changed, and then removed so that it's asked again" {
+  play_with_case((_, ann, id) => {
+    tab = ann.open_tab("/cases/{id}")
+    tab.click("After")
+    tab.click("Change the answer about the flood")
+    tab.type("Answer", "Before")
+    tab.click("Save")
+    expect shown_estimate(tab) == ["Jan 1975 – Aug 1979"]
+    expect question(tab) == "Was the birth before, during or after the fire?"
+    tab.click("Change the answer about the flood")
+    tab.click("Remove")
+    expect shown_estimate(tab) == ["Jan 1975 – Dec 1984"] and question(tab) == about_the_flood
+  })
+}
+
+test "a range is widened without losing its answers, and the case is then deleted" {
+  play_with_case((_, ann, id) => {
+    tab = ann.open_tab("/cases/{id}")
+    tab.click("Before")
+    tab.click("More")
+    tab.click("Edit details and years")
+    tab.type("Earliest year", "1970")
+    tab.click("Save")
+    expect shown_estimate(tab) == ["Jan 1970 – Aug 1979"]
+    tab.click("More")
+    tab.click("Delete the case")
+    tab.click("Delete")
+    expect tab.is_visible("There are no cases yet. Open one to begin an interview.")
+  })
+}

@@ -2,6 +2,7 @@
 import test_tabs { css }
 import server/scenarios { becomes_true, wait }
 import ../share/estimate { event }
+import ./account { registrar }
 import ./calendar { correct_to }
 import ./cases { look }
 import ./interview { play_with_case }
@@ -60,5 +61,18 @@ test "an approval is stopped if the estimate moves while the supervisor is confi
     office.click("Approve for good")
     expect office.has_text(css("body"), "has changed since") and look(ann, id).status is :waiting
     expect shown_estimate(office) == ["Nov 1981 – Jan 1982"]
+  })
+}
+
+test "a case that's handed over leaves its first registrar's screen" {
+  play_with_case((boss, ann, id) => {
+    (bo, desk, office) =
+      (registrar("bo"), ann.open_tab("/cases/{id}"), boss.open_tab("/cases/{id}"))
+    office.click("More")
+    office.click("Hand to another registrar")
+    office.type("New registrar", "bo (bo@example.com)")
+    office.click("Hand over")
+    expect office.is_visible("Handed it to bo") and bo.open_tab("/").is_visible("Mina Das")
+    expect becomes_true(15s, () => desk.has_text(css("h1"), "This case isn't among yours."))
   })
 }

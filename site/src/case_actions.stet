@@ -1,13 +1,17 @@
 // The buttons that move a case along. The server says which of them this user gets.
 import calls
 import icons { Icon }
+import router
 import widgets/dialog
+import widgets/menus
 import widgets/toasts
 import ../../share/months
 import ../../src/case_view { CaseView }
+import ../../src/cases
 import ../../src/review { Reason }
+import ./case_forms { DetailsDialog, HandOverDialog }
 
-type OpenDialog = send_back
+type OpenDialog = send_back | details | hand_over
 
 pub view CaseActions(case: CaseView) {
   live decision = calls.deciding_on(case.basis)
@@ -25,7 +29,32 @@ pub view CaseActions(case: CaseView) {
     }
   }
 
+  fn delete() {
+    title = "Delete the case of {case.details.name}?"
+    if await dialog.confirm(
+      title,
+      "Its answers go with it.",
+      accept: "Delete",
+      is_destructive: true,
+    ) {
+      await Server.cases.delete(@decision.seen)
+      router.replace("/")
+    }
+  }
+
   <div class="row screen-only">
+    if case.allowed.has(:work_on) or case.allowed.has(:hand_over) {
+      <menus.Menu class="ghost icon" aria-label="More">
+        view label() { <Icon name={icons.ellipsis}/> }
+        if case.allowed.has(:hand_over) {
+          <menus.MenuItem on.click={@open = :hand_over}>"Hand to another registrar"</menus.MenuItem>
+        }
+        if case.allowed.has(:work_on) {
+          <menus.MenuItem on.click={@open = :details}>"Edit details and years"</menus.MenuItem>
+          <menus.MenuItem on.click={await delete()}>"Delete the case"</menus.MenuItem>
+        }
+      </menus.Menu>
+    }
     if case.allowed.has(:work_on) {
       <button
         class.primary={case.next_question is none}
@@ -54,6 +83,15 @@ pub view CaseActions(case: CaseView) {
   match @open {
     some(:send_back) => <SendBackDialog
       on.send={await Server.review.send_back(@decision.seen, value)}
+      on.close={@open = none}
+    />
+    some(:details) => <DetailsDialog
+      id={case.basis.id}
+      details={case.details}
+      on.close={@open = none}
+    />
+    some(:hand_over) => <HandOverDialog
+      on.choose={await Server.review.hand_over(@decision.seen, value)}
       on.close={@open = none}
     />
     none => {}

@@ -1,7 +1,9 @@
 // The timeline: how many answers each month fits, and under that the months that each answer fits.
+import icons { Icon }
 import ../../share/estimate { Clue, Verdict }
 import ../../share/months { Span }
 import ../../src/case_view { CaseView }
+import ./answer_dialog { AnswerDialog }
 import ./timeline_scale { bars, close_up, left_percent, runs_where, width_percent, year_ticks }
 
 // Any more months than this are too narrow to label.
@@ -96,6 +98,7 @@ view ClueLane(case: CaseView, clue: Clue, window: Span) {
           <small class="objection">{objection(case, clue, @verdict)}</small>
         }
       </div>
+      if case.allowed.has(:work_on) { <ChangeButton case_id={case.basis.id} clue={clue}/> }
     </div>
     <div class="track">
       for run in months.runs(case.best_months) key run.first {
@@ -119,6 +122,22 @@ view ClueLane(case: CaseView, clue: Clue, window: Span) {
       }
     </div>
   </div>
+}
+
+view ChangeButton(case_id: Text, clue: Clue) {
+  var is_open = false
+
+  <button
+    class="ghost icon screen-only"
+    aria-label="Change the answer about {clue.landmark.name}"
+    data-tip="Change or remove"
+    on.click={@is_open = true}
+  >
+    <Icon name={icons.pencil}/>
+  </button>
+  if @is_open {
+    <AnswerDialog case_id={case_id} clue={clue} on.close={@is_open = false}/>
+  }
 }
 
 view Mark(window: Span, span: Span, children: view(), ...div) {

@@ -1,0 +1,51 @@
+// The dialog that changes an answer or removes it.
+import calls
+import editing { Draft }
+import widgets/dialog
+import ../../share/estimate { Clue }
+import ../../share/questions
+import ../../src/interview { Response }
+import ./layout { Field }
+
+pub view AnswerDialog(case_id: Text, clue: Clue, on.close) {
+  live saved = Response { reply: clue.reply, remark: clue.remark }
+  live decision = calls.deciding_on(@saved)
+  var draft = Draft.of(@saved)
+
+  <dialog.Dialog aria-label="Change an answer" on.close={on.close()}>
+    <h2>{questions.wording(clue.landmark)}</h2>
+    <form
+      edits={edit @draft}
+      key={clue.landmark.id}
+      on.submit={
+        await Server.interview.change(case_id, clue.landmark.id, form)
+        on.close()
+      }
+    >
+      <label>
+        "Answer"
+        <select value={edit @draft.reply}>
+          for reply in estimate.replies_to(clue.landmark.timing) + [:dont_know] key reply {
+            <option value={reply.name}>{reply.label}</option>
+          }
+        </select>
+      </label>
+      <Field label="What they said" value={edit @draft.remark} autocomplete="off"/>
+      <p class="muted">"The earlier answer stays in the case's history."</p>
+      <footer>
+        <button
+          type="button"
+          class="ghost"
+          on.click={
+            await Server.interview.remove(case_id, clue.landmark.id, @decision.seen)
+            await on.close()
+          }
+        >
+          "Remove"
+        </button>
+        <button type="button" class="end" on.click={on.close()}>"Cancel"</button>
+        <button class="primary">"Save"</button>
+      </footer>
+    </form>
+  </dialog.Dialog>
+}
