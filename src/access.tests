@@ -44,6 +44,7 @@ fn set_up_users(name: Str) -> Customer {
     staff_only: [
       "/_calls/people/*",
       "/_calls/account/rename",
+      "/_calls/example_calendar/*",
       "/_calls/calendar/* except /_calls/calendar/list",
     ],
     refused: [(signed_out, "/_calls/account/my_name")],

@@ -6,6 +6,7 @@ import ./account_mail
 import ./calendar
 import ./case_list
 import ./cases
+import ./example_calendar
 import ./interview
 import ./people
 import ./reset
@@ -25,6 +26,7 @@ pub fn add(edit router: backend.Router) {
   calendar.add_routes(edit router)
   case_list.add_routes(edit router)
   cases.add_routes(edit router)
+  example_calendar.add_routes(edit router)
   interview.add_routes(edit router)
   people.add_routes(edit router)
   reset.add_routes(edit router)

@@ -2,10 +2,12 @@
 import fields
 import icons { Icon }
 import extra/data_table
+import widgets/dialog
 import ../../share/landmarks { Landmark, Season }
 import ../../share/months
 import ../../src/account
 import ../../src/calendar
+import ../../src/example_calendar
 import ./landmark_forms { CorrectionDialog, NewLandmarkDialog }
 import ./layout { Shell }
 
@@ -28,11 +30,7 @@ view CalendarScreen() at "/calendar" in Shell {
     }
   </header>
   if @landmarks.is_empty() {
-    <div class="empty">
-      <Icon name={icons.calendar_range}/>
-      <h2>"The calendar is empty."</h2>
-      <p>"A supervisor adds the floods, elections and harvests that people here remember."</p>
-    </div>
+    <EmptyCalendar may_edit={@may_edit}/>
   } else {
     <Seasons landmarks={@landmarks} may_edit={@may_edit} on.correct={@correcting_id = value}/>
     <Events landmarks={@landmarks} may_edit={@may_edit} on.correct={@correcting_id = value}/>
@@ -41,6 +39,24 @@ view CalendarScreen() at "/calendar" in Shell {
   if @landmarks.first_where(it => it.id == @correcting_id) is some(landmark) {
     <CorrectionDialog key={landmark.id} landmark={landmark} on.close={@correcting_id = ""}/>
   }
+}
+
+view EmptyCalendar(may_edit: Bool) {
+  fn load_example() {
+    warning = "Its events are made up, so use it only for a trial or for training."
+    if await dialog.confirm("Load the example?", warning, accept: "Load it") {
+      await Server.example_calendar.load()
+    }
+  }
+
+  <div class="empty">
+    <Icon name={icons.calendar_range}/>
+    <h2>"The calendar is empty."</h2>
+    <p>"A supervisor adds the floods, elections and harvests that people here remember."</p>
+    if may_edit {
+      <button on.click={await load_example()}>"Load an example calendar"</button>
+    }
+  </div>
 }
 
 view Seasons(landmarks: List<Landmark>, may_edit: Bool, on.correct: Text) {

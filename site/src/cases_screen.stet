@@ -3,6 +3,7 @@ import icons { Icon }
 import extra/data_table { FilterOption, Query }
 import ../../share/case_details { Status }
 import ../../src/account
+import ../../src/calendar
 import ../../src/case_list { CaseRow }
 import ./case_forms { NewCaseDialog }
 import ./case_screen { StatusBadge }
@@ -23,6 +24,7 @@ view CasesScreen(
     page_size: @page_size,
   })
 
+  live landmarks = await Server.calendar.list()
   live is_supervisor = await Server.account.is_supervisor()
   live query = Query {
     search: @search,
@@ -56,6 +58,14 @@ view CasesScreen(
       <Icon name={icons.plus}/>"Open a case"
     </button>
   </header>
+  if @is_supervisor and @landmarks.is_empty() {
+    <p class="alert primary">
+      <span>
+        "An interview needs events and seasons to ask about. "
+        <a href="/calendar">"Begin with the calendar"</a>
+      </span>
+    </p>
+  }
   <div class="counts">
     for (status, count) in @found.counts key status {
       is_chosen = @filter == "status:{status.name}"
