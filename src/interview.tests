@@ -6,16 +6,23 @@ import ./calendar { add_landmark, correct_to, named, withdraw }
 import ./cases { estimate_of, look, open_case }
 import ./main { play }
 
-// Starts a district with a small calendar, and gives the scene the supervisor, the registrar Ann,
-// and the id of her case for 1975 to 1984.
-pub fn play_with_case(scene: fn(TestClient, TestClient, Text)) {
+// Starts a district with a small calendar.
+pub fn play_with_calendar(scene: fn()) {
   play(() => {
-    (boss, ann) = (supervisor(), registrar("ann"))
+    boss = supervisor()
     add_landmark(boss, event("the fire", "1977-02", "1977-02"))
     add_landmark(boss, event("the flood", "1979-08", "1979-09"))
     add_landmark(boss, event("the election", "1982-05", "1982-05"))
     add_landmark(boss, season("the harvest", 10, 0))
-    scene(boss, ann, open_case(ann))
+    scene()
+  })
+}
+
+// Also gives the scene the supervisor, the registrar Ann, and the id of her case for 1975 to 1984.
+pub fn play_with_case(scene: fn(TestClient, TestClient, Text)) {
+  play_with_calendar(() => {
+    ann = registrar("ann")
+    scene(supervisor(), ann, open_case(ann))
   })
 }
 
