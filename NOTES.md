@@ -22,12 +22,13 @@ The estimate:
 - The next question is the one that best halves the remaining months, and is never one that was already asked.
 - Every answer that disagrees with a month of the estimate is marked.
 - A supervisor approves just what they were shown. If the answers or their dates have changed since, they have to look again.
+- An approval fixes every month that fits best, by the case's answers and that day's calendar.
 - An approved case never changes and is never deleted, even if the calendar is corrected.
 - A case's history is only ever added to.
 
 ## Other rules that a user would notice
 - Someone born in the month of a flood may have come before it, during it or after it. So an event's first month also fits "before", and its last month also fits "after".
-- A season may run over the new year, but can't fill the whole year.
+- A season is made of whole months, so "not during" rules out all of them. It may run over the new year, but can't fill the whole year.
 - "Best halves" means that the least helpful answer leaves the fewest months. A question is only suggested if some answer to it would narrow the estimate.
 - Years begin at 1900. An event can't be in the future, and a case's range stops at the month in which it was opened. A month counts as begun once it has begun anywhere on Earth.
 - A supervisor can change their own name. A registrar keeps the one that they were invited under.

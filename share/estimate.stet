@@ -1,5 +1,5 @@
 // What an interview's answers say about the month of birth.
-import ./landmarks { Landmark, Note, Timing }
+import ./landmarks { Landmark, Note, Season, Timing }
 import ./months { Month, Span }
 
 pub table Reply | label: Str {
@@ -37,6 +37,8 @@ pub data Clue { landmark: Landmark, reply: Reply, remark: Note = "" }
 pub fn Clue.counts(self) -> Bool { @reply != :dont_know and not @landmark.is_withdrawn }
 
 pub fn Clue.fits(self, month: Month) -> Bool {
+  claim result == (allows(@landmark.timing, @reply, month) and not @landmark.is_withdrawn)
+
   @counts() and allows(@landmark.timing, @reply, month)
 }
 
@@ -106,6 +108,37 @@ pub proof fn dont_know_never_shifts(
   require identical(with_it, earlier + [shrug] + later) and identical(without, earlier + later)
   claim every month: Month {
     best_months(range, with_it).has(month) == best_months(range, without).has(month)
+  }
+}
+
+// A day is a month and a day of that month. Whichever days an event began and ended on, the reply
+// that's true of the day of birth fits its month, and no reply fits a month on its wrong side.
+pub proof fn replies_agree_with_days(
+  span: Span,
+  began_on: Int,
+  ended_on: Int,
+  born: Month,
+  on: Int,
+) {
+  spec is_before = born < span.first or (born == span.first and on < began_on)
+  spec is_after = born > span.last or (born == span.last and on > ended_on)
+  claim if is_before { allows(:event(span), :before, born) }
+  claim if is_after { allows(:event(span), :after, born) }
+  claim if not is_before and not is_after { allows(:event(span), :during, born) }
+  claim if born < span.first {
+    every reply: Reply { allows(:event(span), reply, born) == (reply == :before) }
+  }
+
+  claim if born > span.last {
+    every reply: Reply { allows(:event(span), reply, born) == (reply == :after) }
+  }
+}
+
+// A month is either in a season or out of it, so just one reply fits.
+pub proof fn one_reply_fits_a_season(season: Season, born: Month) {
+  spec true_reply = if season.has(born % 12) { Reply.during } else { Reply.not_during }
+  claim every reply: Reply {
+    allows(:season(season), reply, born) == (reply == true_reply)
   }
 }
 

@@ -1,4 +1,4 @@
-import ./landmarks { LandmarkName, Season }
+import ./landmarks { LandmarkName }
 import ./months { MonthOfYear, span }
 
 pub fn event(name: LandmarkName, first: Str, last: Str) -> Landmark {

@@ -31,10 +31,15 @@ fn most_left(timing: Timing, remaining: [Month]) -> Int {
 }
 
 pub fn can_narrow(timing: Timing, remaining: [Month]) -> Bool {
+  claim result == any reply: Reply { 0 < months_left(timing, reply, remaining) < remaining.size }
+
   replies_to(timing).any(reply => 0 < months_left(timing, reply, remaining) < remaining.size)
 }
 
 pub fn is_unasked(landmark: Landmark, clues: [Clue]) -> Bool {
+  claim result
+    == (not landmark.is_withdrawn and every clue in clues { clue.landmark.id != landmark.id })
+
   not landmark.is_withdrawn and not clues.any(clue => clue.landmark.id == landmark.id)
 }
 

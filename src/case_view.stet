@@ -39,28 +39,22 @@ pub data CaseView {
   allowed: List<Action>,
 }
 
-// The answers, with the dates that the calendar has today.
-fn todays_clues(db: State, file: CaseFile) -> List<Clue> {
-  file.answers.map(answer => Clue {
-    landmark: db.calendar.get(answer.landmark_id) else panic("a landmark is never deleted"),
-    reply: answer.reply,
-    remark: answer.remark,
-  })
-}
-
 pub data Findings { clues: List<Clue>, best_months: List<Month> }
 
 pub fn findings(db: State, file: CaseFile) -> Findings {
   // Whatever the calendar says now, an approved case shows what was approved.
   claim if file.stage is :approved(approval) {
     result.best_months == approval.months and result.clues == approval.clues
+  } else {
+    result.clues == db.clues_for(file)
+      and result.best_months == estimate.best_months(file.range, result.clues)
   }
 
   if file.stage is :approved(approval) {
     return Findings { clues: approval.clues, best_months: approval.months }
   }
 
-  clues = todays_clues(db, file)
+  clues = db.clues_for(file)
   Findings { best_months: estimate.best_months(file.range, clues), clues }
 }
 

@@ -5,6 +5,7 @@ import server/private_rows { Private }
 import server/saved_state
 import server/store
 import ../share/case_details { Status }
+import ../share/estimate { Clue }
 import ../share/landmarks { Landmark }
 import ./case_file { CaseFile }
 import ./roles { Role }
@@ -24,6 +25,19 @@ pub type State {
 }
 
 pub State is store.Tables
+
+// A case's answers, with the dates that the calendar has today.
+pub fn State.clues_for(self, file: CaseFile) -> List<Clue> {
+  claim result.size == file.answers.size and every i, answer in file.answers {
+    result[i].reply == answer.reply and @calendar.get(answer.landmark_id) == result[i].landmark
+  }
+
+  file.answers.map(answer => Clue {
+    landmark: @calendar.get(answer.landmark_id) else panic("a landmark is never deleted"),
+    reply: answer.reply,
+    remark: answer.remark,
+  })
+}
 
 pub const database = saved_state.Database<State>.new()
 
@@ -73,6 +87,16 @@ pub State is saved_state.Stored {
       tx.keeps_rule("only a supervisor approves, and only a case that's waiting", rightly_approved)
     proved require kept_approval
 
+    approval_is_sound = cases.all_changes(before.cases, (_, _, new_row) => {
+      file = inside(new_row else return true)
+      :approved(approval) = file.stage else return true
+      approval.clues == after.clues_for(file)
+        and approval.months == estimate.best_months(file.range, approval.clues)
+    })
+
+    kept_sound = tx.keeps_rule("an approval has just the months that fit best", approval_is_sound)
+    proved require kept_sound
+
     only_own_cases = cases.all_old_rows(before.cases, row => row.owner == tx.user_id)
       and cases.all_new_values(before.cases, row => row.owner, owner => owner == tx.user_id)
     kept_own_cases =
@@ -97,7 +121,8 @@ pub State is saved_state.Stored {
       earlier.size <= later.size and later[..earlier.size] == earlier
     })
 
-    tx.guard_rule("a case's history is only added to", history_grows)
+    kept_history = tx.keeps_rule("a case's history is only added to", history_grows)
+    proved require kept_history
   }
 }
 

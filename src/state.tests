@@ -6,7 +6,14 @@ import ../share/months { span }
 import ./case_file { Answer, Approval, Stage, Step }
 
 const supervisor_rank = Role.supervisor.rank()
-const approval = Approval { supervisor: "Sue", at: Moment.epoch(), clues: [], months: [1978 * 12] }
+
+// With no answers, all of the range fits equally well.
+const approval = Approval {
+  supervisor: "Sue",
+  at: Moment.epoch(),
+  clues: [],
+  months: span("1975-01", "1979-12").months(),
+}
 
 fn case_at(stage: Stage) -> CaseFile {
   CaseFile {
@@ -61,7 +68,7 @@ test "a landmark is never deleted" {
 }
 
 test "an approved case never changes" {
-  moved = Approval { ..approval, months: [1979 * 12] }
+  moved = Approval { ..approval, supervisor: "Sam" }
   expect not may_save(each("ann", "sue"), "approved", case_at(each(:waiting, :approved(moved))))
   expect not is_allowed("sue", supervisor_rank, current => current.cases.remove("approved"))
 }
@@ -71,6 +78,16 @@ test "only a supervisor approves, and only a case that's waiting" {
   expect may_save("sue", "waiting", approved)
   expect not may_save("ann", "waiting", approved)
   expect not may_save("sue", each("open", "new"), approved)
+}
+
+test "an approval has just the months that fit best" {
+  one_of_the_ties = Approval { ..approval, months: [1978 * 12] }
+  expect not may_save("sue", "waiting", case_at(:approved(one_of_the_ties)))
+
+  never_said = [Clue { landmark: season("harvest", 10, 0), reply: :during }]
+  harvests = estimate.best_months(span("1975-01", "1979-12"), never_said)
+  made_up = Approval { ..approval, clues: never_said, months: harvests }
+  expect not may_save("sue", "waiting", case_at(:approved(made_up)))
 }
 
 test "a registrar touches only their own cases" {
