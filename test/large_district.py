@@ -1,0 +1,108 @@
+#!/usr/bin/env python3
+"""Runs the built server with a large district's data, kills it, and reads the data back."""
+import http.client
+import json
+import os
+import subprocess
+import tempfile
+import time
+from concurrent.futures import ThreadPoolExecutor
+
+PORT = int(os.environ["PORT"])
+CASES = 10_000
+YEARS = range(1900, 2025)
+LOGIN = {"email": "sue@example.com", "password": "a-password"}
+
+
+def start(folder):
+    settings = {"DATA": folder, "ADMIN_EMAIL": LOGIN["email"], "ADMIN_PASSWORD": LOGIN["password"]}
+    server = subprocess.Popen(
+        [os.environ["PROGRAM"]], env=os.environ | settings, stdout=subprocess.PIPE, stderr=subprocess.DEVNULL
+    )
+    assert server.stdout.readline().startswith(b"ready"), "the server didn't start"
+    return server
+
+
+class Supervisor:
+    def __init__(self, cookie=""):
+        self.connection = http.client.HTTPConnection("127.0.0.1", PORT, timeout=60)
+        self.cookie = cookie
+        if not cookie:
+            self.call("account/sign_in", **LOGIN)
+
+    def call(self, export, **arguments):
+        headers = {"content-type": "application/json", "cookie": self.cookie}
+        self.connection.request("POST", f"/_calls/{export}", json.dumps(arguments), headers)
+        reply = self.connection.getresponse()
+        body = reply.read()
+        assert reply.status == 200, f"{export} got {reply.status}: {body}"
+        self.cookie = self.cookie or reply.headers["set-cookie"].split(";")[0]
+        return json.loads(body)
+
+    def timed(self, what, export, **arguments):
+        began = time.monotonic()
+        result = self.call(export, **arguments)
+        print(f"{what}: {(time.monotonic() - began) * 1000:.0f} ms")
+        return result
+
+    def open_case(self, name):
+        details = {"name": name, "birthplace": "", "informant": ""}
+        return self.call("cases/open", details=details | {"earliest_year": YEARS[0], "latest_year": YEARS[-1]})
+
+    def answer(self, case_id, landmark, reply):
+        asked = {"landmark_id": landmark["id"], "name": landmark["name"]}
+        self.call("interview/record", id=case_id, asked=asked, response={"reply": reply})
+
+
+def add_an_event_each_quarter(sue):
+    for year in YEARS:
+        for month in (0, 3, 6, 9):
+            dates = {"event": {"start": {"of_year": month, "year": year}}}
+            sue.call("calendar/add", details={"name": f"fair {month} of {year}", "cue": "", "dates": dates})
+
+
+def open_many_cases(cookie, numbers, landmarks):
+    sue = Supervisor(cookie)
+    for number in numbers:
+        case_id = sue.open_case(f"Person {number}")
+        for landmark in landmarks:
+            sue.answer(case_id, landmark, "after")
+
+
+def approve_the_longest_interview(sue, calendar, born):
+    """Answers truthfully about every event in the calendar."""
+    case_id = sue.open_case("Mina Das")
+    for landmark in calendar:
+        sue.answer(case_id, landmark, "before" if born < landmark["timing"]["event"]["first"] else "after")
+    for step in ("review/submit", "review/approve"):
+        basis = sue.timed("reading the longest interview", "cases/get", id=case_id)["basis"]
+        sue.timed(step, step, seen=basis)
+    return case_id
+
+
+with tempfile.TemporaryDirectory() as folder:
+    server = start(folder)
+    try:
+        sue = Supervisor()
+        add_an_event_each_quarter(sue)
+        calendar = sue.call("calendar/list")
+        with ThreadPoolExecutor(8) as pool:
+            list(pool.map(lambda n: open_many_cases(sue.cookie, range(n, CASES, 8), calendar[:3]), range(8)))
+
+        sue = Supervisor(sue.cookie)
+        may_1979 = 1979 * 12 + 4
+        case_id = approve_the_longest_interview(sue, calendar, born=may_1979)
+
+        server.kill()
+        server.wait()
+        server = start(folder)
+        sue = Supervisor()
+        april_to_july = list(range(may_1979 - 1, may_1979 + 3))
+        assert sue.call("cases/get", id=case_id)["best_months"] == april_to_july
+        assert sue.timed("the list", "case_list/list", query={})["page"]["total"] == CASES + 1
+        assert sue.timed("a search", "case_list/list", query={"search": "mina"})["page"]["total"] == 1
+        by_name = sue.timed("a long page", "case_list/list", query={"sort": "name", "page_size": 100})
+        assert by_name["page"]["rows"][0]["name"] == "Mina Das"
+    finally:
+        server.kill()
+        server.wait()
