@@ -1,11 +1,11 @@
 // A case's way to approval, as the registrar and the supervisor each see it.
 import test_tabs { css }
 import server/scenarios { becomes_true, wait }
-import ../share/estimate { event }
+import ../share/estimate { Reply, event }
 import ./account { registrar }
 import ./calendar { correct_to }
-import ./cases { look }
-import ./interview { play_with_case }
+import ./cases { as_seen, look }
+import ./interview { answer, play_with_case }
 import ./interview_page { shown_estimate }
 import ./review { interview_and_submit, three_harvests }
 
@@ -29,6 +29,51 @@ test "a case is sent, sent back with a reason, sent again and taken back" {
     desk.click("Send for approval")
     desk.click("Take back")
     expect desk.is_visible("In interview") and desk.is_visible("Question 3")
+  })
+}
+
+test "a supervisor is told what's weak about a case, and what isn't" {
+  (answers, expected): (List<(Text, Reply)>, List<Text>) = each(
+    (
+      [("the flood", :after), ("the election", :before), ("the harvest", :during)],
+      [
+        "The answers agree.",
+        "Nothing else in the calendar can narrow it.",
+        "It lies inside the range of years.",
+      ],
+    ),
+    (
+      [("the flood", :after), ("the harvest", :dont_know)],
+      [
+        "It rests on a single answer.",
+        "Asking about the election could narrow it.",
+        "It reaches the edge of the range, at Dec 1984.",
+      ],
+    ),
+    (
+      [("the fire", :before), ("the flood", :during)],
+      [
+        "The answers don't all agree.",
+        "Asking about the harvest could narrow it.",
+        "It reaches the edge of the range, at Jan 1975.",
+      ],
+    ),
+    (
+      [("the fire", :dont_know)],
+      [
+        "No answer counts, so this is just the range of years.",
+        "Asking about the flood could narrow it.",
+        "It reaches both edges of the range.",
+      ],
+    ),
+  )
+
+  play_with_case((boss, ann, id) => {
+    for (name, reply) in answers { answer(ann, id, name, reply) }
+    ann.send(Server.review.submit(as_seen(ann, id)))
+    office = boss.open_tab("/cases/{id}")
+    expect office.texts(css(".review li")) == expected
+    expect office.count(css(".review .doubt")) == if answers.size == 3 { 0 } else { 3 }
   })
 }
 

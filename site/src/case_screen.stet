@@ -8,6 +8,7 @@ import ./case_actions { CaseActions }
 import ./estimate_card { EstimateCard }
 import ./layout { Shell }
 import ./question_card { QuestionCard }
+import ./review_card { ReviewCard }
 import ./timeline { Timeline }
 
 view CaseScreen(id: Text) at "/cases/{id}" in Shell {
@@ -28,6 +29,7 @@ view CaseScreen(id: Text) at "/cases/{id}" in Shell {
       <QuestionCard key={(@case.basis.revision, @case.basis.clues.size)} case={@case}/>
     }
     <EstimateCard case={@case}/>
+    if @case.status is :waiting { <ReviewCard case={@case}/> }
     if @case.seal is some(seal) { <ApprovalCard seal={seal}/> }
   </div>
   <Timeline case={@case}/>

@@ -9,7 +9,11 @@ pub view EstimateCard(case: CaseView) {
 
   <section class="card stack estimate" aria-label="Estimate">
     <p class="eyebrow">
-      if case.status is :approved { "Approved estimate" } else { "Estimate so far" }
+      match case.status {
+        :interviewing | :sent_back => "Estimate so far"
+        :waiting => "Proposed estimate"
+        :approved => "Approved estimate"
+      }
     </p>
     if @best is [only] {
       <h2>"{months.name(months.of_year(only))} {months.year_of(only)}"</h2>

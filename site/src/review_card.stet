@@ -1,0 +1,52 @@
+// What a supervisor should weigh before approving a case. None of it stops an approval.
+import icons { Icon }
+import ../../share/months
+import ../../src/case_view { CaseView }
+
+data Check { is_fine: Bool, text: Text }
+
+pub view ReviewCard(case: CaseView) {
+  live checks = [agreement(case), thoroughness(case), room_in_range(case)]
+
+  <section class="card stack review" aria-label="Review">
+    <p class="eyebrow">
+      if case.allowed.has(:decide) { "Before you approve" } else { "What the supervisor will weigh" }
+    </p>
+    <ul>
+      for check in @checks key check.text {
+        <li class.doubt={not check.is_fine}>
+          <Icon name={if check.is_fine { icons.circle_check } else { icons.triangle_alert }}/>
+          {check.text}
+        </li>
+      }
+    </ul>
+  </section>
+}
+
+fn fine(text: Str) -> Check { Check { is_fine: true, text } }
+fn doubt(text: Str) -> Check { Check { is_fine: false, text } }
+
+fn agreement(case: CaseView) -> Check {
+  counted = case.basis.clues.filter(clue => clue.counts())
+  if counted.is_empty() { return doubt("No answer counts, so this is just the range of years.") }
+  if counted.any(clue => clue.verdict(case.best_months).disagrees()) {
+    return doubt("The answers don't all agree.")
+  }
+
+  if counted.size == 1 { doubt("It rests on a single answer.") } else { fine("The answers agree.") }
+}
+
+fn thoroughness(case: CaseView) -> Check {
+  landmark = case.next_question else return fine("Nothing else in the calendar can narrow it.")
+  doubt("Asking about {landmark.name} could narrow it.")
+}
+
+// The range is only the registrar's guess, so an estimate that it cuts short may leave out the birth.
+fn room_in_range(case: CaseView) -> Check {
+  edges = [case.range.first, case.range.last].filter(month => case.best_months.has(month))
+  match edges {
+    [] => fine("It lies inside the range of years.")
+    [edge] => doubt("It reaches the edge of the range, at {months.label(edge)}.")
+    else => doubt("It reaches both edges of the range.")
+  }
+}
