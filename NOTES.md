@@ -31,7 +31,7 @@ The estimate:
 - A season is made of whole months, so "not during" rules out all of them. It may run over the new year, but can't fill the whole year.
 - "Best halves" means that the least helpful answer leaves the fewest months. A question is only suggested if some answer to it would narrow the estimate.
 - Years begin at 1900. An event can't be in the future, and a case's range stops at the month in which it was opened. A month counts as begun once it has begun anywhere on Earth.
-- A supervisor can change their own name. A registrar keeps the one that they were invited under.
+- Only a supervisor can change a name, their own or anyone's. Histories and approvals keep the name that they were made under.
 - An event or a season is withdrawn, and never deleted. It's then not asked about, and answers about it stop counting in cases that aren't approved. It can be restored.
 - Two events or seasons that are in use can't share a name, and an event can't be turned into a season.
 - A registrar can delete their own case unless it's waiting or approved. Its number isn't used again.

@@ -12,10 +12,14 @@ export query my_name(user: User, db: State) -> Text { name_of(db, user.id) }
 
 export query is_supervisor(user: User) -> Bool { roles.is_supervisor(user.role) }
 
-// Names go on approvals, so a registrar keeps the one that they were invited under.
+// Names go on approvals, so a registrar can't choose their own.
 export mutation rename(staff: Staff, edit db: State, name: Edit<UserName>) -> UserName {
-  new_name = name.over(db.names.get(staff.id) else fail calls.not_found())
-  db.names.put(staff.id, new_name)
+  change_name(edit db, staff.id, name)
+}
+
+pub fn change_name(edit db: State, id: Str, name: Edit<UserName>) -> UserName {
+  new_name = name.over(db.names.get(id) else fail calls.not_found("That account has been removed."))
+  db.names.put(id, new_name)
   new_name
 }
 

@@ -3,6 +3,8 @@
 //
 // Nothing here sets a password or an address, since whoever can do that can sign in as anyone, and
 // read what's private to them. People choose their own passwords, by a link that's mailed to them.
+import calls { Edit }
+import fields
 import server/backend { After, Staff, Tx }
 import server/members
 import server/password_reset
@@ -25,26 +27,36 @@ pub fn add_first_supervisor() {
   )
 }
 
+pub type Standing = active | invited | disabled
+
 pub data Person {
   key id: Text,
-  name: Text,
+  name: UserName,
   email: Text,
   role: Role,
-  is_invited: Bool,
-  is_disabled: Bool,
+  standing: Standing,
   may_change: Bool,
 }
+
+pub Person is fields.Fields
 
 export query list(staff: Staff) -> List<Person> {
   database.members().list().items.map(member => Person {
     id: member.id,
-    name: account.name_of(database.state(), member.id),
+    name: database.state().names.get(member.id) else "Unnamed",
     email: member.name,
     role: roles.with_rank(member.role),
-    is_invited: member.invited,
-    is_disabled: member.disabled,
+    standing: standing_of(member),
     may_change: member.id != staff.id,
   })
+}
+
+pub fn standing_of(member: members.Member) -> Standing {
+  if member.disabled { :disabled } else if member.invited { :invited } else { :active }
+}
+
+export mutation rename(_: Staff, edit db: State, id: Text, name: Edit<UserName>) -> UserName {
+  account.change_name(edit db, id, name)
 }
 
 // Adds a member, and mails them a link. Until they've used it, inviting them again sends a new one.

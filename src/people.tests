@@ -1,4 +1,4 @@
-import test_tabs { open_tab }
+import test_tabs { BrowserTab, css }
 import server/scenarios { TestClient, anonymous, checkpoint }
 import ./account { mailed_code, signed_in }
 import ./main { play }
@@ -19,10 +19,16 @@ fn id_of(staff: TestClient, name: Str) -> Text {
   copy (everyone.first_where(it => it.email == "{name}@example.com") else panic("not listed")).id
 }
 
+fn manage_ann(office: BrowserTab, choice: Str) {
+  office.click("Manage ann@example.com")
+  office.click(choice)
+}
+
 test "a supervisor invites another, demotes them, and disables them" with scenarios, test_tabs {
   play(() => {
     (office, since) = (signed_in("admin").open_tab("/account"), checkpoint())
     office.click("People")
+    office.click("Invite someone")
     office.type("Their name", "ann")
     office.type("Their email", "ann@example.com")
     office.type("Their role", "supervisor")
@@ -31,14 +37,36 @@ test "a supervisor invites another, demotes them, and disables them" with scenar
 
     ann = signed_in("ann")
     expect ann.send(Server.people.list()).size == 2
-    office.click("Make ann@example.com registrar")
+    manage_ann(office, "Make them a registrar")
     expect ann.send(Server.people.list()) fails e and e.kind is :forbidden
-    office.click("Disable ann@example.com")
+    manage_ann(office, "Disable their account")
     expect ann.send(Server.people.list()) fails e and e.kind is :signed_out
+    expect office.texts(css(".role")) == ["registrar", "supervisor"]
+    expect office.texts(css(".standing")) == ["disabled", "active"]
   })
 }
 
-test "a registrar can't invite anyone, give a role or disable an account" with scenarios {
+test "an invitation is corrected, sent again and withdrawn" with scenarios, test_tabs {
+  play(() => {
+    (boss, since) = (signed_in("admin"), checkpoint())
+    boss.send(Server.people.invite("An Roy", "ann@example.com", :registrar))
+    first_code = mailed_code("ann", since)
+    office = boss.open_tab("/people")
+    manage_ann(office, "Correct their name")
+    office.type("Their name", "Ann Roy")
+    office.click("Save")
+
+    later = checkpoint()
+    manage_ann(office, "Send a new link")
+    expect mailed_code("ann", later) != first_code
+    expect office.texts(css(".identity strong")) == ["Ann Roy", "Supervisor"]
+    expect office.texts(css(".standing")) == ["invited", "active"]
+    manage_ann(office, "Withdraw the invitation")
+    expect office.texts(css(".identity strong")) == ["Supervisor"]
+  })
+}
+
+test "a registrar can't invite anyone, or change an account" with scenarios {
   play(() => {
     ((ann, ann_id), (_, bo_id)) = (invited("ann"), invited("bo"))
     for call in [
@@ -48,6 +76,9 @@ test "a registrar can't invite anyone, give a role or disable an account" with s
     ] {
       expect ann.send(call) fails e and e.kind is :forbidden
     }
+
+    renaming = Server.people.rename(ann_id, Edit.of("ann", "Supervisor"))
+    expect ann.send(renaming) fails e and e.kind is :forbidden
   })
 }
 

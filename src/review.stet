@@ -6,6 +6,7 @@ import ./account
 import ./case_file { Approval }
 import ./case_view { Basis, Findings }
 import ./cases { save_step }
+import ./people
 import ./state { State }
 
 pub type Reason = Text
@@ -65,7 +66,7 @@ export mutation hand_over(
   var case = case_as_seen(:hand_over, db, user, seen)
   if registrar_id == case.registrar_id { return }
   can_sign_in =
-    tx.members.get(registrar_id) is some(member) and not (member.disabled or member.invited)
+    tx.members.get(registrar_id) is some(member) and people.standing_of(member) is :active
   if not can_sign_in {
     fail calls.invalid("Choose someone who can sign in.", field: "registrar_id")
   }

@@ -84,7 +84,7 @@ pub view HandOverDialog(on.choose: Text, on.close) {
         "New registrar"
         <select name="registrar_id" required>
           <option value="">"Choose…"</option>
-          for person in @everyone else [] if not (person.is_disabled or person.is_invited) {
+          for person in @everyone else [] if person.standing is :active {
             <option value={person.id}>"{person.name} ({person.email})"</option>
           }
         </select>

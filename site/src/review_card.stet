@@ -10,7 +10,11 @@ pub view ReviewCard(case: CaseView) {
 
   <section class="card stack review" aria-label="Review">
     <p class="eyebrow">
-      if case.allowed.has(:decide) { "Before you approve" } else { "What the supervisor will weigh" }
+      if case.allowed.has(:decide) {
+        "Before you approve"
+      } else {
+        "What the supervisor will weigh"
+      }
     </p>
     <ul>
       for check in @checks key check.text {
@@ -28,7 +32,10 @@ fn doubt(text: Str) -> Check { Check { is_fine: false, text } }
 
 fn agreement(case: CaseView) -> Check {
   counted = case.basis.clues.filter(clue => clue.counts())
-  if counted.is_empty() { return doubt("No answer counts, so this is just the range of years.") }
+  if counted.is_empty() {
+    return doubt("No answer counts, so this is just the range of years.")
+  }
+
   if counted.any(clue => clue.verdict(case.best_months).disagrees()) {
     return doubt("The answers don't all agree.")
   }
@@ -41,7 +48,8 @@ fn thoroughness(case: CaseView) -> Check {
   doubt("Asking about {landmark.name} could narrow it.")
 }
 
-// The range is only the registrar's guess, so an estimate that it cuts short may leave out the birth.
+// The range is only the registrar's guess, so an estimate that it cuts short may leave out the
+// birth.
 fn room_in_range(case: CaseView) -> Check {
   edges = [case.range.first, case.range.last].filter(month => case.best_months.has(month))
   match edges {

@@ -1,0 +1,2 @@
+.identity { display: flex; align-items: center; gap: 0.75rem }
+.role, .standing { text-transform: capitalize }
