@@ -134,3 +134,18 @@ test "a season is drawn over the new year, and can be withdrawn" with scenarios,
     }
   })
 }
+
+test "the years that have an event in use are marked, up to this one" with scenarios, test_tabs {
+  play(() => {
+    boss = supervisor()
+    add_landmark(boss, season("the rains", 5, 8))
+    expect not boss.open_tab("/calendar").is_visible("Years with an event")
+    add_landmark(boss, event("the drought", "2013-11", "2015-02"))
+    add_landmark(boss, event("the fair", "2027-01", "2027-01"))
+    add_landmark(boss, event("the fire", "2001-06", "2001-06"))
+    withdraw(boss, "the fire")
+    tab = boss.open_tab("/calendar")
+    expect tab.texts(css(".years .covered")) == ["2013", "2014", "2015", "2027"]
+    expect tab.count(css(".years li")) == 18  // 2010 to 2027
+  })
+}

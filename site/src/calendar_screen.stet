@@ -10,6 +10,7 @@ import ../../src/calendar
 import ../../src/example_calendar
 import ./landmark_forms { CorrectionDialog, NewLandmarkDialog }
 import ./layout { Shell }
+import ./year_coverage { YearCoverage }
 
 view CalendarScreen() at "/calendar" in Shell {
   live landmarks = await Server.calendar.list()
@@ -33,6 +34,7 @@ view CalendarScreen() at "/calendar" in Shell {
     <EmptyCalendar may_edit={@may_edit}/>
   } else {
     <Seasons landmarks={@landmarks} may_edit={@may_edit} on.correct={@correcting_id = value}/>
+    <YearCoverage landmarks={@landmarks}/>
     <Events landmarks={@landmarks} may_edit={@may_edit} on.correct={@correcting_id = value}/>
   }
   if @is_adding { <NewLandmarkDialog on.close={@is_adding = false}/> }
