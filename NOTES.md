@@ -37,4 +37,5 @@ The estimate:
 - A registrar can delete their own case unless it's waiting or approved. Its number isn't used again.
 - A case has one answer for each event or season. Changing or removing one is written in its history.
 - A case needs at least one answer before it's sent for approval, and "don't know" will do. Its registrar can take it back until it's decided. A supervisor who sends it back has to say why.
+- The list of cases sums up an estimate that has more than three runs of months. The case itself shows them all.
 - A wide estimate, or one whose answers disagree, can still be approved. That's the supervisor's judgment.

@@ -4,13 +4,12 @@ import text_search
 import extra/data_table { Query, ServerPage }
 import server/backend { User }
 import ../share/case_details { Status }
-import ../share/months { Span }
+import ../share/months { Month, Span }
 import ./access { Case }
 import ./account
 import ./case_view { Findings }
 import ./state { State }
 
-// A list has no room for every month of an estimate, so `estimate` gives their number and bounds.
 pub data CaseRow {
   id: Text,
   number: Int,
@@ -60,7 +59,6 @@ fn sort(edit found: List<Case>, order: data_table.Sort) {
 
 fn row(db: State, case: Case) -> CaseRow {
   Findings { clues, best_months: best } = case_view.findings(db, case.file)
-  bounds = Span { first: best[0], last: best[best.size - 1] }.label()
   CaseRow {
     id: case.id,
     number: case.file.number,
@@ -68,7 +66,15 @@ fn row(db: State, case: Case) -> CaseRow {
     birthplace: case.file.details.birthplace,
     registrar: account.name_of(db, case.registrar_id),
     status: case.file.status(),
-    estimate: if best.size == 1 { bounds } else { "{best.size} months in {bounds}" },
+    estimate: summary(best),
     disagreeing: clues.count(clue => clue.verdict(best).disagrees()),
   }
+}
+
+// A row has room for three runs of months. With more, it gives just their number and bounds.
+fn summary(best: [Month]) -> Text {
+  runs = months.runs(best)
+  if runs.size <= 3 { return runs.map(run => run.label()).join(" or ") }
+  bounds = Span { first: best[0], last: best[best.size - 1] }
+  "{best.size} scattered months in {bounds.label()}"
 }

@@ -4,7 +4,7 @@ import ./account { registrar }
 import ./cases { open_case }
 import ./interview { answer, play_with_case }
 import ./main { play }
-import ./review { interview_and_submit }
+import ./review { interview_and_submit, three_harvests }
 
 with scenarios
 
@@ -33,12 +33,12 @@ test "the list and its counts cover just the cases that their reader may see" wi
     answer(bo, ravi, "the election", :during)
     answer(bo, ravi, "the flood", :after)
     answer(bo, ravi, "the fire", :before)
-    _ = open_case(bo, "Asha Roy")
+    answer(bo, open_case(bo, "Asha Roy"), "the harvest", :during)
 
     tab = boss.open_tab("/")
     expect tab.texts(css(".row-link")) == ["Asha Roy", "Ravi Sen", "Mina Das"]
     expect tab.texts(css(".summary"))
-      == ["120 months in Jan 1975 – Dec 1984", "May 1982", "9 months in Nov 1979 – Jan 1982"]
+      == ["30 scattered months in Jan 1975 – Dec 1984", "May 1982", three_harvests.join(" or ")]
     expect tab.texts(css("td .danger")) == ["1 answer disagrees"]
     expect tab.texts(css(".counts strong")) == ["2", "0", "1", "0"]
     tab.click("1 Awaiting approval")

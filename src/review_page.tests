@@ -92,7 +92,7 @@ test "an approved estimate stays on the screen when the calendar is corrected" {
     expect shown_estimate(desk) == three_harvests and desk.is_visible("Aug – Sep 1979")
     expect desk.has_text(css(".seal"), "The calendar has since changed for the flood.")
     desk.click("Cases")
-    expect desk.texts(css(".summary")) == ["9 months in Nov 1979 – Jan 1982"]
+    expect desk.texts(css(".summary")) == [three_harvests.join(" or ")]
   })
 }
 
