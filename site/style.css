@@ -5,6 +5,8 @@
 
 :root { --font-heading: "Iowan Old Style", "Palatino Linotype", Charter, Georgia, serif }
 
+.lobby { padding-top: clamp(1rem, 12dvh, 7rem) }
+.error-page { padding: 12dvh 1rem }
 .sign-in { width: 100%; max-width: 24rem; margin-inline: auto }
 .signed-out { visibility: hidden }
 .sign-in-again { width: 26rem; border: 0; background: none; box-shadow: none }

@@ -76,6 +76,15 @@ test "an answer that points outside the range says so" {
   })
 }
 
+test "a phone has room for the whole timeline, even if a year begins at its very end" {
+  play_with_case((_, ann, _) => {
+    id = ann.send(Server.cases.open(born_between(each(1972, 1950), 1990)))
+    tab = ann.open_tab("/cases/{id}")
+    tab.resize(390, 800)
+    expect not tab.overflows_horizontally(css("html"))
+  })
+}
+
 test "the widest range is drawn, with room for its labels" {
   play_with_case((_, ann, _) => {
     id = ann.send(Server.cases.open(born_between(1900, 2027)))

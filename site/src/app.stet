@@ -2,7 +2,7 @@
 // import that file here.
 import calls { CallError }
 import site
-import ./layout { Lobby }
+import ./layout { Layout }
 import ./account_screen
 import ./calendar_screen
 import ./case_screen
@@ -14,14 +14,16 @@ import ./sign_in { SignInForm }
 // The page's settings, which an ordinary app leaves as they are.
 const config = site.Config {}
 
-// This takes a screen's place if there's no such address, or if a query that the screen awaits is
-// refused.
-view ErrorPage(error: CallError) at else in Lobby {
+// This is drawn if there's no such address. It also takes the place of a screen, or of the Shell,
+// whose query is refused, so it can't count on any frame around it.
+view ErrorPage(error: CallError) at else in Layout {
   // If a session has just ended, the layout is already offering a sign-in.
   if error.kind is :signed_out and not Server.session_ended {
-    <SignInForm/>
+    <main class="flow narrow lobby"><SignInForm/></main>
   } else {
-    <h1>{error.message}</h1>
-    <a href="/">"Go to the cases"</a>
+    <div class="empty error-page">
+      <h1>{error.message}</h1>
+      <a class="button" href="/">"Go to the cases"</a>
+    </div>
   }
 }

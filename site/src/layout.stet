@@ -47,7 +47,7 @@ pub view Shell(children: view()) in Layout {
           </a>
         }
       </nav>
-      <div class="row">
+      <div class="row screen-only">
         <a class="button ghost" href="/account" aria-label="Your account">
           <Avatar name={@name}/><span class="wide-only">{@name}</span>
         </a>
@@ -59,7 +59,7 @@ pub view Shell(children: view()) in Layout {
 }
 
 // Goes around the screens that a visitor may see.
-pub view Lobby(children: view()) in Layout { <main class="flow narrow">children()</main> }
+pub view Lobby(children: view()) in Layout { <main class="flow narrow lobby">children()</main> }
 
 // An input and its label. If what's typed is refused, Stet puts the reason after the label, inside
 // the div.

@@ -6,7 +6,7 @@
 .track { position: relative; grid-column: -2; display: flex; align-items: center; min-height: 2rem }
 .track > div { position: absolute }
 
-.axis .track { height: 2.4rem; overflow: hidden; color: var(--muted-foreground); font-size: 0.75rem }
+.axis .track { height: 2.4rem; color: var(--muted-foreground); font-size: 0.75rem }
 .year { inset-block: 0; padding-left: 0.25rem; border-left: 1px solid var(--input); white-space: nowrap }
 .initial { bottom: 0; font-size: 0.65rem; text-align: center }
 

@@ -16,11 +16,12 @@ pub fn close_up(range: Span, best: [Month]) -> Span {
   }
 }
 
-// The Januaries to label, of which there's room for a dozen.
+// The Januaries to label, of which there's room for a dozen. One at the very end has no room.
 pub fn year_ticks(window: Span) -> List<Span> {
   step = [1, 2, 5, 10].first_where(years => window.size() <= years * 12 * 12) else 20
   januaries = window.months().filter(month => month % (step * 12) == 0)
-  januaries.map(month => Span { first: month, last: month })
+  ticks = januaries.map(month => Span { first: month, last: month })
+  ticks.filter(tick => left_percent(window, tick) < 96.0)
 }
 
 // Neighboring months that fit the same number of answers.
