@@ -39,6 +39,7 @@ test "the list and its counts cover just the cases that their reader may see" wi
     expect tab.texts(css(".row-link")) == ["Asha Roy", "Ravi Sen", "Mina Das"]
     expect tab.texts(css(".summary"))
       == ["30 scattered months in Jan 1975 – Dec 1984", "May 1982", three_harvests.join(" or ")]
+    expect tab.texts(css("tbody td:nth-child(4)")) == ["bo", "bo", "ann"]
     expect tab.texts(css("td .danger")) == ["1 answer disagrees"]
     expect tab.texts(css(".counts strong")) == ["2", "0", "1", "0"]
     tab.click("1 Awaiting approval")
@@ -51,13 +52,15 @@ test "the list and its counts cover just the cases that their reader may see" wi
 }
 
 test "the list is searched, sorted and cut into pages" {
-  play_with_case((boss, ann, _) => {
+  play_with_case((boss, ann, id) => {
+    interview_and_submit(ann, id)
     _ = open_case(ann, "Émile Roy")
     _ = open_case(registrar("bo"), "asha Roy")
     (query, names): (Query, Text) = each(
       (Query { search: "roy emile" }, "Émile Roy"),
       (Query { search: "bo" }, "asha Roy"),
       (Query { sort: "name" }, "asha Roy, Émile Roy, Mina Das"),
+      (Query { sort: "status" }, "Émile Roy, asha Roy, Mina Das"),
       (Query { page: 2, page_size: 2 }, "Mina Das"),
     )
     expect boss.send(Server.case_list.list(query)).page.rows.map(it => it.name).join(", ") == names

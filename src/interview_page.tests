@@ -57,6 +57,7 @@ test "a registrar asks about something else, and is warned of an answer that wou
     expect look(ann, id).basis.clues.size == 1
     tab.click("During")
     expect look(ann, id).basis.clues[1].remark == "We ran with the baby."
+    expect tab.texts(css(".clue q")) == ["We ran with the baby."]
     expect shown_estimate(tab) == ["Feb 1977", "Sep 1979 – Dec 1984"]
     expect tab.is_visible("2 answers disagree. See the timeline.")
   })

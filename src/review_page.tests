@@ -3,10 +3,11 @@ import test_tabs { css }
 import server/scenarios { becomes_true, wait }
 import ../share/estimate { Reply, event }
 import ./account { registrar }
-import ./calendar { correct_to }
+import ./calendar { correct_to, withdraw }
 import ./cases { as_seen, look }
 import ./interview { answer, play_with_case }
 import ./interview_page { shown_estimate }
+import ./people { invited }
 import ./review { interview_and_submit, three_harvests }
 
 with scenarios, test_tabs
@@ -119,5 +120,24 @@ test "a case that's handed over leaves its first registrar's screen" {
     office.click("Hand over")
     expect office.is_visible("Handed it to bo") and bo.open_tab("/").is_visible("Mina Das")
     expect becomes_true(15s, () => desk.has_text(css("h1"), "This case isn't among yours."))
+  })
+}
+
+test "an approved case names everyone who had a part in it" {
+  play_with_case((boss, ann, id) => {
+    (bo, bo_id) = invited("bo")
+    answer(ann, id, "the fire", :after)
+    boss.send(Server.review.hand_over(as_seen(boss, id), bo_id))
+    interview_and_submit(bo, id)
+    boss.send(Server.review.approve(as_seen(boss, id)))
+    withdraw(boss, "the harvest")
+
+    tab = bo.open_tab("/cases/{id}")
+    expect tab.is_visible("Case 1 · Born in Char Alipur · Informant: Her mother · Registrar: bo")
+    expect tab.is_visible("Interviewed by ann and bo")
+    expect tab.texts(css(".history small")).map(line => Text(line.cut(' ').0))
+      == ["ann", "Supervisor", "bo", "Supervisor"]
+    expect tab.has_text(css(".seal"), "The calendar has since changed for the harvest.")
+    expect shown_estimate(tab) == three_harvests
   })
 }

@@ -1,6 +1,7 @@
 // These read the timeline's drawing back.
 import test_tabs { BrowserTab, css }
 import server/scenarios
+import ./calendar { withdraw }
 import ./cases { born_between }
 import ./interview { answer, play_with_case }
 
@@ -49,6 +50,35 @@ test "a mark is as far along and as wide as its months, in the whole range and c
     tab.click("Close up")
     expect tab.texts(css(".year")) == ["1979", "1980", "1981", "1982"]
     expect marks(tab, 1, "best", "style") == ["height: 100%; left: 16.6667%; width: 68.75%;"]
+  })
+}
+
+test "tied months are carried down through each answer, beside its event" {
+  play_with_case((_, ann, id) => {
+    answer(ann, id, "the flood", :during)
+    answer(ann, id, "the fire", :during)
+    tab = ann.open_tab("/cases/{id}")
+
+    // The fire's month comes after 25 of the 120, and the flood's two come after 55.
+    (fire, flood) = ("left: 20.8333%; width: 0.833333%;", "left: 45.8333%; width: 1.66667%;")
+    expect marks(tab, 1, "best", "style") == ["height: 50%; {fire}", "height: 50%; {flood}"]
+    expect marks(tab, each(2, 3), "beam", "style") == [fire, flood]
+    expect marks(tab, 2, "event", "style") == [flood] and marks(tab, 3, "event", "style") == [fire]
+    expect tab.is_visible("Each fits 1 of 2 answers. The range began with 120 months.")
+  })
+}
+
+test "a short range has its months labeled, and an answer says why it isn't counted" {
+  play_with_case((boss, ann, _) => {
+    id = ann.send(Server.cases.open(born_between(1979, 1979)))
+    answer(ann, id, "the flood", :after)
+    answer(ann, id, "the harvest", :dont_know)
+    withdraw(boss, "the flood")
+    tab = ann.open_tab("/cases/{id}")
+    expect tab.texts(css(".initial")).join("") == "JFMAMJJASOND"
+    expect tab.texts(css(".uncounted"))
+      == ["Withdrawn from the calendar, so not counted", "Not counted"]
+    expect tab.is_visible("No answer has narrowed the range.")
   })
 }
 
