@@ -26,6 +26,10 @@ pub data CaseFile {
 }
 
 pub fn CaseFile.status(self) -> Status {
+  // The rules about approval go by the status.
+  claim (result == :approved) == (@stage is :approved(_))
+  claim (result == :waiting) == (@stage is :waiting)
+
   match @stage {
     :interviewing => :interviewing
     :sent_back(_) => :sent_back

@@ -62,9 +62,8 @@ pub State is saved_state.Stored {
     State { names, calendar, cases, last_case_number: _ } = after
     is_supervisor = roles.is_supervisor(tx.role)
 
-    names_are_kept =
-      names.all_changes(before.names, (id, _, _) => is_supervisor or id == tx.user_id)
-    tx.guard_rule("only a supervisor can set someone else's name", names_are_kept)
+    names_are_kept = names.all_changes(before.names, (_, _, _) => is_supervisor)
+    tx.guard_rule("only a supervisor sets a name", names_are_kept)
 
     calendar_is_kept = calendar.all_changes(before.calendar, (_, _, _) => is_supervisor)
     kept_calendar = tx.keeps_rule("only a supervisor changes the calendar", calendar_is_kept)

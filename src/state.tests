@@ -51,9 +51,8 @@ fn may_save(user_id: Str, id: Str, file: CaseFile, owner: Str = "ann") -> Bool {
   is_allowed(user_id, role, current => current.cases.put(id, Private(owner, copy file)))
 }
 
-test "only a supervisor can set someone else's name" {
-  expect is_allowed("ann", current => current.names.put("ann", "Ann"))
-  expect not is_allowed("bo", current => current.names.put("ann", "Ann"))
+test "only a supervisor sets a name" {
+  expect not is_allowed(each("ann", "bo"), current => current.names.put("ann", "Ann"))
   expect is_allowed("bo", supervisor_rank, current => current.names.put("ann", "Ann"))
 }
 
