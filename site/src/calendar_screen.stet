@@ -119,7 +119,12 @@ view Events(landmarks: List<Landmark>, may_edit: Bool, on.correct: Text) {
     <header>
       <h2>"Dated events"</h2><data_table.Search table={@table} label="Search events"/>
     </header>
-    <data_table.Table table={@table} label="Dated events" empty="There are no events yet." cards={false}>
+    <data_table.Table
+      table={@table}
+      label="Dated events"
+      empty="There are no events yet."
+      cards={false}
+    >
       view cell(row, field) {
         match field {
           "name" => <Title name={row.name} cue={row.cue} is_withdrawn={row.is_withdrawn}/>

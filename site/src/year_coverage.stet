@@ -8,6 +8,7 @@ pub view YearCoverage(landmarks: List<Landmark>) {
 
   earliest = @events.map(event => months.year_of(event.first)).min() else return
   this_year = months.year_of(@opened_in)
+
   <section>
     <hgroup>
       <h2>"Years with an event"</h2>
