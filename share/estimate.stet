@@ -12,6 +12,20 @@ pub table Reply | label: Str {
 
 // The replies to choose from, apart from "don't know", which any question allows.
 pub fn replies_to(timing: Timing) -> List<Reply> {
+  // Whenever the birth was, there's a true reply to choose.
+  claim every month: Month {
+    any reply in result { allows(timing, reply, month) }
+  }
+
+  claim every reply: Reply {
+    result.has(reply)
+      == if timing is :event(_) {
+        reply is :before | :during | :after
+      } else {
+        reply is :during | :not_during
+      }
+  }
+
   match timing {
     :event(_) => [:before, :during, :after]
     :season(_) => [:during, :not_during]
@@ -34,7 +48,11 @@ pub fn allows(timing: Timing, reply: Reply, month: Month) -> Bool {
 // An answer, together with the landmark that it's about.
 pub data Clue { landmark: Landmark, reply: Reply, remark: Note = "" }
 
-pub fn Clue.counts(self) -> Bool { @reply != :dont_know and not @landmark.is_withdrawn }
+pub fn Clue.counts(self) -> Bool {
+  claim result == not (@reply is :dont_know or @landmark.is_withdrawn)
+
+  @reply != :dont_know and not @landmark.is_withdrawn
+}
 
 pub fn Clue.fits(self, month: Month) -> Bool {
   claim result == (allows(@landmark.timing, @reply, month) and not @landmark.is_withdrawn)
@@ -43,7 +61,17 @@ pub fn Clue.fits(self, month: Month) -> Bool {
 }
 
 // How many of the answers this month fits.
-pub fn score(clues: [Clue], month: Month) -> Int { clues.count(clue => clue.fits(month)) }
+pub fn score(clues: [Clue], month: Month) -> Int {
+  // Each answer has one vote, however early or late it was given.
+  claim result == clues.sum(clue => vote(clue, month))
+
+  clues.count(clue => clue.fits(month))
+}
+
+spec fn vote(clue: Clue, month: Month) -> Int {
+  if clue.reply is :dont_know or clue.landmark.is_withdrawn { return 0 }
+  if allows(clue.landmark.timing, clue.reply, month) { 1 } else { 0 }
+}
 
 spec fn is_best(range: Span, clues: [Clue], month: Month) -> Bool {
   range.first <= month <= range.last and every other: Month {
@@ -89,13 +117,18 @@ pub fn Verdict.disagrees(self) -> Bool { self is :disputed | :outvoted }
 
 pub fn Clue.verdict(self, best: [Month]) -> Verdict {
   claim result.disagrees() == (@counts() and any month in best { not @fits(month) })
+  claim (result is :not_counted) == not @counts()
+  claim if result.disagrees() {
+    (result is :outvoted) == every month in best { not @fits(month) }
+  }
 
   if not @counts() { return :not_counted }
   if best.all(month => @fits(month)) { return :agrees }
   if best.any(month => @fits(month)) { :disputed } else { :outvoted }
 }
 
-// Wherever in an interview "don't know" is said, the estimate is what it would be without it.
+// Wherever in an interview "don't know" is said, the estimate is what it would be without it. The
+// same goes for an answer about something that has been withdrawn.
 pub proof fn dont_know_never_shifts(
   range: Span,
   earlier: [Clue],
@@ -104,10 +137,18 @@ pub proof fn dont_know_never_shifts(
   with_it: [Clue],
   without: [Clue],
 ) {
-  require shrug.reply == :dont_know
+  require shrug.reply == :dont_know or shrug.landmark.is_withdrawn
   require identical(with_it, earlier + [shrug] + later) and identical(without, earlier + later)
   claim every month: Month {
     best_months(range, with_it).has(month) == best_months(range, without).has(month)
+  }
+}
+
+// Nobody's estimate depends on the order in which they were asked.
+pub proof fn order_never_matters(range: Span, clues: [Clue], reordered: [Clue]) {
+  require is_permutation(reordered, clues)
+  claim every month: Month {
+    best_months(range, reordered).has(month) == best_months(range, clues).has(month)
   }
 }
 
@@ -132,6 +173,11 @@ pub proof fn replies_agree_with_days(
   claim if born > span.last {
     every reply: Reply { allows(:event(span), reply, born) == (reply == :after) }
   }
+
+  // While a long event goes on, only its first month may be before it, and only its last after it.
+  claim if born > span.first { not allows(:event(span), :before, born) }
+  claim if born < span.last { not allows(:event(span), :after, born) }
+  claim not allows(:event(span), :not_during, born) and not allows(:event(span), :dont_know, born)
 }
 
 // A month is either in a season or out of it, so just one reply fits.

@@ -15,8 +15,17 @@ pub fn month_in(year: Year, month: MonthOfYear) -> Month {
   year * 12 + month
 }
 
-pub fn year_of(month: Month) -> Year { month / 12 }
-pub fn of_year(month: Month) -> MonthOfYear { month % 12 }
+pub fn year_of(month: Month) -> Year {
+  claim result * 12 <= month < (result + 1) * 12
+
+  month / 12
+}
+
+pub fn of_year(month: Month) -> MonthOfYear {
+  claim year_of(month) * 12 + result == month
+
+  month % 12
+}
 
 // The latest month that has begun anywhere. The server doesn't know the district's time zone, and
 // none is more than 14 hours ahead of UTC.
@@ -32,7 +41,12 @@ pub fn label(month: Month) -> Text { "{short_name(of_year(month))} {year_of(mont
 // A run of months, with both ends included.
 pub data Span { first: Month, last: Month } where first <= last
 
-pub fn Span.has(self, month: Month) -> Bool { @first <= month <= @last }
+pub fn Span.has(self, month: Month) -> Bool {
+  claim result == not (month < @first or month > @last)
+
+  @first <= month <= @last
+}
+
 pub fn Span.size(self) -> Int { @last - @first + 1 }
 
 pub fn Span.label(self) -> Text {

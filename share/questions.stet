@@ -1,7 +1,7 @@
 // Choosing what to ask next.
 import ./estimate { Clue, Reply, allows, replies_to }
 import ./landmarks { Landmark, Timing }
-import ./months { Month }
+import ./months { Month, Span }
 
 pub fn wording(landmark: Landmark) -> Text {
   match landmark.timing {
@@ -12,6 +12,8 @@ pub fn wording(landmark: Landmark) -> Text {
 
 // How many of the remaining months fit this reply.
 pub fn months_left(timing: Timing, reply: Reply, remaining: [Month]) -> Int {
+  claim result == remaining.filter(month => allows(timing, reply, month)).size
+
   remaining.count(month => allows(timing, reply, month))
 }
 
@@ -49,10 +51,13 @@ fn is_worth_asking(landmark: Landmark, clues: [Clue], remaining: [Month]) -> Boo
 
 // The landmark that best halves the remaining months, or none if nothing can narrow them.
 pub fn next(calendar: [Landmark], clues: [Clue], remaining: [Month]) -> Landmark? {
-  claim (result is none) == every other in calendar { not is_worth_asking(other, clues, remaining) }
+  claim (result is none) == every other in calendar {
+    not is_unasked(other, clues) or not can_narrow(other.timing, remaining)
+  }
+
   claim if result is some(chosen) {
     calendar.has(chosen) and can_narrow(chosen.timing, remaining) and every other in calendar {
-      if is_worth_asking(other, clues, remaining) {
+      if is_unasked(other, clues) and can_narrow(other.timing, remaining) {
         most_left(chosen.timing, remaining) <= most_left(other.timing, remaining)
       }
     }
@@ -65,4 +70,22 @@ pub fn next(calendar: [Landmark], clues: [Clue], remaining: [Month]) -> Landmark
 
   candidates = calendar.filter(landmark => is_worth_asking(landmark, clues, remaining))
   candidates.min_by(landmark => most_left(landmark.timing, remaining))
+}
+
+// The count that a question is chosen by, and that its buttons show, comes true: after that reply,
+// the estimate has just so many months, and they're the ones that fit it.
+pub proof fn months_left_comes_true(range: Span, clues: [Clue], clue: Clue, with_it: [Clue]) {
+  spec remaining = estimate.best_months(range, clues)
+  spec left = months_left(clue.landmark.timing, clue.reply, remaining)
+
+  require identical(with_it, clues + [clue]) and not clue.landmark.is_withdrawn and left > 0
+
+  claim every month: Month {
+    estimate.best_months(range, with_it).has(month) == (remaining.has(month) and clue.fits(month))
+  }
+
+  claim estimate.best_months(range, with_it).size == left
+
+  spec fitting = remaining.filter(month => allows(clue.landmark.timing, clue.reply, month))
+  proof same_members_sorted(estimate.best_months(range, with_it), fitting, (a, b) => a < b)
 }
