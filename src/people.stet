@@ -23,7 +23,10 @@ pub fn add_first_supervisor() {
     "ADMIN_PASSWORD",
     database,
     Role.supervisor.rank(),
-    (draft, admin) => { draft.state.names.insert(admin.id, "Supervisor") },
+    (draft, admin) => {
+      if not roles.is_supervisor(draft.tx.role) { panic("the first account isn't a supervisor") }
+      draft.state.names.insert(admin.id, "Supervisor")
+    },
   )
 }
 

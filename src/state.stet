@@ -63,7 +63,8 @@ pub State is saved_state.Stored {
     is_supervisor = roles.is_supervisor(tx.role)
 
     names_are_kept = names.all_changes(before.names, (_, _, _) => is_supervisor)
-    tx.guard_rule("only a supervisor sets a name", names_are_kept)
+    kept_names = tx.keeps_rule("only a supervisor sets a name", names_are_kept)
+    proved require kept_names
 
     calendar_is_kept = calendar.all_changes(before.calendar, (_, _, _) => is_supervisor)
     kept_calendar = tx.keeps_rule("only a supervisor changes the calendar", calendar_is_kept)
@@ -102,6 +103,43 @@ pub State is saved_state.Stored {
       tx.keeps_rule("a registrar touches only their own cases", is_supervisor or only_own_cases)
     proved require kept_own_cases
 
+    rightly_moved = cases.all_changes(before.cases, (_, old_row, new_row) => {
+      (some(was), some(now)) = (old_row, new_row) else return true
+      inside(was).stage == inside(now).stage
+        or may_move(
+          inside(was).status(),
+          inside(now).status(),
+          was.owner == tx.user_id,
+          is_supervisor,
+        )
+    })
+
+    kept_moves = tx.keeps_rule(
+      "its registrar sends a case or takes it back, and a supervisor decides it",
+      rightly_moved,
+    )
+    proved require kept_moves
+
+    rightly_opened = cases.all_changes(before.cases, (_, old_row, new_row) => {
+      (none, some(row)) = (old_row, new_row) else return true
+      row.owner == tx.user_id and inside(row).stage is :interviewing
+    })
+
+    kept_opening =
+      tx.keeps_rule("a new case is in interview, with whoever opened it", rightly_opened)
+    proved require kept_opening
+
+    rightly_deleted = cases.all_changes(before.cases, (_, old_row, new_row) => {
+      (some(row), none) = (old_row, new_row) else return true
+      row.owner == tx.user_id and inside(row).stage is :interviewing | :sent_back(_)
+    })
+
+    kept_deletion = tx.keeps_rule(
+      "only its registrar deletes a case, and not while it's waiting",
+      rightly_deleted,
+    )
+    proved require kept_deletion
+
     evidence_is_kept = cases.all_changes(before.cases, (_, old_row, new_row) => {
       (some(was), some(now)) = (old_row, new_row) else return true
       inside(was).has_same_evidence(inside(now))
@@ -123,6 +161,15 @@ pub State is saved_state.Stored {
     kept_history = tx.keeps_rule("a case's history is only added to", history_grows)
     proved require kept_history
   }
+}
+
+// Who may move a case from one status to another. access.stet has a table of its own for the
+// routes, so that a mistake there doesn't change the rule too.
+table may_move(from: Status, to: Status, is_owner: Bool, is_supervisor: Bool) -> Bool {
+  :interviewing or :sent_back | :waiting                | true | _    => true
+  :waiting                    | :interviewing           | true | _    => true
+  :waiting                    | :sent_back or :approved | _    | true => true
+  _                           | _                       | _    | _    => false
 }
 
 // The rules may look inside any case, since they send nothing to anyone.

@@ -5,8 +5,6 @@ import ../share/estimate { season }
 import ../share/months { span }
 import ./case_file { Answer, Approval, Stage, Step }
 
-const supervisor_rank = Role.supervisor.rank()
-
 // With no answers, all of the range fits equally well.
 const approval = Approval {
   supervisor: "Sue",
@@ -15,7 +13,18 @@ const approval = Approval {
   months: span("1975-01", "1979-12").months(),
 }
 
-fn case_at(stage: Stage) -> CaseFile {
+fn approved_as(given: Approval) -> CaseFile {
+  CaseFile { ..case_at(:approved), stage: :approved(given) }
+}
+
+fn case_at(status: Status) -> CaseFile {
+  stage: Stage = match status {
+    :interviewing => :interviewing
+    :sent_back => :sent_back("Ask about the harvest.")
+    :waiting => :waiting
+    :approved => :approved(approval)
+  }
+
   CaseFile {
     number: 1,
     opened_at: Moment.epoch(),
@@ -32,72 +41,131 @@ fn case_at(stage: Stage) -> CaseFile {
   }
 }
 
-// Returns whether the rules let `user_id` make this edit, in a district where Ann has three cases.
-fn is_allowed(user_id: Str, role: Int = 0, make_edit: fn(edit State)) -> Bool {
-  var before = State {}
+// Returns the name of the rule that stops `user_id` from making this edit, or none if it's allowed.
+// Ann has a case at each stage, and Sue is the supervisor.
+fn refusal(user_id: Str, make_edit: fn(edit State)) -> Text? {
+  var before = State { last_case_number: 1 }
   before.calendar.put("harvest", season("harvest", 10, 0))
-  before.cases.put("open", Private("ann", case_at(:interviewing)))
-  before.cases.put("waiting", Private("ann", case_at(:waiting)))
-  before.cases.put("approved", Private("ann", case_at(:approved(approval))))
+  for status in Status.all {
+    before.cases.put(status.name, Private("ann", case_at(status)))
+  }
+
+  role = if user_id == "sue" { Role.supervisor.rank() } else { Role.registrar.rank() }
   var after = copy before, tx = saved_state.fake_tx(user_id, Moment.epoch(), role)
   make_edit(edit after)
   saved_state.run_rules(before, after, edit tx)
-  tx.broken_rule is none  // It's an Error, whose text() is the rule's message, or else its name.
+  "{(try tx.broken_rule).text()}"
 }
 
-// Sue is the supervisor.
-fn may_save(user_id: Str, id: Str, file: CaseFile, owner: Str = "ann") -> Bool {
-  role = if user_id == "sue" { supervisor_rank } else { 0 }
-  is_allowed(user_id, role, current => current.cases.put(id, Private(owner, copy file)))
+// Saves `file` in place of Ann's case that has this status.
+fn saving(user_id: Str, was: Status, file: CaseFile, owner: Str = "ann") -> Text? {
+  refusal(user_id, db => db.cases.put(was.name, Private(owner, copy file)))
+}
+
+fn opening(user_id: Str, file: CaseFile, owner: Str = "ann") -> Text? {
+  refusal(user_id, db => db.cases.put("new", Private(owner, copy file)))
+}
+
+fn deleting(user_id: Str, status: Status) -> Text? {
+  refusal(user_id, db => db.cases.remove(status.name))
 }
 
 test "only a supervisor sets a name" {
-  expect not is_allowed(each("ann", "bo"), current => current.names.put("ann", "Ann"))
-  expect is_allowed("bo", supervisor_rank, current => current.names.put("ann", "Ann"))
+  expect refusal(each("ann", "bo"), db => db.names.put("ann", "Ann"))
+    == "only a supervisor sets a name"
+  expect refusal("sue", db => db.names.put("ann", "Ann")) is none
 }
 
 test "only a supervisor changes the calendar" {
   rains = season("rains", 5, 8)
-  expect is_allowed("sue", supervisor_rank, current => current.calendar.put("1", rains))
-  expect not is_allowed("ann", current => current.calendar.put("1", rains))
+  expect refusal("sue", db => db.calendar.put("rains", rains)) is none
+  expect refusal("ann", db => db.calendar.put("rains", rains))
+    == "only a supervisor changes the calendar"
 }
 
 test "a landmark is never deleted" {
-  expect not is_allowed("sue", supervisor_rank, current => current.calendar.remove("harvest"))
+  expect refusal("sue", db => db.calendar.remove("harvest")) == "a landmark is never deleted"
 }
 
 test "an approved case never changes" {
-  moved = Approval { ..approval, supervisor: "Sam" }
-  expect not may_save(each("ann", "sue"), "approved", case_at(each(:waiting, :approved(moved))))
-  expect not is_allowed("sue", supervisor_rank, current => current.cases.remove("approved"))
+  rule = "an approved case never changes"
+  resigned = approved_as(Approval { ..approval, supervisor: "Sam" })
+  expect saving(each("ann", "sue"), :approved, each(case_at(:waiting), resigned)) == rule
+  expect deleting("sue", :approved) == rule
 }
 
 test "only a supervisor approves, and only a case that's waiting" {
-  approved = case_at(:approved(approval))
-  expect may_save("sue", "waiting", approved)
-  expect not may_save("ann", "waiting", approved)
-  expect not may_save("sue", each("open", "new"), approved)
+  rule = "only a supervisor approves, and only a case that's waiting"
+  expect saving("sue", :waiting, case_at(:approved)) is none
+  expect saving("ann", :waiting, case_at(:approved)) == rule
+  expect saving("sue", each(:interviewing, :sent_back), case_at(:approved)) == rule
+  expect opening("sue", case_at(:approved)) == rule
 }
 
 test "an approval has just the months that fit best" {
+  rule = "an approval has just the months that fit best"
   one_of_the_ties = Approval { ..approval, months: [1978 * 12] }
-  expect not may_save("sue", "waiting", case_at(:approved(one_of_the_ties)))
+  expect saving("sue", :waiting, approved_as(one_of_the_ties)) == rule
 
   never_said = [Clue { landmark: season("harvest", 10, 0), reply: :during }]
   harvests = estimate.best_months(span("1975-01", "1979-12"), never_said)
   made_up = Approval { ..approval, clues: never_said, months: harvests }
-  expect not may_save("sue", "waiting", case_at(:approved(made_up)))
+  expect saving("sue", :waiting, approved_as(made_up)) == rule
 }
 
 test "a registrar touches only their own cases" {
-  expect may_save("bo", "new", case_at(:interviewing), owner: "bo")
-  expect may_save("sue", "open", case_at(:interviewing), owner: "bo")
-  expect not may_save("bo", "new", case_at(:interviewing))
-  expect not may_save(each("ann", "bo"), "open", case_at(:interviewing), owner: "bo")
-  expect not is_allowed("bo", current => current.cases.remove("open"))
+  (rule, file) = ("a registrar touches only their own cases", case_at(:interviewing))
+  expect opening("bo", file, owner: "bo") is none
+  expect saving("sue", :interviewing, file, owner: "bo") is none
+  expect opening("bo", file) == rule
+  expect saving(each("ann", "bo"), :interviewing, file, owner: "bo") == rule
+  expect deleting("bo", :interviewing) == rule
+}
+
+test "its registrar sends a case or takes it back, and a supervisor decides it" {
+  var allowed = List<Text>()
+  for user_id in ["ann", "bo", "sue"] {
+    for from in Status.all {
+      for to in Status.all {
+        if from != to and saving(user_id, from, case_at(to)) is none {
+          allowed.push("{user_id}: {from.name} to {to.name}")
+        }
+      }
+    }
+  }
+
+  expect allowed == [
+    "ann: interviewing to waiting",
+    "ann: sent_back to waiting",
+    "ann: waiting to interviewing",
+    "sue: waiting to sent_back",
+    "sue: waiting to approved",
+  ]
+}
+
+test "nobody rewords the reason that a case was sent back for" {
+  reworded = CaseFile { ..case_at(:sent_back), stage: :sent_back("All is well.") }
+  expect saving(each("ann", "sue"), :sent_back, reworded)
+    == "its registrar sends a case or takes it back, and a supervisor decides it"
+}
+
+test "a new case is in interview, with whoever opened it" {
+  rule = "a new case is in interview, with whoever opened it"
+  expect opening("ann", case_at(:interviewing)) is none
+  expect opening("ann", case_at(each(:sent_back, :waiting))) == rule
+  expect opening("sue", case_at(:interviewing)) == rule
+}
+
+test "only its registrar deletes a case, and not while it's waiting" {
+  rule = "only its registrar deletes a case, and not while it's waiting"
+  status = each(Status.interviewing, :sent_back)
+  expect deleting("ann", status) is none
+  expect deleting("sue", status) == rule
+  expect deleting(each("ann", "sue"), :waiting) == rule
 }
 
 test "only its registrar changes a case's evidence, and not while it's waiting" {
+  rule = "only its registrar changes a case's evidence, and not while it's waiting"
   var changed = case_at(:waiting)
   match each(0..3) {
     0 => changed.details.name = "Rina"
@@ -110,15 +178,16 @@ test "only its registrar changes a case's evidence, and not while it's waiting" 
     })
   }
 
-  expect may_save("ann", "open", changed)
-  expect not may_save("sue", "open", changed)
-  expect not may_save("ann", "waiting", changed)
+  expect saving("ann", :waiting, changed) == rule
+  changed.stage = :interviewing
+  expect saving("ann", :interviewing, changed) is none
+  expect saving("sue", :interviewing, changed) == rule
 }
 
 test "a case's history is only added to" {
   var changed = case_at(:interviewing)
   changed.history.push(Step { at: Moment.epoch(), who: "Ann", what: "Removed an answer" })
-  expect may_save("ann", "open", changed)
+  expect saving("ann", :interviewing, changed) is none
   _ = changed.history.remove(0)
-  expect not may_save("ann", "open", changed)
+  expect saving("ann", :interviewing, changed) == "a case's history is only added to"
 }
