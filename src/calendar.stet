@@ -11,7 +11,9 @@ export query list(_: User, db: State) -> List<Landmark> { db.calendar.all().valu
 
 export mutation add(_: Staff, edit db: State, edit tx: Tx, details: Details) {
   timing = timing_of(details, tx.now)
-  save(edit db, Landmark { id: tx.new_id(), name: details.name, cue: details.cue, timing })
+  id = tx.new_id()
+  if db.calendar.has(id) { panic("a new id is already in use") }
+  save(edit db, Landmark { id, name: details.name, cue: details.cue, timing })
 }
 
 export mutation correct(
@@ -41,7 +43,9 @@ export mutation set_withdrawn(_: Staff, edit db: State, seen: Seen<Listing>, is_
 }
 
 pub fn find(db: State, id: Str) -> Landmark {
-  db.calendar.get(id) else fail calls.not_found("That isn't in the calendar.")
+  landmark = db.calendar.get(id) else fail calls.not_found("That isn't in the calendar.")
+  if landmark.id != id { panic("a landmark is saved under its own id") }
+  landmark
 }
 
 // With two landmarks of one name, a single memory would count as two answers.

@@ -41,3 +41,15 @@ pub fn CaseFile.status(self) -> Status {
 pub fn CaseFile.has_same_evidence(self, other: CaseFile) -> Bool {
   @details == other.details and @range == other.range and @answers == other.answers
 }
+
+pub fn CaseFile.has_one_answer_each(self) -> Bool {
+  claim result == every i, answer in @answers {
+    every j in 0..i { @answers[j].landmark_id != answer.landmark_id }
+  }
+
+  for i, answer in @answers {
+    if @answers[..i].any(earlier => earlier.landmark_id == answer.landmark_id) { return false }
+  }
+
+  true
+}

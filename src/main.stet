@@ -18,7 +18,11 @@ import ./routes
 import ./state { database }
 
 // Nothing can look inside a saved case but the rules and access.unlock, which says for whom.
-claim never uses private_rows.read_as except [access.unlock, state.State.rules]
+claim never uses private_rows.read_as except [
+  access.unlock,
+  state.State.rules,
+  state.State.invariants,
+]
 
 fn main() {
   system.private_file_modes()  // so that this machine's other users can't read what it saves

@@ -7,6 +7,7 @@ import server/store
 import ../share/case_details { Status }
 import ../share/estimate { Clue }
 import ../share/landmarks { Landmark }
+import ../share/months
 import ./case_file { CaseFile }
 import ./roles { Role }
 
@@ -161,6 +162,68 @@ pub State is saved_state.Stored {
     kept_history = tx.keeps_rule("a case's history is only added to", history_grows)
     proved require kept_history
   }
+
+  // These are true of the rows themselves, and a new release tests every row before it starts.
+  fn invariants(before: State, after: State, edit checks: saved_state.Checks) {
+    State { calendar, cases, .. } = after
+
+    answered_once = stays_true(cases, before.cases, file => file.has_one_answer_each())
+    kept_once = checks.keeps_rule("a case has one answer for each landmark", answered_once)
+    proved require kept_once
+
+    range_is_right = stays_true(cases, before.cases, file => {
+      file.details.range(months.current(file.opened_at)) == file.range
+    })
+
+    kept_range = checks.keeps_rule("a case's range is the one that its years give", range_is_right)
+    proved require kept_range
+
+    has_answers = stays_true(cases, before.cases, file => {
+      file.stage is :interviewing | :sent_back(_) or not file.answers.is_empty()
+    })
+
+    kept_answers = checks.keeps_rule("a case that has been sent has an answer", has_answers)
+    proved require kept_answers
+
+    // This takes two rules, since a change to the calendar could break it too.
+    replies_suit = cases.all_changes(before.cases, (_, old_row, new_row) => {
+      after.replies_suit(inside(new_row else return true))
+        or (old_row is some(was) and not before.replies_suit(inside(was)))
+    })
+
+    kept_replies = checks.keeps_rule("each reply suits a question in the calendar", replies_suit)
+    proved require kept_replies
+
+    kinds_stay = calendar.all_changes(before.calendar, (_, old_row, new_row) => {
+      (some(was), some(now)) = (old_row, new_row) else return true
+      (was.timing is :event(_)) == (now.timing is :event(_))
+    })
+
+    kept_kinds = checks.keeps_rule("an event stays an event, and a season a season", kinds_stay)
+    proved require kept_kinds
+
+    // Otherwise one landmark could be asked about, and counted, under two ids.
+    has_own_id = calendar.all_changes(before.calendar, (id, _, row) => row is none or row?.id == id)
+    kept_ids = checks.keeps_rule("a landmark is saved under its own id", has_own_id)
+    proved require kept_ids
+  }
+}
+
+// Whether each case that was added or edited passes the test. A proof starts from any rows at all,
+// so this lets off one that was failing already. There's none such, since a start tests them all.
+inline fn stays_true(cases: Cases, earlier: Cases, passes: fn(CaseFile) -> Bool) -> Bool {
+  cases.all_changes(earlier, (_, old_row, new_row) => {
+    passes(inside(new_row else return true)) or (old_row is some(was) and not passes(inside(was)))
+  })
+}
+
+type Cases = store.Table<Text, Private<CaseFile>>
+
+fn State.replies_suit(self, file: CaseFile) -> Bool {
+  file.answers.all(answer => {
+    @calendar.get(answer.landmark_id) is some(landmark)
+      and (answer.reply is :dont_know or estimate.replies_to(landmark.timing).has(answer.reply))
+  })
 }
 
 // Who may move a case from one status to another. access.stet has a table of its own for the

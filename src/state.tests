@@ -1,15 +1,23 @@
-// These tests break each rule in `State.rules` on purpose. The mutations never do, so nothing else
+// These tests break each rule and invariant on purpose. The mutations never do, so nothing else
 // would notice if a rule were weakened or removed. The same works for a rule that you add.
 import ../share/case_details { CaseDetails }
-import ../share/estimate { season }
+import ../share/estimate { Reply, event, season }
 import ../share/months { span }
 import ./case_file { Answer, Approval, Stage, Step }
 
-// With no answers, all of the range fits equally well.
+const today = Moment.epoch() + 24h * 365 * 57
+const harvest = season("harvest", 10, 0)
+const flood = event("flood", "1978-08", "1978-09")
+
+fn said(reply: Reply, about: Str) -> Answer {
+  Answer { landmark_id: about, reply, remark: "", interviewer: "Ann" }
+}
+
+// Each case has just one answer, "don't know", so all of its range fits equally well.
 const approval = Approval {
   supervisor: "Sue",
-  at: Moment.epoch(),
-  clues: [],
+  at: today,
+  clues: [Clue { landmark: harvest, reply: :dont_know }],
   months: span("1975-01", "1979-12").months(),
 }
 
@@ -27,7 +35,7 @@ fn case_at(status: Status) -> CaseFile {
 
   CaseFile {
     number: 1,
-    opened_at: Moment.epoch(),
+    opened_at: today,
     details: CaseDetails {
       name: "Mina",
       birthplace: "",
@@ -36,8 +44,9 @@ fn case_at(status: Status) -> CaseFile {
       latest_year: 1979,
     },
     range: span("1975-01", "1979-12"),
+    answers: [said(:dont_know, "harvest")],
     stage,
-    history: [Step { at: Moment.epoch(), who: "Ann", what: "Opened the case" }],
+    history: [Step { at: today, who: "Ann", what: "Opened the case" }],
   }
 }
 
@@ -45,13 +54,13 @@ fn case_at(status: Status) -> CaseFile {
 // Ann has a case at each stage, and Sue is the supervisor.
 fn refusal(user_id: Str, make_edit: fn(edit State)) -> Text? {
   var before = State { last_case_number: 1 }
-  before.calendar.put("harvest", season("harvest", 10, 0))
+  for landmark in [harvest, flood] { before.calendar.put(landmark.id, copy landmark) }
   for status in Status.all {
     before.cases.put(status.name, Private("ann", case_at(status)))
   }
 
   role = if user_id == "sue" { Role.supervisor.rank() } else { Role.registrar.rank() }
-  var after = copy before, tx = saved_state.fake_tx(user_id, Moment.epoch(), role)
+  var after = copy before, tx = saved_state.fake_tx(user_id, today, role)
   make_edit(edit after)
   saved_state.run_rules(before, after, edit tx)
   "{(try tx.broken_rule).text()}"
@@ -107,7 +116,7 @@ test "an approval has just the months that fit best" {
   one_of_the_ties = Approval { ..approval, months: [1978 * 12] }
   expect saving("sue", :waiting, approved_as(one_of_the_ties)) == rule
 
-  never_said = [Clue { landmark: season("harvest", 10, 0), reply: :during }]
+  never_said = [Clue { landmark: harvest, reply: :during }]
   harvests = estimate.best_months(span("1975-01", "1979-12"), never_said)
   made_up = Approval { ..approval, clues: never_said, months: harvests }
   expect saving("sue", :waiting, approved_as(made_up)) == rule
@@ -169,25 +178,82 @@ test "only its registrar changes a case's evidence, and not while it's waiting" 
   var changed = case_at(:waiting)
   match each(0..3) {
     0 => changed.details.name = "Rina"
-    1 => changed.range = span("1975-01", "1975-12")
-    else => changed.answers.push(Answer {
-      landmark_id: "harvest",
-      reply: :during,
-      remark: "",
-      interviewer: "Ann",
-    })
+    1 => {
+      changed.details.latest_year = 1975
+      changed.range = span("1975-01", "1975-12")
+    }
+    else => changed.answers.push(said(:during, "flood"))
   }
 
   expect saving("ann", :waiting, changed) == rule
   changed.stage = :interviewing
   expect saving("ann", :interviewing, changed) is none
   expect saving("sue", :interviewing, changed) == rule
+
+  just_the_range = CaseFile { ..case_at(:interviewing), range: span("1975-01", "1975-12") }
+  expect saving("sue", :interviewing, just_the_range) == rule
 }
 
 test "a case's history is only added to" {
   var changed = case_at(:interviewing)
-  changed.history.push(Step { at: Moment.epoch(), who: "Ann", what: "Removed an answer" })
+  changed.history.push(Step { at: today, who: "Ann", what: "Removed an answer" })
   expect saving("ann", :interviewing, changed) is none
   _ = changed.history.remove(0)
   expect saving("ann", :interviewing, changed) == "a case's history is only added to"
+}
+
+// ## The invariants
+
+fn answering(reply: Reply, about: Str) -> Text? {
+  var file = case_at(:interviewing)
+  file.answers.push(said(reply, about))
+  saving("ann", :interviewing, file)
+}
+
+test "a case has one answer for each landmark" {
+  rule = "a case has one answer for each landmark"
+  expect answering(each(:dont_know, :during), "harvest") == rule
+
+  var apart = case_at(:interviewing)
+  apart.answers += [said(:after, "flood"), said(:during, "harvest")]
+  expect saving("ann", :interviewing, apart) == rule
+}
+
+test "a case's range is the one that its years give" {
+  rule = "a case's range is the one that its years give"
+  var file = case_at(:interviewing)
+  match each(0..3) {
+    0 => file.details.latest_year = 1980
+    1 => file.range = span("1975-01", "1979-11")
+    else => file.opened_at = Moment.epoch() + 24h * 365 * 8  // Its range then runs into the future.
+  }
+
+  expect opening("ann", file) == rule
+}
+
+test "a case that has been sent has an answer" {
+  expect saving("ann", :interviewing, CaseFile { ..case_at(:waiting), answers: [] })
+    == "a case that has been sent has an answer"
+}
+
+test "each reply suits a question in the calendar" {
+  rule = "each reply suits a question in the calendar"
+  expect answering(each(:before, :during, :after, :dont_know), "flood") is none
+  expect answering(:not_during, "flood") == rule
+  expect answering(:dont_know, "no such id") == rule
+  before_a_season = CaseFile { ..case_at(:interviewing), answers: [said(:before, "harvest")] }
+  expect opening("ann", before_a_season) == rule
+}
+
+test "an event stays an event, and a season a season" {
+  turned = each(season("flood", 7, 8), event("harvest", "1978-11", "1978-12"))
+  expect refusal("sue", db => db.calendar.put(turned.id, turned))
+    == "an event stays an event, and a season a season"
+  expect refusal("sue", db => db.calendar.put("flood", event("flood", "1988-01", "1988-01")))
+    is none
+}
+
+test "a landmark is saved under its own id" {
+  expect refusal("sue", db => db.calendar.put("1", season("rains", 5, 8)))
+    == "a landmark is saved under its own id"
 }
