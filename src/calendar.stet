@@ -1,6 +1,5 @@
 // The district's calendar of events and seasons. Everyone reads it, and supervisors keep it.
 import calls { Edit, Seen }
-import unicode
 import server/backend { Staff, Tx, User }
 import ../share/landmark_details { Details, Listing }
 import ../share/landmarks { Landmark, Timing }
@@ -48,21 +47,13 @@ pub fn find(db: State, id: Str) -> Landmark {
   landmark
 }
 
-// With two landmarks of one name, a single memory would count as two answers.
 fn save(edit db: State, landmark: Landmark) {
-  wanted = name_key(landmark.name)
-  is_taken = db.calendar.all().values().any(other => {
-    other.id != landmark.id and not other.is_withdrawn and name_key(other.name) == wanted
-  })
-
-  if is_taken and not landmark.is_withdrawn {
+  if db.calendar.has_conflict(landmark.id, landmark) {
     fail calls.invalid("The calendar already has “{landmark.name}”.", field: "name")
   }
 
   db.calendar.put(landmark.id, landmark)
 }
-
-fn name_key(name: Str) -> Text { unicode.name_key(name).replace(" ", "") }
 
 fn timing_of(details: Details, now: Moment) -> Timing {
   match details.dates {

@@ -1,5 +1,6 @@
 // What the server saves, and the rules that it follows. Rows are held in memory, and each change is
 // synced to a log on disk before the reply is sent.
+import unicode
 import server/members
 import server/private_rows { Private }
 import server/saved_state
@@ -18,7 +19,9 @@ pub type UserName = Text
 pub type State {
   // By user id. Show these to others, and not email addresses.
   pub names: store.Table<Text, UserName> = store.Table(),
-  pub calendar: store.Table<Text, Landmark> = store.Table(),  // by id
+
+  // By id.
+  pub calendar: store.Table<Text, Landmark, store.InMemory, CalendarIndexes> = store.Table(),
 
   // By id. A case's owner is its registrar, and access.stet says who else may look inside.
   pub cases: store.Table<Text, Private<CaseFile>> = store.Table(),
@@ -26,6 +29,18 @@ pub type State {
 }
 
 pub State is store.Tables
+
+pub data CalendarIndexes { name: store.Index<Text> }
+
+// With two landmarks of one name, a single memory would count as two answers. The store refuses
+// any change that would leave two in use.
+pub CalendarIndexes is store.Indexes<Text, Landmark> {
+  fn add_keys(edit self, _id: Text, landmark: Landmark) {
+    if not landmark.is_withdrawn {
+      @name.add_unique(unicode.name_key(landmark.name).replace(" ", ""))
+    }
+  }
+}
 
 // A case's answers, with the dates that the calendar has today.
 pub fn State.clues_for(self, file: CaseFile) -> List<Clue> {
@@ -60,7 +75,7 @@ pub State is saved_state.Stored {
   // This runs after every change, and nothing is saved if a rule is broken. Each `proved require`
   // also shows that no mutation can break its rule.
   fn rules(before: State, after: State, edit tx: saved_state.Tx) {
-    State { names, calendar, cases, last_case_number: _ } = after
+    State { names, calendar, cases, last_case_number } = after
     is_supervisor = roles.is_supervisor(tx.role)
 
     names_are_kept = names.all_changes(before.names, (_, _, _) => is_supervisor)
@@ -129,6 +144,26 @@ pub State is saved_state.Stored {
     kept_opening =
       tx.keeps_rule("a new case is in interview, with whoever opened it", rightly_opened)
     proved require kept_opening
+
+    numbers_are_new = last_case_number >= before.last_case_number
+      and cases.all_changes(before.cases, (_, old_row, new_row) => {
+        (none, some(row)) = (old_row, new_row) else return true
+        before.last_case_number < inside(row).number <= last_case_number
+      })
+
+    kept_numbers = tx.keeps_rule("a case's number is never used again", numbers_are_new)
+    proved require kept_numbers
+
+    // A case's range stops at the month in which it was opened.
+    opening_is_kept = cases.all_changes(before.cases, (_, old_row, new_row) => {
+      file = inside(new_row else return true)
+      was = inside(old_row else return file.opened_at == tx.now)
+      file.number == was.number and file.opened_at == was.opened_at
+    })
+
+    kept_date =
+      tx.keeps_rule("a case keeps its number, and the time it was opened", opening_is_kept)
+    proved require kept_date
 
     rightly_deleted = cases.all_changes(before.cases, (_, old_row, new_row) => {
       (some(row), none) = (old_row, new_row) else return true

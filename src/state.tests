@@ -72,7 +72,10 @@ fn saving(user_id: Str, was: Status, file: CaseFile, owner: Str = "ann") -> Text
 }
 
 fn opening(user_id: Str, file: CaseFile, owner: Str = "ann") -> Text? {
-  refusal(user_id, db => db.cases.put("new", Private(owner, copy file)))
+  refusal(user_id, db => {
+    db.last_case_number = 2
+    db.cases.put("new", Private(owner, CaseFile { ..file, number: 2 }))
+  })
 }
 
 fn deleting(user_id: Str, status: Status) -> Text? {
@@ -165,6 +168,21 @@ test "a new case is in interview, with whoever opened it" {
   expect opening("sue", case_at(:interviewing)) == rule
 }
 
+test "a case's number is never used again" {
+  rule = "a case's number is never used again"
+  file = CaseFile { ..case_at(:interviewing), number: each(1, 2) }
+  expect refusal("ann", db => db.cases.put("new", Private("ann", copy file))) == rule
+  expect refusal("sue", db => { db.last_case_number = 0 }) == rule
+}
+
+test "a case keeps its number, and the time it was opened" {
+  rule = "a case keeps its number, and the time it was opened"
+  backdated = CaseFile { ..case_at(:interviewing), opened_at: today - 24h }
+  renumbered = CaseFile { ..case_at(:interviewing), number: 2 }
+  expect opening("ann", backdated) == rule
+  expect saving("ann", :interviewing, each(backdated, renumbered)) == rule
+}
+
 test "only its registrar deletes a case, and not while it's waiting" {
   rule = "only its registrar deletes a case, and not while it's waiting"
   status = each(Status.interviewing, :sent_back)
@@ -225,7 +243,10 @@ test "a case's range is the one that its years give" {
   match each(0..3) {
     0 => file.details.latest_year = 1980
     1 => file.range = span("1975-01", "1979-11")
-    else => file.opened_at = Moment.epoch() + 24h * 365 * 8  // Its range then runs into the future.
+    else => {
+      file.details.latest_year = 2030
+      file.range = span("1975-01", "2030-12")  // This runs past the month in which it was opened.
+    }
   }
 
   expect opening("ann", file) == rule
