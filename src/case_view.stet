@@ -10,9 +10,17 @@ import ./account
 import ./case_file { CaseFile }
 import ./state { State }
 
-// What a decision about a case rests on. The page sends it back, so that nobody decides on a case
-// that has changed since they looked. The `revision` moves with each line of the history.
-pub data Basis { id: Text, revision: Int, clues: List<Clue> }
+// What a decision about a case rests on. The page draws from it and sends it back, so that nobody
+// decides on a case that has changed since they looked. The `revision` moves with each line of the
+// history.
+pub data Basis {
+  id: Text,
+  revision: Int,
+  details: CaseDetails,
+  range: Span,
+  clues: List<Clue>,
+  best_months: List<Month>,
+}
 
 pub data HistoryLine { at: Moment, who: Text, what: Text }
 
@@ -27,13 +35,10 @@ pub data Seal {
 pub data CaseView {
   basis: Basis,
   number: Int,
-  details: CaseDetails,
   registrar: Text,
   status: Status,
   sent_back_because: Text?,
   seal: Seal?,
-  range: Span,
-  best_months: List<Month>,
   next_question: Landmark?,
   history: List<HistoryLine>,
   allowed: List<Action>,
@@ -59,23 +64,29 @@ pub fn findings(db: State, file: CaseFile) -> Findings {
 }
 
 pub fn basis(db: State, case: Case) -> Basis {
-  Basis { id: case.id, revision: case.file.history.size, clues: findings(db, case.file).clues }
+  file = case.file
+  Findings { clues, best_months } = findings(db, file)
+  Basis {
+    id: case.id,
+    revision: file.history.size,
+    details: file.details,
+    range: file.range,
+    clues,
+    best_months,
+  }
 }
 
 pub fn CaseView.new(db: State, user: User, case: Case) -> CaseView {
   file = case.file
-  Findings { clues, best_months } = findings(db, file)
+  shown = basis(db, case)
   CaseView {
-    basis: basis(db, case),
     number: file.number,
-    details: file.details,
     registrar: account.name_of(db, case.registrar_id),
     status: file.status(),
     sent_back_because: if file.stage is :sent_back(reason) { reason } else { none },
     seal: seal(db, file),
-    range: file.range,
-    next_question: questions.next(db.calendar.all().values(), clues, best_months),
-    best_months,
+    next_question: questions.next(db.calendar.all().values(), shown.clues, shown.best_months),
+    basis: shown,
     history: file.history.map(step => HistoryLine { at: step.at, who: step.who, what: step.what }),
     allowed: access.allowed(user, case),
   }

@@ -27,7 +27,7 @@ pub fn look(reader: TestClient, id: Str) -> CaseView { reader.send(Server.cases.
 pub fn as_seen(reader: TestClient, id: Str) -> Seen<Basis> { Seen.of(look(reader, id).basis) }
 
 pub fn estimate_of(reader: TestClient, id: Str) -> List<Text> {
-  months.runs(look(reader, id).best_months).map(run => run.label())
+  months.runs(look(reader, id).basis.best_months).map(run => run.label())
 }
 
 test "a case is seen by its registrar and the supervisor, and nobody else" with scenarios {

@@ -7,6 +7,7 @@ import ./case_file { Approval }
 import ./case_view { Basis, Findings }
 import ./cases { save_step }
 import ./people
+import ./roles
 import ./state { State }
 
 pub type Reason = Text
@@ -48,6 +49,27 @@ export mutation send_back(
 
 // allow(mass-assignment): what was seen is only compared.
 export mutation approve(user: User, edit db: State, edit tx: Tx, seen: Seen<Basis>) {
+  spec shown = seen.value
+
+  // What's approved is what the supervisor was shown: the same person, years, answers and months.
+  claim if succeeds {
+    db.file(shown.id) is some(file)
+      and file.stage is :approved(approval)
+      and file.details == shown.details
+      and file.range == shown.range
+      and approval.clues == shown.clues
+      and approval.months == shown.best_months
+  }
+
+  claim db.cases.differs_only_at(old db.cases, shown.id)
+
+  // A supervisor is only refused if the case isn't waiting, or isn't as they saw it.
+  claim succeeds
+    == (roles.is_supervisor(user.role)
+      and (old db).file(shown.id) is some(file)
+      and file.stage is :waiting
+      and shown == case_view.basis(old db, Case { id: shown.id, registrar_id: "", file }))
+
   var case = case_as_seen(:decide, db, user, seen)
   Findings { clues, best_months } = case_view.findings(db, case.file)
   supervisor = account.name_of(db, user.id)

@@ -1,6 +1,7 @@
 import tasks
 import server/scenarios { TestClient, kill, start }
 import ../share/estimate { event }
+import ../share/months { span }
 import ./account { registrar }
 import ./calendar { correct_to, named, withdraw }
 import ./cases { as_seen, born_between, estimate_of, look }
@@ -105,6 +106,25 @@ test "a supervisor can't approve what has changed since they looked" with scenar
     }
 
     expect boss.send(Server.review.approve(stale)) fails e and e.code == "changed_elsewhere"
+  })
+}
+
+test "an approval is refused if any part of what was shown isn't the case's" with scenarios {
+  play_with_case((boss, ann, id) => {
+    interview_and_submit(ann, id)
+    real = look(boss, id).basis
+    for shown in [
+      Basis { ..real, details: born_between(1975, 1984, "Asha Roy") },
+      Basis { ..real, range: span("1970-01", "1984-12") },
+      Basis { ..real, clues: real.clues[1..] },
+      Basis { ..real, best_months: real.best_months[1..] },
+      Basis { ..real, revision: real.revision - 1 },
+    ] {
+      expect boss.send(Server.review.approve(Seen.of(shown))) fails e
+        and e.code == "changed_elsewhere"
+    }
+
+    boss.send(Server.review.approve(Seen.of(real)))
   })
 }
 

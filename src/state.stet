@@ -277,4 +277,7 @@ fn inside(row: Private<CaseFile>) -> read CaseFile {
   row.read(private_rows.read_as(row.owner)) else never
 }
 
+// For claims about what's saved. It's never built, so it can't show a case to anyone.
+pub spec fn State.file(self, id: Str) -> CaseFile? { inside(try @cases.row(id)) }
+
 fn status_of(row: Private<CaseFile>?) -> Status? { inside(try row).status() }

@@ -98,7 +98,7 @@ with tempfile.TemporaryDirectory() as folder:
         server = start(folder)
         sue = Supervisor()
         april_to_july = list(range(may_1979 - 1, may_1979 + 3))
-        assert sue.call("cases/get", id=case_id)["best_months"] == april_to_july
+        assert sue.call("cases/get", id=case_id)["basis"]["best_months"] == april_to_july
         assert sue.timed("the list", "case_list/list", query={})["page"]["total"] == CASES + 1
         assert sue.timed("a search", "case_list/list", query={"search": "mina"})["page"]["total"] == 1
         by_name = sue.timed("a long page", "case_list/list", query={"sort": "name", "page_size": 100})

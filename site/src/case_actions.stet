@@ -20,7 +20,7 @@ pub view CaseActions(case: CaseView) {
   fn approve() {
     detail = "{estimate_in_words(case)} An approval can never be changed."
     if await dialog.confirm(
-      "Approve the estimate for {case.details.name}?",
+      "Approve the estimate for {case.basis.details.name}?",
       detail,
       accept: "Approve for good",
     ) {
@@ -30,7 +30,7 @@ pub view CaseActions(case: CaseView) {
   }
 
   fn delete() {
-    title = "Delete the case of {case.details.name}?"
+    title = "Delete the case of {case.basis.details.name}?"
     if await dialog.confirm(
       title,
       "Its answers go with it.",
@@ -87,7 +87,7 @@ pub view CaseActions(case: CaseView) {
     />
     some(:details) => <DetailsDialog
       id={case.basis.id}
-      details={case.details}
+      details={case.basis.details}
       on.close={@open = none}
     />
     some(:hand_over) => <HandOverDialog
@@ -99,8 +99,8 @@ pub view CaseActions(case: CaseView) {
 }
 
 fn estimate_in_words(case: CaseView) -> Text {
-  listed = months.runs(case.best_months).map(run => run.label()).join(", ")
-  count = case.best_months.size
+  listed = months.runs(case.basis.best_months).map(run => run.label()).join(", ")
+  count = case.basis.best_months.size
   if count == 1 {
     "The estimate is {listed}."
   } else {

@@ -14,10 +14,10 @@ import ./timeline { Timeline }
 view CaseScreen(id: Text) at "/cases/{id}" in Shell {
   live case = await Server.cases.get(id)
 
-  <title>"{@case.details.name} · Case {@case.number}"</title>
+  <title>"{@case.basis.details.name} · Case {@case.number}"</title>
   <header>
     <hgroup>
-      <h1>"{@case.details.name} " <StatusBadge status={@case.status}/></h1>
+      <h1>"{@case.basis.details.name} " <StatusBadge status={@case.status}/></h1>
       <p>{byline(@case)}</p>
     </hgroup>
     <CaseActions key={@case.status} case={@case}/>
@@ -38,8 +38,9 @@ view CaseScreen(id: Text) at "/cases/{id}" in Shell {
 
 fn byline(case: CaseView) -> Text {
   var parts: List<Text> = ["Case {case.number}"]
-  if not case.details.birthplace.is_blank() { parts.push("Born in {case.details.birthplace}") }
-  if not case.details.informant.is_blank() { parts.push("Informant: {case.details.informant}") }
+  details = case.basis.details
+  if not details.birthplace.is_blank() { parts.push("Born in {details.birthplace}") }
+  if not details.informant.is_blank() { parts.push("Informant: {details.informant}") }
   parts.push("Registrar: {case.registrar}")
   parts.join(" · ")
 }

@@ -4,7 +4,7 @@ import ../../share/months
 import ../../src/case_view { CaseView }
 
 pub view EstimateCard(case: CaseView) {
-  live best = case.best_months
+  live best = case.basis.best_months
   live disagreeing = case.basis.clues.count(clue => clue.verdict(@best).disagrees())
 
   <section class="card stack estimate" aria-label="Estimate">
@@ -37,8 +37,8 @@ fn support(case: CaseView) -> Text {
   if counted == 0 { return "No answer has narrowed the range." }
 
   // Every month of the estimate fits the same number of answers.
-  fitting = estimate.score(case.basis.clues, case.best_months[0])
-  subject = if case.best_months.size == 1 { "It" } else { "Each" }
-  range = case.range.size().with_noun("month", "months")
+  fitting = estimate.score(case.basis.clues, case.basis.best_months[0])
+  subject = if case.basis.best_months.size == 1 { "It" } else { "Each" }
+  range = case.basis.range.size().with_noun("month", "months")
   "{subject} fits {fitting} of {counted.with_noun("answer", "answers")}. The range began with {range}."
 }

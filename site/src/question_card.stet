@@ -72,7 +72,7 @@ view QuestionForm(case: CaseView, landmark: Landmark) {
     <Field label="What they said (optional)" name="remark" autocomplete="off"/>
     <div class="replies">
       for reply in estimate.replies_to(landmark.timing) key reply {
-        left = questions.months_left(landmark.timing, reply, case.best_months)
+        left = questions.months_left(landmark.timing, reply, case.basis.best_months)
         <ReplyButton
           reply={reply}
           effect={

@@ -36,7 +36,7 @@ fn agreement(case: CaseView) -> Check {
     return doubt("No answer counts, so this is just the range of years.")
   }
 
-  if counted.any(clue => clue.verdict(case.best_months).disagrees()) {
+  if counted.any(clue => clue.verdict(case.basis.best_months).disagrees()) {
     return doubt("The answers don't all agree.")
   }
 
@@ -51,7 +51,8 @@ fn thoroughness(case: CaseView) -> Check {
 // The range is only the registrar's guess, so an estimate that it cuts short may leave out the
 // birth.
 fn room_in_range(case: CaseView) -> Check {
-  edges = [case.range.first, case.range.last].filter(month => case.best_months.has(month))
+  range = case.basis.range
+  edges = [range.first, range.last].filter(month => case.basis.best_months.has(month))
   match edges {
     [] => fine("It lies inside the range of years.")
     [edge] => doubt("It reaches the edge of the range, at {months.label(edge)}.")

@@ -11,13 +11,13 @@ const most_labeled_months = 36
 
 pub view Timeline(case: CaseView) {
   var is_close_up = false
-  live near = close_up(case.range, case.best_months)
-  live window = if @is_close_up { @near } else { case.range }
+  live near = close_up(case.basis.range, case.basis.best_months)
+  live window = if @is_close_up { @near } else { case.basis.range }
 
   <section class="timeline" aria-label="Timeline">
     <header>
       <h2>"Timeline"</h2>
-      if @near != case.range {
+      if @near != case.basis.range {
         <div class="segmented screen-only" role="group" aria-label="Zoom">
           <button aria-pressed={not @is_close_up} on.click={@is_close_up = false}>
             "Whole range"
@@ -70,7 +70,7 @@ view Scores(case: CaseView, window: Span) {
     <div class="track" role="img" aria-label="How many answers each month fits">
       for bar in bars(window, case.basis.clues) key bar.span.first {
         <Mark
-          class={if case.best_months.has(bar.span.first) { "bar best" } else { "bar" }}
+          class={if case.basis.best_months.has(bar.span.first) { "bar best" } else { "bar" }}
           window={window}
           span={bar.span}
           style.height="{bar.score * 100 / max(@counted, 1)}%"
@@ -82,7 +82,7 @@ view Scores(case: CaseView, window: Span) {
 }
 
 view ClueLane(case: CaseView, clue: Clue, window: Span) {
-  live verdict = clue.verdict(case.best_months)
+  live verdict = clue.verdict(case.basis.best_months)
 
   <div
     class="lane clue"
@@ -101,7 +101,7 @@ view ClueLane(case: CaseView, clue: Clue, window: Span) {
       if case.allowed.has(:work_on) { <ChangeButton case_id={case.basis.id} clue={clue}/> }
     </div>
     <div class="track">
-      for run in months.runs(case.best_months) key run.first {
+      for run in months.runs(case.basis.best_months) key run.first {
         <Mark class="beam" window={window} span={run}/>
       }
       for run in runs_where(window, month => clue.fits(month)) key run.first {
@@ -153,7 +153,7 @@ fn statement(clue: Clue) -> Text {
 
 // Says what an answer disagrees with.
 fn objection(case: CaseView, clue: Clue, verdict: Verdict) -> Text {
-  own_months = case.range.months().filter(month => clue.fits(month))
+  own_months = case.basis.range.months().filter(month => clue.fits(month))
   if own_months.is_empty() {
     return "Disagrees with the range of years, which may be too narrow."
   }
