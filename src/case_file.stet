@@ -42,6 +42,10 @@ pub fn CaseFile.has_same_evidence(self, other: CaseFile) -> Bool {
   @details == other.details and @range == other.range and @answers == other.answers
 }
 
+pub fn CaseFile.just_has_more_answers(self, earlier: CaseFile) -> Bool {
+  @answers.starts_with(earlier.answers) and CaseFile { ..self, answers: earlier.answers } == earlier
+}
+
 pub fn CaseFile.has_one_answer_each(self) -> Bool {
   claim result == every i, answer in @answers {
     every j in 0..i { @answers[j].landmark_id != answer.landmark_id }

@@ -196,6 +196,34 @@ pub State is saved_state.Stored {
 
     kept_history = tx.keeps_rule("a case's history is only added to", history_grows)
     proved require kept_history
+
+    // So nobody can tidy away an awkward answer without the supervisor seeing it.
+    is_recorded = cases.all_changes(before.cases, (_, old_row, new_row) => {
+      (some(was), some(now)) = (old_row, new_row) else return true
+      inside(now).history.size > inside(was).history.size
+        or (now.owner == was.owner and inside(now).just_has_more_answers(inside(was)))
+    })
+
+    kept_record = tx.keeps_rule("each change but a further answer adds to the history", is_recorded)
+    proved require kept_record
+
+    author = names.get(tx.user_id) else ""
+    is_signed = cases.all_changes(before.cases, (_, old_row, new_row) => {
+      file = inside(new_row else return true)
+      old_lines = if old_row is some(was) { inside(was).history.size } else { 0 }
+      if file.stage is :approved(approval)
+          and (approval.supervisor != author or approval.at != tx.now) {
+        return false
+      }
+
+      file.history[min(old_lines, file.history.size)..].all(
+        step => step.who == author and step.at == tx.now
+      )
+    })
+
+    kept_signature =
+      tx.keeps_rule("an approval or a line of history says who made it, and when", is_signed)
+    proved require kept_signature
   }
 
   // These are true of the rows themselves, and a new release tests every row before it starts.
@@ -206,9 +234,11 @@ pub State is saved_state.Stored {
     kept_once = checks.keeps_rule("a case has one answer for each landmark", answered_once)
     proved require kept_once
 
-    range_is_right = stays_true(cases, before.cases, file => {
-      file.details.range(months.current(file.opened_at)) == file.range
-    })
+    range_is_right = cases.all_new_values(
+      before.cases,
+      row => (inside(row).details, inside(row).opened_at, inside(row).range),
+      ((details, opened_at, range)) => details.range(months.current(opened_at)) == range,
+    )
 
     kept_range = checks.keeps_rule("a case's range is the one that its years give", range_is_right)
     proved require kept_range

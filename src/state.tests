@@ -9,13 +9,16 @@ const today = Moment.epoch() + 24h * 365 * 57
 const harvest = season("harvest", 10, 0)
 const flood = event("flood", "1978-08", "1978-09")
 
+// Here a person's name is the same as their id.
+fn line_by(who: Str) -> Step { Step { at: today, who, what: "Did something" } }
+
 fn said(reply: Reply, about: Str) -> Answer {
   Answer { landmark_id: about, reply, remark: "", interviewer: "Ann" }
 }
 
 // Each case has just one answer, "don't know", so all of its range fits equally well.
 const approval = Approval {
-  supervisor: "Sue",
+  supervisor: "sue",
   at: today,
   clues: [Clue { landmark: harvest, reply: :dont_know }],
   months: span("1975-01", "1979-12").months(),
@@ -46,7 +49,7 @@ fn case_at(status: Status) -> CaseFile {
     range: span("1975-01", "1979-12"),
     answers: [said(:dont_know, "harvest")],
     stage,
-    history: [Step { at: today, who: "Ann", what: "Opened the case" }],
+    history: [line_by("ann")],
   }
 }
 
@@ -54,6 +57,10 @@ fn case_at(status: Status) -> CaseFile {
 // Ann has a case at each stage, and Sue is the supervisor.
 fn refusal(user_id: Str, make_edit: fn(edit State)) -> Text? {
   var before = State { last_case_number: 1 }
+  for id in ["ann", "bo", "sue"] {
+    before.names.put(id, UserName.of(id) else panic("not a name"))
+  }
+
   for landmark in [harvest, flood] { before.calendar.put(landmark.id, copy landmark) }
   for status in Status.all {
     before.cases.put(status.name, Private("ann", case_at(status)))
@@ -66,15 +73,20 @@ fn refusal(user_id: Str, make_edit: fn(edit State)) -> Text? {
   "{(try tx.broken_rule).text()}"
 }
 
-// Saves `file` in place of Ann's case that has this status.
-fn saving(user_id: Str, was: Status, file: CaseFile, owner: Str = "ann") -> Text? {
+// Saves `file` in place of Ann's case that has this status, with a new line in its history.
+fn saving(user_id: Str, was: Status, take file: CaseFile, owner: Str = "ann") -> Text? {
+  file.history.push(line_by(user_id))
+  saving_as_it_is(user_id, was, file, owner: owner)
+}
+
+fn saving_as_it_is(user_id: Str, was: Status, file: CaseFile, owner: Str = "ann") -> Text? {
   refusal(user_id, db => db.cases.put(was.name, Private(owner, copy file)))
 }
 
 fn opening(user_id: Str, file: CaseFile, owner: Str = "ann") -> Text? {
   refusal(user_id, db => {
     db.last_case_number = 2
-    db.cases.put("new", Private(owner, CaseFile { ..file, number: 2 }))
+    db.cases.put("new", Private(owner, CaseFile { ..file, number: 2, history: [line_by(user_id)] }))
   })
 }
 
@@ -214,10 +226,37 @@ test "only its registrar changes a case's evidence, and not while it's waiting" 
 
 test "a case's history is only added to" {
   var changed = case_at(:interviewing)
-  changed.history.push(Step { at: today, who: "Ann", what: "Removed an answer" })
   expect saving("ann", :interviewing, changed) is none
-  _ = changed.history.remove(0)
-  expect saving("ann", :interviewing, changed) == "a case's history is only added to"
+  if each(true, false) { changed.history.clear() } else { changed.history[0].what = "Did nothing" }
+  expect saving_as_it_is("ann", :interviewing, changed) == "a case's history is only added to"
+}
+
+test "each change but a further answer adds to the history" {
+  rule = "each change but a further answer adds to the history"
+  var changed = case_at(:interviewing)
+  expect saving_as_it_is("sue", :interviewing, changed, owner: "bo") == rule
+  changed.answers.push(said(:after, "flood"))
+  expect saving_as_it_is("ann", :interviewing, changed) is none
+  match each(0..5) {
+    0 => changed.details.name = "Rina"
+    1 => changed.answers[0].reply = :during
+    2 => changed.answers[0].remark = "She was sure."
+    3 => _ = changed.answers.remove(0)
+    else => changed.stage = :waiting
+  }
+
+  expect saving_as_it_is("ann", :interviewing, changed) == rule
+  expect saving("ann", :interviewing, changed) is none
+}
+
+test "an approval or a line of history says who made it, and when" {
+  rule = "an approval or a line of history says who made it, and when"
+  forged = each(Approval { ..approval, supervisor: "bo" }, Approval { ..approval, at: today - 1h })
+  expect saving("sue", :waiting, approved_as(forged)) == rule
+
+  var changed = case_at(:interviewing)
+  changed.history.push(each(line_by("sue"), Step { ..line_by("ann"), at: today - 1h }))
+  expect saving("ann", :interviewing, changed) == rule
 }
 
 // ## The invariants
