@@ -35,6 +35,11 @@ pub fn allowed(user: User, case: Case) -> List<Action> {
   Action.all.filter(action => refusal_for(user, case, action) is none)
 }
 
+// The rule on who sees a case, as the claims put it.
+pub spec fn may_see(db: State, user: User, id: Str) -> Bool {
+  db.cases.row(id) is some(row) and (row.owner == user.id or roles.is_supervisor(user.role))
+}
+
 pub fn unlock(user: User, row: Private<CaseFile>) -> read CaseFile? {
   from row
 
@@ -54,6 +59,13 @@ pub fn case_to(action: Action, db: State, user: User, id: Str) -> Case {
 }
 
 pub fn visible_cases(db: State, user: User) -> List<Case> {
+  claim every case in result { may_see(db, user, case.id) and db.file(case.id) == case.file }
+  claim every id: Text {
+    if may_see(db, user, id) {
+      any case in result { case.id == id }
+    }
+  }
+
   var visible = List<Case>()
   for entry in db.cases.all() {
     row = entry.value()

@@ -7,6 +7,7 @@ import ../share/case_details { Status }
 import ../share/months { Month, Span }
 import ./access { Case }
 import ./account
+import ./case_file { CaseFile }
 import ./case_view { Findings }
 import ./state { State }
 
@@ -27,6 +28,15 @@ pub CaseRow is fields.Fields
 pub data CaseList { page: ServerPage<CaseRow>, counts: List<(Status, Int)> }
 
 export query list(user: User, db: State, query: Query) -> CaseList {
+  // Each row is of a case that its reader may see, and sums up that case's own estimate.
+  claim if succeeds {
+    every listed in result.page.rows {
+      access.may_see(db, user, listed.id)
+        and db.file(listed.id) is some(file)
+        and sums_up(db, file, listed)
+    }
+  }
+
   var found = access.visible_cases(db, user)
   counts =
     Status.all.map(status => (status, Int(found.count(case => case.file.status() == status))))
@@ -48,6 +58,8 @@ fn searched_text(db: State, case: Case) -> Text {
 }
 
 fn sort(edit found: List<Case>, order: data_table.Sort) {
+  claim is_permutation(found, old found)
+
   match order.field {
     "name" => found.sort_by(case => text_search.fold(case.file.details.name))
     "status" => found.sort_by(case => Int(case.file.status()))
@@ -57,7 +69,18 @@ fn sort(edit found: List<Case>, order: data_table.Sort) {
   if order.is_descending { found.reverse() }
 }
 
+spec fn sums_up(db: State, file: CaseFile, listed: CaseRow) -> Bool {
+  found = case_view.findings(db, file)
+  listed.number == file.number
+    and listed.name == file.details.name
+    and listed.status == file.status()
+    and listed.estimate == summary(found.best_months)
+    and listed.disagreeing == found.clues.count(clue => clue.verdict(found.best_months).disagrees())
+}
+
 fn row(db: State, case: Case) -> CaseRow {
+  claim result.id == case.id and sums_up(db, case.file, result)
+
   Findings { clues, best_months: best } = case_view.findings(db, case.file)
   CaseRow {
     id: case.id,

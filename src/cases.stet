@@ -3,7 +3,9 @@ import calls { Edit, Seen }
 import server/backend { Tx, User }
 import server/private_rows { Private }
 import ../share/case_details { CaseDetails }
+import ../share/estimate
 import ../share/months { Span }
+import ../share/questions
 import ./access { Case }
 import ./account
 import ./case_file { CaseFile, Step }
@@ -11,6 +13,31 @@ import ./case_view { Basis, CaseView }
 import ./state { State }
 
 export query get(user: User, db: State, id: Text) -> CaseView {
+  claim succeeds == access.may_see(db, user, id)
+
+  // The page is sent this case, with the months that fit its answers best, or that were approved.
+  spec shown = result.basis
+  claim if succeeds {
+    db.file(id) is some(file)
+      and shown.id == id
+      and result.number == file.number
+      and shown.details == file.details
+      and shown.range == file.range
+      and result.status == file.status()
+      and if file.stage is :approved(approval) {
+        shown.clues == approval.clues and shown.best_months == approval.months
+      } else {
+        shown.clues == db.clues_for(file)
+          and shown.best_months == estimate.best_months(file.range, shown.clues)
+      }
+  }
+
+  // Its next question is the best of the whole calendar, for those very months.
+  claim if succeeds {
+    result.next_question
+      == questions.next(db.calendar.all().values(), shown.clues, shown.best_months)
+  }
+
   CaseView(db, user, access.case_to(:look, db, user, id))
 }
 

@@ -45,7 +45,9 @@ pub CalendarIndexes is store.Indexes<Text, Landmark> {
 // A case's answers, with the dates that the calendar has today.
 pub fn State.clues_for(self, file: CaseFile) -> List<Clue> {
   claim result.size == file.answers.size and every i, answer in file.answers {
-    result[i].reply == answer.reply and @calendar.get(answer.landmark_id) == result[i].landmark
+    result[i].reply == answer.reply
+      and result[i].remark == answer.remark
+      and @calendar.get(answer.landmark_id) == result[i].landmark
   }
 
   file.answers.map(answer => Clue {
