@@ -37,6 +37,13 @@ export query list(user: User, db: State, query: Query) -> CaseList {
     }
   }
 
+  // No other case is counted.
+  claim if succeeds {
+    every (status, count) in result.counts {
+      count == access.visible_cases(db, user).count(case => case.file.status() == status)
+    }
+  }
+
   var found = access.visible_cases(db, user)
   counts =
     Status.all.map(status => (status, Int(found.count(case => case.file.status() == status))))

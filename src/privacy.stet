@@ -1,0 +1,106 @@
+// Proves that a registrar learns nothing about another's case by asking for it, or by trying to
+// change it. Nothing calls this code, and main.stet imports it so that it's proved.
+import calls { Edit, Seen }
+import server/backend { Tx, User }
+import server/private_rows { Private }
+import ../share/case_details { CaseDetails }
+import ./case_file { CaseFile }
+import ./case_view { Basis }
+import ./cases
+import ./interview { Asked, Response }
+import ./review { Reason }
+import ./roles
+import ./state { State }
+
+// Every mutation that names a case, with its arguments. Add one here for each new one.
+pub type Attempt =
+  | correct(id: Text, change: Edit<CaseDetails>)
+  | delete(seen: Seen<Basis>)
+  | record(id: Text, asked: Asked, response: Response)
+  | change(id: Text, landmark_id: Text, edited: Edit<Response>)
+  | remove(id: Text, landmark_id: Text, seen: Seen<Response>)
+  | submit(seen: Seen<Basis>)
+  | take_back(seen: Seen<Basis>)
+  | send_back(seen: Seen<Basis>, reason: Reason)
+  | approve(seen: Seen<Basis>)
+  | hand_over(seen: Seen<Basis>, registrar_id: Text)
+
+type Outcome<T, E> = replied(T) | refused(E)
+
+fn outcome<T, E>(call: fn() -> T fails E) -> Outcome<T, E> {
+  :replied(call() catch failure { return :refused(failure) })
+}
+
+// Whatever becomes of someone else's case, even its deletion, makes no difference to what a
+// registrar gets when they ask for any case.
+pub fn reading_reveals_nothing(
+  edit db: State,
+  user: User,
+  asked_id: Text,
+  hidden_id: Text,
+  take replacement: Private<CaseFile>?,
+) -> ProofOnly<Bool> fails nothing {
+  claim result
+
+  if not is_hidden(db.cases.get(hidden_id), user) or not is_hidden(replacement, user) {
+    return proof_only(true)
+  }
+
+  before = outcome(() => cases.get(user, db, asked_id))
+  if take replacement is some(row) {
+    db.cases.put(hidden_id, row)
+  } else {
+    db.cases.remove(hidden_id)
+  }
+
+  after = outcome(() => cases.get(user, db, asked_id))
+  proof_only(identical(before, after))
+}
+
+// Trying to change someone else's case is refused, in just the way that it is once there's no such
+// case.
+pub fn refusals_reveal_nothing(
+  edit db: State,
+  edit tx: Tx,
+  user: User,
+  attempt: Attempt,
+) -> ProofOnly<Bool> fails nothing {
+  claim result
+
+  id = attempt.case_id()
+  if not is_hidden(db.cases.get(id), user) { return proof_only(true) }
+  before = outcome(() => send(edit db, edit tx, user, attempt))
+  db.cases.remove(id)
+  after = outcome(() => send(edit db, edit tx, user, attempt))
+  proof_only(before is :refused(_) and identical(before, after))
+}
+
+// This doesn't ask access.stet, or a mistake there would change the rule along with the code.
+fn is_hidden(row: Private<CaseFile>?, user: User) -> Bool {
+  row?.owner != user.id and not roles.is_supervisor(user.role)
+}
+
+fn Attempt.case_id(self) -> Text {
+  match self {
+    :correct(id, _) | :record(id, _, _) | :change(id, _, _) | :remove(id, _, _) => id
+    :delete(seen) | :submit(seen) | :take_back(seen) | :approve(seen) => seen.value.id
+    :send_back(seen, _) | :hand_over(seen, _) => seen.value.id
+  }
+}
+
+fn send(edit db: State, edit tx: Tx, user: User, attempt: Attempt) {
+  match attempt {
+    :correct(id, change) => _ = cases.correct(user, edit db, edit tx, id, change)
+    :delete(seen) => cases.delete(user, edit db, seen)
+    :record(id, asked, response) => interview.record(user, edit db, id, asked, response)
+    :change(id, landmark_id, edited) =>
+      _ = interview.change(user, edit db, edit tx, id, landmark_id, edited)
+    :remove(id, landmark_id, seen) =>
+      interview.remove(user, edit db, edit tx, id, landmark_id, seen)
+    :submit(seen) => review.submit(user, edit db, edit tx, seen)
+    :take_back(seen) => review.take_back(user, edit db, edit tx, seen)
+    :send_back(seen, reason) => review.send_back(user, edit db, edit tx, seen, reason)
+    :approve(seen) => review.approve(user, edit db, edit tx, seen)
+    :hand_over(seen, registrar_id) => review.hand_over(user, edit db, edit tx, seen, registrar_id)
+  }
+}
