@@ -71,10 +71,29 @@ test "another registrar can't tell that a question has been answered" {
   })
 }
 
+// In the tests above, the case exists in both worlds.
+test "another registrar can't tell whether a case still exists" {
+  play(() => {
+    (ann, bo) = (registrar("ann"), registrar("bo"))
+    id = open_case(ann)
+    while_there = bo.post_call(Server.cases.get(id))
+    ann.send(Server.cases.delete(as_seen(ann, id)))
+    once_gone = bo.post_call(Server.cases.get(id))
+    expect while_there.status() == 404 and once_gone.status() == 404
+    expect while_there.body == once_gone.body
+  })
+}
+
 // The guess is right in just one of the two worlds, and the refusals mustn't say which.
 fn try_to_move(outsider: TestClient, guess: Seen<Basis>) {
   _ = open_case(outsider, "Ravi Sen")
+  (id, flood, said) = (guess.value.id, named(outsider, "the flood").id, Response { reply: :after })
+  _ = outsider.post_call(Server.interview.change(id, flood, Edit.of(said, Response {
+    reply: :before,
+  })))
+
   for call in [
+    Server.interview.remove(id, flood, Seen.of(said)),
     Server.review.submit(guess),
     Server.review.take_back(guess),
     Server.review.send_back(guess, "No."),
