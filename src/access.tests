@@ -4,7 +4,7 @@ import server/request_search
 import server/scenarios { TestClient, anonymous }
 import server/two_worlds
 import ../share/case_details { PersonName }
-import ../share/estimate { event }
+import ../share/estimate { Reply, event }
 import ./account { registrar, signed_in, supervisor }
 import ./calendar { correct_to, named, withdraw }
 import ./case_view { Basis }
@@ -13,6 +13,7 @@ import ./interview { Response, answer, answering, play_with_calendar }
 import ./main { play }
 import ./people { invited }
 import ./review
+import ./roles { Role }
 
 with scenarios
 
@@ -26,7 +27,7 @@ test "each route keeps users apart" {
   ])
 }
 
-// Each seed takes half a minute, so this tries two of the 128.
+// Each seed takes over a minute, so this tries two of the 128.
 test "no request breaks a rule or panics" {
   set_time_limit(10m)
   request_search.run(play_with_calendar, each(0, 1), set_up_users)
@@ -107,13 +108,21 @@ fn try_to_move(outsider: TestClient, guess: Seen<Basis>) {
 
 // This is called for each of two registrars, on one server.
 fn set_up_users(name: Str) -> Customer {
-  ((user, user_id), signed_out, boss) = (invited(name), registrar("old-{name}"), supervisor())
+  ((user, user_id), boss) = (invited(name), supervisor())
+  (signed_out, signed_out_id) = invited("old-{name}")
   expect signed_out.post("/_calls/sign_out", "").status() == 204
   (leaver, leaver_id) = invited("left-{name}", :supervisor)
   child = PersonName.of("Child of {name}") else panic("not a name")
   work_on_cases(user, child)
   supervise(boss, user, child)
-  boss.send(Server.review.hand_over(as_seen(boss, open_case(leaver, child)), user_id))
+  change_and_change_back(boss, signed_out_id)
+
+  // The search doesn't replay what a leaver sends, so it needs a case of the supervisor's to hand
+  // over.
+  for giver in [copy boss, copy leaver] {
+    boss.send(Server.review.hand_over(as_seen(boss, open_short_case(giver, child)), user_id))
+  }
+
   Customer {
     people: [user],
     staff: [copy boss],
@@ -131,19 +140,27 @@ fn set_up_users(name: Str) -> Customer {
 
 // This and `supervise` send each route a request that works, and leave a case at each stage.
 fn work_on_cases(owner: TestClient, name: PersonName) {
-  owner.send(Server.cases.delete(as_seen(owner, open_case(owner, name))))
+  owner.send(Server.cases.delete(as_seen(owner, open_short_case(owner, name))))
 
-  id = open_case(owner, name)
-  widening = Edit.of(born_between(1975, 1984, name), born_between(1970, 1984, name))
+  id = open_short_case(owner, name)
+  widening = Edit.of(born_between(1979, 1979, name), born_between(1978, 1979, name))
   _ = owner.send(Server.cases.correct(id, widening))
   answer(owner, id, "the harvest", :not_during)
   answer(owner, id, "the flood", :after)
-  (flood, second_thought) = (named(owner, "the flood").id, Response { reply: :before })
-  changing = Edit.of(Response { reply: :after }, second_thought)
-  _ = owner.send(Server.interview.change(id, flood, changing))
-  owner.send(Server.interview.remove(id, flood, Seen.of(second_thought)))
+  change_in_turn(owner, id, "the harvest", [:not_during, :dont_know, :not_during])
+  change_in_turn(owner, id, "the flood", [:after, :during, :after, :before])
+  flood = named(owner, "the flood").id
+  owner.send(Server.interview.remove(id, flood, Seen.of(Response { reply: :before })))
   owner.send(Server.review.submit(as_seen(owner, id)))
   owner.send(Server.review.take_back(as_seen(owner, id)))
+}
+
+fn change_in_turn(owner: TestClient, id: Str, name: Str, replies: [Reply]) {
+  landmark_id = named(owner, name).id
+  for i in 1..replies.size {
+    changing = Edit.of(Response { reply: replies[i - 1] }, Response { reply: replies[i] })
+    _ = owner.send(Server.interview.change(id, landmark_id, changing))
+  }
 }
 
 fn supervise(boss: TestClient, owner: TestClient, name: PersonName) {
@@ -151,13 +168,26 @@ fn supervise(boss: TestClient, owner: TestClient, name: PersonName) {
   boss.send(Server.review.send_back(as_seen(boss, sent_back), "Ask about the harvest."))
   boss.send(Server.review.approve(as_seen(boss, approved)))
   correct_to(boss, event("the flood", "1979-07", "1979-09"))
-  withdraw(boss, "the fire")
-  withdraw(boss, "the fire", is_withdrawn: false)
+}
+
+// The search replays these after the set-up, and they only save if they find things as they were.
+fn change_and_change_back(boss: TestClient, person_id: Text) {
+  for month in ["1983-05", "1982-05"] { correct_to(boss, event("the election", month, month)) }
+  for is_withdrawn in [true, false] { withdraw(boss, "the fire", is_withdrawn: is_withdrawn) }
+  for role in [Role.supervisor, :registrar] { boss.send(Server.people.set_role(person_id, role)) }
+  for is_disabled in [true, false] {
+    boss.send(Server.people.set_disabled(person_id, is_disabled))
+  }
 }
 
 fn waiting_case(owner: TestClient, name: PersonName) -> Text {
-  id = open_case(owner, name)
+  id = open_short_case(owner, name)
   answer(owner, id, "the flood", :after)
   owner.send(Server.review.submit(as_seen(owner, id)))
   id
+}
+
+// A decision sends back each month of the estimate, and the search is slower for every one.
+fn open_short_case(owner: TestClient, name: PersonName) -> Text {
+  owner.send(Server.cases.open(born_between(1979, 1979, name)))
 }
