@@ -10,7 +10,11 @@ pub fn MonthAndYear.new(month: Month) -> MonthAndYear {
   MonthAndYear { of_year: months.of_year(month), year: months.year_of(month) }
 }
 
-pub fn MonthAndYear.month(self) -> Month { months.month_in(@year, @of_year) }
+pub fn MonthAndYear.month(self) -> Month {
+  claim months.year_of(result) == @year and months.of_year(result) == @of_year
+
+  months.month_in(@year, @of_year)
+}
 
 // An event that was over within its first month has no `end`.
 pub data EventDates { start: MonthAndYear, end: MonthAndYear? = none }
@@ -28,6 +32,16 @@ pub fn Details.of_landmark(landmark: Landmark) -> Details {
   }
 
   Details { name: landmark.name, cue: landmark.cue, dates }
+}
+
+// A correction that leaves the dates alone, such as one of the spelling, never moves them.
+pub proof fn dates_survive_the_form(landmark: Landmark) {
+  claim match (Details.of_landmark(landmark).dates, landmark.timing) {
+    (:season(shown), :season(saved)) => shown == saved
+    (:event(shown), :event(saved)) =>
+      shown.start.month() == saved.first and (shown.end else shown.start).month() == saved.last
+    else => false
+  }
 }
 
 // What a supervisor has in front of them when they withdraw or restore a landmark.

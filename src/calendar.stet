@@ -56,6 +56,16 @@ fn save(edit db: State, landmark: Landmark) {
 }
 
 fn timing_of(details: Details, now: Moment) -> Timing {
+  // The dates are saved as they were entered, so long as an event runs forward and has begun.
+  claim match details.dates {
+    :season(season) => succeeds and result == :season(season)
+    :event(dates) => {
+      (first, last) = (dates.start.month(), (dates.end else dates.start).month())
+      succeeds == (first <= last <= months.current(now))
+        and (fails or (result is :event(span) and span.first == first and span.last == last))
+    }
+  }
+
   match details.dates {
     :season(season) => :season(season)
     :event(dates) => {
