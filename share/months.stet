@@ -57,6 +57,8 @@ pub fn Span.label(self) -> Text {
 }
 
 pub fn Span.months(self) -> List<Month> {
+  claim result.size == @last - @first + 1 and every i, month in result { month == @first + i }
+
   var all = List<Month>()
   for month in @first..=@last { all.push(month) }
   all

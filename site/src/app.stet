@@ -2,6 +2,9 @@
 // import that file here.
 import calls { CallError }
 import site
+import widgets/dialog
+import ../../src/cases
+import ../../src/review
 import ./layout { Layout }
 import ./account_screen
 import ./calendar_screen
@@ -10,6 +13,10 @@ import ./cases_screen
 import ./people_screen
 import ./reset_screens
 import ./sign_in { SignInForm }
+
+// Neither of these can be undone, so no screen sends one without asking first.
+claim before Server.review.approve(_) { dialog.confirm returned true }
+claim before Server.cases.delete(_) { dialog.confirm returned true }
 
 // The page's settings, which an ordinary app leaves as they are.
 const config = site.Config {}

@@ -9,6 +9,12 @@ fn percent(window: Span, count: Int) -> F64 { F64(count) * 100.0 / F64(window.si
 
 // The estimate with a few months on each side, in whole years where the range has them.
 pub fn close_up(range: Span, best: [Month]) -> Span {
+  // Closing up never hides a month of the estimate.
+  claim if (every month in best { range.has(month) })
+      and every i in 1..best.size { best[i - 1] < best[i] } {
+    every month in best { result.has(month) }
+  }
+
   (some(first), some(last)) = (best.first(), best.last()) else return range
   Span {
     first: max(range.first, (first - 3) / 12 * 12),
@@ -28,8 +34,35 @@ pub fn year_ticks(window: Span) -> List<Span> {
 pub data Bar { span: Span, score: Int }
 
 pub fn bars(window: Span, clues: [Clue]) -> List<Bar> {
+  // Each month is under a bar, whose score is how many answers that month fits.
+  claim every month: Month {
+    window.has(month) == any bar in result { bar.span.has(month) }
+  }
+
+  claim every bar in result {
+    every month: Month {
+      if bar.span.has(month) { bar.score == estimate.score(clues, month) }
+    }
+  }
+
   var all = List<Bar>()
-  for month in window.months() {
+  for month in window.first..=window.last {
+    invariant if all.last() is some(bar) {
+      bar.span.last == month - 1
+    } else {
+      month == window.first
+    }
+
+    invariant every done: Month {
+      (window.first <= done < month) == any bar in all { bar.span.has(done) }
+    }
+
+    invariant every bar in all {
+      every done: Month {
+        if bar.span.has(done) { bar.score == estimate.score(clues, done) }
+      }
+    }
+
     score = estimate.score(clues, month)
     if all.last()?.score == score {
       all[all.size - 1].span.last = month
