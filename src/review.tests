@@ -1,6 +1,8 @@
 import tasks
 import server/scenarios { TestClient, kill, start }
+import ../share/case_details { Status }
 import ../share/estimate { event }
+import ../share/landmark_details { Details }
 import ../share/months { span }
 import ./account { registrar }
 import ./calendar { correct_to, named, withdraw }
@@ -136,6 +138,28 @@ test "when an approval races a taking back, just one of them happens" with scena
     simulate(only: [], () => {
       won = tasks.map_index(2, i => racing[i].0.post_call(racing[i].1).status() == 200)
       expect won[0] != won[1] and (look(ann, id).status is :approved) == won[0]
+    })
+  })
+}
+
+test "when an approval races a correction, it fixes what was shown or nothing" with scenarios {
+  play_with_case((boss, ann, id) => {
+    interview_and_submit(ann, id)
+    flood = named(boss, "the flood")
+    moving = calls.Edit.of(
+      Details.of_landmark(flood),
+      Details.of_landmark(event("the flood", "1981-08", "1981-08")),
+    )
+    (approving, correcting) =
+      (Server.review.approve(as_seen(boss, id)), Server.calendar.correct(flood.id, moving))
+    simulate(only: [], () => {
+      saved = tasks.map_index(2, i => {
+        reply = if i == 0 { boss.post_call(approving) } else { boss.post_call(correcting) }
+        reply.status() == 200
+      })
+
+      expect saved[1] and look(ann, id).status == if saved[0] { Status.approved } else { :waiting }
+      expect estimate_of(ann, id) == if saved[0] { three_harvests } else { ["Nov 1981 – Jan 1982"] }
     })
   })
 }
