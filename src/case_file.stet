@@ -26,9 +26,10 @@ pub data CaseFile {
 }
 
 pub fn CaseFile.status(self) -> Status {
-  // The rules about approval go by the status.
+  // The rules about who may move a case go by the status.
   claim (result == :approved) == (@stage is :approved(_))
   claim (result == :waiting) == (@stage is :waiting)
+  claim (result == :sent_back) == (@stage is :sent_back(_))
 
   match @stage {
     :interviewing => :interviewing
