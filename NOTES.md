@@ -12,19 +12,22 @@ Who may see and do what:
 - A supervisor can do what a registrar can, sees every case, and looks after the accounts.
 - Only a supervisor changes the calendar.
 - Only a case's own registrar changes its details and answers, and not while it waits for approval.
+- Only a case's own registrar sends it for approval, takes it back or deletes it. A case that's waiting or approved is never deleted.
 - Only a supervisor approves a case, and only one that has been sent for approval.
 - Only a supervisor sends a case back, or hands it to another registrar.
 
 The estimate:
 - The estimate is the months that fit the most answers. When several fit equally well, all are shown.
 - "Don't know" never shifts the estimate.
+- A memory counts once. A case has one answer for each event or season, and two that are in use never share a name.
+- A reply suits its question, and a case's range is the one that its years give.
 - If every answer is true, and the range and the calendar are right, the real month is in the estimate.
 - The next question is the one that best halves the remaining months, and is never one that was already asked.
 - Every answer that disagrees with a month of the estimate is marked.
-- A supervisor approves just what they were shown. If the answers or their dates have changed since, they have to look again.
+- A supervisor approves just what they were shown. If the details, the answers or their dates have changed since, they have to look again.
 - An approval fixes every month that fits best, by the case's answers and that day's calendar.
 - An approved case never changes and is never deleted, even if the calendar is corrected.
-- A case's history is only ever added to.
+- A case's history is only ever added to. Every change but a further answer adds a line, with who made it and when.
 
 ## Other rules that a user would notice
 - Someone born in the month of a flood may have come before it, during it or after it. So an event's first month also fits "before", and its last month also fits "after".
@@ -33,9 +36,8 @@ The estimate:
 - Years begin at 1900. An event can't be in the future, and a case's range stops at the month in which it was opened. A month counts as begun once it has begun anywhere on Earth.
 - Only a supervisor can change a name, their own or anyone's. Histories and approvals keep the name that they were made under.
 - An event or a season is withdrawn, and never deleted. It's then not asked about, and answers about it stop counting in cases that aren't approved. It can be restored.
-- Two events or seasons that are in use can't share a name, and an event can't be turned into a season.
-- A registrar can delete their own case unless it's waiting or approved. Its number isn't used again.
-- A case has one answer for each event or season. Changing or removing one is written in its history.
+- Names of events and seasons are compared without regard to capitals or spaces. An event can't be turned into a season, or a season into an event.
+- A deleted case's number isn't used again.
 - A case needs at least one answer before it's sent for approval, and "don't know" will do. Its registrar can take it back until it's decided. A supervisor who sends it back has to say why.
 - The list of cases sums up an estimate that has more than three runs of months. The case itself shows them all.
 - A wide estimate, or one whose answers disagree, can still be approved. That's the supervisor's judgment.

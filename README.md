@@ -10,33 +10,56 @@ Open http://127.0.0.1:8081, and sign in as that first supervisor. Fill in the Ca
 
 ## What's proved
 For every range, calendar and list of answers (share/):
-- The estimate is just the months of the range that fit the most answers. No tie is left out, and it's never empty.
-- "Don't know" never shifts it, wherever in the interview it's said.
+- The estimate is just the months of the range that fit the most answers. No tie is left out, and it's never empty. Each answer has one vote, and their order makes no difference.
+- "Don't know" never shifts it, wherever in the interview it's said. Nor does an answer about something withdrawn.
 - If the range holds the birth and every answer is true by the calendar, the real month is in the estimate, and no answer is marked as disagreeing.
 - An answer that counts is marked just when some month of the estimate doesn't fit it.
 - Of the questions that could narrow the estimate, the next is one whose least helpful answer leaves the fewest months. It's never one that was asked or withdrawn, and there's none only if no other could narrow it.
+- If a reply is counted as leaving some months, the estimate after it is just those months.
 
-For every change that the server can make (src/state.stet):
+For every change that the server can make, by today's routes or later ones (src/state.stet):
 - Only a supervisor approves a case, and only one that's waiting. What's saved is every month that fits best, by the case's answers and that day's calendar.
-- An approved case is never changed or deleted. Its estimate is read from the approval, whatever the calendar says later (src/case_view.stet).
-- Only a supervisor changes the calendar, and nothing is deleted from it.
-- A registrar changes only their own cases. Only a case's registrar changes its details and answers, and not while it's waiting.
-- While a case exists, its history is only added to.
+- An approved case is never changed or deleted.
+- Only a case's registrar sends it for approval or takes it back, and only a supervisor sends it back or hands it over.
+- A registrar changes only their own cases. Only a case's registrar changes its details and answers or deletes it, and not while it's waiting.
+- A case has at most one answer for each event or season, and each reply suits its question. One that's waiting or approved has at least one.
+- A case's range is the months of its years, up to the one in which it was opened. Its number is higher than any from an earlier change, and it keeps that.
+- While a case exists, its history is only added to, and every change but a further answer adds a line. Each line, and each approval, has the time and the name of whoever made it.
+- Only a supervisor changes the calendar or sets a name. Nothing is deleted from the calendar, and an event never becomes a season, or a season an event.
 
-Apart from those rules, just one function can look inside a saved case, and it does so only for the case's registrar or a supervisor (src/access.stet). The proofs trust Stet's store and its sign-in.
+For today's routes. A new route would need claims of its own:
+- An approval has the very details, range, answers and months that the supervisor's page sent back as shown (src/review.stet).
+- A case is sent to just its registrar and the supervisors. It carries the estimate above, or the approved one whatever the calendar says later, and the next question for those months (src/cases.stet).
+- The list's rows and its counts by status are of cases that its reader may see, and each row is made from its own case's estimate (src/case_list.stet).
+- Another registrar's case makes no difference to what a registrar gets when they ask for a case. Trying to change it is refused just as if it didn't exist (src/privacy.stet). This says nothing of how long a reply takes.
+- A valid request to open a case, record an answer, send for approval or approve is accepted. A new answer is saved as it was given, and changing or removing one leaves the others alone.
+
+On the page (site/src/):
+- An approval or a deletion of a case is only sent after a yes in a dialog.
+- Each of the timeline's bars counts the answers that its months fit, and "Close up" keeps every month of the estimate in view.
+
+Apart from the rules, just one function can look inside a saved case, and it does so only for the case's registrar or a supervisor (src/access.stet). No route may skip the rules' proofs. The proofs trust Stet's store, its sign-in and the page's runtime, and say nothing of a call that panics.
+
+## What's checked as it runs
+- The store refuses any change that would leave two events or seasons in use with one name.
+- Every rule in src/state.stet is also tested at each change. The proofs don't cover rows that another release saved, so a release first tests those against `State.invariants`, and won't start if one fails. That covers the answers and ranges, and not who did what.
+- The server checks that the first account is a supervisor's before it names it.
 
 ## What's only tested
-- Everything on the page, including the timeline's drawing, and the code that passes the proved results to it.
-- That an answer is saved as it was given, and that each change writes its line in the history.
-- That a supervisor approves only what they were shown, and who may send, take back, send back, hand over or delete a case.
-- That no reply gives a case away to another registrar or a visitor. Case numbers do show how many the district has opened.
-- Invitations, roles and passwords, and the checks on a calendar's names and dates.
+- The rest of the page: that it draws what it was sent, and sends back what it drew.
+- How months are put into words, and what a line of the history says.
+- Which month a moment falls in, which is where a range stops and when an event is in the future.
+- That a correction saves the details, the changed answer or the landmark that was typed. Only the step from a form's dates to a landmark's months is proved.
+- That taking back, sending back, handing over and deleting are accepted when they should be, and that a case only goes to someone who can sign in.
+- That the list's search, order and total give no other case away, and that a visitor gets nothing. Case numbers do show how many the district has opened.
+- Invitations, roles and passwords, and which spellings count as one name.
 - Races, lost replies, crashes and restarts, in simulation. test/large_district.py runs the built server with 10,000 cases and 500 events.
+- A search for requests that break a rule runs 2 of its 128 seeds. It never gets loading the example, withdrawing an invitation or setting a password to save, so scenes test those.
 
 `stet prove --thorough` checks the proofs, and `stet test --thorough --scripts` runs all the tests.
 
 ## Reading the code
-Start with share/estimate.stet and share/questions.stet, which are the method. src/state.stet has the saved data and its rules, and src/access.stet says who may do what. The rest of src/ exports what the screens in site/src/ call. After changing a saved type, run `stet accept`.
+Start with share/estimate.stet and share/questions.stet, which are the method. src/state.stet has the saved data and its rules, and src/access.stet says who may do what. src/privacy.stet is only a proof. The rest of src/ exports what the screens in site/src/ call. After changing a saved type, run `stet accept`.
 
 The page uses Stet's look, tables, dialogs, menus, toasts, tooltips and combobox. It leaves out three parts that might have fitted:
 - extra/zoomable would enlarge the timeline as a picture. "Close up" redraws it instead, with its months labeled and its captions in place.
