@@ -28,11 +28,11 @@ For every change that the server can make, by today's routes or later ones (src/
 - Only a supervisor changes the calendar or sets a name. Nothing is deleted from the calendar, and an event never becomes a season, or a season an event.
 
 For today's routes. A new route would need claims of its own:
-- An approval has the very details, range, answers and months that the supervisor's page sent back as shown (src/review.stet).
+- An approval has the very details, range, answers and months that the supervisor's page sent back as shown (src/promises.stet).
 - A case is sent to just its registrar and the supervisors. It carries the estimate above, or the approved one whatever the calendar says later, and the next question for those months (src/cases.stet).
 - The list's rows and its counts by status are of cases that its reader may see, and each row is made from its own case's estimate (src/case_list.stet).
 - Another registrar's case makes no difference to what a registrar gets when they ask for a case. Trying to change it is refused just as if it didn't exist (src/privacy.stet). This says nothing of how long a reply takes.
-- A valid request to open a case, record an answer, send for approval or approve is accepted. A new answer is saved as it was given, and changing or removing one leaves the others alone.
+- A valid request to open a case, record an answer, send for approval or approve is accepted. A new answer is saved as it was given, and changing or removing one leaves the others alone (src/promises.stet).
 
 On the page (site/src/):
 - An approval or a deletion of a case is only sent after a yes in a dialog.
@@ -59,7 +59,7 @@ Apart from the rules, just one function can look inside a saved case, and it doe
 `stet prove --thorough` checks the proofs, and `stet test --thorough --scripts` runs all the tests.
 
 ## Reading the code
-Start with share/estimate.stet and share/questions.stet, which are the method. src/state.stet has the saved data and its rules, and src/access.stet says who may do what. src/privacy.stet is only a proof. The rest of src/ exports what the screens in site/src/ call. After changing a saved type, run `stet accept`.
+Start with share/estimate.stet and share/questions.stet, which are the method. src/state.stet has the saved data and its rules, and src/access.stet says who may do what. src/promises.stet and src/privacy.stet are only proofs. The rest of src/ exports what the screens in site/src/ call. After changing a saved type, run `stet accept`.
 
 The page uses Stet's look, tables, dialogs, menus, toasts, tooltips and combobox. It leaves out three parts that might have fitted:
 - extra/zoomable would enlarge the timeline as a picture. "Close up" redraws it instead, with its months labeled and its captions in place.

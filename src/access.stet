@@ -35,13 +35,9 @@ pub fn allowed(user: User, case: Case) -> List<Action> {
   Action.all.filter(action => refusal_for(user, case, action) is none)
 }
 
-// These two are the rules on who sees a case and who works on it, as the claims put them.
+// The rule on who sees a case, as the claims put it.
 pub spec fn may_see(db: State, user: User, id: Str) -> Bool {
   db.cases.row(id) is some(row) and (row.owner == user.id or roles.is_supervisor(user.role))
-}
-
-pub spec fn may_work_on(db: State, user: User, id: Str) -> Bool {
-  db.cases.row(id)?.owner == user.id and db.file(id)?.stage is some(:interviewing | :sent_back(_))
 }
 
 pub fn unlock(user: User, row: Private<CaseFile>) -> read CaseFile? {

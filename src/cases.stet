@@ -42,17 +42,6 @@ export query get(user: User, db: State, id: Text) -> CaseView {
 }
 
 export mutation open(user: User, edit db: State, edit tx: Tx, details: CaseDetails) -> Text {
-  claim if succeeds {
-    db.file(result) is some(file)
-      and file.details == details
-      and file.answers.is_empty()
-      and access.may_work_on(db, user, result)
-  }
-
-  // Only years that run backward, or that haven't begun, are refused.
-  claim succeeds
-    == (details.earliest_year <= details.latest_year <= months.year_of(months.current(old tx.now)))
-
   range = range_of(details, opened_at: tx.now)
   db.last_case_number += 1
   file = CaseFile { number: db.last_case_number, opened_at: tx.now, details, range }

@@ -1,26 +1,16 @@
 // A case's way from its registrar to a supervisor's approval.
 import calls { Seen }
 import server/backend { Tx, User }
-import ../share/estimate
 import ./access { Action, Case }
 import ./account
-import ./case_file { Approval, CaseFile }
+import ./case_file { Approval }
 import ./case_view { Basis, Findings }
 import ./cases { save_step }
 import ./people
-import ./roles
 import ./state { State }
 
 pub type Reason = Text
   where not it.is_blank() and it.char_count() <= 500, "Say what's needed, in up to 500 characters."
-
-spec fn is_as_shown(db: State, file: CaseFile, shown: Basis) -> Bool {
-  shown.revision == file.history.size
-    and shown.details == file.details
-    and shown.range == file.range
-    and shown.clues == db.clues_for(file)
-    and shown.best_months == estimate.best_months(file.range, shown.clues)
-}
 
 fn case_as_seen(action: Action, db: State, user: User, seen: Seen<Basis>) -> Case {
   case = access.case_to(action, db, user, seen.value.id)
@@ -30,14 +20,6 @@ fn case_as_seen(action: Action, db: State, user: User, seen: Seen<Basis>) -> Cas
 
 // allow(mass-assignment): what was seen is only compared.
 export mutation submit(user: User, edit db: State, edit tx: Tx, seen: Seen<Basis>) {
-  spec shown = seen.value
-  claim if succeeds { db.file(shown.id)?.stage is some(:waiting) }
-  claim succeeds
-    == (access.may_work_on(old db, user, shown.id)
-      and (old db).file(shown.id) is some(file)
-      and not file.answers.is_empty()
-      and is_as_shown(old db, file, shown))
-
   var case = case_as_seen(:work_on, db, user, seen)
   if case.file.answers.is_empty() { fail calls.invalid("Ask at least one question first.") }
   case.file.stage = :waiting
@@ -66,27 +48,6 @@ export mutation send_back(
 
 // allow(mass-assignment): what was seen is only compared.
 export mutation approve(user: User, edit db: State, edit tx: Tx, seen: Seen<Basis>) {
-  spec shown = seen.value
-
-  // What's approved is what the supervisor was shown: the same person, years, answers and months.
-  claim if succeeds {
-    db.file(shown.id) is some(file)
-      and file.stage is :approved(approval)
-      and file.details == shown.details
-      and file.range == shown.range
-      and approval.clues == shown.clues
-      and approval.months == shown.best_months
-  }
-
-  claim db.cases.differs_only_at(old db.cases, shown.id)
-
-  // A supervisor is only refused if the case isn't waiting, or isn't as they saw it.
-  claim succeeds
-    == (roles.is_supervisor(user.role)
-      and (old db).file(shown.id) is some(file)
-      and file.stage is :waiting
-      and is_as_shown(old db, file, shown))
-
   var case = case_as_seen(:decide, db, user, seen)
   Findings { clues, best_months } = case_view.findings(db, case.file)
   supervisor = account.name_of(db, user.id)

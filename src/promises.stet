@@ -1,0 +1,155 @@
+// Proves when the main mutations succeed, and what they save. Each function here just calls one,
+// and main.stet imports them so that they're proved. The claims aren't on the mutations themselves,
+// since the proofs of `State.rules` would then go by those claims, and not by the code.
+import calls { Edit, Seen }
+import server/backend { Tx, User }
+import ../share/case_details { CaseDetails }
+import ../share/estimate
+import ../share/months
+import ./account
+import ./case_file { Answer, CaseFile }
+import ./case_view { Basis }
+import ./cases
+import ./interview { Asked, Response }
+import ./review
+import ./roles
+import ./state { State }
+
+pub fn opening(user: User, edit db: State, edit tx: Tx, details: CaseDetails) -> Text {
+  claim if succeeds {
+    db.file(result) is some(file)
+      and file.details == details
+      and file.answers.is_empty()
+      and may_work_on(db, user, result)
+  }
+
+  // Only years that run backward, or that haven't begun, are refused.
+  claim succeeds
+    == (details.earliest_year <= details.latest_year <= months.year_of(months.current(old tx.now)))
+
+  cases.open(user, edit db, edit tx, details)
+}
+
+pub fn recording(user: User, edit db: State, id: Text, asked: Asked, response: Response) {
+  // The answer is saved as it was given, under that question, after the case's earlier answers.
+  claim if succeeds {
+    (old db).file(id) is some(was)
+      and db.file(id) is some(now)
+      and now.answers == was.answers + [as_given(db, user, asked.landmark_id, response)]
+  }
+
+  // It's accepted whenever the case is its registrar's to work on, and the reply suits a question
+  // that's still asked in those words, and has no answer yet.
+  claim succeeds
+    == (may_work_on(old db, user, id)
+      and (old db).file(id) is some(was)
+      and (every answer in was.answers { answer.landmark_id != asked.landmark_id })
+      and (old db).calendar.row(asked.landmark_id) is some(landmark)
+      and landmark.name == asked.name
+      and not landmark.is_withdrawn
+      and (response.reply is :dont_know
+        or estimate.replies_to(landmark.timing).has(response.reply)))
+
+  interview.record(user, edit db, id, asked, response)
+}
+
+pub fn changing(
+  user: User,
+  edit db: State,
+  edit tx: Tx,
+  id: Text,
+  landmark_id: Text,
+  edited: Edit<Response>,
+) -> Response {
+  // That answer becomes what's returned, and the others stay as they were.
+  claim if succeeds {
+    (old db).file(id) is some(was)
+      and db.file(id) is some(now)
+      and now.answers.size == was.answers.size
+      and (any answer in now.answers {
+        answer.landmark_id == landmark_id
+          and answer.reply == result.reply
+          and answer.remark == result.remark
+      })
+      and every i, answer in was.answers {
+        answer.landmark_id == landmark_id or now.answers[i] == answer
+      }
+  }
+
+  interview.change(user, edit db, edit tx, id, landmark_id, edited)
+}
+
+pub fn removing(
+  user: User,
+  edit db: State,
+  edit tx: Tx,
+  id: Text,
+  landmark_id: Text,
+  seen: Seen<Response>,
+) {
+  claim if succeeds {
+    (old db).file(id) is some(was) and db.file(id) is some(now) and any i, answer in was.answers {
+      answer.landmark_id == landmark_id and now.answers == was.answers[..i] + was.answers[i + 1..]
+    }
+  }
+
+  interview.remove(user, edit db, edit tx, id, landmark_id, seen)
+}
+
+pub fn submitting(user: User, edit db: State, edit tx: Tx, seen: Seen<Basis>) {
+  spec shown = seen.value
+  claim if succeeds { db.file(shown.id)?.stage is some(:waiting) }
+  claim succeeds
+    == (may_work_on(old db, user, shown.id)
+      and (old db).file(shown.id) is some(file)
+      and not file.answers.is_empty()
+      and is_as_shown(old db, file, shown))
+
+  review.submit(user, edit db, edit tx, seen)
+}
+
+pub fn approving(user: User, edit db: State, edit tx: Tx, seen: Seen<Basis>) {
+  spec shown = seen.value
+
+  // What's approved is what the supervisor was shown: the same person, years, answers and months.
+  claim if succeeds {
+    db.file(shown.id) is some(file)
+      and file.stage is :approved(approval)
+      and file.details == shown.details
+      and file.range == shown.range
+      and approval.clues == shown.clues
+      and approval.months == shown.best_months
+  }
+
+  claim db.cases.differs_only_at(old db.cases, shown.id)
+
+  // A supervisor is only refused if the case isn't waiting, or isn't as they saw it.
+  claim succeeds
+    == (roles.is_supervisor(user.role)
+      and (old db).file(shown.id) is some(file)
+      and file.stage is :waiting
+      and is_as_shown(old db, file, shown))
+
+  review.approve(user, edit db, edit tx, seen)
+}
+
+spec fn may_work_on(db: State, user: User, id: Str) -> Bool {
+  db.cases.row(id)?.owner == user.id and db.file(id)?.stage is some(:interviewing | :sent_back(_))
+}
+
+spec fn as_given(db: State, user: User, landmark_id: Str, response: Response) -> Answer {
+  Answer {
+    landmark_id,
+    reply: response.reply,
+    remark: response.remark,
+    interviewer: account.name_of(db, user.id),
+  }
+}
+
+spec fn is_as_shown(db: State, file: CaseFile, shown: Basis) -> Bool {
+  shown.revision == file.history.size
+    and shown.details == file.details
+    and shown.range == file.range
+    and shown.clues == db.clues_for(file)
+    and shown.best_months == estimate.best_months(file.range, shown.clues)
+}
