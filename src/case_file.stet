@@ -52,8 +52,14 @@ pub fn CaseFile.has_one_answer_each(self) -> Bool {
     every j in 0..i { @answers[j].landmark_id != answer.landmark_id }
   }
 
-  for i, answer in @answers {
-    if @answers[..i].any(earlier => earlier.landmark_id == answer.landmark_id) { return false }
+  var asked = Set<Text>()
+  for at, answer in @answers {
+    invariant every id: Text {
+      asked.has(id) == any earlier in @answers[..at] { earlier.landmark_id == id }
+    }
+
+    if asked.has(answer.landmark_id) { return false }
+    asked.add(answer.landmark_id)
   }
 
   true
