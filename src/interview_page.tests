@@ -3,7 +3,7 @@ import test_tabs { BrowserTab, css }
 import server/scenarios { wait }
 import ../share/estimate { event }
 import ./calendar { add_landmark, withdraw }
-import ./cases { look }
+import ./cases { born_between, look }
 import ./interview { answer, play_with_case }
 import ./review { three_harvests }
 
@@ -84,6 +84,23 @@ test "a change to the calendar never swaps the question that's being asked" {
     expect not tab.is_visible("After")
     tab.click("Go to the next question")
     expect question(tab) == "Was the birth before, during or after the eclipse?"
+  })
+}
+
+test "a memory that's being taken down stays while the years are widened for it" {
+  play_with_case((_, ann, _) => {
+    id = ann.send(Server.cases.open(born_between(1978, 1984)))
+    tab = ann.open_tab("/cases/{id}")
+    tab.type("Ask about something else", "fire")
+    tab.click("the fire (Feb 1977)")
+    tab.type("What they said (optional)", "She could already walk.")
+    tab.click("More")
+    tab.click("Edit details and years")
+    tab.type("Earliest year", "1975")
+    tab.click("Save")
+    tab.click("Before")
+    expect tab.texts(css(".clue strong")) == ["Before the fire"]
+    expect tab.texts(css(".clue q")) == ["She could already walk."]
   })
 }
 
