@@ -1,8 +1,9 @@
 // The interview, as a registrar sees it.
 import test_tabs { BrowserTab, css }
-import server/scenarios { wait }
-import ../share/estimate { event }
-import ./calendar { add_landmark, withdraw }
+import server/scenarios { TestClient, wait }
+import ../share/estimate { event, season }
+import ../share/questions
+import ./calendar { add_landmark, correct_to, withdraw }
 import ./cases { born_between, look }
 import ./interview { answer, play_with_case }
 import ./review { three_harvests }
@@ -101,6 +102,66 @@ test "a memory that's being taken down stays while the years are widened for it"
     tab.click("Before")
     expect tab.texts(css(".clue strong")) == ["Before the fire"]
     expect tab.texts(css(".clue q")) == ["She could already walk."]
+  })
+}
+
+type Interruption = correcting | changing | removing | answering_elsewhere | new_event | new_dates
+
+fn interrupt(
+  interruption: Interruption,
+  tab: BrowserTab,
+  boss: TestClient,
+  ann: TestClient,
+  id: Str,
+) {
+  match interruption {
+    :correcting => {
+      tab.click("More")
+      tab.click("Edit details and years")
+      tab.type("Latest year", "1980")
+      tab.click("Save")
+    }
+    :changing => {
+      tab.click("Change the answer about the flood")
+      tab.type("Answer", "Before")
+      tab.click("Save")
+    }
+    :removing => {
+      tab.click("Change the answer about the flood")
+      tab.click("Remove")
+    }
+    :answering_elsewhere => answer(ann, id, "the rains", :not_during)
+    :new_event => add_landmark(boss, event("the eclipse", "1982-04", "1982-04"))
+    :new_dates => correct_to(boss, event("the flood", "1983-08", "1983-08"))
+  }
+
+  wait(15s)
+}
+
+test "whatever interrupts a question that's begun, its answer is saved with what was said" {
+  set_time_limit(2m)
+  (name, remark) = each(("the fire", ""), ("the fire", "We ran."), ("the election", "We queued."))
+  play_with_case((boss, ann, id) => {
+    add_landmark(boss, season("the rains", 5, 6))
+    answer(ann, id, "the flood", :after)
+    tab = ann.open_tab("/cases/{id}")
+
+    // The election is the app's own suggestion. A memory is often typed before it's looked up.
+    if not remark.is_empty() { tab.type("What they said (optional)", remark) }
+    if name == "the fire" {
+      tab.type("Ask about something else", "fire")
+      tab.click("the fire (Feb 1977)")
+    }
+
+    interrupt(each(Interruption.all), tab, boss, ann, id)
+    tab.click("After")
+    saved = look(ann, id).basis.clues.last() else panic("no answer")
+    expect saved.landmark.name == name and saved.remark == remark
+
+    // Nothing is left over for the next question.
+    expect question(tab) == questions.wording(look(ann, id).next_question else panic("none left"))
+    expect tab.value("What they said (optional)") == ""
+    expect not tab.has_text(css("body"), "You had typed")
   })
 }
 
