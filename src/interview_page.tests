@@ -151,6 +151,7 @@ test "whatever interrupts a question that's begun, its answer is saved with what
     if name == "the fire" {
       tab.type("Ask about something else", "fire")
       tab.click("the fire (Feb 1977)")
+      expect tab.is_focused(css(".question h2"))
     }
 
     interrupt(each(Interruption.all), tab, boss, ann, id)
@@ -162,6 +163,21 @@ test "whatever interrupts a question that's begun, its answer is saved with what
     expect question(tab) == questions.wording(look(ann, id).next_question else panic("none left"))
     expect tab.value("What they said (optional)") == ""
     expect not tab.has_text(css("body"), "You had typed")
+  })
+}
+
+test "a remark is quoted back if its question is answered in another tab, or withdrawn" {
+  play_with_case((boss, ann, id) => {
+    tab = ann.open_tab("/cases/{id}")
+    tab.type("What they said (optional)", "We ran.")
+    if each(true, false) {
+      answer(ann, id, "the flood", :before)
+    } else {
+      withdraw(boss, "the flood")
+    }
+
+    wait(15s)
+    expect tab.has_text(css("body"), "You had typed: “We ran.”")
   })
 }
 

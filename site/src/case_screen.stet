@@ -24,10 +24,7 @@ view CaseScreen(id: Text) at "/cases/{id}" in Shell {
   </header>
   if @case.sent_back_because is some(reason) { <p class="alert danger">"Sent back: {reason}"</p> }
   <div class="columns">
-    if @case.allowed.has(:work_on) {
-      // The card starts over, with the best question, whenever the case itself has changed.
-      <QuestionCard key={(@case.basis.revision, @case.basis.clues.size)} case={@case}/>
-    }
+    if @case.allowed.has(:work_on) { <QuestionCard case={@case}/> }
     <EstimateCard case={@case}/>
     if @case.status is :waiting { <ReviewCard case={@case}/> }
     if @case.seal is some(seal) { <ApprovalCard seal={seal}/> }

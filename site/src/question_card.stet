@@ -14,6 +14,13 @@ pub view QuestionCard(case: CaseView) {
   // Once a question is on the screen it stays until it's answered, even if a change to the calendar
   // brings a better one. Otherwise an answer could be filed under a question that nobody asked.
   var held: Landmark? = case.next_question
+  var is_begun = false  // The registrar has picked it, or typed what was said.
+
+  // The form starts over after an answer. It stays through a pick, since a memory is often typed
+  // before it's looked up.
+  var turn = 0
+
+  live is_answered = case.basis.clues.any(clue => clue.landmark.id == @held?.id)
   live landmarks = Server.calendar.list()
   live unasked = (@landmarks else []).filter(it => questions.is_unasked(it, case.basis.clues))
 
@@ -23,21 +30,35 @@ pub view QuestionCard(case: CaseView) {
     if @held is none { @held = case.next_question }
   }
 
+  // A change to the case itself brings the best question, unless this one has been begun.
+  task follow_case {
+    restart on case.basis.revision, case.basis.clues.size
+
+    if @is_answered or not @is_begun { go_to_next() }
+  }
+
+  fn go_to_next() {
+    (@held, @is_begun) = (case.next_question, false)
+    @turn += 1
+  }
+
   <section class="card stack wide question" aria-label="Interview">
     <p class="eyebrow">
       if @held is none { "Interview" } else { "Question {case.basis.clues.size + 1}" }
     </p>
     if @held is some(landmark) {
       if @landmarks is none
+          or @is_answered
           or @unasked.any(it => it.id == landmark.id and it.name == landmark.name) {
         <QuestionForm
-          key={landmark.id}
+          key={@turn}
           case={case}
           landmark={@unasked.first_where(it => it.id == landmark.id) else landmark}
+          on.begin={@is_begun = true}
         />
       } else {
         <h2>"The question about {landmark.name} has just been reworded or withdrawn."</h2>
-        <div><button on.click={@held = case.next_question}>"Go to the next question"</button></div>
+        <div><button on.click={go_to_next()}>"Go to the next question"</button></div>
       }
     } else if case.basis.clues.is_empty() {
       <h2>"The calendar has nothing for these years."</h2>
@@ -51,17 +72,17 @@ pub view QuestionCard(case: CaseView) {
       </p>
     }
     if not @unasked.is_empty() {
-      <OtherQuestions unasked={@unasked} on.pick={@held = value}/>
+      <OtherQuestions unasked={@unasked} on.pick={(@held, @is_begun) = (value, true)}/>
     }
   </section>
 }
 
-view QuestionForm(case: CaseView, landmark: Landmark) {
+view QuestionForm(case: CaseView, landmark: Landmark, on.begin) {
   live asked = Asked { landmark_id: landmark.id, name: landmark.name }
 
   // allow(unchecked-edit): this only adds an answer, and the server refuses to replace one.
   <form on.submit={await Server.interview.record(case.basis.id, @asked, form)}>
-    <h2 tabindex="-1" autofocus>{questions.wording(landmark)}</h2>
+    <h2 key={landmark.id} tabindex="-1" autofocus>{questions.wording(landmark)}</h2>
     <p class="cue muted">
       <Icon name={if landmark.timing is :event(_) { icons.flag } else { icons.sprout }}/>
       <span>"{landmark.timing.label()}. {landmark.cue}"</span>
@@ -69,7 +90,7 @@ view QuestionForm(case: CaseView, landmark: Landmark) {
 
     // Enter presses a form's first button, and typing a remark mustn't choose an answer.
     <button hidden disabled>"No answer"</button>
-    <Field label="What they said (optional)" name="remark" autocomplete="off"/>
+    <Field label="What they said (optional)" name="remark" autocomplete="off" on.input={on.begin()}/>
     <div class="replies">
       for reply in estimate.replies_to(landmark.timing) key reply {
         left = questions.months_left(landmark.timing, reply, case.basis.best_months)
