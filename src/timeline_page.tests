@@ -97,6 +97,20 @@ test "an answer that disagrees says with what" {
   })
 }
 
+test "two answers that could both be true aren't said to disagree with each other" {
+  play_with_case((_, ann, _) => {
+    id = ann.send(Server.cases.open(born_between(1978, 1984)))
+    answer(ann, id, "the flood", :before)
+    answer(ann, id, "the election", :after)
+    answer(ann, id, "the fire", :before)
+    expect ann.open_tab("/cases/{id}").texts(css(".objection")) == [
+      "Disagrees with “After the election”.",
+      "Disagrees with “Before the flood” and “Before the fire”.",
+      "Disagrees with the range of years, which may be too narrow.",
+    ]
+  })
+}
+
 test "an answer that points outside the range says so" {
   play_with_case((_, ann, _) => {
     id = ann.send(Server.cases.open(born_between(1980, 1984)))
