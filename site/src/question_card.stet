@@ -90,7 +90,12 @@ view QuestionForm(case: CaseView, landmark: Landmark, on.begin) {
 
     // Enter presses a form's first button, and typing a remark mustn't choose an answer.
     <button hidden disabled>"No answer"</button>
-    <Field label="What they said (optional)" name="remark" autocomplete="off" on.input={on.begin()}/>
+    <Field
+      label="What they said (optional)"
+      name="remark"
+      autocomplete="off"
+      on.input={on.begin()}
+    />
     <div class="replies">
       for reply in estimate.replies_to(landmark.timing) key reply {
         left = questions.months_left(landmark.timing, reply, case.basis.best_months)
