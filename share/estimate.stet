@@ -127,6 +127,18 @@ pub fn Clue.verdict(self, best: [Month]) -> Verdict {
   if best.any(month => @fits(month)) { :disputed } else { :outvoted }
 }
 
+// Whether these two answers can't both be true, whenever the birth was.
+pub fn Clue.contradicts(self, other: Clue, range: Span) -> Bool {
+  claim result
+    == (@counts()
+      and other.counts()
+      and every month: Month { not (@fits(month) and other.fits(month)) })
+
+  @counts()
+    and other.counts()
+    and not range.months().any(month => @fits(month) and other.fits(month))
+}
+
 // Wherever in an interview "don't know" is said, the estimate is what it would be without it. The
 // same goes for an answer about something that has been withdrawn.
 pub proof fn dont_know_never_shifts(

@@ -158,9 +158,7 @@ fn objection(case: CaseView, clue: Clue, verdict: Verdict) -> Text {
     return "Disagrees with the range of years, which may be too narrow."
   }
 
-  rivals = case.basis.clues.filter(
-    other => other.counts() and not own_months.any(month => other.fits(month))
-  )
+  rivals = case.basis.clues.filter(other => clue.contradicts(other, case.basis.range))
   names = rivals.map(rival => "“{statement(rival)}”").join(" and ")
   opponent = if rivals.is_empty() { "the other answers taken together" } else { names }
   if verdict is :outvoted {
