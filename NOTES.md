@@ -32,6 +32,7 @@ The estimate:
 ## Other rules that a user would notice
 - Someone born in the month of a flood may have come before it, during it or after it. So an event's first month also fits "before", and its last month also fits "after".
 - A season is made of whole months, so "not during" rules out all of them. It may run over the new year, but can't fill the whole year.
+- A marked answer names each other answer that can't be true along with it, in any year. If there's none, it blames the range, or the other answers in that range.
 - "Best halves" means that the least helpful answer leaves the fewest months. A question is only suggested if some answer to it would narrow the estimate.
 - A question that the registrar has picked, or typed a remark for, stays until it's answered or another is picked. The remark goes with a pick. Any other question gives way to the best one when the case changes, but not when the calendar does.
 - Years begin at 1900. An event can't be in the future, and a case's range stops at the month in which it was opened. A month counts as begun once it has begun anywhere on Earth.

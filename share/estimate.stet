@@ -128,15 +128,37 @@ pub fn Clue.verdict(self, best: [Month]) -> Verdict {
 }
 
 // Whether these two answers can't both be true, whenever the birth was.
-pub fn Clue.contradicts(self, other: Clue, range: Span) -> Bool {
+pub fn Clue.contradicts(self, other: Clue) -> Bool {
   claim result
     == (@counts()
       and other.counts()
       and every month: Month { not (@fits(month) and other.fits(month)) })
 
-  @counts()
-    and other.counts()
-    and not range.months().any(month => @fits(month) and other.fits(month))
+  if not @counts() or not other.counts() { return false }
+
+  // From the first month that both allow, only seasons come round again, so a year is enough.
+  first = max(@earliest_month(), other.earliest_month())
+  a_year = Span { first, last: min(first + 11, months.latest) }
+  prove every month: Month {
+    if @fits(month) and other.fits(month) {
+      spec sooner = a_year.months()[(month - first) % 12]
+      @fits(sooner) and other.fits(sooner)
+    }
+  }
+
+  not a_year.months().any(month => @fits(month) and other.fits(month))
+}
+
+fn Clue.earliest_month(self) -> Month {
+  claim every month: Month {
+    if @fits(month) { result <= month }
+  }
+
+  match (@landmark.timing, @reply) {
+    (:event(span), :during) => span.first
+    (:event(span), :after) => span.last
+    else => months.earliest
+  }
 }
 
 // Wherever in an interview "don't know" is said, the estimate is what it would be without it. The

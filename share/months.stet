@@ -9,6 +9,9 @@ pub type MonthOfYear = Int where 0 <= it <= 11, "Choose a month."
 // Counted from January of the year 0.
 pub type Month = Int where 1900 * 12 <= it < 10_000 * 12
 
+pub const earliest: Month = 1900 * 12
+pub const latest: Month = 10_000 * 12 - 1
+
 pub fn month_in(year: Year, month: MonthOfYear) -> Month {
   claim year_of(result) == year and of_year(result) == month
 

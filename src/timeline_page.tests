@@ -1,7 +1,8 @@
 // These read the timeline's drawing back.
 import test_tabs { BrowserTab, css }
 import server/scenarios
-import ./calendar { withdraw }
+import ../share/estimate { season }
+import ./calendar { add_landmark, withdraw }
 import ./cases { born_between }
 import ./interview { answer, play_with_case }
 
@@ -108,6 +109,17 @@ test "two answers that could both be true aren't said to disagree with each othe
       "Disagrees with “Before the flood” and “Before the fire”.",
       "Disagrees with the range of years, which may be too narrow.",
     ]
+  })
+}
+
+test "answers that only clash because of the range say so" {
+  play_with_case((boss, ann, _) => {
+    add_landmark(boss, season("the rains", 5, 8))
+    id = ann.send(Server.cases.open(born_between(1982, 1982)))
+    answer(ann, id, "the election", :before)
+    answer(ann, id, "the rains", :during)
+    objection = "Disagrees with the other answers in this range of years."
+    expect ann.open_tab("/cases/{id}").texts(css(".objection")) == [objection, objection]
   })
 }
 

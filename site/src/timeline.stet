@@ -153,14 +153,13 @@ fn statement(clue: Clue) -> Text {
 
 // Says what an answer disagrees with.
 fn objection(case: CaseView, clue: Clue, verdict: Verdict) -> Text {
-  own_months = case.basis.range.months().filter(month => clue.fits(month))
-  if own_months.is_empty() {
+  if not case.basis.range.months().any(month => clue.fits(month)) {
     return "Disagrees with the range of years, which may be too narrow."
   }
 
-  rivals = case.basis.clues.filter(other => clue.contradicts(other, case.basis.range))
+  rivals = case.basis.clues.filter(other => clue.contradicts(other))
   names = rivals.map(rival => "“{statement(rival)}”").join(" and ")
-  opponent = if rivals.is_empty() { "the other answers taken together" } else { names }
+  opponent = if rivals.is_empty() { "the other answers in this range of years" } else { names }
   if verdict is :outvoted {
     "Disagrees with {opponent}, and is outvoted."
   } else {
