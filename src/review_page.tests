@@ -1,10 +1,10 @@
 // A case's way to approval, as the registrar and the supervisor each see it.
 import test_tabs { css }
 import server/scenarios { becomes_true, wait }
-import ../share/estimate { Reply, event }
+import ../share/estimate { Reply, event, season }
 import ./account { registrar }
-import ./calendar { correct_to, withdraw }
-import ./cases { as_seen, look }
+import ./calendar { add_landmark, correct_to, withdraw }
+import ./cases { as_seen, born_between, look }
 import ./interview { answer, play_with_case }
 import ./interview_page { shown_estimate }
 import ./people { invited }
@@ -75,6 +75,20 @@ test "a supervisor is told what's weak about a case, and what isn't" {
     office = boss.open_tab("/cases/{id}")
     expect office.texts(css(".review li")) == expected
     expect office.count(css(".review .doubt")) == if answers.size == 3 { 0 } else { 3 }
+  })
+}
+
+test "a supervisor is told if only the registrar's guess at the years narrows the estimate" {
+  play_with_case((boss, ann, _) => {
+    add_landmark(boss, season("the rains", 5, 8))
+    id = ann.send(Server.cases.open(born_between(1983, 1983)))
+    answer(ann, id, "the election", :after)
+    answer(ann, id, "the rains", :during)
+    ann.send(Server.review.submit(as_seen(ann, id)))
+    office = boss.open_tab("/cases/{id}")
+    expect shown_estimate(office) == ["Jun – Sep 1983"]
+    expect office.texts(css(".review .doubt"))
+      == ["Sep 1982 is outside the range, but fits the answers at least as well."]
   })
 }
 
