@@ -35,6 +35,7 @@ pub data Seal {
 pub data CaseView {
   basis: Basis,
   number: Int,
+  opened_in: Month,
   registrar: Text,
   status: Status,
   sent_back_because: Text?,
@@ -81,6 +82,7 @@ pub fn CaseView.new(db: State, user: User, case: Case) -> CaseView {
   shown = basis(db, case)
   CaseView {
     number: file.number,
+    opened_in: months.current(file.opened_at),
     registrar: account.name_of(db, case.registrar_id),
     status: file.status(),
     sent_back_because: if file.stage is :sent_back(reason) { reason } else { none },

@@ -1,6 +1,7 @@
 // What a supervisor should weigh before approving a case. None of it stops an approval.
 import icons { Icon }
-import ../../share/months
+import ../../share/estimate { score }
+import ../../share/months { Month }
 import ../../src/case_view { CaseView }
 
 data Check { is_fine: Bool, text: Text }
@@ -51,6 +52,18 @@ fn thoroughness(case: CaseView) -> Check {
 // The range is only the registrar's guess, so an estimate that it cuts short may leave out the
 // birth.
 fn room_in_range(case: CaseView) -> Check {
+  // There's only a tick if no choice of years could have added a month to the estimate.
+  claim if result.is_fine {
+    every month: Month {
+      if month <= case.opened_in and not case.basis.range.has(month) {
+        any inside: Month {
+          case.basis.range.has(inside)
+            and score(case.basis.clues, inside) > score(case.basis.clues, month)
+        }
+      }
+    }
+  }
+
   range = case.basis.range
   edges = [range.first, range.last].filter(month => case.basis.best_months.has(month))
   match edges {
