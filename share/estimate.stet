@@ -109,6 +109,30 @@ pub fn best_months(range: Span, clues: [Clue]) -> List<Month> {
   best
 }
 
+// The nearest month outside the range that the widest range, up to `opened_in`, would have in its
+// estimate.
+pub fn left_out(range: Span, clues: [Clue], opened_in: Month) -> Month? {
+  claim if result is some(month) {
+    not range.has(month)
+      and month <= max(opened_in, range.last)
+      and every inside: Month {
+        if range.has(inside) { score(clues, inside) <= score(clues, month) }
+      }
+  }
+
+  claim if result is none {
+    every month: Month {
+      if month <= opened_in and not range.has(month) {
+        any inside: Month { range.has(inside) and score(clues, inside) > score(clues, month) }
+      }
+    }
+  }
+
+  widest = Span { first: months.earliest, last: max(opened_in, range.last) }
+  outside = best_months(widest, clues).filter(month => not range.has(month))
+  outside.min_by(month => max(range.first - month, month - range.last))
+}
+
 // An answer that's `disputed` fits only some months of the estimate, so other answers pull just as
 // hard another way. One that's `outvoted` fits none of them.
 pub type Verdict = agrees | disputed | outvoted | not_counted

@@ -92,6 +92,18 @@ test "a supervisor is told if only the registrar's guess at the years narrows th
   })
 }
 
+test "a season that's still to come casts no doubt on the range" {
+  play_with_case((boss, ann, _) => {
+    add_landmark(boss, season("the rains", 5, 8))
+    add_landmark(boss, event("the fair", "2026-02", "2026-02"))
+    id = ann.send(Server.cases.open(born_between(2026, 2026)))
+    answer(ann, id, "the fair", :after)
+    answer(ann, id, "the rains", :during)
+    ann.send(Server.review.submit(as_seen(ann, id)))
+    expect boss.open_tab("/cases/{id}").is_visible("It lies inside the range of years.")
+  })
+}
+
 test "an approved estimate stays on the screen when the calendar is corrected" {
   play_with_case((boss, ann, id) => {
     interview_and_submit(ann, id)

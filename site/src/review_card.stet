@@ -67,6 +67,8 @@ fn room_in_range(case: CaseView) -> Check {
   range = case.basis.range
   edges = [range.first, range.last].filter(month => case.basis.best_months.has(month))
   match edges {
+    [] if estimate.left_out(range, case.basis.clues, case.opened_in) is some(month) =>
+      doubt("{months.label(month)} is outside the range, but fits the answers at least as well.")
     [] => fine("It lies inside the range of years.")
     [edge] => doubt("It reaches the edge of the range, at {months.label(edge)}.")
     else => doubt("It reaches both edges of the range.")
