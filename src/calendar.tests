@@ -68,6 +68,15 @@ test "two landmarks that are in use never share a name" with scenarios {
   })
 }
 
+test "a name that's pasted with a no-break space is still the same name" with scenarios {
+  play(() => {
+    boss = supervisor()
+    add_landmark(boss, event("the flood", "1978-08", "1978-09"))
+    expect add_landmark(boss, event("the\u{a0}flood", "1978-08", "1978-09")) fails e
+      and e.message.starts_with("The calendar already has")
+  })
+}
+
 test "a screen that's out of date can't undo a correction, or withdraw it unseen" with scenarios {
   play(() => {
     boss = supervisor()
