@@ -2,6 +2,7 @@
 // would notice if a rule were weakened or removed. The same works for a rule that you add.
 import ../share/case_details { CaseDetails }
 import ../share/estimate { Reply, event, season }
+import ../share/landmarks { LandmarkName }
 import ../share/months { span }
 import ./case_file { Answer, Approval, Stage, Step }
 
@@ -316,4 +317,26 @@ test "an event stays an event, and a season a season" {
 test "a landmark is saved under its own id" {
   expect refusal("sue", db => db.calendar.put("1", season("rains", 5, 8)))
     == "a landmark is saved under its own id"
+}
+
+// ## The index of names
+
+fn clashes_with_the_flood(name: Str) -> Bool {
+  var db = State {}
+  db.calendar.put(flood.id, copy flood)
+  twin = event(LandmarkName.of(name) else panic("not a name"), "1988-01", "1988-01")
+  db.calendar.has_conflict("twin", Landmark { ..twin, id: "twin" })
+}
+
+test "nothing that's blank or can't be seen tells two names apart" {
+  for code in 0..0x10_000 {
+    char = Char.of(code) else continue
+    if "{char}".is_blank() or unicode.is_default_ignorable(char) {
+      for name in ["{char}flood", "FL{char}OOD", "flood{char}"] {
+        expect clashes_with_the_flood(name)
+      }
+    }
+  }
+
+  expect not clashes_with_the_flood(each("floods", "flood 2", "flöod", "flo-od", "floodা"))
 }
