@@ -36,10 +36,13 @@ pub data CalendarIndexes { name: store.Index<Text> }
 // any change that would leave two in use.
 pub CalendarIndexes is store.Indexes<Text, Landmark> {
   fn add_keys(edit self, _id: Text, landmark: Landmark) {
-    if not landmark.is_withdrawn {
-      @name.add_unique(unicode.name_key(landmark.name).replace(" ", ""))
-    }
+    if not landmark.is_withdrawn { @name.add_unique(unicode.name_key(ink_of(landmark.name))) }
   }
+}
+
+// Text that's pasted often brings spaces of other kinds, and characters that can't be seen.
+fn ink_of(name: Str) -> Text {
+  unicode.split_where(name, char => char.is_space() or unicode.is_default_ignorable(char)).join("")
 }
 
 // A case's answers, with the dates that the calendar has today.
