@@ -30,11 +30,14 @@ class Supervisor:
         if not cookie:
             self.call("account/sign_in", **LOGIN)
 
-    def call(self, export, **arguments):
+    def post(self, export, arguments):
         headers = {"content-type": "application/json", "cookie": self.cookie}
         self.connection.request("POST", f"/_calls/{export}", json.dumps(arguments), headers)
         reply = self.connection.getresponse()
-        body = reply.read()
+        return reply, reply.read()
+
+    def call(self, export, **arguments):
+        reply, body = self.post(export, arguments)
         assert reply.status == 200, f"{export} got {reply.status}: {body}"
         self.cookie = self.cookie or reply.headers["set-cookie"].split(";")[0]
         return json.loads(body)
@@ -80,6 +83,20 @@ def approve_the_longest_interview(sue, calendar, born):
     return case_id
 
 
+def expect_a_prompt_reply(sue, export, arguments):
+    """The request may be refused, so long as that takes little work."""
+    began = time.monotonic()
+    reply, body = sue.post(export, arguments)
+    seconds = time.monotonic() - began
+    assert reply.status in (200, 400, 404), f"{export} got {reply.status}: {body[:200]}"
+    assert seconds < 3, f"{export} took {seconds:.0f} s over {json.dumps(arguments)[:60]}"
+
+
+def send_the_longest_texts(sue):
+    search = " ".join(f"x{n}" for n in range(200_000))
+    expect_a_prompt_reply(sue, "case_list/list", {"query": {"search": search}})
+
+
 with tempfile.TemporaryDirectory() as folder:
     server = start(folder)
     try:
@@ -103,6 +120,7 @@ with tempfile.TemporaryDirectory() as folder:
         assert sue.timed("a search", "case_list/list", query={"search": "mina"})["page"]["total"] == 1
         by_name = sue.timed("a long page", "case_list/list", query={"sort": "name", "page_size": 100})
         assert by_name["page"]["rows"][0]["name"] == "Mina Das"
+        send_the_longest_texts(sue)
     finally:
         server.kill()
         server.wait()
