@@ -93,8 +93,22 @@ def expect_a_prompt_reply(sue, export, arguments):
 
 
 def send_the_longest_texts(sue):
-    search = " ".join(f"x{n}" for n in range(200_000))
-    expect_a_prompt_reply(sue, "case_list/list", {"query": {"search": search}})
+    """Fills the texts that have no limit in their type with as many different parts as a request holds."""
+    basis = sue.call("cases/get", id=sue.open_case("Ravi Sen"))["basis"]
+    case_id, response = basis["id"], {"reply": "after"}
+    for separator in (" ", ",", ",status:"):
+        text = separator.join(f"x{n}" for n in range(1_600_000 // (7 + len(separator))))
+        for export, arguments in [
+            ("case_list/list", {"query": {"search": text}}),
+            ("case_list/list", {"query": {"filter": text}}),
+            ("case_list/list", {"query": {"sort": text}}),
+            ("cases/get", {"id": text}),
+            ("interview/record", {"id": case_id, "asked": {"landmark_id": text, "name": ""}, "response": response}),
+            ("interview/remove", {"id": case_id, "landmark_id": text, "seen": response}),
+            ("review/hand_over", {"seen": basis, "registrar_id": text}),
+            ("people/withdraw", {"id": text}),
+        ]:
+            expect_a_prompt_reply(sue, export, arguments)
 
 
 with tempfile.TemporaryDirectory() as folder:
