@@ -1,4 +1,5 @@
 // The list of the cases that someone may see.
+import calls
 import fields
 import text_search
 import extra/data_table { Query, ServerPage }
@@ -27,6 +28,10 @@ pub CaseRow is fields.Fields
 // `counts` covers all of the user's cases, whatever they've searched for.
 pub data CaseList { page: ServerPage<CaseRow>, counts: List<(Status, Int)> }
 
+// Reading a query takes time by the square of its length. This has room for the longest name,
+// birthplace and registrar together, in any script.
+const max_query_bytes = 4000
+
 export query list(user: User, db: State, query: Query) -> CaseList {
   // Each row is of a case that its reader may see, and sums up that case's own estimate.
   claim if succeeds {
@@ -42,6 +47,10 @@ export query list(user: User, db: State, query: Query) -> CaseList {
     every (status, count) in result.counts {
       count == access.visible_cases(db, user).count(case => case.file.status() == status)
     }
+  }
+
+  if query.search.size + query.filter.size + query.sort.size > max_query_bytes {
+    fail calls.invalid("That search is too long.")
   }
 
   var found = access.visible_cases(db, user)

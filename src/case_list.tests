@@ -1,7 +1,8 @@
 import test_tabs { css }
 import server/scenarios
+import ../share/case_details { CaseDetails, PersonName }
 import ./account { registrar }
-import ./cases { open_case }
+import ./cases { born_between, open_case }
 import ./interview { answer, play_with_case }
 import ./main { play }
 import ./review { interview_and_submit, three_harvests }
@@ -64,5 +65,21 @@ test "the list is searched, sorted and cut into pages" {
       (Query { page: 2, page_size: 2 }, "Mina Das"),
     )
     expect boss.send(Server.case_list.list(query)).page.rows.map(it => it.name).join(", ") == names
+  })
+}
+
+test "a search has room for the longest name and birthplace, but not for a whole document" {
+  play(() => {
+    ann = registrar("ann")
+    longest = PersonName.of("𠮷".repeat(100)) else panic("not a name")
+    _ = ann.send(Server.cases.open(CaseDetails {
+      ..born_between(1975, 1984, longest),
+      birthplace: longest,
+    }))
+
+    expect ann.send(Server.case_list.list(Query { search: "1 {longest} {longest}" })).page.total
+      == 1
+    expect ann.send(Server.case_list.list(Query { search: "word ".repeat(1000) })) fails e
+      and e.message == "That search is too long."
   })
 }
