@@ -1,5 +1,5 @@
 import test_tabs { css }
-import server/scenarios
+import server/scenarios { TestClient }
 import ../share/case_details { CaseDetails, PersonName }
 import ./account { registrar }
 import ./cases { born_between, open_case }
@@ -82,4 +82,19 @@ test "a search has room for the longest name and birthplace, but not for a whole
     expect ann.send(Server.case_list.list(Query { search: "word ".repeat(1000) })) fails e
       and e.message == "That search is too long."
   })
+}
+
+test "a registrar can search for someone who shares their own name" {
+  play(() => {
+    das = registrar("das")
+    _ = open_case(das, "Mina Das")
+    _ = open_case(das, "Ravi Sen")
+    expect found_by(das, "Das") == ["Mina Das"]
+  })
+}
+
+fn found_by(reader: TestClient, search: Str) -> List<Text> {
+  page = reader.send(Server.case_list.list(Query { search })).page
+  expect page.total == page.rows.size
+  page.rows.map(row => row.name)
 }
