@@ -98,3 +98,26 @@ fn found_by(reader: TestClient, search: Str) -> List<Text> {
   expect page.total == page.rows.size
   page.rows.map(row => row.name)
 }
+
+test "a search finds just the rows of its reader's list that show each word" with test_tabs {
+  play_with_case((boss, ann, _) => {
+    _ = open_case(ann, "Joanna Roy")
+    bo = registrar("bo")
+    _ = open_case(bo, "Bo Roy")
+    _ = open_case(bo, "Ravi Sen")
+
+    reader = [copy boss, copy ann, bo][each(0..3)]
+    tab = reader.open_tab("/")
+    (names, shown) = (tab.texts(css(".row-link")), tab.texts(css("tbody tr")))
+    for search in ["ann", "bo", "roy", "ann roy", "bo sen", "mina", "alipur", "nobody"] {
+      var matching = List<Text>()
+      for i, row in shown {
+        if search.words().list().all(word => row.lower_ascii().contains(word)) {
+          matching.push(names[i])
+        }
+      }
+
+      expect found_by(reader, search) == matching
+    }
+  })
+}
