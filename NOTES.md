@@ -42,5 +42,5 @@ The estimate:
 - A deleted case's number isn't used again.
 - A case needs at least one answer before it's sent for approval, and "don't know" will do. Its registrar can take it back until it's decided. A supervisor who sends it back has to say why.
 - The list of cases sums up an estimate that has more than three runs of months. The case itself shows them all.
-- A search of the cases is refused if it's over about 4,000 bytes.
+- A search of the cases looks at the number, the name and the birthplace, and a supervisor's looks at the registrar too. It's refused if it's over about 4,000 bytes.
 - A wide estimate, or one whose answers disagree, can still be approved. That's the supervisor's judgment. They're told of both, and also if the estimate reaches an edge of the range, or a month outside the range fits as well.

@@ -58,6 +58,8 @@ pub fn case_to(action: Action, db: State, user: User, id: Str) -> Case {
   case
 }
 
+pub fn sees_every_case(user: User) -> Bool { roles.is_supervisor(user.role) }
+
 pub fn visible_cases(db: State, user: User) -> List<Case> {
   claim every case in result { may_see(db, user, case.id) and db.file(case.id) == case.file }
   claim every id: Text {

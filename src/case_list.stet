@@ -59,7 +59,7 @@ export query list(user: User, db: State, query: Query) -> CaseList {
 
   (words, statuses) = (query.search_words(), query.filter_values("status"))
   found.retain(case => statuses.is_empty() or statuses.has(case.file.status().name))
-  found.retain(case => words.all(word => text_search.contains(searched_text(db, case), word)))
+  found.retain(case => words.all(word => text_search.contains(searched_text(db, user, case), word)))
   sort(edit found, query.order("-number"))
 
   // Only the cases on this page have their estimates worked out.
@@ -68,9 +68,11 @@ export query list(user: User, db: State, query: Query) -> CaseList {
   CaseList { page: ServerPage { rows, total: page.total, query: page.query }, counts }
 }
 
-fn searched_text(db: State, case: Case) -> Text {
+// A registrar's own name would match all of their cases.
+fn searched_text(db: State, user: User, case: Case) -> Text {
   details = case.file.details
-  "{case.file.number} {details.name} {details.birthplace} {account.name_of(db, case.registrar_id)}"
+  registrar = if access.sees_every_case(user) { account.name_of(db, case.registrar_id) } else { "" }
+  "{case.file.number} {details.name} {details.birthplace} {registrar}"
 }
 
 fn sort(edit found: List<Case>, order: data_table.Sort) {
