@@ -2,7 +2,13 @@
 
 ## Open questions for the owner
 - **Does the register need one date?** The brief says that tied months are all shown, so an approval fixes all of them. Nobody picks one, and the app never makes up a day.
-- **May a supervisor approve an interview of their own?** For now they may, since a small office may have nobody else. The approval names both the interviewer and the approver, so it shows.
+- **May a supervisor approve an interview of their own?** For now they may, since a small office may have nobody else. They may also hand a registrar's case to themselves, change its answers and approve it. The history shows that, unless they change their name, as below.
+- **Should an approval say which account made it?** It saves only a name, and names needn't differ. So a supervisor can take a colleague's name, approve their own interview, and change back, and nothing in the app shows it. The alternative is to save and show the account too.
+- **May a registrar delete a case that was sent back?** For now they may, and its history and the supervisor's reason go with it. They can then open a new one with tidier answers. The alternative is to keep every case that has ever been sent.
+- **Should the history keep what a correction replaced?** It does for an answer, but not for a case's name, birthplace or informant, so a case can become another person's with no record of whose it was. The calendar has no history at all, and if an event is reworded, the answers in cases that aren't approved follow the new words.
+- **Should disabling a supervisor end their invitations?** For now those still work, so one who's leaving can invite another address of their own as a supervisor. It shows under People.
+- **Should the calendar warn of names that are nearly the same?** "the flood" and "the great flood" count as two events, and so do "the king's visit" and "the king’s visit". If both are asked, one memory has two votes.
+- **Should one account's use be limited?** Nothing limits how many cases it opens or how long a history grows, so someone who's signed in could fill the server.
 - **Is one district enough?** A server has one calendar. It may have several supervisors, who are equals.
 
 ## Rules that always hold
@@ -19,7 +25,7 @@ Who may see and do what:
 The estimate:
 - The estimate is the months that fit the most answers. When several fit equally well, all are shown.
 - "Don't know" never shifts the estimate.
-- A memory counts once. A case has one answer for each event or season, and two that are in use never share a name.
+- A case has one answer for each event or season, and two that are in use never share a name.
 - A reply suits its question, and a case's range is the one that its years give.
 - If every answer is true, and the range and the calendar are right, the real month is in the estimate.
 - The next question is the one that best halves the remaining months, and is never one that was already asked.

@@ -14,6 +14,7 @@ For every range, calendar and list of answers (share/):
 - "Don't know" never shifts it, wherever in the interview it's said. Nor does an answer about something withdrawn.
 - If the range holds the birth and every answer is true by the calendar, the real month is in the estimate, and no answer is marked as disagreeing.
 - An answer that counts is marked just when some month of the estimate doesn't fit it.
+- A marked answer is only said to contradict another if no month of any year fits both.
 - Of the questions that could narrow the estimate, the next is one whose least helpful answer leaves the fewest months. It's never one that was asked or withdrawn, and there's none only if no other could narrow it.
 - If a reply is counted as leaving some months, the estimate after it is just those months.
 
@@ -24,19 +25,20 @@ For every change that the server can make, by today's routes or later ones (src/
 - A registrar changes only their own cases. Only a case's registrar changes its details and answers or deletes it, and not while it's waiting.
 - A case has at most one answer for each event or season, and each reply suits its question. One that's waiting or approved has at least one.
 - A case's range is the months of its years, up to the one in which it was opened. Its number is higher than any from an earlier change, and it keeps that.
-- While a case exists, its history is only added to, and every change but a further answer adds a line. Each line, and each approval, has the time and the name of whoever made it.
+- While a case exists, its history is only added to, and every change but a further answer adds a line. Each line, and each approval, has the time and the name that its maker had then. That doesn't show which account it was, since a supervisor can take any name.
 - Only a supervisor changes the calendar or sets a name. Nothing is deleted from the calendar, and an event never becomes a season, or a season an event.
 
 For today's routes. A new route would need claims of its own:
 - An approval has the very details, range, answers and months that the supervisor's page sent back as shown (src/promises.stet).
 - A case is sent to just its registrar and the supervisors. It carries the estimate above, or the approved one whatever the calendar says later, and the next question for those months (src/cases.stet).
-- The list's rows and its counts by status are of cases that its reader may see, and each row is made from its own case's estimate (src/case_list.stet).
+- The list's rows and its counts by status are of cases that its reader may see, and each row is made from its own case's estimate (src/case_list.stet). That no row is missing is only tested.
 - Another registrar's case makes no difference to what a registrar gets when they ask for a case. Trying to change it is refused just as if it didn't exist (src/privacy.stet). This says nothing of how long a reply takes.
-- A valid request to open a case, record an answer, send for approval or approve is accepted. A new answer is saved as it was given, and changing or removing one leaves the others alone (src/promises.stet).
+- A valid request to open a case, record an answer, send for approval or approve is accepted. A new answer is saved as it was given, and changing or removing one leaves the others alone (src/promises.stet). That's for a request that reaches its route. The server refuses any over 2 MB, which stops a case from being sent, approved or deleted once it has some 500 answers with the longest reminders and remarks.
 
 On the page (site/src/):
 - An approval or a deletion of a case is only sent after a yes in a dialog.
 - Each of the timeline's bars counts the answers that its months fit, and "Close up" keeps every month of the estimate in view.
+- The supervisor's review only gives the range a tick if every month outside it, from 1900 until the case was opened, fits fewer answers than the estimate does. The review's other two lines are only tested.
 
 Apart from the rules, just one function can look inside a saved case, and it does so only for the case's registrar or a supervisor (src/access.stet). No route may skip the rules' proofs. The proofs trust Stet's store, its sign-in and the page's runtime, and say nothing of a call that panics.
 
@@ -46,11 +48,12 @@ Apart from the rules, just one function can look inside a saved case, and it doe
 - The server checks that the first account is a supervisor's before it names it.
 
 ## What's only tested
-- The rest of the page: that it draws what it was sent, and sends back what it drew.
+- The rest of the page: that it draws what it was sent, sends back what it drew, and keeps a question that's been begun.
 - How months are put into words, and what a line of the history says.
 - Which month a moment falls in, which is where a range stops and when an event is in the future.
 - That a correction saves the details, the changed answer or the landmark that was typed. Only the step from a form's dates to a landmark's months is proved.
 - That taking back, sending back, handing over and deleting are accepted when they should be, and that a case only goes to someone who can sign in.
+- What a search finds, and that a very long one is refused quickly.
 - That the list's search, order and total give no other case away, and that a visitor gets nothing. Case numbers do show how many the district has opened.
 - Invitations, roles and passwords, and which spellings count as one name.
 - Races, lost replies, crashes and restarts, in simulation. test/large_district.py runs the built server with 10,000 cases and 500 events.
