@@ -113,17 +113,17 @@ pub fn best_months(range: Span, clues: [Clue]) -> List<Month> {
 // estimate.
 pub fn left_out(range: Span, clues: [Clue], opened_in: Month) -> Month? {
   claim if result is some(month) {
-    not range.has(month)
-      and month <= max(opened_in, range.last)
-      and every inside: Month {
-        if range.has(inside) { score(clues, inside) <= score(clues, month) }
-      }
+    not range.has(month) and month <= max(opened_in, range.last) and every inside: Month {
+      if range.has(inside) { score(clues, inside) <= score(clues, month) }
+    }
   }
 
   claim if result is none {
     every month: Month {
       if month <= opened_in and not range.has(month) {
-        any inside: Month { range.has(inside) and score(clues, inside) > score(clues, month) }
+        any inside: Month {
+          range.has(inside) and score(clues, inside) > score(clues, month)
+        }
       }
     }
   }
