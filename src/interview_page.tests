@@ -181,6 +181,22 @@ test "a remark is quoted back if its question is answered in another tab, or wit
   })
 }
 
+test "a remark that's on its way isn't left under a question that's picked meanwhile" {
+  play_with_case((_, ann, id) => {
+    tab = ann.open_tab("/cases/{id}")
+    tab.type("What they said (optional)", "We ran.")
+    tab.set_network(:late_request(5s))
+    tab.click("After")
+    tab.type("Ask about something else", "fire")
+    tab.click("the fire (Feb 1977)")
+    expect look(ann, id).basis.clues.is_empty()
+    wait(30s)
+    expect tab.texts(css(".clue q")) == ["We ran."]
+    expect question(tab) == "Was the birth before, during or after the fire?"
+    expect tab.value("What they said (optional)") == ""
+  })
+}
+
 test "an answer is changed, and then removed so that it's asked again" {
   play_with_case((_, ann, id) => {
     tab = ann.open_tab("/cases/{id}")

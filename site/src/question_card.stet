@@ -81,7 +81,12 @@ view QuestionForm(case: CaseView, landmark: Landmark, on.begin) {
   live asked = Asked { landmark_id: landmark.id, name: landmark.name }
 
   // allow(unchecked-edit): this only adds an answer, and the server refuses to replace one.
-  <form on.submit={await Server.interview.record(case.basis.id, @asked, form)}>
+  <form
+    on.submit={
+      await Server.interview.record(case.basis.id, @asked, form)
+      form.reset()  // Another question may have been picked while it was being saved.
+    }
+  >
     <h2 key={landmark.id} tabindex="-1" autofocus>{questions.wording(landmark)}</h2>
     <p class="cue muted">
       <Icon name={if landmark.timing is :event(_) { icons.flag } else { icons.sprout }}/>
