@@ -57,7 +57,7 @@ Apart from the rules, just one function can look inside a saved case, and it doe
 - That the list's search, order and total give no other case away, and that a visitor gets nothing. Case numbers do show how many the district has opened.
 - Invitations, roles and passwords, and which spellings count as one name.
 - Races, lost replies, crashes and restarts, in simulation. test/large_district.py runs the built server with 10,000 cases and 500 events.
-- A search for requests that break a rule runs 2 of its 128 seeds. It never gets loading the example, withdrawing an invitation or setting a password to save, so scenes test those.
+- A search for requests that break a rule runs 2 of its 128 seeds. It doesn't get loading the example, correcting another's name, withdrawing an invitation or setting a password to save, so scenes test those.
 
 `stet prove --thorough` checks the proofs, and `stet test --thorough --scripts` runs all the tests.
 
