@@ -1,0 +1,70 @@
+// A case's record of who did what, as people read it later.
+import calls { Edit }
+import test_tabs { css }
+import server/scenarios { TestClient }
+import ./account { registrar }
+import ./cases { as_seen, open_case }
+import ./example_calendar
+import ./interview { answer }
+import ./main { play }
+import ./people { id_of, invited }
+import ./review
+
+with scenarios, test_tabs
+
+// Gives the scene the example calendar, the supervisors A and B, and the registrar R.
+fn play_with_example(scene: fn(TestClient, TestClient, TestClient)) {
+  play(() => {
+    (a, b) = (invited("a", :supervisor).0, invited("b", :supervisor).0)
+    a.send(Server.example_calendar.load())
+    scene(a, b, registrar("r"))
+  })
+}
+
+fn flood_case(owner: TestClient) -> Text {
+  id = open_case(owner)
+  answer(owner, id, "the great flood", :after)
+  id
+}
+
+fn submit(owner: TestClient, id: Str) { owner.send(Server.review.submit(as_seen(owner, id))) }
+fn approve(boss: TestClient, id: Str) { boss.send(Server.review.approve(as_seen(boss, id))) }
+
+fn hand_over(boss: TestClient, id: Str, to: Str) {
+  boss.send(Server.review.hand_over(as_seen(boss, id), id_of(boss, to)))
+}
+
+// ## Who did it
+
+const own_work = "Approved by someone who worked on this case."
+
+test "an approval under a colleague's name shows whose account made it" {
+  play_with_example((a, b, _) => {
+    id = flood_case(a)
+    submit(a, id)
+    _ = a.send(Server.account.rename(Edit.of("a", "b")))
+    approve(a, id)
+    _ = a.send(Server.account.rename(Edit.of("b", "a")))
+
+    tab = b.open_tab("/cases/{id}")
+    expect tab.texts(css(".seal h2")) == ["Approved by b (a@example.com)"]
+    expect tab.is_visible("Interviewed by a (a@example.com)") and tab.is_visible(own_work)
+    expect tab.texts(css(".history small")).map(line => Text(line.cut_text(" · ").0))
+      == ["a (a@example.com)", "a (a@example.com)", "b (a@example.com)"]
+  })
+}
+
+test "a registrar is told if the approver once had the case, and isn't sent their address" {
+  play_with_example((a, _, r) => {
+    (first, second) = (flood_case(r), flood_case(r))
+    hand_over(a, first, to: "a")
+    hand_over(a, first, to: "r")
+    for id in [copy first, second] {
+      submit(r, id)
+      approve(a, id)
+      tab = r.open_tab("/cases/{id}")
+      expect tab.is_visible("Approved by a") and tab.is_visible(own_work) == (id == first)
+      expect not r.post_call(Server.cases.get(id)).contains("a@example.com")
+    }
+  })
+}
