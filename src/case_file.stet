@@ -4,16 +4,20 @@ import ../share/estimate { Clue, Reply }
 import ../share/landmarks { Note }
 import ../share/months { Month, Span }
 
+// Whose account made an answer, an approval or a line of history. A name can't show that, since a
+// supervisor can take any. Records from before accounts were kept have none.
+pub data Account { id: Text, email: Text }
+
 // This has no dates of its own, so it follows a correction to the calendar.
-pub data Answer { landmark_id: Text, reply: Reply, remark: Note, interviewer: Text }
+pub data Answer { landmark_id: Text, reply: Reply, remark: Note, interviewer: Text, account: Account? = none }
 
 // An approval has its own copy of the estimate and of the dates that it rested on.
-pub data Approval { supervisor: Text, at: Moment, clues: List<Clue>, months: List<Month> }
+pub data Approval { supervisor: Text, at: Moment, clues: List<Clue>, months: List<Month>, account: Account? = none }
 
 pub type Stage = interviewing | sent_back(reason: Text) | waiting | approved(Approval)
 
 // A line of a case's history. People are named as they were at the time.
-pub data Step { at: Moment, who: Text, what: Text }
+pub data Step { at: Moment, who: Text, what: Text, account: Account? = none }
 
 pub data CaseFile {
   number: Int,
@@ -23,6 +27,7 @@ pub data CaseFile {
   answers: List<Answer> = [],
   stage: Stage = :interviewing,
   history: List<Step> = [],
+  former_registrar_ids: List<Text> = [],
 }
 
 pub fn CaseFile.status(self) -> Status {

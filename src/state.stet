@@ -9,7 +9,7 @@ import ../share/case_details { Status }
 import ../share/estimate { Clue }
 import ../share/landmarks { Landmark }
 import ../share/months
-import ./case_file { CaseFile }
+import ./case_file { Account, Answer, CaseFile }
 import ./roles { Role }
 
 // A form shows the message that follows each `where`.
@@ -213,22 +213,42 @@ pub State is saved_state.Stored {
     proved require kept_record
 
     author = names.get(tx.user_id) else ""
+    account = Account { id: tx.user_id, email: tx.members.get(tx.user_id)?.name else "" }
     is_signed = cases.all_changes(before.cases, (_, old_row, new_row) => {
       file = inside(new_row else return true)
       old_lines = if old_row is some(was) { inside(was).history.size } else { 0 }
       if file.stage is :approved(approval)
-          and (approval.supervisor != author or approval.at != tx.now) {
+          and (approval.supervisor != author
+            or approval.account != account
+            or approval.at != tx.now) {
         return false
       }
 
       file.history[min(old_lines, file.history.size)..].all(
-        step => step.who == author and step.at == tx.now
+        step => step.who == author and step.account == account and step.at == tx.now
       )
     })
 
     kept_signature =
       tx.keeps_rule("an approval or a line of history says who made it, and when", is_signed)
     proved require kept_signature
+
+    answers_are_signed = all_new_answers(cases, before.cases, answer => {
+      answer.interviewer == author and answer.account == account
+    })
+
+    kept_interviewer = tx.keeps_rule("an answer says who saved it", answers_are_signed)
+    proved require kept_interviewer
+
+    registrars_are_kept = cases.all_changes(before.cases, (_, old_row, new_row) => {
+      now = new_row else return true
+      was = old_row else return inside(now).former_registrar_ids.is_empty()
+      (earlier, later) = (inside(was).former_registrar_ids, inside(now).former_registrar_ids)
+      if now.owner == was.owner { later == earlier } else { later == earlier + [Text(was.owner)] }
+    })
+
+    kept_registrars = tx.keeps_rule("a case lists each registrar it has left", registrars_are_kept)
+    proved require kept_registrars
   }
 
   // These are true of the rows themselves, and a new release tests every row before it starts.
@@ -284,6 +304,15 @@ pub State is saved_state.Stored {
 inline fn stays_true(cases: Cases, earlier: Cases, passes: fn(CaseFile) -> Bool) -> Bool {
   cases.all_changes(earlier, (_, old_row, new_row) => {
     passes(inside(new_row else return true)) or (old_row is some(was) and not passes(inside(was)))
+  })
+}
+
+// Whether each answer that was added or changed passes the test.
+inline fn all_new_answers(cases: Cases, earlier: Cases, passes: fn(Answer) -> Bool) -> Bool {
+  cases.all_changes(earlier, (_, old_row, new_row) => {
+    inside(new_row else return true).answers.all(answer => {
+      passes(answer) or (old_row is some(was) and inside(was).answers.has(answer))
+    })
   })
 }
 

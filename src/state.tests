@@ -10,11 +10,15 @@ const today = Moment.epoch() + 24h * 365 * 57
 const harvest = season("harvest", 10, 0)
 const flood = event("flood", "1978-08", "1978-09")
 
-// Here a person's name is the same as their id.
-fn line_by(who: Str) -> Step { Step { at: today, who, what: "Did something" } }
+// Here a person's name is the same as their id, and nobody has an address.
+fn account_of(who: Str) -> Account { Account { id: who, email: "" } }
+
+fn line_by(who: Str) -> Step {
+  Step { at: today, who, what: "Did something", account: account_of(who) }
+}
 
 fn said(reply: Reply, about: Str) -> Answer {
-  Answer { landmark_id: about, reply, remark: "", interviewer: "Ann" }
+  Answer { landmark_id: about, reply, remark: "", interviewer: "ann", account: account_of("ann") }
 }
 
 // Each case has just one answer, "don't know", so all of its range fits equally well.
@@ -23,6 +27,7 @@ const approval = Approval {
   at: today,
   clues: [Clue { landmark: harvest, reply: :dont_know }],
   months: span("1975-01", "1979-12").months(),
+  account: account_of("sue"),
 }
 
 fn approved_as(given: Approval) -> CaseFile {
@@ -140,8 +145,9 @@ test "an approval has just the months that fit best" {
 
 test "a registrar touches only their own cases" {
   (rule, file) = ("a registrar touches only their own cases", case_at(:interviewing))
-  expect opening("bo", file, owner: "bo") is none
-  expect saving("sue", :interviewing, file, owner: "bo") is none
+  expect opening("bo", CaseFile { ..file, answers: [] }, owner: "bo") is none
+  handed_over = CaseFile { ..file, former_registrar_ids: ["ann"] }
+  expect saving("sue", :interviewing, handed_over, owner: "bo") is none
   expect opening("bo", file) == rule
   expect saving(each("ann", "bo"), :interviewing, file, owner: "bo") == rule
   expect deleting("bo", :interviewing) == rule
@@ -258,6 +264,39 @@ test "an approval or a line of history says who made it, and when" {
   var changed = case_at(:interviewing)
   changed.history.push(each(line_by("sue"), Step { ..line_by("ann"), at: today - 1h }))
   expect saving("ann", :interviewing, changed) == rule
+}
+
+// No account, someone else's, and their own with someone else's address.
+fn forgeries(who: Str) -> List<Account?> {
+  [none, account_of("bo"), Account { id: who, email: "bo@example.com" }]
+}
+
+test "the right name isn't enough for an approval or a line of history" {
+  (rule, forgery) = ("an approval or a line of history says who made it, and when", each(0..3))
+  forged = Approval { ..approval, account: forgeries("sue")[forgery] }
+  expect saving("sue", :waiting, approved_as(forged)) == rule
+
+  var changed = case_at(:interviewing)
+  changed.history.push(Step { ..line_by("ann"), account: forgeries("ann")[forgery] })
+  expect saving("ann", :interviewing, changed) == rule
+}
+
+test "an answer says who saved it" {
+  honest = said(:during, each("flood", "harvest"))
+  var forged = forgeries("ann").map(account => Answer { ..honest, account })
+  forged.push(Answer { ..honest, interviewer: "bo" })
+  for answer in forged {
+    changed = CaseFile { ..case_at(:interviewing), answers: [answer] }
+    expect saving("ann", :interviewing, changed) == "an answer says who saved it"
+  }
+}
+
+test "a case lists each registrar it has left" {
+  (rule, file) = ("a case lists each registrar it has left", case_at(:interviewing))
+  expect saving("sue", :interviewing, file, owner: "bo") == rule
+  made_up = CaseFile { ..file, former_registrar_ids: ["bo"] }
+  expect saving("sue", :interviewing, made_up, owner: each("ann", "bo")) == rule
+  expect opening("ann", made_up) == rule
 }
 
 // ## The invariants
