@@ -2,8 +2,6 @@
 
 ## Open questions for the owner
 - **Does the register need one date?** The brief says that tied months are all shown, so an approval fixes all of them. Nobody picks one, and the app never makes up a day.
-- **May a supervisor approve an interview of their own?** For now they may, since a small office may have nobody else. They may also hand a registrar's case to themselves, change its answers and approve it. The history shows that, unless they change their name, as below.
-- **Should an approval say which account made it?** It saves only a name, and names needn't differ. So a supervisor can take a colleague's name, approve their own interview, and change back, and nothing in the app shows it. The alternative is to save and show the account too.
 - **May a registrar delete a case that was sent back?** For now they may, and its history and the supervisor's reason go with it. They can then open a new one with tidier answers. The alternative is to keep every case that has ever been sent.
 - **Should the history keep what a correction replaced?** It does for an answer, but not for a case's name, birthplace or informant, so a case can become another person's with no record of whose it was. The calendar has no history at all, and if an event is reworded, the answers in cases that aren't approved follow the new words.
 - **Should disabling a supervisor end their invitations?** For now those still work, so one who's leaving can invite another address of their own as a supervisor. It shows under People.
@@ -21,6 +19,7 @@ Who may see and do what:
 - Only a case's own registrar sends it for approval, takes it back or deletes it. A case that's waiting or approved is never deleted.
 - Only a supervisor approves a case, and only one that has been sent for approval.
 - Only a supervisor sends a case back, or hands it to another registrar.
+- A registrar is sent nobody else's email address.
 
 The estimate:
 - The estimate is the months that fit the most answers. When several fit equally well, all are shown.
@@ -34,6 +33,7 @@ The estimate:
 - An approval fixes every month that fits best, by the case's answers and that day's calendar.
 - An approved case never changes and is never deleted, even if the calendar is corrected.
 - A case's history is only ever added to. Every change but a further answer adds a line, with who made it and when.
+- Each approval, answer and line of history keeps the account that made it, as well as the name. No change of anyone's name can hide which account approved a case, or that it had worked on the case.
 
 ## Other rules that a user would notice
 - Someone born in the month of a flood may have come before it, during it or after it. So an event's first month also fits "before", and its last month also fits "after".
@@ -43,6 +43,8 @@ The estimate:
 - A question that the registrar has picked, or typed a remark for, stays until it's answered or another is picked. The remark goes with a pick. Any other question gives way to the best one when the case changes, but not when the calendar does.
 - Years begin at 1900. An event can't be in the future, and a case's range stops at the month in which it was opened. A month counts as begun once it has begun anywhere on Earth.
 - Only a supervisor can change a name, their own or anyone's. Histories and approvals keep the name that they were made under.
+- Beside each name in a case's history and approval, a supervisor sees that account's address. A record from before accounts were kept shows its name alone.
+- A supervisor may approve their own interview. If their account is or ever was the case's registrar, everyone reads "Approved by someone who worked on this case."
 - An event or a season is withdrawn, and never deleted. It's then not asked about, and answers about it stop counting in cases that aren't approved. It can be restored.
 - Names of events and seasons are compared without regard to capitals, spaces of any kind, or invisible characters. An event can't be turned into a season, or a season into an event.
 - A deleted case's number isn't used again.

@@ -3,7 +3,7 @@ import calls
 import server/backend { User }
 import server/private_rows { Private }
 import ../share/case_details { Status }
-import ./case_file { CaseFile }
+import ./case_file { Account, CaseFile }
 import ./roles
 import ./state { State }
 
@@ -59,6 +59,10 @@ pub fn case_to(action: Action, db: State, user: User, id: Str) -> Case {
 }
 
 pub fn sees_every_case(user: User) -> Bool { roles.is_supervisor(user.role) }
+
+pub fn visible_email(user: User, account: Account?) -> Text? {
+  if roles.is_supervisor(user.role) { account?.email } else { none }
+}
 
 pub fn visible_cases(db: State, user: User) -> List<Case> {
   claim every case in result { may_see(db, user, case.id) and db.file(case.id) == case.file }

@@ -1,12 +1,19 @@
 // Signing in, and a user's own account.
 import calls { Edit }
-import server/backend { Password, Session, Staff, User }
+import server/backend { Password, Session, Staff, Tx, User }
+import ./case_file { Account }
 import ./roles
 import ./state { database, State }
 
 pub type UserName = state.UserName
 
 pub fn name_of(db: State, user_id: Str) -> Text { db.names.get(user_id) else "" }
+
+// The account that's making this change.
+pub fn acting(tx: Tx) -> Account {
+  member = tx.members.get(tx.user_id) else panic("whoever is signed in has an account")
+  Account { id: tx.user_id, email: member.name }
+}
 
 export query my_name(user: User, db: State) -> Text { name_of(db, user.id) }
 

@@ -7,7 +7,7 @@ import ../share/months { Month, Span }
 import ../share/questions
 import ./access { Action, Case }
 import ./account
-import ./case_file { CaseFile }
+import ./case_file { Account, CaseFile }
 import ./state { State }
 
 // What a decision about a case rests on. The page draws from it and sends it back, so that nobody
@@ -22,13 +22,22 @@ pub data Basis {
   best_months: List<Month>,
 }
 
-pub data HistoryLine { at: Moment, who: Text, what: Text }
+// Who did something, by the name that they had then. Only a supervisor is sent the `email`.
+pub data Author { name: Text, email: Text? }
 
+fn author(reader: User, name: Str, made_by: Account?) -> Author {
+  Author { name, email: access.visible_email(reader, made_by) }
+}
+
+pub data HistoryLine { at: Moment, who: Author, what: Text }
+
+// `is_own_work` means that the approving account is, or once was, the case's registrar.
 // `corrected_since` names the landmarks that have been given new dates, withdrawn or restored.
 pub data Seal {
-  supervisor: Text,
+  supervisor: Author,
+  is_own_work: Bool,
   at: Moment,
-  interviewers: List<Text>,
+  interviewers: List<Author>,
   corrected_since: List<Text>,
 }
 
@@ -86,28 +95,34 @@ pub fn CaseView.new(db: State, user: User, case: Case) -> CaseView {
     registrar: account.name_of(db, case.registrar_id),
     status: file.status(),
     sent_back_because: if file.stage is :sent_back(reason) { reason } else { none },
-    seal: seal(db, file),
+    seal: seal(db, user, case),
     next_question: questions.next(db.calendar.all().values(), shown.clues, shown.best_months),
     basis: shown,
-    history: file.history.map(step => HistoryLine { at: step.at, who: step.who, what: step.what }),
+    history: file.history.map(step => HistoryLine { at: step.at, who: author(user, step.who, step.account), what: step.what }),
     allowed: access.allowed(user, case),
   }
 }
 
-fn seal(db: State, file: CaseFile) -> Seal? {
-  :approved(approval) = file.stage else return none
+fn seal(db: State, user: User, case: Case) -> Seal? {
+  :approved(approval) = case.file.stage else return none
   corrected = approval.clues.filter(clue => has_been_corrected(db, clue.landmark))
-  var interviewers = List<Text>()
-  for answer in file.answers {
-    if not interviewers.has(answer.interviewer) { interviewers.push(answer.interviewer) }
+  var interviewers = List<Author>()
+  for answer in case.file.answers {
+    interviewer = author(user, answer.interviewer, answer.account)
+    if not interviewers.has(interviewer) { interviewers.push(interviewer) }
   }
 
   Seal {
-    supervisor: approval.supervisor,
+    supervisor: author(user, approval.supervisor, approval.account),
+    is_own_work: approval.account is some(approver) and has_been_registrar(case, approver.id),
     at: approval.at,
     interviewers,
     corrected_since: corrected.map(clue => Text(clue.landmark.name)),
   }
+}
+
+fn has_been_registrar(case: Case, id: Str) -> Bool {
+  case.registrar_id == id or case.file.former_registrar_ids.has(id)
 }
 
 fn has_been_corrected(db: State, used: Landmark) -> Bool {

@@ -10,6 +10,7 @@ import ./access { Case }
 import ./account
 import ./case_file { CaseFile, Step }
 import ./case_view { Basis, CaseView }
+import ./roles
 import ./state { State }
 
 export query get(user: User, db: State, id: Text) -> CaseView {
@@ -36,6 +37,28 @@ export query get(user: User, db: State, id: Text) -> CaseView {
   claim if succeeds {
     result.next_question
       == questions.next(db.calendar.all().values(), shown.clues, shown.best_months)
+  }
+
+  // Whatever anyone is called, an approval says whether its account ever had the case.
+  claim if succeeds and db.file(id) is some(file) and file.stage is :approved(approval) {
+    result.seal is some(seal)
+      and seal.is_own_work == (approval.account is some(approver)
+        and (db.cases.row(id)?.owner == approver.id or file.former_registrar_ids.has(approver.id)))
+  }
+
+  // A supervisor is sent the address that was saved with the approval and with each line.
+  claim if succeeds and roles.is_supervisor(user.role) and db.file(id) is some(file) {
+    (if file.stage is :approved(approval) { result.seal?.supervisor.email == approval.account?.email })
+      and result.history.size == file.history.size
+      and every i, step in file.history { result.history[i].who.email == step.account?.email }
+  }
+
+  // A registrar is sent no address.
+  claim if succeeds and not roles.is_supervisor(user.role) {
+    (every line in result.history { line.who.email is none })
+      and if result.seal is some(seal) {
+        seal.supervisor.email is none and every author in seal.interviewers { author.email is none }
+      }
   }
 
   CaseView(db, user, access.case_to(:look, db, user, id))
@@ -98,6 +121,7 @@ pub fn save(edit db: State, take case: Case) {
 
 // Saves the case with a new line in its history.
 pub fn save_step(edit db: State, tx: Tx, take case: Case, what: Str) {
-  case.file.history.push(Step { at: tx.now, who: account.name_of(db, tx.user_id), what })
+  who = account.name_of(db, tx.user_id)
+  case.file.history.push(Step { at: tx.now, who, what, account: account.acting(tx) })
   save(edit db, case)
 }

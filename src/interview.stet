@@ -15,7 +15,14 @@ pub data Response { reply: Reply, remark: Note = "" }
 // A question as it was read out. Its dates aren't read out, so they may change meanwhile.
 pub data Asked { landmark_id: Text, name: Text }
 
-export mutation record(user: User, edit db: State, id: Text, asked: Asked, response: Response) {
+export mutation record(
+  user: User,
+  edit db: State,
+  edit tx: Tx,
+  id: Text,
+  asked: Asked,
+  response: Response,
+) {
   var case = access.case_to(:work_on, db, user, id)
   landmark = calendar.find(db, asked.landmark_id)
   if landmark.is_withdrawn or landmark.name != asked.name {
@@ -28,7 +35,7 @@ export mutation record(user: User, edit db: State, id: Text, asked: Asked, respo
     fail calls.invalid("That question already has an answer. You can change it on the timeline.")
   }
 
-  case.file.answers.push(answer_to(landmark, response, account.name_of(db, user.id)))
+  case.file.answers.push(answer_to(db, tx, landmark, response))
   cases.save(edit db, case)
 }
 
@@ -48,7 +55,7 @@ export mutation change(
   if response == earlier { return response }
 
   landmark = calendar.find(db, landmark_id)
-  case.file.answers[position] = answer_to(landmark, response, account.name_of(db, user.id))
+  case.file.answers[position] = answer_to(db, tx, landmark, response)
   what = "Changed the answer about {landmark.name} from {quoted(earlier)} to {quoted(response)}"
   cases.save_step(edit db, tx, case, what)
   response
@@ -70,13 +77,19 @@ export mutation remove(
   cases.save_step(edit db, tx, case, what)
 }
 
-fn answer_to(landmark: Landmark, response: Response, interviewer: Str) -> Answer {
+fn answer_to(db: State, tx: Tx, landmark: Landmark, response: Response) -> Answer {
   Response { reply, remark } = response
   if reply != :dont_know and not estimate.replies_to(landmark.timing).has(reply) {
     fail calls.invalid("“{reply.label}” isn't an answer to that question.")
   }
 
-  Answer { landmark_id: landmark.id, reply, remark, interviewer }
+  Answer {
+    landmark_id: landmark.id,
+    reply,
+    remark,
+    interviewer: account.name_of(db, tx.user_id),
+    account: account.acting(tx),
+  }
 }
 
 fn find_response(file: CaseFile, landmark_id: Str) -> (Int, Response) {

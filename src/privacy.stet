@@ -92,7 +92,7 @@ fn send(edit db: State, edit tx: Tx, user: User, attempt: Attempt) {
   match attempt {
     :correct(id, change) => _ = cases.correct(user, edit db, edit tx, id, change)
     :delete(seen) => cases.delete(user, edit db, seen)
-    :record(id, asked, response) => interview.record(user, edit db, id, asked, response)
+    :record(id, asked, response) => interview.record(user, edit db, edit tx, id, asked, response)
     :change(id, landmark_id, edited) =>
       _ = interview.change(user, edit db, edit tx, id, landmark_id, edited)
     :remove(id, landmark_id, seen) =>

@@ -30,12 +30,12 @@ pub fn opening(user: User, edit db: State, edit tx: Tx, details: CaseDetails) ->
   cases.open(user, edit db, edit tx, details)
 }
 
-pub fn recording(user: User, edit db: State, id: Text, asked: Asked, response: Response) {
+pub fn recording(user: User, edit db: State, edit tx: Tx, id: Text, asked: Asked, response: Response) {
   // The answer is saved as it was given, under that question, after the case's earlier answers.
   claim if succeeds {
     (old db).file(id) is some(was)
       and db.file(id) is some(now)
-      and now.answers == was.answers + [as_given(db, user, asked.landmark_id, response)]
+      and now.answers == was.answers + [as_given(db, tx, asked.landmark_id, response)]
   }
 
   // It's accepted whenever the case is its registrar's to work on, and the reply suits a question
@@ -50,7 +50,7 @@ pub fn recording(user: User, edit db: State, id: Text, asked: Asked, response: R
       and (response.reply is :dont_know
         or estimate.replies_to(landmark.timing).has(response.reply)))
 
-  interview.record(user, edit db, id, asked, response)
+  interview.record(user, edit db, edit tx, id, asked, response)
 }
 
 pub fn changing(
@@ -137,12 +137,13 @@ spec fn may_work_on(db: State, user: User, id: Str) -> Bool {
   db.cases.row(id)?.owner == user.id and db.file(id)?.stage is some(:interviewing | :sent_back(_))
 }
 
-spec fn as_given(db: State, user: User, landmark_id: Str, response: Response) -> Answer {
+spec fn as_given(db: State, tx: Tx, landmark_id: Str, response: Response) -> Answer {
   Answer {
     landmark_id,
     reply: response.reply,
     remark: response.remark,
-    interviewer: account.name_of(db, user.id),
+    interviewer: account.name_of(db, tx.user_id),
+    account: account.acting(tx),
   }
 }
 

@@ -68,3 +68,18 @@ test "a registrar is told if the approver once had the case, and isn't sent thei
     }
   })
 }
+
+test "a supervisor can tell apart two interviewers of one name, and a namesake who approves" {
+  play_with_example((a, b, r) => {
+    _ = a.send(Server.account.rename(Edit.of("a", "r")))
+    _ = b.send(Server.account.rename(Edit.of("b", "r")))
+    id = flood_case(r)
+    hand_over(a, id, to: "b")
+    answer(b, id, "the monsoon", :during)
+    submit(b, id)
+    approve(a, id)
+    tab = a.open_tab("/cases/{id}")
+    expect tab.is_visible("Interviewed by r (r@example.com) and r (b@example.com)")
+    expect tab.is_visible("Approved by r (a@example.com)") and not tab.is_visible(own_work)
+  })
+}

@@ -51,7 +51,14 @@ export mutation approve(user: User, edit db: State, edit tx: Tx, seen: Seen<Basi
   var case = case_as_seen(:decide, db, user, seen)
   Findings { clues, best_months } = case_view.findings(db, case.file)
   supervisor = account.name_of(db, user.id)
-  case.file.stage = :approved(Approval { supervisor, at: tx.now, clues, months: best_months })
+  case.file.stage = :approved(Approval {
+    supervisor,
+    at: tx.now,
+    clues,
+    months: best_months,
+    account: account.acting(tx),
+  })
+
   save_step(edit db, tx, case, "Approved the estimate")
 }
 
@@ -71,6 +78,7 @@ export mutation hand_over(
     fail calls.invalid("Choose someone who can sign in.", field: "registrar_id")
   }
 
+  case.file.former_registrar_ids.push(case.registrar_id)
   case.registrar_id = registrar_id
   save_step(edit db, tx, case, "Handed it to {account.name_of(db, registrar_id)}")
 }

@@ -111,7 +111,8 @@ test "an approved estimate stays on the screen when the calendar is corrected" {
     office.click("Approve")
     expect office.has_text(css("dialog"), "9 months fit equally well: {three_harvests.join(", ")}.")
     office.click("Approve for good")
-    expect office.is_visible("Approved by Supervisor") and office.is_visible("Interviewed by ann")
+    expect office.is_visible("Approved by Supervisor (admin@example.com)")
+    expect office.is_visible("Interviewed by ann (ann@example.com)")
     expect not office.has_text(css(".seal"), "has since changed")
 
     correct_to(boss, event("the flood", "1981-08", "1981-08"))

@@ -2,15 +2,25 @@
 import icons { Icon }
 import locale
 import ../../src/case_view { Seal }
+import ./author_name { AuthorName }
 
 pub view ApprovalCard(seal: Seal) {
   <section class="card stack seal" aria-label="Approval">
     <p class="eyebrow">"Approval"</p>
-    <h2 class="row"><Icon name={icons.stamp}/>"Approved by {seal.supervisor}"</h2>
+    <h2 class="row"><Icon name={icons.stamp}/><span>"Approved by " <AuthorName author={seal.supervisor}/></span></h2>
     <p>
       {locale.date_time(seal.at)}
-      <small class="subline">"Interviewed by {seal.interviewers.join(" and ")}"</small>
+      <small class="subline">
+        "Interviewed by "
+        for i, interviewer in seal.interviewers key i {
+          if i > 0 { " and " }
+          <AuthorName author={interviewer}/>
+        }
+      </small>
     </p>
+    if seal.is_own_work {
+      <p class="alert warning">"Approved by someone who worked on this case."</p>
+    }
     if seal.corrected_since.is_empty() {
       <p class="muted">"This estimate is fixed, even if the calendar is corrected."</p>
     } else {

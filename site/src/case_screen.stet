@@ -4,6 +4,7 @@ import ../../share/case_details { Status }
 import ../../src/case_view { CaseView, HistoryLine }
 import ../../src/cases
 import ./approval_card { ApprovalCard }
+import ./author_name { AuthorName }
 import ./case_actions { CaseActions }
 import ./estimate_card { EstimateCard }
 import ./layout { Shell }
@@ -59,7 +60,7 @@ view History(lines: List<HistoryLine>) {
     <ol class="list history">
       for i, line in lines key i {
         <li>
-          <div><p>{line.what}</p><small>"{line.who} · {locale.date_time(line.at)}"</small></div>
+          <div><p>{line.what}</p><small><AuthorName author={line.who}/>" · {locale.date_time(line.at)}"</small></div>
         </li>
       }
     </ol>
