@@ -4,7 +4,6 @@
 - **Does the register need one date?** The brief says that tied months are all shown, so an approval fixes all of them. Nobody picks one, and the app never makes up a day.
 - **May a registrar delete a case that was sent back?** For now they may, and its history and the supervisor's reason go with it. They can then open a new one with tidier answers. The alternative is to keep every case that has ever been sent.
 - **Should the history keep what a correction replaced?** It does for an answer, but not for a case's name, birthplace or informant, so a case can become another person's with no record of whose it was. The calendar has no history at all, and if an event is reworded, the answers in cases that aren't approved follow the new words.
-- **Should disabling a supervisor end their invitations?** For now those still work, so one who's leaving can invite another address of their own as a supervisor. It shows under People.
 - **Should the calendar warn of names that are nearly the same?** "the flood" and "the great flood" count as two events, and so do "the king's visit" and "the king’s visit". If both are asked, one memory has two votes.
 - **Should one account's use be limited?** Nothing limits how many cases it opens or how long a history grows, so someone who's signed in could fill the server.
 - **Is one district enough?** A server has one calendar. It may have several supervisors, who are equals.
@@ -12,6 +11,7 @@
 ## Rules that always hold
 Who may see and do what:
 - Nobody gets in without a supervisor's invitation. A visitor sees no case and no calendar.
+- Disabling a supervisor, or making them a registrar, withdraws their unaccepted invitations for good.
 - A registrar reads the calendar, opens cases, and sees only their own.
 - A supervisor can do what a registrar can, sees every case, and looks after the accounts.
 - Only a supervisor changes the calendar.
@@ -45,6 +45,7 @@ The estimate:
 - Only a supervisor can change a name, their own or anyone's. Histories and approvals keep the name that they were made under.
 - Beside each name in a case's history and approval, a supervisor sees that account's address. A record from before accounts were kept shows its name alone.
 - A supervisor may approve their own interview. If their account is or ever was the case's registrar, everyone reads "Approved by someone who worked on this case."
+- An invitation belongs to whoever last sent it. People names those that a dismissal would withdraw, and asks first. One from before senders were kept belongs to nobody until it's sent again.
 - An event or a season is withdrawn, and never deleted. It's then not asked about, and answers about it stop counting in cases that aren't approved. It can be restored.
 - Names of events and seasons are compared without regard to capitals, spaces of any kind, or invisible characters. An event can't be turned into a season, or a season into an event.
 - A deleted case's number isn't used again.

@@ -1,6 +1,7 @@
 // What becomes of the invitations that a supervisor sent, once they're no longer one.
 import calls
 import tasks
+import test_tabs { css }
 import server/scenarios { TestClient, anonymous, checkpoint, wait }
 import ./account { mailed_code, signed_in, supervisor }
 import ./main { play }
@@ -140,5 +141,27 @@ test "when a dismissal races an invitation and an acceptance, only an accepted o
       saved = tasks.map_index(3, i => racing[i].0.post_call(racing[i].1).status() == 200)
       expect saved[2] and listed(boss).has("c") == saved[0] and not listed(boss).has("d")
     })
+  })
+}
+
+test "People says beforehand which invitations will be withdrawn" with test_tabs {
+  (choice, yes) =
+    each(("Disable their account", "Disable"), ("Make them a registrar", "Change their role"))
+  play(() => {
+    (boss, (b, _)) = (supervisor(), invited("b", :supervisor))
+    codes = ["c", "d", "e"].map(name => send_link(b, name, :registrar))
+    _ = send_link(boss, "d", :registrar)
+    expect is_accepted(codes[2])
+    office = boss.open_tab("/people")
+    expect office.has_text(css("main"), "or making them a registrar, withdraws their unaccepted")
+    for button in ["Cancel", yes] {
+      expect listed(boss).has("c")
+      office.click("Manage b@example.com")
+      office.click(choice)
+      expect office.is_visible("This withdraws their unaccepted invitations, to c@example.com.")
+      office.click(button)
+    }
+
+    expect office.texts(css(".identity strong")) == ["b", "d", "e", "Supervisor"]
   })
 }

@@ -39,6 +39,7 @@ pub data Person {
   role: Role,
   standing: Standing,
   may_change: Bool,
+  inviter_id: Text?,  // This is none once they've accepted.
 }
 
 pub Person is fields.Fields
@@ -51,6 +52,7 @@ export query list(staff: Staff) -> List<Person> {
     role: roles.with_rank(member.role),
     standing: standing_of(member),
     may_change: member.id != staff.id,
+    inviter_id: if member.invited { database.state().inviters.get(member.id) } else { none },
   })
 }
 
@@ -77,29 +79,46 @@ Invitation is backend.Change {
     member = password_reset.invite(edit tx, @email, members.as_staff(staff), database)
     members.set_role(edit tx, member.id, @role.rank(), members.as_staff(staff), database)
     db.names.put(member.id, @name)
+    db.inviters.put(member.id, tx.user_id)
   }
 }
 
-// Removes someone who hasn't accepted, which ends their link and frees their address.
 export mutation withdraw(staff: Staff, edit db: State, edit tx: Tx, id: Text) {
-  members.withdraw_invitation(edit tx, id, members.as_staff(staff), database)
-  db.names.remove(id)
+  withdraw_invitation(staff, edit db, edit tx, id)
 }
 
-export mutation set_role(staff: Staff, edit _db: State, edit tx: Tx, id: Text, role: Role) {
+// Removes someone who hasn't accepted, which ends their link and frees their address.
+fn withdraw_invitation(staff: Staff, edit db: State, edit tx: Tx, id: Str) {
+  members.withdraw_invitation(edit tx, id, members.as_staff(staff), database)
+  db.names.remove(id)
+  db.inviters.remove(id)
+}
+
+// Otherwise a supervisor who's leaving could invite another address of their own.
+fn withdraw_invitations_from(staff: Staff, edit db: State, edit tx: Tx, inviter_id: Str) {
+  for id in db.inviters.all().keys() {
+    if db.inviters.get(id) == inviter_id and tx.members.get(id)?.invited == true {
+      withdraw_invitation(staff, edit db, edit tx, id)
+    }
+  }
+}
+
+export mutation set_role(staff: Staff, edit db: State, edit tx: Tx, id: Text, role: Role) {
   members.set_role(edit tx, id, role.rank(), members.as_staff(staff), database)
+  if role is not :supervisor { withdraw_invitations_from(staff, edit db, edit tx, id) }
 }
 
 // For someone who has left. They're signed out and can't sign in, and their rows stay.
 export mutation set_disabled(
   staff: Staff,
-  edit _db: State,
+  edit db: State,
   edit tx: Tx,
   id: Text,
   is_disabled: Bool,
 ) {
   if is_disabled {
     members.disable(edit tx, id, members.as_staff(staff), database)
+    withdraw_invitations_from(staff, edit db, edit tx, id)
   } else {
     members.enable(edit tx, id, members.as_staff(staff), database)
   }

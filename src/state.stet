@@ -20,6 +20,10 @@ pub type State {
   // By user id. Show these to others, and not email addresses.
   pub names: store.Table<Text, UserName> = store.Table(),
 
+  // The id of whoever last sent each person's invitation, by that person's id. Those that were
+  // sent before this was kept have no row.
+  pub inviters: store.Table<Text, Text> = store.Table(),
+
   // By id.
   pub calendar: store.Table<Text, Landmark, store.InMemory, CalendarIndexes> = store.Table(),
 
@@ -80,12 +84,20 @@ pub State is saved_state.Stored {
   // This runs after every change, and nothing is saved if a rule is broken. Each `proved require`
   // also shows that no mutation can break its rule.
   fn rules(before: State, after: State, edit tx: saved_state.Tx) {
-    State { names, calendar, cases, last_case_number } = after
+    State { names, inviters, calendar, cases, last_case_number } = after
     is_supervisor = roles.is_supervisor(tx.role)
 
     names_are_kept = names.all_changes(before.names, (_, _, _) => is_supervisor)
     kept_names = tx.keeps_rule("only a supervisor sets a name", names_are_kept)
     proved require kept_names
+
+    inviter_is_sender = inviters.all_changes(before.inviters, (_, _, inviter_id) => {
+      is_supervisor and (inviter_id is none or inviter_id == tx.user_id)
+    })
+
+    kept_inviters =
+      tx.keeps_rule("an invitation belongs to whoever last sent it", inviter_is_sender)
+    proved require kept_inviters
 
     calendar_is_kept = calendar.all_changes(before.calendar, (_, _, _) => is_supervisor)
     kept_calendar = tx.keeps_rule("only a supervisor changes the calendar", calendar_is_kept)

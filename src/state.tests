@@ -106,6 +106,12 @@ test "only a supervisor sets a name" {
   expect refusal("sue", db => db.names.put("ann", "Ann")) is none
 }
 
+test "an invitation belongs to whoever last sent it" {
+  expect refusal("sue", db => db.inviters.put("bo", "sue")) is none
+  expect refusal(each("ann", "sue"), db => db.inviters.put("bo", "ann"))
+    == "an invitation belongs to whoever last sent it"
+}
+
 test "only a supervisor changes the calendar" {
   rains = season("rains", 5, 8)
   expect refusal("sue", db => db.calendar.put("rains", rains)) is none

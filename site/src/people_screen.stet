@@ -3,6 +3,7 @@
 import avatar { Avatar }
 import icons { Icon }
 import extra/data_table
+import widgets/dialog
 import widgets/menus
 import widgets/toasts
 import ../../src/people { Person }
@@ -39,12 +40,15 @@ view PeopleScreen() at "/people" in Shell {
         "role" => <span class="role">{person.role.name}</span>
         "standing" => <StandingBadge person={person}/>
         else => if person.may_change {
-          <PersonMenu person={person} on.rename={@renaming_id = person.id}/>
+          <PersonMenu person={person} invitees={@everyone.filter(it => it.inviter_id == person.id)} on.rename={@renaming_id = person.id}/>
         }
       }
     }
   </data_table.Table>
   <data_table.Footer table={@table}/>
+  <p class="muted">
+    "Disabling a supervisor, or making them a registrar, withdraws their unaccepted invitations."
+  </p>
   if @is_inviting { <InviteDialog on.close={@is_inviting = false}/> }
   if @everyone.first_where(it => it.id == @renaming_id) is some(person) {
     <RenameDialog key={person.id} person={person} on.close={@renaming_id = ""}/>
@@ -68,19 +72,35 @@ view StandingBadge(person: Person) {
   </span>
 }
 
-view PersonMenu(person: Person, on.rename) {
-  live is_disabled = person.standing is :disabled
-
+view PersonMenu(person: Person, invitees: List<Person>, on.rename) {
   fn invite_again() {
     await Server.people.invite(person.name, person.email, person.role)
     toasts.show("A new link is on its way to {person.email}.", kind: :success)
+  }
+
+  fn may_withdraw_invitations(question: Str, accept: Str) -> Bool {
+    if invitees.is_empty() { return true }
+    emails = invitees.map(it => it.email).sorted().join(", ")
+    await dialog.confirm(question, "This withdraws their unaccepted invitations, to {emails}.", accept: accept, is_destructive: true)
+  }
+
+  fn set_role(role: Role) {
+    if await may_withdraw_invitations("Make {person.name} a {role.name}?", "Change their role") {
+      await Server.people.set_role(person.id, role)
+    }
+  }
+
+  fn disable() {
+    if await may_withdraw_invitations("Disable {person.name}?", "Disable") {
+      await Server.people.set_disabled(person.id, true)
+    }
   }
 
   <menus.Menu class="ghost icon" aria-label="Manage {person.email}">
     view label() { <Icon name={icons.ellipsis}/> }
     <menus.MenuItem on.click={on.rename()}>"Correct their name"</menus.MenuItem>
     for role in Role.all.filter(it => it != person.role) key role {
-      <menus.MenuItem on.click={await Server.people.set_role(person.id, role)}>
+      <menus.MenuItem on.click={await set_role(role)}>
         "Make them a {role.name}"
       </menus.MenuItem>
     }
@@ -89,10 +109,12 @@ view PersonMenu(person: Person, on.rename) {
       <menus.MenuItem on.click={await Server.people.withdraw(person.id)}>
         "Withdraw the invitation"
       </menus.MenuItem>
-    } else {
-      <menus.MenuItem on.click={await Server.people.set_disabled(person.id, not @is_disabled)}>
-        if @is_disabled { "Enable their account" } else { "Disable their account" }
+    } else if person.standing is :disabled {
+      <menus.MenuItem on.click={await Server.people.set_disabled(person.id, false)}>
+        "Enable their account"
       </menus.MenuItem>
+    } else {
+      <menus.MenuItem on.click={await disable()}>"Disable their account"</menus.MenuItem>
     }
   </menus.Menu>
 }
