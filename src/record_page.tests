@@ -3,7 +3,7 @@ import calls { Edit }
 import test_tabs { css }
 import server/scenarios { TestClient }
 import ./account { registrar }
-import ./cases { as_seen, open_case }
+import ./cases { as_seen, born_between, look, open_case }
 import ./example_calendar
 import ./interview { answer }
 import ./main { play }
@@ -81,5 +81,49 @@ test "a supervisor can tell apart two interviewers of one name, and a namesake w
     tab = a.open_tab("/cases/{id}")
     expect tab.is_visible("Interviewed by r (r@example.com) and r (b@example.com)")
     expect tab.is_visible("Approved by r (a@example.com)") and not tab.is_visible(own_work)
+  })
+}
+
+// ## A case that has been sent
+
+const kept = "This case has been sent for approval before, so it's kept."
+
+fn is_offered_deletion(owner: TestClient, id: Str) -> Bool {
+  tab = owner.open_tab("/cases/{id}")
+  tab.click("More")
+  tab.is_visible("Delete the case")
+}
+
+test "a case that was sent back or taken back is kept, and can be corrected and sent again" {
+  play_with_example((a, _, r) => {
+    (sent_back, taken_back, unsent) = (flood_case(r), flood_case(r), flood_case(r))
+    submit(r, sent_back)
+    a.send(Server.review.send_back(as_seen(a, sent_back), "Ask again."))
+    submit(r, taken_back)
+    r.send(Server.review.take_back(as_seen(r, taken_back)))
+    for id in [sent_back, taken_back] {
+      expect r.send(Server.cases.delete(as_seen(r, id))) fails e and e.message == kept
+      expect not is_offered_deletion(r, id)
+      _ = r.send(
+        Server.cases.correct(id, Edit.of(born_between(1975, 1984), born_between(1970, 1984)))
+      )
+      submit(r, id)
+      expect look(r, id).status is :waiting
+    }
+
+    expect is_offered_deletion(r, unsent)
+    expect r.send(Server.cases.delete(as_seen(r, unsent))) succeeds
+  })
+}
+
+test "handing a case over makes no difference to whether it's kept" {
+  play_with_example((a, b, r) => {
+    (sent, unsent) = (flood_case(r), flood_case(r))
+    submit(r, sent)
+    hand_over(a, sent, to: "b")
+    hand_over(a, unsent, to: "b")
+    b.send(Server.review.take_back(as_seen(b, sent)))
+    expect b.send(Server.cases.delete(as_seen(b, sent))) fails e and e.message == kept
+    expect b.send(Server.cases.delete(as_seen(b, unsent))) succeeds
   })
 }
