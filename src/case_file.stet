@@ -44,6 +44,14 @@ pub fn CaseFile.status(self) -> Status {
   }
 }
 
+// Saved histories are searched for these words, so they can't be changed.
+pub const took_it_back = "Took it back"
+
+// The only way back into interview is to be taken back, and every release has recorded that.
+pub fn CaseFile.has_been_sent(self) -> Bool {
+  @stage is not :interviewing or @history.any(step => step.what == took_it_back)
+}
+
 pub fn CaseFile.has_same_evidence(self, other: CaseFile) -> Bool {
   @details == other.details and @range == other.range and @answers == other.answers
 }

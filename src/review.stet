@@ -30,7 +30,7 @@ export mutation submit(user: User, edit db: State, edit tx: Tx, seen: Seen<Basis
 export mutation take_back(user: User, edit db: State, edit tx: Tx, seen: Seen<Basis>) {
   var case = case_as_seen(:take_back, db, user, seen)
   case.file.stage = :interviewing
-  save_step(edit db, tx, case, "Took it back")
+  save_step(edit db, tx, case, case_file.took_it_back)
 }
 
 // allow(mass-assignment): what was seen is only compared.

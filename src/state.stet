@@ -193,6 +193,16 @@ pub State is saved_state.Stored {
     )
     proved require kept_deletion
 
+    sent_cases_stay = cases.all_changes(before.cases, (_, old_row, new_row) => {
+      was = inside(old_row else return true)
+      if was.stage is :interviewing and not was.has_been_sent() { return true }
+      new_row is some(now) and inside(now).has_been_sent()
+    })
+
+    kept_sent =
+      tx.keeps_rule("a case that was sent is kept, and shows that it was", sent_cases_stay)
+    proved require kept_sent
+
     evidence_is_kept = cases.all_changes(before.cases, (_, old_row, new_row) => {
       (some(was), some(now)) = (old_row, new_row) else return true
       inside(was).has_same_evidence(inside(now))

@@ -72,6 +72,10 @@ fn refusal(user_id: Str, make_edit: fn(edit State)) -> Text? {
     before.cases.put(status.name, Private("ann", case_at(status)))
   }
 
+  var taken_back = case_at(:interviewing)
+  taken_back.history.push(Step { ..line_by("ann"), what: "Took it back" })
+  before.cases.put("taken back", Private("ann", taken_back))
+
   role = if user_id == "sue" { Role.supervisor.rank() } else { Role.registrar.rank() }
   var after = copy before, tx = saved_state.fake_tx(user_id, today, role)
   make_edit(edit after)
@@ -81,7 +85,9 @@ fn refusal(user_id: Str, make_edit: fn(edit State)) -> Text? {
 
 // Saves `file` in place of Ann's case that has this status, with a new line in its history.
 fn saving(user_id: Str, was: Status, take file: CaseFile, owner: Str = "ann") -> Text? {
-  file.history.push(line_by(user_id))
+  var line = line_by(user_id)
+  if was is :waiting and file.stage is :interviewing { line.what = "Took it back" }
+  file.history.push(line)
   saving_as_it_is(user_id, was, file, owner: owner)
 }
 
@@ -210,10 +216,19 @@ test "a case keeps its number, and the time it was opened" {
 
 test "only its registrar deletes a case, and not while it's waiting" {
   rule = "only its registrar deletes a case, and not while it's waiting"
-  status = each(Status.interviewing, :sent_back)
-  expect deleting("ann", status) is none
-  expect deleting("sue", status) == rule
+  expect deleting("ann", :interviewing) is none
+  expect deleting("sue", each(:interviewing, :sent_back)) == rule
   expect deleting(each("ann", "sue"), :waiting) == rule
+}
+
+test "a case that was sent is kept, and shows that it was" {
+  rule = "a case that was sent is kept, and shows that it was"
+  expect deleting("ann", :sent_back) == rule
+  expect refusal("ann", db => db.cases.remove("taken back")) == rule
+
+  var quietly = case_at(:interviewing)
+  quietly.history.push(line_by("ann"))
+  expect saving_as_it_is("ann", :waiting, quietly) == rule
 }
 
 test "only its registrar changes a case's evidence, and not while it's waiting" {
