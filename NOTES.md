@@ -2,7 +2,6 @@
 
 ## Open questions for the owner
 - **Does the register need one date?** The brief says that tied months are all shown, so an approval fixes all of them. Nobody picks one, and the app never makes up a day.
-- **May a registrar delete a case that was sent back?** For now they may, and its history and the supervisor's reason go with it. They can then open a new one with tidier answers. The alternative is to keep every case that has ever been sent.
 - **Should the history keep what a correction replaced?** It does for an answer, but not for a case's name, birthplace or informant, so a case can become another person's with no record of whose it was. The calendar has no history at all, and if an event is reworded, the answers in cases that aren't approved follow the new words.
 - **Should the calendar warn of names that are nearly the same?** "the flood" and "the great flood" count as two events, and so do "the king's visit" and "the king’s visit". If both are asked, one memory has two votes.
 - **Should one account's use be limited?** Nothing limits how many cases it opens or how long a history grows, so someone who's signed in could fill the server.
@@ -16,7 +15,7 @@ Who may see and do what:
 - A supervisor can do what a registrar can, sees every case, and looks after the accounts.
 - Only a supervisor changes the calendar.
 - Only a case's own registrar changes its details and answers, and not while it waits for approval.
-- Only a case's own registrar sends it for approval, takes it back or deletes it. A case that's waiting or approved is never deleted.
+- Only a case's own registrar sends it for approval, takes it back or deletes it. A case that has ever been sent for approval is never deleted.
 - Only a supervisor approves a case, and only one that has been sent for approval.
 - Only a supervisor sends a case back, or hands it to another registrar.
 - A registrar is sent nobody else's email address.

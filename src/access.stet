@@ -7,18 +7,18 @@ import ./case_file { Account, CaseFile }
 import ./roles
 import ./state { State }
 
-// To `work_on` a case is to change its details or answers, send it for approval or delete it. To
-// `decide` is to approve it or send it back.
-pub type Action = look | work_on | take_back | decide | hand_over
+// To `work_on` a case is to change its details or answers, or send it for approval. To `decide` is
+// to approve it or send it back.
+pub type Action = look | work_on | delete | take_back | decide | hand_over
 
 // Why someone who can see a case may not do this to it. The first row that matches wins.
 table refusal(action: Action, status: Status, is_owner: Bool, is_supervisor: Bool) -> Str? {
   :look                  | _         | _     | _     => none
   _                      | :approved | _     | _     => "This case has been approved, so it can't be changed."
-  :work_on or :take_back | _         | false | _     => "Only this case's registrar can do that."
+  :work_on or :delete or :take_back | _         | false | _     => "Only this case's registrar can do that."
   :decide or :hand_over  | _         | _     | false => "Only a supervisor can do that."
   :work_on               | :waiting  | _     | _     => "This case is awaiting approval. Take it back to change it."
-  :work_on or :hand_over | _         | _     | _     => none
+  :work_on or :delete or :hand_over | _         | _     | _     => none
   :take_back or :decide  | :waiting  | _     | _     => none
   :take_back or :decide  | _         | _     | _     => "This case isn't awaiting approval."
 }
@@ -26,6 +26,10 @@ table refusal(action: Action, status: Status, is_owner: Bool, is_supervisor: Boo
 pub data Case { id: Text, registrar_id: Text, file: CaseFile }
 
 fn refusal_for(user: User, case: Case, action: Action) -> Text? {
+  if action is :delete and case.file.has_been_sent() {
+    return "This case has been sent for approval before, so it's kept."
+  }
+
   is_owner = case.registrar_id == user.id
   Text(try refusal(action, case.file.status(), is_owner, roles.is_supervisor(user.role)))
 }

@@ -42,13 +42,17 @@ export query get(user: User, db: State, id: Text) -> CaseView {
   // Whatever anyone is called, an approval says whether its account ever had the case.
   claim if succeeds and db.file(id) is some(file) and file.stage is :approved(approval) {
     result.seal is some(seal)
-      and seal.is_own_work == (approval.account is some(approver)
-        and (db.cases.row(id)?.owner == approver.id or file.former_registrar_ids.has(approver.id)))
+      and seal.is_own_work
+        == (approval.account is some(approver)
+          and (db.cases.row(id)?.owner == approver.id
+            or file.former_registrar_ids.has(approver.id)))
   }
 
   // A supervisor is sent the address that was saved with the approval and with each line.
   claim if succeeds and roles.is_supervisor(user.role) and db.file(id) is some(file) {
-    (if file.stage is :approved(approval) { result.seal?.supervisor.email == approval.account?.email })
+    (if file.stage is :approved(approval) {
+      result.seal?.supervisor.email == approval.account?.email
+    })
       and result.history.size == file.history.size
       and every i, step in file.history { result.history[i].who.email == step.account?.email }
   }
@@ -99,7 +103,7 @@ export mutation correct(
 
 // allow(mass-assignment): what was seen is only compared.
 export mutation delete(user: User, edit db: State, seen: Seen<Basis>) {
-  case = access.case_to(:work_on, db, user, seen.value.id)
+  case = access.case_to(:delete, db, user, seen.value.id)
   seen.check_unchanged(case_view.basis(db, case))
   db.cases.remove(case.id)
 }

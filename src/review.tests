@@ -32,7 +32,8 @@ fn expect_locked(owner: TestClient, id: Str, why: Str) {
   expect owner.send(Server.interview.change(id, flood, changing)) fails e and e.message == why
   expect owner.send(Server.interview.remove(id, flood, Seen.of(said))) fails e and e.message == why
   expect owner.send(Server.cases.correct(id, widening)) fails e and e.message == why
-  expect owner.send(Server.cases.delete(as_seen(owner, id))) fails e and e.message == why
+  expect owner.send(Server.cases.delete(as_seen(owner, id))) fails e
+    and e.message == "This case has been sent for approval before, so it's kept."
 }
 
 test "only a supervisor approves, and only once the case has been sent" with scenarios {

@@ -51,6 +51,8 @@ pub view CaseActions(case: CaseView) {
         }
         if case.allowed.has(:work_on) {
           <menus.MenuItem on.click={@open = :details}>"Edit details and years"</menus.MenuItem>
+        }
+        if case.allowed.has(:delete) {
           <menus.MenuItem on.click={await delete()}>"Delete the case"</menus.MenuItem>
         }
       </menus.Menu>
