@@ -2,6 +2,7 @@
 import calls { Edit }
 import test_tabs { css }
 import server/scenarios { TestClient }
+import ../share/case_details { CaseDetails }
 import ./account { registrar }
 import ./cases { as_seen, born_between, look, open_case }
 import ./example_calendar
@@ -125,5 +126,21 @@ test "handing a case over makes no difference to whether it's kept" {
     b.send(Server.review.take_back(as_seen(b, sent)))
     expect b.send(Server.cases.delete(as_seen(b, sent))) fails e and e.message == kept
     expect b.send(Server.cases.delete(as_seen(b, unsent))) succeeds
+  })
+}
+
+// ## What a correction replaced
+
+test "the history shows whose case it was before a correction" {
+  play_with_example((_, _, r) => {
+    minas = CaseDetails { ..born_between(1975, 1984), birthplace: "Char", informant: "" }
+    tab = r.open_tab("/cases/{r.send(Server.cases.open(minas))}")
+    tab.click("More")
+    tab.click("Edit details and years")
+    tab.type("Person's name", "Rina Roy")
+    tab.type("Who is answering (optional)", "aunt")
+    tab.click("Save")
+    expect tab.texts(css(".history p"))[1..]
+      == ["Corrected the name from “Mina Das” to “Rina Roy”; the informant from (blank) to “aunt”"]
   })
 }
