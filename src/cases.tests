@@ -77,3 +77,46 @@ test "a case is opened once, even if it's sent again after the server is killed"
     expect open_case(same_call) == id
   })
 }
+
+test "a correction's line has the old and new value of just the details that changed"
+    with scenarios {
+  set_time_limit(2m)
+
+  // A new detail won't compile until it's listed here.
+  CaseDetails { name, birthplace, informant, earliest_year, latest_year } = born_between(1975, 1984)
+  other = CaseDetails {
+    name: each(name, "Rina Roy"),
+    birthplace: each(birthplace, "Sonapur", ""),
+    informant: each(informant, "aunt", ""),
+    earliest_year: each(earliest_year, 1970),
+    latest_year: each(latest_year, 1990),
+  }
+
+  play(() => {
+    (ann, first) = (registrar("ann"), born_between(1975, 1984))
+    id = ann.send(Server.cases.open(first))
+    for (was, now) in [(copy first, copy other), (copy other, copy first)] {
+      earlier_lines = look(ann, id).history.size
+      _ = ann.send(Server.cases.correct(id, Edit.of(was, now)))
+      added = look(ann, id).history[earlier_lines..].map(line => line.what)
+      expect added.size == if was == now { 0 } else { 1 }
+      line = added.join("")
+      for i, old_value in as_written(was) {
+        new_value = as_written(now)[i]
+        if old_value == new_value {
+          expect not line.contains(old_value)
+        } else {
+          expect line.contains("{detail_names[i]} from {old_value} to {new_value}")
+        }
+      }
+    }
+  })
+}
+
+const detail_names: List<Text> = ["name", "birthplace", "informant", "years"]
+
+fn as_written(details: CaseDetails) -> List<Text> {
+  texts: List<Text> = [details.name, details.birthplace, details.informant]
+  texts.map(text => if text == "" { Text("(blank)") } else { "“{text}”" })
+    + ["{details.earliest_year}–{details.latest_year}"]
+}
