@@ -2,7 +2,6 @@
 
 ## Open questions for the owner
 - **Does the register need one date?** The brief says that tied months are all shown, so an approval fixes all of them. Nobody picks one, and the app never makes up a day.
-- **Should the history keep what a correction replaced?** It does for an answer, but not for a case's name, birthplace or informant, so a case can become another person's with no record of whose it was. The calendar has no history at all, and if an event is reworded, the answers in cases that aren't approved follow the new words.
 - **Should the calendar warn of names that are nearly the same?** "the flood" and "the great flood" count as two events, and so do "the king's visit" and "the king’s visit". If both are asked, one memory has two votes.
 - **Should one account's use be limited?** Nothing limits how many cases it opens or how long a history grows, so someone who's signed in could fill the server.
 - **Is one district enough?** A server has one calendar. It may have several supervisors, who are equals.
@@ -47,6 +46,7 @@ The estimate:
 - An invitation belongs to whoever last sent it. People names those that a dismissal would withdraw, and asks first. One from before senders were kept belongs to nobody until it's sent again.
 - An event or a season is withdrawn, and never deleted. It's then not asked about, and answers about it stop counting in cases that aren't approved. It can be restored.
 - Names of events and seasons are compared without regard to capitals, spaces of any kind, or invisible characters. An event can't be turned into a season, or a season into an event.
+- A correction's line of history gives the old and the new value of each detail that changed, and of no other. The two years count as one detail, and an empty value reads "(blank)".
 - A deleted case's number isn't used again.
 - A case needs at least one answer before it's sent for approval, and "don't know" will do. Its registrar can take it back until it's decided. A supervisor who sends it back has to say why.
 - The list of cases sums up an estimate that has more than three runs of months. The case itself shows them all.

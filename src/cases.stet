@@ -95,11 +95,29 @@ export mutation correct(
   if details == case.file.details { return details }
 
   range = range_of(details, case.file.opened_at)
+  what = "Corrected {differences(case.file.details, details).join("; ")}"
   case.file.details = details
   case.file.range = range
-  save_step(edit db, tx, case, "Corrected the details: {details.name}, {range.label()}")
+  save_step(edit db, tx, case, what)
   details
 }
+
+fn differences(was: CaseDetails, now: CaseDetails) -> List<Text> {
+  [
+    ("name", quoted(was.name), quoted(now.name)),
+    ("birthplace", quoted(was.birthplace), quoted(now.birthplace)),
+    ("informant", quoted(was.informant), quoted(now.informant)),
+    ("years", years(was), years(now)),
+  ].filter_map(((detail, before, after)) => {
+    if before == after { none } else { some("the {detail} from {before} to {after}") }
+  })
+}
+
+fn quoted(value: Str) -> Text {
+  if value.is_empty() { "(blank)" } else { "“{value}”" }
+}
+
+fn years(details: CaseDetails) -> Text { "{details.earliest_year}–{details.latest_year}" }
 
 // allow(mass-assignment): what was seen is only compared.
 export mutation delete(user: User, edit db: State, seen: Seen<Basis>) {
