@@ -1,6 +1,7 @@
 import test_tabs { css }
 import server/scenarios { TestClient, anonymous, becomes_true }
 import ../share/estimate { event, season }
+import ../share/landmarks { LandmarkName }
 import ./account { registrar, supervisor }
 import ./main { play }
 
@@ -18,6 +19,12 @@ pub fn correct_to(boss: TestClient, wanted: Landmark) {
   saved = named(boss, wanted.name)
   change = Edit.of(Details.of_landmark(saved), Details.of_landmark(wanted))
   _ = boss.send(Server.calendar.correct(saved.id, change))
+}
+
+pub fn reword(boss: TestClient, name: Str, to: LandmarkName) {
+  saved = named(boss, name)
+  details = Details.of_landmark(saved)
+  _ = boss.send(Server.calendar.correct(saved.id, Edit.of(details, Details { ..details, name: to })))
 }
 
 pub fn withdraw(boss: TestClient, name: Str, is_withdrawn: Bool = true) {

@@ -3,10 +3,13 @@ import calls { Edit }
 import test_tabs { css }
 import server/scenarios { TestClient }
 import ../share/case_details { CaseDetails }
+import ../share/estimate { event }
 import ./account { registrar }
+import ./calendar { correct_to, reword }
 import ./cases { as_seen, born_between, look, open_case }
 import ./example_calendar
 import ./interview { answer }
+import ./interview_page { shown_estimate }
 import ./main { play }
 import ./people { id_of, invited }
 import ./review
@@ -142,5 +145,59 @@ test "the history shows whose case it was before a correction" {
     tab.click("Save")
     expect tab.texts(css(".history p"))[1..]
       == ["Corrected the name from “Mina Das” to “Rina Roy”; the informant from (blank) to “aunt”"]
+  })
+}
+
+// ## What was asked
+
+const as_asked = "asked as “the great flood”"
+
+test "an answer shows the name that it was asked by, and an approval fixes that" {
+  play_with_example((a, _, r) => {
+    id = flood_case(r)
+    submit(r, id)
+    reword(a, "the great flood", to: "the landslide")
+    tab = a.open_tab("/cases/{id}")
+    expect tab.is_visible("After the landslide") and tab.is_visible(as_asked)
+    expect tab.texts(css(".review .doubt")).has("The question about the landslide was {as_asked}.")
+    expect shown_estimate(tab) == ["Sep 1979 – Dec 1984"]
+
+    tab.click("Approve")
+    tab.click("Approve for good")
+    reword(a, "the landslide", to: "the great flood")
+    desk = r.open_tab("/cases/{id}")
+    expect desk.is_visible("After the landslide") and desk.is_visible(as_asked)
+    expect desk.is_visible("64 months fit equally well")
+  })
+}
+
+test "an answer follows corrected dates, and only a new name brings a note" {
+  play_with_example((a, _, r) => {
+    (id, is_renamed) = (flood_case(r), each(false, true))
+    correct_to(a, event("the great flood", "1980-08", "1980-09"))
+    if is_renamed { reword(a, "the great flood", to: "the landslide") }
+    tab = r.open_tab("/cases/{id}")
+    expect shown_estimate(tab) == ["Sep 1980 – Dec 1984"]
+    expect tab.is_visible("52 months fit equally well")
+    expect tab.has_text(css("main"), "asked as") == is_renamed
+  })
+}
+
+test "an answer that's changed or removed leaves the name it was asked by in the history" {
+  about = "about the landslide ({as_asked})"
+  (button, line) = each(
+    ("Save", "Changed the answer {about} from “After” to “Before”"),
+    ("Remove", "Removed the answer “After” {about}"),
+  )
+
+  play_with_example((a, _, r) => {
+    id = flood_case(r)
+    reword(a, "the great flood", to: "the landslide")
+    tab = r.open_tab("/cases/{id}")
+    tab.click("Change the answer about the landslide")
+    if button == "Save" { tab.type("Answer", "Before") }
+    tab.click(button)
+    expect tab.texts(css(".history p"))[1..] == [line]
+    expect not tab.has_text(css(".timeline"), "asked as")
   })
 }
