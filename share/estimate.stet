@@ -1,5 +1,5 @@
 // What an interview's answers say about the month of birth.
-import ./landmarks { Landmark, Note, Season, Timing }
+import ./landmarks { Landmark, LandmarkName, Note, Season, Timing }
 import ./months { Month, Span }
 
 pub table Reply | label: Str {
@@ -45,8 +45,9 @@ pub fn allows(timing: Timing, reply: Reply, month: Month) -> Bool {
   }
 }
 
-// An answer, together with the landmark that it's about.
-pub data Clue { landmark: Landmark, reply: Reply, remark: Note = "" }
+// An answer, together with the landmark that it's about. `asked_as` is the name that it was asked
+// by, if that's known to be another.
+pub data Clue { landmark: Landmark, reply: Reply, remark: Note = "", asked_as: LandmarkName? = none }
 
 pub fn Clue.counts(self) -> Bool {
   claim result == not (@reply is :dont_know or @landmark.is_withdrawn)

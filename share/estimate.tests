@@ -1,4 +1,3 @@
-import ./landmarks { LandmarkName }
 import ./months { MonthOfYear, span }
 
 pub fn event(name: LandmarkName, first: Str, last: Str) -> Landmark {

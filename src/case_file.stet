@@ -1,18 +1,32 @@
 // A case, as it's saved.
 import ../share/case_details { CaseDetails, Status }
 import ../share/estimate { Clue, Reply }
-import ../share/landmarks { Note }
+import ../share/landmarks { LandmarkName, Note }
 import ../share/months { Month, Span }
 
 // Whose account made an answer, an approval or a line of history. A name can't show that, since a
 // supervisor can take any. Records from before accounts were kept have none.
 pub data Account { id: Text, email: Text }
 
-// This has no dates of its own, so it follows a correction to the calendar.
-pub data Answer { landmark_id: Text, reply: Reply, remark: Note, interviewer: Text, account: Account? = none }
+// This has no dates of its own, so it follows a correction to the calendar. `asked_as` is its
+// landmark's name when it was last saved, or none if that was before those were kept.
+pub data Answer {
+  landmark_id: Text,
+  reply: Reply,
+  remark: Note,
+  interviewer: Text,
+  account: Account? = none,
+  asked_as: LandmarkName? = none,
+}
 
 // An approval has its own copy of the estimate and of the dates that it rested on.
-pub data Approval { supervisor: Text, at: Moment, clues: List<Clue>, months: List<Month>, account: Account? = none }
+pub data Approval {
+  supervisor: Text,
+  at: Moment,
+  clues: List<Clue>,
+  months: List<Month>,
+  account: Account? = none,
+}
 
 pub type Stage = interviewing | sent_back(reason: Text) | waiting | approved(Approval)
 

@@ -57,6 +57,15 @@ pub fn State.clues_for(self, file: CaseFile) -> List<Clue> {
       and @calendar.get(answer.landmark_id) == result[i].landmark
   }
 
+  // An answer is shown under the name that it was asked by, or else with a note of that name.
+  claim every i, answer in file.answers {
+    if answer.asked_as is some(asked) and asked != result[i].landmark.name {
+      result[i].asked_as == asked
+    } else {
+      result[i].asked_as is none
+    }
+  }
+
   file.answers.map(answer => Clue {
     landmark: @calendar.get(answer.landmark_id) else panic("a landmark is never deleted"),
     reply: answer.reply,
@@ -261,6 +270,13 @@ pub State is saved_state.Stored {
 
     kept_interviewer = tx.keeps_rule("an answer says who saved it", answers_are_signed)
     proved require kept_interviewer
+
+    wording_is_kept = all_new_answers(cases, before.cases, answer => {
+      answer.asked_as == calendar.get(answer.landmark_id)?.name
+    })
+
+    kept_wording = tx.keeps_rule("an answer has the name that it was asked by", wording_is_kept)
+    proved require kept_wording
 
     registrars_are_kept = cases.all_changes(before.cases, (_, old_row, new_row) => {
       now = new_row else return true

@@ -18,7 +18,14 @@ fn line_by(who: Str) -> Step {
 }
 
 fn said(reply: Reply, about: Str) -> Answer {
-  Answer { landmark_id: about, reply, remark: "", interviewer: "ann", account: account_of("ann") }
+  Answer {
+    landmark_id: about,
+    reply,
+    remark: "",
+    interviewer: "ann",
+    account: account_of("ann"),
+    asked_as: [harvest, flood].first_where(it => it.id == about)?.name,
+  }
 }
 
 // Each case has just one answer, "don't know", so all of its range fits equally well.
@@ -310,6 +317,13 @@ test "an answer says who saved it" {
     changed = CaseFile { ..case_at(:interviewing), answers: [answer] }
     expect saving("ann", :interviewing, changed) == "an answer says who saved it"
   }
+}
+
+test "an answer has the name that it was asked by" {
+  var changed = case_at(:interviewing)
+  if each(true, false) { changed.answers.insert(0, said(:after, "flood")) }
+  changed.answers[0].asked_as = each(none, LandmarkName.of("landslide"))
+  expect saving("ann", :interviewing, changed) == "an answer has the name that it was asked by"
 }
 
 test "a case lists each registrar it has left" {
