@@ -23,6 +23,7 @@ The estimate:
 - The estimate is the months that fit the most answers. When several fit equally well, all are shown.
 - "Don't know" never shifts the estimate.
 - A case has one answer for each event or season, and two that are in use never share a name.
+- An answer keeps the name that its event or season had when the answer was last saved.
 - A reply suits its question, and a case's range is the one that its years give.
 - If every answer is true, and the range and the calendar are right, the real month is in the estimate.
 - The next question is the one that best halves the remaining months, and is never one that was already asked.
@@ -45,6 +46,7 @@ The estimate:
 - A supervisor may approve their own interview. If their account is or ever was the case's registrar, everyone reads "Approved by someone who worked on this case."
 - An invitation belongs to whoever last sent it. People names those that a dismissal would withdraw, and asks first. One from before senders were kept belongs to nobody until it's sent again.
 - An event or a season is withdrawn, and never deleted. It's then not asked about, and answers about it stop counting in cases that aren't approved. It can be restored.
+- If an event or a season has been renamed since an answer was saved, the case adds: asked as “the old name”. The review warns of it, an approval fixes it, and it goes in the history if the answer is changed or removed. The answer still counts, by the calendar's dates. One from before those names were kept has no such note.
 - Names of events and seasons are compared without regard to capitals, spaces of any kind, or invisible characters. An event can't be turned into a season, or a season into an event.
 - A correction's line of history gives the old and the new value of each detail that changed, and of no other. The two years count as one detail, and an empty value reads "(blank)".
 - A deleted case's number isn't used again.

@@ -1,7 +1,7 @@
 // A case, as it's saved.
 import ../share/case_details { CaseDetails, Status }
 import ../share/estimate { Clue, Reply }
-import ../share/landmarks { LandmarkName, Note }
+import ../share/landmarks { Landmark, LandmarkName, Note }
 import ../share/months { Month, Span }
 
 // Whose account made an answer, an approval or a line of history. A name can't show that, since a
@@ -17,6 +17,11 @@ pub data Answer {
   interviewer: Text,
   account: Account? = none,
   asked_as: LandmarkName? = none,
+}
+
+// The name that it was asked by, if the landmark now has another.
+pub fn Answer.earlier_name(self, landmark: Landmark) -> LandmarkName? {
+  if @asked_as == landmark.name { none } else { @asked_as }
 }
 
 // An approval has its own copy of the estimate and of the dates that it rested on.

@@ -55,8 +55,9 @@ export mutation change(
   if response == earlier { return response }
 
   landmark = calendar.find(db, landmark_id)
+  about = subject(case.file.answers[position], landmark)
   case.file.answers[position] = answer_to(db, tx, landmark, response)
-  what = "Changed the answer about {landmark.name} from {quoted(earlier)} to {quoted(response)}"
+  what = "Changed the answer about {about} from {quoted(earlier)} to {quoted(response)}"
   cases.save_step(edit db, tx, case, what)
   response
 }
@@ -72,7 +73,8 @@ export mutation remove(
   var case = access.case_to(:work_on, db, user, id)
   (position, earlier) = find_response(case.file, landmark_id)
   seen.check_unchanged(earlier)
-  what = "Removed the answer {quoted(earlier)} about {calendar.find(db, landmark_id).name}"
+  about = subject(case.file.answers[position], calendar.find(db, landmark_id))
+  what = "Removed the answer {quoted(earlier)} about {about}"
   _ = case.file.answers.remove(position)
   cases.save_step(edit db, tx, case, what)
 }
@@ -89,6 +91,7 @@ fn answer_to(db: State, tx: Tx, landmark: Landmark, response: Response) -> Answe
     remark,
     interviewer: account.name_of(db, tx.user_id),
     account: account.acting(tx),
+    asked_as: landmark.name,
   }
 }
 
@@ -97,6 +100,11 @@ fn find_response(file: CaseFile, landmark_id: Str) -> (Int, Response) {
     else fail calls.invalid("That answer has been removed.")
   answer = file.answers[position]
   (position, Response { reply: answer.reply, remark: answer.remark })
+}
+
+fn subject(answer: Answer, landmark: Landmark) -> Text {
+  asked_as = answer.earlier_name(landmark) else return landmark.name
+  "{landmark.name} (asked as “{asked_as}”)"
 }
 
 fn quoted(response: Response) -> Text {

@@ -5,6 +5,7 @@ import calls { Edit, Seen }
 import server/backend { Tx, User }
 import ../share/case_details { CaseDetails }
 import ../share/estimate
+import ../share/landmarks { LandmarkName }
 import ../share/months
 import ./account
 import ./case_file { Answer, CaseFile }
@@ -35,7 +36,7 @@ pub fn recording(user: User, edit db: State, edit tx: Tx, id: Text, asked: Asked
   claim if succeeds {
     (old db).file(id) is some(was)
       and db.file(id) is some(now)
-      and now.answers == was.answers + [as_given(db, tx, asked.landmark_id, response)]
+      and now.answers == was.answers + [as_given(db, tx, asked, response)]
   }
 
   // It's accepted whenever the case is its registrar's to work on, and the reply suits a question
@@ -137,13 +138,14 @@ spec fn may_work_on(db: State, user: User, id: Str) -> Bool {
   db.cases.row(id)?.owner == user.id and db.file(id)?.stage is some(:interviewing | :sent_back(_))
 }
 
-spec fn as_given(db: State, tx: Tx, landmark_id: Str, response: Response) -> Answer {
+spec fn as_given(db: State, tx: Tx, asked: Asked, response: Response) -> Answer {
   Answer {
-    landmark_id,
+    landmark_id: asked.landmark_id,
     reply: response.reply,
     remark: response.remark,
     interviewer: account.name_of(db, tx.user_id),
     account: account.acting(tx),
+    asked_as: LandmarkName.of(asked.name),
   }
 }
 

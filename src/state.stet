@@ -66,10 +66,10 @@ pub fn State.clues_for(self, file: CaseFile) -> List<Clue> {
     }
   }
 
-  file.answers.map(answer => Clue {
-    landmark: @calendar.get(answer.landmark_id) else panic("a landmark is never deleted"),
-    reply: answer.reply,
-    remark: answer.remark,
+  file.answers.map(answer => {
+    landmark = @calendar.get(answer.landmark_id) else panic("a landmark is never deleted")
+    asked_as = answer.earlier_name(landmark)
+    Clue { landmark, reply: answer.reply, remark: answer.remark, asked_as }
   })
 }
 

@@ -1,13 +1,13 @@
 // What a supervisor should weigh before approving a case. None of it stops an approval.
 import icons { Icon }
-import ../../share/estimate { score }
+import ../../share/estimate { Clue, score }
 import ../../share/months { Month }
 import ../../src/case_view { CaseView }
 
 data Check { is_fine: Bool, text: Text }
 
 pub view ReviewCard(case: CaseView) {
-  live checks = [agreement(case), thoroughness(case), room_in_range(case)]
+  live checks = [agreement(case), thoroughness(case), room_in_range(case)] + case.basis.clues.filter_map(rewording)
 
   <section class="card stack review" aria-label="Review">
     <p class="eyebrow">
@@ -18,7 +18,7 @@ pub view ReviewCard(case: CaseView) {
       }
     </p>
     <ul>
-      for check in @checks key check.text {
+      for i, check in @checks key i {
         <li class.doubt={not check.is_fine}>
           <Icon name={if check.is_fine { icons.circle_check } else { icons.triangle_alert }}/>
           {check.text}
@@ -47,6 +47,11 @@ fn agreement(case: CaseView) -> Check {
 fn thoroughness(case: CaseView) -> Check {
   landmark = case.next_question else return fine("Nothing else in the calendar can narrow it.")
   doubt("Asking about {landmark.name} could narrow it.")
+}
+
+fn rewording(clue: Clue) -> Check? {
+  asked_as = try clue.asked_as
+  doubt("The question about {clue.landmark.name} was asked as “{asked_as}”.")
 }
 
 // The range is only the registrar's guess, so an estimate that it cuts short may leave out the

@@ -92,6 +92,7 @@ view ClueLane(case: CaseView, clue: Clue, window: Span) {
     <div class="caption">
       <div>
         <strong>{statement(clue)}</strong>
+        if clue.asked_as is some(name) { <small class="asked-as">"asked as “{name}”"</small> }
         <small class="subline">{clue.landmark.timing.label()}</small>
         if not clue.remark.is_blank() { <small class="subline"><q>{clue.remark}</q></small> }
         if @verdict.disagrees() {
