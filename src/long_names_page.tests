@@ -1,9 +1,14 @@
 // Any name that's allowed has to wrap, even one with no spaces.
-import test_tabs { css }
-import server/scenarios
-import ../share/case_details { PersonName }
-import ./cases { open_case }
-import ./interview { play_with_case }
+import calls { Edit }
+import test_tabs { BrowserTab, css }
+import server/scenarios { TestClient }
+import ../share/case_details { CaseDetails, PersonName }
+import ../share/landmarks { LandmarkName }
+import ./calendar { reword }
+import ./cases { as_seen, born_between, open_case }
+import ./interview { answer, play_with_case }
+import ./people
+import ./review { Reason }
 
 with scenarios, test_tabs
 
@@ -15,5 +20,80 @@ test "a case's name of 100 letters fits a phone, on its page and in the list" {
     tab = ann.open_tab(each("/cases/{id}", "/"))
     tab.resize(375, 800)
     expect tab.has_text(css("main"), longest("m")) and not tab.overflows_horizontally(css("html"))
+  })
+}
+
+fn reword_all(boss: TestClient, names: [Text], letter: Str) -> List<Text> {
+  var renamed = List<Text>()
+  for i, name in names {
+    long_name = LandmarkName.of("{letter.repeat(79)}{i}") else panic("not a name")
+    reword(boss, name, to: long_name)
+    renamed.push(long_name)
+  }
+
+  renamed
+}
+
+// Names each part of the screen that's too narrow for what's in it.
+fn overflows(tab: BrowserTab, screen: Str) -> List<Text> {
+  var found = List<Text>()
+  for width in [1280, 768, 375] {
+    tab.resize(width, 800)
+    for part in ["html", "dialog", ".card", ".alert", "td", "div:has(> table)", "[role=listbox]"] {
+      if tab.count(css(part)) > 0 and tab.overflows_horizontally(css(part)) {
+        found.push("{screen}: {part} at {width}")
+      }
+    }
+  }
+
+  found
+}
+
+test "the longest name of every kind fits each screen and dialog that shows it" {
+  set_time_limit(3m)
+  play_with_case((boss, _, _) => {
+    id = open_case(boss)
+    (first, name) = (born_between(1975, 1984), longest("W"))
+    long_details = CaseDetails { ..first, name, birthplace: name, informant: name }
+    _ = boss.send(Server.cases.correct(id, Edit.of(first, long_details)))
+    for person in boss.send(Server.people.list()) {
+      _ = boss.send(Server.people.rename(person.id, Edit.of(person.name, name)))
+    }
+
+    landmarks = reword_all(boss, ["the fire", "the flood", "the election", "the harvest"], "M")
+    answer(boss, id, landmarks[0], :before)
+    answer(boss, id, landmarks[1], :after)
+    fire = copy reword_all(boss, landmarks, "W")[0]
+    boss.send(Server.review.submit(as_seen(boss, id)))
+    boss.send(
+      Server.review.send_back(as_seen(boss, id), Reason.of(name) else panic("not a reason"))
+    )
+
+    tab = boss.open_tab("/")
+    var found = List<Text>()
+    for address in ["/", "/calendar", "/people", "/account", "/cases/{id}"] {
+      tab.visit(address)
+      found += overflows(tab, address)
+    }
+
+    tab.type("Ask about something else", "W")
+    found += overflows(tab, "the other questions")
+    tab.press("escape")
+    tab.click("Change the answer about {fire}")
+    found += overflows(tab, "changing an answer")
+    tab.click("Cancel")
+    for choice in ["Hand to another registrar", "Edit details and years"] {
+      tab.click("More")
+      tab.click(choice)
+      found += overflows(tab, choice)
+      tab.click("Cancel")
+    }
+
+    for button in ["Send for approval", "Approve", "Approve for good"] {
+      tab.click(button)
+      found += overflows(tab, button)
+    }
+
+    expect found.join(", ") == ""
   })
 }
