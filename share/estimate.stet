@@ -47,7 +47,12 @@ pub fn allows(timing: Timing, reply: Reply, month: Month) -> Bool {
 
 // An answer, together with the landmark that it's about. `asked_as` is the name that it was asked
 // by, if that's known to be another.
-pub data Clue { landmark: Landmark, reply: Reply, remark: Note = "", asked_as: LandmarkName? = none }
+pub data Clue {
+  landmark: Landmark,
+  reply: Reply,
+  remark: Note = "",
+  asked_as: LandmarkName? = none,
+}
 
 pub fn Clue.counts(self) -> Bool {
   claim result == not (@reply is :dont_know or @landmark.is_withdrawn)

@@ -13,14 +13,14 @@ pub type Action = look | work_on | delete | take_back | decide | hand_over
 
 // Why someone who can see a case may not do this to it. The first row that matches wins.
 table refusal(action: Action, status: Status, is_owner: Bool, is_supervisor: Bool) -> Str? {
-  :look                  | _         | _     | _     => none
-  _                      | :approved | _     | _     => "This case has been approved, so it can't be changed."
+  :look                             | _         | _     | _     => none
+  _                                 | :approved | _     | _     => "This case has been approved, so it can't be changed."
   :work_on or :delete or :take_back | _         | false | _     => "Only this case's registrar can do that."
-  :decide or :hand_over  | _         | _     | false => "Only a supervisor can do that."
-  :work_on               | :waiting  | _     | _     => "This case is awaiting approval. Take it back to change it."
+  :decide or :hand_over             | _         | _     | false => "Only a supervisor can do that."
+  :work_on                          | :waiting  | _     | _     => "This case is awaiting approval. Take it back to change it."
   :work_on or :delete or :hand_over | _         | _     | _     => none
-  :take_back or :decide  | :waiting  | _     | _     => none
-  :take_back or :decide  | _         | _     | _     => "This case isn't awaiting approval."
+  :take_back or :decide             | :waiting  | _     | _     => none
+  :take_back or :decide             | _         | _     | _     => "This case isn't awaiting approval."
 }
 
 pub data Case { id: Text, registrar_id: Text, file: CaseFile }

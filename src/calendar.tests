@@ -24,7 +24,10 @@ pub fn correct_to(boss: TestClient, wanted: Landmark) {
 pub fn reword(boss: TestClient, name: Str, to: LandmarkName) {
   saved = named(boss, name)
   details = Details.of_landmark(saved)
-  _ = boss.send(Server.calendar.correct(saved.id, Edit.of(details, Details { ..details, name: to })))
+  _ = boss.send(Server.calendar.correct(saved.id, Edit.of(details, Details {
+    ..details,
+    name: to,
+  })))
 }
 
 pub fn withdraw(boss: TestClient, name: Str, is_withdrawn: Bool = true) {

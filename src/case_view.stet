@@ -98,7 +98,11 @@ pub fn CaseView.new(db: State, user: User, case: Case) -> CaseView {
     seal: seal(db, user, case),
     next_question: questions.next(db.calendar.all().values(), shown.clues, shown.best_months),
     basis: shown,
-    history: file.history.map(step => HistoryLine { at: step.at, who: author(user, step.who, step.account), what: step.what }),
+    history: file.history.map(step => HistoryLine {
+      at: step.at,
+      who: author(user, step.who, step.account),
+      what: step.what,
+    }),
     allowed: access.allowed(user, case),
   }
 }

@@ -31,7 +31,14 @@ pub fn opening(user: User, edit db: State, edit tx: Tx, details: CaseDetails) ->
   cases.open(user, edit db, edit tx, details)
 }
 
-pub fn recording(user: User, edit db: State, edit tx: Tx, id: Text, asked: Asked, response: Response) {
+pub fn recording(
+  user: User,
+  edit db: State,
+  edit tx: Tx,
+  id: Text,
+  asked: Asked,
+  response: Response,
+) {
   // The answer is saved as it was given, under that question, after the case's earlier answers.
   claim if succeeds {
     (old db).file(id) is some(was)

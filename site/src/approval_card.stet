@@ -7,7 +7,9 @@ import ./author_name { AuthorName }
 pub view ApprovalCard(seal: Seal) {
   <section class="card stack seal" aria-label="Approval">
     <p class="eyebrow">"Approval"</p>
-    <h2 class="row"><Icon name={icons.stamp}/><span>"Approved by " <AuthorName author={seal.supervisor}/></span></h2>
+    <h2 class="row">
+      <Icon name={icons.stamp}/><span>"Approved by " <AuthorName author={seal.supervisor}/></span>
+    </h2>
     <p>
       {locale.date_time(seal.at)}
       <small class="subline">

@@ -60,7 +60,10 @@ view History(lines: List<HistoryLine>) {
     <ol class="list history">
       for i, line in lines key i {
         <li>
-          <div><p>{line.what}</p><small><AuthorName author={line.who}/>" · {locale.date_time(line.at)}"</small></div>
+          <div>
+            <p>{line.what}</p>
+            <small><AuthorName author={line.who}/>" · {locale.date_time(line.at)}"</small>
+          </div>
         </li>
       }
     </ol>

@@ -40,7 +40,11 @@ view PeopleScreen() at "/people" in Shell {
         "role" => <span class="role">{person.role.name}</span>
         "standing" => <StandingBadge person={person}/>
         else => if person.may_change {
-          <PersonMenu person={person} invitees={@everyone.filter(it => it.inviter_id == person.id)} on.rename={@renaming_id = person.id}/>
+          <PersonMenu
+            person={person}
+            invitees={@everyone.filter(it => it.inviter_id == person.id)}
+            on.rename={@renaming_id = person.id}
+          />
         }
       }
     }
@@ -81,7 +85,12 @@ view PersonMenu(person: Person, invitees: List<Person>, on.rename) {
   fn may_withdraw_invitations(question: Str, accept: Str) -> Bool {
     if invitees.is_empty() { return true }
     emails = invitees.map(it => it.email).sorted().join(", ")
-    await dialog.confirm(question, "This withdraws their unaccepted invitations, to {emails}.", accept: accept, is_destructive: true)
+    await dialog.confirm(
+      question,
+      "This withdraws their unaccepted invitations, to {emails}.",
+      accept: accept,
+      is_destructive: true,
+    )
   }
 
   fn set_role(role: Role) {
@@ -100,9 +109,7 @@ view PersonMenu(person: Person, invitees: List<Person>, on.rename) {
     view label() { <Icon name={icons.ellipsis}/> }
     <menus.MenuItem on.click={on.rename()}>"Correct their name"</menus.MenuItem>
     for role in Role.all.filter(it => it != person.role) key role {
-      <menus.MenuItem on.click={await set_role(role)}>
-        "Make them a {role.name}"
-      </menus.MenuItem>
+      <menus.MenuItem on.click={await set_role(role)}>"Make them a {role.name}"</menus.MenuItem>
     }
     if person.standing is :invited {
       <menus.MenuItem on.click={await invite_again()}>"Send a new link"</menus.MenuItem>

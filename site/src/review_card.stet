@@ -7,7 +7,8 @@ import ../../src/case_view { CaseView }
 data Check { is_fine: Bool, text: Text }
 
 pub view ReviewCard(case: CaseView) {
-  live checks = [agreement(case), thoroughness(case), room_in_range(case)] + case.basis.clues.filter_map(rewording)
+  live checks = [agreement(case), thoroughness(case), room_in_range(case)]
+    + case.basis.clues.filter_map(rewording)
 
   <section class="card stack review" aria-label="Review">
     <p class="eyebrow">
