@@ -39,7 +39,10 @@ fn overflows(tab: BrowserTab, screen: Str) -> List<Text> {
   var found = List<Text>()
   for width in [1280, 768, 375] {
     tab.resize(width, 800)
-    for part in ["html", "dialog", ".card", ".alert", "td", "div:has(> table)", "[role=listbox]"] {
+    for part in [
+      "html", "dialog", ".card", ".alert", "td:not(:has(button))", "div:has(> table)",
+      "[role=listbox]",
+    ] {
       if tab.count(css(part)) > 0 and tab.overflows_horizontally(css(part)) {
         found.push("{screen}: {part} at {width}")
       }

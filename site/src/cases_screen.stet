@@ -94,7 +94,13 @@ fn columns(is_supervisor: Bool) -> List<data_table.Column> {
     data_table.column("name", "Person", cell_class: "wrap"),
     data_table.column("status", "Status", options: statuses),
     data_table.column("estimate", "Estimate", sortable: false, cell_class: "wrap"),
-    data_table.column("registrar", "Registrar", sortable: false, hidden: not is_supervisor),
+    data_table.column(
+      "registrar",
+      "Registrar",
+      sortable: false,
+      hidden: not is_supervisor,
+      cell_class: "wrap",
+    ),
     data_table.column("number", "Case"),
   ]
 }

@@ -48,7 +48,7 @@ pub view Shell(children: view()) in Layout {
         }
       </nav>
       <div class="row screen-only">
-        <a class="button ghost" href="/account" aria-label="Your account">
+        <a class="button ghost account-link" href="/account" aria-label="Your account">
           <Avatar name={@name}/><span class="wide-only">{@name}</span>
         </a>
         <button class="ghost" on.click={Server.sign_out("/")}>"Sign out"</button>

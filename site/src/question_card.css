@@ -1,5 +1,5 @@
 .question { border-top: 4px solid var(--primary) }
-h2 { font-size: 1.6rem; line-height: 1.25; outline: none; overflow-wrap: anywhere }
+h2 { font-size: 1.6rem; line-height: 1.25; outline: none }
 .cue { display: grid; grid-template-columns: auto 1fr; gap: 0.5rem }
 .cue :global(svg) { margin-top: 0.15rem }
 form { max-width: none }

@@ -1,7 +1,7 @@
 .timeline { print-color-adjust: exact }
 
 .lane { display: grid; grid-template-columns: minmax(12rem, 28%) minmax(0, 1fr); column-gap: 0.75rem; border-bottom: 1px solid var(--border); break-inside: avoid }
-.caption { display: flex; align-items: center; justify-content: space-between; padding-block: 0.5rem; overflow-wrap: anywhere }
+.caption { display: flex; align-items: center; justify-content: space-between; padding-block: 0.5rem }
 .asked-as { display: block }
 .objection { display: block; color: var(--destructive); font-weight: 600 }
 .track { position: relative; grid-column: -2; display: flex; align-items: center; min-height: 2rem }
