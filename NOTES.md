@@ -1,10 +1,8 @@
 # Notes
 
 ## Open questions for the owner
-- **Does the register need one date?** The brief says that tied months are all shown, so an approval fixes all of them. Nobody picks one, and the app never makes up a day.
-- **Should the calendar warn of names that are nearly the same?** "the flood" and "the great flood" count as two events, and so do "the king's visit" and "the king’s visit". If both are asked, one memory has two votes.
-- **Should one account's use be limited?** Nothing limits how many cases it opens or how long a history grows, so someone who's signed in could fill the server.
-- **Is one district enough?** A server has one calendar. It may have several supervisors, who are equals.
+- **Is it enough that an old handover shows only in the history?** One from before accounts were kept saved only names, and an account is never guessed from a name. So a supervisor who gave a case up back then, and approves it now, isn't marked as having worked on it.
+- **Should changing just a remark clear "asked as"?** For now it does, since an answer has the name from when it was last saved. The old name is then only in the history, and the review no longer warns of it.
 
 ## Rules that always hold
 Who may see and do what:
@@ -53,4 +51,5 @@ The estimate:
 - A case needs at least one answer before it's sent for approval, and "don't know" will do. Its registrar can take it back until it's decided. A supervisor who sends it back has to say why.
 - The list of cases sums up an estimate that has more than three runs of months. The case itself shows them all.
 - A search of the cases looks at the number, the name and the birthplace, and a supervisor's looks at the registrar too. It's refused if it's over about 4,000 bytes.
+- Any allowed name wraps, so no page scrolls sideways on a phone.
 - A wide estimate, or one whose answers disagree, can still be approved. That's the supervisor's judgment. They're told of both, and also if the estimate reaches an edge of the range, or a month outside the range fits as well.

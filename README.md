@@ -8,6 +8,12 @@ Open http://127.0.0.1:8081, and sign in as that first supervisor. Fill in the Ca
 
 [NOTES.md](NOTES.md) has the rules, and the open questions.
 
+## Limits
+- A server is one district, and its calendar has no history.
+- Names that are only nearly alike, ' and ’ included, are the supervisor's to notice. They count as two events, so one memory could have two votes.
+- Accounts are invited staff, so there's no limit on what one stores. A request is limited to 2 MB.
+- An approval fixes all the tied months, and picks no single date.
+
 ## What's proved
 For every range, calendar and list of answers (share/):
 - The estimate is just the months of the range that fit the most answers. No tie is left out, and it's never empty. Each answer has one vote, and their order makes no difference.
@@ -20,17 +26,20 @@ For every range, calendar and list of answers (share/):
 
 For every change that the server can make, by today's routes or later ones (src/state.stet):
 - Only a supervisor approves a case, and only one that's waiting. What's saved is every month that fits best, by the case's answers and that day's calendar.
-- An approved case is never changed or deleted.
+- An approved case is never changed, and one that has been sent for approval is never deleted. For a case that an earlier release saved, that rests on its history saying "Took it back" if it was taken back, as every release has written.
 - Only a case's registrar sends it for approval or takes it back, and only a supervisor sends it back or hands it over.
 - A registrar changes only their own cases. Only a case's registrar changes its details and answers or deletes it, and not while it's waiting.
 - A case has at most one answer for each event or season, and each reply suits its question. One that's waiting or approved has at least one.
 - A case's range is the months of its years, up to the one in which it was opened. Its number is higher than any from an earlier change, and it keeps that.
-- While a case exists, its history is only added to, and every change but a further answer adds a line. Each line, and each approval, has the time and the name that its maker had then. That doesn't show which account it was, since a supervisor can take any name.
+- While a case exists, its history is only added to, and every change but a further answer adds a line.
+- Each new line, answer and approval has its maker's account and address, and the name that they had then. Lines and approvals also have the time. A case that's handed over keeps the account of the registrar that it left.
+- An answer is saved with the name that its event or season has at that moment. A case, and its approval, carry that name just when it differs from the one shown.
 - Only a supervisor changes the calendar or sets a name. Nothing is deleted from the calendar, and an event never becomes a season, or a season an event.
 
 For today's routes. A new route would need claims of its own:
 - An approval has the very details, range, answers and months that the supervisor's page sent back as shown (src/promises.stet).
 - A case is sent to just its registrar and the supervisors. It carries the estimate above, or the approved one whatever the calendar says later, and the next question for those months (src/cases.stet).
+- An approved case says whether the approving account is its registrar or one that it has kept from a handover, whatever anyone is called. A supervisor is sent the address saved with the approval and with each line, and a registrar is sent none with any name in a case (src/cases.stet). That a supervisor gets each interviewer's is only tested.
 - The list's rows and its counts by status are of cases that its reader may see, and each row is made from its own case's estimate (src/case_list.stet). That no row is missing is only tested.
 - Another registrar's case makes no difference to what a registrar gets when they ask for a case. Trying to change it is refused just as if it didn't exist (src/privacy.stet). This says nothing of how long a reply takes.
 - A valid request to open a case, record an answer, send for approval or approve is accepted. A new answer is saved as it was given, and changing or removing one leaves the others alone (src/promises.stet). That's for a request that reaches its route. The server refuses any over 2 MB, which stops a case from being sent, approved or deleted once it has some 500 answers with the longest reminders and remarks.
@@ -38,7 +47,7 @@ For today's routes. A new route would need claims of its own:
 On the page (site/src/):
 - An approval or a deletion of a case is only sent after a yes in a dialog.
 - Each of the timeline's bars counts the answers that its months fit, and "Close up" keeps every month of the estimate in view.
-- The supervisor's review only gives the range a tick if every month outside it, from 1900 until the case was opened, fits fewer answers than the estimate does. The review's other two lines are only tested.
+- The supervisor's review only gives the range a tick if every month outside it, from 1900 until the case was opened, fits fewer answers than the estimate does. The review's other lines are only tested.
 
 Apart from the rules, just one function can look inside a saved case, and it does so only for the case's registrar or a supervisor (src/access.stet). No route may skip the rules' proofs. The proofs trust Stet's store, its sign-in and the page's runtime, and say nothing of a call that panics.
 
@@ -48,14 +57,15 @@ Apart from the rules, just one function can look inside a saved case, and it doe
 - The server checks that the first account is a supervisor's before it names it.
 
 ## What's only tested
-- The rest of the page: that it draws what it was sent, sends back what it drew, and keeps a question that's been begun.
+- The rest of the page: that it draws what it was sent, sends back what it drew, wraps long names, and keeps a question that's been begun.
 - How months are put into words, and what a line of the history says.
 - Which month a moment falls in, which is where a range stops and when an event is in the future.
 - That a correction saves the details, the changed answer or the landmark that was typed. Only the step from a form's dates to a landmark's months is proved.
 - That taking back, sending back, handing over and deleting are accepted when they should be, and that a case only goes to someone who can sign in.
 - What a search finds, and that a very long one is refused quickly.
 - That the list's search, order and total give no other case away, and that a visitor gets nothing. Case numbers do show how many the district has opened.
-- Invitations, roles and passwords, and which spellings count as one name.
+- That disabling or demoting a supervisor withdraws just the unaccepted invitations that they last sent.
+- The rest of invitations, roles and passwords, and which spellings count as one name.
 - Races, lost replies, crashes and restarts, in simulation. test/large_district.py runs the built server with 10,000 cases and 500 events.
 - A search for requests that break a rule runs 2 of its 128 seeds. It doesn't get loading the example, correcting another's name, withdrawing an invitation or setting a password to save, so scenes test those.
 
@@ -71,6 +81,8 @@ The page uses Stet's look, tables, dialogs, menus, toasts, tooltips and combobox
 
 ## Putting it online
 Stet's pages are experimental, and `stet doc KNOWN.pages` lists their known bugs.
+
+Back up before an upgrade. A release from before cases kept their accounts can't read what this one saves.
 
 For a hosting service, run `stet release --verify --target x86_64-linux-gnu` and then `stet deploy docker`, which adds a Dockerfile and out/backup. Ship everything in out/, and give it these settings. `stet doc DEPLOY BACKUPS` has the rest.
 - HOST=0.0.0.0 serves other machines, and PORT is 8080 by default. HOSTS lists the names that people call it by, separated by commas, such as notes.example.com or a router's nas.lan or nas.fritz.box. The server refuses any other, apart from an address or a local name such as localhost.
