@@ -39,7 +39,7 @@ For every change that the server can make, by today's routes or later ones (src/
 For today's routes. A new route would need claims of its own:
 - An approval has the very details, range, answers and months that the supervisor's page sent back as shown (src/promises.stet).
 - A case is sent to just its registrar and the supervisors. It carries the estimate above, or the approved one whatever the calendar says later, and the next question for those months (src/cases.stet).
-- An approved case says whether the approving account is its registrar or one that it has kept from a handover, whatever anyone is called. A supervisor is sent the address saved with the approval and with each line, and a registrar is sent none with any name in a case (src/cases.stet). That a supervisor gets each interviewer's is only tested.
+- An approved case says whether the approving account is its registrar or one that it has kept from a handover, whatever anyone is called. A supervisor is sent the address saved with the approval and with each line, and a registrar is sent none with the approval, the interviewers or the history (src/cases.stet). That a supervisor gets each interviewer's is only tested.
 - The list's rows and its counts by status are of cases that its reader may see, and each row is made from its own case's estimate (src/case_list.stet). That no row is missing is only tested.
 - Another registrar's case makes no difference to what a registrar gets when they ask for a case. Trying to change it is refused just as if it didn't exist (src/privacy.stet). This says nothing of how long a reply takes.
 - A valid request to open a case, record an answer, send for approval or approve is accepted. A new answer is saved as it was given, and changing or removing one leaves the others alone (src/promises.stet). That's for a request that reaches its route. The server refuses any over 2 MB, which stops a case from being sent, approved or deleted once it has some 500 answers with the longest reminders and remarks.
@@ -67,7 +67,7 @@ Apart from the rules, just one function can look inside a saved case, and it doe
 - That disabling or demoting a supervisor withdraws just the unaccepted invitations that they last sent.
 - The rest of invitations, roles and passwords, and which spellings count as one name.
 - Races, lost replies, crashes and restarts, in simulation. test/large_district.py runs the built server with 10,000 cases and 500 events.
-- A search for requests that break a rule runs 2 of its 128 seeds. It doesn't get loading the example, correcting another's name, withdrawing an invitation or setting a password to save, so scenes test those.
+- A search for requests that break a rule runs 2 of its 128 seeds. It doesn't get loading the example, withdrawing an invitation or setting a password to save, so scenes test those.
 
 `stet prove --thorough` checks the proofs, and `stet test --thorough --scripts` runs all the tests.
 
