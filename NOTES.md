@@ -1,8 +1,8 @@
 # Notes
 
 ## Open questions for the owner
-- **Is it enough that an old handover shows only in the history?** One from before accounts were kept saved only names, and an account is never guessed from a name. So a supervisor who gave a case up back then, and approves it now, isn't marked as having worked on it.
-- **Should changing just a remark clear "asked as"?** For now it does, since an answer has the name from when it was last saved. The old name is then only in the history, and the review no longer warns of it.
+- **Is a follow-up "still to be asked" while another question could narrow the estimate?** For now it isn't. The review then warns of that question, and only warns of a follow-up that the app would be asking.
+- **Should a family event be restored if the calendar has taken its name meanwhile?** For now that's refused until it's renamed. One that was in use all along can still have its dates and source corrected.
 
 ## Rules that always hold
 Who may see and do what:
@@ -11,23 +11,28 @@ Who may see and do what:
 - A registrar reads the calendar, opens cases, and sees only their own.
 - A supervisor can do what a registrar can, sees every case, and looks after the accounts.
 - Only a supervisor changes the calendar.
-- Only a case's own registrar changes its details and answers, and not while it waits for approval.
+- Only a case's own registrar changes its details, answers, gaps and family events, and not while it waits for approval.
 - Only a case's own registrar sends it for approval, takes it back or deletes it. A case that has ever been sent for approval is never deleted.
 - Only a supervisor approves a case, and only one that has been sent for approval.
 - Only a supervisor sends a case back, or hands it to another registrar.
 - A registrar is sent nobody else's email address.
+- A family event never shows in, or affects, another case or the calendar. It never blocks a change to the calendar.
 
 The estimate:
 - The estimate is the months that fit the most answers. When several fit equally well, all are shown.
 - "Don't know" never shifts the estimate.
-- A case has one answer for each event or season, and two that are in use never share a name.
-- An answer keeps the name that its event or season had when the answer was last saved.
-- A reply suits its question, and a case's range is the one that its years give.
-- If every answer is true, and the range and the calendar are right, the real month is in the estimate.
-- The next question is the one that best halves the remaining months, and is never one that was already asked.
+- A case has one answer for each event or season. It has one vote, with a gap or without.
+- Two events or seasons that are in use never share a name, unless the calendar takes the name of a family event. Then both count, and the review warns of it.
+- An answer keeps the name that it was asked by until its reply changes.
+- A reply suits its question, only "Before" or "After" has a gap, and a case's range is the one that its years give.
+- If every answer, gap and date is true, and the range holds the birth, the real month is in the estimate.
+- Saved cases open with the same estimates after an upgrade.
+- The next question is the one that best halves the remaining months, and is never one that was already asked. A case's family events are asked about like the calendar's.
+- "Don't know" to a follow-up leaves the answer its vote, and ends follow-ups on it until its reply changes.
+- A family event has a source, and is never deleted from its case.
 - Every answer that disagrees with a month of the estimate is marked.
-- A supervisor approves just what they were shown. If the details, the answers or their dates have changed since, they have to look again.
-- An approval fixes every month that fits best, by the case's answers and that day's calendar.
+- A supervisor approves just what they were shown. If the details, the answers, their gaps or dates, or the family events have changed since, they have to look again.
+- An approval fixes every month that fits best, by the case's answers, its family events and that day's calendar.
 - An approved case never changes and is never deleted, even if the calendar is corrected.
 - A case's history is only ever added to. Every change but a further answer adds a line, with who made it and when.
 - Each approval, answer and line of history keeps the account that made it, as well as the name. No change of anyone's name can hide which account approved a case, or that it had worked on the case.
@@ -35,16 +40,23 @@ The estimate:
 ## Other rules that a user would notice
 - Someone born in the month of a flood may have come before it, during it or after it. So an event's first month also fits "before", and its last month also fits "after".
 - A season is made of whole months, so "not during" rules out all of them. It may run over the new year, but can't fill the whole year.
-- A marked answer names each other answer that can't be true along with it, in any year. If there's none, it blames the range, or the other answers in that range.
+- A gap is one whole number, or a lowest and a highest, from 0 to 99, in completed years or months. "Before" counts back from the event's first month, and "After" on from its last. L to H years fits the months from 12×L to 12×(H+1) away, and L to H months those from L to H+1 away.
+- A gap that fits no month of the range is accepted, and marked as disagreeing.
+- A gap that's added, changed or removed later goes in the history with its old and new value, and so does "Don't know" to a follow-up. The dialog keeps a gap when "Before" is changed to "After" or back, and drops it for any other reply.
+- A follow-up is asked when no other question can narrow the estimate, and fewer than two counted answers have a gap. It's about the counted "Before" or "After" with no gap whose month, as a gap counts from it, is nearest to any month of the estimate. A tie goes to the one answered first.
+- After "Don't know" to a follow-up, a gap can still be added. Removing that gap doesn't bring the follow-up back.
+- The review warns if a follow-up is still to be asked, and if just one counted answer has a gap. It lists every family event, even one that's withdrawn or has no answer.
+- A family event has a name and dates under the calendar's rules, and a source of up to 200 characters. It's refused a name that's in use in its case or in the calendar, when it's added, renamed or restored. Each addition and change goes in the history, with its values.
+- A marked answer names each other answer that can't be true along with it, in any year, apart from one whose gap lies wholly before 1900. If there's none, it blames the range, or the other answers in that range.
 - "Best halves" means that the least helpful answer leaves the fewest months. A question is only suggested if some answer to it would narrow the estimate.
-- A question that the registrar has picked, or typed a remark for, stays until it's answered or another is picked. The remark goes with a pick. Any other question gives way to the best one when the case changes, but not when the calendar does.
+- A question that the registrar has picked, or typed a remark or a gap for, stays until it's answered or another is picked. The remark goes with a pick. Any other question, or follow-up, gives way to the best one when the case changes, but not when the calendar does.
 - Years begin at 1900. An event can't be in the future, and a case's range stops at the month in which it was opened. A month counts as begun once it has begun anywhere on Earth.
 - Only a supervisor can change a name, their own or anyone's. Histories and approvals keep the name that they were made under.
 - Beside each name in a case's history and approval, a supervisor sees that account's address. A record from before accounts were kept shows its name alone.
 - A supervisor may approve their own interview. If their account is or ever was the case's registrar, everyone reads "Approved by someone who worked on this case."
 - An invitation belongs to whoever last sent it. People names those that a dismissal would withdraw, and asks first. One from before senders were kept belongs to nobody until it's sent again.
 - An event or a season is withdrawn, and never deleted. It's then not asked about, and answers about it stop counting in cases that aren't approved. It can be restored.
-- If an event or a season has been renamed since an answer was saved, the case adds: asked as “the old name”. The review warns of it, an approval fixes it, and it goes in the history if the answer is changed or removed. The answer still counts, by the calendar's dates. One from before those names were kept has no such note.
+- If an event or a season has been renamed since an answer's reply was given, the case adds: asked as “the old name”. The review warns of it, an approval fixes it, and it goes in the history if the answer is changed or removed. A new remark or gap doesn't clear it. The answer still counts, by the event's dates. One from before those names were kept has no such note.
 - Names of events and seasons are compared without regard to capitals, spaces of any kind, or invisible characters. An event can't be turned into a season, or a season into an event.
 - A correction's line of history gives the old and the new value of each detail that changed, and of no other. The two years count as one detail, and an empty value reads "(blank)".
 - A deleted case's number isn't used again.

@@ -12,6 +12,7 @@ Open http://127.0.0.1:8081, and sign in as that first supervisor. Fill in the Ca
 - A server is one district, and its calendar has no history.
 - Names that are only nearly alike, ' and ’ included, are the supervisor's to notice. They count as two events, so one memory could have two votes.
 - Accounts are invited staff, so there's no limit on what one stores. A request is limited to 2 MB.
+- A handover from before cases kept their accounts shows only in the history. A supervisor who gave a case up back then, and approves it now, isn't marked as having worked on it.
 - An approval fixes all the tied months, and picks no single date.
 
 ## What's proved
