@@ -9,7 +9,7 @@ import ../share/months { Month, Span }
 pub data Account { id: Text, email: Text }
 
 // This has no dates of its own, so it follows a correction to the calendar. `asked_as` is its
-// landmark's name when it was last saved, or none if that was before those were kept.
+// landmark's name when its reply was given, or none if that was before those were kept.
 pub data Answer {
   landmark_id: Text,
   reply: Reply,
@@ -69,6 +69,10 @@ pub const took_it_back = "Took it back"
 // The only way back into interview is to be taken back, and every release has recorded that.
 pub fn CaseFile.has_been_sent(self) -> Bool {
   @stage is not :interviewing or @history.any(step => step.what == took_it_back)
+}
+
+pub fn CaseFile.answer_about(self, landmark_id: Str) -> read Answer? {
+  @answers.first_where(answer => answer.landmark_id == landmark_id)
 }
 
 pub fn CaseFile.has_same_evidence(self, other: CaseFile) -> Bool {

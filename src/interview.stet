@@ -55,8 +55,11 @@ export mutation change(
   if response == earlier { return response }
 
   landmark = calendar.find(db, landmark_id)
-  about = subject(case.file.answers[position], landmark)
-  case.file.answers[position] = answer_to(db, tx, landmark, response)
+  was = case.file.answers[position]
+  about = subject(was, landmark)
+  var now = answer_to(db, tx, landmark, response)
+  if now.reply == was.reply { now.asked_as = was.asked_as }
+  case.file.answers[position] = now
   what = "Changed the answer about {about} from {quoted(earlier)} to {quoted(response)}"
   cases.save_step(edit db, tx, case, what)
   response

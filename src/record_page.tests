@@ -201,3 +201,20 @@ test "an answer that's changed or removed leaves the name it was asked by in the
     expect not tab.has_text(css(".timeline"), "asked as")
   })
 }
+
+test "an answer keeps the name it was asked by until its reply changes" {
+  play_with_example((a, _, r) => {
+    id = flood_case(r)
+    reword(a, "the great flood", to: "the landslide")
+    tab = r.open_tab("/cases/{id}")
+    tab.click("Change the answer about the landslide")
+    tab.type("What they said", "The water had gone.")
+    tab.click("Save")
+    expect tab.texts(css(".clue q")) == ["The water had gone."] and tab.is_visible(as_asked)
+
+    tab.click("Change the answer about the landslide")
+    tab.type("Answer", "Before")
+    tab.click("Save")
+    expect not tab.has_text(css(".timeline"), "asked as")
+  })
+}

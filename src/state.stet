@@ -264,15 +264,19 @@ pub State is saved_state.Stored {
       tx.keeps_rule("an approval or a line of history says who made it, and when", is_signed)
     proved require kept_signature
 
-    answers_are_signed = all_new_answers(cases, before.cases, answer => {
+    answers_are_signed = all_new_answers(cases, before.cases, (_, _, answer) => {
       answer.interviewer == author and answer.account == account
     })
 
     kept_interviewer = tx.keeps_rule("an answer says who saved it", answers_are_signed)
     proved require kept_interviewer
 
-    wording_is_kept = all_new_answers(cases, before.cases, answer => {
-      answer.asked_as == calendar.get(answer.landmark_id)?.name
+    wording_is_kept = all_new_answers(cases, before.cases, (_, replaced, answer) => {
+      if replaced is some(was) and was.reply == answer.reply {
+        answer.asked_as == was.asked_as
+      } else {
+        answer.asked_as == calendar.get(answer.landmark_id)?.name
+      }
     })
 
     kept_wording = tx.keeps_rule("an answer has the name that it was asked by", wording_is_kept)
@@ -345,11 +349,18 @@ inline fn stays_true(cases: Cases, earlier: Cases, passes: fn(CaseFile) -> Bool)
   })
 }
 
-// Whether each answer that was added or changed passes the test.
-inline fn all_new_answers(cases: Cases, earlier: Cases, passes: fn(Answer) -> Bool) -> Bool {
+// Whether each answer that was added or changed passes the test, which is also given its case and
+// any answer that it replaces.
+inline fn all_new_answers(
+  cases: Cases,
+  earlier: Cases,
+  passes: fn(CaseFile, Answer?, Answer) -> Bool,
+) -> Bool {
   cases.all_changes(earlier, (_, old_row, new_row) => {
-    inside(new_row else return true).answers.all(answer => {
-      passes(answer) or (old_row is some(was) and inside(was).answers.has(answer))
+    file = inside(new_row else return true)
+    was = inside(old_row else return file.answers.all(answer => passes(file, none, answer)))
+    file.answers.all(answer => {
+      was.answers.has(answer) or passes(file, was.answer_about(answer.landmark_id), answer)
     })
   })
 }

@@ -68,13 +68,17 @@ fn case_at(status: Status) -> CaseFile {
 
 // Returns the name of the rule that stops `user_id` from making this edit, or none if it's allowed.
 // Ann has a case at each stage, and Sue is the supervisor.
-fn refusal(user_id: Str, make_edit: fn(edit State)) -> Text? {
+fn refusal(
+  user_id: Str,
+  make_edit: fn(edit State),
+  calendar: [Landmark] = [harvest, flood],
+) -> Text? {
   var before = State { last_case_number: 1 }
   for id in ["ann", "bo", "sue"] {
     before.names.put(id, UserName.of(id) else panic("not a name"))
   }
 
-  for landmark in [harvest, flood] { before.calendar.put(landmark.id, copy landmark) }
+  for landmark in calendar { before.calendar.put(landmark.id, copy landmark) }
   for status in Status.all {
     before.cases.put(status.name, Private("ann", case_at(status)))
   }
@@ -324,6 +328,23 @@ test "an answer has the name that it was asked by" {
   if each(true, false) { changed.answers.insert(0, said(:after, "flood")) }
   changed.answers[0].asked_as = each(none, LandmarkName.of("landslide"))
   expect saving("ann", :interviewing, changed) == "an answer has the name that it was asked by"
+}
+
+test "an answer keeps that name until its reply changes" {
+  renamed = Landmark { ..harvest, name: "reaping" }
+  (reply, asked_as) = (each(Reply.dont_know, :during), each(harvest.name, renamed.name))
+  changed = Answer { ..said(reply, "harvest"), remark: "She was sure.", asked_as }
+  var file = CaseFile { ..case_at(:interviewing), answers: [changed] }
+  file.history.push(line_by("ann"))
+  broken = refusal("ann", db => db.cases.put("interviewing", Private("ann", copy file)), calendar: [
+    renamed,
+  ])
+
+  if (reply == :dont_know) == (asked_as == "harvest") {
+    expect broken is none
+  } else {
+    expect broken == "an answer has the name that it was asked by"
+  }
 }
 
 test "a case lists each registrar it has left" {
