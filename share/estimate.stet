@@ -1,4 +1,5 @@
 // What an interview's answers say about the month of birth.
+import ./gaps { Gap }
 import ./landmarks { Landmark, LandmarkName, Note, Season, Timing }
 import ./months { Month, Span }
 
@@ -9,6 +10,8 @@ pub table Reply | label: Str {
   not_during    | "Not during"
   dont_know     | "Don't know"
 }
+
+pub fn Reply.takes_gap(self) -> Bool { self is :before | :after }
 
 // The replies to choose from, apart from "don't know", which any question allows.
 pub fn replies_to(timing: Timing) -> List<Reply> {
@@ -34,15 +37,19 @@ pub fn replies_to(timing: Timing) -> List<Reply> {
 
 // Whether someone born in `month` could truthfully give this reply. An event seldom begins or ends
 // with its month, so the months at its edges fit more than one reply.
-pub fn allows(timing: Timing, reply: Reply, month: Month) -> Bool {
+pub fn allows(timing: Timing, reply: Reply, month: Month, gap: Gap? = none) -> Bool {
   match (timing, reply) {
-    (:event(span), :before) => month <= span.first
+    (:event(span), :before) => is_within(gap, span.first - month)
     (:event(span), :during) => span.has(month)
-    (:event(span), :after) => month >= span.last
+    (:event(span), :after) => is_within(gap, month - span.last)
     (:season(season), :during) => season.has(months.of_year(month))
     (:season(season), :not_during) => not season.has(months.of_year(month))
     else => false
   }
+}
+
+fn is_within(gap: Gap?, months_away: Int) -> Bool {
+  if gap is some(given) { given.has(months_away) } else { months_away >= 0 }
 }
 
 // An answer, together with the landmark that it's about. `asked_as` is the name that it was asked
@@ -52,6 +59,7 @@ pub data Clue {
   reply: Reply,
   remark: Note = "",
   asked_as: LandmarkName? = none,
+  gap: Gap? = none,
 }
 
 pub fn Clue.counts(self) -> Bool {
@@ -61,9 +69,10 @@ pub fn Clue.counts(self) -> Bool {
 }
 
 pub fn Clue.fits(self, month: Month) -> Bool {
-  claim result == (allows(@landmark.timing, @reply, month) and not @landmark.is_withdrawn)
+  claim result
+    == (allows(@landmark.timing, @reply, month, gap: @gap) and not @landmark.is_withdrawn)
 
-  @counts() and allows(@landmark.timing, @reply, month)
+  @counts() and allows(@landmark.timing, @reply, month, gap: @gap)
 }
 
 // How many of the answers this month fits.
@@ -76,7 +85,7 @@ pub fn score(clues: [Clue], month: Month) -> Int {
 
 spec fn vote(clue: Clue, month: Month) -> Int {
   if clue.reply is :dont_know or clue.landmark.is_withdrawn { return 0 }
-  if allows(clue.landmark.timing, clue.reply, month) { 1 } else { 0 }
+  if allows(clue.landmark.timing, clue.reply, month, gap: clue.gap) { 1 } else { 0 }
 }
 
 spec fn is_best(range: Span, clues: [Clue], month: Month) -> Bool {
@@ -184,9 +193,12 @@ fn Clue.earliest_month(self) -> Month {
     if @fits(month) { result <= month }
   }
 
+  // A gap can reach past either end of the months that there are.
   match (@landmark.timing, @reply) {
+    (:event(span), :before) if @gap is some(gap) =>
+      max(span.first - gap.farthest(), months.earliest)
     (:event(span), :during) => span.first
-    (:event(span), :after) => span.last
+    (:event(span), :after) => min(span.last + (@gap?.nearest() else 0), months.latest)
     else => months.earliest
   }
 }
@@ -242,6 +254,44 @@ pub proof fn replies_agree_with_days(
   claim if born > span.first { not allows(:event(span), :before, born) }
   claim if born < span.last { not allows(:event(span), :after, born) }
   claim not allows(:event(span), :not_during, born) and not allows(:event(span), :dont_know, born)
+}
+
+// How many months are completed from one day to a later one, as an age is counted.
+spec fn completed_months(from: Month, from_day: Int, to: Month, to_day: Int) -> Int {
+  to - from - if to_day < from_day { 1 } else { 0 }
+}
+
+spec fn is_true_of(gap: Gap, completed: Int) -> Bool {
+  units = if gap.unit is :years { completed / 12 } else { completed }
+  completed >= 0 and gap.lowest <= units <= (gap.highest else gap.lowest)
+}
+
+// Whichever days they fell on, a gap that's true of the child's age when the event began, or of the
+// time from its end to the birth, fits the month of birth.
+pub proof fn gaps_agree_with_days(
+  span: Span,
+  began_on: Int,
+  ended_on: Int,
+  born: Month,
+  on: Int,
+  gap: Gap,
+) {
+  claim if is_true_of(gap, completed_months(born, on, span.first, began_on)) {
+    allows(:event(span), :before, born, gap: gap)
+  }
+
+  claim if is_true_of(gap, completed_months(span.last, ended_on, born, on)) {
+    allows(:event(span), :after, born, gap: gap)
+  }
+}
+
+// A gap fits just the months at its distance, and so never one that the bare reply rules out.
+pub proof fn gaps_count_from_the_edges(span: Span, gap: Gap, month: Month) {
+  claim allows(:event(span), :before, month, gap: gap) == gap.has(span.first - month)
+  claim allows(:event(span), :after, month, gap: gap) == gap.has(month - span.last)
+  claim every reply: Reply {
+    if allows(:event(span), reply, month, gap: gap) { allows(:event(span), reply, month) }
+  }
 }
 
 // A month is either in a season or out of it, so just one reply fits.

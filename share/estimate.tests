@@ -1,3 +1,4 @@
+import ./gaps { years }
 import ./months { MonthOfYear, span }
 
 pub fn event(name: LandmarkName, first: Str, last: Str) -> Landmark {
@@ -66,4 +67,33 @@ test "an answer about a withdrawn landmark isn't counted" {
   clues = [clue, fire(:dont_know)]
   expect estimated(clues) == ["Jan 1978 – Dec 1979"]
   expect verdicts(clues) == [:not_counted, :not_counted]
+}
+
+// ## Gaps
+
+fn with_gap(clue: Clue, gap: Gap) -> Clue { Clue { ..clue, gap } }
+
+test "a gap counts back from an event's first month, or on from its last" {
+  expect estimated([with_gap(flood(:before), Gap { lowest: 3, unit: :months })])
+    == ["Apr – May 1978"]
+  expect estimated([with_gap(flood(:after), years(0))]) == ["Sep 1978 – Sep 1979"]
+  expect estimated([with_gap(fire(:before), years(1, highest: 2))]) == ["Jan – Mar 1978"]
+}
+
+test "an answer with a gap has one vote, and none for the months outside its gap" {
+  clues = [with_gap(flood(:after), Gap { lowest: 0, unit: :months }), fire(:after)]
+  expect estimated(clues) == ["Sep – Oct 1978", "Mar – Dec 1979"]
+  expect verdicts(clues) == [:disputed, :disputed] and clues[0].contradicts(clues[1])
+}
+
+test "a gap that reaches past the first or the last month that there is fits none" {
+  end = Clue { landmark: event("end", "9999-01", "9999-01"), reply: :after }
+  clue = with_gap(each(flood(:before), end), years(99))
+  expect estimated([clue]) == ["Jan 1978 – Dec 1979"] and verdicts([clue]) == [:outvoted]
+  expect clue.contradicts(clue)
+}
+
+test "a gap only contradicts a season that none of its months is in" {
+  expect not with_gap(flood(each(:before, :after)), years(5)).contradicts(harvest(:during))
+  expect with_gap(flood(:before), Gap { lowest: 3, unit: :months }).contradicts(harvest(:during))
 }

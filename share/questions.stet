@@ -1,5 +1,6 @@
 // Choosing what to ask next.
 import ./estimate { Clue, Reply, allows, replies_to }
+import ./gaps { Gap }
 import ./landmarks { Landmark, Timing }
 import ./months { Month, Span }
 
@@ -11,10 +12,10 @@ pub fn wording(landmark: Landmark) -> Text {
 }
 
 // How many of the remaining months fit this reply.
-pub fn months_left(timing: Timing, reply: Reply, remaining: [Month]) -> Int {
-  claim result == remaining.filter(month => allows(timing, reply, month)).size
+pub fn months_left(timing: Timing, reply: Reply, remaining: [Month], gap: Gap? = none) -> Int {
+  claim result == remaining.filter(month => allows(timing, reply, month, gap: gap)).size
 
-  remaining.count(month => allows(timing, reply, month))
+  remaining.count(month => allows(timing, reply, month, gap: gap))
 }
 
 // How many months the least helpful reply would leave.
@@ -76,7 +77,7 @@ pub fn next(calendar: [Landmark], clues: [Clue], remaining: [Month]) -> Landmark
 // the estimate has just so many months, and they're the ones that fit it.
 pub proof fn months_left_comes_true(range: Span, clues: [Clue], clue: Clue, with_it: [Clue]) {
   spec remaining = estimate.best_months(range, clues)
-  spec left = months_left(clue.landmark.timing, clue.reply, remaining)
+  spec left = months_left(clue.landmark.timing, clue.reply, remaining, gap: clue.gap)
 
   require identical(with_it, clues + [clue]) and not clue.landmark.is_withdrawn and left > 0
 
@@ -86,6 +87,7 @@ pub proof fn months_left_comes_true(range: Span, clues: [Clue], clue: Clue, with
 
   claim estimate.best_months(range, with_it).size == left
 
-  spec fitting = remaining.filter(month => allows(clue.landmark.timing, clue.reply, month))
+  spec fitting =
+    remaining.filter(month => allows(clue.landmark.timing, clue.reply, month, gap: clue.gap))
   proof same_members_sorted(estimate.best_months(range, with_it), fitting, (a, b) => a < b)
 }
