@@ -32,3 +32,8 @@ pub fn Gap.label(self) -> Text {
   if @most() == @lowest { return @lowest.with_noun(@unit.singular, @unit.name) }
   "{@lowest} to {@most()} {@unit.name}"
 }
+
+// What follows an answer's words, as in "Before the great flood, by 2 years".
+pub fn suffix(gap: Gap?) -> Text {
+  if gap is some(given) { ", by {given.label()}" } else { "" }
+}

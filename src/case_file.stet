@@ -1,6 +1,7 @@
 // A case, as it's saved.
 import ../share/case_details { CaseDetails, Status }
 import ../share/estimate { Clue, Reply }
+import ../share/gaps { Gap }
 import ../share/landmarks { Landmark, LandmarkName, Note }
 import ../share/months { Month, Span }
 
@@ -17,6 +18,7 @@ pub data Answer {
   interviewer: Text,
   account: Account? = none,
   asked_as: LandmarkName? = none,
+  gap: Gap? = none,
 }
 
 // The name that it was asked by, if the landmark now has another.

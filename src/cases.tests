@@ -30,6 +30,11 @@ pub fn estimate_of(reader: TestClient, id: Str) -> List<Text> {
   months.runs(look(reader, id).basis.best_months).map(run => run.label())
 }
 
+// The lines of a case's history, after the one that opened it.
+pub fn changes_to(reader: TestClient, id: Str) -> List<Text> {
+  look(reader, id).history[1..].map(line => line.what)
+}
+
 test "a case is seen by its registrar and the supervisor, and nobody else" with scenarios {
   play(() => {
     (ann, bo, boss) = (registrar("ann"), registrar("bo"), supervisor())

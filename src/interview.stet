@@ -2,6 +2,7 @@
 import calls { Edit, Seen }
 import server/backend { Tx, User }
 import ../share/estimate { Reply }
+import ../share/gaps { Gap }
 import ../share/landmarks { Landmark, Note }
 import ./access
 import ./account
@@ -10,7 +11,7 @@ import ./case_file { Answer, CaseFile }
 import ./cases
 import ./state { State }
 
-pub data Response { reply: Reply, remark: Note = "" }
+pub data Response { reply: Reply, remark: Note = "", gap: Gap? = none }
 
 // A question as it was read out. Its dates aren't read out, so they may change meanwhile.
 pub data Asked { landmark_id: Text, name: Text }
@@ -83,9 +84,13 @@ export mutation remove(
 }
 
 fn answer_to(db: State, tx: Tx, landmark: Landmark, response: Response) -> Answer {
-  Response { reply, remark } = response
+  Response { reply, remark, gap } = response
   if reply != :dont_know and not estimate.replies_to(landmark.timing).has(reply) {
     fail calls.invalid("“{reply.label}” isn't an answer to that question.")
+  }
+
+  if gap is not none and not reply.takes_gap() {
+    fail calls.invalid("Only “Before” or “After” can have a gap.")
   }
 
   Answer {
@@ -95,6 +100,7 @@ fn answer_to(db: State, tx: Tx, landmark: Landmark, response: Response) -> Answe
     interviewer: account.name_of(db, tx.user_id),
     account: account.acting(tx),
     asked_as: landmark.name,
+    gap,
   }
 }
 
@@ -102,7 +108,7 @@ fn find_response(file: CaseFile, landmark_id: Str) -> (Int, Response) {
   position = file.answers.find_where(answer => answer.landmark_id == landmark_id)
     else fail calls.invalid("That answer has been removed.")
   answer = file.answers[position]
-  (position, Response { reply: answer.reply, remark: answer.remark })
+  (position, Response { reply: answer.reply, remark: answer.remark, gap: answer.gap })
 }
 
 fn subject(answer: Answer, landmark: Landmark) -> Text {
@@ -112,5 +118,5 @@ fn subject(answer: Answer, landmark: Landmark) -> Text {
 
 fn quoted(response: Response) -> Text {
   aside = if response.remark.is_blank() { "" } else { " ({response.remark})" }
-  "“{response.reply.label}”{aside}"
+  "“{response.reply.label}{gaps.suffix(response.gap)}”{aside}"
 }

@@ -26,16 +26,22 @@ pub fn play_with_case(scene: fn(TestClient, TestClient, Text)) {
   })
 }
 
-pub fn answering(owner: TestClient, id: Str, name: Str, reply: Reply) -> calls.ExportCall<()> {
+pub fn answering(
+  owner: TestClient,
+  id: Str,
+  name: Str,
+  reply: Reply,
+  gap: Gap? = none,
+) -> calls.ExportCall<()> {
   Server.interview.record(
     id,
     Asked { landmark_id: named(owner, name).id, name },
-    Response { reply },
+    Response { reply, gap },
   )
 }
 
-pub fn answer(owner: TestClient, id: Str, name: Str, reply: Reply) {
-  owner.send(answering(owner, id, name, reply))
+pub fn answer(owner: TestClient, id: Str, name: Str, reply: Reply, gap: Gap? = none) {
+  owner.send(answering(owner, id, name, reply, gap: gap))
 }
 
 test "an open case follows corrections to the calendar" with scenarios {

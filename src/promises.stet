@@ -47,7 +47,7 @@ pub fn recording(
   }
 
   // It's accepted whenever the case is its registrar's to work on, and the reply suits a question
-  // that's still asked in those words, and has no answer yet.
+  // that's still asked in those words, and has no answer yet. Any gap has to suit the reply.
   claim succeeds
     == (may_work_on(old db, user, id)
       and (old db).file(id) is some(was)
@@ -56,7 +56,8 @@ pub fn recording(
       and landmark.name == asked.name
       and not landmark.is_withdrawn
       and (response.reply is :dont_know
-        or estimate.replies_to(landmark.timing).has(response.reply)))
+        or estimate.replies_to(landmark.timing).has(response.reply))
+      and (response.gap is none or response.reply is :before | :after))
 
   interview.record(user, edit db, edit tx, id, asked, response)
 }
@@ -78,6 +79,7 @@ pub fn changing(
         answer.landmark_id == landmark_id
           and answer.reply == result.reply
           and answer.remark == result.remark
+          and answer.gap == result.gap
       })
       and every i, answer in was.answers {
         answer.landmark_id == landmark_id or now.answers[i] == answer
@@ -153,6 +155,7 @@ spec fn as_given(db: State, tx: Tx, asked: Asked, response: Response) -> Answer 
     interviewer: account.name_of(db, tx.user_id),
     account: account.acting(tx),
     asked_as: LandmarkName.of(asked.name),
+    gap: response.gap,
   }
 }
 

@@ -54,6 +54,7 @@ pub fn State.clues_for(self, file: CaseFile) -> List<Clue> {
   claim result.size == file.answers.size and every i, answer in file.answers {
     result[i].reply == answer.reply
       and result[i].remark == answer.remark
+      and result[i].gap == answer.gap
       and @calendar.get(answer.landmark_id) == result[i].landmark
   }
 
@@ -69,7 +70,7 @@ pub fn State.clues_for(self, file: CaseFile) -> List<Clue> {
   file.answers.map(answer => {
     landmark = @calendar.get(answer.landmark_id) else panic("a landmark is never deleted")
     asked_as = answer.earlier_name(landmark)
-    Clue { landmark, reply: answer.reply, remark: answer.remark, asked_as }
+    Clue { landmark, reply: answer.reply, remark: answer.remark, asked_as, gap: answer.gap }
   })
 }
 
@@ -325,6 +326,13 @@ pub State is saved_state.Stored {
 
     kept_replies = checks.keeps_rule("each reply suits a question in the calendar", replies_suit)
     proved require kept_replies
+
+    gaps_suit = stays_true(cases, before.cases, file => {
+      file.answers.all(answer => answer.gap is none or answer.reply is :before | :after)
+    })
+
+    kept_gaps = checks.keeps_rule("only before or after has a gap", gaps_suit)
+    proved require kept_gaps
 
     kinds_stay = calendar.all_changes(before.calendar, (_, old_row, new_row) => {
       (some(was), some(now)) = (old_row, new_row) else return true

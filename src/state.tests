@@ -2,6 +2,7 @@
 // would notice if a rule were weakened or removed. The same works for a rule that you add.
 import ../share/case_details { CaseDetails }
 import ../share/estimate { Reply, event, season }
+import ../share/gaps { years }
 import ../share/landmarks { LandmarkName }
 import ../share/months { span }
 import ./case_file { Answer, Approval, Stage, Step }
@@ -399,6 +400,18 @@ test "each reply suits a question in the calendar" {
   expect answering(:dont_know, "no such id") == rule
   before_a_season = CaseFile { ..case_at(:interviewing), answers: [said(:before, "harvest")] }
   expect opening("ann", before_a_season) == rule
+}
+
+test "only before or after has a gap" {
+  var file = case_at(:interviewing)
+  reply = each(Reply.before, :during, :after, :dont_know)
+  file.answers.push(Answer { ..said(reply, "flood"), gap: years(2) })
+  broken = saving("ann", :interviewing, file)
+  if reply is :before | :after {
+    expect broken is none
+  } else {
+    expect broken == "only before or after has a gap"
+  }
 }
 
 test "an event stays an event, and a season a season" {

@@ -8,7 +8,7 @@ import ../../src/interview { Response }
 import ./layout { Field }
 
 pub view AnswerDialog(case_id: Text, clue: Clue, on.close) {
-  live saved = Response { reply: clue.reply, remark: clue.remark }
+  live saved = Response { reply: clue.reply, remark: clue.remark, gap: clue.gap }
   live decision = calls.deciding_on(@saved)
   var draft = Draft.of(@saved)
 
