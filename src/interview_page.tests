@@ -10,7 +10,7 @@ import ./review { three_harvests }
 
 with scenarios, test_tabs
 
-fn question(tab: BrowserTab) -> Text { tab.texts(css(".question h2")).join("") }
+pub fn question(tab: BrowserTab) -> Text { tab.texts(css(".question h2")).join("") }
 pub fn shown_estimate(tab: BrowserTab) -> List<Text> { tab.texts(css(".runs li")) }
 
 const about_the_flood = "Was the birth before, during or after the flood?"

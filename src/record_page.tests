@@ -8,6 +8,7 @@ import ./account { registrar }
 import ./calendar { correct_to, reword }
 import ./cases { as_seen, born_between, look, open_case }
 import ./example_calendar
+import ./gaps_page { tick_gap_in_dialog }
 import ./interview { answer }
 import ./interview_page { shown_estimate }
 import ./main { play }
@@ -211,6 +212,12 @@ test "an answer keeps the name it was asked by until its reply changes" {
     tab.type("What they said", "The water had gone.")
     tab.click("Save")
     expect tab.texts(css(".clue q")) == ["The water had gone."] and tab.is_visible(as_asked)
+
+    tab.click("Change the answer about the landslide")
+    tick_gap_in_dialog(tab)
+    tab.type("How many", "2")
+    tab.click("Save")
+    expect tab.is_visible("After the landslide, by 2 years") and tab.is_visible(as_asked)
 
     tab.click("Change the answer about the landslide")
     tab.type("Answer", "Before")

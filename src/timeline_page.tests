@@ -9,7 +9,7 @@ import ./interview { answer, play_with_case }
 with scenarios, test_tabs
 
 // The attribute of each mark of this class in a lane, from left to right. The first lane is 1.
-fn marks(tab: BrowserTab, lane: Int, class: Str, attribute: Str) -> List<Text> {
+pub fn marks(tab: BrowserTab, lane: Int, class: Str, attribute: Str) -> List<Text> {
   track = ".lane:nth-child({lane + 1}) .track"
   var found = List<Text>()
   for position in 1..=tab.count(css("{track} > *")) {

@@ -5,12 +5,14 @@ import widgets/dialog
 import ../../share/estimate { Clue }
 import ../../share/questions
 import ../../src/interview { Response }
+import ./gap_fields { OptionalGap }
 import ./layout { Field }
 
 pub view AnswerDialog(case_id: Text, clue: Clue, on.close) {
   live saved = Response { reply: clue.reply, remark: clue.remark, gap: clue.gap }
   live decision = calls.deciding_on(@saved)
   var draft = Draft.of(@saved)
+  live takes_gap = @draft.reply.value() is some(reply) and reply.takes_gap()
 
   <dialog.Dialog aria-label="Change an answer" on.close={on.close()}>
     <h2>{questions.wording(clue.landmark)}</h2>
@@ -24,12 +26,13 @@ pub view AnswerDialog(case_id: Text, clue: Clue, on.close) {
     >
       <label>
         "Answer"
-        <select value={edit @draft.reply}>
+        <select value={edit @draft.reply} on.change={if not @takes_gap { @draft.gap.switch(false) }}>
           for reply in estimate.replies_to(clue.landmark.timing) + [:dont_know] key reply {
             <option value={reply.name}>{reply.label}</option>
           }
         </select>
       </label>
+      if @takes_gap or @draft.gap.is_on() { <OptionalGap gap={edit @draft.gap}/> }
       <Field label="What they said" value={edit @draft.remark} autocomplete="off"/>
       <p class="muted">"The earlier answer stays in the case's history."</p>
       <footer>

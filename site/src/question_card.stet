@@ -1,20 +1,23 @@
 // The question to ask now, with a button for each answer.
+import editing { Draft }
 import icons { Icon }
 import text_search
 import widgets/combobox
 import ../../share/estimate { Reply }
-import ../../share/landmarks { Landmark }
+import ../../share/gaps { Gap }
+import ../../share/landmarks { Landmark, Note }
 import ../../share/questions
 import ../../src/calendar
 import ../../src/case_view { CaseView }
-import ../../src/interview { Asked }
+import ../../src/interview { Asked, Response }
+import ./gap_fields { OptionalGap }
 import ./layout { Field }
 
 pub view QuestionCard(case: CaseView) {
   // Once a question is on the screen it stays until it's answered, even if a change to the calendar
   // brings a better one. Otherwise an answer could be filed under a question that nobody asked.
   var held: Landmark? = case.next_question
-  var is_begun = false  // The registrar has picked it, or typed what was said.
+  var is_begun = false  // The registrar has picked it, or typed what was said or a gap.
 
   // The form starts over after an answer. It stays through a pick, since a memory is often typed
   // before it's looked up.
@@ -79,17 +82,32 @@ pub view QuestionCard(case: CaseView) {
 
 view QuestionForm(case: CaseView, landmark: Landmark, on.begin) {
   live asked = Asked { landmark_id: landmark.id, name: landmark.name }
+  live is_event = landmark.timing is :event(_)
+  var gap_draft = Draft<Gap?>.blank()
+
+  task drop_gap_for_a_season {
+    restart on @is_event
+
+    if not @is_event { @gap_draft.switch(false) }
+  }
+
+  fn record(gap: Gap?, reply: Reply, remark: Note) {
+    await Server.interview.record(case.basis.id, @asked, Response { reply, remark, gap })
+  }
 
   // allow(unchecked-edit): this only adds an answer, and the server refuses to replace one.
   <form
+    edits={edit @gap_draft}
+    key={1}
+    on.input={on.begin()}
     on.submit={
-      await Server.interview.record(case.basis.id, @asked, form)
+      await record(form)
       form.reset()  // Another question may have been picked while it was being saved.
     }
   >
     <h2 key={landmark.id} tabindex="-1" autofocus>{questions.wording(landmark)}</h2>
     <p class="cue muted">
-      <Icon name={if landmark.timing is :event(_) { icons.flag } else { icons.sprout }}/>
+      <Icon name={if @is_event { icons.flag } else { icons.sprout }}/>
       <span>"{landmark.timing.label()}. {landmark.cue}"</span>
     </p>
 
@@ -99,21 +117,21 @@ view QuestionForm(case: CaseView, landmark: Landmark, on.begin) {
       label="What they said (optional)"
       name="remark"
       autocomplete="off"
-      on.input={on.begin()}
     />
+    if @is_event { <OptionalGap gap={edit @gap_draft}/> }
     <div class="replies">
-      for reply in estimate.replies_to(landmark.timing) key reply {
-        left = questions.months_left(landmark.timing, reply, case.basis.best_months)
-        <ReplyButton
-          reply={reply}
-          effect={
-            if left == 0 { "would disagree" } else { "leaves {left.with_noun("month", "months")}" }
-          }
-        />
+      for reply in estimate.replies_to(landmark.timing) + [:dont_know] key reply {
+        <ReplyButton reply={reply} effect={effect_of(case, landmark, reply, @gap_draft.value())}/>
       }
-      <ReplyButton reply={:dont_know} effect="changes nothing"/>
     </div>
   </form>
+}
+
+fn effect_of(case: CaseView, landmark: Landmark, reply: Reply, gap: Gap?) -> Text {
+  if gap is not none and not reply.takes_gap() { return "takes no gap" }
+  if reply is :dont_know { return "changes nothing" }
+  left = questions.months_left(landmark.timing, reply, case.basis.best_months, gap: gap)
+  if left == 0 { "would disagree" } else { "leaves {left.with_noun("month", "months")}" }
 }
 
 view ReplyButton(reply: Reply, effect: Str) {

@@ -1,6 +1,7 @@
 // The timeline: how many answers each month fits, and under that the months that each answer fits.
 import icons { Icon }
 import ../../share/estimate { Clue, Verdict }
+import ../../share/gaps
 import ../../share/months { Span }
 import ../../src/case_view { CaseView }
 import ./answer_dialog { AnswerDialog }
@@ -149,7 +150,7 @@ view Mark(window: Span, span: Span, children: view(), ...div) {
 
 fn statement(clue: Clue) -> Text {
   about = if clue.reply is :dont_know { " about" } else { "" }
-  "{clue.reply.label}{about} {clue.landmark.name}"
+  "{clue.reply.label}{about} {clue.landmark.name}{gaps.suffix(clue.gap)}"
 }
 
 // Says what an answer disagrees with.
@@ -158,7 +159,8 @@ fn objection(case: CaseView, clue: Clue, verdict: Verdict) -> Text {
     return "Disagrees with the range of years, which may be too narrow."
   }
 
-  rivals = case.basis.clues.filter(other => clue.contradicts(other))
+  // A gap that lies wholly before 1900 fits no month at all, so it's no particular answer's rival.
+  rivals = case.basis.clues.filter(other => clue.contradicts(other) and not other.contradicts(other))
   names = rivals.map(rival => "“{statement(rival)}”").join(" and ")
   opponent = if rivals.is_empty() { "the other answers in this range of years" } else { names }
   if verdict is :outvoted {
