@@ -60,6 +60,7 @@ pub data Clue {
   remark: Note = "",
   asked_as: LandmarkName? = none,
   gap: Gap? = none,
+  is_gap_unknown: Bool = false,  // Its follow-up got "don't know".
 }
 
 pub fn Clue.counts(self) -> Bool {

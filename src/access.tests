@@ -5,11 +5,12 @@ import server/scenarios { TestClient, anonymous }
 import server/two_worlds
 import ../share/case_details { PersonName }
 import ../share/estimate { Reply, event }
+import ../share/gaps { years }
 import ./account { registrar, signed_in, supervisor }
 import ./calendar { correct_to, named, withdraw }
 import ./case_view { Basis }
 import ./cases { as_seen, born_between, open_case }
-import ./interview { Response, answer, answering, play_with_calendar }
+import ./interview { Response, answer, answering, following_up, play_with_calendar }
 import ./main { play }
 import ./people { invited }
 import ./review
@@ -95,6 +96,7 @@ fn try_to_move(outsider: TestClient, guess: Seen<Basis>) {
 
   for call in [
     Server.interview.remove(id, flood, Seen.of(said)),
+    following_up(outsider, id, "the flood", :after, none),
     Server.review.submit(guess),
     Server.review.take_back(guess),
     Server.review.send_back(guess, "No."),
@@ -151,6 +153,9 @@ fn work_on_cases(owner: TestClient, name: PersonName) {
   change_in_turn(owner, id, "the flood", [:after, :during, :after, :before])
   flood = named(owner, "the flood").id
   owner.send(Server.interview.remove(id, flood, Seen.of(Response { reply: :before })))
+  answer(owner, id, "the fire", :after, gap: years(1, highest: 2))
+  answer(owner, id, "the election", :before)
+  owner.send(following_up(owner, id, "the election", :before, years(3, highest: 4)))
   owner.send(Server.review.submit(as_seen(owner, id)))
   owner.send(Server.review.take_back(as_seen(owner, id)))
 }

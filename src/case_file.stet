@@ -19,6 +19,7 @@ pub data Answer {
   account: Account? = none,
   asked_as: LandmarkName? = none,
   gap: Gap? = none,
+  is_gap_unknown: Bool = false,  // Its follow-up got "don't know", since its reply was given.
 }
 
 // The name that it was asked by, if the landmark now has another.

@@ -2,6 +2,7 @@
 import server/backend { User }
 import ../share/case_details { CaseDetails, Status }
 import ../share/estimate { Clue }
+import ../share/follow_ups
 import ../share/landmarks { Landmark }
 import ../share/months { Month, Span }
 import ../share/questions
@@ -50,6 +51,7 @@ pub data CaseView {
   sent_back_because: Text?,
   seal: Seal?,
   next_question: Landmark?,
+  follow_up: Clue?,
   history: List<HistoryLine>,
   allowed: List<Action>,
 }
@@ -89,6 +91,7 @@ pub fn basis(db: State, case: Case) -> Basis {
 pub fn CaseView.new(db: State, user: User, case: Case) -> CaseView {
   file = case.file
   shown = basis(db, case)
+  next_question = questions.next(db.calendar.all().values(), shown.clues, shown.best_months)
   CaseView {
     number: file.number,
     opened_in: months.current(file.opened_at),
@@ -96,7 +99,12 @@ pub fn CaseView.new(db: State, user: User, case: Case) -> CaseView {
     status: file.status(),
     sent_back_because: if file.stage is :sent_back(reason) { reason } else { none },
     seal: seal(db, user, case),
-    next_question: questions.next(db.calendar.all().values(), shown.clues, shown.best_months),
+    follow_up: if next_question is none {
+      follow_ups.next(shown.clues, shown.best_months)
+    } else {
+      none
+    },
+    next_question,
     basis: shown,
     history: file.history.map(step => HistoryLine {
       at: step.at,

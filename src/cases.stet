@@ -4,6 +4,7 @@ import server/backend { Tx, User }
 import server/private_rows { Private }
 import ../share/case_details { CaseDetails }
 import ../share/estimate
+import ../share/follow_ups
 import ../share/months { Span }
 import ../share/questions
 import ./access { Case }
@@ -37,6 +38,15 @@ export query get(user: User, db: State, id: Text) -> CaseView {
   claim if succeeds {
     result.next_question
       == questions.next(db.calendar.all().values(), shown.clues, shown.best_months)
+  }
+
+  // It only has a follow-up once there's no such question.
+  claim if succeeds {
+    if result.next_question is none {
+      result.follow_up == follow_ups.next(shown.clues, shown.best_months)
+    } else {
+      result.follow_up is none
+    }
   }
 
   // Whatever anyone is called, an approval says whether its account ever had the case.

@@ -1,24 +1,15 @@
 // Recording how long before or after an event the birth was.
-import calls { Edit }
-import server/scenarios { TestClient }
+import server/scenarios
 import ../share/estimate { Reply, event }
 import ../share/gaps { Gap, years }
 import ./calendar { correct_to, named }
 import ./cases { changes_to, estimate_of, look }
 import ./example_calendar { play_with_example_case }
-import ./interview { Response, answer }
+import ./interview { answer, change_first }
 
 with scenarios
 
 const flood = "the great flood"
-
-// Changes the reply and the gap of the case's first answer.
-pub fn change_first(owner: TestClient, id: Str, reply: Reply, gap: Gap?) {
-  clue = look(owner, id).basis.clues[0]
-  was = Response { reply: clue.reply, remark: clue.remark, gap: clue.gap }
-  edited = Edit.of(was, Response { ..was, reply, gap })
-  _ = owner.send(Server.interview.change(id, clue.landmark.id, edited))
-}
 
 test "a gap is given with an answer, changed and removed, and the history has each value" {
   play_with_example_case((_, ann, id) => {

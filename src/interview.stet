@@ -4,7 +4,7 @@ import server/backend { Tx, User }
 import ../share/estimate { Reply }
 import ../share/gaps { Gap }
 import ../share/landmarks { Landmark, Note }
-import ./access
+import ./access { Case }
 import ./account
 import ./calendar
 import ./case_file { Answer, CaseFile }
@@ -25,13 +25,7 @@ export mutation record(
   response: Response,
 ) {
   var case = access.case_to(:work_on, db, user, id)
-  landmark = calendar.find(db, asked.landmark_id)
-  if landmark.is_withdrawn or landmark.name != asked.name {
-    fail calls.invalid(
-      "That question has just been reworded or withdrawn, so the answer wasn't saved."
-    )
-  }
-
+  landmark = still_asked(db, asked)
   if case.file.answers.any(answer => answer.landmark_id == landmark.id) {
     fail calls.invalid("That question already has an answer. You can change it on the timeline.")
   }
@@ -56,14 +50,45 @@ export mutation change(
   if response == earlier { return response }
 
   landmark = calendar.find(db, landmark_id)
-  was = case.file.answers[position]
-  about = subject(was, landmark)
-  var now = answer_to(db, tx, landmark, response)
-  if now.reply == was.reply { now.asked_as = was.asked_as }
-  case.file.answers[position] = now
-  what = "Changed the answer about {about} from {quoted(earlier)} to {quoted(response)}"
-  cases.save_step(edit db, tx, case, what)
+  save_change(edit db, tx, case, position, landmark, response)
   response
+}
+
+// The follow-up was about this `reply`. No `gap` means "don't know".
+export mutation follow_up(
+  user: User,
+  edit db: State,
+  edit tx: Tx,
+  id: Text,
+  asked: Asked,
+  reply: Reply,
+  gap: Gap?,
+) {
+  var case = access.case_to(:work_on, db, user, id)
+  landmark = still_asked(db, asked)
+  (position, earlier) = find_response(case.file, landmark.id)
+  if earlier.reply != reply or not reply.takes_gap() {
+    fail calls.invalid("That follow-up doesn't suit the answer, which may have just been changed.")
+  }
+
+  if earlier.gap is not none or case.file.answers[position].is_gap_unknown {
+    fail calls.invalid("That follow-up already has an answer. You can change it on the timeline.")
+  }
+
+  response = Response { ..earlier, gap }
+  if gap is not none {
+    save_change(edit db, tx, case, position, landmark, response)
+    return
+  }
+
+  was = case.file.answers[position]
+  case.file.answers[position] = Answer {
+    ..in_place_of(was, db, tx, landmark, response),
+    is_gap_unknown: true,
+  }
+
+  what = "Recorded “Don't know” for how long {reply.name} {subject(was, landmark)}"
+  cases.save_step(edit db, tx, case, what)
 }
 
 export mutation remove(
@@ -81,6 +106,38 @@ export mutation remove(
   what = "Removed the answer {quoted(earlier)} about {about}"
   _ = case.file.answers.remove(position)
   cases.save_step(edit db, tx, case, what)
+}
+
+fn still_asked(db: State, asked: Asked) -> Landmark {
+  landmark = calendar.find(db, asked.landmark_id)
+  if landmark.is_withdrawn or landmark.name != asked.name {
+    fail calls.invalid(
+      "That question has just been reworded or withdrawn, so the answer wasn't saved."
+    )
+  }
+
+  landmark
+}
+
+fn save_change(
+  edit db: State,
+  tx: Tx,
+  take case: Case,
+  position: Int,
+  landmark: Landmark,
+  response: Response,
+) {
+  was = case.file.answers[position]
+  what = "Changed the answer about {subject(was, landmark)} from {quoted(response_in(was))} to {quoted(response)}"
+  case.file.answers[position] = in_place_of(was, db, tx, landmark, response)
+  cases.save_step(edit db, tx, case, what)
+}
+
+// Only a new reply is a new answer to the question as it's now worded, with a follow-up to come.
+fn in_place_of(was: Answer, db: State, tx: Tx, landmark: Landmark, response: Response) -> Answer {
+  answer = answer_to(db, tx, landmark, response)
+  if answer.reply != was.reply { return answer }
+  Answer { ..answer, asked_as: was.asked_as, is_gap_unknown: was.is_gap_unknown }
 }
 
 fn answer_to(db: State, tx: Tx, landmark: Landmark, response: Response) -> Answer {
@@ -107,8 +164,11 @@ fn answer_to(db: State, tx: Tx, landmark: Landmark, response: Response) -> Answe
 fn find_response(file: CaseFile, landmark_id: Str) -> (Int, Response) {
   position = file.answers.find_where(answer => answer.landmark_id == landmark_id)
     else fail calls.invalid("That answer has been removed.")
-  answer = file.answers[position]
-  (position, Response { reply: answer.reply, remark: answer.remark, gap: answer.gap })
+  (position, response_in(file.answers[position]))
+}
+
+fn response_in(answer: Answer) -> Response {
+  Response { reply: answer.reply, remark: answer.remark, gap: answer.gap }
 }
 
 fn subject(answer: Answer, landmark: Landmark) -> Text {

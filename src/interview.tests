@@ -44,6 +44,24 @@ pub fn answer(owner: TestClient, id: Str, name: Str, reply: Reply, gap: Gap? = n
   owner.send(answering(owner, id, name, reply, gap: gap))
 }
 
+// Changes the reply and the gap of the case's first answer.
+pub fn change_first(owner: TestClient, id: Str, reply: Reply, gap: Gap?) {
+  clue = look(owner, id).basis.clues[0]
+  was = Response { reply: clue.reply, remark: clue.remark, gap: clue.gap }
+  edited = Edit.of(was, Response { ..was, reply, gap })
+  _ = owner.send(Server.interview.change(id, clue.landmark.id, edited))
+}
+
+pub fn following_up(
+  owner: TestClient,
+  id: Str,
+  name: Str,
+  reply: Reply,
+  gap: Gap?,
+) -> calls.ExportCall<()> {
+  Server.interview.follow_up(id, Asked { landmark_id: named(owner, name).id, name }, reply, gap)
+}
+
 test "an open case follows corrections to the calendar" with scenarios {
   play_with_case((boss, ann, id) => {
     answer(ann, id, "the flood", :after)
@@ -80,6 +98,8 @@ test "only a case's registrar records, changes or removes its answers" with scen
       (registrar("bo"), calls.CallErrorKind.not_found),
     ] {
       expect answer(other, id, "the fire", :after) fails e and e.kind == kind
+      expect other.send(following_up(other, id, "the flood", :after, none)) fails e
+        and e.kind == kind
       expect other.send(changing) fails e and e.kind == kind
       expect other.send(Server.interview.remove(id, flood, Seen.of(said))) fails e
         and e.kind == kind

@@ -4,6 +4,8 @@ import calls { Edit, Seen }
 import server/backend { Tx, User }
 import server/private_rows { Private }
 import ../share/case_details { CaseDetails }
+import ../share/estimate { Reply }
+import ../share/gaps { Gap }
 import ./case_file { CaseFile }
 import ./case_view { Basis }
 import ./cases
@@ -18,6 +20,7 @@ pub type Attempt =
   | delete(seen: Seen<Basis>)
   | record(id: Text, asked: Asked, response: Response)
   | change(id: Text, landmark_id: Text, edited: Edit<Response>)
+  | follow_up(id: Text, asked: Asked, reply: Reply, gap: Gap?)
   | remove(id: Text, landmark_id: Text, seen: Seen<Response>)
   | submit(seen: Seen<Basis>)
   | take_back(seen: Seen<Basis>)
@@ -83,6 +86,7 @@ fn is_hidden(row: Private<CaseFile>?, user: User) -> Bool {
 fn Attempt.case_id(self) -> Text {
   match self {
     :correct(id, _) | :record(id, _, _) | :change(id, _, _) | :remove(id, _, _) => id
+    :follow_up(id, _, _, _) => id
     :delete(seen) | :submit(seen) | :take_back(seen) | :approve(seen) => seen.value.id
     :send_back(seen, _) | :hand_over(seen, _) => seen.value.id
   }
@@ -95,6 +99,8 @@ fn send(edit db: State, edit tx: Tx, user: User, attempt: Attempt) {
     :record(id, asked, response) => interview.record(user, edit db, edit tx, id, asked, response)
     :change(id, landmark_id, edited) =>
       _ = interview.change(user, edit db, edit tx, id, landmark_id, edited)
+    :follow_up(id, asked, reply, gap) =>
+      interview.follow_up(user, edit db, edit tx, id, asked, reply, gap)
     :remove(id, landmark_id, seen) =>
       interview.remove(user, edit db, edit tx, id, landmark_id, seen)
     :submit(seen) => review.submit(user, edit db, edit tx, seen)

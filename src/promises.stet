@@ -55,8 +55,7 @@ pub fn recording(
       and (old db).calendar.row(asked.landmark_id) is some(landmark)
       and landmark.name == asked.name
       and not landmark.is_withdrawn
-      and (response.reply is :dont_know
-        or estimate.replies_to(landmark.timing).has(response.reply))
+      and (response.reply is :dont_know or estimate.replies_to(landmark.timing).has(response.reply))
       and (response.gap is none or response.reply is :before | :after))
 
   interview.record(user, edit db, edit tx, id, asked, response)

@@ -7,7 +7,7 @@ import ../share/months { span }
 import ./account { registrar }
 import ./calendar { correct_to, named, withdraw }
 import ./cases { as_seen, born_between, estimate_of, look }
-import ./interview { Response, answer, play_with_case }
+import ./interview { Response, answer, following_up, play_with_case }
 import ./people { invited }
 
 // Leaves the case waiting, with Nov 1979 – Jan 1980 and the next two harvests as its estimate.
@@ -31,6 +31,7 @@ fn expect_locked(owner: TestClient, id: Str, why: Str) {
   expect answer(owner, id, "the fire", :after) fails e and e.message == why
   expect owner.send(Server.interview.change(id, flood, changing)) fails e and e.message == why
   expect owner.send(Server.interview.remove(id, flood, Seen.of(said))) fails e and e.message == why
+  expect owner.send(following_up(owner, id, "the flood", :after, none)) fails e and e.message == why
   expect owner.send(Server.cases.correct(id, widening)) fails e and e.message == why
   expect owner.send(Server.cases.delete(as_seen(owner, id))) fails e
     and e.message == "This case has been sent for approval before, so it's kept."

@@ -55,6 +55,7 @@ pub fn State.clues_for(self, file: CaseFile) -> List<Clue> {
     result[i].reply == answer.reply
       and result[i].remark == answer.remark
       and result[i].gap == answer.gap
+      and result[i].is_gap_unknown == answer.is_gap_unknown
       and @calendar.get(answer.landmark_id) == result[i].landmark
   }
 
@@ -70,7 +71,8 @@ pub fn State.clues_for(self, file: CaseFile) -> List<Clue> {
   file.answers.map(answer => {
     landmark = @calendar.get(answer.landmark_id) else panic("a landmark is never deleted")
     asked_as = answer.earlier_name(landmark)
-    Clue { landmark, reply: answer.reply, remark: answer.remark, asked_as, gap: answer.gap }
+    Answer { reply, remark, gap, is_gap_unknown, .. } = answer
+    Clue { landmark, reply, remark, asked_as, gap, is_gap_unknown }
   })
 }
 
@@ -282,6 +284,18 @@ pub State is saved_state.Stored {
 
     kept_wording = tx.keeps_rule("an answer has the name that it was asked by", wording_is_kept)
     proved require kept_wording
+
+    shrugs_are_kept = all_new_answers(cases, before.cases, (_, replaced, answer) => {
+      if replaced is some(was) and was.reply == answer.reply {
+        answer.is_gap_unknown or not was.is_gap_unknown
+      } else {
+        not answer.is_gap_unknown
+      }
+    })
+
+    kept_shrugs =
+      tx.keeps_rule("a follow-up's don't know lasts as long as the reply", shrugs_are_kept)
+    proved require kept_shrugs
 
     registrars_are_kept = cases.all_changes(before.cases, (_, old_row, new_row) => {
       now = new_row else return true

@@ -73,6 +73,7 @@ fn refusal(
   user_id: Str,
   make_edit: fn(edit State),
   calendar: [Landmark] = [harvest, flood],
+  interviewing: CaseFile = case_at(:interviewing),
 ) -> Text? {
   var before = State { last_case_number: 1 }
   for id in ["ann", "bo", "sue"] {
@@ -84,6 +85,7 @@ fn refusal(
     before.cases.put(status.name, Private("ann", case_at(status)))
   }
 
+  before.cases.put("interviewing", Private("ann", copy interviewing))
   var taken_back = case_at(:interviewing)
   taken_back.history.push(Step { ..line_by("ann"), what: "Took it back" })
   before.cases.put("taken back", Private("ann", taken_back))
@@ -105,6 +107,14 @@ fn saving(user_id: Str, was: Status, take file: CaseFile, owner: Str = "ann") ->
 
 fn saving_as_it_is(user_id: Str, was: Status, file: CaseFile, owner: Str = "ann") -> Text? {
   refusal(user_id, db => db.cases.put(was.name, Private(owner, copy file)))
+}
+
+// Ann edits a case that's in interview, with a new line in its history.
+fn editing(was: CaseFile, make_edit: fn(edit CaseFile)) -> Text? {
+  var file = copy was
+  make_edit(edit file)
+  file.history.push(line_by("ann"))
+  refusal("ann", db => db.cases.put("interviewing", Private("ann", copy file)), interviewing: was)
 }
 
 fn opening(user_id: Str, file: CaseFile, owner: Str = "ann") -> Text? {
@@ -346,6 +356,20 @@ test "an answer keeps that name until its reply changes" {
   } else {
     expect broken == "an answer has the name that it was asked by"
   }
+}
+
+test "a follow-up's don't know lasts as long as the reply" {
+  rule = "a follow-up's don't know lasts as long as the reply"
+  shrugged = Answer { ..said(:after, "flood"), is_gap_unknown: true }
+  expect replacing(said(:after, "flood"), shrugged) is none
+  expect replacing(shrugged, each(Answer { ..shrugged, gap: years(1) }, said(:before, "flood")))
+    is none
+  expect replacing(shrugged, each(Answer { ..shrugged, reply: :before }, said(:after, "flood")))
+    == rule
+}
+
+fn replacing(was: Answer, now: Answer) -> Text? {
+  editing(CaseFile { ..case_at(:interviewing), answers: [was] }, file => { file.answers = [now] })
 }
 
 test "a case lists each registrar it has left" {

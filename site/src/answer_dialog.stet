@@ -26,7 +26,10 @@ pub view AnswerDialog(case_id: Text, clue: Clue, on.close) {
     >
       <label>
         "Answer"
-        <select value={edit @draft.reply} on.change={if not @takes_gap { @draft.gap.switch(false) }}>
+        <select
+          value={edit @draft.reply}
+          on.change={if not @takes_gap { @draft.gap.switch(false) }}
+        >
           for reply in estimate.replies_to(clue.landmark.timing) + [:dont_know] key reply {
             <option value={reply.name}>{reply.label}</option>
           }

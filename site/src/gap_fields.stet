@@ -10,8 +10,19 @@ pub view OptionalGap(edit gap: Draft<Gap?>) {
 
 pub view GapFields(edit gap: Draft<Gap?>) {
   <div class="gap-fields">
-    <Field label="How many" inputmode="numeric" autocomplete="off" value={edit @gap.lowest} required/>
-    <Field label="Up to (optional)" inputmode="numeric" autocomplete="off" value={edit @gap.highest}/>
+    <Field
+      label="How many"
+      inputmode="numeric"
+      autocomplete="off"
+      value={edit @gap.lowest}
+      required
+    />
+    <Field
+      label="Up to (optional)"
+      inputmode="numeric"
+      autocomplete="off"
+      value={edit @gap.highest}
+    />
     <label>
       "Completed"
       <select value={edit @gap.unit}>

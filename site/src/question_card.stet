@@ -113,11 +113,7 @@ view QuestionForm(case: CaseView, landmark: Landmark, on.begin) {
 
     // Enter presses a form's first button, and typing a remark mustn't choose an answer.
     <button hidden disabled>"No answer"</button>
-    <Field
-      label="What they said (optional)"
-      name="remark"
-      autocomplete="off"
-    />
+    <Field label="What they said (optional)" name="remark" autocomplete="off"/>
     if @is_event { <OptionalGap gap={edit @gap_draft}/> }
     <div class="replies">
       for reply in estimate.replies_to(landmark.timing) + [:dont_know] key reply {

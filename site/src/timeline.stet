@@ -160,7 +160,8 @@ fn objection(case: CaseView, clue: Clue, verdict: Verdict) -> Text {
   }
 
   // A gap that lies wholly before 1900 fits no month at all, so it's no particular answer's rival.
-  rivals = case.basis.clues.filter(other => clue.contradicts(other) and not other.contradicts(other))
+  rivals =
+    case.basis.clues.filter(other => clue.contradicts(other) and not other.contradicts(other))
   names = rivals.map(rival => "“{statement(rival)}”").join(" and ")
   opponent = if rivals.is_empty() { "the other answers in this range of years" } else { names }
   if verdict is :outvoted {
