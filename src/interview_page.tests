@@ -29,6 +29,10 @@ test "each answer narrows the estimate, until nothing more can" {
     tab.click("During")
     expect shown_estimate(tab) == three_harvests and tab.is_visible("9 months fit equally well")
     expect tab.is_visible("Each fits 3 of 3 answers. The range began with 120 months.")
+    expect question(tab) == "How long after the flood ended was the birth?"
+    tab.click("Don't know")
+    expect question(tab) == "How old was the child when the election began?"
+    tab.click("Don't know")
     expect question(tab) == "Nothing else in the calendar can narrow this down."
   })
 }

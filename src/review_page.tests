@@ -41,6 +41,7 @@ test "a supervisor is told what's weak about a case, and what isn't" {
         "The answers agree.",
         "Nothing else in the calendar can narrow it.",
         "It lies inside the range of years.",
+        "A follow-up is still to be asked: How long after the flood ended was the birth?",
       ],
     ),
     (
@@ -74,7 +75,7 @@ test "a supervisor is told what's weak about a case, and what isn't" {
     ann.send(Server.review.submit(as_seen(ann, id)))
     office = boss.open_tab("/cases/{id}")
     expect office.texts(css(".review li")) == expected
-    expect office.count(css(".review .doubt")) == if answers.size == 3 { 0 } else { 3 }
+    expect office.count(css(".review .doubt")) == if answers.size == 3 { 1 } else { 3 }
   })
 }
 
@@ -87,8 +88,10 @@ test "a supervisor is told if only the registrar's guess at the years narrows th
     ann.send(Server.review.submit(as_seen(ann, id)))
     office = boss.open_tab("/cases/{id}")
     expect shown_estimate(office) == ["Jun – Sep 1983"]
-    expect office.texts(css(".review .doubt"))
-      == ["Sep 1982 is outside the range, but fits the answers at least as well."]
+    expect office.texts(css(".review .doubt")) == [
+      "Sep 1982 is outside the range, but fits the answers at least as well.",
+      "A follow-up is still to be asked: How long after the election ended was the birth?",
+    ]
   })
 }
 

@@ -3,34 +3,53 @@ import editing { Draft }
 import icons { Icon }
 import text_search
 import widgets/combobox
-import ../../share/estimate { Reply }
+import ../../share/estimate { Clue, Reply }
+import ../../share/follow_ups
 import ../../share/gaps { Gap }
 import ../../share/landmarks { Landmark, Note }
 import ../../share/questions
 import ../../src/calendar
 import ../../src/case_view { CaseView }
 import ../../src/interview { Asked, Response }
-import ./gap_fields { OptionalGap }
+import ./gap_fields { GapFields, OptionalGap }
 import ./layout { Field }
+
+type Prompt = question(Landmark) | follow_up(Clue)
+
+fn next_prompt(case: CaseView) -> Prompt? {
+  if case.next_question is some(landmark) { return :question(landmark) }
+  :follow_up(try case.follow_up)
+}
+
+// A follow-up is also over once the answer that it's about is removed, or has another reply.
+fn Prompt.is_answered(self, clues: [Clue]) -> Bool {
+  match self {
+    :question(landmark) => clues.any(clue => clue.landmark.id == landmark.id)
+    :follow_up(asked) => {
+      clue = clues.first_where(it => it.landmark.id == asked.landmark.id) else return true
+      clue.reply != asked.reply or clue.gap is not none or clue.is_gap_unknown
+    }
+  }
+}
 
 pub view QuestionCard(case: CaseView) {
   // Once a question is on the screen it stays until it's answered, even if a change to the calendar
   // brings a better one. Otherwise an answer could be filed under a question that nobody asked.
-  var held: Landmark? = case.next_question
+  var held = next_prompt(case)
   var is_begun = false  // The registrar has picked it, or typed what was said or a gap.
 
   // The form starts over after an answer. It stays through a pick, since a memory is often typed
   // before it's looked up.
   var turn = 0
 
-  live is_answered = case.basis.clues.any(clue => clue.landmark.id == @held?.id)
+  live is_answered = @held is some(prompt) and prompt.is_answered(case.basis.clues)
   live landmarks = Server.calendar.list()
   live unasked = (@landmarks else []).filter(it => questions.is_unasked(it, case.basis.clues))
 
   task hold_next {
-    restart on case.next_question
+    restart on case.next_question, case.follow_up
 
-    if @held is none { @held = case.next_question }
+    if @held is none { @held = next_prompt(case) }
   }
 
   // A change to the case itself brings the best question, unless this one has been begun.
@@ -41,15 +60,19 @@ pub view QuestionCard(case: CaseView) {
   }
 
   fn go_to_next() {
-    (@held, @is_begun) = (case.next_question, false)
+    (@held, @is_begun) = (next_prompt(case), false)
     @turn += 1
   }
 
   <section class="card stack wide question" aria-label="Interview">
     <p class="eyebrow">
-      if @held is none { "Interview" } else { "Question {case.basis.clues.size + 1}" }
+      match @held {
+        some(:question(_)) => "Question {case.basis.clues.size + 1}"
+        some(:follow_up(_)) => "Follow-up"
+        none => "Interview"
+      }
     </p>
-    if @held is some(landmark) {
+    if @held is some(:question(landmark)) {
       if @landmarks is none
           or @is_answered
           or @unasked.any(it => it.id == landmark.id and it.name == landmark.name) {
@@ -60,8 +83,20 @@ pub view QuestionCard(case: CaseView) {
           on.begin={@is_begun = true}
         />
       } else {
-        <h2>"The question about {landmark.name} has just been reworded or withdrawn."</h2>
-        <div><button on.click={go_to_next()}>"Go to the next question"</button></div>
+        <Overtaken name={landmark.name} on.next={go_to_next()}/>
+      }
+    } else if @held is some(:follow_up(clue)) {
+      landmark = case.basis.clues.first_where(it => it.landmark.id == clue.landmark.id)?.landmark
+        else clue.landmark
+      if landmark.name == clue.landmark.name and not landmark.is_withdrawn {
+        <FollowUpForm
+          key={@turn}
+          case_id={case.basis.id}
+          clue={Clue { ..clue, landmark }}
+          on.begin={@is_begun = true}
+        />
+      } else {
+        <Overtaken name={clue.landmark.name} on.next={go_to_next()}/>
       }
     } else if case.basis.clues.is_empty() {
       <h2>"The calendar has nothing for these years."</h2>
@@ -75,9 +110,14 @@ pub view QuestionCard(case: CaseView) {
       </p>
     }
     if not @unasked.is_empty() {
-      <OtherQuestions unasked={@unasked} on.pick={(@held, @is_begun) = (value, true)}/>
+      <OtherQuestions unasked={@unasked} on.pick={(@held, @is_begun) = (:question(value), true)}/>
     }
   </section>
+}
+
+view Overtaken(name: Str, on.next) {
+  <h2>"The question about {name} has just been reworded or withdrawn."</h2>
+  <div><button on.click={on.next()}>"Go to the next question"</button></div>
 }
 
 view QuestionForm(case: CaseView, landmark: Landmark, on.begin) {
@@ -142,6 +182,41 @@ view ReplyButton(reply: Reply, effect: Str) {
     <strong>{reply.label}</strong>
     <small>{effect}</small>
   </button>
+}
+
+view FollowUpForm(case_id: Text, clue: Clue, on.begin) {
+  var draft = Draft<Gap?>.blank().preset((edit gap) => gap.switch(true))
+
+  fn save(gap: Gap?) {
+    asked = Asked { landmark_id: clue.landmark.id, name: clue.landmark.name }
+    await Server.interview.follow_up(case_id, asked, clue.reply, gap)
+  }
+
+  // allow(unchecked-edit): this only adds a gap, and the server refuses to replace one.
+  <form
+    edits={edit @draft}
+    key={clue.landmark.id}
+    on.input={on.begin()}
+    on.submit={await save(form)}
+  >
+    <h2 tabindex="-1" autofocus>{follow_ups.wording(clue)}</h2>
+    <p class="cue muted">
+      <Icon name={icons.flag}/>
+      <span>
+        "{clue.landmark.timing.label()}. They said that the birth was {clue.reply.name} it."
+      </span>
+    </p>
+    <GapFields gap={edit @draft}/>
+    <footer>
+      // The second half of a double click would land on the next follow-up.
+      <button type="button" on.click={if event.click_count <= 1 { await save(none) }}>
+        "Don't know"
+      </button>
+      <button class="primary" on.click={if event.click_count > 1 { event.prevent_default() }}>
+        "Save the gap"
+      </button>
+    </footer>
+  </form>
 }
 
 // People often offer a memory before they're asked for it.

@@ -1,6 +1,7 @@
 // What a supervisor should weigh before approving a case. None of it stops an approval.
 import icons { Icon }
 import ../../share/estimate { Clue, score }
+import ../../share/follow_ups
 import ../../share/months { Month }
 import ../../src/case_view { CaseView }
 
@@ -8,6 +9,7 @@ data Check { is_fine: Bool, text: Text }
 
 pub view ReviewCard(case: CaseView) {
   live checks = [agreement(case), thoroughness(case), room_in_range(case)]
+    + gap_doubts(case)
     + case.basis.clues.filter_map(rewording)
 
   <section class="card stack review" aria-label="Review">
@@ -48,6 +50,19 @@ fn agreement(case: CaseView) -> Check {
 fn thoroughness(case: CaseView) -> Check {
   landmark = case.next_question else return fine("Nothing else in the calendar can narrow it.")
   doubt("Asking about {landmark.name} could narrow it.")
+}
+
+fn gap_doubts(case: CaseView) -> List<Check> {
+  var doubts = List<Check>()
+  if case.follow_up is some(clue) {
+    doubts.push(doubt("A follow-up is still to be asked: {follow_ups.wording(clue)}"))
+  }
+
+  if follow_ups.gap_count(case.basis.clues) == 1 {
+    doubts.push(doubt("Just one answer has a gap, so no other gap checks it."))
+  }
+
+  doubts
 }
 
 fn rewording(clue: Clue) -> Check? {

@@ -95,6 +95,9 @@ view ClueLane(case: CaseView, clue: Clue, window: Span) {
         <strong>{statement(clue)}</strong>
         if clue.asked_as is some(name) { <small class="asked-as">"asked as “{name}”"</small> }
         <small class="subline">{clue.landmark.timing.label()}</small>
+        if clue.is_gap_unknown and clue.gap is none {
+          <small class="subline">"How long {clue.reply.name}: don't know"</small>
+        }
         if not clue.remark.is_blank() { <small class="subline"><q>{clue.remark}</q></small> }
         if @verdict.disagrees() {
           <small class="objection">{objection(case, clue, @verdict)}</small>

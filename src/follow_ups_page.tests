@@ -1,0 +1,94 @@
+// Follow-ups, as a registrar asks them and a supervisor is warned of them.
+import test_tabs { css }
+import server/scenarios { TestClient, wait }
+import ../share/estimate { event }
+import ./calendar { add_landmark, reword, withdraw }
+import ./cases { as_seen, changes_to }
+import ./example_calendar { play_with_example_case }
+import ./follow_ups { about_the_ferry, about_the_flood, narrow_to_three_decembers, three_decembers }
+import ./interview { change_first }
+import ./interview_page { question, shown_estimate }
+import ./review
+
+with scenarios, test_tabs
+
+const nothing_else = "Nothing else in the calendar can narrow this down."
+
+// Sends the case, reads the review's warnings, and takes it back.
+pub fn warnings(boss: TestClient, owner: TestClient, id: Str) -> List<Text> {
+  owner.send(Server.review.submit(as_seen(owner, id)))
+  shown = boss.open_tab("/cases/{id}").texts(css(".review .doubt"))
+  owner.send(Server.review.take_back(as_seen(owner, id)))
+  wait(15s)
+  shown
+}
+
+test "two follow-ups find the year, and the review warns until both are answered" {
+  play_with_example_case((boss, ann, id) => {
+    narrow_to_three_decembers(ann, id)
+    tab = ann.open_tab("/cases/{id}")
+    expect shown_estimate(tab) == three_decembers and question(tab) == about_the_flood
+    tab.click("Save the gap")
+    expect changes_to(ann, id).is_empty()
+    tab.type("How many", "1")
+    tab.click("Save the gap")
+    expect tab.texts(css(".estimate h2")) == ["December 1980"]
+    expect question(tab) == about_the_ferry and tab.value("How many") == ""
+    expect warnings(boss, ann, id) == [
+      "A follow-up is still to be asked: {about_the_ferry}",
+      "Just one answer has a gap, so no other gap checks it.",
+    ]
+
+    tab.type("How many", "1")
+    tab.click("Save the gap")
+    expect tab.texts(css(".estimate h2")) == ["December 1980"] and question(tab) == nothing_else
+    expect tab.count(css(".objection")) == 0 and warnings(boss, ann, id).is_empty()
+  })
+}
+
+test "don't know is shown, and answers one follow-up whatever a double click or the network does" {
+  play_with_example_case((_, ann, id) => {
+    narrow_to_three_decembers(ann, id)
+    tab = ann.open_tab("/cases/{id}")
+    tab.set_network(each(:ok, :lost_reply(1), :repeat(5s)))
+    tab.double_click("Don't know")
+    wait(45s)
+    expect question(tab) == about_the_ferry and tab.is_visible("How long after: don't know")
+    tab.click("Don't know")
+    tab.reload()
+    expect question(tab) == nothing_else and tab.is_visible("How long before: don't know")
+    expect tab.is_visible("Each fits 4 of 4 answers. The range began with 120 months.")
+  })
+}
+
+test "a change to the calendar never swaps the follow-up that's being asked" {
+  play_with_example_case((boss, ann, id) => {
+    narrow_to_three_decembers(ann, id)
+    tab = ann.open_tab("/cases/{id}")
+    add_landmark(boss, event("the fair", "1981-01", "1981-01"))
+    wait(15s)
+    expect question(tab) == about_the_flood
+    if each(true, false) {
+      withdraw(boss, "the great flood")
+    } else {
+      reword(boss, "the great flood", to: "the landslide")
+    }
+
+    wait(15s)
+    expect not tab.is_visible("Save the gap")
+    tab.click("Go to the next question")
+    expect question(tab).starts_with("Was the birth before, during or after")
+  })
+}
+
+test "a gap that's being typed is dropped if the reply that it's for is changed elsewhere" {
+  play_with_example_case((_, ann, id) => {
+    narrow_to_three_decembers(ann, id)
+    tab = ann.open_tab("/cases/{id}")
+    tab.type("How many", "1")
+    change_first(ann, id, :before, none)
+    wait(15s)
+    expect question(tab) == "Was the birth before, during or after the bazaar fire?"
+    expect not tab.is_visible("How many")
+  })
+}
