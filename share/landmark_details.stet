@@ -1,6 +1,6 @@
 // A landmark as a supervisor enters it.
 import ./landmarks { Landmark, LandmarkName, Note, Season }
-import ./months { Month, MonthOfYear, Year }
+import ./months { Month, MonthOfYear, Span, Year }
 
 pub data MonthAndYear { of_year: MonthOfYear, year: Year }
 
@@ -19,16 +19,20 @@ pub fn MonthAndYear.month(self) -> Month {
 // An event that was over within its first month has no `end`.
 pub data EventDates { start: MonthAndYear, end: MonthAndYear? = none }
 
+pub fn EventDates.of_span(span: Span) -> EventDates {
+  EventDates {
+    start: MonthAndYear(span.first),
+    end: if span.last == span.first { none } else { MonthAndYear(span.last) },
+  }
+}
+
 pub type Dates = event(EventDates) | season(Season)
 pub data Details { name: LandmarkName, cue: Note, dates: Dates }
 
 pub fn Details.of_landmark(landmark: Landmark) -> Details {
   dates: Dates = match landmark.timing {
     :season(season) => :season(season)
-    :event(span) => :event(EventDates {
-      start: MonthAndYear(span.first),
-      end: if span.last == span.first { none } else { MonthAndYear(span.last) },
-    })
+    :event(span) => :event(EventDates.of_span(span))
   }
 
   Details { name: landmark.name, cue: landmark.cue, dates }

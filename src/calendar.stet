@@ -1,7 +1,7 @@
 // The district's calendar of events and seasons. Everyone reads it, and supervisors keep it.
 import calls { Edit, Seen }
 import server/backend { Staff, Tx, User }
-import ../share/landmark_details { Details, Listing }
+import ../share/landmark_details { Details, EventDates, Listing }
 import ../share/landmarks { Landmark, Timing }
 import ../share/months { Span }
 import ./state { State }
@@ -41,7 +41,7 @@ export mutation set_withdrawn(_: Staff, edit db: State, seen: Seen<Listing>, is_
   save(edit db, Landmark { ..saved, is_withdrawn })
 }
 
-pub fn find(db: State, id: Str) -> Landmark {
+fn find(db: State, id: Str) -> Landmark {
   landmark = db.calendar.get(id) else fail calls.not_found("That isn't in the calendar.")
   if landmark.id != id { panic("a landmark is saved under its own id") }
   landmark
@@ -68,11 +68,13 @@ fn timing_of(details: Details, now: Moment) -> Timing {
 
   match details.dates {
     :season(season) => :season(season)
-    :event(dates) => {
-      (first, last) = (dates.start.month(), (dates.end else dates.start).month())
-      if last < first { fail calls.invalid("An event can't end before it begins.") }
-      if last > months.current(now) { fail calls.invalid("An event can't be in the future.") }
-      :event(Span { first, last })
-    }
+    :event(dates) => :event(span_of(dates, now))
   }
+}
+
+pub fn span_of(dates: EventDates, now: Moment) -> Span {
+  (first, last) = (dates.start.month(), (dates.end else dates.start).month())
+  if last < first { fail calls.invalid("An event can't end before it begins.") }
+  if last > months.current(now) { fail calls.invalid("An event can't be in the future.") }
+  Span { first, last }
 }

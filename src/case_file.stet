@@ -1,6 +1,7 @@
 // A case, as it's saved.
 import ../share/case_details { CaseDetails, Status }
 import ../share/estimate { Clue, Reply }
+import ../share/family_events { FamilyEvent }
 import ../share/gaps { Gap }
 import ../share/landmarks { Landmark, LandmarkName, Note }
 import ../share/months { Month, Span }
@@ -9,7 +10,7 @@ import ../share/months { Month, Span }
 // supervisor can take any. Records from before accounts were kept have none.
 pub data Account { id: Text, email: Text }
 
-// This has no dates of its own, so it follows a correction to the calendar. `asked_as` is its
+// This has no dates of its own, so it follows a correction to its event. `asked_as` is its
 // landmark's name when its reply was given, or none if that was before those were kept.
 pub data Answer {
   landmark_id: Text,
@@ -50,6 +51,7 @@ pub data CaseFile {
   stage: Stage = :interviewing,
   history: List<Step> = [],
   former_registrar_ids: List<Text> = [],
+  family_events: List<FamilyEvent> = [],
 }
 
 pub fn CaseFile.status(self) -> Status {
@@ -79,7 +81,10 @@ pub fn CaseFile.answer_about(self, landmark_id: Str) -> read Answer? {
 }
 
 pub fn CaseFile.has_same_evidence(self, other: CaseFile) -> Bool {
-  @details == other.details and @range == other.range and @answers == other.answers
+  @details == other.details
+    and @range == other.range
+    and @answers == other.answers
+    and @family_events == other.family_events
 }
 
 pub fn CaseFile.just_has_more_answers(self, earlier: CaseFile) -> Bool {

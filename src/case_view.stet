@@ -2,6 +2,7 @@
 import server/backend { User }
 import ../share/case_details { CaseDetails, Status }
 import ../share/estimate { Clue }
+import ../share/family_events { FamilyEvent }
 import ../share/follow_ups
 import ../share/landmarks { Landmark }
 import ../share/months { Month, Span }
@@ -19,6 +20,7 @@ pub data Basis {
   revision: Int,
   details: CaseDetails,
   range: Span,
+  family_events: List<FamilyEvent>,
   clues: List<Clue>,
   best_months: List<Month>,
 }
@@ -83,6 +85,7 @@ pub fn basis(db: State, case: Case) -> Basis {
     revision: file.history.size,
     details: file.details,
     range: file.range,
+    family_events: file.family_events,
     clues,
     best_months,
   }
@@ -91,7 +94,7 @@ pub fn basis(db: State, case: Case) -> Basis {
 pub fn CaseView.new(db: State, user: User, case: Case) -> CaseView {
   file = case.file
   shown = basis(db, case)
-  next_question = questions.next(db.calendar.all().values(), shown.clues, shown.best_months)
+  next_question = questions.next(db.landmarks_for(file), shown.clues, shown.best_months)
   CaseView {
     number: file.number,
     opened_in: months.current(file.opened_at),
@@ -117,7 +120,7 @@ pub fn CaseView.new(db: State, user: User, case: Case) -> CaseView {
 
 fn seal(db: State, user: User, case: Case) -> Seal? {
   :approved(approval) = case.file.stage else return none
-  corrected = approval.clues.filter(clue => has_been_corrected(db, clue.landmark))
+  corrected = approval.clues.filter(clue => has_been_corrected(db, case.file, clue.landmark))
   var interviewers = List<Author>()
   for answer in case.file.answers {
     interviewer = author(user, answer.interviewer, answer.account)
@@ -137,7 +140,7 @@ fn has_been_registrar(case: Case, id: Str) -> Bool {
   case.registrar_id == id or case.file.former_registrar_ids.has(id)
 }
 
-fn has_been_corrected(db: State, used: Landmark) -> Bool {
-  today = db.calendar.get(used.id) else panic("a landmark is never deleted")
+fn has_been_corrected(db: State, file: CaseFile, used: Landmark) -> Bool {
+  today = db.landmark_for(file, used.id) else panic("a landmark is never deleted")
   today.timing != used.timing or today.is_withdrawn != used.is_withdrawn
 }

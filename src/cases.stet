@@ -25,6 +25,7 @@ export query get(user: User, db: State, id: Text) -> CaseView {
       and result.number == file.number
       and shown.details == file.details
       and shown.range == file.range
+      and shown.family_events == file.family_events
       and result.status == file.status()
       and if file.stage is :approved(approval) {
         shown.clues == approval.clues and shown.best_months == approval.months
@@ -34,10 +35,10 @@ export query get(user: User, db: State, id: Text) -> CaseView {
       }
   }
 
-  // Its next question is the best of the whole calendar, for those very months.
-  claim if succeeds {
-    result.next_question
-      == questions.next(db.calendar.all().values(), shown.clues, shown.best_months)
+  // Its next question is the best of the whole calendar and its own family events, for those very
+  // months.
+  claim if succeeds and db.file(id) is some(file) {
+    result.next_question == questions.next(db.landmarks_for(file), shown.clues, shown.best_months)
   }
 
   // It only has a follow-up once there's no such question.
@@ -105,25 +106,32 @@ export mutation correct(
   if details == case.file.details { return details }
 
   range = range_of(details, case.file.opened_at)
-  what = "Corrected {differences(case.file.details, details).join("; ")}"
+  what = "Corrected {corrections(case.file.details, details)}"
   case.file.details = details
   case.file.range = range
   save_step(edit db, tx, case, what)
   details
 }
 
-fn differences(was: CaseDetails, now: CaseDetails) -> List<Text> {
-  [
+fn corrections(was: CaseDetails, now: CaseDetails) -> Text {
+  differences([
     ("name", quoted(was.name), quoted(now.name)),
     ("birthplace", quoted(was.birthplace), quoted(now.birthplace)),
     ("informant", quoted(was.informant), quoted(now.informant)),
     ("years", years(was), years(now)),
-  ].filter_map(((detail, before, after)) => {
-    if before == after { none } else { some("the {detail} from {before} to {after}") }
-  })
+  ])
 }
 
-fn quoted(value: Str) -> Text {
+// Gives the old and the new value of each detail that has changed.
+pub fn differences(details: [(Str, Text, Text)]) -> Text {
+  details
+    .filter_map(((detail, before, after)) => {
+      if before == after { none } else { some("the {detail} from {before} to {after}") }
+    })
+    .join("; ")
+}
+
+pub fn quoted(value: Str) -> Text {
   if value.is_empty() { "(blank)" } else { "“{value}”" }
 }
 

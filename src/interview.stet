@@ -6,7 +6,6 @@ import ../share/gaps { Gap }
 import ../share/landmarks { Landmark, Note }
 import ./access { Case }
 import ./account
-import ./calendar
 import ./case_file { Answer, CaseFile }
 import ./cases
 import ./state { State }
@@ -25,7 +24,7 @@ export mutation record(
   response: Response,
 ) {
   var case = access.case_to(:work_on, db, user, id)
-  landmark = still_asked(db, asked)
+  landmark = still_asked(db, case.file, asked)
   if case.file.answers.any(answer => answer.landmark_id == landmark.id) {
     fail calls.invalid("That question already has an answer. You can change it on the timeline.")
   }
@@ -49,7 +48,7 @@ export mutation change(
   response = edited.over(earlier)
   if response == earlier { return response }
 
-  landmark = calendar.find(db, landmark_id)
+  landmark = find_landmark(db, case.file, landmark_id)
   save_change(edit db, tx, case, position, landmark, response)
   response
 }
@@ -65,7 +64,7 @@ export mutation follow_up(
   gap: Gap?,
 ) {
   var case = access.case_to(:work_on, db, user, id)
-  landmark = still_asked(db, asked)
+  landmark = still_asked(db, case.file, asked)
   (position, earlier) = find_response(case.file, landmark.id)
   if earlier.reply != reply or not reply.takes_gap() {
     fail calls.invalid("That follow-up doesn't suit the answer, which may have just been changed.")
@@ -102,14 +101,20 @@ export mutation remove(
   var case = access.case_to(:work_on, db, user, id)
   (position, earlier) = find_response(case.file, landmark_id)
   seen.check_unchanged(earlier)
-  about = subject(case.file.answers[position], calendar.find(db, landmark_id))
+  about = subject(case.file.answers[position], find_landmark(db, case.file, landmark_id))
   what = "Removed the answer {quoted(earlier)} about {about}"
   _ = case.file.answers.remove(position)
   cases.save_step(edit db, tx, case, what)
 }
 
-fn still_asked(db: State, asked: Asked) -> Landmark {
-  landmark = calendar.find(db, asked.landmark_id)
+fn find_landmark(db: State, file: CaseFile, id: Str) -> Landmark {
+  landmark = db.landmark_for(file, id) else fail calls.not_found("That isn't in the calendar.")
+  if landmark.id != id { panic("a landmark is saved under its own id") }
+  landmark
+}
+
+fn still_asked(db: State, file: CaseFile, asked: Asked) -> Landmark {
+  landmark = find_landmark(db, file, asked.landmark_id)
   if landmark.is_withdrawn or landmark.name != asked.name {
     fail calls.invalid(
       "That question has just been reworded or withdrawn, so the answer wasn't saved."

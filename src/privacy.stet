@@ -5,10 +5,12 @@ import server/backend { Tx, User }
 import server/private_rows { Private }
 import ../share/case_details { CaseDetails }
 import ../share/estimate { Reply }
+import ../share/family_events { FamilyDetails, FamilyEvent }
 import ../share/gaps { Gap }
 import ./case_file { CaseFile }
 import ./case_view { Basis }
 import ./cases
+import ./family
 import ./interview { Asked, Response }
 import ./review { Reason }
 import ./roles
@@ -22,6 +24,9 @@ pub type Attempt =
   | change(id: Text, landmark_id: Text, edited: Edit<Response>)
   | follow_up(id: Text, asked: Asked, reply: Reply, gap: Gap?)
   | remove(id: Text, landmark_id: Text, seen: Seen<Response>)
+  | add_event(id: Text, details: FamilyDetails)
+  | correct_event(id: Text, event_id: Text, change: Edit<FamilyDetails>)
+  | withdraw_event(id: Text, seen: Seen<FamilyEvent>, is_withdrawn: Bool)
   | submit(seen: Seen<Basis>)
   | take_back(seen: Seen<Basis>)
   | send_back(seen: Seen<Basis>, reason: Reason)
@@ -86,7 +91,8 @@ fn is_hidden(row: Private<CaseFile>?, user: User) -> Bool {
 fn Attempt.case_id(self) -> Text {
   match self {
     :correct(id, _) | :record(id, _, _) | :change(id, _, _) | :remove(id, _, _) => id
-    :follow_up(id, _, _, _) => id
+    :follow_up(id, _, _, _) | :add_event(id, _) => id
+    :correct_event(id, _, _) | :withdraw_event(id, _, _) => id
     :delete(seen) | :submit(seen) | :take_back(seen) | :approve(seen) => seen.value.id
     :send_back(seen, _) | :hand_over(seen, _) => seen.value.id
   }
@@ -103,6 +109,11 @@ fn send(edit db: State, edit tx: Tx, user: User, attempt: Attempt) {
       interview.follow_up(user, edit db, edit tx, id, asked, reply, gap)
     :remove(id, landmark_id, seen) =>
       interview.remove(user, edit db, edit tx, id, landmark_id, seen)
+    :add_event(id, details) => family.add(user, edit db, edit tx, id, details)
+    :correct_event(id, event_id, change) =>
+      _ = family.correct(user, edit db, edit tx, id, event_id, change)
+    :withdraw_event(id, seen, is_withdrawn) =>
+      family.set_withdrawn(user, edit db, edit tx, id, seen, is_withdrawn)
     :submit(seen) => review.submit(user, edit db, edit tx, seen)
     :take_back(seen) => review.take_back(user, edit db, edit tx, seen)
     :send_back(seen, reason) => review.send_back(user, edit db, edit tx, seen, reason)

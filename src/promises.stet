@@ -52,7 +52,7 @@ pub fn recording(
     == (may_work_on(old db, user, id)
       and (old db).file(id) is some(was)
       and (every answer in was.answers { answer.landmark_id != asked.landmark_id })
-      and (old db).calendar.row(asked.landmark_id) is some(landmark)
+      and (old db).landmark_for(was, asked.landmark_id) is some(landmark)
       and landmark.name == asked.name
       and not landmark.is_withdrawn
       and (response.reply is :dont_know or estimate.replies_to(landmark.timing).has(response.reply))
@@ -120,12 +120,14 @@ pub fn submitting(user: User, edit db: State, edit tx: Tx, seen: Seen<Basis>) {
 pub fn approving(user: User, edit db: State, edit tx: Tx, seen: Seen<Basis>) {
   spec shown = seen.value
 
-  // What's approved is what the supervisor was shown: the same person, years, answers and months.
+  // What's approved is what the supervisor was shown: the same person, years, family events,
+  // answers, gaps and months.
   claim if succeeds {
     db.file(shown.id) is some(file)
       and file.stage is :approved(approval)
       and file.details == shown.details
       and file.range == shown.range
+      and file.family_events == shown.family_events
       and approval.clues == shown.clues
       and approval.months == shown.best_months
   }
@@ -162,6 +164,7 @@ spec fn is_as_shown(db: State, file: CaseFile, shown: Basis) -> Bool {
   shown.revision == file.history.size
     and shown.details == file.details
     and shown.range == file.range
+    and shown.family_events == file.family_events
     and shown.clues == db.clues_for(file)
     and shown.best_months == estimate.best_months(file.range, shown.clues)
 }

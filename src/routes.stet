@@ -7,6 +7,7 @@ import ./calendar
 import ./case_list
 import ./cases
 import ./example_calendar
+import ./family
 import ./interview
 import ./people
 import ./reset
@@ -27,6 +28,7 @@ pub fn add(edit router: backend.Router) {
   case_list.add_routes(edit router)
   cases.add_routes(edit router)
   example_calendar.add_routes(edit router)
+  family.add_routes(edit router)
   interview.add_routes(edit router)
   people.add_routes(edit router)
   reset.add_routes(edit router)

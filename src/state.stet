@@ -7,6 +7,7 @@ import server/saved_state
 import server/store
 import ../share/case_details { Status }
 import ../share/estimate { Clue }
+import ../share/family_events { FamilyEvent }
 import ../share/landmarks { Landmark }
 import ../share/months
 import ./case_file { Account, Answer, CaseFile }
@@ -40,23 +41,48 @@ pub data CalendarIndexes { name: store.Index<Text> }
 // any change that would leave two in use.
 pub CalendarIndexes is store.Indexes<Text, Landmark> {
   fn add_keys(edit self, _id: Text, landmark: Landmark) {
-    if not landmark.is_withdrawn { @name.add_unique(unicode.name_key(ink_of(landmark.name))) }
+    if not landmark.is_withdrawn { @name.add_unique(name_key(landmark.name)) }
   }
 }
+
+// Two names are the same if their keys are.
+pub fn name_key(name: Str) -> Text { unicode.name_key(ink_of(name)) }
 
 // Text that's pasted often brings spaces of other kinds, and characters that can't be seen.
 fn ink_of(name: Str) -> Text {
   unicode.split_where(name, char => char.is_space() or unicode.is_default_ignorable(char)).join("")
 }
 
-// A case's answers, with the dates that the calendar has today.
+pub fn State.calendar_uses(self, name: Str) -> Bool {
+  @calendar.find(it => it.name, name_key(name)) is not none
+}
+
+// Whether another of the case's family events is in use under this one's name.
+pub fn has_namesake(file: CaseFile, event: FamilyEvent) -> Bool {
+  wanted = name_key(event.name)
+  file.family_events.any(
+    other => other.id != event.id and not other.is_withdrawn and name_key(other.name) == wanted
+  )
+}
+
+// All that a case can ask about: the calendar, and its own family events.
+pub fn State.landmarks_for(self, file: CaseFile) -> List<Landmark> {
+  @calendar.all().values() + file.family_events.map(event => event.landmark())
+}
+
+pub fn State.landmark_for(self, file: CaseFile, id: Str) -> Landmark? {
+  if family_events.with_id(file.family_events, id) is some(event) { return event.landmark() }
+  @calendar.get(id)
+}
+
+// A case's answers, with the dates that their events have today.
 pub fn State.clues_for(self, file: CaseFile) -> List<Clue> {
   claim result.size == file.answers.size and every i, answer in file.answers {
     result[i].reply == answer.reply
       and result[i].remark == answer.remark
       and result[i].gap == answer.gap
       and result[i].is_gap_unknown == answer.is_gap_unknown
-      and @calendar.get(answer.landmark_id) == result[i].landmark
+      and @landmark_for(file, answer.landmark_id) == result[i].landmark
   }
 
   // An answer is shown under the name that it was asked by, or else with a note of that name.
@@ -69,7 +95,7 @@ pub fn State.clues_for(self, file: CaseFile) -> List<Clue> {
   }
 
   file.answers.map(answer => {
-    landmark = @calendar.get(answer.landmark_id) else panic("a landmark is never deleted")
+    landmark = @landmark_for(file, answer.landmark_id) else panic("a landmark is never deleted")
     asked_as = answer.earlier_name(landmark)
     Answer { reply, remark, gap, is_gap_unknown, .. } = answer
     Clue { landmark, reply, remark, asked_as, gap, is_gap_unknown }
@@ -274,11 +300,11 @@ pub State is saved_state.Stored {
     kept_interviewer = tx.keeps_rule("an answer says who saved it", answers_are_signed)
     proved require kept_interviewer
 
-    wording_is_kept = all_new_answers(cases, before.cases, (_, replaced, answer) => {
+    wording_is_kept = all_new_answers(cases, before.cases, (file, replaced, answer) => {
       if replaced is some(was) and was.reply == answer.reply {
         answer.asked_as == was.asked_as
       } else {
-        answer.asked_as == calendar.get(answer.landmark_id)?.name
+        answer.asked_as == after.landmark_for(file, answer.landmark_id)?.name
       }
     })
 
@@ -296,6 +322,28 @@ pub State is saved_state.Stored {
     kept_shrugs =
       tx.keeps_rule("a follow-up's don't know lasts as long as the reply", shrugs_are_kept)
     proved require kept_shrugs
+
+    family_events_stay = cases.all_changes(before.cases, (_, old_row, new_row) => {
+      (some(was), some(now)) = (old_row, new_row) else return true
+      inside(now).family_events
+        .map(it => it.id)
+        .starts_with(inside(was).family_events.map(it => it.id))
+    })
+
+    kept_family = tx.keeps_rule("a family event is never deleted", family_events_stay)
+    proved require kept_family
+
+    // This only looks at cases that change, so it never blocks a change to the calendar.
+    names_are_free = cases.all_changes(before.cases, (_, old_row, new_row) => {
+      file = inside(new_row else return true)
+      file.family_events.all(event => {
+        event.is_withdrawn
+          or (old_row is some(was) and had_its_name(inside(was), event))
+          or not (after.calendar_uses(event.name) or has_namesake(file, event))
+      })
+    })
+
+    tx.guard_rule("a family event takes no name that's in use", names_are_free)
 
     registrars_are_kept = cases.all_changes(before.cases, (_, old_row, new_row) => {
       now = new_row else return true
@@ -338,7 +386,8 @@ pub State is saved_state.Stored {
         or (old_row is some(was) and not before.replies_suit(inside(was)))
     })
 
-    kept_replies = checks.keeps_rule("each reply suits a question in the calendar", replies_suit)
+    kept_replies =
+      checks.keeps_rule("each reply suits a question that its case can ask", replies_suit)
     proved require kept_replies
 
     gaps_suit = stays_true(cases, before.cases, file => {
@@ -387,11 +436,16 @@ inline fn all_new_answers(
   })
 }
 
+fn had_its_name(earlier: CaseFile, event: FamilyEvent) -> Bool {
+  was = family_events.with_id(earlier.family_events, event.id) else return false
+  not was.is_withdrawn and (was.name == event.name or name_key(was.name) == name_key(event.name))
+}
+
 type Cases = store.Table<Text, Private<CaseFile>>
 
 fn State.replies_suit(self, file: CaseFile) -> Bool {
   file.answers.all(answer => {
-    @calendar.get(answer.landmark_id) is some(landmark)
+    @landmark_for(file, answer.landmark_id) is some(landmark)
       and (answer.reply is :dont_know or estimate.replies_to(landmark.timing).has(answer.reply))
   })
 }

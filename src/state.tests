@@ -11,6 +11,13 @@ const today = Moment.epoch() + 24h * 365 * 57
 const harvest = season("harvest", 10, 0)
 const flood = event("flood", "1978-08", "1978-09")
 
+const wedding = FamilyEvent {
+  id: "wedding",
+  name: "wedding",
+  dates: span("1976-02", "1976-02"),
+  source: "A card",
+}
+
 // Here a person's name is the same as their id, and nobody has an address.
 fn account_of(who: Str) -> Account { Account { id: who, email: "" } }
 
@@ -256,12 +263,13 @@ test "a case that was sent is kept, and shows that it was" {
 test "only its registrar changes a case's evidence, and not while it's waiting" {
   rule = "only its registrar changes a case's evidence, and not while it's waiting"
   var changed = case_at(:waiting)
-  match each(0..3) {
+  match each(0..4) {
     0 => changed.details.name = "Rina"
     1 => {
       changed.details.latest_year = 1975
       changed.range = span("1975-01", "1975-12")
     }
+    2 => changed.family_events.push(wedding)
     else => changed.answers.push(said(:during, "flood"))
   }
 
@@ -287,11 +295,13 @@ test "each change but a further answer adds to the history" {
   expect saving_as_it_is("sue", :interviewing, changed, owner: "bo") == rule
   changed.answers.push(said(:after, "flood"))
   expect saving_as_it_is("ann", :interviewing, changed) is none
-  match each(0..5) {
+  match each(0..7) {
     0 => changed.details.name = "Rina"
     1 => changed.answers[0].reply = :during
     2 => changed.answers[0].remark = "She was sure."
     3 => _ = changed.answers.remove(0)
+    4 => changed.family_events.push(wedding)
+    5 => changed.answers[0].is_gap_unknown = true
     else => changed.stage = :waiting
   }
 
@@ -372,6 +382,34 @@ fn replacing(was: Answer, now: Answer) -> Text? {
   editing(CaseFile { ..case_at(:interviewing), answers: [was] }, file => { file.answers = [now] })
 }
 
+test "a family event is never deleted" {
+  file = CaseFile { ..case_at(:interviewing), family_events: [wedding] }
+  expect editing(file, it => { it.family_events[0].is_withdrawn = true }) is none
+  expect editing(file, it => it.family_events.clear()) == "a family event is never deleted"
+  expect editing(file, it => { it.family_events[0].id = "other" })
+    == "a family event is never deleted"
+}
+
+test "a family event takes no name that's in use" {
+  rule = "a family event takes no name that's in use"
+  file = CaseFile { ..case_at(:interviewing), family_events: [wedding] }
+  twin = FamilyEvent { ..wedding, id: "twin", name: each("Wedding", "FLOOD") }
+  expect editing(file, it => it.family_events.push(copy twin)) == rule
+  expect editing(file, it => { it.family_events[0].name = "harvest" }) == rule
+
+  dormant = CaseFile {
+    ..file,
+    family_events: [wedding, FamilyEvent { ..twin, is_withdrawn: true }],
+  }
+
+  expect editing(dormant, it => { it.family_events[1].is_withdrawn = false }) == rule
+  expect refusal(
+    "sue",
+    db => db.calendar.put("Wedding", season("Wedding", 1, 2)),
+    interviewing: file,
+  ) is none
+}
+
 test "a case lists each registrar it has left" {
   (rule, file) = ("a case lists each registrar it has left", case_at(:interviewing))
   expect saving("sue", :interviewing, file, owner: "bo") == rule
@@ -417,8 +455,8 @@ test "a case that has been sent has an answer" {
     == "a case that has been sent has an answer"
 }
 
-test "each reply suits a question in the calendar" {
-  rule = "each reply suits a question in the calendar"
+test "each reply suits a question that its case can ask" {
+  rule = "each reply suits a question that its case can ask"
   expect answering(each(:before, :during, :after, :dont_know), "flood") is none
   expect answering(:not_during, "flood") == rule
   expect answering(:dont_know, "no such id") == rule

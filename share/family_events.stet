@@ -1,0 +1,40 @@
+// A family event is a dated event that belongs to one case, such as a brother's birth.
+import ./landmark_details { EventDates }
+import ./landmarks { Landmark, LandmarkName }
+import ./months { Span }
+
+pub type Source = Text
+  where not it.is_blank() and it.char_count() <= 200,
+    "Say where the date comes from, in up to 200 characters."
+
+pub data FamilyEvent {
+  key id: Text,
+  name: LandmarkName,
+  dates: Span,
+  source: Source,
+  is_withdrawn: Bool = false,
+}
+
+// It's asked about just as an event in the calendar is, with its source for a reminder.
+pub fn FamilyEvent.landmark(self) -> Landmark {
+  Landmark {
+    id: @id,
+    name: @name,
+    cue: @source,
+    timing: :event(@dates),
+    is_withdrawn: @is_withdrawn,
+  }
+}
+
+pub fn with_id(events: [FamilyEvent], id: Str) -> read FamilyEvent? {
+  from events
+
+  events.first_where(event => event.id == id)
+}
+
+// A family event as a registrar enters it.
+pub data FamilyDetails { name: LandmarkName, dates: EventDates, source: Source }
+
+pub fn FamilyEvent.details(self) -> FamilyDetails {
+  FamilyDetails { name: @name, dates: EventDates.of_span(@dates), source: @source }
+}

@@ -1,0 +1,89 @@
+// A case's family events. They're saved inside the case, so nothing else can see them.
+import calls { Edit, Seen }
+import server/backend { Tx, User }
+import ../share/family_events { FamilyDetails, FamilyEvent }
+import ./access
+import ./calendar
+import ./case_file { CaseFile }
+import ./cases { quoted }
+import ./state { State }
+
+export mutation add(user: User, edit db: State, edit tx: Tx, id: Text, details: FamilyDetails) {
+  var case = access.case_to(:work_on, db, user, id)
+  dates = calendar.span_of(details.dates, tx.now)
+  event = FamilyEvent { id: tx.new_id(), name: details.name, dates, source: details.source }
+  if db.landmark_for(case.file, event.id) is not none { panic("a new id is already in use") }
+  check_name(db, case.file, event)
+  what = "Added {in_full(event)}"
+  case.file.family_events.push(event)
+  cases.save_step(edit db, tx, case, what)
+}
+
+export mutation correct(
+  user: User,
+  edit db: State,
+  edit tx: Tx,
+  id: Text,
+  event_id: Text,
+  change: Edit<FamilyDetails>,
+) -> FamilyDetails {
+  var case = access.case_to(:work_on, db, user, id)
+  (position, was) = find(case.file, event_id)
+  details = change.over(was.details())
+  dates = calendar.span_of(details.dates, tx.now)
+  now = FamilyEvent { ..was, name: details.name, dates, source: details.source }
+  if now == was { return was.details() }
+
+  // If the calendar has since taken its name, its dates and source can still be corrected.
+  if state.name_key(now.name) != state.name_key(was.name) { check_name(db, case.file, now) }
+  changes = cases.differences([
+    ("name", quoted(was.name), quoted(now.name)),
+    ("dates", was.dates.label(), now.dates.label()),
+    ("source", quoted(was.source), quoted(now.source)),
+  ])
+
+  case.file.family_events[position] = now
+  cases.save_step(edit db, tx, case, "Corrected the family event {quoted(was.name)}: {changes}")
+  now.details()
+}
+
+// A family event is never deleted, since an answer or the history may refer to it.
+// allow(mass-assignment): what was seen is only compared.
+export mutation set_withdrawn(
+  user: User,
+  edit db: State,
+  edit tx: Tx,
+  id: Text,
+  seen: Seen<FamilyEvent>,
+  is_withdrawn: Bool,
+) {
+  var case = access.case_to(:work_on, db, user, id)
+  (position, event) = find(case.file, seen.value.id)
+  seen.check_unchanged(event)
+  if event.is_withdrawn == is_withdrawn { return }
+
+  if not is_withdrawn { check_name(db, case.file, event) }
+  case.file.family_events[position].is_withdrawn = is_withdrawn
+  verb = if is_withdrawn { "Withdrew" } else { "Restored" }
+  cases.save_step(edit db, tx, case, "{verb} {in_full(event)}")
+}
+
+fn find(file: CaseFile, event_id: Str) -> (Int, FamilyEvent) {
+  position = file.family_events.find_where(event => event.id == event_id)
+    else fail calls.not_found("That isn't one of this case's family events.")
+  (position, file.family_events[position])
+}
+
+fn check_name(db: State, file: CaseFile, event: FamilyEvent) {
+  if db.calendar_uses(event.name) {
+    fail calls.invalid("The calendar already has “{event.name}”.", field: "name")
+  }
+
+  if state.has_namesake(file, event) {
+    fail calls.invalid("This case already has “{event.name}”.", field: "name")
+  }
+}
+
+fn in_full(event: FamilyEvent) -> Text {
+  "the family event {quoted(event.name)}, {event.dates.label()}, with the source {quoted(event.source)}"
+}
