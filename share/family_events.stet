@@ -38,3 +38,8 @@ pub data FamilyDetails { name: LandmarkName, dates: EventDates, source: Source }
 pub fn FamilyEvent.details(self) -> FamilyDetails {
   FamilyDetails { name: @name, dates: EventDates.of_span(@dates), source: @source }
 }
+
+// How a question or an answer is labeled, if it's about one of these.
+pub fn label_for(events: [FamilyEvent], landmark: Landmark) -> Text? {
+  "Family event · Source: {(try with_id(events, landmark.id)).source}"
+}

@@ -44,6 +44,7 @@ pub data Seal {
   corrected_since: List<Text>,
 }
 
+// `shared_names` are those of the family events whose names the calendar has since taken.
 pub data CaseView {
   basis: Basis,
   number: Int,
@@ -54,6 +55,7 @@ pub data CaseView {
   seal: Seal?,
   next_question: Landmark?,
   follow_up: Clue?,
+  shared_names: List<Text>,
   history: List<HistoryLine>,
   allowed: List<Action>,
 }
@@ -108,6 +110,9 @@ pub fn CaseView.new(db: State, user: User, case: Case) -> CaseView {
       none
     },
     next_question,
+    shared_names: file.family_events
+      .filter(event => not event.is_withdrawn and db.calendar_uses(event.name))
+      .map(event => Text(event.name)),
     basis: shown,
     history: file.history.map(step => HistoryLine {
       at: step.at,

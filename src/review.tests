@@ -1,12 +1,14 @@
 import tasks
 import server/scenarios { TestClient, kill, start }
 import ../share/case_details { Status }
-import ../share/estimate { event }
+import ../share/estimate { Clue, event }
+import ../share/gaps { years }
 import ../share/landmark_details { Details }
 import ../share/months { span }
 import ./account { registrar }
 import ./calendar { correct_to, named, withdraw }
 import ./cases { as_seen, born_between, estimate_of, look }
+import ./family { add_event, dated }
 import ./interview { Response, answer, following_up, play_with_case }
 import ./people { invited }
 
@@ -115,11 +117,14 @@ test "a supervisor can't approve what has changed since they looked" with scenar
 
 test "an approval is refused if any part of what was shown isn't the case's" with scenarios {
   play_with_case((boss, ann, id) => {
+    add_event(ann, id, dated("the wedding", "1974-02"))
     interview_and_submit(ann, id)
     real = look(boss, id).basis
     for shown in [
       Basis { ..real, details: born_between(1975, 1984, "Asha Roy") },
       Basis { ..real, range: span("1970-01", "1984-12") },
+      Basis { ..real, family_events: [] },
+      Basis { ..real, clues: [Clue { ..real.clues[0], gap: years(1) }] + real.clues[1..] },
       Basis { ..real, clues: real.clues[1..] },
       Basis { ..real, best_months: real.best_months[1..] },
       Basis { ..real, revision: real.revision - 1 },

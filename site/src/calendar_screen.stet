@@ -8,7 +8,7 @@ import ../../share/months
 import ../../src/account
 import ../../src/calendar
 import ../../src/example_calendar
-import ./landmark_forms { CorrectionDialog, NewLandmarkDialog }
+import ./landmark_forms { CorrectionDialog, EditButton, NewLandmarkDialog }
 import ./layout { Shell }
 import ./year_coverage { YearCoverage }
 
@@ -143,10 +143,4 @@ view Title(name: Str, cue: Str, is_withdrawn: Bool) {
     if is_withdrawn { " " <span class="badge">"Withdrawn"</span> }
     if not cue.is_blank() { <small class="subline">{cue}</small> }
   </div>
-}
-
-view EditButton(name: Str, ...button) {
-  <button class="ghost icon" aria-label="Edit {name}" data-tip="Correct or withdraw" ...>
-    <Icon name={icons.pencil}/>
-  </button>
 }

@@ -7,6 +7,7 @@ import ./approval_card { ApprovalCard }
 import ./author_name { AuthorName }
 import ./case_actions { CaseActions }
 import ./estimate_card { EstimateCard }
+import ./family_list { FamilySection }
 import ./layout { Shell }
 import ./question_card { QuestionCard }
 import ./review_card { ReviewCard }
@@ -31,6 +32,12 @@ view CaseScreen(id: Text) at "/cases/{id}" in Shell {
     if @case.seal is some(seal) { <ApprovalCard seal={seal}/> }
   </div>
   <Timeline case={@case}/>
+
+  // While a case is waiting, the review lists them.
+  if @case.allowed.has(:work_on)
+      or (@case.status is not :waiting and not @case.basis.family_events.is_empty()) {
+    <FamilySection case={@case}/>
+  }
   <History lines={@case.history}/>
 }
 

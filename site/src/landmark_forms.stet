@@ -1,9 +1,10 @@
 // The dialogs in which a supervisor adds, corrects or withdraws an event or a season.
 import calls
 import editing { Draft }
+import icons { Icon }
 import widgets/dialog
 import ../../share/landmark_details { Details, EventDates, Listing }
-import ../../share/landmarks { Landmark }
+import ../../share/landmarks { Landmark, LandmarkName }
 import ../../share/months { MonthOfYear }
 import ../../src/calendar
 import ./layout { Field }
@@ -77,18 +78,10 @@ pub view CorrectionDialog(landmark: Landmark, on.close) {
 view LandmarkFields(edit details: Draft<Details>) {
   live is_event = @details.dates.event.is_on()
 
-  <div>
-    <label>
-      "Name"
-      <input
-        value={edit @details.name}
-        required
-        autofocus
-        placeholder={if @is_event { "the great flood" } else { "the rice harvest" }}
-      />
-    </label>
-    <small class="subline">"Write it so that it ends the question “Was the birth during …?”"</small>
-  </div>
+  <NameField
+    name={edit @details.name}
+    example={if @is_event { "the great flood" } else { "the rice harvest" }}
+  />
   if @is_event {
     <EventFields dates={edit @details.dates.event}/>
   } else if @details.dates.season.is_on() {
@@ -106,7 +99,14 @@ view LandmarkFields(edit details: Draft<Details>) {
   </label>
 }
 
-view EventFields(edit dates: Draft<EventDates>) {
+pub view NameField(edit name: Draft<LandmarkName>, example: Str) {
+  <div>
+    <label>"Name" <input value={edit @name} required autofocus placeholder={example}/></label>
+    <small class="subline">"Write it so that it ends the question “Was the birth during …?”"</small>
+  </div>
+}
+
+pub view EventFields(edit dates: Draft<EventDates>) {
   <div class="field-pair">
     <MonthField label="Month" month={edit @dates.start.of_year}/>
     <Field label="Year" inputmode="numeric" value={edit @dates.start.year} required/>
@@ -130,4 +130,10 @@ view MonthField(label: Str, edit month: Draft<MonthOfYear>) {
       </select>
     </label>
   </div>
+}
+
+pub view EditButton(name: Str, ...button) {
+  <button class="ghost icon" aria-label="Edit {name}" data-tip="Correct or withdraw" ...>
+    <Icon name={icons.pencil}/>
+  </button>
 }

@@ -4,6 +4,7 @@ import icons { Icon }
 import text_search
 import widgets/combobox
 import ../../share/estimate { Clue, Reply }
+import ../../share/family_events { FamilyEvent }
 import ../../share/follow_ups
 import ../../share/gaps { Gap }
 import ../../share/landmarks { Landmark, Note }
@@ -44,7 +45,10 @@ pub view QuestionCard(case: CaseView) {
 
   live is_answered = @held is some(prompt) and prompt.is_answered(case.basis.clues)
   live landmarks = Server.calendar.list()
-  live unasked = (@landmarks else []).filter(it => questions.is_unasked(it, case.basis.clues))
+  live family = case.basis.family_events
+  live unasked = ((@landmarks else []) + @family.map(it => it.landmark())).filter(
+    it => questions.is_unasked(it, case.basis.clues)
+  )
 
   task hold_next {
     restart on case.next_question, case.follow_up
@@ -110,7 +114,11 @@ pub view QuestionCard(case: CaseView) {
       </p>
     }
     if not @unasked.is_empty() {
-      <OtherQuestions unasked={@unasked} on.pick={(@held, @is_begun) = (:question(value), true)}/>
+      <OtherQuestions
+        unasked={@unasked}
+        family={@family}
+        on.pick={(@held, @is_begun) = (:question(value), true)}
+      />
     }
   </section>
 }
@@ -123,6 +131,7 @@ view Overtaken(name: Str, on.next) {
 view QuestionForm(case: CaseView, landmark: Landmark, on.begin) {
   live asked = Asked { landmark_id: landmark.id, name: landmark.name }
   live is_event = landmark.timing is :event(_)
+  live cue = family_events.label_for(case.basis.family_events, landmark) else Text(landmark.cue)
   var gap_draft = Draft<Gap?>.blank()
 
   task drop_gap_for_a_season {
@@ -148,7 +157,7 @@ view QuestionForm(case: CaseView, landmark: Landmark, on.begin) {
     <h2 key={landmark.id} tabindex="-1" autofocus>{questions.wording(landmark)}</h2>
     <p class="cue muted">
       <Icon name={if @is_event { icons.flag } else { icons.sprout }}/>
-      <span>"{landmark.timing.label()}. {landmark.cue}"</span>
+      <span>"{landmark.timing.label()}. {@cue}"</span>
     </p>
 
     // Enter presses a form's first button, and typing a remark mustn't choose an answer.
@@ -220,7 +229,7 @@ view FollowUpForm(case_id: Text, clue: Clue, on.begin) {
 }
 
 // People often offer a memory before they're asked for it.
-view OtherQuestions(unasked: List<Landmark>, on.pick: Landmark) {
+view OtherQuestions(unasked: List<Landmark>, family: List<FamilyEvent>, on.pick: Landmark) {
   var typed = ""
 
   <div class="other-questions">
@@ -235,7 +244,14 @@ view OtherQuestions(unasked: List<Landmark>, on.pick: Landmark) {
         on.pick(value)
       }
     >
-      view row(landmark) { "{landmark.name} ({landmark.timing.label()})" }
+      view row(landmark) {
+        kind = if family_events.with_id(family, landmark.id) is none {
+          ""
+        } else {
+          ", family event"
+        }
+        "{landmark.name} ({landmark.timing.label()}{kind})"
+      }
     </combobox.Combobox>
   </div>
 }

@@ -4,6 +4,7 @@ import ../../share/estimate { Clue, score }
 import ../../share/follow_ups
 import ../../share/months { Month }
 import ../../src/case_view { CaseView }
+import ./family_list { FamilyList }
 
 data Check { is_fine: Bool, text: Text }
 
@@ -11,6 +12,7 @@ pub view ReviewCard(case: CaseView) {
   live checks = [agreement(case), thoroughness(case), room_in_range(case)]
     + gap_doubts(case)
     + case.basis.clues.filter_map(rewording)
+    + case.shared_names.map(shared_name)
 
   <section class="card stack review" aria-label="Review">
     <p class="eyebrow">
@@ -28,6 +30,10 @@ pub view ReviewCard(case: CaseView) {
         </li>
       }
     </ul>
+    if not case.basis.family_events.is_empty() {
+      <h3>"Family events"</h3>
+      <FamilyList case={case}/>
+    }
   </section>
 }
 
@@ -68,6 +74,10 @@ fn gap_doubts(case: CaseView) -> List<Check> {
 fn rewording(clue: Clue) -> Check? {
   asked_as = try clue.asked_as
   doubt("The question about {clue.landmark.name} was asked as “{asked_as}”.")
+}
+
+fn shared_name(name: Text) -> Check {
+  doubt("“{name}” is both a family event and in the calendar, so one memory could have two votes.")
 }
 
 // The range is only the registrar's guess, so an estimate that it cuts short may leave out the

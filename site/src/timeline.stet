@@ -1,6 +1,7 @@
 // The timeline: how many answers each month fits, and under that the months that each answer fits.
 import icons { Icon }
 import ../../share/estimate { Clue, Verdict }
+import ../../share/family_events
 import ../../share/gaps
 import ../../share/months { Span }
 import ../../src/case_view { CaseView }
@@ -84,6 +85,7 @@ view Scores(case: CaseView, window: Span) {
 
 view ClueLane(case: CaseView, clue: Clue, window: Span) {
   live verdict = clue.verdict(case.basis.best_months)
+  live family_label = family_events.label_for(case.basis.family_events, clue.landmark)
 
   <div
     class="lane clue"
@@ -95,6 +97,7 @@ view ClueLane(case: CaseView, clue: Clue, window: Span) {
         <strong>{statement(clue)}</strong>
         if clue.asked_as is some(name) { <small class="asked-as">"asked as “{name}”"</small> }
         <small class="subline">{clue.landmark.timing.label()}</small>
+        if @family_label is some(label) { <small class="subline">{label}</small> }
         if clue.is_gap_unknown and clue.gap is none {
           <small class="subline">"How long {clue.reply.name}: don't know"</small>
         }
@@ -114,10 +117,12 @@ view ClueLane(case: CaseView, clue: Clue, window: Span) {
       }
       if not clue.counts() {
         <small class="uncounted">
-          if clue.landmark.is_withdrawn {
+          if not clue.landmark.is_withdrawn {
+            "Not counted"
+          } else if @family_label is none {
             "Withdrawn from the calendar, so not counted"
           } else {
-            "Not counted"
+            "Withdrawn, so not counted"
           }
         </small>
       } else if clue.landmark.timing is :event(dates) {

@@ -1,0 +1,141 @@
+// Family events, as a registrar keeps them and a supervisor reviews them.
+import test_tabs { css }
+import server/scenarios { wait }
+import ../share/estimate { event }
+import ../share/gaps { years }
+import ./calendar { add_landmark, correct_to, withdraw }
+import ./cases { as_seen, look, open_case }
+import ./example_calendar { play_with_example_case }
+import ./family {
+  add_event, answer_about_event, brother, certificate, correcting, dated, withdrawing,
+}
+import ./follow_ups_page { warnings }
+import ./gaps_page { has_a_gap }
+import ./interview { answer, change_first }
+import ./interview_page { question, shown_estimate }
+import ./review
+
+with scenarios, test_tabs
+
+test "a family event becomes the first question, and its answer follows its corrections" {
+  play_with_example_case((_, ann, id) => {
+    tab = ann.open_tab("/cases/{id}")
+    tab.click("Add a family event")
+    tab.type("Name", "The Great  Flood")
+    tab.type("Month", "March")
+    tab.type("Year", "1980")
+    tab.type("Source", " ")
+    tab.click("Add")
+    expect tab.has_text(css("dialog"), "Say where the date comes from")
+    tab.type("Source", certificate)
+    tab.click("Add")
+    expect tab.has_text(css("dialog"), "The calendar already has")
+    tab.type("Name", brother)
+    tab.click("Add")
+    expect question(tab) == "Was the birth before, during or after her brother's birth?"
+    expect tab.is_visible("Mar 1980. Family event · Source: {certificate}")
+
+    tab.click(has_a_gap)
+    tab.type("How many", "2")
+    tab.click("After")
+    expect shown_estimate(tab) == ["Mar 1982 – Mar 1983"]
+    expect tab.texts(css(".clue strong, .clue small")) == [
+      "After her brother's birth, by 2 years",
+      "Mar 1980",
+      "Family event · Source: {certificate}",
+    ]
+
+    tab.click("Edit {brother}")
+    tab.type("Year", "1981")
+    tab.click("Save")
+    expect shown_estimate(tab) == ["Mar 1983 – Mar 1984"]
+    expect tab.has_text(css(".history"), "the dates from Mar 1980 to Mar 1981")
+    for (verb, estimate) in [
+      ("Withdraw", "Jan 1975 – Dec 1984"),
+      ("Restore", "Mar 1983 – Mar 1984"),
+    ] {
+      tab.click("Edit {brother}")
+      tab.click(verb)
+      expect shown_estimate(tab) == [estimate]
+      expect tab.is_visible("Withdrawn, so not counted") == (verb == "Withdraw")
+    }
+
+    for address in ["/calendar", "/cases/{open_case(ann)}"] {
+      tab.visit(address)
+      expect not tab.has_text(css("main"), brother) and not tab.has_text(css("main"), "Her brother")
+    }
+  })
+}
+
+test "a family event is found by a search, and is followed up" {
+  play_with_example_case((_, ann, id) => {
+    add_event(ann, id, dated("the wedding", "1982-04"))
+    tab = ann.open_tab("/cases/{id}")
+    tab.type("Ask about something else", "wedd")
+    tab.click("the wedding (Apr 1982, family event)")
+    tab.click("After")
+    answer(ann, id, "the ferry disaster", :during)
+    wait(15s)
+    expect question(tab) == "How long after the wedding ended was the birth?"
+    tab.type("How many", "1")
+    tab.type("Completed", "months")
+    tab.click("Save the gap")
+    expect tab.is_visible("After the wedding, by 1 month") and tab.is_visible("May 1982")
+  })
+}
+
+test "a gap and a family event are locked once sent, reviewed, and fixed by the approval" {
+  play_with_example_case((boss, ann, id) => {
+    answer(ann, id, "the great flood", :before, gap: years(2))
+    add_event(ann, id, dated(brother, "1980-03"))
+    ann.send(Server.review.submit(as_seen(ann, id)))
+    expect change_first(ann, id, :before, years(3)) fails e and e.kind is :forbidden
+    expect add_event(ann, id, dated("the move", "1981-03")) fails e and e.kind is :forbidden
+    expect ann.send(correcting(ann, id, dated(brother, "1981-03"))) fails e and e.kind is :forbidden
+    expect ann.send(withdrawing(ann, id)) fails e and e.kind is :forbidden
+
+    listed = ["Mar 1980 · Source: {certificate}"]
+    office = boss.open_tab("/cases/{id}")
+    expect office.texts(css(".review .family-events small")) == listed
+    office.click("Approve")
+    correct_to(boss, event("the great flood", "1980-08", "1980-09"))
+    office.click("Approve for good")
+    expect office.has_text(css("body"), "has changed since") and look(ann, id).status is :waiting
+    office.click("Approve")
+    office.click("Approve for good")
+    correct_to(boss, event("the great flood", "1979-08", "1979-09"))
+
+    desk = ann.open_tab("/cases/{id}")
+    expect desk.is_visible("Approved estimate") and shown_estimate(desk) == ["Aug 1977 – Aug 1978"]
+    expect desk.is_visible("Before the great flood, by 2 years")
+    expect desk.texts(css(".family-events small")) == listed
+    expect not desk.is_visible("Edit {brother}") and not desk.is_visible("Add a family event")
+    expect ann.send(withdrawing(ann, id)) fails e and e.kind is :forbidden
+  })
+}
+
+test "if the calendar takes a family event's name, both count, and the review warns of it" {
+  play_with_example_case((boss, ann, id) => {
+    add_event(ann, id, dated("the wedding", "1980-03"))
+    answer_about_event(ann, id, :after)
+    add_landmark(boss, event("The Wedding", "1981-07", "1981-07"))
+    answer(ann, id, "The Wedding", :before)
+    expect shown_estimate(ann.open_tab("/cases/{id}")) == ["Mar 1980 – Jul 1981"]
+    warning = "“the wedding” is both a family event and in the calendar, so one memory could have two votes."
+    expect warnings(boss, ann, id).has(warning)
+    if each(true, false) { withdraw(boss, "The Wedding") } else { ann.send(withdrawing(ann, id)) }
+    expect not warnings(boss, ann, id).has(warning)
+  })
+}
+
+test "an approved case that rests on a family event opens, and isn't said to be corrected" {
+  play_with_example_case((boss, ann, id) => {
+    add_event(ann, id, dated(brother, "1980-03"))
+    answer_about_event(ann, id, :during)
+    ann.send(Server.review.submit(as_seen(ann, id)))
+    boss.send(Server.review.approve(as_seen(boss, id)))
+    tab = ann.open_tab("/cases/{id}")
+    expect tab.is_visible("March 1980") and tab.is_visible("Family event · Source: {certificate}")
+    expect not tab.has_text(css(".seal"), "has since changed")
+  })
+}
