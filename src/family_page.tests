@@ -1,6 +1,6 @@
 // Family events, as a registrar keeps them and a supervisor reviews them.
 import test_tabs { css }
-import server/scenarios { wait }
+import server/scenarios
 import ../share/estimate { event }
 import ../share/gaps { years }
 import ./calendar { add_landmark, correct_to, withdraw }
@@ -70,17 +70,18 @@ test "a family event becomes the first question, and its answer follows its corr
 test "a family event is found by a search, and is followed up" {
   play_with_example_case((_, ann, id) => {
     add_event(ann, id, dated("the wedding", "1982-04"))
+    answer(ann, id, "the ferry disaster", :during)
     tab = ann.open_tab("/cases/{id}")
     tab.type("Ask about something else", "wedd")
     tab.click("the wedding (Apr 1982, family event)")
     tab.click("After")
-    answer(ann, id, "the ferry disaster", :during)
-    wait(15s)
     expect question(tab) == "How long after the wedding ended was the birth?"
     tab.type("How many", "1")
-    tab.type("Completed", "months")
+    tab.type("Counted in", "completed months")
     tab.click("Save the gap")
     expect tab.is_visible("After the wedding, by 1 month") and tab.is_visible("May 1982")
+    tab.click("Send for approval")
+    expect look(ann, id).status is :waiting
   })
 }
 

@@ -40,7 +40,7 @@ test "a gap is given with an answer, and the timeline words it and draws its mon
     tab.click("Change the answer about the great flood")
     tab.type("How many", "3")
     tab.type("Up to (optional)", "")
-    tab.type("Completed", "months")
+    tab.type("Counted in", "completed months")
     tab.click("Save")
     expect shown_estimate(tab) == ["Apr – May 1979"]
   })

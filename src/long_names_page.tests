@@ -3,9 +3,12 @@ import calls { Edit }
 import test_tabs { BrowserTab, css }
 import server/scenarios { TestClient }
 import ../share/case_details { CaseDetails, PersonName }
+import ../share/family_events { Source }
 import ../share/landmarks { LandmarkName }
 import ./calendar { reword }
 import ./cases { as_seen, born_between, open_case }
+import ./family { add_event, dated }
+import ./gaps_page { has_a_gap }
 import ./interview { answer, play_with_case }
 import ./people
 import ./review { Reason }
@@ -97,6 +100,38 @@ test "the longest name of every kind fits each screen and dialog that shows it" 
       found += overflows(tab, button)
     }
 
+    expect found.join(", ") == ""
+  })
+}
+
+test "the longest family event and gap fit the case, its dialogs, its follow-up and its review" {
+  set_time_limit(3m)
+  play_with_case((boss, ann, id) => {
+    name = LandmarkName.of("W".repeat(80)) else panic("not a name")
+    source = Source.of("W".repeat(200)) else panic("not a source")
+    add_event(ann, id, dated(name, "1980-03", source: source))
+    tab = ann.open_tab("/cases/{id}")
+    tab.click(has_a_gap)
+    var found = overflows(tab, "the question")
+    tab.click(has_a_gap)
+    tab.click("After")
+    answer(ann, id, "the election", :during)
+    reword(boss, "the fire", to: name)
+    tab.reload()
+    expect tab.is_visible("Save the gap")
+    found += overflows(tab, "the follow-up")
+    tab.type("How many", "10")
+    tab.type("Up to (optional)", "99")
+    tab.click("Save the gap")
+    for button in ["Add a family event", "Edit {name}", "Change the answer about {name}"] {
+      tab.click(button)
+      found += overflows(tab, button)
+      tab.click("Cancel")
+    }
+
+    tab.click("Send for approval")
+    expect tab.has_text(css(".review"), source)
+    found += overflows(tab, "the review")
     expect found.join(", ") == ""
   })
 }

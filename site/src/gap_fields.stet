@@ -24,9 +24,9 @@ pub view GapFields(edit gap: Draft<Gap?>) {
       value={edit @gap.highest}
     />
     <label>
-      "Completed"
+      "Counted in"
       <select value={edit @gap.unit}>
-        for unit in Unit.all { <option value={unit.name}>{unit.name}</option> }
+        for unit in Unit.all { <option value={unit.name}>"completed {unit.name}"</option> }
       </select>
     </label>
   </div>
