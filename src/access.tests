@@ -5,11 +5,15 @@ import server/scenarios { TestClient, anonymous }
 import server/two_worlds
 import ../share/case_details { PersonName }
 import ../share/estimate { Reply, event }
+import ../share/family_events { FamilyDetails }
 import ../share/gaps { years }
+import ../share/landmark_details { EventDates }
+import ../share/months { span }
 import ./account { registrar, signed_in, supervisor }
 import ./calendar { correct_to, named, withdraw }
 import ./case_view { Basis }
-import ./cases { as_seen, born_between, open_case }
+import ./cases { as_seen, born_between, look, open_case }
+import ./family { add_event, answer_about_event, correcting, dated, withdrawing }
 import ./interview { Response, answer, answering, following_up, play_with_calendar }
 import ./main { play }
 import ./people { invited }
@@ -28,9 +32,9 @@ test "each route keeps users apart" {
   ])
 }
 
-// Each seed takes over a minute, so this tries two of the 128.
+// Each seed takes some minutes, so this tries two of the 128.
 test "no request breaks a rule or panics" {
-  set_time_limit(10m)
+  set_time_limit(40m)
   request_search.run(play_with_calendar, each(0, 1), set_up_users)
 }
 
@@ -56,8 +60,8 @@ test "another registrar can't tell whom a case is about, or what its years are" 
     (ann, bo) = (registrar("ann"), registrar("bo"))
     id = open_case(ann)
     (guess, saved) = (as_seen(ann, id), born_between(1975, 1984))
-    correcting = Server.cases.correct(id, Edit.of(saved, born_between(1960, 1990, "Asha Roy")))
-    _ = worlds.secretly(owner: ann, outsiders: [bo, anonymous()], () => ann.post_call(correcting))
+    widening = Server.cases.correct(id, Edit.of(saved, born_between(1960, 1990, "Asha Roy")))
+    _ = worlds.secretly(owner: ann, outsiders: [bo, anonymous()], () => ann.post_call(widening))
     try_to_move(bo, guess)
   })
 }
@@ -69,6 +73,17 @@ test "another registrar can't tell that a question has been answered" {
     id = open_case(ann)
     (guess, recording) = (as_seen(ann, id), answering(ann, id, "the flood", :after))
     _ = worlds.secretly(owner: ann, outsiders: [bo, anonymous()], () => ann.post_call(recording))
+    try_to_move(bo, guess)
+  })
+}
+
+test "another registrar can't tell that a family event has been added" {
+  set_time_limit(5m)
+  two_worlds.run(play_with_calendar, worlds => {
+    (ann, bo) = (registrar("ann"), registrar("bo"))
+    id = open_case(ann)
+    (guess, adding) = (as_seen(ann, id), Server.family.add(id, dated("the wedding", "1976-02")))
+    _ = worlds.secretly(owner: ann, outsiders: [bo, anonymous()], () => ann.post_call(adding))
     try_to_move(bo, guess)
   })
 }
@@ -88,15 +103,21 @@ test "another registrar can't tell whether a case still exists" {
 
 // The guess is right in just one of the two worlds, and the refusals mustn't say which.
 fn try_to_move(outsider: TestClient, guess: Seen<Basis>) {
-  _ = open_case(outsider, "Ravi Sen")
+  own = open_case(outsider, "Ravi Sen")
+  add_event(outsider, own, dated("the wedding", "1976-02"))
+  wedding = look(outsider, own).basis.family_events[0]
   (id, flood, said) = (guess.value.id, named(outsider, "the flood").id, Response { reply: :after })
   _ = outsider.post_call(Server.interview.change(id, flood, Edit.of(said, Response {
     reply: :before,
   })))
 
+  moving = Edit.of(wedding.details(), dated("the wedding", "1977-02"))
+  _ = outsider.post_call(Server.family.correct(id, wedding.id, moving))
   for call in [
+    Server.family.set_withdrawn(id, Seen.of(wedding), true),
     Server.interview.remove(id, flood, Seen.of(said)),
     following_up(outsider, id, "the flood", :after, none),
+    Server.family.add(id, dated("the wedding", "1976-02")),
     Server.review.submit(guess),
     Server.review.take_back(guess),
     Server.review.send_back(guess, "No."),
@@ -155,7 +176,24 @@ fn work_on_cases(owner: TestClient, name: PersonName) {
   owner.send(Server.interview.remove(id, flood, Seen.of(Response { reply: :before })))
   answer(owner, id, "the fire", :after, gap: years(1, highest: 2))
   answer(owner, id, "the election", :before)
+  fire = named(owner, "the fire").id
+  (was, now) = (
+    Response { reply: :after, gap: years(1, highest: 2) },
+    Response { reply: :after, gap: years(1, highest: 3) },
+  )
+  _ = owner.send(Server.interview.change(id, fire, Edit.of(was, now)))
   owner.send(following_up(owner, id, "the election", :before, years(3, highest: 4)))
+  add_event(owner, id, dated("the wedding", "1976-02"))
+  answer_about_event(owner, id, :after)
+  for last in ["1976-03", "1976-02"] {
+    dates = EventDates.of_span(span("1976-02", last))
+    _ = owner.send(correcting(owner, id, FamilyDetails { ..dated("the wedding", last), dates }))
+  }
+
+  for is_withdrawn in [true, false] {
+    owner.send(withdrawing(owner, id, is_withdrawn: is_withdrawn))
+  }
+
   owner.send(Server.review.submit(as_seen(owner, id)))
   owner.send(Server.review.take_back(as_seen(owner, id)))
 }
