@@ -17,6 +17,9 @@ pub data FamilyEvent {
 
 // It's asked about just as an event in the calendar is, with its source for a reminder.
 pub fn FamilyEvent.landmark(self) -> Landmark {
+  claim result.id == @id and result.name == @name and result.is_withdrawn == @is_withdrawn
+  claim result.timing is :event(span) and span == @dates
+
   Landmark {
     id: @id,
     name: @name,

@@ -69,6 +69,18 @@ pub fn next(clues: [Clue], remaining: [Month]) -> Clue? {
   if gap_count(clues) >= enough_gaps { return none }
   var nearest: (Int, Int)? = none  // A position in `clues`, and its distance.
   for i, clue in clues {
+    invariant if nearest is some((at, least)) {
+      0 <= at < i and open_edge(clues[at]) is some(edge) and least == distance(edge, remaining)
+    }
+
+    invariant every j in 0..i {
+      if open_edge(clues[j]) is some(edge) {
+        nearest is some((at, least))
+          and (least < distance(edge, remaining)
+            or (least == distance(edge, remaining) and at <= j))
+      }
+    }
+
     away = distance(open_edge(clue) else continue, remaining)
     if nearest is some((_, least)) and least <= away { continue }
     nearest = (i, away)

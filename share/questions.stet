@@ -89,5 +89,19 @@ pub proof fn months_left_comes_true(range: Span, clues: [Clue], clue: Clue, with
 
   spec fitting =
     remaining.filter(month => allows(clue.landmark.timing, clue.reply, month, gap: clue.gap))
+  prove every month: Month {
+    fitting.has(month) == (remaining.has(month) and clue.fits(month))
+  }
+
+  prove every month: Month {
+    estimate.score(with_it, month)
+      == estimate.score(clues, month) + if clue.fits(month) { 1 } else { 0 }
+  }
+
+  prove fitting.has(fitting[0])
+  prove every month: Month {
+    estimate.best_months(range, with_it).has(month) == fitting.has(month)
+  }
+
   proof same_members_sorted(estimate.best_months(range, with_it), fitting, (a, b) => a < b)
 }

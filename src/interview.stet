@@ -4,7 +4,7 @@ import server/backend { Tx, User }
 import ../share/estimate { Reply }
 import ../share/gaps { Gap }
 import ../share/landmarks { Landmark, Note }
-import ./access { Case }
+import ./access
 import ./account
 import ./case_file { Answer, CaseFile }
 import ./cases
@@ -49,7 +49,10 @@ export mutation change(
   if response == earlier { return response }
 
   landmark = find_landmark(db, case.file, landmark_id)
-  save_change(edit db, tx, case, position, landmark, response)
+  was = case.file.answers[position]
+  what = change_in_words(was, landmark, response)
+  case.file.answers[position] = in_place_of(was, db, tx, landmark, response)
+  cases.save_step(edit db, tx, case, what)
   response
 }
 
@@ -70,23 +73,20 @@ export mutation follow_up(
     fail calls.invalid("That follow-up doesn't suit the answer, which may have just been changed.")
   }
 
-  if earlier.gap is not none or case.file.answers[position].is_gap_unknown {
+  was = case.file.answers[position]
+  if was.gap is not none or was.is_gap_unknown {
     fail calls.invalid("That follow-up already has an answer. You can change it on the timeline.")
   }
 
   response = Response { ..earlier, gap }
-  if gap is not none {
-    save_change(edit db, tx, case, position, landmark, response)
-    return
+  what = if gap is none {
+    "Recorded “Don't know” for how long {reply.name} {subject(was, landmark)}"
+  } else {
+    change_in_words(was, landmark, response)
   }
 
-  was = case.file.answers[position]
-  case.file.answers[position] = Answer {
-    ..in_place_of(was, db, tx, landmark, response),
-    is_gap_unknown: true,
-  }
-
-  what = "Recorded “Don't know” for how long {reply.name} {subject(was, landmark)}"
+  now = in_place_of(was, db, tx, landmark, response)
+  case.file.answers[position] = Answer { ..now, is_gap_unknown: gap is none }
   cases.save_step(edit db, tx, case, what)
 }
 
@@ -122,20 +122,6 @@ fn still_asked(db: State, file: CaseFile, asked: Asked) -> Landmark {
   }
 
   landmark
-}
-
-fn save_change(
-  edit db: State,
-  tx: Tx,
-  take case: Case,
-  position: Int,
-  landmark: Landmark,
-  response: Response,
-) {
-  was = case.file.answers[position]
-  what = "Changed the answer about {subject(was, landmark)} from {quoted(response_in(was))} to {quoted(response)}"
-  case.file.answers[position] = in_place_of(was, db, tx, landmark, response)
-  cases.save_step(edit db, tx, case, what)
 }
 
 // Only a new reply is a new answer to the question as it's now worded, with a follow-up to come.
@@ -174,6 +160,10 @@ fn find_response(file: CaseFile, landmark_id: Str) -> (Int, Response) {
 
 fn response_in(answer: Answer) -> Response {
   Response { reply: answer.reply, remark: answer.remark, gap: answer.gap }
+}
+
+fn change_in_words(was: Answer, landmark: Landmark, now: Response) -> Text {
+  "Changed the answer about {subject(was, landmark)} from {quoted(response_in(was))} to {quoted(now)}"
 }
 
 fn subject(answer: Answer, landmark: Landmark) -> Text {

@@ -1,5 +1,6 @@
 // Proves that a registrar learns nothing about another's case by asking for it, or by trying to
-// change it. Nothing calls this code, and main.stet imports it so that it's proved.
+// change it, and that no case affects another. Nothing calls this code, and main.stet imports it so
+// that it's proved.
 import calls { Edit, Seen }
 import server/backend { Tx, User }
 import server/private_rows { Private }
@@ -61,6 +62,24 @@ pub fn reading_reveals_nothing(
     db.cases.remove(hidden_id)
   }
 
+  after = outcome(() => cases.get(user, db, asked_id))
+  proof_only(identical(before, after))
+}
+
+// Whoever asks for a case, no other case makes a difference to what they get. So a family event
+// never shows in another case, even one of the same registrar's.
+pub fn cases_stand_alone(
+  edit db: State,
+  user: User,
+  asked_id: Text,
+  other_id: Text,
+  take replacement: Private<CaseFile>,
+) -> ProofOnly<Bool> fails nothing {
+  claim result
+
+  if asked_id == other_id { return proof_only(true) }
+  before = outcome(() => cases.get(user, db, asked_id))
+  db.cases.put(other_id, replacement)
   after = outcome(() => cases.get(user, db, asked_id))
   proof_only(identical(before, after))
 }

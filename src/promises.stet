@@ -4,13 +4,16 @@
 import calls { Edit, Seen }
 import server/backend { Tx, User }
 import ../share/case_details { CaseDetails }
-import ../share/estimate
+import ../share/estimate { Reply }
+import ../share/family_events { FamilyDetails, FamilyEvent }
+import ../share/gaps { Gap }
 import ../share/landmarks { LandmarkName }
 import ../share/months
 import ./account
 import ./case_file { Answer, CaseFile }
 import ./case_view { Basis }
 import ./cases
+import ./family
 import ./interview { Asked, Response }
 import ./review
 import ./roles
@@ -88,6 +91,38 @@ pub fn changing(
   interview.change(user, edit db, edit tx, id, landmark_id, edited)
 }
 
+pub fn following_up(
+  user: User,
+  edit db: State,
+  edit tx: Tx,
+  id: Text,
+  asked: Asked,
+  reply: Reply,
+  gap: Gap?,
+) {
+  // The answer that had this reply and no gap gets the gap, or else the "don't know". It keeps its
+  // reply, and so its vote, and the others stay as they were.
+  claim if succeeds {
+    (old db).file(id) is some(was)
+      and db.file(id) is some(now)
+      and now.answers.size == was.answers.size
+      and (any i, answer in was.answers {
+        answer.landmark_id == asked.landmark_id
+          and answer.reply == reply
+          and answer.gap is none
+          and now.answers[i].landmark_id == asked.landmark_id
+          and now.answers[i].reply == reply
+          and now.answers[i].gap == gap
+          and now.answers[i].is_gap_unknown == (gap is none)
+      })
+      and every i, answer in was.answers {
+        answer.landmark_id == asked.landmark_id or now.answers[i] == answer
+      }
+  }
+
+  interview.follow_up(user, edit db, edit tx, id, asked, reply, gap)
+}
+
 pub fn removing(
   user: User,
   edit db: State,
@@ -103,6 +138,48 @@ pub fn removing(
   }
 
   interview.remove(user, edit db, edit tx, id, landmark_id, seen)
+}
+
+pub fn adding_an_event(user: User, edit db: State, edit tx: Tx, id: Text, details: FamilyDetails) {
+  claim touches_only(old db, db, id)
+
+  // It's saved as it was entered, after the case's other family events.
+  claim if succeeds {
+    (old db).file(id) is some(was)
+      and db.file(id) is some(now)
+      and now.family_events.last() is some(event)
+      and now.family_events == was.family_events + [event]
+      and is_as_entered(event, details)
+      and not event.is_withdrawn
+  }
+
+  family.add(user, edit db, edit tx, id, details)
+}
+
+pub fn correcting_an_event(
+  user: User,
+  edit db: State,
+  edit tx: Tx,
+  id: Text,
+  event_id: Text,
+  change: Edit<FamilyDetails>,
+) -> FamilyDetails {
+  claim touches_only(old db, db, id)
+
+  family.correct(user, edit db, edit tx, id, event_id, change)
+}
+
+pub fn withdrawing_an_event(
+  user: User,
+  edit db: State,
+  edit tx: Tx,
+  id: Text,
+  seen: Seen<FamilyEvent>,
+  is_withdrawn: Bool,
+) {
+  claim touches_only(old db, db, id)
+
+  family.set_withdrawn(user, edit db, edit tx, id, seen, is_withdrawn)
 }
 
 pub fn submitting(user: User, edit db: State, edit tx: Tx, seen: Seen<Basis>) {
@@ -146,6 +223,17 @@ pub fn approving(user: User, edit db: State, edit tx: Tx, seen: Seen<Basis>) {
 
 spec fn may_work_on(db: State, user: User, id: Str) -> Bool {
   db.cases.row(id)?.owner == user.id and db.file(id)?.stage is some(:interviewing | :sent_back(_))
+}
+
+spec fn touches_only(before: State, after: State, id: Text) -> Bool {
+  after.cases.differs_only_at(before.cases, id) and identical(after.calendar, before.calendar)
+}
+
+spec fn is_as_entered(event: FamilyEvent, details: FamilyDetails) -> Bool {
+  event.name == details.name
+    and event.source == details.source
+    and event.dates.first == details.dates.start.month()
+    and event.dates.last == (details.dates.end else details.dates.start).month()
 }
 
 spec fn as_given(db: State, tx: Tx, asked: Asked, response: Response) -> Answer {

@@ -336,6 +336,7 @@ pub State is saved_state.Stored {
     // This only looks at cases that change, so it never blocks a change to the calendar.
     names_are_free = cases.all_changes(before.cases, (_, old_row, new_row) => {
       file = inside(new_row else return true)
+      if old_row is some(was) and inside(was).family_events == file.family_events { return true }
       file.family_events.all(event => {
         event.is_withdrawn
           or (old_row is some(was) and had_its_name(inside(was), event))
@@ -364,11 +365,14 @@ pub State is saved_state.Stored {
     kept_once = checks.keeps_rule("a case has one answer for each landmark", answered_once)
     proved require kept_once
 
-    range_is_right = cases.all_new_values(
-      before.cases,
-      row => (inside(row).details, inside(row).opened_at, inside(row).range),
-      ((details, opened_at, range)) => details.range(months.current(opened_at)) == range,
-    )
+    range_is_right = cases.all_changes(before.cases, (_, old_row, new_row) => {
+      file = inside(new_row else return true)
+      is_untouched = old_row is some(was)
+        and inside(was).details == file.details
+        and inside(was).opened_at == file.opened_at
+        and inside(was).range == file.range
+      is_untouched or file.details.range(months.current(file.opened_at)) == file.range
+    })
 
     kept_range = checks.keeps_rule("a case's range is the one that its years give", range_is_right)
     proved require kept_range
@@ -437,15 +441,20 @@ inline fn all_new_answers(
 }
 
 fn had_its_name(earlier: CaseFile, event: FamilyEvent) -> Bool {
-  was = family_events.with_id(earlier.family_events, event.id) else return false
-  not was.is_withdrawn and (was.name == event.name or name_key(was.name) == name_key(event.name))
+  earlier.family_events.has(event) or earlier.family_events.any(was => {
+    was.id == event.id and not was.is_withdrawn and name_key(was.name) == name_key(event.name)
+  })
 }
 
 type Cases = store.Table<Text, Private<CaseFile>>
 
 fn State.replies_suit(self, file: CaseFile) -> Bool {
   file.answers.all(answer => {
-    @landmark_for(file, answer.landmark_id) is some(landmark)
+    if file.family_events.any(event => event.id == answer.landmark_id) {
+      return answer.reply is not :not_during
+    }
+
+    @calendar.get(answer.landmark_id) is some(landmark)
       and (answer.reply is :dont_know or estimate.replies_to(landmark.timing).has(answer.reply))
   })
 }
