@@ -434,7 +434,8 @@ inline fn all_new_answers(
   cases.all_changes(earlier, (_, old_row, new_row) => {
     file = inside(new_row else return true)
     was = inside(old_row else return file.answers.all(answer => passes(file, none, answer)))
-    file.answers.all(answer => {
+    unchanged = if file.answers.starts_with(was.answers) { was.answers.size } else { 0 }
+    file.answers[unchanged..].all(answer => {
       was.answers.has(answer) or passes(file, was.answer_about(answer.landmark_id), answer)
     })
   })
