@@ -52,9 +52,9 @@ class Supervisor:
         details = {"name": name, "birthplace": "", "informant": ""}
         return self.call("cases/open", details=details | {"earliest_year": YEARS[0], "latest_year": YEARS[-1]})
 
-    def answer(self, case_id, landmark, reply):
+    def answer(self, case_id, landmark, reply, **more):
         asked = {"landmark_id": landmark["id"], "name": landmark["name"]}
-        self.call("interview/record", id=case_id, asked=asked, response={"reply": reply})
+        self.call("interview/record", id=case_id, asked=asked, response={"reply": reply} | more)
 
 
 def add_an_event_each_quarter(sue):
@@ -79,6 +79,26 @@ def approve_the_longest_interview(sue, calendar, born):
         sue.answer(case_id, landmark, "before" if born < landmark["timing"]["event"]["first"] else "after")
     for step in ("review/submit", "review/approve"):
         basis = sue.timed("reading the longest interview", "cases/get", id=case_id)["basis"]
+        sue.timed(step, step, seen=basis)
+    return case_id
+
+
+def approve_the_largest_family(sue, born):
+    """Gives a case as many family events as the calendar has events, each with the longest source and a gap."""
+    case_id = sue.open_case("Rina Roy")
+    for number in range(500):
+        month = born - 1 - number
+        dates = {"start": {"of_year": month % 12, "year": month // 12}}
+        sue.call("family/add", id=case_id, details={"name": f"{number:080}", "dates": dates, "source": "ক" * 200})
+    events = sue.call("cases/get", id=case_id)["basis"]["family_events"]
+    for event in events[1:]:
+        sue.answer(case_id, event, "after", gap={"lowest": (born - event["dates"]["last"]) // 12})
+    sue.answer(case_id, events[0], "after")
+    asked = {"landmark_id": events[0]["id"], "name": events[0]["name"]}
+    sue.timed("a follow-up", "interview/follow_up", id=case_id, asked=asked, reply="after", gap={"lowest": 0})
+    sue.timed("withdrawing a family event", "family/set_withdrawn", id=case_id, seen=events[-1], is_withdrawn=True)
+    for step in ("review/submit", "review/approve"):
+        basis = sue.timed("reading the largest family", "cases/get", id=case_id)["basis"]
         sue.timed(step, step, seen=basis)
     return case_id
 
@@ -123,6 +143,7 @@ with tempfile.TemporaryDirectory() as folder:
         sue = Supervisor(sue.cookie)
         may_1979 = 1979 * 12 + 4
         case_id = approve_the_longest_interview(sue, calendar, born=may_1979)
+        family_id = approve_the_largest_family(sue, born=may_1979)
 
         server.kill()
         server.wait()
@@ -130,7 +151,8 @@ with tempfile.TemporaryDirectory() as folder:
         sue = Supervisor()
         april_to_july = list(range(may_1979 - 1, may_1979 + 3))
         assert sue.call("cases/get", id=case_id)["basis"]["best_months"] == april_to_july
-        assert sue.timed("the list", "case_list/list", query={})["page"]["total"] == CASES + 1
+        assert sue.call("cases/get", id=family_id)["basis"]["best_months"] == [may_1979, may_1979 + 1]
+        assert sue.timed("the list", "case_list/list", query={})["page"]["total"] == CASES + 2
         assert sue.timed("a search", "case_list/list", query={"search": "mina"})["page"]["total"] == 1
         by_name = sue.timed("a long page", "case_list/list", query={"sort": "name", "page_size": 100})
         assert by_name["page"]["rows"][0]["name"] == "Mina Das"
