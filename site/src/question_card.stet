@@ -147,7 +147,7 @@ view QuestionForm(case: CaseView, landmark: Landmark, on.begin) {
   // allow(unchecked-edit): this only adds an answer, and the server refuses to replace one.
   <form
     edits={edit @gap_draft}
-    key={1}
+    key={case.basis.id}
     on.input={on.begin()}
     on.submit={
       await record(form)
@@ -163,7 +163,7 @@ view QuestionForm(case: CaseView, landmark: Landmark, on.begin) {
     // Enter presses a form's first button, and typing a remark mustn't choose an answer.
     <button hidden disabled>"No answer"</button>
     <Field label="What they said (optional)" name="remark" autocomplete="off"/>
-    if @is_event { <OptionalGap gap={edit @gap_draft}/> }
+    if @is_event or @gap_draft.is_on() { <OptionalGap gap={edit @gap_draft}/> }
     <div class="replies">
       for reply in estimate.replies_to(landmark.timing) + [:dont_know] key reply {
         <ReplyButton reply={reply} effect={effect_of(case, landmark, reply, @gap_draft.value())}/>
