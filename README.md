@@ -1,6 +1,6 @@
 # Birth Months
 
-A web app for registering a birth whose date was never recorded. A supervisor keeps the district's calendar of dated events and yearly seasons. A registrar opens a case with a broad range of years, and the app asks whichever question best halves the remaining months: "Was the birth before, during or after the great flood?" A timeline shows the months that fit the most answers, and any answers that disagree. A supervisor then approves the estimate, which fixes it for good.
+A web app for registering a birth whose date was never recorded. A supervisor keeps the district's calendar of dated events and yearly seasons. A registrar opens a case with a broad range of years, and the app asks whichever question best halves the remaining months: "Was the birth before, during or after the great flood?" To find the year, a "before" or an "after" can have a gap, as in "she was two at the flood", and the app asks for one when its questions run out. A registrar can also add the family's own dated events to a case, such as a brother's birth. A timeline shows the months that fit the most answers, and any answers that disagree. A supervisor then approves the estimate, which fixes it for good.
 
     ADMIN_EMAIL=you@example.com ADMIN_PASSWORD=a-long-password stet run --watch
 
@@ -10,40 +10,45 @@ Open http://127.0.0.1:8081, and sign in as that first supervisor. Fill in the Ca
 
 ## Limits
 - A server is one district, and its calendar has no history.
-- Names that are only nearly alike, ' and ’ included, are the supervisor's to notice. They count as two events, so one memory could have two votes.
+- Names that are only nearly alike, ' and ’ included, are the supervisor's to notice. They count as two events, so one memory could have two votes. That goes for family events too.
+- A family event's source is the registrar's word. The supervisor is shown it, and the app doesn't check it.
 - Accounts are invited staff, so there's no limit on what one stores. A request is limited to 2 MB.
 - A handover from before cases kept their accounts shows only in the history. A supervisor who gave a case up back then, and approves it now, isn't marked as having worked on it.
 - An approval fixes all the tied months, and picks no single date.
 
 ## What's proved
 For every range, calendar and list of answers (share/):
-- The estimate is just the months of the range that fit the most answers. No tie is left out, and it's never empty. Each answer has one vote, and their order makes no difference.
+- The estimate is just the months of the range that fit the most answers. No tie is left out, and it's never empty. Each answer has one vote, with a gap or without, and their order makes no difference.
 - "Don't know" never shifts it, wherever in the interview it's said. Nor does an answer about something withdrawn.
-- If the range holds the birth and every answer is true by the calendar, the real month is in the estimate, and no answer is marked as disagreeing.
+- If the range holds the birth and every answer and gap is true by its event's dates, the real month is in the estimate, and no answer is marked as disagreeing. That holds whichever days of their months the birth and the events fell on.
+- A gap of L to H years fits just the months from 12×L to 12×(H+1) before the event's first month, or after its last. One in months fits those from L to H+1 away.
 - An answer that counts is marked just when some month of the estimate doesn't fit it.
-- A marked answer is only said to contradict another if no month of any year fits both.
+- A marked answer is only said to contradict another if no month from 1900 on fits both.
 - Of the questions that could narrow the estimate, the next is one whose least helpful answer leaves the fewest months. It's never one that was asked or withdrawn, and there's none only if no other could narrow it.
-- If a reply is counted as leaving some months, the estimate after it is just those months.
+- A follow-up is about the counted "before" or "after" whose event is nearest to a month of the estimate, and on a tie the one answered first. It's never one that has a gap, or whose follow-up got "don't know". There's none only if no such answer is left, or two counted answers have a gap.
+- If a reply, with any gap, is counted as leaving some months, the estimate after it is just those months.
 
 For every change that the server can make, by today's routes or later ones (src/state.stet):
-- Only a supervisor approves a case, and only one that's waiting. What's saved is every month that fits best, by the case's answers and that day's calendar.
+- Only a supervisor approves a case, and only one that's waiting. What's saved is every month that fits best, by the case's answers, its family events and that day's calendar.
 - An approved case is never changed, and one that has been sent for approval is never deleted. For a case that an earlier release saved, that rests on its history saying "Took it back" if it was taken back, as every release has written.
 - Only a case's registrar sends it for approval or takes it back, and only a supervisor sends it back or hands it over.
-- A registrar changes only their own cases. Only a case's registrar changes its details and answers or deletes it, and not while it's waiting.
-- A case has at most one answer for each event or season, and each reply suits its question. One that's waiting or approved has at least one.
+- A registrar changes only their own cases. Only a case's registrar changes its details, answers, gaps and family events or deletes it, and not while it's waiting. While a case exists, none of its family events is deleted.
+- A case has at most one answer for each event or season, each reply suits its question, and only "before" or "after" has a gap. A case that's waiting or approved has at least one.
 - A case's range is the months of its years, up to the one in which it was opened. Its number is higher than any from an earlier change, and it keeps that.
 - While a case exists, its history is only added to, and every change but a further answer adds a line.
 - Each new line, answer and approval has its maker's account and address, and the name that they had then. Lines and approvals also have the time. A case that's handed over keeps the account of the registrar that it left.
-- An answer is saved with the name that its event or season has at that moment. A case, and its approval, carry that name just when it differs from the one shown.
+- A reply is saved with the name that its event or season has at that moment, and the answer keeps that until its reply changes. A case, and its approval, carry that name just when it differs from the one shown.
+- "Don't know" to a follow-up stays with its answer until the reply changes, and then goes.
 - Only a supervisor changes the calendar or sets a name. Nothing is deleted from the calendar, and an event never becomes a season, or a season an event.
 
 For today's routes. A new route would need claims of its own:
-- An approval has the very details, range, answers and months that the supervisor's page sent back as shown (src/promises.stet).
-- A case is sent to just its registrar and the supervisors. It carries the estimate above, or the approved one whatever the calendar says later, and the next question for those months (src/cases.stet).
+- An approval has the very details, range, family events, answers, gaps and months that the supervisor's page sent back as shown (src/promises.stet).
+- A case is sent to just its registrar and the supervisors. It carries the estimate above, or the approved one whatever the calendar says later, and the next question for those months, or if there's none, the follow-up (src/cases.stet). Finding a case's family events, to ask about them or to date its answers, is only tested.
+- Adding, correcting, withdrawing or restoring a family event changes no other case and nothing in the calendar (src/promises.stet). What one case holds makes no difference to what anyone gets when they ask for another (src/privacy.stet).
 - An approved case says whether the approving account is its registrar or one that it has kept from a handover, whatever anyone is called. A supervisor is sent the address saved with the approval and with each line, and a registrar is sent none with the approval, the interviewers or the history (src/cases.stet). That a supervisor gets each interviewer's is only tested.
 - The list's rows and its counts by status are of cases that its reader may see, and each row is made from its own case's estimate (src/case_list.stet). That no row is missing is only tested.
 - Another registrar's case makes no difference to what a registrar gets when they ask for a case. Trying to change it is refused just as if it didn't exist (src/privacy.stet). This says nothing of how long a reply takes.
-- A valid request to open a case, record an answer, send for approval or approve is accepted. A new answer is saved as it was given, and changing or removing one leaves the others alone (src/promises.stet). That's for a request that reaches its route. The server refuses any over 2 MB, which stops a case from being sent, approved or deleted once it has some 500 answers with the longest reminders and remarks.
+- A valid request to open a case, record an answer, send for approval or approve is accepted. A new answer is saved as it was given, and changing or removing one leaves the others alone. A follow-up's gap or "don't know" is saved as it was given and leaves the reply alone, and a new family event is saved as it was entered (src/promises.stet). That's for a request that reaches its route. The server refuses any over 2 MB, which stops a case from being sent, approved or deleted once it has some 500 answers with the longest reminders and remarks, or some 900 answered family events with the longest names and sources.
 
 On the page (site/src/):
 - An approval or a deletion of a case is only sent after a yes in a dialog.
@@ -54,26 +59,28 @@ Apart from the rules, just one function can look inside a saved case, and it doe
 
 ## What's checked as it runs
 - The store refuses any change that would leave two events or seasons in use with one name.
+- A rule in src/state.stet refuses any change that adds, renames or restores a family event under a name that's in use in its case or in the calendar.
 - Every rule in src/state.stet is also tested at each change. The proofs don't cover rows that another release saved, so a release first tests those against `State.invariants`, and won't start if one fails. That covers the answers and ranges, and not who did what.
 - The server checks that the first account is a supervisor's before it names it.
 
 ## What's only tested
 - The rest of the page: that it draws what it was sent, sends back what it drew, wraps long names, and keeps a question that's been begun.
-- How months are put into words, and what a line of the history says.
+- How months and gaps are put into words, and what a line of the history says.
 - Which month a moment falls in, which is where a range stops and when an event is in the future.
-- That a correction saves the details, the changed answer or the landmark that was typed. Only the step from a form's dates to a landmark's months is proved.
-- That taking back, sending back, handing over and deleting are accepted when they should be, and that a case only goes to someone who can sign in.
+- That a correction saves the details, the changed answer, the landmark or the family event that was typed. Only the step from a form's dates to a landmark's months is proved.
+- That a family event never blocks a change to the calendar, and that the review warns if their names then match.
+- That a follow-up, a family event, taking back, sending back, handing over and deleting are accepted when they should be, and that a case only goes to someone who can sign in.
 - What a search finds, and that a very long one is refused quickly.
 - That the list's search, order and total give no other case away, and that a visitor gets nothing. Case numbers do show how many the district has opened.
 - That disabling or demoting a supervisor withdraws just the unaccepted invitations that they last sent.
 - The rest of invitations, roles and passwords, and which spellings count as one name.
-- Races, lost replies, crashes and restarts, in simulation. test/large_district.py runs the built server with 10,000 cases and 500 events.
+- Races, lost replies, crashes and restarts, in simulation. test/large_district.py runs the built server with 10,000 cases, 500 events and a case with 500 family events.
 - A search for requests that break a rule runs 2 of its 128 seeds. It doesn't get loading the example, withdrawing an invitation or setting a password to save, so scenes test those.
 
 `stet prove --thorough` checks the proofs, and `stet test --thorough --scripts` runs all the tests.
 
 ## Reading the code
-Start with share/estimate.stet and share/questions.stet, which are the method. src/state.stet has the saved data and its rules, and src/access.stet says who may do what. src/promises.stet and src/privacy.stet are only proofs. The rest of src/ exports what the screens in site/src/ call. After changing a saved type, run `stet accept`.
+Start with share/estimate.stet, share/gaps.stet, share/questions.stet and share/follow_ups.stet, which are the method. src/state.stet has the saved data and its rules, and src/access.stet says who may do what. src/promises.stet and src/privacy.stet are only proofs. The rest of src/ exports what the screens in site/src/ call. After changing a saved type, run `stet accept`.
 
 The page uses Stet's look, tables, dialogs, menus, toasts, tooltips and combobox. It leaves out three parts that might have fitted:
 - extra/zoomable would enlarge the timeline as a picture. "Close up" redraws it instead, with its months labeled and its captions in place.
@@ -83,7 +90,7 @@ The page uses Stet's look, tables, dialogs, menus, toasts, tooltips and combobox
 ## Putting it online
 Stet's pages are experimental, and `stet doc KNOWN.pages` lists their known bugs.
 
-Back up before an upgrade. A release from before cases kept their accounts can't read what this one saves.
+Back up before an upgrade. A release from before gaps and family events can't read what this one saves.
 
 For a hosting service, run `stet release --verify --target x86_64-linux-gnu` and then `stet deploy docker`, which adds a Dockerfile and out/backup. Ship everything in out/, and give it these settings. `stet doc DEPLOY BACKUPS` has the rest.
 - HOST=0.0.0.0 serves other machines, and PORT is 8080 by default. HOSTS lists the names that people call it by, separated by commas, such as notes.example.com or a router's nas.lan or nas.fritz.box. The server refuses any other, apart from an address or a local name such as localhost.
