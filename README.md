@@ -48,7 +48,7 @@ For today's routes. A new route would need claims of its own:
 - An approved case says whether the approving account is its registrar or one that it has kept from a handover, whatever anyone is called. A supervisor is sent the address saved with the approval and with each line, and a registrar is sent none with the approval, the interviewers or the history (src/cases.stet). That a supervisor gets each interviewer's is only tested.
 - The list's rows and its counts by status are of cases that its reader may see, and each row is made from its own case's estimate (src/case_list.stet). That no row is missing is only tested.
 - Another registrar's case makes no difference to what a registrar gets when they ask for a case. Trying to change it is refused just as if it didn't exist (src/privacy.stet). This says nothing of how long a reply takes.
-- A valid request to open a case, record an answer, send for approval or approve is accepted. A new answer is saved as it was given, and changing or removing one leaves the others alone. A follow-up's gap or "don't know" is saved as it was given and leaves the reply alone, and a new family event is saved as it was entered (src/promises.stet). That's for a request that reaches its route. The server refuses any over 2 MB, which stops a case from being sent, approved or deleted once it has some 500 answers with the longest reminders and remarks, or some 900 answered family events with the longest names and sources.
+- A valid request to open a case, record an answer, send for approval or approve is accepted. A new answer is saved as it was given, and changing or removing one leaves the others alone. A follow-up's gap or "don't know" is saved as it was given and leaves the reply alone, and a new family event is saved as it was entered (src/promises.stet). That's for a request that reaches its route. The server refuses any over 2 MB, which stops a case from being sent, approved or deleted once it has some 500 answers with the longest reminders and remarks. A family event is sent with its case, and its source takes room as a reminder does.
 
 On the page (site/src/):
 - An approval or a deletion of a case is only sent after a yes in a dialog.
