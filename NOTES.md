@@ -1,14 +1,13 @@
 # Notes
 
 ## Open questions for the owner
-- **Is a follow-up "still to be asked" while another question could narrow the estimate?** For now it isn't. The review then warns of that question, and only warns of a follow-up that the app would be asking.
-- **Should a family event be restored if the calendar has taken its name meanwhile?** For now that's refused until it's renamed. One that was in use all along can still have its dates and source corrected.
+- **Should a registrar be told of a match that's another registrar's case?** For now they aren't, not even by a count, since a registrar sees only their own cases. A supervisor's notice and review have every match, so it's pointed out before the approval.
 
 ## Rules that always hold
 Who may see and do what:
 - Nobody gets in without a supervisor's invitation. A visitor sees no case and no calendar.
 - Disabling a supervisor, or making them a registrar, withdraws their unaccepted invitations for good.
-- A registrar reads the calendar, opens cases, and sees only their own.
+- A registrar reads the calendar, opens cases, and sees only their own. That goes for a case's matches too, and for their count.
 - A supervisor can do what a registrar can, sees every case, and looks after the accounts.
 - Only a supervisor changes the calendar.
 - Only a case's own registrar changes its details, answers, gaps and family events, and not while it waits for approval.
@@ -33,6 +32,7 @@ The estimate:
 - Every answer that disagrees with a month of the estimate is marked.
 - A supervisor approves just what they were shown. If the details, the answers, their gaps or dates, or the family events have changed since, they have to look again.
 - An approval fixes every month that fits best, by the case's answers, its family events and that day's calendar.
+- A match never changes an estimate, and never stops a case from being opened, sent or approved.
 - An approved case never changes and is never deleted, even if the calendar is corrected.
 - A case's history is only ever added to. Every change but a further answer adds a line, with who made it and when.
 - Each approval, answer and line of history keeps the account that made it, as well as the name. No change of anyone's name can hide which account approved a case, or that it had worked on the case.
@@ -45,8 +45,8 @@ The estimate:
 - A gap that's added, changed or removed later goes in the history with its old and new value, and so does "Don't know" to a follow-up. The dialog keeps a gap when "Before" is changed to "After" or back, and drops it for any other reply.
 - A follow-up is asked when no other question can narrow the estimate, and fewer than two counted answers have a gap. It's about the counted "Before" or "After" with no gap whose month, as a gap counts from it, is nearest to any month of the estimate. A tie goes to the one answered first.
 - After "Don't know" to a follow-up, a gap can still be added. Removing that gap doesn't bring the follow-up back.
-- The review warns if a follow-up is still to be asked, and if just one counted answer has a gap. It lists every family event, even one that's withdrawn or has no answer.
-- A family event has a name and dates under the calendar's rules, and a source of up to 200 characters. It's refused a name that's in use in its case or in the calendar, when it's added, renamed or restored. Each addition and change goes in the history, with its values.
+- The review only warns of a follow-up that the app would be asking. It also warns if just one counted answer has a gap. It lists every family event, even one that's withdrawn or has no answer.
+- A family event has a name and dates under the calendar's rules, and a source of up to 200 characters. It's refused a name that's in use in its case or in the calendar, when it's added, renamed or restored. So a withdrawn one whose name the calendar has taken has to be renamed first. One that stayed in use can still have its dates and source corrected. Each addition and change goes in the history, with its values.
 - A marked answer names each other answer that can't be true along with it, in any year, apart from one whose gap lies wholly before 1900. If there's none, it blames the range, or the other answers in that range.
 - "Best halves" means that the least helpful answer leaves the fewest months. A question is only suggested if some answer to it would narrow the estimate.
 - A question that the registrar has picked, or typed a remark or a gap for, stays until it's answered or another is picked. The remark goes with a pick. Any other question, or follow-up, gives way to the best one when the case changes, but not when the calendar does.
@@ -59,6 +59,9 @@ The estimate:
 - If an event or a season has been renamed since an answer's reply was given, the case adds: asked as “the old name”. The review warns of it, an approval fixes it, and it goes in the history if the answer is changed or removed. A new remark or gap doesn't clear it. The answer still counts, by the event's dates. One from before those names were kept has no such note.
 - Names of events and seasons are compared without regard to capitals, spaces of any kind, or invisible characters. An event can't be turned into a season, or a season into an event.
 - A correction's line of history gives the old and the new value of each detail that changed, and of no other. The two years count as one detail, and an empty value reads "(blank)".
+- Two cases match if the person's name is the same, compared as the names of events are, and their ranges share a month. Their estimates, birthplaces, informants and statuses don't matter. A case never matches itself.
+- A case with matches has a notice, "Possibly the same person", which isn't printed. It links to five at most, and then says how many more there are. Approved ones come first, and within each group the highest number does. Each has its number, status, registrar and own estimate, as the list of cases words them.
+- The review warns of how many matches there are. It and the notice go by the cases as they are now, even on an approved case, and add nothing to a history. A match that comes or goes doesn't make a supervisor look again.
 - A deleted case's number isn't used again.
 - A case needs at least one answer before it's sent for approval, and "don't know" will do. Its registrar can take it back until it's decided. A supervisor who sends it back has to say why.
 - The list of cases sums up an estimate that has more than three runs of months. The case itself shows them all.
