@@ -60,7 +60,7 @@ The estimate:
 - Names of events and seasons are compared without regard to capitals, spaces of any kind, or invisible characters. An event can't be turned into a season, or a season into an event.
 - A correction's line of history gives the old and the new value of each detail that changed, and of no other. The two years count as one detail, and an empty value reads "(blank)".
 - Two cases match if the person's name is the same, compared as the names of events are, and their ranges share a month. Their estimates, birthplaces, informants and statuses don't matter. A case never matches itself.
-- A case with matches has a notice, "Possibly the same person", which isn't printed. It links to five at most, and then says how many more there are. Approved ones come first, and within each group the highest number does. Each has its number, status, registrar and own estimate, as the list of cases words them.
+- A case with matches has a notice, "Possibly the same person", which isn't printed. It links to five at most, and then says how many more there are. Approved ones come first, and within each group the highest number does. Each has its number, status, registrar and own estimate, as the list of cases words them. That estimate may rest on the match's family events, which aren't shown.
 - The review warns of how many matches there are. It and the notice go by the cases as they are now, even on an approved case, and add nothing to a history. A match that comes or goes doesn't make a supervisor look again.
 - A deleted case's number isn't used again.
 - A case needs at least one answer before it's sent for approval, and "don't know" will do. Its registrar can take it back until it's decided. A supervisor who sends it back has to say why.

@@ -50,6 +50,8 @@ pub fn Span.has(self, month: Month) -> Bool {
   @first <= month <= @last
 }
 
+pub fn Span.overlaps(self, other: Span) -> Bool { @first <= other.last and other.first <= @last }
+
 pub fn Span.size(self) -> Int { @last - @first + 1 }
 
 pub fn Span.label(self) -> Text {

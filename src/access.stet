@@ -85,3 +85,11 @@ pub fn visible_cases(db: State, user: User) -> List<Case> {
 
   visible
 }
+
+// Those of the visible cases whose person has this name. It reads no case with another name.
+pub fn visible_cases_named(db: State, user: User, name: Str) -> List<Case> {
+  db.cases.all_with_key(it => it.name, state.name_key(name)).keys().filter_map(id => {
+    row = try db.cases.get(id)
+    some(Case { id, registrar_id: row.owner, file: try unlock(user, row) })
+  })
+}

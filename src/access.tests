@@ -88,6 +88,19 @@ test "another registrar can't tell that a family event has been added" {
   })
 }
 
+test "another registrar can't tell that a case has come to match their own" {
+  set_time_limit(5m)
+  two_worlds.run(play_with_calendar, worlds => {
+    (ann, bo) = (registrar("ann"), registrar("bo"))
+    (id, own) = (open_case(ann, "Asha Roy"), open_case(bo))
+    (guess, saved) = (as_seen(ann, id), born_between(1975, 1984, "Asha Roy"))
+    renaming = Server.cases.correct(id, Edit.of(saved, born_between(1975, 1984)))
+    _ = worlds.secretly(owner: ann, outsiders: [bo, anonymous()], () => ann.post_call(renaming))
+    _ = look(bo, own)
+    try_to_move(bo, guess)
+  })
+}
+
 // In the tests above, the case exists in both worlds.
 test "another registrar can't tell whether a case still exists" {
   play(() => {

@@ -96,7 +96,7 @@ spec fn sums_up(db: State, file: CaseFile, listed: CaseRow) -> Bool {
     and listed.disagreeing == found.clues.count(clue => clue.verdict(found.best_months).disagrees())
 }
 
-fn row(db: State, case: Case) -> CaseRow {
+pub fn row(db: State, case: Case) -> CaseRow {
   claim result.id == case.id and sums_up(db, case.file, result)
 
   Findings { clues, best_months: best } = case_view.findings(db, case.file)

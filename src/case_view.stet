@@ -10,6 +10,7 @@ import ../share/questions
 import ./access { Action, Case }
 import ./account
 import ./case_file { Account, CaseFile }
+import ./matches { Matches }
 import ./state { State }
 
 // What a decision about a case rests on. The page draws from it and sends it back, so that nobody
@@ -56,6 +57,7 @@ pub data CaseView {
   next_question: Landmark?,
   follow_up: Clue?,
   shared_names: List<Text>,
+  matches: Matches,
   history: List<HistoryLine>,
   allowed: List<Action>,
 }
@@ -113,6 +115,7 @@ pub fn CaseView.new(db: State, user: User, case: Case) -> CaseView {
     shared_names: file.family_events
       .filter(event => not event.is_withdrawn and db.calendar_uses(event.name))
       .map(event => Text(event.name)),
+    matches: Matches(db, user, case),
     basis: shown,
     history: file.history.map(step => HistoryLine {
       at: step.at,

@@ -89,7 +89,10 @@ test "the calendar and another case have no trace of a family event" {
       expect ann.send(call) fails e and e.kind is :not_found
     }
 
-    expect look(ann, second) == was and ann.send(Server.calendar.list()) == listed
+    // The two cases match, so the second quotes the first's estimate. Nothing else in it changes.
+    var expected = copy was
+    expected.matches.listed[0].estimate = "Mar 1980 – Dec 1984"
+    expect look(ann, second) == expected and ann.send(Server.calendar.list()) == listed
     add_event(ann, second, dated(brother, "1976-01"))
     expect estimate_of(ann, id) == ["Mar 1980 – Dec 1984"]
   })

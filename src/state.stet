@@ -29,7 +29,7 @@ pub type State {
   pub calendar: store.Table<Text, Landmark, store.InMemory, CalendarIndexes> = store.Table(),
 
   // By id. A case's owner is its registrar, and access.stet says who else may look inside.
-  pub cases: store.Table<Text, Private<CaseFile>> = store.Table(),
+  pub cases: Cases = store.Table(),
   pub last_case_number: Int = 0,
 }
 
@@ -42,6 +42,17 @@ pub data CalendarIndexes { name: store.Index<Text> }
 pub CalendarIndexes is store.Indexes<Text, Landmark> {
   fn add_keys(edit self, _id: Text, landmark: Landmark) {
     if not landmark.is_withdrawn { @name.add_unique(name_key(landmark.name)) }
+  }
+}
+
+pub type Cases = store.Table<Text, Private<CaseFile>, store.InMemory, CaseIndexes>
+
+pub data CaseIndexes { name: store.Index<Text> }
+
+// An index isn't private, so only access.stet should search this one.
+pub CaseIndexes is store.Indexes<Text, Private<CaseFile>> {
+  fn add_keys(edit self, _id: Text, row: Private<CaseFile>) {
+    @name.add(name_key(row.read_for_index(@name).details.name))
   }
 }
 
@@ -446,8 +457,6 @@ fn had_its_name(earlier: CaseFile, event: FamilyEvent) -> Bool {
     was.id == event.id and not was.is_withdrawn and name_key(was.name) == name_key(event.name)
   })
 }
-
-type Cases = store.Table<Text, Private<CaseFile>>
 
 fn State.replies_suit(self, file: CaseFile) -> Bool {
   file.answers.all(answer => {
