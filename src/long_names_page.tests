@@ -5,12 +5,13 @@ import server/scenarios { TestClient }
 import ../share/case_details { CaseDetails, PersonName }
 import ../share/family_events { Source }
 import ../share/landmarks { LandmarkName }
+import ./account { UserName }
 import ./calendar { reword }
 import ./cases { as_seen, born_between, open_case }
 import ./family { add_event, dated }
 import ./gaps_page { has_a_gap }
 import ./interview { answer, play_with_case }
-import ./people
+import ./people { id_of }
 import ./review { Reason }
 
 with scenarios, test_tabs
@@ -133,5 +134,17 @@ test "the longest family event and gap fit the case, its dialogs, its follow-up 
     expect tab.has_text(css(".review"), source)
     found += overflows(tab, "the review")
     expect found.join(", ") == ""
+  })
+}
+
+test "a match with the longest registrar and a scattered estimate fits the notice" {
+  play_with_case((boss, ann, id) => {
+    answer(ann, open_case(ann), "the harvest", :during)
+    renaming = Edit<UserName>.of("ann", longest("W"))
+    _ = boss.send(Server.people.rename(id_of(boss, "ann"), renaming))
+    tab = ann.open_tab("/cases/{id}")
+    estimate = "30 scattered months in Jan 1975 – Dec 1984"
+    expect tab.has_text(css(".matches"), "{longest("W")} · {estimate}")
+    expect overflows(tab, "the notice") == []
   })
 }

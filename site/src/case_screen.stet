@@ -9,6 +9,7 @@ import ./case_actions { CaseActions }
 import ./estimate_card { EstimateCard }
 import ./family_list { FamilySection }
 import ./layout { Shell }
+import ./matches_notice { MatchesNotice }
 import ./question_card { QuestionCard }
 import ./review_card { ReviewCard }
 import ./timeline { Timeline }
@@ -25,6 +26,7 @@ view CaseScreen(id: Text) at "/cases/{id}" in Shell {
     <CaseActions key={@case.status} case={@case}/>
   </header>
   if @case.sent_back_because is some(reason) { <p class="alert danger">"Sent back: {reason}"</p> }
+  if @case.matches.count > 0 { <MatchesNotice matches={@case.matches}/> }
   <div class="columns">
     if @case.allowed.has(:work_on) { <QuestionCard case={@case}/> }
     <EstimateCard case={@case}/>
