@@ -31,6 +31,11 @@ fn notice_on(reader: TestClient, id: Str) -> List<Text> {
   lines
 }
 
+fn match_warnings(tab: BrowserTab) -> List<Text> {
+  expect tab.count(css(".review")) == 1
+  tab.texts(css(".review .doubt")).filter(line => line.contains("same person"))
+}
+
 // The line for one of Ann's cases for 1975 to 1984 that has no answers.
 fn unanswered(number: Int) -> Text {
   "Case {number} · In interview · Registrar: ann · Jan 1975 – Dec 1984"
@@ -103,10 +108,12 @@ test "a supervisor is shown another registrar's match, and can still approve" {
     second = open_for(bo, "Mina Das", 1978, 1982)
     answer(ann, id, "the great flood", :after)
     ann.send(Server.review.submit(as_seen(ann, id)))
-    expect notice_on(ann, id) == [] and notice_on(bo, second) == []
+    desk = ann.open_tab("/cases/{id}")
+    expect notice(desk) == [] and match_warnings(desk) == [] and notice_on(bo, second) == []
 
     office = boss.open_tab("/cases/{id}")
     expect notice(office) == ["Case 2 · In interview · Registrar: bo · Jan 1978 – Dec 1982"]
+    expect match_warnings(office) == ["1 other case may be for the same person."]
     office.click("Approve")
     office.click("Approve for good")
     expect office.is_visible("Approved estimate")
@@ -130,5 +137,12 @@ test "five matches are listed, with the approved first, and the rest are counted
       unanswered(3),
       "and 1 more",
     ]
+
+    answer(ann, seventh, "the great flood", :after)
+    ann.send(Server.review.submit(as_seen(ann, seventh)))
+    for reader in [copy ann, copy boss] {
+      tab = reader.open_tab("/cases/{seventh}")
+      expect match_warnings(tab) == ["6 other cases may be for the same person."]
+    }
   })
 }

@@ -91,6 +91,7 @@ test "a supervisor is told if only the registrar's guess at the years narrows th
     expect office.texts(css(".review .doubt")) == [
       "Sep 1982 is outside the range, but fits the answers at least as well.",
       "A follow-up is still to be asked: How long after the election ended was the birth?",
+      "1 other case may be for the same person.",  // The scene's first case is for Mina Das too.
     ]
   })
 }

@@ -13,6 +13,7 @@ pub view ReviewCard(case: CaseView) {
     + gap_doubts(case)
     + case.basis.clues.filter_map(rewording)
     + case.shared_names.map(shared_name)
+    + match_doubts(case.matches.count)
 
   <section class="card stack review" aria-label="Review">
     <p class="eyebrow">
@@ -78,6 +79,11 @@ fn rewording(clue: Clue) -> Check? {
 
 fn shared_name(name: Text) -> Check {
   doubt("“{name}” is both a family event and in the calendar, so one memory could have two votes.")
+}
+
+fn match_doubts(count: Int) -> List<Check> {
+  if count == 0 { return [] }
+  [doubt("{count.with_noun("other case", "other cases")} may be for the same person.")]
 }
 
 // The range is only the registrar's guess, so an estimate that it cuts short may leave out the
