@@ -131,32 +131,37 @@ def send_the_longest_texts(sue):
             expect_a_prompt_reply(sue, export, arguments)
 
 
-with tempfile.TemporaryDirectory() as folder:
-    server = start(folder)
-    try:
-        sue = Supervisor()
-        add_an_event_each_quarter(sue)
-        calendar = sue.call("calendar/list")
-        with ThreadPoolExecutor(8) as pool:
-            list(pool.map(lambda n: open_many_cases(sue.cookie, range(n, CASES, 8), calendar[:3]), range(8)))
-
-        sue = Supervisor(sue.cookie)
-        may_1979 = 1979 * 12 + 4
-        case_id = approve_the_longest_interview(sue, calendar, born=may_1979)
-        family_id = approve_the_largest_family(sue, born=may_1979)
-
-        server.kill()
-        server.wait()
+def main():
+    with tempfile.TemporaryDirectory() as folder:
         server = start(folder)
-        sue = Supervisor()
-        april_to_july = list(range(may_1979 - 1, may_1979 + 3))
-        assert sue.call("cases/get", id=case_id)["basis"]["best_months"] == april_to_july
-        assert sue.call("cases/get", id=family_id)["basis"]["best_months"] == [may_1979, may_1979 + 1]
-        assert sue.timed("the list", "case_list/list", query={})["page"]["total"] == CASES + 2
-        assert sue.timed("a search", "case_list/list", query={"search": "mina"})["page"]["total"] == 1
-        by_name = sue.timed("a long page", "case_list/list", query={"sort": "name", "page_size": 100})
-        assert by_name["page"]["rows"][0]["name"] == "Mina Das"
-        send_the_longest_texts(sue)
-    finally:
-        server.kill()
-        server.wait()
+        try:
+            sue = Supervisor()
+            add_an_event_each_quarter(sue)
+            calendar = sue.call("calendar/list")
+            with ThreadPoolExecutor(8) as pool:
+                list(pool.map(lambda n: open_many_cases(sue.cookie, range(n, CASES, 8), calendar[:3]), range(8)))
+
+            sue = Supervisor(sue.cookie)
+            may_1979 = 1979 * 12 + 4
+            case_id = approve_the_longest_interview(sue, calendar, born=may_1979)
+            family_id = approve_the_largest_family(sue, born=may_1979)
+
+            server.kill()
+            server.wait()
+            server = start(folder)
+            sue = Supervisor()
+            april_to_july = list(range(may_1979 - 1, may_1979 + 3))
+            assert sue.call("cases/get", id=case_id)["basis"]["best_months"] == april_to_july
+            assert sue.call("cases/get", id=family_id)["basis"]["best_months"] == [may_1979, may_1979 + 1]
+            assert sue.timed("the list", "case_list/list", query={})["page"]["total"] == CASES + 2
+            assert sue.timed("a search", "case_list/list", query={"search": "mina"})["page"]["total"] == 1
+            by_name = sue.timed("a long page", "case_list/list", query={"sort": "name", "page_size": 100})
+            assert by_name["page"]["rows"][0]["name"] == "Mina Das"
+            send_the_longest_texts(sue)
+        finally:
+            server.kill()
+            server.wait()
+
+
+if __name__ == "__main__":
+    main()
