@@ -50,7 +50,11 @@ pub fn Span.has(self, month: Month) -> Bool {
   @first <= month <= @last
 }
 
-pub fn Span.overlaps(self, other: Span) -> Bool { @first <= other.last and other.first <= @last }
+pub fn Span.overlaps(self, other: Span) -> Bool {
+  claim result == any month: Month { @has(month) and other.has(month) }
+
+  @first <= other.last and other.first <= @last
+}
 
 pub fn Span.size(self) -> Int { @last - @first + 1 }
 

@@ -86,10 +86,45 @@ pub fn visible_cases(db: State, user: User) -> List<Case> {
   visible
 }
 
+pub spec fn is_visible_namesake(db: State, user: User, name: Str, id: Str) -> Bool {
+  may_see(db, user, id)
+    and db.file(id) is some(file)
+    and state.name_key(file.details.name) == state.name_key(name)
+}
+
 // Those of the visible cases whose person has this name. It reads no case with another name.
 pub fn visible_cases_named(db: State, user: User, name: Str) -> List<Case> {
-  db.cases.all_with_key(it => it.name, state.name_key(name)).keys().filter_map(id => {
-    row = try db.cases.get(id)
-    some(Case { id, registrar_id: row.owner, file: try unlock(user, row) })
-  })
+  claim result.strictly_sorted((a, b) => a.id < b.id)
+  claim every case in result {
+    is_visible_namesake(db, user, name, case.id)
+      and identical(db.file(case.id), some(case.file))
+      and db.cases.row(case.id)?.owner == case.registrar_id
+  }
+
+  claim every id: Text {
+    if is_visible_namesake(db, user, name, id) {
+      any case in result { case.id == id }
+    }
+  }
+
+  ids = db.cases.all_with_key(it => it.name, state.name_key(name)).keys()
+  prove every id: Text {
+    ids.has(id)
+      == (db.file(id) is some(file) and state.name_key(file.details.name) == state.name_key(name))
+  }
+
+  prove ids.strictly_sorted((a, b) => a < b)
+  var visible = List<Case>()
+  for at, id in ids {
+    invariant visible.strictly_sorted((a, b) => a.id < b.id)
+    invariant every case in visible {
+      every later in ids[at..] { case.id < later }
+    }
+
+    row = db.cases.get(id) else never
+    file = unlock(user, row) else continue
+    visible.push(Case { id, registrar_id: row.owner, file })
+  }
+
+  visible
 }

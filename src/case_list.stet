@@ -87,7 +87,7 @@ fn sort(edit found: List<Case>, order: data_table.Sort) {
   if order.is_descending { found.reverse() }
 }
 
-spec fn sums_up(db: State, file: CaseFile, listed: CaseRow) -> Bool {
+pub spec fn sums_up(db: State, file: CaseFile, listed: CaseRow) -> Bool {
   found = case_view.findings(db, file)
   listed.number == file.number
     and listed.name == file.details.name

@@ -112,9 +112,7 @@ pub fn CaseView.new(db: State, user: User, case: Case) -> CaseView {
       none
     },
     next_question,
-    shared_names: file.family_events
-      .filter(event => not event.is_withdrawn and db.calendar_uses(event.name))
-      .map(event => Text(event.name)),
+    shared_names: shared_names(db, file),
     matches: Matches(db, user, case),
     basis: shown,
     history: file.history.map(step => HistoryLine {
@@ -124,6 +122,12 @@ pub fn CaseView.new(db: State, user: User, case: Case) -> CaseView {
     }),
     allowed: access.allowed(user, case),
   }
+}
+
+fn shared_names(db: State, file: CaseFile) -> List<Text> {
+  file.family_events
+    .filter(event => not event.is_withdrawn and db.calendar_uses(event.name))
+    .map(event => Text(event.name))
 }
 
 fn seal(db: State, user: User, case: Case) -> Seal? {

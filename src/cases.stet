@@ -11,6 +11,7 @@ import ./access { Case }
 import ./account
 import ./case_file { CaseFile, Step }
 import ./case_view { Basis, CaseView }
+import ./matches { Matches }
 import ./roles
 import ./state { State }
 
@@ -48,6 +49,11 @@ export query get(user: User, db: State, id: Text) -> CaseView {
     } else {
       result.follow_up is none
     }
+  }
+
+  // Its matches are this case's, for this reader.
+  claim if succeeds and db.file(id) is some(file) and db.cases.row(id) is some(row) {
+    result.matches == Matches(db, user, Case { id, registrar_id: row.owner, file })
   }
 
   // Whatever anyone is called, an approval says whether its account ever had the case.

@@ -19,7 +19,10 @@ import ./promises
 import ./routes
 import ./state { database }
 
-// Nothing can look inside a saved case but the rules and access.unlock, which says for whom.
+// Nothing can look inside a saved case but the rules, the index of names, and access.unlock, which
+// says for whom.
+claim never uses private_rows.Private.read_for_index except [state.CaseIndexes.add_keys]
+
 claim never uses private_rows.read_as except [
   access.unlock,
   state.State.rules,

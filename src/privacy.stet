@@ -8,14 +8,17 @@ import ../share/case_details { CaseDetails }
 import ../share/estimate { Reply }
 import ../share/family_events { FamilyDetails, FamilyEvent }
 import ../share/gaps { Gap }
+import ./access { Case }
 import ./case_file { CaseFile }
-import ./case_view { Basis }
+import ./case_view { Basis, CaseView }
 import ./cases
 import ./family
 import ./interview { Asked, Response }
+import ./matches { Matches, is_match }
 import ./review { Reason }
 import ./roles
 import ./state { State }
+import ./case_list
 
 // Every mutation that names a case, with its arguments. Add one here for each new one.
 pub type Attempt =
@@ -55,6 +58,7 @@ pub fn reading_reveals_nothing(
     return proof_only(true)
   }
 
+  earlier = copy db
   before = outcome(() => cases.get(user, db, asked_id))
   if take replacement is some(row) {
     db.cases.put(hidden_id, row)
@@ -62,12 +66,57 @@ pub fn reading_reveals_nothing(
     db.cases.remove(hidden_id)
   }
 
+  if outcome(() => access.case_to(:look, db, user, asked_id)) is :replied(case) {
+    only_matches_matter(earlier, db, user, case, hidden_id)
+  }
+
   after = outcome(() => cases.get(user, db, asked_id))
   proof_only(identical(before, after))
 }
 
-// Whoever asks for a case, no other case makes a difference to what they get. So a family event
-// never shows in another case, even one of the same registrar's.
+// A case that's no match, either before or after a change to it, makes no difference. This is a
+// lemma, but it's code so that the prover may take its calls to have returned.
+fn only_matches_matter(was: State, now: State, user: User, case: Case, id: Text) {
+  proved require identical(now.names, was.names) and identical(now.calendar, was.calendar)
+  proved require now.cases.differs_only_at(was.cases, id)
+  claim if not is_match(was, user, case, id) and not is_match(now, user, case, id) {
+    if Matches(was, user, case) returns earlier {
+      if Matches(now, user, case) returns later { identical(earlier, later) }
+    }
+  }
+
+  (before, after) = (matches.matching(was, user, case), matches.matching(now, user, case))
+  proof {
+    if not is_match(was, user, case, id) and not is_match(now, user, case, id) {
+      prove every other: Text {
+        is_match(was, user, case, other) == is_match(now, user, case, other)
+      }
+
+      prove every a in before {
+        every b in after {
+          if a.id == b.id { identical(a, b) }
+        }
+      }
+
+      prove every a in before {
+        any b in after { a.id == b.id }
+      }
+
+      prove every b in after {
+        any a in before { a.id == b.id }
+      }
+
+      same_members_sorted(before, after, (a, b) => a.id < b.id)
+      prove every other: Case {
+        identical(case_list.row(was, other), case_list.row(now, other))
+      }
+    }
+  }
+}
+
+// Whoever asks for a case, no other case makes a difference to what they get, except that a match
+// does to its `matches`. So a match never changes an estimate, and a family event never shows in
+// another case, even one of the same registrar's.
 pub fn cases_stand_alone(
   edit db: State,
   user: User,
@@ -78,10 +127,27 @@ pub fn cases_stand_alone(
   claim result
 
   if asked_id == other_id { return proof_only(true) }
+  earlier = copy db
   before = outcome(() => cases.get(user, db, asked_id))
   db.cases.put(other_id, replacement)
   after = outcome(() => cases.get(user, db, asked_id))
-  proof_only(identical(before, after))
+  :replied(case) = outcome(() => access.case_to(:look, db, user, asked_id))
+    else return proof_only(identical(before, after))
+
+  only_matches_matter(earlier, db, user, case, other_id)
+  if not is_alike(earlier, user, case, other_id) and not is_alike(db, user, case, other_id) {
+    return proof_only(identical(before, after))
+  }
+
+  (:replied(was), :replied(now)) = (before, after) else return proof_only(false)
+  proof_only(identical(CaseView { ..was, matches: now.matches }, now))
+}
+
+fn is_alike(db: State, user: User, case: Case, id: Str) -> Bool {
+  row = db.cases.get(id) else return false
+  file = access.unlock(user, row) else return false
+  state.name_key(file.details.name) == state.name_key(case.file.details.name)
+    and file.range.overlaps(case.file.range)
 }
 
 // Trying to change someone else's case is refused, in just the way that it is once there's no such
