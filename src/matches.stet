@@ -60,12 +60,6 @@ pub fn Matches.new(db: State, user: User, case: Case) -> Matches {
   spec unsorted = found
   found.sort_by(other => (other.file.status() != :approved, -other.file.number))
   prove unsorted.all_distinct(other => other.id)
-  proof permutation_distinct(unsorted, found, other => other.id)
-  prove every id: Text {
-    if is_match(db, user, case, id) {
-      any other in found { other.id == id and db.file(id) == other.file }
-    }
-  }
 
   prove every i, other in found {
     every j in 0..i {

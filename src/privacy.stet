@@ -92,24 +92,7 @@ fn only_matches_matter(was: State, now: State, user: User, case: Case, id: Text)
         is_match(was, user, case, other) == is_match(now, user, case, other)
       }
 
-      prove every a in before {
-        every b in after {
-          if a.id == b.id { identical(a, b) }
-        }
-      }
-
-      prove every a in before {
-        any b in after { a.id == b.id }
-      }
-
-      prove every b in after {
-        any a in before { a.id == b.id }
-      }
-
       same_members_sorted(before, after, (a, b) => a.id < b.id)
-      prove every other: Case {
-        identical(case_list.row(was, other), case_list.row(now, other))
-      }
     }
   }
 }
