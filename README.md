@@ -1,6 +1,6 @@
 # Birth Months
 
-A web app for registering a birth whose date was never recorded. A supervisor keeps the district's calendar of dated events and yearly seasons. A registrar opens a case with a broad range of years, and the app asks whichever question best halves the remaining months: "Was the birth before, during or after the great flood?" To find the year, a "before" or an "after" can have a gap, as in "she was two at the flood", and the app asks for one when its questions run out. A registrar can also add the family's own dated events to a case, such as a brother's birth. A timeline shows the months that fit the most answers, and any answers that disagree. A supervisor then approves the estimate, which fixes it for good.
+A web app for registering a birth whose date was never recorded. A supervisor keeps the district's calendar of dated events and yearly seasons. A registrar opens a case with a broad range of years, and the app asks whichever question best halves the remaining months: "Was the birth before, during or after the great flood?" To find the year, a "before" or an "after" can have a gap, as in "she was two at the flood", and the app asks for one when its questions run out. A registrar can also add the family's own dated events to a case, such as a brother's birth. A timeline shows the months that fit the most answers, and any answers that disagree. A supervisor then approves the estimate, which fixes it for good. If another case has the same name and an overlapping range, the case's page and its review point that out.
 
     ADMIN_EMAIL=you@example.com ADMIN_PASSWORD=a-long-password stet run --watch
 
@@ -11,6 +11,8 @@ Open http://127.0.0.1:8081, and sign in as that first supervisor. Fill in the Ca
 ## Limits
 - A server is one district, and its calendar has no history.
 - Names that are only nearly alike, ' and ’ included, are the supervisor's to notice. They count as two events, so one memory could have two votes. That goes for family events too.
+- Other spellings of a person's name aren't matched. "mina  DAS" matches "Mina Das", but "Mina Dass" and "Das Mina" don't. Nor is a second case pointed out if its range shares no month with the first.
+- A registrar is only told of matches among their own cases. A supervisor is told of them all.
 - A family event's source is the registrar's word. The supervisor is shown it, and the app doesn't check it.
 - Accounts are invited staff, so there's no limit on what one stores. A request is limited to 2 MB.
 - A handover from before cases kept their accounts shows only in the history. A supervisor who gave a case up back then, and approves it now, isn't marked as having worked on it.
@@ -44,18 +46,19 @@ For every change that the server can make, by today's routes or later ones (src/
 For today's routes. A new route would need claims of its own:
 - An approval has the very details, range, family events, answers, gaps and months that the supervisor's page sent back as shown (src/promises.stet).
 - A case is sent to just its registrar and the supervisors. It carries the estimate above, or the approved one whatever the calendar says later, and the next question for those months, or if there's none, the follow-up (src/cases.stet). Finding a case's family events, to ask about them or to date its answers, is only tested.
-- Adding, correcting, withdrawing or restoring a family event changes no other case and nothing in the calendar (src/promises.stet). What one case holds makes no difference to what anyone gets when they ask for another (src/privacy.stet).
+- Adding, correcting, withdrawing or restoring a family event changes no other case and nothing in the calendar (src/promises.stet). What one case holds makes no difference to what anyone gets when they ask for another, unless the two match. Then it changes the matches and nothing else, so never an estimate (src/privacy.stet).
+- A case's matches are just the other cases that its reader may see, with the same name and a month of their ranges in common. All are counted. The first five are sent, with the approved ones first and then by highest number, and each has its own number, status, registrar and estimate (src/matches.stet). Which spellings count as one name is only tested.
 - An approved case says whether the approving account is its registrar or one that it has kept from a handover, whatever anyone is called. A supervisor is sent the address saved with the approval and with each line, and a registrar is sent none with the approval, the interviewers or the history (src/cases.stet). That a supervisor gets each interviewer's is only tested.
 - The list's rows and its counts by status are of cases that its reader may see, and each row is made from its own case's estimate (src/case_list.stet). That no row is missing is only tested.
 - Another registrar's case makes no difference to what a registrar gets when they ask for a case. Trying to change it is refused just as if it didn't exist (src/privacy.stet). This says nothing of how long a reply takes.
-- A valid request to open a case, record an answer, send for approval or approve is accepted. A new answer is saved as it was given, and changing or removing one leaves the others alone. A follow-up's gap or "don't know" is saved as it was given and leaves the reply alone, and a new family event is saved as it was entered (src/promises.stet). That's for a request that reaches its route. The server refuses any over 2 MB, which stops a case from being sent, approved or deleted once it has some 500 answers with the longest reminders and remarks. A family event is sent with its case, and its source takes room as a reminder does.
+- A valid request to open a case, record an answer, send for approval or approve is accepted, whatever matches the case has. A new answer is saved as it was given, and changing or removing one leaves the others alone. A follow-up's gap or "don't know" is saved as it was given and leaves the reply alone, and a new family event is saved as it was entered (src/promises.stet). That's for a request that reaches its route. The server refuses any over 2 MB, which stops a case from being sent, approved or deleted once it has some 500 answers with the longest reminders and remarks. A family event is sent with its case, and its source takes room as a reminder does.
 
 On the page (site/src/):
 - An approval or a deletion of a case is only sent after a yes in a dialog.
 - Each of the timeline's bars counts the answers that its months fit, and "Close up" keeps every month of the estimate in view.
 - The supervisor's review only gives the range a tick if every month outside it, from 1900 until the case was opened, fits fewer answers than the estimate does. The review's other lines are only tested.
 
-Apart from the rules, just one function can look inside a saved case, and it does so only for the case's registrar or a supervisor (src/access.stet). No route may skip the rules' proofs. The proofs trust Stet's store, its sign-in and the page's runtime, and say nothing of a call that panics.
+Apart from the rules and an index of names, just one function can look inside a saved case, and it does so only for the case's registrar or a supervisor (src/access.stet). Any code on the server could search that index, so a new route that did would need a claim of its own. No route may skip the rules' proofs. The proofs trust Stet's store, its sign-in and the page's runtime, and say nothing of a call that panics.
 
 ## What's checked as it runs
 - The store refuses any change that would leave two events or seasons in use with one name.
@@ -64,7 +67,7 @@ Apart from the rules, just one function can look inside a saved case, and it doe
 - The server checks that the first account is a supervisor's before it names it.
 
 ## What's only tested
-- The rest of the page: that it draws what it was sent, sends back what it drew, wraps long names, and keeps a question that's been begun.
+- The rest of the page: that it draws what it was sent, sends back what it drew, wraps long names, leaves the notice of matches out of a printout, and keeps a question that's been begun.
 - How months and gaps are put into words, and what a line of the history says.
 - Which month a moment falls in, which is where a range stops and when an event is in the future.
 - That a correction saves the details, the changed answer, the landmark or the family event that was typed. Only the step from a form's dates to a landmark's months is proved.
@@ -74,7 +77,7 @@ Apart from the rules, just one function can look inside a saved case, and it doe
 - That the list's search, order and total give no other case away, and that a visitor gets nothing. Case numbers do show how many the district has opened.
 - That disabling or demoting a supervisor withdraws just the unaccepted invitations that they last sent.
 - The rest of invitations, roles and passwords, and which spellings count as one name.
-- Races, lost replies, crashes and restarts, in simulation. test/large_district.py runs the built server with 10,000 cases, 500 events and a case with 500 family events.
+- Races, lost replies, crashes and restarts, in simulation. test/large_district.py runs the built server with 10,000 cases, 500 events and a case with 500 family events. test/many_matches.py opens a case that matches 10,000 others.
 - A search for requests that break a rule runs 2 of its 128 seeds. It doesn't get loading the example, withdrawing an invitation or setting a password to save, so scenes test those.
 
 `stet prove --thorough` checks the proofs, and `stet test --thorough --scripts` runs all the tests.
@@ -82,7 +85,8 @@ Apart from the rules, just one function can look inside a saved case, and it doe
 ## Reading the code
 Start with share/estimate.stet, share/gaps.stet, share/questions.stet and share/follow_ups.stet, which are the method. src/state.stet has the saved data and its rules, and src/access.stet says who may do what. src/promises.stet and src/privacy.stet are only proofs. The rest of src/ exports what the screens in site/src/ call. After changing a saved type, run `stet accept`.
 
-The page uses Stet's look, tables, dialogs, menus, toasts, tooltips and combobox. It leaves out three parts that might have fitted:
+The page uses Stet's look, tables, dialogs, menus, toasts, tooltips and combobox. It leaves out these parts where they might have fitted:
+- extra/data_table could list a case's matches, but they're five lines at most, in a fixed order.
 - extra/zoomable would enlarge the timeline as a picture. "Close up" redraws it instead, with its months labeled and its captions in place.
 - widgets/range_slider could choose a case's years, but typing two is quicker than finding them among some 130.
 - widgets/shortcuts could answer with one key, but a stray key would then record evidence.
