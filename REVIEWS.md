@@ -1,0 +1,38 @@
+# Reviews
+
+## 2027-01-09, at 7000e8e
+I read the code and its claims, and drove the built server by its calls and in Chromium. I tried double clicks, reloads, Back, slow replies, a restart during a save, a case that changes under an open dialog, a phone and a printout. I also tried strangers, invitations, odd text, approvals that race a take-back, 10,000 approved cases, a case with 500 answers, and data from two earlier releases. I found no wrong estimate for the answers as they were saved, no change to an approved case, and no way into another registrar's case.
+
+Each bug starts with the example calendar, and Ann's case for 1975 to 1984.
+
+### Bugs, worst first
+**1. After a reload or Back, a typed remark and gap come back under a different question.**
+- Input: under the question about the great flood, type the remark "she was two at the flood" and a gap of 2 years. Before answering, add the family event "her brother's birth", Mar 1980. The flood's question stays, as it should. Reload, or go to Calendar and press Back. Press "Before".
+- Right answer: "Before the great flood, by 2 years", which gives Aug 1976 to Aug 1977. NOTES.md says that a question with a typed remark or gap "stays until it's answered or another is picked". At the least, the typing mustn't move to another question.
+- What it did: the heading became "…her brother's birth?", with the remark and the gap still filled in, and no notice. It saved "Before her brother's birth, by 2 years", and the estimate was Mar 1977 to Mar 1978.
+- The same happened when a supervisor added an event in Jan 1980. It also happened after widening the years to 1965 and going Back, which gave Jul 1971 to Jul 1972, from the hungry months. Coming back by the list of cases does it too, and says only "What you had typed here has been put back." That way, it also happened once the flood had been answered from elsewhere.
+- A question that was picked is also lost at a reload, but there the typing is only quoted.
+
+**2. After a handover, a new remark, a gap or a follow-up takes an answer away from the registrar who recorded it.**
+- Input: Ann records "After the great flood". The supervisor hands the case to Bo, who leaves the reply alone and adds the remark "on the bank". Bo sends it, and it's approved.
+- Right answer: the approval names Ann as an interviewer. She took the only reply, and NOTES.md says that each answer "keeps the account that made it".
+- What it did: "Interviewed by bo (bo@example.com)", fixed for good. The history shows that Ann opened the case, but nothing shows that she took the reply. Adding a gap, or "Don't know" to the answer's follow-up, did the same.
+
+**3. A search misses a Bengali name that looks exactly like the one typed.**
+- Input: open a case for "মিনা রায়", with its last letter as U+09DF. Search for that name with the letter as U+09AF U+09BC. Unicode counts these as the same text, and either can be typed or pasted.
+- Right answer: the case is found. The app itself takes them for one name, since a second case under the other form is listed as a match.
+- What it did: "No results".
+
+**4. Turkish names that differ only in capitals count as different names.**
+- Input: open cases for "Işık Kaya" and "IŞIK KAYA", or for "İpek Kaya" and "ipek kaya". Add the events "Kızılırmak taşkını" and "KIZILIRMAK TAŞKINI".
+- Right answer: each pair of cases matches, and the second event is refused. NOTES.md says that names are compared "without regard to capitals".
+- What it did: neither pair matched, and both events were accepted.
+
+### For the owner to decide
+The first four are limits that README.md or NOTES.md gives. I tried each.
+- **One person can still get two approved dates, and nobody is told.** One name was approved for 1975 to 1979, and then for 1970 to 1974, with no match. Someone who dislikes an estimate is likely to give other years. "O'Neil" and "O’Neil" don't match either.
+- **A match that arrives doesn't stop an approval.** While the supervisor had "Approve for good" open, another case for that name was opened and approved, for Jan 1975 to Aug 1979. The dialog said nothing of it, and approved Sep 1979 to Dec 1984.
+- **A registrar isn't told of another registrar's match,** even an approved one, so they hold the whole interview first. That's the open question in NOTES.md.
+- **A case with 500 answers, and the longest reminders and remarks, can't be sent.** The page says only "the request is too large". A real interview is unlikely to get there.
+- **Should a case that's taken back, changed and sent again stop the first "Approve"?** With the supervisor's page open throughout, it didn't. The page and the dialog did show the new estimate.
+- **Does any district still run a release as old as 0c817b5?** That one accepted "the great flood" a second time with a no-break space. Today's won't start on such data, and its log says to mend the rows in the old release. Without the duplicate, the cases opened with the same estimates.
