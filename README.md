@@ -19,16 +19,22 @@ Open http://127.0.0.1:8081, and sign in as that first supervisor. Fill in the Ca
 - An approval fixes all the tied months, and picks no single date.
 
 ## What's proved
+Four jobs that these rules depend on are only tested:
+- Looking up a case's events and seasons, in the calendar or among its family events, to ask about them or to date its answers.
+- Deciding which spellings count as one name.
+- Putting an estimate into words, as the list of cases and the notice of matches do.
+- Showing the right question on the page, and sending each reply, remark and gap for the question that it was given for. [REVIEWS.md](REVIEWS.md) has a case where that goes wrong.
+
 For every range, calendar and list of answers (share/):
 - The estimate is just the months of the range that fit the most answers. No tie is left out, and it's never empty. Each answer has one vote, with a gap or without, and their order makes no difference.
 - "Don't know" never shifts it, wherever in the interview it's said. Nor does an answer about something withdrawn.
 - If the range holds the birth and every answer and gap is true by its event's dates, the real month is in the estimate, and no answer is marked as disagreeing. That holds whichever days of their months the birth and the events fell on.
 - A gap of L to H years fits just the months from 12×L to 12×(H+1) before the event's first month, or after its last. One in months fits those from L to H+1 away.
 - An answer that counts is marked just when some month of the estimate doesn't fit it.
-- A marked answer is only said to contradict another if no month from 1900 on fits both.
+- Two answers that count contradict each other just when no month from 1900 on fits both. That the timeline names the right ones is only tested.
 - Of the questions that could narrow the estimate, the next is one whose least helpful answer leaves the fewest months. It's never one that was asked or withdrawn, and there's none only if no other could narrow it.
 - A follow-up is about the counted "before" or "after" whose event is nearest to a month of the estimate, and on a tie the one answered first. It's never one that has a gap, or whose follow-up got "don't know". There's none only if no such answer is left, or two counted answers have a gap.
-- If a reply, with any gap, is counted as leaving some months, the estimate after it is just those months.
+- If a reply, with any gap, fits some months of the estimate, the estimate after it is just those months. So the count of months that a reply leaves comes true.
 
 For every change that the server can make, by today's routes or later ones (src/state.stet):
 - Only a supervisor approves a case, and only one that's waiting. What's saved is every month that fits best, by the case's answers, its family events and that day's calendar.
@@ -36,27 +42,31 @@ For every change that the server can make, by today's routes or later ones (src/
 - Only a case's registrar sends it for approval or takes it back, and only a supervisor sends it back or hands it over.
 - A registrar changes only their own cases. Only a case's registrar changes its details, answers, gaps and family events or deletes it, and not while it's waiting. While a case exists, none of its family events is deleted.
 - A case has at most one answer for each event or season, each reply suits its question, and only "before" or "after" has a gap. A case that's waiting or approved has at least one.
-- A case's range is the months of its years, up to the one in which it was opened. Its number is higher than any from an earlier change, and it keeps that.
+- A case's range is the months of its years, up to the one in which it was opened. Its number is higher than any given out before, and never changes.
 - While a case exists, its history is only added to, and every change but a further answer adds a line.
-- Each new line, answer and approval has its maker's account and address, and the name that they had then. Lines and approvals also have the time. A case that's handed over keeps the account of the registrar that it left.
-- A reply is saved with the name that its event or season has at that moment, and the answer keeps that until its reply changes. A case, and its approval, carry that name just when it differs from the one shown.
+- Each new line of history and each approval has the time, its maker's account and address, and the name that they had then. A case that's handed over keeps the account of the registrar that it left.
+- An answer has the account, address and name of whoever last saved it. That may not be who took the reply, since a new remark, a gap or a follow-up saves it again.
+- A reply is saved with the name that its event or season has at that moment, and the answer keeps that until its reply changes. A case, and its approval, have an "asked as" just when that name differs from the one shown.
 - "Don't know" to a follow-up stays with its answer until the reply changes, and then goes.
-- Only a supervisor changes the calendar or sets a name. Nothing is deleted from the calendar, and an event never becomes a season, or a season an event.
+- Only a supervisor changes the calendar or an account's name. Nothing is deleted from the calendar, and an event never becomes a season, or a season an event.
 
 For today's routes. A new route would need claims of its own:
 - An approval has the very details, range, family events, answers, gaps and months that the supervisor's page sent back as shown (src/promises.stet).
-- A case is sent to just its registrar and the supervisors. It carries the estimate above, or the approved one whatever the calendar says later, and the next question for those months, or if there's none, the follow-up (src/cases.stet). Finding a case's family events, to ask about them or to date its answers, is only tested.
-- Adding, correcting, withdrawing or restoring a family event changes no other case and nothing in the calendar (src/promises.stet). What one case holds makes no difference to what anyone gets when they ask for another, unless the two match. Then it changes the matches and nothing else, so never an estimate (src/privacy.stet).
-- A case's matches are just the other cases that its reader may see, with the same name and a month of their ranges in common. All are counted. The first five are sent, with the approved ones first and then by highest number, and each has its own number, status, registrar and estimate (src/matches.stet). Which spellings count as one name is only tested.
-- An approved case says whether the approving account is its registrar or one that it has kept from a handover, whatever anyone is called. A supervisor is sent the address saved with the approval and with each line, and a registrar is sent none with the approval, the interviewers or the history (src/cases.stet). That a supervisor gets each interviewer's is only tested.
+- A case can be read by just its registrar and the supervisors. They get the estimate above, or the approved one whatever the calendar says later. They also get the next question for those months, or if there's none, the follow-up (src/cases.stet).
+- Adding, correcting, withdrawing or restoring a family event changes no other case and nothing in the calendar (src/promises.stet).
+- One case makes no difference to what anyone gets when they read another, unless the two match. Then it changes only the matches, so never an estimate (src/privacy.stet).
+- A case's matches are just the other cases that its reader may see, with the same name and a month of their ranges in common. All are counted. The first five are sent, with the approved ones first and then by highest number, and each has its own number, status, registrar and estimate (src/matches.stet).
+- An approved case says whether the approving account is its registrar, or was before a recorded handover, whatever anyone is called (src/cases.stet).
+- A supervisor is sent the email address that was saved with the approval and with each line of history. A registrar is sent none with the approval, the interviewers or the history (src/cases.stet). Who is listed under "Interviewed by", and with what address, is only tested.
 - The list's rows and its counts by status are of cases that its reader may see, and each row is made from its own case's estimate (src/case_list.stet). That no row is missing is only tested.
 - Another registrar's case makes no difference to what a registrar gets when they ask for a case. Trying to change it is refused just as if it didn't exist (src/privacy.stet). This says nothing of how long a reply takes.
-- A valid request to open a case, record an answer, send for approval or approve is accepted, whatever matches the case has. A new answer is saved as it was given, and changing or removing one leaves the others alone. A follow-up's gap or "don't know" is saved as it was given and leaves the reply alone, and a new family event is saved as it was entered (src/promises.stet). That's for a request that reaches its route. The server refuses any over 2 MB, which stops a case from being sent, approved or deleted once it has some 500 answers with the longest reminders and remarks. A family event is sent with its case, and its source takes room as a reminder does.
+- A valid request to open a case, record an answer, send for approval or approve is accepted, whatever matches the case has (src/promises.stet). That leaves out a request over 2 MB, which the server refuses. So a case with some 500 answers, with the longest reminders and remarks, can't be sent, taken back, sent back, handed over, approved or deleted. Family events and their sources count toward that size too.
+- A new answer is saved as it was sent, and changing or removing one leaves the others alone. A follow-up's gap or "don't know" is saved as it was sent, and leaves the reply alone. A new family event is saved as it was entered (src/promises.stet).
 
 On the page (site/src/):
 - An approval or a deletion of a case is only sent after a yes in a dialog.
 - Each of the timeline's bars counts the answers that its months fit, and "Close up" keeps every month of the estimate in view.
-- The supervisor's review only gives the range a tick if every month outside it, from 1900 until the case was opened, fits fewer answers than the estimate does. The review's other lines are only tested.
+- The supervisor's review only gives the range a tick if every month outside it, from 1900 until the case was opened, fits fewer answers than the estimate does. That the server gives it the right month of opening isn't proved, and the review's other lines are only tested.
 
 Apart from the rules and an index of names, just one function can look inside a saved case, and it does so only for the case's registrar or a supervisor (src/access.stet). Any code on the server could search that index, so a new route that did would need a claim of its own. No route may skip the rules' proofs. The proofs trust Stet's store, its sign-in and the page's runtime, and say nothing of a call that panics.
 
@@ -67,7 +77,7 @@ Apart from the rules and an index of names, just one function can look inside a 
 - The server checks that the first account is a supervisor's before it names it.
 
 ## What's only tested
-- The rest of the page: that it draws what it was sent, sends back what it drew, wraps long names, leaves the notice of matches out of a printout, and keeps a question that's been begun.
+- The rest of the page: that it draws what it was sent, sends back what it drew, wraps long names, leaves the notice of matches out of a printout, and keeps a question that's been begun while the case's page stays open.
 - How months and gaps are put into words, and what a line of the history says.
 - Which month a moment falls in, which is where a range stops and when an event is in the future.
 - That a correction saves the details, the changed answer, the landmark or the family event that was typed. Only the step from a form's dates to a landmark's months is proved.
@@ -76,7 +86,7 @@ Apart from the rules and an index of names, just one function can look inside a 
 - What a search finds, and that a very long one is refused quickly.
 - That the list's search, order and total give no other case away, and that a visitor gets nothing. Case numbers do show how many the district has opened.
 - That disabling or demoting a supervisor withdraws just the unaccepted invitations that they last sent.
-- The rest of invitations, roles and passwords, and which spellings count as one name.
+- The rest of invitations, roles and passwords.
 - Races, lost replies, crashes and restarts, in simulation. test/large_district.py runs the built server with 10,000 cases, 500 events and a case with 500 family events. test/many_matches.py opens a case that matches 10,000 others.
 - A search for requests that break a rule runs 2 of its 128 seeds. It doesn't get loading the example, withdrawing an invitation or setting a password to save, so scenes test those.
 
