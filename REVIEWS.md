@@ -36,3 +36,39 @@ The first four are limits that README.md or NOTES.md gives. I tried each.
 - **A case with 500 answers, and the longest reminders and remarks, can't be sent.** The page says only "the request is too large". A real interview is unlikely to get there.
 - **Should a case that's taken back, changed and sent again stop the first "Approve"?** With the supervisor's page open throughout, it didn't. The page and the dialog did show the new estimate.
 - **Does any district still run a release as old as 0c817b5?** That one accepted "the great flood" a second time with a no-break space. Today's won't start on such data, and its log says to mend the rows in the old release. Without the duplicate, the cases opened with the same estimates.
+
+## 2027-01-09, a second review, at 4982a0e
+I looked where the review above didn't, in the built server and Chromium: the dialogs' other buttons, the keyboard, the wording of disagreements, and two supervisors editing one event or demoting each other. I also tried invitations that race a demotion, a session that ends under an open dialog, a mail relay that's down across a restart, numbers in three locales, a slow first load, and 15 open lists of 10,000 cases. In 1,500 random interviews, with gaps, family events and false replies, every estimate agreed with a model of my own. The code hasn't changed since that review, so I didn't try its bugs again.
+
+Each bug starts with the example calendar, and Ann's case for 1975 to 1984.
+
+### Bugs, worst first
+**1. "Restore" throws away a correction that's typed in the same dialog, and brings back the wrong dates.**
+- Input: Ann records "Before the great flood", by 2 years. The supervisor doubts the flood's date, and withdraws it. Later they open it in Calendar, change both years to 1980, and press "Restore".
+- Right answer: the flood comes back as Aug to Sep 1980, which gives Aug 1977 to Aug 1978. The dialog shows 1980 and says "Cases in progress will follow the new dates". If Restore can't save them, it has to say so.
+- What it did: the dialog closed with no notice, and the flood was in use again as Aug to Sep 1979. Ann's estimate was Aug 1976 to Aug 1977, a year out.
+- A family event does the same. "Her brother's birth" was changed from 1980 to 1981, with a certificate as its source, and came back with the old year and the old source. "Withdraw" drops a typed reminder too.
+- If the calendar has taken a withdrawn family event's name, typing a new one and pressing "Restore" is refused with "The calendar already has “the wedding”", which is no longer the name in the field.
+
+**2. A reply that's changed while its event is renamed is filed under the new name, with no "asked as".**
+- Input: Ann has "After the great flood". She opens "Change the answer", and under "…the great flood?" chooses "Before" and presses Save while her connection is down for a few seconds. Meanwhile the supervisor renames the flood "the landslide".
+- Right answer: the save is refused, or it reads: asked as “the great flood”, and the review warns of it. NOTES.md says that an answer "keeps the name that it was asked by". A first answer with the very same timing was refused, as "reworded or withdrawn".
+- What it did: it saved "Before the landslide", a question that Ann never saw. There was no note and no warning in the review, and the approval fixed it so. Only the line of history has the old name.
+- It doesn't need a bad connection. If the rename comes between choosing the reply and pressing Save, the dialog's heading changes with no notice, and the result is the same.
+
+**3. An answer that contradicts another is blamed on the range alone.**
+- Input: record "After the great flood" (1979). Then pick the hungry months (1974), and record "Before".
+- Right answer: its mark names "After the great flood". NOTES.md says that a marked answer "names each other answer that can't be true along with it, in any year", and blames the range only "if there's none".
+- What it did: "Disagrees with the range of years, which may be too narrow." No range could fit both. The flood's answer wasn't marked, so nothing said that the two conflict until the years were widened to 1965.
+- A test in src/timeline_page.tests expects this wording in a like case, so either that test or NOTES.md is wrong.
+
+**4. Changing "Before" to "After" with the arrow keys drops the gap.**
+- Input: record "Before the great flood", by 2 years. In "Change the answer", focus the Answer list, press Down twice to reach "After", and save.
+- Right answer: "After the great flood, by 2 years", which gives Sep 1981 to Sep 1982, as choosing "After" directly does. NOTES.md says that the dialog "keeps a gap when "Before" is changed to "After" or back".
+- What it did: the gap's box was unticked on the way past "During", and its fields went. It saved plain "After", and the estimate was Sep 1979 to Dec 1984.
+
+### For the owner to decide
+- **The review ticks "Nothing else in the calendar can narrow it" when an event outside the range would give the year.** A case for 2016 to 2025 had "Not during the monsoon", "During the cold fogs" and "During the rice harvest", which left ten Decembers. The app said to send it, with no follow-up. Yet "After the school's move" (Jan 2015), by 3 years, leaves Dec 2018 alone. A family event in Mar 2015 wasn't suggested either. The proved rule that no question is left only counts replies with no gap, and README.md doesn't say so. Should the app ask about the nearest such event, or at least not give the tick?
+- **Should a typed gap go with a pick?** NOTES.md only says that the remark does. "2 years", typed under the flood, was still filled in after picking the ferry disaster.
+- **A case can be sent back to a registrar who has been disabled,** and the supervisor isn't told. Nobody can work on it until it's handed over, and its page doesn't say so.
+- **An invitation that the mail relay refuses looks like any other.** People still lists that person as "Invited".
