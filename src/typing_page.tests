@@ -1,10 +1,15 @@
 // What's typed under a question belongs to that question, however the registrar leaves and returns.
+import calls { Seen }
 import test_tabs { BrowserTab, css }
-import server/scenarios { wait }
+import server/scenarios { TestClient, wait }
+import ../share/estimate { event }
+import ./calendar { add_landmark, named, reword, withdraw }
+import ./cases { look }
 import ./example_calendar { play_with_example_case }
 import ./family { brother, certificate }
+import ./follow_ups { narrow_to_three_decembers }
 import ./gaps_page { has_a_gap }
-import ./interview { answer }
+import ./interview { Response, answer, change_first }
 import ./interview_page { question, shown_estimate }
 
 with scenarios, test_tabs
@@ -84,5 +89,73 @@ test "typing comes back if its own question does" {
     tab.click("Before")
     expect shown_estimate(tab) == ["Aug 1976 – Aug 1977"]
     expect tab.texts(css(".clue q")) == ["she was two at the flood"]
+  })
+}
+
+// ## Any question or follow-up, whatever happens while she's away
+
+const flood = "the great flood"
+
+type Typing = suggested | then_picked | picked_first | picked_during_a_save | follow_up
+
+fn pick_the_fire(tab: BrowserTab) {
+  tab.type("Ask about something else", "fire")
+  tab.click("the bazaar fire (Feb 1977)")
+}
+
+// Each of these begins with the flood on the screen.
+fn begin(typing: Typing, ann: TestClient, id: Str) -> BrowserTab {
+  if typing is :follow_up { narrow_to_three_decembers(ann, id) }
+  tab = ann.open_tab("/cases/{id}")
+  if typing is :picked_during_a_save {
+    tab.set_network(:late_request(5s))
+    tab.click("After")
+  }
+
+  if typing is :picked_first | :picked_during_a_save { pick_the_fire(tab) }
+  wait(30s)
+  if typing is :follow_up { tab.type("How many", "2") } else { type_two_years(tab) }
+  if typing is :then_picked { pick_the_fire(tab) }
+  tab
+}
+
+type Change = nothing | better_question | renamed | withdrawn | answered | follow_up_due
+
+fn make(change: Change, boss: TestClient, ann: TestClient, id: Str) {
+  has_answer = look(ann, id).basis.clues.any(clue => clue.landmark.name == flood)
+  match change {
+    :nothing => {}
+    :better_question => add_landmark(boss, event("the eclipse", "1980-01", "1980-01"))
+    :renamed => reword(boss, flood, to: "the landslide")
+    :withdrawn => withdraw(boss, flood)
+    :answered if has_answer => ann.send(
+      Server.interview.remove(id, named(ann, flood).id, Seen.of(Response { reply: :after }))
+    )
+    :answered => answer(ann, id, flood, :after)
+
+    // This leaves a follow-up about the flood, and not the one that may have been begun.
+    :follow_up_due => {
+      for landmark in ann.send(Server.calendar.list()) {
+        if landmark.name != flood { withdraw(boss, landmark.name) }
+      }
+
+      if has_answer {
+        change_first(ann, id, :before, none)
+      } else {
+        answer(ann, id, flood, :before)
+      }
+    }
+  }
+}
+
+test "typing is only ever filled in under the words that it was typed for, or then picked" {
+  set_time_limit(5m)
+  (typing, change, way) = (each(Typing.all), each(Change.all), each(WayBack.all))
+  play_with_example_case((boss, ann, id) => {
+    tab = begin(typing, ann, id)
+    given_for = question(tab)
+    expect filled_in(tab).has("2")
+    leave_and_return(tab, way, () => make(change, boss, ann, id))
+    expect filled_in(tab) == [] or question(tab) == given_for
   })
 }
