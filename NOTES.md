@@ -22,6 +22,7 @@ The estimate:
 - "Don't know" never shifts the estimate.
 - A case has one answer for each event or season. It has one vote, with a gap or without.
 - Two events or seasons that are in use never share a name, unless the calendar takes the name of a family event. Then both count, and the review warns of it.
+- A remark, gap or reply is saved only for the question that it was given for, or one that the registrar then picked.
 - An answer keeps the name that it was asked by until its reply changes.
 - A reply suits its question, only "Before" or "After" has a gap, and a case's range is the one that its years give.
 - If every answer, gap and date is true, and the range holds the birth, the real month is in the estimate.
@@ -49,7 +50,8 @@ The estimate:
 - A family event has a name and dates under the calendar's rules, and a source of up to 200 characters. It's refused a name that's in use in its case or in the calendar, when it's added, renamed or restored. So a withdrawn one whose name the calendar has taken has to be renamed first. One that stayed in use can still have its dates and source corrected. Each addition and change goes in the history, with its values.
 - A marked answer names each other answer that can't be true along with it, in any year, apart from one whose gap lies wholly before 1900. If there's none, it blames the range, or the other answers in that range.
 - "Best halves" means that the least helpful answer leaves the fewest months. A question is only suggested if some answer to it would narrow the estimate.
-- A question that the registrar has picked, or typed a remark or a gap for, stays until it's answered or another is picked. The remark goes with a pick. Any other question, or follow-up, gives way to the best one when the case changes, but not when the calendar does.
+- A question that the registrar has picked, or typed a remark or a gap for, stays until it's answered, another is picked or the page is left. The remark goes with a pick, and a question's gap goes with a picked event. Any other question, or follow-up, gives way to the best one when the case changes, but not when the calendar does.
+- After a reload, Back or a link, a case opens at its best question or follow-up. Typing is only filled in again if that's the one that it was typed under, in the same words. Otherwise a notice quotes it.
 - Years begin at 1900. An event can't be in the future, and a case's range stops at the month in which it was opened. A month counts as begun once it has begun anywhere on Earth.
 - Only a supervisor can change a name, their own or anyone's. Histories and approvals keep the name that they were made under.
 - Beside each name in a case's history and approval, a supervisor sees that account's address. A record from before accounts were kept shows its name alone.

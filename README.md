@@ -23,7 +23,7 @@ Four jobs that these rules depend on are only tested:
 - Looking up a case's events and seasons, in the calendar or among its family events, to ask about them or to date its answers.
 - Deciding which spellings count as one name.
 - Putting an estimate into words, as the list of cases and the notice of matches do.
-- Showing the right question on the page, and sending each reply, remark and gap for the question that it was given for. [REVIEWS.md](REVIEWS.md) has a case where that goes wrong.
+- Showing the right question on the page, and sending each reply, remark and gap for the question that it was given for.
 
 For every range, calendar and list of answers (share/):
 - The estimate is just the months of the range that fit the most answers. No tie is left out, and it's never empty. Each answer has one vote, with a gap or without, and their order makes no difference.
@@ -77,7 +77,7 @@ Apart from the rules and an index of names, just one function can look inside a 
 - The server checks that the first account is a supervisor's before it names it.
 
 ## What's only tested
-- The rest of the page: that it draws what it was sent, sends back what it drew, wraps long names, leaves the notice of matches out of a printout, and keeps a question that's been begun while the case's page stays open.
+- The rest of the page: that it draws what it was sent, sends back what it drew, wraps long names, leaves the notice of matches out of a printout, keeps a question that's been begun while the case's page stays open, and after a reload or Back puts typing back only under its own question.
 - How months and gaps are put into words, and what a line of the history says.
 - Which month a moment falls in, which is where a range stops and when an event is in the future.
 - That a correction saves the details, the changed answer, the landmark or the family event that was typed. Only the step from a form's dates to a landmark's months is proved.

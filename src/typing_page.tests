@@ -66,6 +66,7 @@ test "typing for the flood doesn't come back under a family event that has becom
     leave_and_return(tab, each(WayBack.all), () => {})
     expect question(tab) == "Was the birth before, during or after her brother's birth?"
     expect filled_in(tab) == [] and not tab.is_checked(has_a_gap)
+    expect tab.has_text(css("#notices"), "You had typed: “she was two at the flood")
     tab.click("Before")
     expect tab.texts(css(".clue strong, .clue q")) == ["Before her brother's birth"]
   })
@@ -157,5 +158,6 @@ test "typing is only ever filled in under the words that it was typed for, or th
     expect filled_in(tab).has("2")
     leave_and_return(tab, way, () => make(change, boss, ann, id))
     expect filled_in(tab) == [] or question(tab) == given_for
+    if change is :nothing and typing is :suggested | :follow_up { expect filled_in(tab).has("2") }
   })
 }

@@ -128,11 +128,20 @@ view Overtaken(name: Str, on.next) {
   <div><button on.click={on.next()}>"Go to the next question"</button></div>
 }
 
+// After a reload or Back, Stet puts typing back in the form that has the same key. So a form's key
+// has to tell its question from every other, and from the same one in other words.
+fn typing_key(case_id: Str, about: Landmark, wording: Str) -> Text {
+  "{case_id} {about.id} {wording}"
+}
+
 view QuestionForm(case: CaseView, landmark: Landmark, on.begin) {
   live asked = Asked { landmark_id: landmark.id, name: landmark.name }
   live is_event = landmark.timing is :event(_)
   live cue = family_events.label_for(case.basis.family_events, landmark) else Text(landmark.cue)
   var gap_draft = Draft<Gap?>.blank()
+
+  // This stays through a pick, so that the typing does. After a pick Stet only quotes it back.
+  var begun_as = typing_key(case.basis.id, landmark, questions.wording(landmark))
 
   task drop_gap_for_a_season {
     restart on @is_event
@@ -147,7 +156,7 @@ view QuestionForm(case: CaseView, landmark: Landmark, on.begin) {
   // allow(unchecked-edit): this only adds an answer, and the server refuses to replace one.
   <form
     edits={edit @gap_draft}
-    key={case.basis.id}
+    key={@begun_as}
     on.input={on.begin()}
     on.submit={
       await record(form)
@@ -204,7 +213,7 @@ view FollowUpForm(case_id: Text, clue: Clue, on.begin) {
   // allow(unchecked-edit): this only adds a gap, and the server refuses to replace one.
   <form
     edits={edit @draft}
-    key={clue.landmark.id}
+    key={typing_key(case_id, clue.landmark, follow_ups.wording(clue))}
     on.input={on.begin()}
     on.submit={await save(form)}
   >
