@@ -8,6 +8,7 @@ import ./cases { changes_to, estimate_of, look }
 import ./example_calendar { play_with_example_case }
 import ./family { add_event, certificate, dated, withdrawing }
 import ./interview { answer }
+import ./people
 
 with scenarios, test_tabs
 
@@ -61,5 +62,84 @@ test "a family event whose name the calendar has taken is renamed and restored i
       "Corrected the family event “the wedding”: the name from “the wedding” to “her aunt's wedding”; the dates from Mar 1980 to Mar 1981; the source from “{certificate}” to “A card”",
       "Restored the family event “her aunt's wedding”, Mar 1981, with the source “A card”",
     ]
+  })
+}
+
+// ## Any button of any correction's dialog
+
+type Subject = event | season | family_event | answer | details | person
+
+// Opens the dialog, and gives its tab and the label of a field that takes any text.
+fn open_dialog(subject: Subject, boss: TestClient, ann: TestClient, id: Str) -> (BrowserTab, Text) {
+  (owner, address, buttons, field): (TestClient, Text, List<Text>, Text) = match subject {
+    :event => (boss, "/calendar", ["Edit {flood}"], "Reminder (optional)")
+    :season => (boss, "/calendar", ["Edit the monsoon"], "Reminder (optional)")
+    :family_event => (ann, "/cases/{id}", ["Edit the wedding"], "Source")
+    :answer => (ann, "/cases/{id}", ["Change the answer about {flood}"], "What they said")
+    :details => (ann, "/cases/{id}", ["More", "Edit details and years"], "Person's name")
+    :person => (boss, "/people", ["Manage ann@example.com", "Correct their name"], "Their name")
+  }
+
+  tab = owner.open_tab(address)
+  for button in buttons { tab.click(button) }
+  (tab, field)
+}
+
+// Gives each dialog something to correct, which is either in use or withdrawn.
+fn play_with_subjects(scene: fn(TestClient, TestClient, Text)) {
+  play_with_example_case((boss, ann, id) => {
+    answer(ann, id, flood, :after)
+    add_event(ann, id, dated("the wedding", "1980-03"))
+    if each(false, true) {
+      for name in [flood, "the monsoon"] { withdraw(boss, name) }
+      ann.send(withdrawing(ann, id))
+    }
+
+    scene(boss, ann, id)
+  })
+}
+
+// These are read from the dialog, so a button that's added later is tried too.
+fn buttons_that_act(tab: BrowserTab) -> List<Text> {
+  tab.texts(css("dialog button")).filter(label => label is not "" | "Cancel")
+}
+
+fn all_that_is_saved(boss: TestClient, id: Str) -> Text {
+  [
+    boss.post_call(Server.calendar.list()),
+    boss.post_call(Server.cases.get(id)),
+    boss.post_call(Server.people.list()),
+  ]
+    .map(reply => reply.body.utf8_lossy())
+    .join(" ")
+}
+
+test "every button but Cancel saves what's typed, or says that it hasn't" {
+  set_time_limit(2m)
+  play_with_subjects((boss, ann, id) => {
+    (tab, field) = open_dialog(each(Subject.all), boss, ann, id)
+    tab.type(field, "A correction")
+    tab.click(each(buttons_that_act(tab)))
+    expect tab.count(css("dialog")) == 0
+    expect all_that_is_saved(boss, id).contains("A correction")
+      != tab.has_text(css("body"), "wasn't saved")
+  })
+}
+
+test "what Save refuses, every other button of an event's dialog refuses, and nothing changes" {
+  set_time_limit(2m)
+  (field, typed, why) = each(
+    ("Name", " ", "Enter a name of up to 80 characters."),
+    ("Year", "19", "Enter a year of four digits"),
+    ("Year", "2030", "An event can't"),
+  )
+
+  play_with_subjects((boss, ann, id) => {
+    was = all_that_is_saved(boss, id)
+    (tab, _) = open_dialog(each(:event, :family_event), boss, ann, id)
+    tab.type(field, typed)
+    tab.click(each(buttons_that_act(tab)))
+    expect tab.has_text(css("dialog"), why) and tab.value(field) == typed
+    expect all_that_is_saved(boss, id) == was
   })
 }
