@@ -23,6 +23,7 @@ The estimate:
 - A case has one answer for each event or season. It has one vote, with a gap or without.
 - Two events or seasons that are in use never share a name, unless the calendar takes the name of a family event. Then both count, and the review warns of it.
 - A remark, gap or reply is saved only for the question that it was given for, or one that the registrar then picked.
+- No button in a correction's dialog, except one that cancels, silently drops the correction.
 - An answer keeps the name that it was asked by until its reply changes.
 - A reply suits its question, only "Before" or "After" has a gap, and a case's range is the one that its years give.
 - If every answer, gap and date is true, and the range holds the birth, the real month is in the estimate.
@@ -47,7 +48,7 @@ The estimate:
 - A follow-up is asked when no other question can narrow the estimate, and fewer than two counted answers have a gap. It's about the counted "Before" or "After" with no gap whose month, as a gap counts from it, is nearest to any month of the estimate. A tie goes to the one answered first.
 - After "Don't know" to a follow-up, a gap can still be added. Removing that gap doesn't bring the follow-up back.
 - The review only warns of a follow-up that the app would be asking. It also warns if just one counted answer has a gap. It lists every family event, even one that's withdrawn or has no answer.
-- A family event has a name and dates under the calendar's rules, and a source of up to 200 characters. It's refused a name that's in use in its case or in the calendar, when it's added, renamed or restored. So a withdrawn one whose name the calendar has taken has to be renamed first. One that stayed in use can still have its dates and source corrected. Each addition and change goes in the history, with its values.
+- A family event has a name and dates under the calendar's rules, and a source of up to 200 characters. It's refused a name that's in use in its case or in the calendar, when it's added, renamed or restored. So a withdrawn one whose name the calendar has taken has to be renamed, which the same press of "Restore" can do. One that stayed in use can still have its dates and source corrected. Each addition and change goes in the history, with its values.
 - A marked answer names each other answer that can't be true along with it, in any year, apart from one whose gap lies wholly before 1900. If there's none, it blames the range, or the other answers in that range.
 - "Best halves" means that the least helpful answer leaves the fewest months. A question is only suggested if some answer to it would narrow the estimate.
 - A question that the registrar has picked, or typed a remark or a gap for, stays until it's answered, another is picked or the page is left. The remark goes with a pick, and a question's gap goes with a picked event. Any other question, or follow-up, gives way to the best one when the case changes, but not when the calendar does.
@@ -58,6 +59,7 @@ The estimate:
 - A supervisor may approve their own interview. If their account is or ever was the case's registrar, everyone reads "Approved by someone who worked on this case."
 - An invitation belongs to whoever last sent it. People names those that a dismissal would withdraw, and asks first. One from before senders were kept belongs to nobody until it's sent again.
 - An event or a season is withdrawn, and never deleted. It's then not asked about, and answers about it stop counting in cases that aren't approved. It can be restored.
+- "Withdraw" and "Restore" first save what's typed in their dialog, just as "Save" would, in the calendar and for a family event. If either part is refused, nothing changes, and the dialog keeps the typing and says why. A case's history gets a line for each part. An answer's "Remove" says so if a change that was typed goes with it.
 - If an event or a season has been renamed since an answer's reply was given, the case adds: asked as “the old name”. The review warns of it, an approval fixes it, and it goes in the history if the answer is changed or removed. A new remark or gap doesn't clear it. The answer still counts, by the event's dates. One from before those names were kept has no such note.
 - Names of events and seasons are compared without regard to capitals, spaces of any kind, or invisible characters. An event can't be turned into a season, or a season into an event.
 - A correction's line of history gives the old and the new value of each detail that changed, and of no other. The two years count as one detail, and an empty value reads "(blank)".

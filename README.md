@@ -80,7 +80,7 @@ Apart from the rules and an index of names, just one function can look inside a 
 - The rest of the page: that it draws what it was sent, sends back what it drew, wraps long names, leaves the notice of matches out of a printout, keeps a question that's been begun while the case's page stays open, and after a reload or Back puts typing back only under its own question.
 - How months and gaps are put into words, and what a line of the history says.
 - Which month a moment falls in, which is where a range stops and when an event is in the future.
-- That a correction saves the details, the changed answer, the landmark or the family event that was typed. Only the step from a form's dates to a landmark's months is proved.
+- That a correction saves the details, the changed answer, the landmark or the family event that was typed, and that "Withdraw" and "Restore" save it too, or else change nothing. Only the step from a form's dates to a landmark's months is proved.
 - That a family event never blocks a change to the calendar, and that the review warns if their names then match.
 - That a follow-up, a family event, taking back, sending back, handing over and deleting are accepted when they should be, and that a case only goes to someone who can sign in.
 - What a search finds, and that a very long one is refused quickly.

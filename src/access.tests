@@ -126,8 +126,8 @@ fn try_to_move(outsider: TestClient, guess: Seen<Basis>) {
 
   moving = Edit.of(wedding.details(), dated("the wedding", "1977-02"))
   _ = outsider.post_call(Server.family.correct(id, wedding.id, moving))
+  _ = outsider.post_call(Server.family.set_withdrawn(id, Seen.of(wedding), true, moving))
   for call in [
-    Server.family.set_withdrawn(id, Seen.of(wedding), true),
     Server.interview.remove(id, flood, Seen.of(said)),
     following_up(outsider, id, "the flood", :after, none),
     Server.family.add(id, dated("the wedding", "1976-02")),
@@ -204,7 +204,7 @@ fn work_on_cases(owner: TestClient, name: PersonName) {
   }
 
   for is_withdrawn in [true, false] {
-    owner.send(withdrawing(owner, id, is_withdrawn: is_withdrawn))
+    _ = owner.send(withdrawing(owner, id, is_withdrawn: is_withdrawn))
   }
 
   owner.send(Server.review.submit(as_seen(owner, id)))

@@ -34,11 +34,21 @@ export mutation correct(
   Details.of_landmark(corrected)
 }
 
-// A landmark is never deleted, since answers refer to it.
-export mutation set_withdrawn(_: Staff, edit db: State, seen: Seen<Listing>, is_withdrawn: Bool) {
-  saved = find(db, seen.value.id)
-  seen.check_unchanged(Listing.of_landmark(saved))
-  save(edit db, Landmark { ..saved, is_withdrawn })
+// A landmark is never deleted, since answers refer to it. Whatever has been typed in its dialog is
+// saved first, and if either part is refused, so are both.
+export mutation set_withdrawn(
+  staff: Staff,
+  edit db: State,
+  edit tx: Tx,
+  seen: Seen<Listing>,
+  is_withdrawn: Bool,
+  change: Edit<Details>,
+) -> Details {
+  id = seen.value.id
+  seen.check_unchanged(Listing.of_landmark(find(db, id)))
+  details = correct(staff, edit db, edit tx, id, change)
+  save(edit db, Landmark { ..find(db, id), is_withdrawn })
+  details
 }
 
 fn find(db: State, id: Str) -> Landmark {

@@ -31,8 +31,9 @@ pub fn reword(boss: TestClient, name: Str, to: LandmarkName) {
 }
 
 pub fn withdraw(boss: TestClient, name: Str, is_withdrawn: Bool = true) {
-  seen = Seen.of(Listing.of_landmark(named(boss, name)))
-  boss.send(Server.calendar.set_withdrawn(seen, is_withdrawn))
+  seen = Listing.of_landmark(named(boss, name))
+  untouched = Edit.of(seen.details, seen.details)
+  _ = boss.send(Server.calendar.set_withdrawn(Seen.of(seen), is_withdrawn, untouched))
 }
 
 test "a new district's calendar is empty, and a visitor can't read it" with scenarios, test_tabs {
@@ -96,7 +97,8 @@ test "a screen that's out of date can't undo a correction, or withdraw it unseen
     change = Edit.of(stale.details, Details { ..stale.details, cue: "The bridge fell." })
     expect boss.send(Server.calendar.correct(stale.id, change)) fails e
       and e.code == "changed_elsewhere"
-    expect boss.send(Server.calendar.set_withdrawn(Seen.of(stale), true)) fails e
+    untouched = Edit.of(stale.details, stale.details)
+    expect boss.send(Server.calendar.set_withdrawn(Seen.of(stale), true, untouched)) fails e
       and e.code == "changed_elsewhere"
   })
 }

@@ -1,12 +1,13 @@
 // What's typed in a correction's dialog is saved by its other buttons too, or else nothing is.
 import test_tabs { BrowserTab, css }
-import server/scenarios { TestClient }
+import server/scenarios { TestClient, wait }
 import ../share/estimate { event }
 import ../share/gaps { years }
-import ./calendar { add_landmark, named, withdraw }
+import ../share/landmarks { Landmark }
+import ./calendar { add_landmark, correct_to, named, withdraw }
 import ./cases { changes_to, estimate_of, look }
 import ./example_calendar { play_with_example_case }
-import ./family { add_event, certificate, dated, withdrawing }
+import ./family { add_event, certificate, correcting, dated, withdrawing }
 import ./interview { answer }
 import ./people
 
@@ -49,7 +50,7 @@ test "Restore and Withdraw save what's typed about an event, and a refusal chang
 test "a family event whose name the calendar has taken is renamed and restored in one press" {
   play_with_example_case((boss, ann, id) => {
     add_event(ann, id, dated("the wedding", "1980-03"))
-    ann.send(withdrawing(ann, id))
+    _ = ann.send(withdrawing(ann, id))
     add_landmark(boss, event("the wedding", "1981-07", "1981-07"))
     tab = ann.open_tab("/cases/{id}")
     tab.click("Edit the wedding")
@@ -62,6 +63,42 @@ test "a family event whose name the calendar has taken is renamed and restored i
       "Corrected the family event “the wedding”: the name from “the wedding” to “her aunt's wedding”; the dates from Mar 1980 to Mar 1981; the source from “{certificate}” to “A card”",
       "Restored the family event “her aunt's wedding”, Mar 1981, with the source “A card”",
     ]
+  })
+}
+
+test "if a family event can't be restored, its correction isn't saved either" {
+  play_with_example_case((boss, ann, id) => {
+    add_event(ann, id, dated("the wedding", "1980-03"))
+    _ = ann.send(withdrawing(ann, id))
+    add_landmark(boss, event("the wedding", "1981-07", "1981-07"))
+    (was, tab) = (look(ann, id), ann.open_tab("/cases/{id}"))
+    tab.click("Edit the wedding")
+    tab.type("Source", "A card")
+    tab.click("Restore")
+    expect tab.has_text(css("dialog"), "The calendar already has “the wedding”.")
+    expect tab.value("Source") == "A card" and look(ann, id) == was
+  })
+}
+
+test "Withdraw is refused a name that's in use, as Save is" {
+  play_with_example_case((boss, ann, _) => {
+    tab = boss.open_tab("/calendar")
+    tab.click("Edit {flood}")
+    tab.type("Name", "the bazaar fire")
+    tab.click("Withdraw")
+    expect tab.has_text(css("dialog"), "The calendar already has “the bazaar fire”.")
+    expect not named(ann, flood).is_withdrawn
+  })
+}
+
+test "Enter saves a correction, and withdraws nothing" {
+  play_with_example_case((boss, ann, _) => {
+    tab = boss.open_tab("/calendar")
+    tab.click("Edit {flood}")
+    type_years(tab, "1980")
+    tab.press_in("Year", "enter")
+    expect named(ann, flood).timing.label() == "Aug – Sep 1980"
+    expect not named(ann, flood).is_withdrawn
   })
 }
 
@@ -92,7 +129,7 @@ fn play_with_subjects(scene: fn(TestClient, TestClient, Text)) {
     add_event(ann, id, dated("the wedding", "1980-03"))
     if each(false, true) {
       for name in [flood, "the monsoon"] { withdraw(boss, name) }
-      ann.send(withdrawing(ann, id))
+      _ = ann.send(withdrawing(ann, id))
     }
 
     scene(boss, ann, id)
@@ -141,5 +178,35 @@ test "what Save refuses, every other button of an event's dialog refuses, and no
     tab.click(each(buttons_that_act(tab)))
     expect tab.has_text(css("dialog"), why) and tab.value(field) == typed
     expect all_that_is_saved(boss, id) == was
+  })
+}
+
+test "Withdraw and Restore are stopped once by someone else's correction, and then keep it" {
+  set_time_limit(2m)
+  play_with_subjects((boss, ann, id) => {
+    (subject, typed) = (each(Subject.event, :family_event), each(some("A correction"), none))
+    (tab, field) = open_dialog(subject, boss, ann, id)
+    if typed is some(text) { tab.type(field, text) }
+    if subject is :event {
+      saved = named(boss, flood)
+      correct_to(boss, Landmark { ..saved, timing: event(flood, "1981-08", "1981-09").timing })
+    } else {
+      _ = ann.send(correcting(ann, id, dated("the wedding", "1981-03")))
+    }
+
+    wait(each(0s, 15s))
+    (was, button) = (all_that_is_saved(boss, id), copy buttons_that_act(tab)[0])
+    tab.click(button)
+    expect all_that_is_saved(boss, id) == was and tab.has_text(css("body"), "has changed since")
+    wait(15s)
+    tab.click(button)
+    landmark = if subject is :event {
+      named(ann, flood)
+    } else {
+      look(ann, id).basis.family_events[0].landmark()
+    }
+
+    expect landmark.is_withdrawn == (button == "Withdraw")
+    expect landmark.timing.label().ends_with("1981") and (typed is none or landmark.cue == typed)
   })
 }

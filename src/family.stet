@@ -47,7 +47,8 @@ export mutation correct(
   now.details()
 }
 
-// A family event is never deleted, since an answer or the history may refer to it.
+// A family event is never deleted, since an answer or the history may refer to it. Whatever has
+// been typed in its dialog is saved first, and if either part is refused, so are both.
 // allow(mass-assignment): what was seen is only compared.
 export mutation set_withdrawn(
   user: User,
@@ -56,16 +57,21 @@ export mutation set_withdrawn(
   id: Text,
   seen: Seen<FamilyEvent>,
   is_withdrawn: Bool,
-) {
+  change: Edit<FamilyDetails>,
+) -> FamilyDetails {
+  event_id = seen.value.id
+  seen.check_unchanged(find(access.case_to(:work_on, db, user, id).file, event_id).1)
+  details = correct(user, edit db, edit tx, id, event_id, change)
+
   var case = access.case_to(:work_on, db, user, id)
-  (position, event) = find(case.file, seen.value.id)
-  seen.check_unchanged(event)
-  if event.is_withdrawn == is_withdrawn { return }
+  (position, event) = find(case.file, event_id)
+  if event.is_withdrawn == is_withdrawn { return details }
 
   if not is_withdrawn { check_name(db, case.file, event) }
   case.file.family_events[position].is_withdrawn = is_withdrawn
   verb = if is_withdrawn { "Withdrew" } else { "Restored" }
   cases.save_step(edit db, tx, case, "{verb} {in_full(event)}")
+  details
 }
 
 fn find(file: CaseFile, event_id: Str) -> (Int, FamilyEvent) {

@@ -35,8 +35,14 @@ pub fn correcting(
   Server.family.correct(id, saved.id, Edit.of(saved.details(), to))
 }
 
-pub fn withdrawing(owner: TestClient, id: Str, is_withdrawn: Bool = true) -> calls.ExportCall<()> {
-  Server.family.set_withdrawn(id, Seen.of(look(owner, id).basis.family_events[0]), is_withdrawn)
+pub fn withdrawing(
+  owner: TestClient,
+  id: Str,
+  is_withdrawn: Bool = true,
+) -> calls.ExportCall<FamilyDetails> {
+  saved = look(owner, id).basis.family_events[0]
+  untouched = Edit.of(saved.details(), saved.details())
+  Server.family.set_withdrawn(id, Seen.of(saved), is_withdrawn, untouched)
 }
 
 pub fn answer_about_event(owner: TestClient, id: Str, reply: Reply, gap: Gap? = none) {
@@ -53,9 +59,9 @@ test "a family event is asked about, corrected, withdrawn and restored, all in t
     expect estimate_of(ann, id) == ["Mar 1982 – Mar 1983"]
     for _ in 0..2 { _ = ann.send(correcting(ann, id, dated(brother, "1981-03"))) }
     expect estimate_of(ann, id) == ["Mar 1983 – Mar 1984"]
-    for _ in 0..2 { ann.send(withdrawing(ann, id)) }
+    for _ in 0..2 { _ = ann.send(withdrawing(ann, id)) }
     expect estimate_of(ann, id) == ["Jan 1975 – Dec 1984"]
-    ann.send(withdrawing(ann, id, is_withdrawn: false))
+    _ = ann.send(withdrawing(ann, id, is_withdrawn: false))
     _ = ann.send(correcting(ann, id, dated("Ravi's birth", "1981-03", source: "His card")))
     expect estimate_of(ann, id) == ["Mar 1983 – Mar 1984"]
     expect look(ann, id).basis.clues[0].asked_as == brother
@@ -78,16 +84,12 @@ test "the calendar and another case have no trace of a family event" {
     add_event(ann, id, dated(brother, "1980-03"))
     answer_about_event(ann, id, :after)
     saved = look(ann, id).basis.family_events[0]
-    for call in [
-      Server.interview.record(
-        second,
-        Asked { landmark_id: saved.id, name: brother },
-        Response { reply: :after },
-      ),
-      Server.family.set_withdrawn(second, Seen.of(saved), true),
-    ] {
-      expect ann.send(call) fails e and e.kind is :not_found
-    }
+    asked = Asked { landmark_id: saved.id, name: brother }
+    expect ann.send(Server.interview.record(second, asked, Response { reply: :after })) fails e
+      and e.kind is :not_found
+    untouched = Edit.of(saved.details(), saved.details())
+    expect ann.send(Server.family.set_withdrawn(second, Seen.of(saved), true, untouched)) fails e
+      and e.kind is :not_found
 
     // The two cases match, so the second quotes the first's estimate. Nothing else in it changes.
     var expected = copy was
@@ -149,7 +151,7 @@ test "the calendar may take a family event's name, which then can't be taken afr
     add_event(ann, id, dated("the wedding", "1974-02"))
     add_landmark(boss, event("the wedding", "1981-07", "1981-07"))
     _ = ann.send(correcting(ann, id, dated("The wedding", "1975-02")))
-    ann.send(withdrawing(ann, id))
+    _ = ann.send(withdrawing(ann, id))
     restoring = withdrawing(ann, id, is_withdrawn: false)
     expect ann.send(restoring) fails e and e.message == "The calendar already has “The wedding”."
 

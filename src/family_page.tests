@@ -124,7 +124,12 @@ test "if the calendar takes a family event's name, both count, and the review wa
     expect shown_estimate(ann.open_tab("/cases/{id}")) == ["Mar 1980 – Jul 1981"]
     warning = "“the wedding” is both a family event and in the calendar, so one memory could have two votes."
     expect warnings(boss, ann, id).has(warning)
-    if each(true, false) { withdraw(boss, "The Wedding") } else { ann.send(withdrawing(ann, id)) }
+    if each(true, false) {
+      withdraw(boss, "The Wedding")
+    } else {
+      _ = ann.send(withdrawing(ann, id))
+    }
+
     expect not warnings(boss, ann, id).has(warning)
   })
 }

@@ -30,7 +30,7 @@ pub type Attempt =
   | remove(id: Text, landmark_id: Text, seen: Seen<Response>)
   | add_event(id: Text, details: FamilyDetails)
   | correct_event(id: Text, event_id: Text, change: Edit<FamilyDetails>)
-  | withdraw_event(id: Text, seen: Seen<FamilyEvent>, is_withdrawn: Bool)
+  | withdraw_event(id: Text, seen: Seen<FamilyEvent>, is_withdrawn: Bool, change: Edit<FamilyDetails>)
   | submit(seen: Seen<Basis>)
   | take_back(seen: Seen<Basis>)
   | send_back(seen: Seen<Basis>, reason: Reason)
@@ -160,7 +160,7 @@ fn Attempt.case_id(self) -> Text {
   match self {
     :correct(id, _) | :record(id, _, _) | :change(id, _, _) | :remove(id, _, _) => id
     :follow_up(id, _, _, _) | :add_event(id, _) => id
-    :correct_event(id, _, _) | :withdraw_event(id, _, _) => id
+    :correct_event(id, _, _) | :withdraw_event(id, _, _, _) => id
     :delete(seen) | :submit(seen) | :take_back(seen) | :approve(seen) => seen.value.id
     :send_back(seen, _) | :hand_over(seen, _) => seen.value.id
   }
@@ -180,8 +180,8 @@ fn send(edit db: State, edit tx: Tx, user: User, attempt: Attempt) {
     :add_event(id, details) => family.add(user, edit db, edit tx, id, details)
     :correct_event(id, event_id, change) =>
       _ = family.correct(user, edit db, edit tx, id, event_id, change)
-    :withdraw_event(id, seen, is_withdrawn) =>
-      family.set_withdrawn(user, edit db, edit tx, id, seen, is_withdrawn)
+    :withdraw_event(id, seen, is_withdrawn, change) =>
+      _ = family.set_withdrawn(user, edit db, edit tx, id, seen, is_withdrawn, change)
     :submit(seen) => review.submit(user, edit db, edit tx, seen)
     :take_back(seen) => review.take_back(user, edit db, edit tx, seen)
     :send_back(seen, reason) => review.send_back(user, edit db, edit tx, seen, reason)

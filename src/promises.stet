@@ -176,10 +176,11 @@ pub fn withdrawing_an_event(
   id: Text,
   seen: Seen<FamilyEvent>,
   is_withdrawn: Bool,
-) {
+  change: Edit<FamilyDetails>,
+) -> FamilyDetails {
   claim touches_only(old db, db, id)
 
-  family.set_withdrawn(user, edit db, edit tx, id, seen, is_withdrawn)
+  family.set_withdrawn(user, edit db, edit tx, id, seen, is_withdrawn, change)
 }
 
 pub fn submitting(user: User, edit db: State, edit tx: Tx, seen: Seen<Basis>) {

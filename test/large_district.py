@@ -89,14 +89,16 @@ def approve_the_largest_family(sue, born):
     for number in range(500):
         month = born - 1 - number
         dates = {"start": {"of_year": month % 12, "year": month // 12}}
-        sue.call("family/add", id=case_id, details={"name": f"{number:080}", "dates": dates, "source": "ক" * 200})
+        details = {"name": f"{number:080}", "dates": dates, "source": "ক" * 200}
+        sue.call("family/add", id=case_id, details=details)
     events = sue.call("cases/get", id=case_id)["basis"]["family_events"]
     for event in events[1:]:
         sue.answer(case_id, event, "after", gap={"lowest": (born - event["dates"]["last"]) // 12})
     sue.answer(case_id, events[0], "after")
     asked = {"landmark_id": events[0]["id"], "name": events[0]["name"]}
     sue.timed("a follow-up", "interview/follow_up", id=case_id, asked=asked, reply="after", gap={"lowest": 0})
-    sue.timed("withdrawing a family event", "family/set_withdrawn", id=case_id, seen=events[-1], is_withdrawn=True)
+    withdrawal = {"seen": events[-1], "is_withdrawn": True, "change": {"was": details, "now": details | {"source": "খ" * 200}}}
+    sue.timed("correcting and withdrawing a family event", "family/set_withdrawn", id=case_id, **withdrawal)
     for step in ("review/submit", "review/approve"):
         basis = sue.timed("reading the largest family", "cases/get", id=case_id)["basis"]
         sue.timed(step, step, seen=basis)

@@ -2,6 +2,7 @@
 import calls
 import editing { Draft }
 import widgets/dialog
+import widgets/toasts
 import ../../share/estimate { Clue }
 import ../../share/questions
 import ../../src/interview { Response }
@@ -13,6 +14,16 @@ pub view AnswerDialog(case_id: Text, clue: Clue, on.close) {
   live decision = calls.deciding_on(@saved)
   var draft = Draft.of(@saved)
   live takes_gap = @draft.reply.value() is some(reply) and reply.takes_gap()
+
+  fn remove() {
+    has_typing = @draft.value() != @saved
+    await Server.interview.remove(case_id, clue.landmark.id, @decision.seen)
+    if has_typing {
+      toasts.show("The answer was removed, so your change to it wasn't saved.", kind: :warning)
+    }
+
+    await on.close()
+  }
 
   <dialog.Dialog aria-label="Change an answer" on.close={on.close()}>
     <h2>{questions.wording(clue.landmark)}</h2>
@@ -39,16 +50,7 @@ pub view AnswerDialog(case_id: Text, clue: Clue, on.close) {
       <Field label="What they said" value={edit @draft.remark} autocomplete="off"/>
       <p class="muted">"The earlier answer stays in the case's history."</p>
       <footer>
-        <button
-          type="button"
-          class="ghost"
-          on.click={
-            await Server.interview.remove(case_id, clue.landmark.id, @decision.seen)
-            await on.close()
-          }
-        >
-          "Remove"
-        </button>
+        <button type="button" class="ghost" on.click={await remove()}>"Remove"</button>
         <button type="button" class="end" on.click={on.close()}>"Cancel"</button>
         <button class="primary">"Save"</button>
       </footer>

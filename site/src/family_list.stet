@@ -1,5 +1,5 @@
 // A case's family events, and the dialogs in which its registrar adds, corrects or withdraws one.
-import calls
+import calls { Seen }
 import editing { Draft }
 import icons { Icon }
 import widgets/dialog
@@ -88,6 +88,9 @@ view CorrectionDialog(case_id: Text, saved: FamilyEvent, on.close) {
   var draft = Draft.of(saved.details())
   live decision = calls.deciding_on(saved)
 
+  // Once there's typing, the form stops a press after someone else's change, and once is enough.
+  live seen = if @draft.value() == saved.details() { @decision.seen } else { Seen.of(saved) }
+
   <dialog.Dialog aria-label="Correct a family event" on.close={on.close()}>
     <h2>"Correct a family event"</h2>
     <form
@@ -107,7 +110,7 @@ view CorrectionDialog(case_id: Text, saved: FamilyEvent, on.close) {
           type="button"
           class="ghost"
           on.click={
-            await Server.family.set_withdrawn(case_id, @decision.seen, not saved.is_withdrawn)
+            await Server.family.set_withdrawn(case_id, @seen, not saved.is_withdrawn, form)
             on.close()
           }
         >

@@ -1,5 +1,5 @@
 // The dialogs in which a supervisor adds, corrects or withdraws an event or a season.
-import calls
+import calls { Seen }
 import editing { Draft }
 import icons { Icon }
 import widgets/dialog
@@ -41,7 +41,11 @@ pub view NewLandmarkDialog(on.close) {
 
 pub view CorrectionDialog(landmark: Landmark, on.close) {
   var draft = Draft.of(Details.of_landmark(landmark))
-  live decision = calls.deciding_on(Listing.of_landmark(landmark))
+  live listing = Listing.of_landmark(landmark)
+  live decision = calls.deciding_on(@listing)
+
+  // Once there's typing, the form stops a press after someone else's change, and once is enough.
+  live seen = if @draft.value() == @listing.details { @decision.seen } else { Seen.of(@listing) }
 
   <dialog.Dialog aria-label="Correct the calendar" on.close={on.close()}>
     <h2>"Correct the calendar"</h2>
@@ -62,7 +66,7 @@ pub view CorrectionDialog(landmark: Landmark, on.close) {
           type="button"
           class="ghost"
           on.click={
-            await Server.calendar.set_withdrawn(@decision.seen, not landmark.is_withdrawn)
+            await Server.calendar.set_withdrawn(@seen, not landmark.is_withdrawn, form)
             on.close()
           }
         >
