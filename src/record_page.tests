@@ -1,7 +1,7 @@
 // A case's record of who did what, as people read it later.
 import calls { Edit }
 import test_tabs { css }
-import server/scenarios { TestClient }
+import server/scenarios { TestClient, wait }
 import ../share/case_details { CaseDetails }
 import ../share/estimate { event }
 import ./account { registrar }
@@ -223,5 +223,30 @@ test "an answer keeps the name it was asked by until its reply changes" {
     tab.type("Answer", "Before")
     tab.click("Save")
     expect not tab.has_text(css(".timeline"), "asked as")
+  })
+}
+
+test "a new reply is refused if its event was renamed after the dialog opened" {
+  play_with_example((a, _, r) => {
+    id = flood_case(r)
+    tab = r.open_tab("/cases/{id}")
+    tab.click("Change the answer about the great flood")
+    tab.type("Answer", "Before")
+    reword(a, "the great flood", to: "the landslide")
+    wait(each(0s, 15s))  // The page hears of it after the save, or before.
+    for _ in 0..2 {
+      tab.click("Save")
+      wait(15s)
+      expect tab.is_visible("After the landslide") and tab.is_visible(as_asked)
+      expect tab.has_text(css("dialog"), "has just been reworded")
+    }
+
+    tab.click("Cancel")
+    tab.click("Change the answer about the landslide")
+    tab.type("Answer", "Before")
+    tab.click("Save")
+    expect tab.texts(css(".clue strong")) == ["Before the landslide"]
+    expect not tab.has_text(css(".timeline"), "asked as")
+    expect shown_estimate(tab) == ["Jan 1975 – Aug 1979"]
   })
 }
