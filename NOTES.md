@@ -61,6 +61,7 @@ The estimate:
 - An event or a season is withdrawn, and never deleted. It's then not asked about, and answers about it stop counting in cases that aren't approved. It can be restored.
 - "Withdraw" and "Restore" first save what's typed in their dialog, just as "Save" would, in the calendar and for a family event. If either part is refused, nothing changes, and the dialog keeps the typing and says why. A case's history gets a line for each part. An answer's "Remove" says so if a change that was typed goes with it.
 - If an event or a season has been renamed since an answer's reply was given, the case adds: asked as “the old name”. The review warns of it, an approval fixes it, and it goes in the history if the answer is changed or removed. A new remark or gap doesn't clear it. The answer still counts, by the event's dates. One from before those names were kept has no such note.
+- "Change the answer" goes on showing the name that it opened with. If that has since been changed, a new reply is refused until the dialog is opened afresh. A new remark or gap is still saved.
 - Names of events and seasons are compared without regard to capitals, spaces of any kind, or invisible characters. An event can't be turned into a season, or a season into an event.
 - A correction's line of history gives the old and the new value of each detail that changed, and of no other. The two years count as one detail, and an empty value reads "(blank)".
 - Two cases match if the person's name is the same, compared as the names of events are, and their ranges share a month. Their estimates, birthplaces, informants and statuses don't matter. A case never matches itself.

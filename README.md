@@ -61,7 +61,7 @@ For today's routes. A new route would need claims of its own:
 - The list's rows and its counts by status are of cases that its reader may see, and each row is made from its own case's estimate (src/case_list.stet). That no row is missing is only tested.
 - Another registrar's case makes no difference to what a registrar gets when they ask for a case. Trying to change it is refused just as if it didn't exist (src/privacy.stet). This says nothing of how long a reply takes.
 - A valid request to open a case, record an answer, send for approval or approve is accepted, whatever matches the case has (src/promises.stet). That leaves out a request over 2 MB, which the server refuses. So a case with some 500 answers, with the longest reminders and remarks, can't be sent, taken back, sent back, handed over, approved or deleted. Family events and their sources count toward that size too.
-- A new answer is saved as it was sent, and changing or removing one leaves the others alone. A follow-up's gap or "don't know" is saved as it was sent, and leaves the reply alone. A new family event is saved as it was entered (src/promises.stet).
+- A new answer is saved as it was sent, and changing or removing one leaves the others alone. A changed reply is only saved under the name that the page sent as shown. A follow-up's gap or "don't know" is saved as it was sent, and leaves the reply alone. A new family event is saved as it was entered (src/promises.stet).
 
 On the page (site/src/):
 - An approval or a deletion of a case is only sent after a yes in a dialog.

@@ -14,7 +14,7 @@ import ./calendar { correct_to, named, withdraw }
 import ./case_view { Basis }
 import ./cases { as_seen, born_between, look, open_case }
 import ./family { add_event, answer_about_event, correcting, dated, withdrawing }
-import ./interview { Response, answer, answering, following_up, play_with_calendar }
+import ./interview { Response, about, answer, answering, following_up, play_with_calendar }
 import ./main { play }
 import ./people { invited }
 import ./review
@@ -120,9 +120,13 @@ fn try_to_move(outsider: TestClient, guess: Seen<Basis>) {
   add_event(outsider, own, dated("the wedding", "1976-02"))
   wedding = look(outsider, own).basis.family_events[0]
   (id, flood, said) = (guess.value.id, named(outsider, "the flood").id, Response { reply: :after })
-  _ = outsider.post_call(Server.interview.change(id, flood, Edit.of(said, Response {
-    reply: :before,
-  })))
+  _ = outsider.post_call(
+    Server.interview.change(
+      id,
+      about(outsider, "the flood"),
+      Edit.of(said, Response { reply: :before }),
+    )
+  )
 
   moving = Edit.of(wedding.details(), dated("the wedding", "1977-02"))
   _ = outsider.post_call(Server.family.correct(id, wedding.id, moving))
@@ -189,12 +193,11 @@ fn work_on_cases(owner: TestClient, name: PersonName) {
   owner.send(Server.interview.remove(id, flood, Seen.of(Response { reply: :before })))
   answer(owner, id, "the fire", :after, gap: years(1, highest: 2))
   answer(owner, id, "the election", :before)
-  fire = named(owner, "the fire").id
   (was, now) = (
     Response { reply: :after, gap: years(1, highest: 2) },
     Response { reply: :after, gap: years(1, highest: 3) },
   )
-  _ = owner.send(Server.interview.change(id, fire, Edit.of(was, now)))
+  _ = owner.send(Server.interview.change(id, about(owner, "the fire"), Edit.of(was, now)))
   owner.send(following_up(owner, id, "the election", :before, years(3, highest: 4)))
   add_event(owner, id, dated("the wedding", "1976-02"))
   answer_about_event(owner, id, :after)
@@ -212,10 +215,10 @@ fn work_on_cases(owner: TestClient, name: PersonName) {
 }
 
 fn change_in_turn(owner: TestClient, id: Str, name: Str, replies: [Reply]) {
-  landmark_id = named(owner, name).id
+  asked = about(owner, name)
   for i in 1..replies.size {
     changing = Edit.of(Response { reply: replies[i - 1] }, Response { reply: replies[i] })
-    _ = owner.send(Server.interview.change(id, landmark_id, changing))
+    _ = owner.send(Server.interview.change(id, asked, changing))
   }
 }
 

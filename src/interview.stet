@@ -40,15 +40,23 @@ export mutation change(
   edit db: State,
   edit tx: Tx,
   id: Text,
-  landmark_id: Text,
+  asked: Asked,
   edited: Edit<Response>,
 ) -> Response {
   var case = access.case_to(:work_on, db, user, id)
-  (position, earlier) = find_response(case.file, landmark_id)
+  (position, earlier) = find_response(case.file, asked.landmark_id)
   response = edited.over(earlier)
   if response == earlier { return response }
 
-  landmark = find_landmark(db, case.file, landmark_id)
+  // A new remark or gap keeps the name that its reply was asked by, so a rename doesn't matter to
+  // it.
+  landmark = find_landmark(db, case.file, asked.landmark_id)
+  if response.reply != earlier.reply and landmark.name != asked.name {
+    fail calls.invalid(
+      "That question has just been reworded, so the answer wasn't saved. Cancel, and ask it again in its new words."
+    )
+  }
+
   was = case.file.answers[position]
   what = change_in_words(was, landmark, response)
   case.file.answers[position] = in_place_of(was, db, tx, landmark, response)

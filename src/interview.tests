@@ -26,6 +26,10 @@ pub fn play_with_case(scene: fn(TestClient, TestClient, Text)) {
   })
 }
 
+pub fn about(reader: TestClient, name: Str) -> Asked {
+  Asked { landmark_id: named(reader, name).id, name }
+}
+
 pub fn answering(
   owner: TestClient,
   id: Str,
@@ -33,11 +37,7 @@ pub fn answering(
   reply: Reply,
   gap: Gap? = none,
 ) -> calls.ExportCall<()> {
-  Server.interview.record(
-    id,
-    Asked { landmark_id: named(owner, name).id, name },
-    Response { reply, gap },
-  )
+  Server.interview.record(id, about(owner, name), Response { reply, gap })
 }
 
 pub fn answer(owner: TestClient, id: Str, name: Str, reply: Reply, gap: Gap? = none) {
@@ -49,7 +49,8 @@ pub fn change_first(owner: TestClient, id: Str, reply: Reply, gap: Gap?) {
   clue = look(owner, id).basis.clues[0]
   was = Response { reply: clue.reply, remark: clue.remark, gap: clue.gap }
   edited = Edit.of(was, Response { ..was, reply, gap })
-  _ = owner.send(Server.interview.change(id, clue.landmark.id, edited))
+  asked = Asked { landmark_id: clue.landmark.id, name: clue.landmark.name }
+  _ = owner.send(Server.interview.change(id, asked, edited))
 }
 
 pub fn following_up(
@@ -59,7 +60,7 @@ pub fn following_up(
   reply: Reply,
   gap: Gap?,
 ) -> calls.ExportCall<()> {
-  Server.interview.follow_up(id, Asked { landmark_id: named(owner, name).id, name }, reply, gap)
+  Server.interview.follow_up(id, about(owner, name), reply, gap)
 }
 
 test "an open case follows corrections to the calendar" with scenarios {
@@ -92,7 +93,11 @@ test "only a case's registrar records, changes or removes its answers" with scen
   play_with_case((boss, ann, id) => {
     answer(ann, id, "the flood", :after)
     (flood, said) = (named(ann, "the flood").id, Response { reply: :after })
-    changing = Server.interview.change(id, flood, Edit.of(said, Response { reply: :before }))
+    changing = Server.interview.change(
+      id,
+      about(ann, "the flood"),
+      Edit.of(said, Response { reply: :before }),
+    )
     for (other, kind) in [
       (copy boss, calls.CallErrorKind.forbidden),
       (registrar("bo"), calls.CallErrorKind.not_found),
@@ -113,7 +118,7 @@ test "an answer that's changed or removed stays in the history" with scenarios {
     answer(ann, id, "the flood", :after)
     flood = named(ann, "the flood").id
     (first, second) = (Response { reply: :after }, Response { reply: :before, remark: "her aunt" })
-    _ = ann.send(Server.interview.change(id, flood, Edit.of(first, second)))
+    _ = ann.send(Server.interview.change(id, about(ann, "the flood"), Edit.of(first, second)))
     expect estimate_of(ann, id) == ["Feb 1977 – Aug 1979"]
     expect ann.send(Server.interview.remove(id, flood, Seen.of(first))) fails e
       and e.code == "changed_elsewhere"

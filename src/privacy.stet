@@ -25,12 +25,17 @@ pub type Attempt =
   | correct(id: Text, change: Edit<CaseDetails>)
   | delete(seen: Seen<Basis>)
   | record(id: Text, asked: Asked, response: Response)
-  | change(id: Text, landmark_id: Text, edited: Edit<Response>)
+  | change(id: Text, asked: Asked, edited: Edit<Response>)
   | follow_up(id: Text, asked: Asked, reply: Reply, gap: Gap?)
   | remove(id: Text, landmark_id: Text, seen: Seen<Response>)
   | add_event(id: Text, details: FamilyDetails)
   | correct_event(id: Text, event_id: Text, change: Edit<FamilyDetails>)
-  | withdraw_event(id: Text, seen: Seen<FamilyEvent>, is_withdrawn: Bool, change: Edit<FamilyDetails>)
+  | withdraw_event(
+    id: Text,
+    seen: Seen<FamilyEvent>,
+    is_withdrawn: Bool,
+    change: Edit<FamilyDetails>,
+  )
   | submit(seen: Seen<Basis>)
   | take_back(seen: Seen<Basis>)
   | send_back(seen: Seen<Basis>, reason: Reason)
@@ -171,8 +176,7 @@ fn send(edit db: State, edit tx: Tx, user: User, attempt: Attempt) {
     :correct(id, change) => _ = cases.correct(user, edit db, edit tx, id, change)
     :delete(seen) => cases.delete(user, edit db, seen)
     :record(id, asked, response) => interview.record(user, edit db, edit tx, id, asked, response)
-    :change(id, landmark_id, edited) =>
-      _ = interview.change(user, edit db, edit tx, id, landmark_id, edited)
+    :change(id, asked, edited) => _ = interview.change(user, edit db, edit tx, id, asked, edited)
     :follow_up(id, asked, reply, gap) =>
       interview.follow_up(user, edit db, edit tx, id, asked, reply, gap)
     :remove(id, landmark_id, seen) =>

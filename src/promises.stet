@@ -69,7 +69,7 @@ pub fn changing(
   edit db: State,
   edit tx: Tx,
   id: Text,
-  landmark_id: Text,
+  asked: Asked,
   edited: Edit<Response>,
 ) -> Response {
   // That answer becomes what's returned, and the others stay as they were.
@@ -78,17 +78,24 @@ pub fn changing(
       and db.file(id) is some(now)
       and now.answers.size == was.answers.size
       and (any answer in now.answers {
-        answer.landmark_id == landmark_id
+        answer.landmark_id == asked.landmark_id
           and answer.reply == result.reply
           and answer.remark == result.remark
           and answer.gap == result.gap
       })
       and every i, answer in was.answers {
-        answer.landmark_id == landmark_id or now.answers[i] == answer
+        answer.landmark_id == asked.landmark_id or now.answers[i] == answer
       }
   }
 
-  interview.change(user, edit db, edit tx, id, landmark_id, edited)
+  // A new reply is only ever filed under the name that the registrar was shown.
+  claim if succeeds and (old db).file(id) is some(was) and db.file(id) is some(now) {
+    every i, answer in now.answers {
+      answer.reply == was.answers[i].reply or answer.asked_as == LandmarkName.of(asked.name)
+    }
+  }
+
+  interview.change(user, edit db, edit tx, id, asked, edited)
 }
 
 pub fn following_up(

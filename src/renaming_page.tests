@@ -82,3 +82,17 @@ test "a reply is saved unless its question is renamed meanwhile, and then she's 
     expect tab.has_text(css("body"), "has just been reworded") == is_renamed
   })
 }
+
+test "a remark that's typed during a rename is saved, under the name that its reply was asked by" {
+  play_with_case((boss, ann, id) => {
+    answer(ann, id, "the flood", :after)
+    tab = ann.open_tab("/cases/{id}")
+    tab.click("Change the answer about the flood")
+    rename(:event, boss, ann, id)
+    wait(15s)
+    expect tab.texts(css("dialog h2")) == ["Was the birth before, during or after the flood?"]
+    tab.type("What they said", "on the bank")
+    tab.click("Save")
+    expect tab.texts(css(".clue q")) == ["on the bank"] and tab.is_visible("asked as “the flood”")
+  })
+}

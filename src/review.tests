@@ -9,7 +9,7 @@ import ./account { registrar }
 import ./calendar { correct_to, named, withdraw }
 import ./cases { as_seen, born_between, estimate_of, look }
 import ./family { add_event, dated }
-import ./interview { Response, answer, following_up, play_with_case }
+import ./interview { Response, about, answer, following_up, play_with_case }
 import ./people { invited }
 
 // Leaves the case waiting, with Nov 1979 – Jan 1980 and the next two harvests as its estimate.
@@ -31,7 +31,8 @@ fn expect_locked(owner: TestClient, id: Str, why: Str) {
   changing = calls.Edit.of(said, Response { reply: :before })
   widening = calls.Edit.of(born_between(1975, 1984), born_between(1960, 1984))
   expect answer(owner, id, "the fire", :after) fails e and e.message == why
-  expect owner.send(Server.interview.change(id, flood, changing)) fails e and e.message == why
+  expect owner.send(Server.interview.change(id, about(owner, "the flood"), changing)) fails e
+    and e.message == why
   expect owner.send(Server.interview.remove(id, flood, Seen.of(said))) fails e and e.message == why
   expect owner.send(following_up(owner, id, "the flood", :after, none)) fails e and e.message == why
   expect owner.send(Server.cases.correct(id, widening)) fails e and e.message == why

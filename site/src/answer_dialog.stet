@@ -5,11 +5,15 @@ import widgets/dialog
 import widgets/toasts
 import ../../share/estimate { Clue }
 import ../../share/questions
-import ../../src/interview { Response }
+import ../../src/interview { Asked, Response }
 import ./gap_fields { OptionalGap }
 import ./layout { Field }
 
 pub view AnswerDialog(case_id: Text, clue: Clue, on.close) {
+  // The dialog goes on asking what it opened with, even if that's renamed meanwhile.
+  var landmark = clue.landmark
+  live asked = Asked { landmark_id: @landmark.id, name: @landmark.name }
+
   live saved = Response { reply: clue.reply, remark: clue.remark, gap: clue.gap }
   live decision = calls.deciding_on(@saved)
   var draft = Draft.of(@saved)
@@ -26,12 +30,12 @@ pub view AnswerDialog(case_id: Text, clue: Clue, on.close) {
   }
 
   <dialog.Dialog aria-label="Change an answer" on.close={on.close()}>
-    <h2>{questions.wording(clue.landmark)}</h2>
+    <h2>{questions.wording(@landmark)}</h2>
     <form
       edits={edit @draft}
       key={clue.landmark.id}
       on.submit={
-        await Server.interview.change(case_id, clue.landmark.id, form)
+        await Server.interview.change(case_id, @asked, form)
         on.close()
       }
     >
