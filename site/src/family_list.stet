@@ -88,7 +88,7 @@ view CorrectionDialog(case_id: Text, saved: FamilyEvent, on.close) {
   var draft = Draft.of(saved.details())
   live decision = calls.deciding_on(saved)
 
-  // Once there's typing, the form stops a press after someone else's change, and once is enough.
+  // allow(unchecked-edit): once there's typing, the form itself stops a press after a change.
   live seen = if @draft.value() == saved.details() { @decision.seen } else { Seen.of(saved) }
 
   <dialog.Dialog aria-label="Correct a family event" on.close={on.close()}>

@@ -44,7 +44,7 @@ pub view CorrectionDialog(landmark: Landmark, on.close) {
   live listing = Listing.of_landmark(landmark)
   live decision = calls.deciding_on(@listing)
 
-  // Once there's typing, the form stops a press after someone else's change, and once is enough.
+  // allow(unchecked-edit): once there's typing, the form itself stops a press after a change.
   live seen = if @draft.value() == @listing.details { @decision.seen } else { Seen.of(@listing) }
 
   <dialog.Dialog aria-label="Correct the calendar" on.close={on.close()}>
