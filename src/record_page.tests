@@ -7,9 +7,9 @@ import ../share/estimate { event }
 import ./account { registrar }
 import ./calendar { correct_to, reword }
 import ./cases { as_seen, born_between, look, open_case }
-import ./example_calendar
+import ./example_calendar { play_with_example_case }
 import ./gaps_page { tick_gap_in_dialog }
-import ./interview { answer }
+import ./interview { answer, following_up }
 import ./interview_page { shown_estimate }
 import ./main { play }
 import ./people { id_of, invited }
@@ -248,5 +248,46 @@ test "a new reply is refused if its event was renamed after the dialog opened" {
     expect tab.texts(css(".clue strong")) == ["Before the landslide"]
     expect not tab.has_text(css(".timeline"), "asked as")
     expect shown_estimate(tab) == ["Jan 1975 – Aug 1979"]
+  })
+}
+
+// ## Who interviewed
+
+test "a handover and a remark, a gap or a follow-up leave the first registrar an interviewer" {
+  (work, names): (Text, List<Text>) = each(
+    ("remark", ["ann", "bo"]),
+    ("gap", ["ann", "bo"]),
+    ("follow-up", ["ann", "bo"]),
+    ("nothing", ["ann"]),
+    ("reply", ["bo"]),
+  )
+
+  play_with_example_case((boss, ann, id) => {
+    bo = registrar("bo")
+    answer(ann, id, "the great flood", :after)
+    hand_over(boss, id, to: "bo")
+    desk = bo.open_tab("/cases/{id}")
+    desk.click("Change the answer about the great flood")
+    match work {
+      "remark" => desk.type("What they said", "on the bank")
+      "gap" => {
+        tick_gap_in_dialog(desk)
+        desk.type("How many", "2")
+      }
+      "reply" => desk.type("Answer", "Before")
+      else => {}
+    }
+
+    desk.click("Save")
+    if work == "follow-up" {
+      bo.send(following_up(bo, id, "the great flood", :after, none))
+    }
+
+    submit(bo, id)
+    approve(boss, id)
+    with_addresses = names.map(name => "{name} ({name}@example.com)").join(" and ")
+    expect boss.open_tab("/cases/{id}").is_visible("Interviewed by {with_addresses}")
+    expect bo.open_tab("/cases/{id}").is_visible("Interviewed by {names.join(" and ")}")
+    expect not bo.post_call(Server.cases.get(id)).contains("@example.com")
   })
 }
