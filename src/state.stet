@@ -304,11 +304,15 @@ pub State is saved_state.Stored {
       tx.keeps_rule("an approval or a line of history says who made it, and when", is_signed)
     proved require kept_signature
 
-    answers_are_signed = all_new_answers(cases, before.cases, (_, _, answer) => {
-      answer.interviewer == author and answer.account == account
+    answers_are_signed = all_new_answers(cases, before.cases, (_, replaced, answer) => {
+      if replaced is some(was) and was.reply == answer.reply {
+        answer.interviewer == was.interviewer and answer.account == was.account
+      } else {
+        answer.interviewer == author and answer.account == account
+      }
     })
 
-    kept_interviewer = tx.keeps_rule("an answer says who saved it", answers_are_signed)
+    kept_interviewer = tx.keeps_rule("an answer says who took its reply", answers_are_signed)
     proved require kept_interviewer
 
     wording_is_kept = all_new_answers(cases, before.cases, (file, replaced, answer) => {

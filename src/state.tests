@@ -334,14 +334,30 @@ test "the right name isn't enough for an approval or a line of history" {
   expect saving("ann", :interviewing, changed) == rule
 }
 
-test "an answer says who saved it" {
+test "an answer says who took its reply" {
   honest = said(:during, each("flood", "harvest"))
   var forged = forgeries("ann").map(account => Answer { ..honest, account })
   forged.push(Answer { ..honest, interviewer: "bo" })
   for answer in forged {
     changed = CaseFile { ..case_at(:interviewing), answers: [answer] }
-    expect saving("ann", :interviewing, changed) == "an answer says who saved it"
+    expect saving("ann", :interviewing, changed) == "an answer says who took its reply"
   }
+}
+
+test "an answer keeps whoever took its reply until that changes" {
+  rule = "an answer says who took its reply"
+  anns = said(:after, "flood")
+  bos = Answer { ..anns, interviewer: "bo", account: each(none, some(account_of("bo"))) }
+  for taken_over in [
+    Answer { ..anns, remark: "She was sure." },
+    Answer { ..anns, gap: years(1) },
+    Answer { ..anns, is_gap_unknown: true },
+  ] {
+    expect replacing(bos, taken_over) == rule
+  }
+
+  expect replacing(bos, Answer { ..bos, reply: :before }) == rule
+  expect replacing(bos, said(:before, "flood")) is none
 }
 
 test "an answer has the name that it was asked by" {
