@@ -37,6 +37,7 @@ The estimate:
 - A match never changes an estimate, and never stops a case from being opened, sent or approved.
 - An approved case never changes and is never deleted, even if the calendar is corrected.
 - A case's history is only ever added to. Every change but a further answer adds a line, with who made it and when.
+- Nobody's later remark, gap or follow-up removes an interviewer from the record.
 - Each approval, answer and line of history keeps the account that made it, as well as the name. No change of anyone's name can hide which account approved a case, or that it had worked on the case.
 
 ## Other rules that a user would notice
@@ -56,6 +57,7 @@ The estimate:
 - Years begin at 1900. An event can't be in the future, and a case's range stops at the month in which it was opened. A month counts as begun once it has begun anywhere on Earth.
 - Only a supervisor can change a name, their own or anyone's. Histories and approvals keep the name that they were made under.
 - Beside each name in a case's history and approval, a supervisor sees that account's address. A record from before accounts were kept shows its name alone.
+- "Interviewed by" goes through the answers in order, and names whoever took each one's reply, and then whoever has since changed its remark, gap or follow-up. A new reply is its taker's alone. Each account is named once, by the first of its names in that order, so two accounts of one name are both listed. An approval from before this rule reads as it did.
 - A supervisor may approve their own interview. If their account is or ever was the case's registrar, everyone reads "Approved by someone who worked on this case."
 - An invitation belongs to whoever last sent it. People names those that a dismissal would withdraw, and asks first. One from before senders were kept belongs to nobody until it's sent again.
 - An event or a season is withdrawn, and never deleted. It's then not asked about, and answers about it stop counting in cases that aren't approved. It can be restored.

@@ -16,6 +16,7 @@ Open http://127.0.0.1:8081, and sign in as that first supervisor. Fill in the Ca
 - A family event's source is the registrar's word. The supervisor is shown it, and the app doesn't check it.
 - Accounts are invited staff, so there's no limit on what one stores. A request is limited to 2 MB.
 - A handover from before cases kept their accounts shows only in the history. A supervisor who gave a case up back then, and approves it now, isn't marked as having worked on it.
+- Earlier releases kept only whoever last saved an answer. That person counts as having taken its reply, even in a case that's still open.
 - An approval fixes all the tied months, and picks no single date.
 
 ## What's proved
@@ -45,7 +46,8 @@ For every change that the server can make, by today's routes or later ones (src/
 - A case's range is the months of its years, up to the one in which it was opened. Its number is higher than any given out before, and never changes.
 - While a case exists, its history is only added to, and every change but a further answer adds a line.
 - Each new line of history and each approval has the time, its maker's account and address, and the name that they had then. A case that's handed over keeps the account of the registrar that it left.
-- An answer has the account, address and name of whoever last saved it. That may not be who took the reply, since a new remark, a gap or a follow-up saves it again.
+- An answer has the account, address and name of whoever took its reply, and then of whoever has since changed its remark, gap or follow-up. None is dropped until the reply changes, and then it has only the new taker's.
+- An approval lists just those people, with each account once. Their order is only tested.
 - A reply is saved with the name that its event or season has at that moment, and the answer keeps that until its reply changes. A case, and its approval, have an "asked as" just when that name differs from the one shown.
 - "Don't know" to a follow-up stays with its answer until the reply changes, and then goes.
 - Only a supervisor changes the calendar or an account's name. Nothing is deleted from the calendar, and an event never becomes a season, or a season an event.
@@ -57,7 +59,7 @@ For today's routes. A new route would need claims of its own:
 - One case makes no difference to what anyone gets when they read another, unless the two match. Then it changes only the matches, so never an estimate (src/privacy.stet).
 - A case's matches are just the other cases that its reader may see, with the same name and a month of their ranges in common. All are counted. The first five are sent, with the approved ones first and then by highest number, and each has its own number, status, registrar and estimate (src/matches.stet).
 - An approved case says whether the approving account is its registrar, or was before a recorded handover, whatever anyone is called (src/cases.stet).
-- A supervisor is sent the email address that was saved with the approval and with each line of history. A registrar is sent none with the approval, the interviewers or the history (src/cases.stet). Who is listed under "Interviewed by", and with what address, is only tested.
+- A supervisor is sent the email address that was saved with the approval, with each interviewer that it lists and with each line of history. A registrar is sent the same interviewers, and no address with them, the approval or the history (src/cases.stet).
 - The list's rows and its counts by status are of cases that its reader may see, and each row is made from its own case's estimate (src/case_list.stet). That no row is missing is only tested.
 - Another registrar's case makes no difference to what a registrar gets when they ask for a case. Trying to change it is refused just as if it didn't exist (src/privacy.stet). This says nothing of how long a reply takes.
 - A valid request to open a case, record an answer, send for approval or approve is accepted, whatever matches the case has (src/promises.stet). That leaves out a request over 2 MB, which the server refuses. So a case with some 500 answers, with the longest reminders and remarks, can't be sent, taken back, sent back, handed over, approved or deleted. Family events and their sources count toward that size too.
@@ -104,7 +106,7 @@ The page uses Stet's look, tables, dialogs, menus, toasts, tooltips and combobox
 ## Putting it online
 Stet's pages are experimental, and `stet doc KNOWN.pages` lists their known bugs.
 
-Back up before an upgrade. A release from before gaps and family events can't read what this one saves.
+Back up before an upgrade. An earlier release can't read what this one saves.
 
 For a hosting service, run `stet release --verify --target x86_64-linux-gnu` and then `stet deploy docker`, which adds a Dockerfile and out/backup. Ship everything in out/, and give it these settings. `stet doc DEPLOY BACKUPS` has the rest.
 - HOST=0.0.0.0 serves other machines, and PORT is 8080 by default. HOSTS lists the names that people call it by, separated by commas, such as notes.example.com or a router's nas.lan or nas.fritz.box. The server refuses any other, apart from an address or a local name such as localhost.

@@ -10,8 +10,17 @@ import ../share/months { Month, Span }
 // supervisor can take any. Records from before accounts were kept have none.
 pub data Account { id: Text, email: Text }
 
+// Who did something, by the name that they had then.
+pub data Signature { name: Text, account: Account? }
+
+// Two records with no account can only be told apart by their names.
+pub fn Signature.is_same_person(self, other: Signature) -> Bool {
+  @account?.id == other.account?.id and (@account is not none or @name == other.name)
+}
+
 // This has no dates of its own, so it follows a correction to its event. `asked_as` is its
-// landmark's name when its reply was given, or none if that was before those were kept.
+// landmark's name when its reply was given, or none if that was before those were kept. The
+// `interviewer` took its reply, and `amended_by` has signed each later change to anything else.
 pub data Answer {
   landmark_id: Text,
   reply: Reply,
@@ -21,6 +30,11 @@ pub data Answer {
   asked_as: LandmarkName? = none,
   gap: Gap? = none,
   is_gap_unknown: Bool = false,  // Its follow-up got "don't know", since its reply was given.
+  amended_by: List<Signature> = [],
+}
+
+pub fn Answer.signatures(self) -> List<Signature> {
+  [Signature { name: @interviewer, account: @account }] + @amended_by
 }
 
 // The name that it was asked by, if the landmark now has another.
@@ -28,13 +42,15 @@ pub fn Answer.earlier_name(self, landmark: Landmark) -> LandmarkName? {
   if @asked_as == landmark.name { none } else { @asked_as }
 }
 
-// An approval has its own copy of the estimate and of the dates that it rested on.
+// An approval has its own copy of the estimate and of the dates that it rested on. One from
+// before it listed its `interviewers` has none.
 pub data Approval {
   supervisor: Text,
   at: Moment,
   clues: List<Clue>,
   months: List<Month>,
   account: Account? = none,
+  interviewers: List<Signature>? = none,
 }
 
 pub type Stage = interviewing | sent_back(reason: Text) | waiting | approved(Approval)
@@ -78,6 +94,25 @@ pub fn CaseFile.has_been_sent(self) -> Bool {
 
 pub fn CaseFile.answer_about(self, landmark_id: Str) -> read Answer? {
   @answers.first_where(answer => answer.landmark_id == landmark_id)
+}
+
+// For each answer, whoever took its reply and then whoever has amended it. Nobody is listed twice.
+pub fn CaseFile.interviewers(self) -> List<Signature> {
+  claim every answer in @answers {
+    every signature in answer.signatures() { result.any(it => it.is_same_person(signature)) }
+  }
+
+  claim every listed in result { @answers.any(answer => answer.signatures().has(listed)) }
+  claim every i, listed in result {
+    every j in 0..i { not result[j].is_same_person(listed) }
+  }
+
+  var people = List<Signature>()
+  for signature in @answers.flat_map(answer => answer.signatures()) {
+    if not people.any(it => it.is_same_person(signature)) { people.push(signature) }
+  }
+
+  people
 }
 
 pub fn CaseFile.has_same_evidence(self, other: CaseFile) -> Bool {

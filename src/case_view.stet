@@ -9,7 +9,7 @@ import ../share/months { Month, Span }
 import ../share/questions
 import ./access { Action, Case }
 import ./account
-import ./case_file { Account, CaseFile }
+import ./case_file { Account, Approval, CaseFile }
 import ./matches { Matches }
 import ./state { State }
 
@@ -133,19 +133,34 @@ fn shared_names(db: State, file: CaseFile) -> List<Text> {
 fn seal(db: State, user: User, case: Case) -> Seal? {
   :approved(approval) = case.file.stage else return none
   corrected = approval.clues.filter(clue => has_been_corrected(db, case.file, clue.landmark))
-  var interviewers = List<Author>()
-  for answer in case.file.answers {
-    interviewer = author(user, answer.interviewer, answer.account)
-    if not interviewers.has(interviewer) { interviewers.push(interviewer) }
-  }
-
   Seal {
     supervisor: author(user, approval.supervisor, approval.account),
     is_own_work: approval.account is some(approver) and has_been_registrar(case, approver.id),
     at: approval.at,
-    interviewers,
+    interviewers: interviewers(user, case.file, approval),
     corrected_since: corrected.map(clue => Text(clue.landmark.name)),
   }
+}
+
+fn interviewers(reader: User, file: CaseFile, approval: Approval) -> List<Author> {
+  // An earlier approval goes on reading as it did, with those who look alike named once.
+  claim if approval.interviewers is none {
+    (every answer in file.answers {
+      result.has(author(reader, answer.interviewer, answer.account))
+    }) and every i, shown in result { not result[..i].has(shown) }
+  }
+
+  if approval.interviewers is some(listed) {
+    return listed.map(it => author(reader, it.name, it.account))
+  }
+
+  var shown = List<Author>()
+  for answer in file.answers {
+    interviewer = author(reader, answer.interviewer, answer.account)
+    if not shown.has(interviewer) { shown.push(interviewer) }
+  }
+
+  shown
 }
 
 fn has_been_registrar(case: Case, id: Str) -> Bool {

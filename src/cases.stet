@@ -74,6 +74,16 @@ export query get(user: User, db: State, id: Text) -> CaseView {
       and every i, step in file.history { result.history[i].who.email == step.account?.email }
   }
 
+  // Everyone is sent the interviewers that the approval lists, and a supervisor their addresses.
+  claim if succeeds
+      and db.file(id)?.stage is some(:approved(approval))
+      and approval.interviewers is some(listed) {
+    result.seal is some(seal) and seal.interviewers.size == listed.size and every i, it in listed {
+      seal.interviewers[i].name == it.name
+        and if roles.is_supervisor(user.role) { seal.interviewers[i].email == it.account?.email }
+    }
+  }
+
   // A registrar is sent no address.
   claim if succeeds and not roles.is_supervisor(user.role) {
     (every line in result.history { line.who.email is none })

@@ -6,7 +6,7 @@ import ../share/gaps { Gap }
 import ../share/landmarks { Landmark, Note }
 import ./access
 import ./account
-import ./case_file { Answer, CaseFile }
+import ./case_file { Answer, CaseFile, Signature }
 import ./cases
 import ./state { State }
 
@@ -133,10 +133,12 @@ fn still_asked(db: State, file: CaseFile, asked: Asked) -> Landmark {
 }
 
 // Only a new reply is a new answer to the question as it's now worded, with a follow-up to come.
+// Otherwise it's still the answer of whoever took it.
 fn in_place_of(was: Answer, db: State, tx: Tx, landmark: Landmark, response: Response) -> Answer {
   answer = answer_to(db, tx, landmark, response)
   if answer.reply != was.reply { return answer }
-  Answer { ..answer, asked_as: was.asked_as, is_gap_unknown: was.is_gap_unknown }
+  signature = Signature { name: answer.interviewer, account: answer.account }
+  Answer { ..was, remark: answer.remark, gap: answer.gap, amended_by: was.amended_by + [signature] }
 }
 
 fn answer_to(db: State, tx: Tx, landmark: Landmark, response: Response) -> Answer {

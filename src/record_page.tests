@@ -4,12 +4,13 @@ import test_tabs { css }
 import server/scenarios { TestClient, wait }
 import ../share/case_details { CaseDetails }
 import ../share/estimate { event }
+import ../share/gaps { years }
 import ./account { registrar }
 import ./calendar { correct_to, reword }
 import ./cases { as_seen, born_between, look, open_case }
 import ./example_calendar { play_with_example_case }
 import ./gaps_page { tick_gap_in_dialog }
-import ./interview { answer, following_up }
+import ./interview { answer, change_first, following_up }
 import ./interview_page { shown_estimate }
 import ./main { play }
 import ./people { id_of, invited }
@@ -289,5 +290,24 @@ test "a handover and a remark, a gap or a follow-up leave the first registrar an
     expect boss.open_tab("/cases/{id}").is_visible("Interviewed by {with_addresses}")
     expect bo.open_tab("/cases/{id}").is_visible("Interviewed by {names.join(" and ")}")
     expect not bo.post_call(Server.cases.get(id)).contains("@example.com")
+  })
+}
+
+test "each account is named once, answer by answer, whatever it's called" {
+  play_with_example((a, b, r) => {
+    id = flood_case(r)
+    _ = a.send(Server.people.rename(id_of(a, "r"), Edit.of("r", "b")))
+    answer(r, id, "the monsoon", :during)
+    hand_over(a, id, to: "a")
+    answer(a, id, "the ferry disaster", :before)
+    hand_over(a, id, to: "b")
+    for count in [1, 2] { change_first(b, id, :after, years(count)) }
+    hand_over(a, id, to: "r")
+    change_first(r, id, :after, none)
+    submit(r, id)
+    approve(a, id)
+    expect a.open_tab("/cases/{id}")
+      .is_visible("Interviewed by r (r@example.com) and b (b@example.com) and a (a@example.com)")
+    expect r.open_tab("/cases/{id}").is_visible("Interviewed by r and b and a")
   })
 }

@@ -57,6 +57,7 @@ export mutation approve(user: User, edit db: State, edit tx: Tx, seen: Seen<Basi
     clues,
     months: best_months,
     account: account.acting(tx),
+    interviewers: case.file.interviewers(),
   })
 
   save_step(edit db, tx, case, "Approved the estimate")

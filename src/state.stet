@@ -10,7 +10,7 @@ import ../share/estimate { Clue }
 import ../share/family_events { FamilyEvent }
 import ../share/landmarks { Landmark }
 import ../share/months
-import ./case_file { Account, Answer, CaseFile }
+import ./case_file { Account, Answer, CaseFile, Signature }
 import ./roles { Role }
 
 // A form shows the message that follows each `where`.
@@ -314,6 +314,28 @@ pub State is saved_state.Stored {
 
     kept_interviewer = tx.keeps_rule("an answer says who took its reply", answers_are_signed)
     proved require kept_interviewer
+
+    signature = Signature { name: author, account }
+    amendments_are_signed = all_new_answers(cases, before.cases, (_, replaced, answer) => {
+      if replaced is some(was) and was.reply == answer.reply {
+        answer.amended_by == was.amended_by + [signature]
+      } else {
+        answer.amended_by.is_empty()
+      }
+    })
+
+    kept_amenders = tx.keeps_rule("an answer says who has amended it", amendments_are_signed)
+    proved require kept_amenders
+
+    interviewers_are_listed = cases.all_changes(before.cases, (_, _, new_row) => {
+      file = inside(new_row else return true)
+      :approved(approval) = file.stage else return true
+      approval.interviewers == file.interviewers()
+    })
+
+    kept_listed =
+      tx.keeps_rule("an approval lists the case's interviewers", interviewers_are_listed)
+    proved require kept_listed
 
     wording_is_kept = all_new_answers(cases, before.cases, (file, replaced, answer) => {
       if replaced is some(was) and was.reply == answer.reply {

@@ -36,6 +36,13 @@ fn said(reply: Reply, about: Str) -> Answer {
   }
 }
 
+fn signed(who: Str) -> Signature { Signature { name: who, account: account_of(who) } }
+
+// Ann signs for a change that leaves the reply alone.
+fn amended(answer: Answer) -> Answer {
+  Answer { ..answer, amended_by: answer.amended_by + [signed("ann")] }
+}
+
 // Each case has just one answer, "don't know", so all of its range fits equally well.
 const approval = Approval {
   supervisor: "sue",
@@ -43,6 +50,7 @@ const approval = Approval {
   clues: [Clue { landmark: harvest, reply: :dont_know }],
   months: span("1975-01", "1979-12").months(),
   account: account_of("sue"),
+  interviewers: [signed("ann")],
 }
 
 fn approved_as(given: Approval) -> CaseFile {
@@ -298,10 +306,10 @@ test "each change but a further answer adds to the history" {
   match each(0..7) {
     0 => changed.details.name = "Rina"
     1 => changed.answers[0].reply = :during
-    2 => changed.answers[0].remark = "She was sure."
+    2 => changed.answers[0] = amended(Answer { ..changed.answers[0], remark: "She was sure." })
     3 => _ = changed.answers.remove(0)
     4 => changed.family_events.push(wedding)
-    5 => changed.answers[0].is_gap_unknown = true
+    5 => changed.answers[0] = amended(Answer { ..changed.answers[0], is_gap_unknown: true })
     else => changed.stage = :waiting
   }
 
@@ -360,9 +368,30 @@ test "an answer keeps whoever took its reply until that changes" {
   expect replacing(bos, said(:before, "flood")) is none
 }
 
+test "an answer says who has amended it" {
+  rule = "an answer says who has amended it"
+  was = Answer { ..said(:after, "flood"), amended_by: [signed("bo")] }
+  now = Answer { ..was, remark: "She was sure." }
+  expect replacing_as_it_is(was, amended(now)) is none
+  forged: List<Signature> = each([], [signed("bo")], [signed("ann")], [signed("bo"), signed("sue")])
+  expect replacing_as_it_is(was, Answer { ..now, amended_by: forged }) == rule
+  expect replacing_as_it_is(was, Answer { ..was, reply: :before }) == rule
+}
+
+test "an approval lists the case's interviewers" {
+  listed: List<Signature>? = each(none, [], [signed("bo")], [signed("ann"), signed("ann")])
+  expect saving("sue", :waiting, approved_as(Approval { ..approval, interviewers: listed }))
+    == "an approval lists the case's interviewers"
+}
+
 test "an answer has the name that it was asked by" {
   var changed = case_at(:interviewing)
-  if each(true, false) { changed.answers.insert(0, said(:after, "flood")) }
+  if each(true, false) {
+    changed.answers.insert(0, said(:after, "flood"))
+  } else {
+    changed.answers[0] = amended(changed.answers[0])
+  }
+
   changed.answers[0].asked_as = each(none, LandmarkName.of("landslide"))
   expect saving("ann", :interviewing, changed) == "an answer has the name that it was asked by"
 }
@@ -370,7 +399,8 @@ test "an answer has the name that it was asked by" {
 test "an answer keeps that name until its reply changes" {
   renamed = Landmark { ..harvest, name: "reaping" }
   (reply, asked_as) = (each(Reply.dont_know, :during), each(harvest.name, renamed.name))
-  changed = Answer { ..said(reply, "harvest"), remark: "She was sure.", asked_as }
+  var changed = Answer { ..said(reply, "harvest"), remark: "She was sure.", asked_as }
+  if reply is :dont_know { changed = amended(changed) }
   var file = CaseFile { ..case_at(:interviewing), answers: [changed] }
   file.history.push(line_by("ann"))
   broken = refusal("ann", db => db.cases.put("interviewing", Private("ann", copy file)), calendar: [
@@ -395,6 +425,10 @@ test "a follow-up's don't know lasts as long as the reply" {
 }
 
 fn replacing(was: Answer, now: Answer) -> Text? {
+  replacing_as_it_is(was, if now.reply == was.reply { amended(now) } else { copy now })
+}
+
+fn replacing_as_it_is(was: Answer, now: Answer) -> Text? {
   editing(CaseFile { ..case_at(:interviewing), answers: [was] }, file => { file.answers = [now] })
 }
 
