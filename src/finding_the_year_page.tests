@@ -1,12 +1,16 @@
 // When the seasons have given the month, and only a gap from an event can give the year.
 import test_tabs { BrowserTab, css }
 import server/scenarios { TestClient }
-import ./cases { born_between }
+import ../share/estimate { Reply }
+import ../share/landmarks { Landmark }
+import ../share/months { Month, MonthOfYear, Year }
+import ./cases { born_between, look }
 import ./example_calendar { play_with_example_case }
 import ./family { add_event, dated }
 import ./gaps_page { has_a_gap }
 import ./interview { answer }
 import ./interview_page { question, shown_estimate }
+import ./calendar
 
 with scenarios, test_tabs
 
@@ -63,5 +67,45 @@ test "don't know brings the next nearest event, and a before or an after ends th
     expect question(tab) == "How long after the embankment breach ended was the birth?"
     tab.click("Don't know")
     expect has_ten_decembers(tab) and question(tab) == nothing_else
+  })
+}
+
+// ## Any birth
+
+type BirthYear = Int where 1920 <= it <= 2021
+type Margin = Int where 0 <= it <= 5
+
+// Answers whatever is on the screen truthfully, with a gap only if it's asked for.
+fn answer_truly(tab: BrowserTab, calendar: [Landmark], born: Month) {
+  landmark = calendar.first_where(it => question(tab).contains(it.name)) else panic("not asked")
+  if tab.is_visible(ask_it) {
+    tab.click(ask_it)
+  } else if tab.is_visible("Save the gap") and landmark.timing is :event(span) {
+    tab.type("How many", "{max(span.first - born, born - span.last) / 12}")
+    tab.click("Save the gap")
+  } else {
+    reply = [Reply.during, :not_during, :before, :after].first_where(
+      it => estimate.allows(landmark.timing, it, born)
+    )
+    tab.click(reply?.label else panic("no reply is true"))
+  }
+}
+
+test "with true answers, the app doesn't give up until it has the birth within a year" (
+  year: BirthYear,
+  month: MonthOfYear,
+  years_before: Margin,
+  years_after: Margin,
+) {
+  set_time_limit(2m)
+  born = months.month_in(year, month)
+  play_with_example_case((_, ann, _) => {
+    id = ann.send(Server.cases.open(born_between(year - years_before, year + years_after)))
+    (tab, calendar) = (ann.open_tab("/cases/{id}"), ann.send(Server.calendar.list()))
+    while question(tab) != nothing_else { answer_truly(tab, calendar, born) }
+
+    // A gap in years fits the same month at both of its ends.
+    best = look(ann, id).basis.best_months
+    expect best.has(born) and best[best.size - 1] - best[0] <= 12
   })
 }
