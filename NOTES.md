@@ -47,6 +47,7 @@ The estimate:
 - A gap that fits no month of the range is accepted, and marked as disagreeing.
 - A gap that's added, changed or removed later goes in the history with its old and new value, and so does "Don't know" to a follow-up. The dialog keeps a gap when "Before" is changed to "After" or back, and drops it for any other reply.
 - A follow-up is asked when no other question can narrow the estimate, and fewer than two counted answers have a gap. It's about the counted "Before" or "After" with no gap whose month, as a gap counts from it, is nearest to any month of the estimate. A tie goes to the one answered first.
+- If no question is left, no counted answer is a "Before" or "After", and the estimate's first and last months are twelve or more apart, the interview suggests asking how long before or after an event. That's the unasked event in use, the calendar's or the family's, that's nearest to any month of the estimate. A tie goes to the one that began first, and then to the one that ended first. A button picks its question, and the review warns in the same words, in place of its tick. The case can still be sent and approved.
 - After "Don't know" to a follow-up, a gap can still be added. Removing that gap doesn't bring the follow-up back.
 - The review only warns of a follow-up that the app would be asking. It also warns if just one counted answer has a gap. It lists every family event, even one that's withdrawn or has no answer.
 - A family event has a name and dates under the calendar's rules, and a source of up to 200 characters. It's refused a name that's in use in its case or in the calendar, when it's added, renamed or restored. So a withdrawn one whose name the calendar has taken has to be renamed, which the same press of "Restore" can do. One that stayed in use can still have its dates and source corrected. Each addition and change goes in the history, with its values.

@@ -1,6 +1,6 @@
 # Birth Months
 
-A web app for registering a birth whose date was never recorded. A supervisor keeps the district's calendar of dated events and yearly seasons. A registrar opens a case with a broad range of years, and the app asks whichever question best halves the remaining months: "Was the birth before, during or after the great flood?" To find the year, a "before" or an "after" can have a gap, as in "she was two at the flood", and the app asks for one when its questions run out. A registrar can also add the family's own dated events to a case, such as a brother's birth. A timeline shows the months that fit the most answers, and any answers that disagree. A supervisor then approves the estimate, which fixes it for good. If another case has the same name and an overlapping range, the case's page and its review point that out.
+A web app for registering a birth whose date was never recorded. A supervisor keeps the district's calendar of dated events and yearly seasons. A registrar opens a case with a broad range of years, and the app asks whichever question best halves the remaining months: "Was the birth before, during or after the great flood?" To find the year, a "before" or an "after" can have a gap, as in "she was two at the flood", and the app asks for one when its questions run out. If no answer could take one, and the year is still open, it suggests the nearest event to ask about. A registrar can also add the family's own dated events to a case, such as a brother's birth. A timeline shows the months that fit the most answers, and any answers that disagree. A supervisor then approves the estimate, which fixes it for good. If another case has the same name and an overlapping range, the case's page and its review point that out.
 
     ADMIN_EMAIL=you@example.com ADMIN_PASSWORD=a-long-password stet run --watch
 
@@ -17,6 +17,7 @@ Open http://127.0.0.1:8081, and sign in as that first supervisor. Fill in the Ca
 - Accounts are invited staff, so there's no limit on what one stores. A request is limited to 2 MB.
 - A handover from before cases kept their accounts shows only in the history. A supervisor who gave a case up back then, and approves it now, isn't marked as having worked on it.
 - Earlier releases kept only whoever last saved an answer. That person counts as having taken its reply, even in a case that's still open.
+- The review's tick, "Nothing else in the calendar can narrow it", is withheld for a gap only if no counted answer is a "before" or an "after", the estimate's ends are twelve or more months apart, and an event is still unasked. Otherwise the tick doesn't consider gaps, so one might still narrow the estimate.
 - An approval fixes all the tied months, and picks no single date.
 
 ## What's proved
@@ -33,8 +34,9 @@ For every range, calendar and list of answers (share/):
 - A gap of L to H years fits just the months from 12×L to 12×(H+1) before the event's first month, or after its last. One in months fits those from L to H+1 away.
 - An answer that counts is marked just when some month of the estimate doesn't fit it.
 - Two answers that count contradict each other just when no month from 1900 on fits both. That the timeline names the right ones is only tested.
-- Of the questions that could narrow the estimate, the next is one whose least helpful answer leaves the fewest months. It's never one that was asked or withdrawn, and there's none only if no other could narrow it.
+- Of the questions that could narrow the estimate, the next is one whose least helpful answer leaves the fewest months. It's never one that was asked or withdrawn, and there's none only if no other could narrow it by a reply with no gap.
 - A follow-up is about the counted "before" or "after" whose event is nearest to a month of the estimate, and on a tie the one answered first. It's never one that has a gap, or whose follow-up got "don't know". There's none only if no such answer is left, or two counted answers have a gap.
+- An event is suggested for a gap just when no counted answer is a "before" or an "after", the estimate's ends are twelve or more months apart, and some event in use hasn't been asked. It's the one nearest to a month of the estimate, and on a tie the earlier.
 - If a reply, with any gap, fits some months of the estimate, the estimate after it is just those months. So the count of months that a reply leaves comes true.
 
 For every change that the server can make, by today's routes or later ones (src/state.stet):
@@ -54,7 +56,7 @@ For every change that the server can make, by today's routes or later ones (src/
 
 For today's routes. A new route would need claims of its own:
 - An approval has the very details, range, family events, answers, gaps and months that the supervisor's page sent back as shown (src/promises.stet).
-- A case can be read by just its registrar and the supervisors. They get the estimate above, or the approved one whatever the calendar says later. They also get the next question for those months, or if there's none, the follow-up (src/cases.stet).
+- A case can be read by just its registrar and the supervisors. They get the estimate above, or the approved one whatever the calendar says later. They also get the next question for those months, or if there's none, the follow-up or the event that's suggested for a gap (src/cases.stet).
 - Adding, correcting, withdrawing or restoring a family event changes no other case and nothing in the calendar (src/promises.stet).
 - One case makes no difference to what anyone gets when they read another, unless the two match. Then it changes only the matches, so never an estimate (src/privacy.stet).
 - A case's matches are just the other cases that its reader may see, with the same name and a month of their ranges in common. All are counted. The first five are sent, with the approved ones first and then by highest number, and each has its own number, status, registrar and estimate (src/matches.stet).
@@ -68,6 +70,7 @@ For today's routes. A new route would need claims of its own:
 On the page (site/src/):
 - An approval or a deletion of a case is only sent after a yes in a dialog.
 - Each of the timeline's bars counts the answers that its months fit, and "Close up" keeps every month of the estimate in view.
+- The review ticks that nothing else can narrow the estimate just when the case has no next question, and no event that's suggested for a gap.
 - The supervisor's review only gives the range a tick if every month outside it, from 1900 until the case was opened, fits fewer answers than the estimate does. That the server gives it the right month of opening isn't proved, and the review's other lines are only tested.
 
 Apart from the rules and an index of names, just one function can look inside a saved case, and it does so only for the case's registrar or a supervisor (src/access.stet). Any code on the server could search that index, so a new route that did would need a claim of its own. No route may skip the rules' proofs. The proofs trust Stet's store, its sign-in and the page's runtime, and say nothing of a call that panics.
@@ -80,6 +83,7 @@ Apart from the rules and an index of names, just one function can look inside a 
 
 ## What's only tested
 - The rest of the page: that it draws what it was sent, sends back what it drew, wraps long names, leaves the notice of matches out of a printout, keeps a question that's been begun while the case's page stays open, and after a reload or Back puts typing back only under its own question.
+- That true answers to what the app asks place a birth within a year, with the example calendar.
 - How months and gaps are put into words, and what a line of the history says.
 - Which month a moment falls in, which is where a range stops and when an event is in the future.
 - That a correction saves the details, the changed answer, the landmark or the family event that was typed, and that "Withdraw" and "Restore" save it too, or else change nothing. Only the step from a form's dates to a landmark's months is proved.
@@ -95,7 +99,7 @@ Apart from the rules and an index of names, just one function can look inside a 
 `stet prove --thorough` checks the proofs, and `stet test --thorough --scripts` runs all the tests.
 
 ## Reading the code
-Start with share/estimate.stet, share/gaps.stet, share/questions.stet and share/follow_ups.stet, which are the method. src/state.stet has the saved data and its rules, and src/access.stet says who may do what. src/promises.stet and src/privacy.stet are only proofs. The rest of src/ exports what the screens in site/src/ call. After changing a saved type, run `stet accept`.
+Start with share/estimate.stet, share/gaps.stet, share/questions.stet, share/follow_ups.stet and share/gap_questions.stet, which are the method. src/state.stet has the saved data and its rules, and src/access.stet says who may do what. src/promises.stet and src/privacy.stet are only proofs. The rest of src/ exports what the screens in site/src/ call. After changing a saved type, run `stet accept`.
 
 The page uses Stet's look, tables, dialogs, menus, toasts, tooltips and combobox. It leaves out these parts where they might have fitted:
 - extra/data_table could list a case's matches, but they're five lines at most, in a fixed order.

@@ -4,6 +4,7 @@ import ../share/case_details { CaseDetails, Status }
 import ../share/estimate { Clue }
 import ../share/family_events { FamilyEvent }
 import ../share/follow_ups
+import ../share/gap_questions
 import ../share/landmarks { Landmark }
 import ../share/months { Month, Span }
 import ../share/questions
@@ -56,6 +57,7 @@ pub data CaseView {
   seal: Seal?,
   next_question: Landmark?,
   follow_up: Clue?,
+  gap_question: Landmark?,
   shared_names: List<Text>,
   matches: Matches,
   history: List<HistoryLine>,
@@ -98,7 +100,8 @@ pub fn basis(db: State, case: Case) -> Basis {
 pub fn CaseView.new(db: State, user: User, case: Case) -> CaseView {
   file = case.file
   shown = basis(db, case)
-  next_question = questions.next(db.landmarks_for(file), shown.clues, shown.best_months)
+  landmarks = db.landmarks_for(file)
+  next_question = questions.next(landmarks, shown.clues, shown.best_months)
   CaseView {
     number: file.number,
     opened_in: months.current(file.opened_at),
@@ -108,6 +111,11 @@ pub fn CaseView.new(db: State, user: User, case: Case) -> CaseView {
     seal: seal(db, user, case),
     follow_up: if next_question is none {
       follow_ups.next(shown.clues, shown.best_months)
+    } else {
+      none
+    },
+    gap_question: if next_question is none {
+      gap_questions.next(landmarks, shown.clues, shown.best_months)
     } else {
       none
     },

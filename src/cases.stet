@@ -5,6 +5,7 @@ import server/private_rows { Private }
 import ../share/case_details { CaseDetails }
 import ../share/estimate
 import ../share/follow_ups
+import ../share/gap_questions
 import ../share/months { Span }
 import ../share/questions
 import ./access { Case }
@@ -42,12 +43,14 @@ export query get(user: User, db: State, id: Text) -> CaseView {
     result.next_question == questions.next(db.landmarks_for(file), shown.clues, shown.best_months)
   }
 
-  // It only has a follow-up once there's no such question.
-  claim if succeeds {
+  // It only has a follow-up, or an event to ask a gap from, once there's no such question.
+  claim if succeeds and db.file(id) is some(file) {
     if result.next_question is none {
       result.follow_up == follow_ups.next(shown.clues, shown.best_months)
+        and result.gap_question
+          == gap_questions.next(db.landmarks_for(file), shown.clues, shown.best_months)
     } else {
-      result.follow_up is none
+      result.follow_up is none and result.gap_question is none
     }
   }
 

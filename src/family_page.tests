@@ -1,5 +1,5 @@
 // Family events, as a registrar keeps them and a supervisor reviews them.
-import test_tabs { css }
+import test_tabs { BrowserTab, css }
 import server/scenarios
 import ../share/estimate { event }
 import ../share/gaps { years }
@@ -16,6 +16,15 @@ import ./interview_page { question, shown_estimate }
 import ./review
 
 with scenarios, test_tabs
+
+pub fn add_in_march(tab: BrowserTab, name: Str, year: Str) {
+  tab.click("Add a family event")
+  tab.type("Name", name)
+  tab.type("Month", "March")
+  tab.type("Year", year)
+  tab.type("Source", certificate)
+  tab.click("Add")
+}
 
 test "a family event becomes the first question, and its answer follows its corrections" {
   play_with_example_case((_, ann, id) => {

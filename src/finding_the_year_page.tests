@@ -6,11 +6,11 @@ import ../share/landmarks { Landmark }
 import ../share/months { Month, MonthOfYear, Year }
 import ./cases { born_between, look }
 import ./example_calendar { play_with_example_case }
-import ./family { add_event, dated }
+import ./family_page { add_in_march }
 import ./gaps_page { has_a_gap }
-import ./interview { answer }
+import ./interview { answer, play_with_case }
 import ./interview_page { question, shown_estimate }
-import ./calendar
+import ./calendar { withdraw }
 
 with scenarios, test_tabs
 
@@ -43,8 +43,8 @@ test "the nearest event is suggested for ten Decembers, and the review warns unt
     expect not office.is_visible(tick) and office.is_enabled("Approve")
 
     tab.click("Take back")
-    add_event(ann, id, dated("the house fire", "2015-03"))
-    expect scenarios.becomes_true(15s, () => question(tab) == suggestion("the house fire"))
+    add_in_march(tab, "the house fire", "2015")
+    expect question(tab) == suggestion("the house fire")
     tab.click(ask_it)
     expect question(tab) == "Was the birth before, during or after the house fire?"
     tab.click(has_a_gap)
@@ -67,6 +67,16 @@ test "don't know brings the next nearest event, and a before or an after ends th
     expect question(tab) == "How long after the embankment breach ended was the birth?"
     tab.click("Don't know")
     expect has_ten_decembers(tab) and question(tab) == nothing_else
+  })
+}
+
+test "an event is suggested for a case with no answers, if the calendar has no other question" {
+  play_with_case((boss, ann, _) => {
+    withdraw(boss, "the harvest")
+    tab = ann.open_tab("/cases/{ann.send(Server.cases.open(born_between(each(2016, 2024), 2025)))}")
+    expect question(tab) == suggestion("the election")
+    tab.visit("/cases/{ann.send(Server.cases.open(born_between(2025, 2025)))}")
+    expect question(tab) == "The calendar has nothing for these years."
   })
 }
 

@@ -137,6 +137,19 @@ test "the longest family event and gap fit the case, its dialogs, its follow-up 
   })
 }
 
+test "the longest event that's suggested for a gap fits the interview and the review" {
+  play_with_case((boss, ann, _) => {
+    name = LandmarkName.of("W".repeat(80)) else panic("not a name")
+    reword(boss, "the election", to: name)
+    id = ann.send(Server.cases.open(born_between(2016, 2025)))
+    answer(ann, id, "the harvest", :during)
+    tab = ann.open_tab("/cases/{id}")
+    expect tab.has_text(css(".question"), name) and overflows(tab, "the suggestion") == []
+    tab.click("Send for approval")
+    expect tab.has_text(css(".review"), name) and overflows(tab, "the review") == []
+  })
+}
+
 test "a match with the longest registrar and a scattered estimate fits the notice" {
   play_with_case((boss, ann, id) => {
     answer(ann, open_case(ann), "the harvest", :during)

@@ -6,7 +6,8 @@ import ../share/estimate { event }
 import ./calendar { add_landmark, named, reword, withdraw }
 import ./cases { look }
 import ./example_calendar { play_with_example_case }
-import ./family { brother, certificate }
+import ./family { brother }
+import ./family_page { add_in_march }
 import ./follow_ups { narrow_to_three_decembers }
 import ./gaps_page { has_a_gap }
 import ./interview { Response, answer, change_first }
@@ -57,12 +58,7 @@ test "typing for the flood doesn't come back under a family event that has becom
   play_with_example_case((_, ann, id) => {
     tab = ann.open_tab("/cases/{id}")
     type_two_years(tab)
-    tab.click("Add a family event")
-    tab.type("Name", brother)
-    tab.type("Month", "March")
-    tab.type("Year", "1980")
-    tab.type("Source", certificate)
-    tab.click("Add")
+    add_in_march(tab, brother, "1980")
     leave_and_return(tab, each(WayBack.all), () => {})
     expect question(tab) == "Was the birth before, during or after her brother's birth?"
     expect filled_in(tab) == [] and not tab.is_checked(has_a_gap)

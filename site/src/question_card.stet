@@ -6,6 +6,7 @@ import widgets/combobox
 import ../../share/estimate { Clue, Reply }
 import ../../share/family_events { FamilyEvent }
 import ../../share/follow_ups
+import ../../share/gap_questions
 import ../../share/gaps { Gap }
 import ../../share/landmarks { Landmark, Note }
 import ../../share/questions
@@ -68,6 +69,8 @@ pub view QuestionCard(case: CaseView) {
     @turn += 1
   }
 
+  fn pick(landmark: Landmark) { (@held, @is_begun) = (:question(landmark), true) }
+
   <section class="card stack wide question" aria-label="Interview">
     <p class="eyebrow">
       match @held {
@@ -102,6 +105,9 @@ pub view QuestionCard(case: CaseView) {
       } else {
         <Overtaken name={clue.landmark.name} on.next={go_to_next()}/>
       }
+    } else if case.gap_question is some(landmark) {
+      <h2>{gap_questions.suggestion(landmark)}</h2>
+      <div><button class="primary" on.click={pick(landmark)}>"Ask that question"</button></div>
     } else if case.basis.clues.is_empty() {
       <h2>"The calendar has nothing for these years."</h2>
       <p class="muted">
@@ -114,11 +120,7 @@ pub view QuestionCard(case: CaseView) {
       </p>
     }
     if not @unasked.is_empty() {
-      <OtherQuestions
-        unasked={@unasked}
-        family={@family}
-        on.pick={(@held, @is_begun) = (:question(value), true)}
-      />
+      <OtherQuestions unasked={@unasked} family={@family} on.pick={pick(value)}/>
     }
   </section>
 }

@@ -2,6 +2,7 @@
 import icons { Icon }
 import ../../share/estimate { Clue, score }
 import ../../share/follow_ups
+import ../../share/gap_questions
 import ../../share/months { Month }
 import ../../src/case_view { CaseView }
 import ./family_list { FamilyList }
@@ -55,6 +56,9 @@ fn agreement(case: CaseView) -> Check {
 }
 
 fn thoroughness(case: CaseView) -> Check {
+  claim result.is_fine == (case.next_question is none and case.gap_question is none)
+
+  if case.gap_question is some(event) { return doubt(gap_questions.suggestion(event)) }
   landmark = case.next_question else return fine("Nothing else in the calendar can narrow it.")
   doubt("Asking about {landmark.name} could narrow it.")
 }
