@@ -180,7 +180,10 @@ pub fn save(edit db: State, take case: Case) {
 
 // Saves the case with a new line in its history.
 pub fn save_step(edit db: State, tx: Tx, take case: Case, what: Str) {
-  who = account.name_of(db, tx.user_id)
-  case.file.history.push(Step { at: tx.now, who, what, account: account.acting(tx) })
+  case.file.history.push(step(db, tx, what))
   save(edit db, case)
+}
+
+pub fn step(db: State, tx: Tx, what: Str) -> Step {
+  Step { at: tx.now, who: account.name_of(db, tx.user_id), what, account: account.acting(tx) }
 }

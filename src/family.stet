@@ -2,7 +2,7 @@
 import calls { Edit, Seen }
 import server/backend { Tx, User }
 import ../share/family_events { FamilyDetails, FamilyEvent }
-import ./access
+import ./access { Case }
 import ./calendar
 import ./case_file { CaseFile }
 import ./cases { quoted }
@@ -27,23 +27,10 @@ export mutation correct(
   event_id: Text,
   change: Edit<FamilyDetails>,
 ) -> FamilyDetails {
-  var case = access.case_to(:work_on, db, user, id)
+  case = access.case_to(:work_on, db, user, id)
   (position, was) = find(case.file, event_id)
-  details = change.over(was.details())
-  dates = calendar.span_of(details.dates, tx.now)
-  now = FamilyEvent { ..was, name: details.name, dates, source: details.source }
-  if now == was { return was.details() }
-
-  // If the calendar has since taken its name, its dates and source can still be corrected.
-  if state.name_key(now.name) != state.name_key(was.name) { check_name(db, case.file, now) }
-  changes = cases.differences([
-    ("name", quoted(was.name), quoted(now.name)),
-    ("dates", was.dates.label(), now.dates.label()),
-    ("source", quoted(was.source), quoted(now.source)),
-  ])
-
-  case.file.family_events[position] = now
-  cases.save_step(edit db, tx, case, "Corrected the family event {quoted(was.name)}: {changes}")
+  now = corrected(db, case.file, was, change, tx.now)
+  save(edit db, tx, case, position, now, was.is_withdrawn)
   now.details()
 }
 
@@ -59,19 +46,61 @@ export mutation set_withdrawn(
   is_withdrawn: Bool,
   change: Edit<FamilyDetails>,
 ) -> FamilyDetails {
-  event_id = seen.value.id
-  seen.check_unchanged(find(access.case_to(:work_on, db, user, id).file, event_id).1)
-  details = correct(user, edit db, edit tx, id, event_id, change)
+  case = access.case_to(:work_on, db, user, id)
+  (position, was) = find(case.file, seen.value.id)
+  seen.check_unchanged(was)
+  now = corrected(db, case.file, was, change, tx.now)
+  if was.is_withdrawn and not is_withdrawn { check_name(db, case.file, now) }
+  save(edit db, tx, case, position, now, is_withdrawn)
+  now.details()
+}
 
-  var case = access.case_to(:work_on, db, user, id)
-  (position, event) = find(case.file, event_id)
-  if event.is_withdrawn == is_withdrawn { return details }
+fn corrected(
+  db: State,
+  file: CaseFile,
+  was: FamilyEvent,
+  change: Edit<FamilyDetails>,
+  at: Moment,
+) -> FamilyEvent {
+  details = change.over(was.details())
+  dates = calendar.span_of(details.dates, at)
+  now = FamilyEvent { ..was, name: details.name, dates, source: details.source }
 
-  if not is_withdrawn { check_name(db, case.file, event) }
-  case.file.family_events[position].is_withdrawn = is_withdrawn
-  verb = if is_withdrawn { "Withdrew" } else { "Restored" }
-  cases.save_step(edit db, tx, case, "{verb} {in_full(event)}")
-  details
+  // If the calendar has since taken its name, its dates and source can still be corrected.
+  if state.name_key(now.name) != state.name_key(was.name) { check_name(db, file, now) }
+  now
+}
+
+// The history gets a line for any correction, and another if the event is withdrawn or restored.
+fn save(
+  edit db: State,
+  tx: Tx,
+  take case: Case,
+  position: Int,
+  now: FamilyEvent,
+  is_withdrawn: Bool,
+) {
+  was = case.file.family_events[position]
+  if now == was and is_withdrawn == was.is_withdrawn { return }
+
+  if now != was {
+    changes = cases.differences([
+      ("name", quoted(was.name), quoted(now.name)),
+      ("dates", was.dates.label(), now.dates.label()),
+      ("source", quoted(was.source), quoted(now.source)),
+    ])
+
+    what = "Corrected the family event {quoted(was.name)}: {changes}"
+    case.file.history.push(cases.step(db, tx, what))
+  }
+
+  if is_withdrawn != was.is_withdrawn {
+    verb = if is_withdrawn { "Withdrew" } else { "Restored" }
+    case.file.history.push(cases.step(db, tx, "{verb} {in_full(now)}"))
+  }
+
+  case.file.family_events[position] = FamilyEvent { ..now, is_withdrawn }
+  cases.save(edit db, case)
 }
 
 fn find(file: CaseFile, event_id: Str) -> (Int, FamilyEvent) {
