@@ -1,7 +1,8 @@
 # Notes
 
 ## Open questions for the owner
-- **Should a registrar be told of a match that's another registrar's case?** For now they aren't, not even by a count, since a registrar sees only their own cases. A supervisor's notice and review have every match, so it's pointed out before the approval.
+- **Should "Interviewed by" put every taker of a reply before anyone who only amended one?** For now it goes answer by answer, so someone who amended the first answer comes before whoever took the second.
+- **Should an event that lasted through the whole estimate be suggested for a gap?** For now it is, since it's the nearest. The true reply is then "During", which takes no gap, and the next nearest is suggested after it.
 
 ## Rules that always hold
 Who may see and do what:
@@ -51,7 +52,7 @@ The estimate:
 - After "Don't know" to a follow-up, a gap can still be added. Removing that gap doesn't bring the follow-up back.
 - The review only warns of a follow-up that the app would be asking. It also warns if just one counted answer has a gap. It lists every family event, even one that's withdrawn or has no answer.
 - A family event has a name and dates under the calendar's rules, and a source of up to 200 characters. It's refused a name that's in use in its case or in the calendar, when it's added, renamed or restored. So a withdrawn one whose name the calendar has taken has to be renamed, which the same press of "Restore" can do. One that stayed in use can still have its dates and source corrected. Each addition and change goes in the history, with its values.
-- A marked answer names each other answer that can't be true along with it, in any year, apart from one whose gap lies wholly before 1900. If there's none, it blames the range, or the other answers in that range.
+- A marked answer that fits no month of the range blames the range alone. Any other names each other answer that can't be true along with it, in any year, apart from one whose gap lies wholly before 1900. If there's none, it blames the other answers in that range.
 - "Best halves" means that the least helpful answer leaves the fewest months. A question is only suggested if some answer to it would narrow the estimate.
 - A question that the registrar has picked, or typed a remark or a gap for, stays until it's answered, another is picked or the page is left. The remark goes with a pick, and a question's gap goes with a picked event. Any other question, or follow-up, gives way to the best one when the case changes, but not when the calendar does.
 - After a reload, Back or a link, a case opens at its best question or follow-up. Typing is only filled in again if that's the one that it was typed under, in the same words. Otherwise a notice quotes it.
@@ -69,6 +70,7 @@ The estimate:
 - A correction's line of history gives the old and the new value of each detail that changed, and of no other. The two years count as one detail, and an empty value reads "(blank)".
 - Two cases match if the person's name is the same, compared as the names of events are, and their ranges share a month. Their estimates, birthplaces, informants and statuses don't matter. A case never matches itself.
 - A case with matches has a notice, "Possibly the same person", which isn't printed. It links to five at most, and then says how many more there are. Approved ones come first, and within each group the highest number does. Each has its number, status, registrar and own estimate, as the list of cases words them. That estimate may rest on the match's family events, which aren't shown.
+- A registrar isn't told of a match that's another registrar's case, not even by a count. A supervisor's notice and review have every match.
 - The review warns of how many matches there are. It and the notice go by the cases as they are now, even on an approved case, and add nothing to a history. A match that comes or goes doesn't make a supervisor look again.
 - A deleted case's number isn't used again.
 - A case needs at least one answer before it's sent for approval, and "don't know" will do. Its registrar can take it back until it's decided. A supervisor who sends it back has to say why.
