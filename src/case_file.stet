@@ -15,6 +15,12 @@ pub data Signature { name: Text, account: Account? }
 
 // Two records with no account can only be told apart by their names.
 pub fn Signature.is_same_person(self, other: Signature) -> Bool {
+  claim match (@account, other.account) {
+    (some(mine), some(theirs)) => result == (mine.id == theirs.id)
+    (none, none) => result == (@name == other.name)
+    else => not result
+  }
+
   @account?.id == other.account?.id and (@account is not none or @name == other.name)
 }
 
