@@ -91,6 +91,21 @@ test "Withdraw is refused a name that's in use, as Save is" {
   })
 }
 
+test "a correction and its Restore are saved once, whatever a double click or the network does" {
+  play_with_example_case((_, ann, id) => {
+    add_event(ann, id, dated("the wedding", "1980-03"))
+    _ = ann.send(withdrawing(ann, id))
+    tab = ann.open_tab("/cases/{id}")
+    tab.click("Edit the wedding")
+    tab.type("Year", "1981")
+    tab.set_network(each(:ok, :lost_request(1), :lost_reply(1), :late_request(5s), :repeat(5s)))
+    tab.double_click("Restore")
+    wait(45s)
+    expect tab.count(css("dialog")) == 0 and changes_to(ann, id).size == 4
+    expect tab.texts(css(".family-events li")) == ["the wedding Mar 1981 · Source: {certificate}"]
+  })
+}
+
 test "Enter saves a correction, and withdraws nothing" {
   play_with_example_case((boss, ann, _) => {
     tab = boss.open_tab("/calendar")

@@ -97,7 +97,11 @@ def approve_the_largest_family(sue, born):
     sue.answer(case_id, events[0], "after")
     asked = {"landmark_id": events[0]["id"], "name": events[0]["name"]}
     sue.timed("a follow-up", "interview/follow_up", id=case_id, asked=asked, reply="after", gap={"lowest": 0})
-    withdrawal = {"seen": events[-1], "is_withdrawn": True, "change": {"was": details, "now": details | {"source": "খ" * 200}}}
+    said = {"reply": "after", "gap": {"lowest": 0}}
+    edited = {"was": said, "now": said | {"remark": "ক" * 500}}
+    sue.timed("a new remark", "interview/change", id=case_id, asked=asked, edited=edited)
+    change = {"was": details, "now": details | {"source": "খ" * 200}}
+    withdrawal = {"seen": events[-1], "is_withdrawn": True, "change": change}
     sue.timed("correcting and withdrawing a family event", "family/set_withdrawn", id=case_id, **withdrawal)
     for step in ("review/submit", "review/approve"):
         basis = sue.timed("reading the largest family", "cases/get", id=case_id)["basis"]
