@@ -53,7 +53,7 @@ The estimate:
 - The review only warns of a follow-up that the app would be asking. It also warns if just one counted answer has a gap. It lists every family event, even one that's withdrawn or has no answer.
 - A family event has a name and dates under the calendar's rules, and a source of up to 200 characters. It's refused a name that's in use in its case or in the calendar, when it's added, renamed or restored. So a withdrawn one whose name the calendar has taken has to be renamed, which the same press of "Restore" can do. One that stayed in use can still have its dates and source corrected. Each addition and change goes in the history, with its values.
 - A marked answer that fits no month of the range blames the range alone. Any other names each other answer that can't be true along with it, in any year, apart from one whose gap lies wholly before 1900. If there's none, it blames the other answers in that range.
-- "Best halves" means that the least helpful answer leaves the fewest months. A question is only suggested if some answer to it would narrow the estimate.
+- "Best halves" means that the least helpful answer leaves the fewest months. A question only counts as left if some reply to it, with no gap, would narrow the estimate.
 - A question that the registrar has picked, or typed a remark or a gap for, stays until it's answered, another is picked or the page is left. The remark goes with a pick, and a question's gap goes with a picked event. Any other question, or follow-up, gives way to the best one when the case changes, but not when the calendar does.
 - After a reload, Back or a link, a case opens at its best question or follow-up. Typing is only filled in again if that's the one that it was typed under, in the same words. Otherwise a notice quotes it.
 - Years begin at 1900. An event can't be in the future, and a case's range stops at the month in which it was opened. A month counts as begun once it has begun anywhere on Earth.
