@@ -94,7 +94,7 @@ Apart from the rules and an index of names, just one function can look inside a 
 - That disabling or demoting a supervisor withdraws just the unaccepted invitations that they last sent.
 - The rest of invitations, roles and passwords.
 - Races, lost replies, crashes and restarts, in simulation. test/large_district.py runs the built server with 10,000 cases, 500 events and a case with 500 family events. test/many_matches.py opens a case that matches 10,000 others.
-- A search for requests that break a rule runs 2 of its 128 seeds. It doesn't get loading the example, withdrawing an invitation or setting a password to save, so scenes test those.
+- A search for requests that break a rule runs 2 of its 128 seeds. It doesn't get loading the example, correcting someone's name, withdrawing an invitation or setting a password to save, so scenes test those.
 
 `stet prove --thorough` checks the proofs, and `stet test --thorough --scripts` runs all the tests.
 

@@ -8,9 +8,10 @@ import ../share/estimate { Reply, event }
 import ../share/family_events { FamilyDetails }
 import ../share/gaps { years }
 import ../share/landmark_details { EventDates }
+import ../share/landmarks { LandmarkName }
 import ../share/months { span }
 import ./account { registrar, signed_in, supervisor }
-import ./calendar { correct_to, named, withdraw }
+import ./calendar { add_landmark, correct_to, named, withdraw }
 import ./case_view { Basis }
 import ./cases { as_seen, born_between, look, open_case }
 import ./family { add_event, answer_about_event, correcting, dated, withdrawing }
@@ -157,6 +158,11 @@ fn set_up_users(name: Str) -> Customer {
   supervise(boss, user, child)
   change_and_change_back(boss, signed_out_id)
 
+  // Withdrawing it frees its name, so that the search can add it again.
+  fair = LandmarkName.of("the fair of {name}") else panic("not a name")
+  add_landmark(boss, event(fair, "1960-01", "1960-02"))
+  withdraw(boss, fair)
+
   // The search doesn't replay what a leaver sends, so it needs a case of the supervisor's to hand
   // over.
   for giver in [copy boss, copy leaver] {
@@ -204,10 +210,9 @@ fn work_on_cases(owner: TestClient, name: PersonName) {
   for last in ["1976-03", "1976-02"] {
     dates = EventDates.of_span(span("1976-02", last))
     _ = owner.send(correcting(owner, id, FamilyDetails { ..dated("the wedding", last), dates }))
-  }
-
-  for is_withdrawn in [true, false] {
-    _ = owner.send(withdrawing(owner, id, is_withdrawn: is_withdrawn))
+    for is_withdrawn in [true, false] {
+      _ = owner.send(withdrawing(owner, id, is_withdrawn: is_withdrawn))
+    }
   }
 
   owner.send(Server.review.submit(as_seen(owner, id)))
