@@ -6,7 +6,7 @@ A web app for registering a birth whose date was never recorded. A supervisor ke
 
 Open http://127.0.0.1:8081, and sign in as that first supervisor. Fill in the Calendar, or load its example for a trial, and invite registrars under People. `stet run` prints their mail. Running and testing need Node 22.15 or later, and some tests need Chromium and Python.
 
-[NOTES.md](NOTES.md) has the rules, and the open questions.
+[NOTES.md](NOTES.md) has the rules.
 
 ## Limits
 - A server is one district, and its calendar has no history.
@@ -19,6 +19,12 @@ Open http://127.0.0.1:8081, and sign in as that first supervisor. Fill in the Ca
 - Earlier releases kept only whoever last saved an answer. That person counts as having taken its reply, even in a case that's still open.
 - The review's tick, "Nothing else in the calendar can narrow it", is withheld for a gap only if no counted answer is a "before" or an "after", the estimate's ends are twelve or more months apart, and an event is still unasked. Otherwise the tick doesn't consider gaps, so one might still narrow the estimate.
 - An approval fixes all the tied months, and picks no single date.
+- Passing through "During" in "Change the answer", as the arrow keys do, drops the gap.
+- A search misses a Bengali name whose letters are encoded another way.
+- Turkish dotted and dotless I's in other capitals count as different names.
+- A case can be sent back to a disabled registrar, with no warning.
+- An invitation that the mail relay refuses still reads "Invited".
+- A gap in years fits the same month at both ends, so true answers can leave two years.
 
 ## What's proved
 Four jobs that these rules depend on are only tested:
