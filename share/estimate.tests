@@ -1,13 +1,5 @@
-import ./gaps { years }
-import ./months { MonthOfYear, span }
-
-pub fn event(name: LandmarkName, first: Str, last: Str) -> Landmark {
-  Landmark { id: name, name, cue: "", timing: :event(span(first, last)) }
-}
-
-pub fn season(name: LandmarkName, first: MonthOfYear, last: MonthOfYear) -> Landmark {
-  Landmark { id: name, name, cue: "", timing: :season(Season { first, last }) }
-}
+import ./months
+import ./samples { event, season, span, years }
 
 fn flood(reply: Reply) -> Clue {
   Clue { landmark: event("flood", "1978-08", "1978-09"), reply }

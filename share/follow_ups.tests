@@ -1,7 +1,6 @@
-import ./estimate { Reply, event, season }
-import ./gaps { years }
+import ./estimate { Reply }
 import ./landmarks { LandmarkName }
-import ./months { month_at }
+import ./samples { event, month_at, season, years }
 
 fn said(reply: Reply, name: LandmarkName, first: Str, last: Str) -> Clue {
   Clue { landmark: event(name, first, last), reply }

@@ -1,5 +1,5 @@
-import ./estimate { Reply, event, season }
-import ./months { month_at }
+import ./estimate { Reply }
+import ./samples { event, month_at, season }
 
 const flood = event("flood", "1978-08", "1978-09")  // 15 months from the first December
 

@@ -1,4 +1,4 @@
-pub fn years(lowest: Count, highest: Count? = none) -> Gap { Gap { lowest, highest, unit: :years } }
+import ./samples { years }
 
 test "a gap is put into words" {
   expect [years(0), years(1), years(2, highest: 2), years(0, highest: 1), years(1, highest: 2)].map(

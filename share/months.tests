@@ -1,10 +1,4 @@
-// Reads a month that's written as "1978-08".
-pub fn month_at(text: Str) -> Month {
-  parsed = time.YearMonth.parse(text) else panic("not a month")
-  parsed.year * 12 + parsed.month - 1
-}
-
-pub fn span(first: Str, last: Str) -> Span { Span { first: month_at(first), last: month_at(last) } }
+import ./samples { span }
 
 test "a span is written as briefly as it can be" {
   expect span("1978-08", "1978-08").label() == "Aug 1978"

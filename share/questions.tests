@@ -1,5 +1,5 @@
-import ./estimate { best_months, event, season }
-import ./months { month_at, span }
+import ./estimate { best_months }
+import ./samples { event, month_at, season, span }
 
 fn chosen(calendar: [Landmark], clues: [Clue] = []) -> Text? {
   next(calendar, clues, best_months(span("1970-01", "1979-12"), clues))?.id

@@ -4,20 +4,19 @@ import server/request_search
 import server/scenarios { TestClient, anonymous }
 import server/two_worlds
 import ../share/case_details { PersonName }
-import ../share/estimate { Reply, event }
+import ../share/estimate { Reply }
 import ../share/family_events { FamilyDetails }
-import ../share/gaps { years }
 import ../share/landmark_details { EventDates }
 import ../share/landmarks { LandmarkName }
-import ../share/months { span }
-import ./account { registrar, signed_in, supervisor }
+import ../share/samples { event, span, years }
 import ./calendar { add_landmark, correct_to, named, withdraw }
 import ./case_view { Basis }
 import ./cases { as_seen, born_between, look, open_case }
 import ./family { add_event, answer_about_event, correcting, dated, withdrawing }
+import ./helpers/accounts { invited, registrar, signed_in, supervisor }
 import ./interview { Response, about, answer, answering, following_up, play_with_calendar }
 import ./main { play }
-import ./people { invited }
+import ./people
 import ./review
 import ./roles { Role }
 

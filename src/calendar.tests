@@ -1,8 +1,8 @@
 import test_tabs { css }
 import server/scenarios { TestClient, anonymous, becomes_true }
-import ../share/estimate { event, season }
 import ../share/landmarks { LandmarkName }
-import ./account { registrar, supervisor }
+import ../share/samples { event, season }
+import ./helpers/accounts { registrar, supervisor }
 import ./main { play }
 
 pub fn add_landmark(boss: TestClient, landmark: Landmark) {

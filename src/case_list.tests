@@ -1,8 +1,8 @@
 import test_tabs { css }
 import server/scenarios { TestClient }
 import ../share/case_details { CaseDetails, PersonName }
-import ./account { registrar }
 import ./cases { born_between, open_case }
+import ./helpers/accounts { registrar }
 import ./interview { answer, play_with_case }
 import ./main { play }
 import ./review { interview_and_submit, three_harvests }

@@ -1,7 +1,7 @@
 import server/scenarios { TestClient, anonymous, kill, start, wait }
 import ../share/case_details { PersonName }
 import ../share/months { Year }
-import ./account { registrar, signed_in, supervisor }
+import ./helpers/accounts { registrar, signed_in, supervisor }
 import ./main { play }
 
 pub fn born_between(

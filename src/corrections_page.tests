@@ -1,9 +1,8 @@
 // What's typed in a correction's dialog is saved by its other buttons too, or else nothing is.
 import test_tabs { BrowserTab, css }
 import server/scenarios { TestClient, wait }
-import ../share/estimate { event }
-import ../share/gaps { years }
 import ../share/landmarks { Landmark }
+import ../share/samples { event, years }
 import ./calendar { add_landmark, correct_to, named, withdraw }
 import ./cases { changes_to, estimate_of, look }
 import ./example_calendar { play_with_example_case }

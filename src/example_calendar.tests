@@ -1,7 +1,7 @@
 import test_tabs { css }
 import server/scenarios { TestClient }
-import ./account { registrar, supervisor }
 import ./cases { open_case }
+import ./helpers/accounts { registrar, supervisor }
 import ./main { play }
 
 // Gives the scene the example calendar, the supervisor, the registrar Ann, and the id of her case

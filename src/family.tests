@@ -1,15 +1,15 @@
 import tasks
 import server/scenarios { TestClient }
-import ../share/estimate { Reply, event }
+import ../share/estimate { Reply }
 import ../share/family_events { Source }
-import ../share/gaps { Gap, years }
+import ../share/gaps { Gap }
 import ../share/landmark_details { EventDates }
 import ../share/landmarks { LandmarkName }
-import ../share/months { span }
-import ./account { registrar }
+import ../share/samples { event, span, years }
 import ./calendar { add_landmark, withdraw }
 import ./cases { changes_to, estimate_of, look, open_case }
 import ./example_calendar { play_with_example_case }
+import ./helpers/accounts { registrar }
 import ./interview { Asked, Response }
 
 with scenarios

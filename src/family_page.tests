@@ -1,8 +1,7 @@
 // Family events, as a registrar keeps them and a supervisor reviews them.
 import test_tabs { BrowserTab, css }
 import server/scenarios
-import ../share/estimate { event }
-import ../share/gaps { years }
+import ../share/samples { event, years }
 import ./calendar { add_landmark, correct_to, withdraw }
 import ./cases { as_seen, look, open_case }
 import ./example_calendar { play_with_example_case }

@@ -3,14 +3,14 @@ import test_tabs { BrowserTab, css }
 import server/scenarios { TestClient }
 import ../share/estimate { Reply }
 import ../share/landmarks { Landmark }
-import ../share/months { Month, MonthOfYear, Year }
+import ../share/months { Month, MonthOfYear }
+import ./calendar { withdraw }
 import ./cases { born_between, look }
 import ./example_calendar { play_with_example_case }
 import ./family_page { add_in_march }
 import ./gaps_page { has_a_gap }
 import ./interview { answer, play_with_case }
 import ./interview_page { question, shown_estimate }
-import ./calendar { withdraw }
 
 with scenarios, test_tabs
 

@@ -1,13 +1,13 @@
 // Asking for a gap once the questions have run out.
 import tasks
 import server/scenarios { TestClient, kill, start }
+import ../share/estimate
 import ../share/follow_ups
-import ../share/gaps { years }
+import ../share/samples { years }
 import ./calendar { reword }
 import ./cases { changes_to, estimate_of, look }
 import ./example_calendar { play_with_example_case }
 import ./interview { answer, change_first, following_up }
-import ../share/estimate
 
 with scenarios
 

@@ -1,7 +1,7 @@
 // Follow-ups, as a registrar asks them and a supervisor is warned of them.
 import test_tabs { css }
 import server/scenarios { TestClient, wait }
-import ../share/estimate { event }
+import ../share/samples { event }
 import ./calendar { add_landmark, reword, withdraw }
 import ./cases { as_seen, changes_to }
 import ./example_calendar { play_with_example_case }

@@ -1,7 +1,8 @@
 // Recording how long before or after an event the birth was.
 import server/scenarios
-import ../share/estimate { Reply, event }
-import ../share/gaps { Gap, years }
+import ../share/estimate { Reply }
+import ../share/gaps { Gap }
+import ../share/samples { event, years }
 import ./calendar { correct_to, named }
 import ./cases { changes_to, estimate_of, look }
 import ./example_calendar { play_with_example_case }

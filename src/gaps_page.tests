@@ -1,8 +1,7 @@
 // Gaps, as a registrar enters them and reads them back.
 import test_tabs { BrowserTab, css }
 import server/scenarios { wait }
-import ../share/estimate { event }
-import ../share/gaps { years }
+import ../share/samples { event, years }
 import ./calendar { add_landmark }
 import ./cases { look }
 import ./example_calendar { play_with_example_case }

@@ -1,9 +1,9 @@
 import tasks
 import server/scenarios { TestClient }
-import ../share/estimate { event, season }
-import ./account { registrar, supervisor }
+import ../share/samples { event, season }
 import ./calendar { add_landmark, correct_to, named, withdraw }
 import ./cases { estimate_of, look, open_case }
+import ./helpers/accounts { registrar, supervisor }
 import ./main { play }
 
 // Starts a district with a small calendar.

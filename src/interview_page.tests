@@ -1,8 +1,8 @@
 // The interview, as a registrar sees it.
 import test_tabs { BrowserTab, css }
 import server/scenarios { TestClient, wait }
-import ../share/estimate { event, season }
 import ../share/questions
+import ../share/samples { event, season }
 import ./calendar { add_landmark, correct_to, withdraw }
 import ./cases { born_between, look }
 import ./interview { answer, play_with_case }

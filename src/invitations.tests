@@ -3,9 +3,10 @@ import calls
 import tasks
 import test_tabs { css }
 import server/scenarios { TestClient, anonymous, checkpoint, wait }
-import ./account { mailed_code, signed_in, supervisor }
+import ./account
+import ./helpers/accounts { id_of, invited, mailed_code, signed_in, supervisor }
 import ./main { play }
-import ./people { id_of, invited }
+import ./people
 import ./reset
 import ./roles { Role }
 

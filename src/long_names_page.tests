@@ -10,8 +10,9 @@ import ./calendar { reword }
 import ./cases { as_seen, born_between, open_case }
 import ./family { add_event, dated }
 import ./gaps_page { has_a_gap }
+import ./helpers/accounts { id_of }
 import ./interview { answer, play_with_case }
-import ./people { id_of }
+import ./people
 import ./review { Reason }
 
 with scenarios, test_tabs

@@ -1,6 +1,8 @@
 // Scenes run the real main on a simulated network, disk and clock.
 import server/scenarios
-import ./account { registrar, supervisor }  // so that stet eval has them
+
+// allow(unread): these are for `stet eval`.
+import ./helpers/accounts { registrar, supervisor }
 
 // Starts the server and runs a scene. Put any settings that the server needs here, as in "LIMIT=5".
 pub fn play(scene: fn()) {

@@ -4,10 +4,9 @@ import extra/data_table
 import server/scenarios { TestClient, kill, start }
 import ../share/case_details { CaseDetails, PersonName }
 import ../share/months { Year }
-import ./account { registrar, signed_in }
 import ./cases { as_seen, born_between, changes_to, estimate_of, look, open_case }
+import ./helpers/accounts { invited, registrar, signed_in }
 import ./interview { answer, play_with_case }
-import ./people { invited }
 import ./review { interview_and_submit, three_harvests }
 
 with scenarios

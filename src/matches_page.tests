@@ -3,12 +3,11 @@ import calls { Edit }
 import test_tabs { BrowserTab, css }
 import server/scenarios { TestClient, becomes_true }
 import ../share/case_details { CaseDetails }
-import ../share/estimate { event }
-import ../share/gaps { years }
-import ./account { registrar }
+import ../share/samples { event, years }
 import ./calendar { correct_to }
 import ./cases { as_seen, born_between, open_case }
 import ./example_calendar { play_with_example_case }
+import ./helpers/accounts { registrar }
 import ./interview { answer }
 import ./interview_page { shown_estimate }
 import ./matches { open_for }

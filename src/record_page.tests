@@ -3,17 +3,17 @@ import calls { Edit }
 import test_tabs { css }
 import server/scenarios { TestClient, wait }
 import ../share/case_details { CaseDetails }
-import ../share/estimate { event }
-import ../share/gaps { years }
-import ./account { registrar }
+import ../share/samples { event, years }
+import ./account
 import ./calendar { correct_to, reword }
 import ./cases { as_seen, born_between, look, open_case }
 import ./example_calendar { play_with_example_case }
 import ./gaps_page { tick_gap_in_dialog }
+import ./helpers/accounts { id_of, invited, registrar }
 import ./interview { answer, change_first, following_up }
 import ./interview_page { shown_estimate }
 import ./main { play }
-import ./people { id_of, invited }
+import ./people
 import ./review
 
 with scenarios, test_tabs

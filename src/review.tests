@@ -1,16 +1,15 @@
 import tasks
 import server/scenarios { TestClient, kill, start }
 import ../share/case_details { Status }
-import ../share/estimate { Clue, event }
-import ../share/gaps { years }
+import ../share/estimate { Clue }
 import ../share/landmark_details { Details }
-import ../share/months { span }
-import ./account { registrar }
+import ../share/samples { event, span, years }
 import ./calendar { correct_to, named, withdraw }
 import ./cases { as_seen, born_between, estimate_of, look }
 import ./family { add_event, dated }
+import ./helpers/accounts { invited, registrar }
 import ./interview { Response, about, answer, following_up, play_with_case }
-import ./people { invited }
+import ./people
 
 // Leaves the case waiting, with Nov 1979 – Jan 1980 and the next two harvests as its estimate.
 pub fn interview_and_submit(owner: TestClient, id: Str) {

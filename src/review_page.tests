@@ -1,13 +1,13 @@
 // A case's way to approval, as the registrar and the supervisor each see it.
 import test_tabs { css }
 import server/scenarios { becomes_true, wait }
-import ../share/estimate { Reply, event, season }
-import ./account { registrar }
+import ../share/estimate { Reply }
+import ../share/samples { event, season }
 import ./calendar { add_landmark, correct_to, withdraw }
 import ./cases { as_seen, born_between, look }
+import ./helpers/accounts { invited, registrar }
 import ./interview { answer, play_with_case }
 import ./interview_page { shown_estimate }
-import ./people { invited }
 import ./review { interview_and_submit, three_harvests }
 
 with scenarios, test_tabs

@@ -1,10 +1,9 @@
 // These tests break each rule and invariant on purpose. The mutations never do, so nothing else
 // would notice if a rule were weakened or removed. The same works for a rule that you add.
 import ../share/case_details { CaseDetails }
-import ../share/estimate { Reply, event, season }
-import ../share/gaps { years }
+import ../share/estimate { Reply }
 import ../share/landmarks { LandmarkName }
-import ../share/months { span }
+import ../share/samples { event, season, span, years }
 import ./case_file { Answer, Approval, Stage, Step }
 
 const today = Moment.epoch() + 24h * 365 * 57

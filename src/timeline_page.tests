@@ -1,7 +1,7 @@
 // These read the timeline's drawing back.
 import test_tabs { BrowserTab, css }
 import server/scenarios
-import ../share/estimate { season }
+import ../share/samples { season }
 import ./calendar { add_landmark, withdraw }
 import ./cases { born_between }
 import ./interview { answer, play_with_case }

@@ -2,7 +2,7 @@
 import calls { Seen }
 import test_tabs { BrowserTab, css }
 import server/scenarios { TestClient, wait }
-import ../share/estimate { event }
+import ../share/samples { event }
 import ./calendar { add_landmark, named, reword, withdraw }
 import ./cases { look }
 import ./example_calendar { play_with_example_case }
