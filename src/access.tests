@@ -9,12 +9,16 @@ import ../share/family_events { FamilyDetails }
 import ../share/landmark_details { EventDates }
 import ../share/landmarks { LandmarkName }
 import ../share/samples { event, span, years }
-import ./calendar { add_landmark, correct_to, named, withdraw }
 import ./case_view { Basis }
-import ./cases { as_seen, born_between, look, open_case }
-import ./family { add_event, answer_about_event, correcting, dated, withdrawing }
+import ./cases
+import ./family
 import ./helpers/accounts { invited, registrar, signed_in, supervisor }
-import ./interview { Response, about, answer, answering, following_up, play_with_calendar }
+import ./helpers/calendars { play_with_calendar }
+import ./helpers/requests {
+  about, add_event, add_landmark, answer, answer_about_event, answering, as_seen, born_between,
+  correct_to, correcting, dated, following_up, look, named, open_case, withdraw, withdrawing,
+}
+import ./interview { Response }
 import ./main { play }
 import ./people
 import ./review

@@ -1,40 +1,9 @@
 import test_tabs { css }
-import server/scenarios { TestClient, anonymous, becomes_true }
-import ../share/landmarks { LandmarkName }
+import server/scenarios { anonymous, becomes_true }
 import ../share/samples { event, season }
 import ./helpers/accounts { registrar, supervisor }
+import ./helpers/requests { add_landmark, correct_to, named, withdraw }
 import ./main { play }
-
-pub fn add_landmark(boss: TestClient, landmark: Landmark) {
-  boss.send(Server.calendar.add(Details.of_landmark(landmark)))
-}
-
-pub fn named(reader: TestClient, name: Str) -> Landmark {
-  everything = reader.send(Server.calendar.list())
-  everything.first_where(landmark => landmark.name == name) else panic("not in the calendar")
-}
-
-// Gives new dates to the landmark that has the same name.
-pub fn correct_to(boss: TestClient, wanted: Landmark) {
-  saved = named(boss, wanted.name)
-  change = Edit.of(Details.of_landmark(saved), Details.of_landmark(wanted))
-  _ = boss.send(Server.calendar.correct(saved.id, change))
-}
-
-pub fn reword(boss: TestClient, name: Str, to: LandmarkName) {
-  saved = named(boss, name)
-  details = Details.of_landmark(saved)
-  _ = boss.send(Server.calendar.correct(saved.id, Edit.of(details, Details {
-    ..details,
-    name: to,
-  })))
-}
-
-pub fn withdraw(boss: TestClient, name: Str, is_withdrawn: Bool = true) {
-  seen = Listing.of_landmark(named(boss, name))
-  untouched = Edit.of(seen.details, seen.details)
-  _ = boss.send(Server.calendar.set_withdrawn(Seen.of(seen), is_withdrawn, untouched))
-}
 
 test "a new district's calendar is empty, and a visitor can't read it" with scenarios, test_tabs {
   play(() => {

@@ -1,11 +1,11 @@
 import test_tabs { css }
 import server/scenarios { TestClient }
 import ../share/case_details { CaseDetails, PersonName }
-import ./cases { born_between, open_case }
+import ./cases
 import ./helpers/accounts { registrar }
-import ./interview { answer, play_with_case }
+import ./helpers/calendars { interview_and_submit, play_with_case, three_harvests }
+import ./helpers/requests { answer, born_between, open_case }
 import ./main { play }
-import ./review { interview_and_submit, three_harvests }
 
 with scenarios
 

@@ -1,39 +1,7 @@
-import server/scenarios { TestClient, anonymous, kill, start, wait }
-import ../share/case_details { PersonName }
-import ../share/months { Year }
+import server/scenarios { anonymous, kill, start, wait }
 import ./helpers/accounts { registrar, signed_in, supervisor }
+import ./helpers/requests { as_seen, born_between, estimate_of, look, open_case }
 import ./main { play }
-
-pub fn born_between(
-  earliest_year: Year,
-  latest_year: Year,
-  name: PersonName = "Mina Das",
-) -> CaseDetails {
-  CaseDetails {
-    name,
-    birthplace: "Char Alipur",
-    informant: "Her mother",
-    earliest_year,
-    latest_year,
-  }
-}
-
-// Opens a case for the 120 months from 1975 to 1984, and returns its id.
-pub fn open_case(owner: TestClient, name: PersonName = "Mina Das") -> Text {
-  owner.send(Server.cases.open(born_between(1975, 1984, name)))
-}
-
-pub fn look(reader: TestClient, id: Str) -> CaseView { reader.send(Server.cases.get(id)) }
-pub fn as_seen(reader: TestClient, id: Str) -> Seen<Basis> { Seen.of(look(reader, id).basis) }
-
-pub fn estimate_of(reader: TestClient, id: Str) -> List<Text> {
-  months.runs(look(reader, id).basis.best_months).map(run => run.label())
-}
-
-// The lines of a case's history, after the one that opened it.
-pub fn changes_to(reader: TestClient, id: Str) -> List<Text> {
-  look(reader, id).history[1..].map(line => line.what)
-}
 
 test "a case is seen by its registrar and the supervisor, and nobody else" with scenarios {
   play(() => {

@@ -3,11 +3,13 @@ import test_tabs { BrowserTab, css }
 import server/scenarios { TestClient, wait }
 import ../share/landmarks { Landmark }
 import ../share/samples { event, years }
-import ./calendar { add_landmark, correct_to, named, withdraw }
-import ./cases { changes_to, estimate_of, look }
-import ./example_calendar { play_with_example_case }
-import ./family { add_event, certificate, correcting, dated, withdrawing }
-import ./interview { answer }
+import ./calendar
+import ./cases
+import ./helpers/calendars { play_with_example_case }
+import ./helpers/requests {
+  add_event, add_landmark, answer, certificate, changes_to, correct_to, correcting, dated,
+  estimate_of, look, named, withdraw, withdrawing,
+}
 import ./people
 
 with scenarios, test_tabs

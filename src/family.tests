@@ -1,55 +1,16 @@
 import tasks
-import server/scenarios { TestClient }
-import ../share/estimate { Reply }
-import ../share/family_events { Source }
-import ../share/gaps { Gap }
-import ../share/landmark_details { EventDates }
-import ../share/landmarks { LandmarkName }
-import ../share/samples { event, span, years }
-import ./calendar { add_landmark, withdraw }
-import ./cases { changes_to, estimate_of, look, open_case }
-import ./example_calendar { play_with_example_case }
+import server/scenarios
+import ../share/samples { event, years }
+import ./calendar
 import ./helpers/accounts { registrar }
+import ./helpers/calendars { play_with_example_case }
+import ./helpers/requests {
+  add_event, add_landmark, answer_about_event, brother, certificate, changes_to, correcting, dated,
+  estimate_of, look, open_case, withdraw, withdrawing,
+}
 import ./interview { Asked, Response }
 
 with scenarios
-
-pub const brother: LandmarkName = "her brother's birth"
-pub const certificate: Source = "Birth certificate 114/1980"
-
-pub fn dated(name: LandmarkName, month: Str, source: Source = certificate) -> FamilyDetails {
-  FamilyDetails { name, dates: EventDates.of_span(span(month, month)), source }
-}
-
-pub fn add_event(owner: TestClient, id: Str, details: FamilyDetails) {
-  owner.send(Server.family.add(id, details))
-}
-
-// The next three work on the case's first family event.
-pub fn correcting(
-  owner: TestClient,
-  id: Str,
-  to: FamilyDetails,
-) -> calls.ExportCall<FamilyDetails> {
-  saved = look(owner, id).basis.family_events[0]
-  Server.family.correct(id, saved.id, Edit.of(saved.details(), to))
-}
-
-pub fn withdrawing(
-  owner: TestClient,
-  id: Str,
-  is_withdrawn: Bool = true,
-) -> calls.ExportCall<FamilyDetails> {
-  saved = look(owner, id).basis.family_events[0]
-  untouched = Edit.of(saved.details(), saved.details())
-  Server.family.set_withdrawn(id, Seen.of(saved), is_withdrawn, untouched)
-}
-
-pub fn answer_about_event(owner: TestClient, id: Str, reply: Reply, gap: Gap? = none) {
-  saved = look(owner, id).basis.family_events[0]
-  asked = Asked { landmark_id: saved.id, name: saved.name }
-  owner.send(Server.interview.record(id, asked, Response { reply, gap }))
-}
 
 test "a family event is asked about, corrected, withdrawn and restored, all in the history" {
   play_with_example_case((_, ann, id) => {

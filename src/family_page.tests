@@ -1,29 +1,16 @@
 // Family events, as a registrar keeps them and a supervisor reviews them.
-import test_tabs { BrowserTab, css }
+import test_tabs { css }
 import server/scenarios
 import ../share/samples { event, years }
-import ./calendar { add_landmark, correct_to, withdraw }
-import ./cases { as_seen, look, open_case }
-import ./example_calendar { play_with_example_case }
-import ./family {
-  add_event, answer_about_event, brother, certificate, correcting, dated, withdrawing,
+import ./helpers/calendars { play_with_example_case }
+import ./helpers/requests {
+  add_event, add_landmark, answer, answer_about_event, as_seen, brother, certificate, change_first,
+  correct_to, correcting, dated, look, open_case, withdraw, withdrawing,
 }
-import ./follow_ups_page { warnings }
-import ./gaps_page { has_a_gap }
-import ./interview { answer, change_first }
-import ./interview_page { question, shown_estimate }
+import ./helpers/screens { has_a_gap, question, shown_estimate, warnings }
 import ./review
 
 with scenarios, test_tabs
-
-pub fn add_in_march(tab: BrowserTab, name: Str, year: Str) {
-  tab.click("Add a family event")
-  tab.type("Name", name)
-  tab.type("Month", "March")
-  tab.type("Year", year)
-  tab.type("Source", certificate)
-  tab.click("Add")
-}
 
 test "a family event becomes the first question, and its answer follows its corrections" {
   play_with_example_case((_, ann, id) => {

@@ -4,13 +4,11 @@ import server/scenarios { TestClient }
 import ../share/estimate { Reply }
 import ../share/landmarks { Landmark }
 import ../share/months { Month, MonthOfYear }
-import ./calendar { withdraw }
-import ./cases { born_between, look }
-import ./example_calendar { play_with_example_case }
-import ./family_page { add_in_march }
-import ./gaps_page { has_a_gap }
-import ./interview { answer, play_with_case }
-import ./interview_page { question, shown_estimate }
+import ./calendar
+import ./cases
+import ./helpers/calendars { play_with_case, play_with_example_case }
+import ./helpers/requests { answer, born_between, look, withdraw }
+import ./helpers/screens { add_in_march, has_a_gap, question, shown_estimate }
 
 with scenarios, test_tabs
 

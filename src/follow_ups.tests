@@ -4,25 +4,18 @@ import server/scenarios { TestClient, kill, start }
 import ../share/estimate
 import ../share/follow_ups
 import ../share/samples { years }
-import ./calendar { reword }
-import ./cases { changes_to, estimate_of, look }
-import ./example_calendar { play_with_example_case }
-import ./interview { answer, change_first, following_up }
+import ./helpers/calendars {
+  about_the_ferry, about_the_flood, narrow_to_three_decembers, play_with_example_case,
+  three_decembers,
+}
+import ./helpers/requests {
+  answer, change_first, changes_to, estimate_of, following_up, look, reword,
+}
 
 with scenarios
 
 const flood = "the great flood"
 const ferry = "the ferry disaster"
-pub const about_the_flood = "How long after the great flood ended was the birth?"
-pub const about_the_ferry = "How old was the child when the ferry disaster began?"
-pub const three_decembers: List<Text> = ["Dec 1979", "Dec 1980", "Dec 1981"]
-
-pub fn narrow_to_three_decembers(owner: TestClient, id: Str) {
-  answer(owner, id, flood, :after)
-  answer(owner, id, ferry, :before)
-  answer(owner, id, "the rice harvest", :during)
-  answer(owner, id, "the cold fogs", :during)
-}
 
 fn asked(owner: TestClient, id: Str) -> Text? { follow_ups.wording(try look(owner, id).follow_up) }
 

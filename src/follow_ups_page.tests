@@ -1,27 +1,17 @@
 // Follow-ups, as a registrar asks them and a supervisor is warned of them.
 import test_tabs { css }
-import server/scenarios { TestClient, wait }
+import server/scenarios { wait }
 import ../share/samples { event }
-import ./calendar { add_landmark, reword, withdraw }
-import ./cases { as_seen, changes_to }
-import ./example_calendar { play_with_example_case }
-import ./follow_ups { about_the_ferry, about_the_flood, narrow_to_three_decembers, three_decembers }
-import ./interview { change_first }
-import ./interview_page { question, shown_estimate }
-import ./review
+import ./helpers/calendars {
+  about_the_ferry, about_the_flood, narrow_to_three_decembers, play_with_example_case,
+  three_decembers,
+}
+import ./helpers/requests { add_landmark, change_first, changes_to, reword, withdraw }
+import ./helpers/screens { question, shown_estimate, warnings }
 
 with scenarios, test_tabs
 
 const nothing_else = "Nothing else in the calendar can narrow this down."
-
-// Sends the case, reads the review's warnings, and takes it back.
-pub fn warnings(boss: TestClient, owner: TestClient, id: Str) -> List<Text> {
-  owner.send(Server.review.submit(as_seen(owner, id)))
-  shown = boss.open_tab("/cases/{id}").texts(css(".review .doubt"))
-  owner.send(Server.review.take_back(as_seen(owner, id)))
-  wait(15s)
-  shown
-}
 
 test "two follow-ups find the year, and the review warns until both are answered" {
   play_with_example_case((boss, ann, id) => {

@@ -3,10 +3,8 @@ import server/scenarios
 import ../share/estimate { Reply }
 import ../share/gaps { Gap }
 import ../share/samples { event, years }
-import ./calendar { correct_to, named }
-import ./cases { changes_to, estimate_of, look }
-import ./example_calendar { play_with_example_case }
-import ./interview { answer, change_first }
+import ./helpers/calendars { play_with_example_case }
+import ./helpers/requests { answer, change_first, changes_to, correct_to, estimate_of, look, named }
 
 with scenarios
 

@@ -1,20 +1,12 @@
 // Gaps, as a registrar enters them and reads them back.
-import test_tabs { BrowserTab, css }
+import test_tabs { css }
 import server/scenarios { wait }
 import ../share/samples { event, years }
-import ./calendar { add_landmark }
-import ./cases { look }
-import ./example_calendar { play_with_example_case }
-import ./interview { answer }
-import ./interview_page { question, shown_estimate }
-import ./timeline_page { marks }
+import ./helpers/calendars { play_with_example_case }
+import ./helpers/requests { add_landmark, answer, look }
+import ./helpers/screens { has_a_gap, marks, question, shown_estimate, tick_gap_in_dialog }
 
 with scenarios, test_tabs
-
-pub const has_a_gap = "They can say how long before or after"
-
-// The question has a box of the same name as the dialog's.
-pub fn tick_gap_in_dialog(tab: BrowserTab) { tab.click(css("dialog [type=checkbox]")) }
 
 test "a gap is given with an answer, and the timeline words it and draws its months" {
   play_with_example_case((_, ann, id) => {

@@ -1,66 +1,10 @@
 import tasks
-import server/scenarios { TestClient }
-import ../share/samples { event, season }
-import ./calendar { add_landmark, correct_to, named, withdraw }
-import ./cases { estimate_of, look, open_case }
-import ./helpers/accounts { registrar, supervisor }
-import ./main { play }
-
-// Starts a district with a small calendar.
-pub fn play_with_calendar(scene: fn()) {
-  play(() => {
-    boss = supervisor()
-    add_landmark(boss, event("the fire", "1977-02", "1977-02"))
-    add_landmark(boss, event("the flood", "1979-08", "1979-09"))
-    add_landmark(boss, event("the election", "1982-05", "1982-05"))
-    add_landmark(boss, season("the harvest", 10, 0))
-    scene()
-  })
-}
-
-// Also gives the scene the supervisor, the registrar Ann, and the id of her case for 1975 to 1984.
-pub fn play_with_case(scene: fn(TestClient, TestClient, Text)) {
-  play_with_calendar(() => {
-    ann = registrar("ann")
-    scene(supervisor(), ann, open_case(ann))
-  })
-}
-
-pub fn about(reader: TestClient, name: Str) -> Asked {
-  Asked { landmark_id: named(reader, name).id, name }
-}
-
-pub fn answering(
-  owner: TestClient,
-  id: Str,
-  name: Str,
-  reply: Reply,
-  gap: Gap? = none,
-) -> calls.ExportCall<()> {
-  Server.interview.record(id, about(owner, name), Response { reply, gap })
-}
-
-pub fn answer(owner: TestClient, id: Str, name: Str, reply: Reply, gap: Gap? = none) {
-  owner.send(answering(owner, id, name, reply, gap: gap))
-}
-
-// Changes the reply and the gap of the case's first answer.
-pub fn change_first(owner: TestClient, id: Str, reply: Reply, gap: Gap?) {
-  clue = look(owner, id).basis.clues[0]
-  was = Response { reply: clue.reply, remark: clue.remark, gap: clue.gap }
-  edited = Edit.of(was, Response { ..was, reply, gap })
-  asked = Asked { landmark_id: clue.landmark.id, name: clue.landmark.name }
-  _ = owner.send(Server.interview.change(id, asked, edited))
-}
-
-pub fn following_up(
-  owner: TestClient,
-  id: Str,
-  name: Str,
-  reply: Reply,
-  gap: Gap?,
-) -> calls.ExportCall<()> {
-  Server.interview.follow_up(id, about(owner, name), reply, gap)
+import server/scenarios
+import ../share/samples { event }
+import ./helpers/accounts { registrar }
+import ./helpers/calendars { play_with_case }
+import ./helpers/requests {
+  about, answer, answering, correct_to, estimate_of, following_up, look, named, withdraw,
 }
 
 test "an open case follows corrections to the calendar" with scenarios {

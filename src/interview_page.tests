@@ -3,15 +3,12 @@ import test_tabs { BrowserTab, css }
 import server/scenarios { TestClient, wait }
 import ../share/questions
 import ../share/samples { event, season }
-import ./calendar { add_landmark, correct_to, withdraw }
-import ./cases { born_between, look }
-import ./interview { answer, play_with_case }
-import ./review { three_harvests }
+import ./cases
+import ./helpers/calendars { play_with_case, three_harvests }
+import ./helpers/requests { add_landmark, answer, born_between, correct_to, look, withdraw }
+import ./helpers/screens { question, shown_estimate }
 
 with scenarios, test_tabs
-
-pub fn question(tab: BrowserTab) -> Text { tab.texts(css(".question h2")).join("") }
-pub fn shown_estimate(tab: BrowserTab) -> List<Text> { tab.texts(css(".runs li")) }
 
 const about_the_flood = "Was the birth before, during or after the flood?"
 

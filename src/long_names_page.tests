@@ -6,12 +6,11 @@ import ../share/case_details { CaseDetails, PersonName }
 import ../share/family_events { Source }
 import ../share/landmarks { LandmarkName }
 import ./account { UserName }
-import ./calendar { reword }
-import ./cases { as_seen, born_between, open_case }
-import ./family { add_event, dated }
-import ./gaps_page { has_a_gap }
+import ./cases
 import ./helpers/accounts { id_of }
-import ./interview { answer, play_with_case }
+import ./helpers/calendars { play_with_case }
+import ./helpers/requests { add_event, answer, as_seen, born_between, dated, open_case, reword }
+import ./helpers/screens { has_a_gap }
 import ./people
 import ./review { Reason }
 

@@ -3,17 +3,15 @@ import tasks
 import extra/data_table
 import server/scenarios { TestClient, kill, start }
 import ../share/case_details { CaseDetails, PersonName }
-import ../share/months { Year }
-import ./cases { as_seen, born_between, changes_to, estimate_of, look, open_case }
+import ./cases
 import ./helpers/accounts { invited, registrar, signed_in }
-import ./interview { answer, play_with_case }
-import ./review { interview_and_submit, three_harvests }
+import ./helpers/calendars { interview_and_submit, play_with_case, three_harvests }
+import ./helpers/requests {
+  answer, as_seen, born_between, changes_to, estimate_of, look, open_case,
+}
+import ./review
 
 with scenarios
-
-pub fn open_for(owner: TestClient, name: PersonName, from: Year, to: Year) -> Text {
-  owner.send(Server.cases.open(born_between(from, to, name)))
-}
 
 // The numbers of the matches that are listed, and how many there are in all.
 fn matches_of(reader: TestClient, id: Str) -> (List<Int>, Int) {

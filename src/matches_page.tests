@@ -4,13 +4,11 @@ import test_tabs { BrowserTab, css }
 import server/scenarios { TestClient, becomes_true }
 import ../share/case_details { CaseDetails }
 import ../share/samples { event, years }
-import ./calendar { correct_to }
-import ./cases { as_seen, born_between, open_case }
-import ./example_calendar { play_with_example_case }
+import ./cases
 import ./helpers/accounts { registrar }
-import ./interview { answer }
-import ./interview_page { shown_estimate }
-import ./matches { open_for }
+import ./helpers/calendars { play_with_example_case }
+import ./helpers/requests { answer, as_seen, born_between, correct_to, open_case, open_for }
+import ./helpers/screens { shown_estimate }
 import ./review
 
 with scenarios, test_tabs

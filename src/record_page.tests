@@ -5,13 +5,14 @@ import server/scenarios { TestClient, wait }
 import ../share/case_details { CaseDetails }
 import ../share/samples { event, years }
 import ./account
-import ./calendar { correct_to, reword }
-import ./cases { as_seen, born_between, look, open_case }
-import ./example_calendar { play_with_example_case }
-import ./gaps_page { tick_gap_in_dialog }
+import ./cases
+import ./example_calendar
 import ./helpers/accounts { id_of, invited, registrar }
-import ./interview { answer, change_first, following_up }
-import ./interview_page { shown_estimate }
+import ./helpers/calendars { play_with_example_case }
+import ./helpers/requests {
+  answer, as_seen, born_between, change_first, correct_to, following_up, look, open_case, reword,
+}
+import ./helpers/screens { shown_estimate, tick_gap_in_dialog }
 import ./main { play }
 import ./people
 import ./review

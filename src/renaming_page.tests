@@ -2,10 +2,8 @@
 import test_tabs { BrowserTab, css }
 import server/scenarios { TestClient, wait }
 import ../share/gaps
-import ./calendar { reword }
-import ./cases { look }
-import ./family { add_event, answer_about_event, correcting, dated }
-import ./interview { answer, play_with_case }
+import ./helpers/calendars { play_with_case }
+import ./helpers/requests { add_event, answer, answer_about_event, correcting, dated, look, reword }
 
 with scenarios, test_tabs
 

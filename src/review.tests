@@ -4,26 +4,16 @@ import ../share/case_details { Status }
 import ../share/estimate { Clue }
 import ../share/landmark_details { Details }
 import ../share/samples { event, span, years }
-import ./calendar { correct_to, named, withdraw }
-import ./cases { as_seen, born_between, estimate_of, look }
-import ./family { add_event, dated }
+import ./calendar
+import ./cases
 import ./helpers/accounts { invited, registrar }
-import ./interview { Response, about, answer, following_up, play_with_case }
-import ./people
-
-// Leaves the case waiting, with Nov 1979 – Jan 1980 and the next two harvests as its estimate.
-pub fn interview_and_submit(owner: TestClient, id: Str) {
-  answer(owner, id, "the flood", :after)
-  answer(owner, id, "the election", :before)
-  answer(owner, id, "the harvest", :during)
-  owner.send(Server.review.submit(as_seen(owner, id)))
+import ./helpers/calendars { interview_and_submit, play_with_case, three_harvests }
+import ./helpers/requests {
+  about, add_event, answer, as_seen, born_between, correct_to, dated, estimate_of, following_up,
+  look, named, withdraw,
 }
-
-pub const three_harvests: List<Text> = [
-  "Nov 1979 – Jan 1980",
-  "Nov 1980 – Jan 1981",
-  "Nov 1981 – Jan 1982",
-]
+import ./interview { Response }
+import ./people
 
 fn expect_locked(owner: TestClient, id: Str, why: Str) {
   (flood, said) = (named(owner, "the flood").id, Response { reply: :after })

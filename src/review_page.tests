@@ -3,12 +3,14 @@ import test_tabs { css }
 import server/scenarios { becomes_true, wait }
 import ../share/estimate { Reply }
 import ../share/samples { event, season }
-import ./calendar { add_landmark, correct_to, withdraw }
-import ./cases { as_seen, born_between, look }
+import ./cases
 import ./helpers/accounts { invited, registrar }
-import ./interview { answer, play_with_case }
-import ./interview_page { shown_estimate }
-import ./review { interview_and_submit, three_harvests }
+import ./helpers/calendars { interview_and_submit, play_with_case, three_harvests }
+import ./helpers/requests {
+  add_landmark, answer, as_seen, born_between, correct_to, look, withdraw,
+}
+import ./helpers/screens { shown_estimate }
+import ./review
 
 with scenarios, test_tabs
 

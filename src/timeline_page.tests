@@ -1,24 +1,13 @@
 // These read the timeline's drawing back.
-import test_tabs { BrowserTab, css }
+import test_tabs { css }
 import server/scenarios
 import ../share/samples { season }
-import ./calendar { add_landmark, withdraw }
-import ./cases { born_between }
-import ./interview { answer, play_with_case }
+import ./cases
+import ./helpers/calendars { play_with_case }
+import ./helpers/requests { add_landmark, answer, born_between, withdraw }
+import ./helpers/screens { marks }
 
 with scenarios, test_tabs
-
-// The attribute of each mark of this class in a lane, from left to right. The first lane is 1.
-pub fn marks(tab: BrowserTab, lane: Int, class: Str, attribute: Str) -> List<Text> {
-  track = ".lane:nth-child({lane + 1}) .track"
-  var found = List<Text>()
-  for position in 1..=tab.count(css("{track} > *")) {
-    mark = css("{track} > .{class}:nth-child({position})")
-    if tab.count(mark) == 1 { found.push(tab.attribute(mark, attribute) else "") }
-  }
-
-  found
-}
 
 test "the timeline draws each answer's months, and how many answers each month fits" {
   play_with_case((_, ann, id) => {

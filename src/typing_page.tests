@@ -3,15 +3,13 @@ import calls { Seen }
 import test_tabs { BrowserTab, css }
 import server/scenarios { TestClient, wait }
 import ../share/samples { event }
-import ./calendar { add_landmark, named, reword, withdraw }
-import ./cases { look }
-import ./example_calendar { play_with_example_case }
-import ./family { brother }
-import ./family_page { add_in_march }
-import ./follow_ups { narrow_to_three_decembers }
-import ./gaps_page { has_a_gap }
-import ./interview { Response, answer, change_first }
-import ./interview_page { question, shown_estimate }
+import ./calendar
+import ./helpers/calendars { narrow_to_three_decembers, play_with_example_case }
+import ./helpers/requests {
+  add_landmark, answer, brother, change_first, look, named, reword, withdraw,
+}
+import ./helpers/screens { add_in_march, has_a_gap, question, shown_estimate }
+import ./interview { Response }
 
 with scenarios, test_tabs
 
