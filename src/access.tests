@@ -15,8 +15,9 @@ import ./family
 import ./helpers/accounts { invited, registrar, signed_in, supervisor }
 import ./helpers/calendars { play_with_calendar }
 import ./helpers/requests {
-  about, add_event, add_landmark, answer, answer_about_event, answering, as_seen, born_between,
-  correct_to, correcting, dated, following_up, look, named, open_case, withdraw, withdrawing,
+  about, add_event, add_landmark, answer, answer_about_event, answering, approve, as_seen,
+  born_between, correct_to, correcting, dated, following_up, look, named, open_case, send_back,
+  submit, take_back, withdraw, withdrawing,
 }
 import ./interview { Response }
 import ./main { play }
@@ -218,8 +219,8 @@ fn work_on_cases(owner: TestClient, name: PersonName) {
     }
   }
 
-  owner.send(Server.review.submit(as_seen(owner, id)))
-  owner.send(Server.review.take_back(as_seen(owner, id)))
+  submit(owner, id)
+  take_back(owner, id)
 }
 
 fn change_in_turn(owner: TestClient, id: Str, name: Str, replies: [Reply]) {
@@ -232,8 +233,8 @@ fn change_in_turn(owner: TestClient, id: Str, name: Str, replies: [Reply]) {
 
 fn supervise(boss: TestClient, owner: TestClient, name: PersonName) {
   [_, sent_back, approved] = List.filled_by(3, _ => waiting_case(owner, name)) else never
-  boss.send(Server.review.send_back(as_seen(boss, sent_back), "Ask about the harvest."))
-  boss.send(Server.review.approve(as_seen(boss, approved)))
+  send_back(boss, sent_back, "Ask about the harvest.")
+  approve(boss, approved)
   correct_to(boss, event("the flood", "1979-07", "1979-09"))
 }
 
@@ -250,11 +251,11 @@ fn change_and_change_back(boss: TestClient, person_id: Text) {
 fn waiting_case(owner: TestClient, name: PersonName) -> Text {
   id = open_short_case(owner, name)
   answer(owner, id, "the flood", :after)
-  owner.send(Server.review.submit(as_seen(owner, id)))
+  submit(owner, id)
   id
 }
 
 // A decision sends back each month of the estimate, and the search is slower for every one.
 fn open_short_case(owner: TestClient, name: PersonName) -> Text {
-  owner.send(Server.cases.open(born_between(1979, 1979, name)))
+  open_case(owner, name, from: 1979, to: 1979)
 }

@@ -23,11 +23,11 @@ test "a case is seen by its registrar and the supervisor, and nobody else" with 
 test "a range runs forward, and stops at the month in which the case was opened" with scenarios {
   play(() => {
     ann = registrar("ann")
-    expect ann.send(Server.cases.open(born_between(1980, 1979))) fails e
+    expect open_case(ann, from: 1980, to: 1979) fails e
       and e.message == "The latest year can't be before the earliest."
-    expect ann.send(Server.cases.open(born_between(2020, 2028))) fails e
+    expect open_case(ann, from: 2020, to: 2028) fails e
       and e.message == "The birth can't be later than 2027."
-    id = ann.send(Server.cases.open(born_between(2027, 2027)))
+    id = open_case(ann, from: 2027, to: 2027)
     expect estimate_of(ann, id) == ["Jan – Mar 2027"]
 
     kill()

@@ -4,11 +4,10 @@ import server/scenarios
 import ../share/samples { event, years }
 import ./helpers/calendars { play_with_example_case }
 import ./helpers/requests {
-  add_event, add_landmark, answer, answer_about_event, as_seen, brother, certificate, change_first,
-  correct_to, correcting, dated, look, open_case, withdraw, withdrawing,
+  add_event, add_landmark, answer, answer_about_event, brother, certificate, change_first,
+  correct_to, correcting, dated, look, open_case, send_and_approve, submit, withdraw, withdrawing,
 }
 import ./helpers/screens { has_a_gap, question, shown_estimate, warnings }
-import ./review
 
 with scenarios, test_tabs
 
@@ -84,7 +83,7 @@ test "a gap and a family event are locked once sent, reviewed, and fixed by the 
   play_with_example_case((boss, ann, id) => {
     answer(ann, id, "the great flood", :before, gap: years(2))
     add_event(ann, id, dated(brother, "1980-03"))
-    ann.send(Server.review.submit(as_seen(ann, id)))
+    submit(ann, id)
     expect change_first(ann, id, :before, years(3)) fails e and e.kind is :forbidden
     expect add_event(ann, id, dated("the move", "1981-03")) fails e and e.kind is :forbidden
     expect ann.send(correcting(ann, id, dated(brother, "1981-03"))) fails e and e.kind is :forbidden
@@ -133,8 +132,7 @@ test "an approved case that rests on a family event opens, and isn't said to be 
   play_with_example_case((boss, ann, id) => {
     add_event(ann, id, dated(brother, "1980-03"))
     answer_about_event(ann, id, :during)
-    ann.send(Server.review.submit(as_seen(ann, id)))
-    boss.send(Server.review.approve(as_seen(boss, id)))
+    send_and_approve(boss, ann, id)
     tab = ann.open_tab("/cases/{id}")
     expect tab.is_visible("March 1980") and tab.is_visible("Family event · Source: {certificate}")
     expect not tab.has_text(css(".seal"), "has since changed")

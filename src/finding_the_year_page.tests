@@ -5,9 +5,8 @@ import ../share/estimate { Reply }
 import ../share/landmarks { Landmark }
 import ../share/months { Month, MonthOfYear }
 import ./calendar
-import ./cases
 import ./helpers/calendars { play_with_case, play_with_example_case }
-import ./helpers/requests { answer, born_between, look, withdraw }
+import ./helpers/requests { answer, look, open_case, withdraw }
 import ./helpers/screens { add_in_march, has_a_gap, question, shown_estimate }
 
 with scenarios, test_tabs
@@ -19,7 +18,7 @@ const ask_it = "Ask that question"
 fn suggestion(name: Str) -> Text { "Asking how long before or after {name} could narrow it." }
 
 fn open_with_ten_decembers(ann: TestClient) -> Text {
-  id = ann.send(Server.cases.open(born_between(2016, 2025, "Rina Roy")))
+  id = open_case(ann, "Rina Roy", from: 2016, to: 2025)
   answer(ann, id, "the monsoon", :not_during)
   answer(ann, id, "the cold fogs", :during)
   answer(ann, id, "the rice harvest", :during)
@@ -71,9 +70,9 @@ test "don't know brings the next nearest event, and a before or an after ends th
 test "an event is suggested for a case with no answers, if the calendar has no other question" {
   play_with_case((boss, ann, _) => {
     withdraw(boss, "the harvest")
-    tab = ann.open_tab("/cases/{ann.send(Server.cases.open(born_between(each(2016, 2024), 2025)))}")
+    tab = ann.open_tab("/cases/{open_case(ann, from: each(2016, 2024), to: 2025)}")
     expect question(tab) == suggestion("the election")
-    tab.visit("/cases/{ann.send(Server.cases.open(born_between(2025, 2025)))}")
+    tab.visit("/cases/{open_case(ann, from: 2025, to: 2025)}")
     expect question(tab) == "The calendar has nothing for these years."
   })
 }
@@ -108,7 +107,7 @@ test "with true answers, the app doesn't give up until it has the birth within a
   set_time_limit(2m)
   born = months.month_in(year, month)
   play_with_example_case((_, ann, _) => {
-    id = ann.send(Server.cases.open(born_between(year - years_before, year + years_after)))
+    id = open_case(ann, from: year - years_before, to: year + years_after)
     (tab, calendar) = (ann.open_tab("/cases/{id}"), ann.send(Server.calendar.list()))
     while question(tab) != nothing_else { answer_truly(tab, calendar, born) }
 

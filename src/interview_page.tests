@@ -3,9 +3,8 @@ import test_tabs { BrowserTab, css }
 import server/scenarios { TestClient, wait }
 import ../share/questions
 import ../share/samples { event, season }
-import ./cases
 import ./helpers/calendars { play_with_case, three_harvests }
-import ./helpers/requests { add_landmark, answer, born_between, correct_to, look, withdraw }
+import ./helpers/requests { add_landmark, answer, correct_to, look, open_case, withdraw }
 import ./helpers/screens { question, shown_estimate }
 
 with scenarios, test_tabs
@@ -91,7 +90,7 @@ test "a change to the calendar never swaps the question that's being asked" {
 
 test "a memory that's being taken down stays while the years are widened for it" {
   play_with_case((_, ann, _) => {
-    id = ann.send(Server.cases.open(born_between(1978, 1984)))
+    id = open_case(ann, from: 1978, to: 1984)
     tab = ann.open_tab("/cases/{id}")
     tab.type("Ask about something else", "fire")
     tab.click("the fire (Feb 1977)")

@@ -9,7 +9,9 @@ import ./account { UserName }
 import ./cases
 import ./helpers/accounts { id_of }
 import ./helpers/calendars { play_with_case }
-import ./helpers/requests { add_event, answer, as_seen, born_between, dated, open_case, reword }
+import ./helpers/requests {
+  add_event, answer, born_between, dated, open_case, reword, send_back, submit,
+}
 import ./helpers/screens { has_a_gap }
 import ./people
 import ./review { Reason }
@@ -71,10 +73,8 @@ test "the longest name of every kind fits each screen and dialog that shows it" 
     answer(boss, id, landmarks[0], :before)
     answer(boss, id, landmarks[1], :after)
     fire = copy reword_all(boss, landmarks, "W")[0]
-    boss.send(Server.review.submit(as_seen(boss, id)))
-    boss.send(
-      Server.review.send_back(as_seen(boss, id), Reason.of(name) else panic("not a reason"))
-    )
+    submit(boss, id)
+    send_back(boss, id, Reason.of(name) else panic("not a reason"))
 
     tab = boss.open_tab("/")
     var found = List<Text>()
@@ -141,7 +141,7 @@ test "the longest event that's suggested for a gap fits the interview and the re
   play_with_case((boss, ann, _) => {
     name = LandmarkName.of("W".repeat(80)) else panic("not a name")
     reword(boss, "the election", to: name)
-    id = ann.send(Server.cases.open(born_between(2016, 2025)))
+    id = open_case(ann, from: 2016, to: 2025)
     answer(ann, id, "the harvest", :during)
     tab = ann.open_tab("/cases/{id}")
     expect tab.has_text(css(".question"), name) and overflows(tab, "the suggestion") == []

@@ -4,10 +4,11 @@ import extra/data_table
 import server/scenarios { TestClient, kill, start }
 import ../share/case_details { CaseDetails, PersonName }
 import ./cases
-import ./helpers/accounts { invited, registrar, signed_in }
+import ./helpers/accounts { registrar, signed_in }
 import ./helpers/calendars { interview_and_submit, play_with_case, three_harvests }
 import ./helpers/requests {
-  answer, as_seen, born_between, changes_to, estimate_of, look, open_case,
+  answer, approve, as_seen, born_between, changes_to, estimate_of, hand_over, look, open_case,
+  send_back,
 }
 import ./review
 
@@ -53,8 +54,8 @@ test "a match is the very row that the list has, whatever its status, with the a
   play_with_case((boss, ann, id) => {
     others = List.filled_by(5, _ => open_case(ann))
     for other in others[..4] { interview_and_submit(ann, other) }
-    for i in [0, 2] { boss.send(Server.review.approve(as_seen(boss, others[i]))) }
-    boss.send(Server.review.send_back(as_seen(boss, others[1]), "Ask about the fire."))
+    for i in [0, 2] { approve(boss, others[i]) }
+    send_back(boss, others[1], "Ask about the fire.")
     answer(ann, others[4], "the harvest", :during)
 
     expect matches_of(ann, id) == ([4, 2, 6, 5, 3], 5)
@@ -65,12 +66,12 @@ test "a match is the very row that the list has, whatever its status, with the a
 
 test "a registrar's matches are among their own cases, and follow a handover" {
   play_with_case((boss, ann, id) => {
-    (bo, bo_id) = invited("bo")
+    bo = registrar("bo")
     (own, others) = (open_case(ann), List.filled_by(6, _ => open_case(bo)))
     expect matches_of(ann, id) == ([2], 1) and matches_of(bo, others[0]) == ([8, 7, 6, 5, 4], 5)
     expect matches_of(boss, id) == ([8, 7, 6, 5, 4], 7)
 
-    boss.send(Server.review.hand_over(as_seen(boss, own), bo_id))
+    hand_over(boss, own, to: "bo")
     expect matches_of(ann, id) == ([], 0) and matches_of(bo, others[0]).1 == 6
   })
 }
@@ -84,7 +85,7 @@ test "a match that comes after a case was shown doesn't stop it being sent or ap
     ann.send(Server.review.submit(seen_by_ann))
 
     seen_by_boss = as_seen(boss, id)
-    boss.send(Server.review.approve(as_seen(boss, other)))
+    approve(boss, other)
     boss.send(Server.review.approve(seen_by_boss))
     expect estimate_of(boss, id) == ["Sep 1979 – Dec 1984"]
     expect estimate_of(boss, other) == three_harvests

@@ -7,9 +7,10 @@ import ../share/samples { event, years }
 import ./cases
 import ./helpers/accounts { registrar }
 import ./helpers/calendars { play_with_example_case }
-import ./helpers/requests { answer, as_seen, born_between, correct_to, open_case, open_for }
+import ./helpers/requests {
+  answer, as_seen, born_between, correct_to, open_case, send_and_approve, submit,
+}
 import ./helpers/screens { shown_estimate }
-import ./review
 
 with scenarios, test_tabs
 
@@ -38,11 +39,6 @@ fn unanswered(number: Int) -> Text {
   "Case {number} · In interview · Registrar: ann · Jan 1975 – Dec 1984"
 }
 
-fn send_and_approve(boss: TestClient, owner: TestClient, id: Str) {
-  owner.send(Server.review.submit(as_seen(owner, id)))
-  boss.send(Server.review.approve(as_seen(boss, id)))
-}
-
 test "two cases with one name and a year in common link to each other" {
   play_with_example_case((_, ann, id) => {
     expect notice_on(ann, id) == []
@@ -66,7 +62,7 @@ test "what was typed for one case doesn't follow the link to its match" {
 
 test "the notice follows a correction and a deletion, and adds nothing to the history" {
   play_with_example_case((_, ann, id) => {
-    (second, third) = (open_for(ann, "Mina Das", 1985, 1990), open_case(ann, "Mina Dass"))
+    (second, third) = (open_case(ann, from: 1985, to: 1990), open_case(ann, "Mina Dass"))
     for each_id in [id, second, third] { expect notice_on(ann, each_id) == [] }
 
     respelling = Edit.of(born_between(1975, 1984, "Mina Dass"), born_between(1975, 1984))
@@ -86,7 +82,7 @@ test "an approved match has its fixed estimate, and the notice isn't printed" {
     answer(ann, id, "the great flood", :before, gap: years(2))
     send_and_approve(boss, ann, id)
     correct_to(boss, event("the great flood", "1980-08", "1980-09"))
-    tab = ann.open_tab("/cases/{open_for(ann, "Mina Das", 1970, 1975)}")
+    tab = ann.open_tab("/cases/{open_case(ann, from: 1970, to: 1975)}")
     expect notice(tab) == ["Case 1 · Approved · Registrar: ann · Aug 1976 – Aug 1977"]
     expect tab.is_visible("72 months fit equally well")
     expect shown_estimate(tab) == ["Jan 1970 – Dec 1975"]
@@ -102,9 +98,9 @@ test "an approved match has its fixed estimate, and the notice isn't printed" {
 test "a supervisor is shown another registrar's match, and can still approve" {
   play_with_example_case((boss, ann, id) => {
     bo = registrar("bo")
-    second = open_for(bo, "Mina Das", 1978, 1982)
+    second = open_case(bo, from: 1978, to: 1982)
     answer(ann, id, "the great flood", :after)
-    ann.send(Server.review.submit(as_seen(ann, id)))
+    submit(ann, id)
     desk = ann.open_tab("/cases/{id}")
     expect notice(desk) == [] and match_warnings(desk) == [] and notice_on(bo, second) == []
 
@@ -136,7 +132,7 @@ test "five matches are listed, with the approved first, and the rest are counted
     ]
 
     answer(ann, seventh, "the great flood", :after)
-    ann.send(Server.review.submit(as_seen(ann, seventh)))
+    submit(ann, seventh)
     for reader in [copy ann, copy boss] {
       tab = reader.open_tab("/cases/{seventh}")
       expect match_warnings(tab) == ["6 other cases may be for the same person."]

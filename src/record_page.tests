@@ -10,12 +10,12 @@ import ./example_calendar
 import ./helpers/accounts { id_of, invited, registrar }
 import ./helpers/calendars { play_with_example_case }
 import ./helpers/requests {
-  answer, as_seen, born_between, change_first, correct_to, following_up, look, open_case, reword,
+  answer, approve, as_seen, born_between, change_first, correct_to, following_up, hand_over, look,
+  open_case, reword, send_and_approve, send_back, submit, take_back,
 }
 import ./helpers/screens { shown_estimate, tick_gap_in_dialog }
 import ./main { play }
 import ./people
-import ./review
 
 with scenarios, test_tabs
 
@@ -32,13 +32,6 @@ fn flood_case(owner: TestClient) -> Text {
   id = open_case(owner)
   answer(owner, id, "the great flood", :after)
   id
-}
-
-fn submit(owner: TestClient, id: Str) { owner.send(Server.review.submit(as_seen(owner, id))) }
-fn approve(boss: TestClient, id: Str) { boss.send(Server.review.approve(as_seen(boss, id))) }
-
-fn hand_over(boss: TestClient, id: Str, to: Str) {
-  boss.send(Server.review.hand_over(as_seen(boss, id), id_of(boss, to)))
 }
 
 // ## Who did it
@@ -67,8 +60,7 @@ test "a registrar is told if the approver once had the case, and isn't sent thei
     hand_over(a, first, to: "a")
     hand_over(a, first, to: "r")
     for id in [copy first, second] {
-      submit(r, id)
-      approve(a, id)
+      send_and_approve(a, r, id)
       tab = r.open_tab("/cases/{id}")
       expect tab.is_visible("Approved by a") and tab.is_visible(own_work) == (id == first)
       expect not r.post_call(Server.cases.get(id)).contains("a@example.com")
@@ -83,8 +75,7 @@ test "a supervisor can tell apart two interviewers of one name, and a namesake w
     id = flood_case(r)
     hand_over(a, id, to: "b")
     answer(b, id, "the monsoon", :during)
-    submit(b, id)
-    approve(a, id)
+    send_and_approve(a, b, id)
     tab = a.open_tab("/cases/{id}")
     expect tab.is_visible("Interviewed by r (r@example.com) and r (b@example.com)")
     expect tab.is_visible("Approved by r (a@example.com)") and not tab.is_visible(own_work)
@@ -105,9 +96,9 @@ test "a case that was sent back or taken back is kept, and can be corrected and 
   play_with_example((a, _, r) => {
     (sent_back, taken_back, unsent) = (flood_case(r), flood_case(r), flood_case(r))
     submit(r, sent_back)
-    a.send(Server.review.send_back(as_seen(a, sent_back), "Ask again."))
+    send_back(a, sent_back, "Ask again.")
     submit(r, taken_back)
-    r.send(Server.review.take_back(as_seen(r, taken_back)))
+    take_back(r, taken_back)
     for id in [sent_back, taken_back] {
       expect r.send(Server.cases.delete(as_seen(r, id))) fails e and e.message == kept
       expect not is_offered_deletion(r, id)
@@ -129,7 +120,7 @@ test "handing a case over makes no difference to whether it's kept" {
     submit(r, sent)
     hand_over(a, sent, to: "b")
     hand_over(a, unsent, to: "b")
-    b.send(Server.review.take_back(as_seen(b, sent)))
+    take_back(b, sent)
     expect b.send(Server.cases.delete(as_seen(b, sent))) fails e and e.message == kept
     expect b.send(Server.cases.delete(as_seen(b, unsent))) succeeds
   })
@@ -285,8 +276,7 @@ test "a handover and a remark, a gap or a follow-up leave the first registrar an
       bo.send(following_up(bo, id, "the great flood", :after, none))
     }
 
-    submit(bo, id)
-    approve(boss, id)
+    send_and_approve(boss, bo, id)
     with_addresses = names.map(name => "{name} ({name}@example.com)").join(" and ")
     expect boss.open_tab("/cases/{id}").is_visible("Interviewed by {with_addresses}")
     expect bo.open_tab("/cases/{id}").is_visible("Interviewed by {names.join(" and ")}")
@@ -305,8 +295,7 @@ test "each account is named once, answer by answer, whatever it's called" {
     for count in [1, 2] { change_first(b, id, :after, years(count)) }
     hand_over(a, id, to: "r")
     change_first(r, id, :after, none)
-    submit(r, id)
-    approve(a, id)
+    send_and_approve(a, r, id)
     expect a.open_tab("/cases/{id}")
       .is_visible("Interviewed by r (r@example.com) and b (b@example.com) and a (a@example.com)")
     expect r.open_tab("/cases/{id}").is_visible("Interviewed by r and b and a")

@@ -9,8 +9,8 @@ import ./cases
 import ./helpers/accounts { invited, registrar }
 import ./helpers/calendars { interview_and_submit, play_with_case, three_harvests }
 import ./helpers/requests {
-  about, add_event, answer, as_seen, born_between, correct_to, dated, estimate_of, following_up,
-  look, named, withdraw,
+  about, add_event, answer, approve, as_seen, born_between, correct_to, dated, estimate_of,
+  following_up, hand_over, look, named, submit, take_back, withdraw,
 }
 import ./interview { Response }
 import ./people
@@ -31,10 +31,8 @@ fn expect_locked(owner: TestClient, id: Str, why: Str) {
 
 test "only a supervisor approves, and only once the case has been sent" with scenarios {
   play_with_case((boss, ann, id) => {
-    expect ann.send(Server.review.submit(as_seen(ann, id))) fails e
-      and e.message == "Ask at least one question first."
-    expect boss.send(Server.review.approve(as_seen(boss, id))) fails e
-      and e.message == "This case isn't awaiting approval."
+    expect submit(ann, id) fails e and e.message == "Ask at least one question first."
+    expect approve(boss, id) fails e and e.message == "This case isn't awaiting approval."
     interview_and_submit(ann, id)
     seen = as_seen(ann, id)
     for call in [
@@ -55,8 +53,8 @@ test "a waiting case is locked until its registrar takes it back" with scenarios
   play_with_case((boss, ann, id) => {
     interview_and_submit(ann, id)
     expect_locked(ann, id, "This case is awaiting approval. Take it back to change it.")
-    expect boss.send(Server.review.take_back(as_seen(boss, id))) fails e and e.kind is :forbidden
-    ann.send(Server.review.take_back(as_seen(ann, id)))
+    expect take_back(boss, id) fails e and e.kind is :forbidden
+    take_back(ann, id)
     answer(ann, id, "the fire", :after)
   })
 }
@@ -64,7 +62,7 @@ test "a waiting case is locked until its registrar takes it back" with scenarios
 test "an approved estimate outlasts corrections, a restart and everyone's calls" with scenarios {
   play_with_case((boss, ann, id) => {
     interview_and_submit(ann, id)
-    boss.send(Server.review.approve(as_seen(boss, id)))
+    approve(boss, id)
     approved = look(ann, id).basis
     correct_to(boss, event("the flood", "1981-08", "1981-08"))
     withdraw(boss, "the harvest")
@@ -98,7 +96,7 @@ test "a supervisor can't approve what has changed since they looked" with scenar
       _ = ann.send(
         Server.cases.correct(id, calls.Edit.of(born_between(1975, 1984), born_between(1981, 1984)))
       )
-      ann.send(Server.review.submit(as_seen(ann, id)))
+      submit(ann, id)
     }
 
     expect boss.send(Server.review.approve(stale)) fails e and e.code == "changed_elsewhere"
@@ -175,14 +173,14 @@ test "an approval is saved once, even if the server crashes or its disk fails" w
 
 test "a case that's handed over moves to someone who can sign in" with scenarios {
   play_with_case((boss, ann, id) => {
-    ((bo, bo_id), (_, cy_id)) = (invited("bo"), invited("cy"))
+    (bo, (_, cy_id)) = (registrar("bo"), invited("cy"))
     boss.send(Server.people.set_disabled(cy_id, true))
     for nobody in [cy_id, "no such id"] {
       expect boss.send(Server.review.hand_over(as_seen(boss, id), nobody)) fails e
         and e.message == "Choose someone who can sign in."
     }
 
-    boss.send(Server.review.hand_over(as_seen(boss, id), bo_id))
+    hand_over(boss, id, to: "bo")
     answer(bo, id, "the flood", :after)
     expect look(ann, id) fails e and e.kind is :not_found
   })

@@ -3,14 +3,12 @@ import test_tabs { css }
 import server/scenarios { becomes_true, wait }
 import ../share/estimate { Reply }
 import ../share/samples { event, season }
-import ./cases
-import ./helpers/accounts { invited, registrar }
+import ./helpers/accounts { registrar }
 import ./helpers/calendars { interview_and_submit, play_with_case, three_harvests }
 import ./helpers/requests {
-  add_landmark, answer, as_seen, born_between, correct_to, look, withdraw,
+  add_landmark, answer, approve, correct_to, hand_over, look, open_case, submit, withdraw,
 }
 import ./helpers/screens { shown_estimate }
-import ./review
 
 with scenarios, test_tabs
 
@@ -74,7 +72,7 @@ test "a supervisor is told what's weak about a case, and what isn't" {
 
   play_with_case((boss, ann, id) => {
     for (name, reply) in answers { answer(ann, id, name, reply) }
-    ann.send(Server.review.submit(as_seen(ann, id)))
+    submit(ann, id)
     office = boss.open_tab("/cases/{id}")
     expect office.texts(css(".review li")) == expected
     expect office.count(css(".review .doubt")) == if answers.size == 3 { 1 } else { 3 }
@@ -84,10 +82,10 @@ test "a supervisor is told what's weak about a case, and what isn't" {
 test "a supervisor is told if only the registrar's guess at the years narrows the estimate" {
   play_with_case((boss, ann, _) => {
     add_landmark(boss, season("the rains", 5, 8))
-    id = ann.send(Server.cases.open(born_between(1983, 1983)))
+    id = open_case(ann, from: 1983, to: 1983)
     answer(ann, id, "the election", :after)
     answer(ann, id, "the rains", :during)
-    ann.send(Server.review.submit(as_seen(ann, id)))
+    submit(ann, id)
     office = boss.open_tab("/cases/{id}")
     expect shown_estimate(office) == ["Jun – Sep 1983"]
     expect office.texts(css(".review .doubt")) == [
@@ -102,10 +100,10 @@ test "a season that's still to come casts no doubt on the range" {
   play_with_case((boss, ann, _) => {
     add_landmark(boss, season("the rains", 5, 8))
     add_landmark(boss, event("the fair", "2026-02", "2026-02"))
-    id = ann.send(Server.cases.open(born_between(2026, 2026)))
+    id = open_case(ann, from: 2026, to: 2026)
     answer(ann, id, "the fair", :after)
     answer(ann, id, "the rains", :during)
-    ann.send(Server.review.submit(as_seen(ann, id)))
+    submit(ann, id)
     expect boss.open_tab("/cases/{id}").is_visible("It lies inside the range of years.")
   })
 }
@@ -158,11 +156,11 @@ test "a case that's handed over leaves its first registrar's screen" {
 
 test "an approved case names everyone who had a part in it" {
   play_with_case((boss, ann, id) => {
-    (bo, bo_id) = invited("bo")
+    bo = registrar("bo")
     answer(ann, id, "the fire", :after)
-    boss.send(Server.review.hand_over(as_seen(boss, id), bo_id))
+    hand_over(boss, id, to: "bo")
     interview_and_submit(bo, id)
-    boss.send(Server.review.approve(as_seen(boss, id)))
+    approve(boss, id)
     withdraw(boss, "the harvest")
 
     tab = bo.open_tab("/cases/{id}")

@@ -2,9 +2,8 @@
 import test_tabs { css }
 import server/scenarios
 import ../share/samples { season }
-import ./cases
 import ./helpers/calendars { play_with_case }
-import ./helpers/requests { add_landmark, answer, born_between, withdraw }
+import ./helpers/requests { add_landmark, answer, open_case, withdraw }
 import ./helpers/screens { marks }
 
 with scenarios, test_tabs
@@ -60,7 +59,7 @@ test "tied months are carried down through each answer, beside its event" {
 
 test "a short range has its months labeled, and an answer says why it isn't counted" {
   play_with_case((boss, ann, _) => {
-    id = ann.send(Server.cases.open(born_between(1979, 1979)))
+    id = open_case(ann, from: 1979, to: 1979)
     answer(ann, id, "the flood", :after)
     answer(ann, id, "the harvest", :dont_know)
     withdraw(boss, "the flood")
@@ -89,7 +88,7 @@ test "an answer that disagrees says with what" {
 
 test "two answers that could both be true aren't said to disagree with each other" {
   play_with_case((_, ann, _) => {
-    id = ann.send(Server.cases.open(born_between(1978, 1984)))
+    id = open_case(ann, from: 1978, to: 1984)
     answer(ann, id, "the flood", :before)
     answer(ann, id, "the election", :after)
     answer(ann, id, "the fire", :before)
@@ -104,7 +103,7 @@ test "two answers that could both be true aren't said to disagree with each othe
 test "answers that only clash because of the range say so" {
   play_with_case((boss, ann, _) => {
     add_landmark(boss, season("the rains", 5, 8))
-    id = ann.send(Server.cases.open(born_between(1982, 1982)))
+    id = open_case(ann, from: 1982, to: 1982)
     answer(ann, id, "the election", :before)
     answer(ann, id, "the rains", :during)
     objection = "Disagrees with the other answers in this range of years."
@@ -114,7 +113,7 @@ test "answers that only clash because of the range say so" {
 
 test "an answer that points outside the range says so" {
   play_with_case((_, ann, _) => {
-    id = ann.send(Server.cases.open(born_between(1980, 1984)))
+    id = open_case(ann, from: 1980, to: 1984)
     answer(ann, id, "the fire", :before)
     tab = ann.open_tab("/cases/{id}")
     expect tab.is_visible("Disagrees with the range of years, which may be too narrow.")
@@ -123,7 +122,7 @@ test "an answer that points outside the range says so" {
 
 test "a phone has room for the whole timeline, even if a year begins at its very end" {
   play_with_case((_, ann, _) => {
-    id = ann.send(Server.cases.open(born_between(each(1972, 1950), 1990)))
+    id = open_case(ann, from: each(1972, 1950), to: 1990)
     tab = ann.open_tab("/cases/{id}")
     tab.resize(390, 800)
     expect not tab.overflows_horizontally(css("html"))
@@ -132,7 +131,7 @@ test "a phone has room for the whole timeline, even if a year begins at its very
 
 test "the widest range is drawn, with room for its labels" {
   play_with_case((_, ann, _) => {
-    id = ann.send(Server.cases.open(born_between(1900, 2027)))
+    id = open_case(ann, from: 1900, to: 2027)
     answer(ann, id, "the harvest", :during)
     tab = ann.open_tab("/cases/{id}")
     expect tab.texts(css(".year")) == ["1900", "1920", "1940", "1960", "1980", "2000", "2020"]

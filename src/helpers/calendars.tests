@@ -3,9 +3,8 @@ import server/scenarios { TestClient }
 import ../../share/samples { event, season }
 import ../example_calendar
 import ../main { play }
-import ../review
 import ./accounts { registrar, supervisor }
-import ./requests { add_landmark, answer, as_seen, open_case }
+import ./requests { add_landmark, answer, open_case, submit }
 
 // ## The small calendar
 
@@ -34,7 +33,7 @@ pub fn interview_and_submit(owner: TestClient, id: Str) {
   answer(owner, id, "the flood", :after)
   answer(owner, id, "the election", :before)
   answer(owner, id, "the harvest", :during)
-  owner.send(Server.review.submit(as_seen(owner, id)))
+  submit(owner, id)
 }
 
 pub const three_harvests: List<Text> = [

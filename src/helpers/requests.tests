@@ -15,6 +15,8 @@ import ../case_view { Basis, CaseView }
 import ../cases
 import ../family
 import ../interview { Asked, Response }
+import ../review { Reason }
+import ./accounts { id_of }
 
 // ## The calendar
 
@@ -65,9 +67,14 @@ pub fn born_between(
   }
 }
 
-// Opens a case for the 120 months from 1975 to 1984, and returns its id.
-pub fn open_case(owner: TestClient, name: PersonName = "Mina Das") -> Text {
-  owner.send(Server.cases.open(born_between(1975, 1984, name)))
+// Returns the new case's id. The usual years have 120 months.
+pub fn open_case(
+  owner: TestClient,
+  name: PersonName = "Mina Das",
+  from: Year = 1975,
+  to: Year = 1984,
+) -> Text {
+  owner.send(Server.cases.open(born_between(from, to, name)))
 }
 
 pub fn look(reader: TestClient, id: Str) -> CaseView { reader.send(Server.cases.get(id)) }
@@ -83,8 +90,27 @@ pub fn changes_to(reader: TestClient, id: Str) -> List<Text> {
   look(reader, id).history[1..].map(line => line.what)
 }
 
-pub fn open_for(owner: TestClient, name: PersonName, from: Year, to: Year) -> Text {
-  owner.send(Server.cases.open(born_between(from, to, name)))
+// ## Review
+
+pub fn submit(owner: TestClient, id: Str) { owner.send(Server.review.submit(as_seen(owner, id))) }
+
+pub fn take_back(owner: TestClient, id: Str) {
+  owner.send(Server.review.take_back(as_seen(owner, id)))
+}
+
+pub fn send_back(boss: TestClient, id: Str, reason: Reason) {
+  boss.send(Server.review.send_back(as_seen(boss, id), reason))
+}
+
+pub fn approve(boss: TestClient, id: Str) { boss.send(Server.review.approve(as_seen(boss, id))) }
+
+pub fn send_and_approve(boss: TestClient, owner: TestClient, id: Str) {
+  submit(owner, id)
+  approve(boss, id)
+}
+
+pub fn hand_over(boss: TestClient, id: Str, to: Str) {
+  boss.send(Server.review.hand_over(as_seen(boss, id), id_of(boss, to)))
 }
 
 // ## Answers

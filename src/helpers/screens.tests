@@ -1,8 +1,7 @@
 // Reading a case's screen, and filling in its forms.
 import test_tabs { BrowserTab, css }
 import server/scenarios { TestClient, wait }
-import ../review
-import ./requests { as_seen, certificate }
+import ./requests { certificate, submit, take_back }
 
 pub fn question(tab: BrowserTab) -> Text { tab.texts(css(".question h2")).join("") }
 
@@ -36,9 +35,9 @@ pub fn marks(tab: BrowserTab, lane: Int, class: Str, attribute: Str) -> List<Tex
 
 // Sends the case, reads the review's warnings, and takes it back.
 pub fn warnings(boss: TestClient, owner: TestClient, id: Str) -> List<Text> {
-  owner.send(Server.review.submit(as_seen(owner, id)))
+  submit(owner, id)
   shown = boss.open_tab("/cases/{id}").texts(css(".review .doubt"))
-  owner.send(Server.review.take_back(as_seen(owner, id)))
+  take_back(owner, id)
   wait(15s)
   shown
 }
