@@ -13,7 +13,7 @@ import ./case_view { Basis }
 import ./cases
 import ./family
 import ./helpers/accounts { invited, registrar, signed_in, supervisor }
-import ./helpers/calendars { play_with_calendar }
+import ./helpers/calendars { play_with_small_calendar }
 import ./helpers/requests {
   about, add_event, add_landmark, answer, answer_about_event, answering, approve, as_seen,
   born_between, correct_to, correcting, dated, following_up, look, named, open_case, send_back,
@@ -31,7 +31,7 @@ with scenarios
 // It finds each export by itself.
 test "each route keeps users apart" {
   set_time_limit(5m)
-  access_test.run(play_with_calendar, set_up_users, [
+  access_test.run(play_with_small_calendar, set_up_users, [
     :shared("/_calls/reset/*"),
     :shared("/_calls/calendar/list"),
   ])
@@ -40,7 +40,7 @@ test "each route keeps users apart" {
 // Each seed takes some minutes, so this tries two of the 128.
 test "no request breaks a rule or panics" {
   set_time_limit(40m)
-  request_search.run(play_with_calendar, each(0, 1), set_up_users)
+  request_search.run(play_with_small_calendar, each(0, 1), set_up_users)
 }
 
 // The next tests play a scene twice, changing only a secret, and fail if any route then sends an
@@ -61,7 +61,7 @@ test "only a supervisor can tell what a registrar's email address is" {
 // A registrar can tell how many cases the district has, by the numbers that their own are given.
 test "another registrar can't tell whom a case is about, or what its years are" {
   set_time_limit(5m)
-  two_worlds.run(play_with_calendar, worlds => {
+  two_worlds.run(play_with_small_calendar, worlds => {
     (ann, bo) = (registrar("ann"), registrar("bo"))
     id = open_case(ann)
     (guess, saved) = (as_seen(ann, id), born_between(1975, 1984))
@@ -73,7 +73,7 @@ test "another registrar can't tell whom a case is about, or what its years are" 
 
 test "another registrar can't tell that a question has been answered" {
   set_time_limit(5m)
-  two_worlds.run(play_with_calendar, worlds => {
+  two_worlds.run(play_with_small_calendar, worlds => {
     (ann, bo) = (registrar("ann"), registrar("bo"))
     id = open_case(ann)
     (guess, recording) = (as_seen(ann, id), answering(ann, id, "the flood", :after))
@@ -84,7 +84,7 @@ test "another registrar can't tell that a question has been answered" {
 
 test "another registrar can't tell that a family event has been added" {
   set_time_limit(5m)
-  two_worlds.run(play_with_calendar, worlds => {
+  two_worlds.run(play_with_small_calendar, worlds => {
     (ann, bo) = (registrar("ann"), registrar("bo"))
     id = open_case(ann)
     (guess, adding) = (as_seen(ann, id), Server.family.add(id, dated("the wedding", "1976-02")))
@@ -95,7 +95,7 @@ test "another registrar can't tell that a family event has been added" {
 
 test "another registrar can't tell that a case has come to match their own" {
   set_time_limit(5m)
-  two_worlds.run(play_with_calendar, worlds => {
+  two_worlds.run(play_with_small_calendar, worlds => {
     (ann, bo) = (registrar("ann"), registrar("bo"))
     (id, own) = (open_case(ann, "Asha Roy"), open_case(bo))
     (guess, saved) = (as_seen(ann, id), born_between(1975, 1984, "Asha Roy"))

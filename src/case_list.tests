@@ -3,7 +3,7 @@ import server/scenarios { TestClient }
 import ../share/case_details { CaseDetails, PersonName }
 import ./cases
 import ./helpers/accounts { registrar }
-import ./helpers/calendars { interview_and_submit, play_with_case, three_harvests }
+import ./helpers/calendars { interview_and_submit, play_with_small_case, three_harvests }
 import ./helpers/requests { answer, born_between, open_case }
 import ./main { play }
 
@@ -27,7 +27,7 @@ test "a registrar opens a first case, after a mistake in its years" with test_ta
 }
 
 test "the list and its counts cover just the cases that their reader may see" with test_tabs {
-  play_with_case((boss, ann, id) => {
+  play_with_small_case((boss, ann, id) => {
     interview_and_submit(ann, id)
     bo = registrar("bo")
     ravi = open_case(bo, "Ravi Sen")
@@ -53,7 +53,7 @@ test "the list and its counts cover just the cases that their reader may see" wi
 }
 
 test "the list is searched, sorted and cut into pages" {
-  play_with_case((boss, ann, id) => {
+  play_with_small_case((boss, ann, id) => {
     interview_and_submit(ann, id)
     _ = open_case(ann, "Émile Roy")
     _ = open_case(registrar("bo"), "asha Roy")
@@ -100,7 +100,7 @@ fn found_by(reader: TestClient, search: Str) -> List<Text> {
 }
 
 test "a search finds just the rows of its reader's list that show each word" with test_tabs {
-  play_with_case((boss, ann, _) => {
+  play_with_small_case((boss, ann, _) => {
     _ = open_case(ann, "Joanna Roy")
     bo = registrar("bo")
     _ = open_case(bo, "Bo Roy")

@@ -5,7 +5,7 @@ import ../share/landmarks { Landmark }
 import ../share/samples { event, years }
 import ./calendar
 import ./cases
-import ./helpers/calendars { play_with_example_case }
+import ./helpers/calendars { great_flood, play_with_example_case }
 import ./helpers/requests {
   add_event, add_landmark, answer, certificate, changes_to, correct_to, correcting, dated,
   estimate_of, look, named, withdraw, withdrawing,
@@ -14,37 +14,35 @@ import ./people
 
 with scenarios, test_tabs
 
-const flood = "the great flood"
-
 fn type_years(tab: BrowserTab, year: Str) {
   for field in ["Year", "Year it ended"] { tab.type(field, year) }
 }
 
 test "Restore and Withdraw save what's typed about an event, and a refusal changes nothing" {
   play_with_example_case((boss, ann, id) => {
-    answer(ann, id, flood, :before, gap: years(2))
-    withdraw(boss, flood)
+    answer(ann, id, great_flood, :before, gap: years(2))
+    withdraw(boss, great_flood)
     tab = boss.open_tab("/calendar")
-    tab.click("Edit {flood}")
+    tab.click("Edit {great_flood}")
     type_years(tab, "1980")
     tab.click("Restore")
     expect estimate_of(ann, id) == ["Aug 1977 – Aug 1978"]
 
-    tab.click("Edit {flood}")
+    tab.click("Edit {great_flood}")
     tab.type("Reminder (optional)", "The bridge fell.")
     tab.click("Withdraw")
-    saved = named(ann, flood)
+    saved = named(ann, great_flood)
     expect saved.is_withdrawn and saved.cue == "The bridge fell."
     expect saved.timing.label() == "Aug – Sep 1980"
     expect estimate_of(ann, id) == ["Jan 1975 – Dec 1984"]
 
-    tab.click("Edit {flood}")
+    tab.click("Edit {great_flood}")
     tab.type("Name", "the bazaar fire")
     type_years(tab, "1981")
     tab.click("Restore")
     expect tab.has_text(css("dialog"), "The calendar already has “the bazaar fire”.")
     expect tab.value("Name") == "the bazaar fire" and tab.value("Year it ended") == "1981"
-    expect named(ann, flood) == saved
+    expect named(ann, great_flood) == saved
   })
 }
 
@@ -84,11 +82,11 @@ test "if a family event can't be restored, its correction isn't saved either" {
 test "Withdraw is refused a name that's in use, as Save is" {
   play_with_example_case((boss, ann, _) => {
     tab = boss.open_tab("/calendar")
-    tab.click("Edit {flood}")
+    tab.click("Edit {great_flood}")
     tab.type("Name", "the bazaar fire")
     tab.click("Withdraw")
     expect tab.has_text(css("dialog"), "The calendar already has “the bazaar fire”.")
-    expect not named(ann, flood).is_withdrawn
+    expect not named(ann, great_flood).is_withdrawn
   })
 }
 
@@ -110,11 +108,11 @@ test "a correction and its Restore are saved once, whatever a double click or th
 test "Enter saves a correction, and withdraws nothing" {
   play_with_example_case((boss, ann, _) => {
     tab = boss.open_tab("/calendar")
-    tab.click("Edit {flood}")
+    tab.click("Edit {great_flood}")
     type_years(tab, "1980")
     tab.press_in("Year", "enter")
-    expect named(ann, flood).timing.label() == "Aug – Sep 1980"
-    expect not named(ann, flood).is_withdrawn
+    expect named(ann, great_flood).timing.label() == "Aug – Sep 1980"
+    expect not named(ann, great_flood).is_withdrawn
   })
 }
 
@@ -125,10 +123,10 @@ type Subject = event | season | family_event | answer | details | person
 // Opens the dialog, and gives its tab and the label of a field that takes any text.
 fn open_dialog(subject: Subject, boss: TestClient, ann: TestClient, id: Str) -> (BrowserTab, Text) {
   (owner, address, buttons, field): (TestClient, Text, List<Text>, Text) = match subject {
-    :event => (boss, "/calendar", ["Edit {flood}"], "Reminder (optional)")
+    :event => (boss, "/calendar", ["Edit {great_flood}"], "Reminder (optional)")
     :season => (boss, "/calendar", ["Edit the monsoon"], "Reminder (optional)")
     :family_event => (ann, "/cases/{id}", ["Edit the wedding"], "Source")
-    :answer => (ann, "/cases/{id}", ["Change the answer about {flood}"], "What they said")
+    :answer => (ann, "/cases/{id}", ["Change the answer about {great_flood}"], "What they said")
     :details => (ann, "/cases/{id}", ["More", "Edit details and years"], "Person's name")
     :person => (boss, "/people", ["Manage ann@example.com", "Correct their name"], "Their name")
   }
@@ -141,10 +139,10 @@ fn open_dialog(subject: Subject, boss: TestClient, ann: TestClient, id: Str) -> 
 // Gives each dialog something to correct, which is either in use or withdrawn.
 fn play_with_subjects(scene: fn(TestClient, TestClient, Text)) {
   play_with_example_case((boss, ann, id) => {
-    answer(ann, id, flood, :after)
+    answer(ann, id, great_flood, :after)
     add_event(ann, id, dated("the wedding", "1980-03"))
     if each(false, true) {
-      for name in [flood, "the monsoon"] { withdraw(boss, name) }
+      for name in [great_flood, "the monsoon"] { withdraw(boss, name) }
       _ = ann.send(withdrawing(ann, id))
     }
 
@@ -204,8 +202,11 @@ test "Withdraw and Restore are stopped once by someone else's correction, and th
     (tab, field) = open_dialog(subject, boss, ann, id)
     if typed is some(text) { tab.type(field, text) }
     if subject is :event {
-      saved = named(boss, flood)
-      correct_to(boss, Landmark { ..saved, timing: event(flood, "1981-08", "1981-09").timing })
+      saved = named(boss, great_flood)
+      correct_to(boss, Landmark {
+        ..saved,
+        timing: event(great_flood, "1981-08", "1981-09").timing,
+      })
     } else {
       _ = ann.send(correcting(ann, id, dated("the wedding", "1981-03")))
     }
@@ -217,7 +218,7 @@ test "Withdraw and Restore are stopped once by someone else's correction, and th
     wait(15s)
     tab.click(button)
     landmark = if subject is :event {
-      named(ann, flood)
+      named(ann, great_flood)
     } else {
       look(ann, id).basis.family_events[0].landmark()
     }

@@ -2,7 +2,7 @@
 import test_tabs { css }
 import server/scenarios
 import ../share/samples { event, years }
-import ./helpers/calendars { play_with_example_case }
+import ./helpers/calendars { great_flood, play_with_example_case }
 import ./helpers/requests {
   add_event, add_landmark, answer, answer_about_event, brother, certificate, change_first,
   correct_to, correcting, dated, look, open_case, send_and_approve, submit, withdraw, withdrawing,
@@ -81,7 +81,7 @@ test "a family event is found by a search, and is followed up" {
 
 test "a gap and a family event are locked once sent, reviewed, and fixed by the approval" {
   play_with_example_case((boss, ann, id) => {
-    answer(ann, id, "the great flood", :before, gap: years(2))
+    answer(ann, id, great_flood, :before, gap: years(2))
     add_event(ann, id, dated(brother, "1980-03"))
     submit(ann, id)
     expect change_first(ann, id, :before, years(3)) fails e and e.kind is :forbidden
@@ -93,12 +93,12 @@ test "a gap and a family event are locked once sent, reviewed, and fixed by the 
     office = boss.open_tab("/cases/{id}")
     expect office.texts(css(".review .family-events small")) == listed
     office.click("Approve")
-    correct_to(boss, event("the great flood", "1980-08", "1980-09"))
+    correct_to(boss, event(great_flood, "1980-08", "1980-09"))
     office.click("Approve for good")
     expect office.has_text(css("body"), "has changed since") and look(ann, id).status is :waiting
     office.click("Approve")
     office.click("Approve for good")
-    correct_to(boss, event("the great flood", "1979-08", "1979-09"))
+    correct_to(boss, event(great_flood, "1979-08", "1979-09"))
 
     desk = ann.open_tab("/cases/{id}")
     expect desk.is_visible("Approved estimate") and shown_estimate(desk) == ["Aug 1977 – Aug 1978"]

@@ -5,13 +5,12 @@ import ../share/estimate { Reply }
 import ../share/landmarks { Landmark }
 import ../share/months { Month, MonthOfYear }
 import ./calendar
-import ./helpers/calendars { play_with_case, play_with_example_case }
+import ./helpers/calendars { play_with_example_case, play_with_small_case }
 import ./helpers/requests { answer, look, open_case, withdraw }
-import ./helpers/screens { add_in_march, has_a_gap, question, shown_estimate }
+import ./helpers/screens { add_in_march, has_a_gap, nothing_else, question, shown_estimate }
 
 with scenarios, test_tabs
 
-const nothing_else = "Nothing else in the calendar can narrow this down."
 const tick = "Nothing else in the calendar can narrow it."
 const ask_it = "Ask that question"
 
@@ -68,7 +67,7 @@ test "don't know brings the next nearest event, and a before or an after ends th
 }
 
 test "an event is suggested for a case with no answers, if the calendar has no other question" {
-  play_with_case((boss, ann, _) => {
+  play_with_small_case((boss, ann, _) => {
     withdraw(boss, "the harvest")
     tab = ann.open_tab("/cases/{open_case(ann, from: each(2016, 2024), to: 2025)}")
     expect question(tab) == suggestion("the election")

@@ -5,8 +5,8 @@ import ../share/estimate
 import ../share/follow_ups
 import ../share/samples { years }
 import ./helpers/calendars {
-  about_the_ferry, about_the_flood, narrow_to_three_decembers, play_with_example_case,
-  three_decembers,
+  about_the_ferry, about_the_great_flood, great_flood, narrow_to_three_decembers,
+  play_with_example_case, three_decembers,
 }
 import ./helpers/requests {
   answer, change_first, changes_to, estimate_of, following_up, look, reword,
@@ -14,14 +14,11 @@ import ./helpers/requests {
 
 with scenarios
 
-const flood = "the great flood"
-const ferry = "the ferry disaster"
-
 fn asked(owner: TestClient, id: Str) -> Text? { follow_ups.wording(try look(owner, id).follow_up) }
 
 test "there's no follow-up while a question can narrow the estimate" {
   play_with_example_case((_, ann, id) => {
-    answer(ann, id, flood, :after)
+    answer(ann, id, great_flood, :after)
     expect asked(ann, id) is none
   })
 }
@@ -29,10 +26,10 @@ test "there's no follow-up while a question can narrow the estimate" {
 test "two follow-ups whose gaps clash leave both of their years, and are both marked" {
   play_with_example_case((_, ann, id) => {
     narrow_to_three_decembers(ann, id)
-    expect estimate_of(ann, id) == three_decembers and asked(ann, id) == about_the_flood
-    ann.send(following_up(ann, id, flood, :after, years(1)))
+    expect estimate_of(ann, id) == three_decembers and asked(ann, id) == about_the_great_flood
+    ann.send(following_up(ann, id, great_flood, :after, years(1)))
     expect estimate_of(ann, id) == ["Dec 1980"] and asked(ann, id) == about_the_ferry
-    ann.send(following_up(ann, id, ferry, :before, years(0)))
+    ann.send(following_up(ann, id, "the ferry disaster", :before, years(0)))
     expect estimate_of(ann, id) == ["Dec 1980", "Dec 1981"]
     shown = look(ann, id).basis
     expect shown.best_months.map(month => estimate.score(shown.clues, month)) == [3, 3]
@@ -48,9 +45,9 @@ test "two follow-ups whose gaps clash leave both of their years, and are both ma
 test "don't know leaves an answer its vote, and ends its follow-ups until its reply changes" {
   play_with_example_case((_, ann, id) => {
     narrow_to_three_decembers(ann, id)
-    ann.send(following_up(ann, id, flood, :after, none))
+    ann.send(following_up(ann, id, great_flood, :after, none))
     expect asked(ann, id) == about_the_ferry
-    ann.send(following_up(ann, id, ferry, :before, none))
+    ann.send(following_up(ann, id, "the ferry disaster", :before, none))
     kill()
     start([])
     expect estimate_of(ann, id) == three_decembers and asked(ann, id) is none
@@ -66,32 +63,32 @@ test "don't know leaves an answer its vote, and ends its follow-ups until its re
     expect asked(ann, id) is none
     change_first(ann, id, :before, none)
     change_first(ann, id, :after, none)
-    expect asked(ann, id) == about_the_flood
+    expect asked(ann, id) == about_the_great_flood
   })
 }
 
 test "a follow-up is refused if its answer has changed, and keeps the name it was asked by" {
   play_with_example_case((boss, ann, id) => {
-    answer(ann, id, flood, :after)
+    answer(ann, id, great_flood, :after)
     gap = each(none, some(years(1)))
-    stale = following_up(ann, id, flood, :after, gap)
+    stale = following_up(ann, id, great_flood, :after, gap)
     change_first(ann, id, :during, none)
     expect ann.send(stale) fails e and e.message.contains("doesn't suit the answer")
-    expect ann.send(following_up(ann, id, flood, :during, gap)) fails e
+    expect ann.send(following_up(ann, id, great_flood, :during, gap)) fails e
       and e.message.contains("doesn't suit the answer")
     change_first(ann, id, :after, none)
-    reword(boss, flood, to: "the landslide")
+    reword(boss, great_flood, to: "the landslide")
     expect ann.send(stale) fails e and e.message.contains("reworded or withdrawn")
     ann.send(following_up(ann, id, "the landslide", :after, gap))
-    expect look(ann, id).basis.clues[0].asked_as == flood
+    expect look(ann, id).basis.clues[0].asked_as == great_flood
   })
 }
 
 test "of three answers that race to one follow-up, just one is saved" {
   play_with_example_case((_, ann, id) => {
-    answer(ann, id, flood, :after)
+    answer(ann, id, great_flood, :after)
     gaps = [some(years(1)), some(years(2)), none]
-    racing = gaps.map(gap => following_up(ann, id, flood, :after, gap))
+    racing = gaps.map(gap => following_up(ann, id, great_flood, :after, gap))
     simulate(only: [], () => {
       won = tasks.map_index(racing.size, i => ann.post_call(racing[i]).status() == 200)
       expect won.count(it => it) == 1 and changes_to(ann, id).size == 1

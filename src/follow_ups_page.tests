@@ -3,21 +3,19 @@ import test_tabs { css }
 import server/scenarios { wait }
 import ../share/samples { event }
 import ./helpers/calendars {
-  about_the_ferry, about_the_flood, narrow_to_three_decembers, play_with_example_case,
-  three_decembers,
+  about_the_ferry, about_the_great_flood, great_flood, narrow_to_three_decembers,
+  play_with_example_case, three_decembers,
 }
 import ./helpers/requests { add_landmark, change_first, changes_to, reword, withdraw }
-import ./helpers/screens { question, shown_estimate, warnings }
+import ./helpers/screens { nothing_else, question, shown_estimate, warnings }
 
 with scenarios, test_tabs
-
-const nothing_else = "Nothing else in the calendar can narrow this down."
 
 test "two follow-ups find the year, and the review warns until both are answered" {
   play_with_example_case((boss, ann, id) => {
     narrow_to_three_decembers(ann, id)
     tab = ann.open_tab("/cases/{id}")
-    expect shown_estimate(tab) == three_decembers and question(tab) == about_the_flood
+    expect shown_estimate(tab) == three_decembers and question(tab) == about_the_great_flood
     tab.click("Save the gap")
     expect changes_to(ann, id).is_empty()
     tab.type("How many", "1")
@@ -57,11 +55,11 @@ test "a change to the calendar never swaps the follow-up that's being asked" {
     tab = ann.open_tab("/cases/{id}")
     add_landmark(boss, event("the fair", "1981-01", "1981-01"))
     wait(15s)
-    expect question(tab) == about_the_flood
+    expect question(tab) == about_the_great_flood
     if each(true, false) {
-      withdraw(boss, "the great flood")
+      withdraw(boss, great_flood)
     } else {
-      reword(boss, "the great flood", to: "the landslide")
+      reword(boss, great_flood, to: "the landslide")
     }
 
     wait(15s)

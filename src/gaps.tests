@@ -3,16 +3,14 @@ import server/scenarios
 import ../share/estimate { Reply }
 import ../share/gaps { Gap }
 import ../share/samples { event, years }
-import ./helpers/calendars { play_with_example_case }
+import ./helpers/calendars { great_flood, play_with_example_case }
 import ./helpers/requests { answer, change_first, changes_to, correct_to, estimate_of, look, named }
 
 with scenarios
 
-const flood = "the great flood"
-
 test "a gap is given with an answer, changed and removed, and the history has each value" {
   play_with_example_case((_, ann, id) => {
-    answer(ann, id, flood, :before, gap: years(2))
+    answer(ann, id, great_flood, :before, gap: years(2))
     expect estimate_of(ann, id) == ["Aug 1976 – Aug 1977"]
     change_first(ann, id, :before, years(1, highest: 2))
     expect estimate_of(ann, id) == ["Aug 1976 – Aug 1978"]
@@ -34,7 +32,7 @@ test "a gap is given with an answer, changed and removed, and the history has ea
 
 test "a gap that fits no month of the range is accepted and marked, and narrows nothing" {
   play_with_example_case((_, ann, id) => {
-    answer(ann, id, flood, :before, gap: years(99))
+    answer(ann, id, great_flood, :before, gap: years(99))
     shown = look(ann, id).basis
     expect shown.best_months.size == 120 and shown.clues[0].verdict(shown.best_months).disagrees()
   })
@@ -42,15 +40,15 @@ test "a gap that fits no month of the range is accepted and marked, and narrows 
 
 test "a gap follows a correction to its event's dates" {
   play_with_example_case((boss, ann, id) => {
-    answer(ann, id, flood, :after, gap: years(1))
-    correct_to(boss, event("the great flood", "1979-08", "1980-02"))
+    answer(ann, id, great_flood, :after, gap: years(1))
+    correct_to(boss, event(great_flood, "1979-08", "1980-02"))
     expect estimate_of(ann, id) == ["Feb 1981 – Feb 1982"]
   })
 }
 
 test "a gap on any reply but before or after is refused, and nothing is saved" {
   play_with_example_case((_, ann, id) => {
-    answer(ann, id, flood, :before, gap: years(2))
+    answer(ann, id, great_flood, :before, gap: years(2))
     (saved, why) = (look(ann, id), "Only “Before” or “After” can have a gap.")
     for (name, reply) in [
       ("the bazaar fire", Reply.during),
@@ -80,7 +78,7 @@ test "a gap that runs backward, or isn't a whole number from 0 to 99, is refused
   )
 
   play_with_example_case((_, ann, id) => {
-    asked = "\{\"landmark_id\": \"{named(ann, flood).id}\", \"name\": \"{flood}\"}"
+    asked = "\{\"landmark_id\": \"{named(ann, great_flood).id}\", \"name\": \"{great_flood}\"}"
     response = "\{\"reply\": \"before\", \"gap\": {gap}}"
     body = "\{\"id\": \"{id}\", \"asked\": {asked}, \"response\": {response}}"
     expect ann.post("/_calls/interview/record", body).status() == status

@@ -2,7 +2,7 @@
 import test_tabs { css }
 import server/scenarios { wait }
 import ../share/samples { event, years }
-import ./helpers/calendars { play_with_example_case }
+import ./helpers/calendars { great_flood, play_with_example_case }
 import ./helpers/requests { add_landmark, answer, look }
 import ./helpers/screens { has_a_gap, marks, question, shown_estimate, tick_gap_in_dialog }
 
@@ -39,7 +39,7 @@ test "a gap is given with an answer, and the timeline words it and draws its mon
 
 test "a gap is removed by its box, or by a reply that takes none" {
   play_with_example_case((_, ann, id) => {
-    answer(ann, id, "the great flood", :before, gap: years(2))
+    answer(ann, id, great_flood, :before, gap: years(2))
     tab = ann.open_tab("/cases/{id}")
     tab.click("Change the answer about the great flood")
     reply = each("Before", "During")
@@ -89,7 +89,7 @@ test "a gap that's been typed holds its question, and isn't left over for a seas
 
 test "a gap that fits no month is marked, and isn't named as another answer's rival" {
   play_with_example_case((_, ann, id) => {
-    answer(ann, id, "the great flood", :before, gap: years(99))
+    answer(ann, id, great_flood, :before, gap: years(99))
     answer(ann, id, "the monsoon", :during)
     answer(ann, id, "the cold fogs", :during)
     expect ann.open_tab("/cases/{id}").texts(css(".objection")) == [

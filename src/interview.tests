@@ -2,13 +2,13 @@ import tasks
 import server/scenarios
 import ../share/samples { event }
 import ./helpers/accounts { registrar }
-import ./helpers/calendars { play_with_case }
+import ./helpers/calendars { play_with_small_case }
 import ./helpers/requests {
   about, answer, answering, correct_to, estimate_of, following_up, look, named, withdraw,
 }
 
 test "an open case follows corrections to the calendar" with scenarios {
-  play_with_case((boss, ann, id) => {
+  play_with_small_case((boss, ann, id) => {
     answer(ann, id, "the flood", :after)
     expect estimate_of(ann, id) == ["Sep 1979 – Dec 1984"]
     expect look(ann, id).next_question?.name == "the election"
@@ -21,7 +21,7 @@ test "an open case follows corrections to the calendar" with scenarios {
 }
 
 test "an answer has to suit a question that's still asked in those words" with scenarios {
-  play_with_case((boss, ann, id) => {
+  play_with_small_case((boss, ann, id) => {
     expect answer(ann, id, "the harvest", :before) fails e
       and e.message == "“Before” isn't an answer to that question."
     reworded = Asked { landmark_id: named(ann, "the fire").id, name: "the storm" }
@@ -34,7 +34,7 @@ test "an answer has to suit a question that's still asked in those words" with s
 }
 
 test "only a case's registrar records, changes or removes its answers" with scenarios {
-  play_with_case((boss, ann, id) => {
+  play_with_small_case((boss, ann, id) => {
     answer(ann, id, "the flood", :after)
     (flood, said) = (named(ann, "the flood").id, Response { reply: :after })
     changing = Server.interview.change(
@@ -57,7 +57,7 @@ test "only a case's registrar records, changes or removes its answers" with scen
 }
 
 test "an answer that's changed or removed stays in the history" with scenarios {
-  play_with_case((boss, ann, id) => {
+  play_with_small_case((boss, ann, id) => {
     answer(ann, id, "the fire", :after)
     answer(ann, id, "the flood", :after)
     flood = named(ann, "the flood").id
@@ -77,7 +77,7 @@ test "an answer that's changed or removed stays in the history" with scenarios {
 }
 
 test "of three answers that race to one question, just one is saved" with scenarios {
-  play_with_case((_, ann, id) => {
+  play_with_small_case((_, ann, id) => {
     racing = [Reply.before, :during, :after].map(reply => answering(ann, id, "the flood", reply))
     simulate(only: [], () => {
       replies = tasks.map_index(racing.size, i => ann.post_call(racing[i]))

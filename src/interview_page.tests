@@ -3,16 +3,16 @@ import test_tabs { BrowserTab, css }
 import server/scenarios { TestClient, wait }
 import ../share/questions
 import ../share/samples { event, season }
-import ./helpers/calendars { play_with_case, three_harvests }
+import ./helpers/calendars { play_with_small_case, three_harvests }
 import ./helpers/requests { add_landmark, answer, correct_to, look, open_case, withdraw }
-import ./helpers/screens { question, shown_estimate }
+import ./helpers/screens { nothing_else, question, shown_estimate }
 
 with scenarios, test_tabs
 
 const about_the_flood = "Was the birth before, during or after the flood?"
 
 test "each answer narrows the estimate, until nothing more can" {
-  play_with_case((_, ann, id) => {
+  play_with_small_case((_, ann, id) => {
     tab = ann.open_tab("/cases/{id}")
     expect tab.is_visible("120 months fit equally well") and question(tab) == about_the_flood
     expect tab.texts(css(".replies small"))
@@ -29,12 +29,12 @@ test "each answer narrows the estimate, until nothing more can" {
     tab.click("Don't know")
     expect question(tab) == "How old was the child when the election began?"
     tab.click("Don't know")
-    expect question(tab) == "Nothing else in the calendar can narrow this down."
+    expect question(tab) == nothing_else
   })
 }
 
 test "don't know moves on to another question, and leaves the estimate alone" {
-  play_with_case((_, ann, id) => {
+  play_with_small_case((_, ann, id) => {
     tab = ann.open_tab("/cases/{id}")
     tab.click("Don't know")
     expect shown_estimate(tab) == ["Jan 1975 – Dec 1984"]
@@ -46,7 +46,7 @@ test "don't know moves on to another question, and leaves the estimate alone" {
 }
 
 test "a registrar asks about something else, and is warned of an answer that would disagree" {
-  play_with_case((_, ann, id) => {
+  play_with_small_case((_, ann, id) => {
     answer(ann, id, "the flood", :after)
     tab = ann.open_tab("/cases/{id}")
     tab.type("Ask about something else", "fire")
@@ -65,7 +65,7 @@ test "a registrar asks about something else, and is warned of an answer that wou
 }
 
 test "one answer is saved, whatever a double click or the network does" {
-  play_with_case((_, ann, id) => {
+  play_with_small_case((_, ann, id) => {
     tab = ann.open_tab("/cases/{id}")
     tab.set_network(each(:ok, :lost_request(1), :lost_reply(1), :repeat(5s)))
     tab.double_click("After")
@@ -75,7 +75,7 @@ test "one answer is saved, whatever a double click or the network does" {
 }
 
 test "a change to the calendar never swaps the question that's being asked" {
-  play_with_case((boss, ann, id) => {
+  play_with_small_case((boss, ann, id) => {
     tab = ann.open_tab("/cases/{id}")
     add_landmark(boss, event("the eclipse", "1980-01", "1980-01"))
     wait(15s)
@@ -89,7 +89,7 @@ test "a change to the calendar never swaps the question that's being asked" {
 }
 
 test "a memory that's being taken down stays while the years are widened for it" {
-  play_with_case((_, ann, _) => {
+  play_with_small_case((_, ann, _) => {
     id = open_case(ann, from: 1978, to: 1984)
     tab = ann.open_tab("/cases/{id}")
     tab.type("Ask about something else", "fire")
@@ -141,7 +141,7 @@ fn interrupt(
 test "whatever interrupts a question that's begun, its answer is saved with what was said" {
   set_time_limit(2m)
   (name, remark) = each(("the fire", ""), ("the fire", "We ran."), ("the election", "We queued."))
-  play_with_case((boss, ann, id) => {
+  play_with_small_case((boss, ann, id) => {
     add_landmark(boss, season("the rains", 5, 6))
     answer(ann, id, "the flood", :after)
     tab = ann.open_tab("/cases/{id}")
@@ -167,7 +167,7 @@ test "whatever interrupts a question that's begun, its answer is saved with what
 }
 
 test "a remark is quoted back if its question is answered in another tab, or withdrawn" {
-  play_with_case((boss, ann, id) => {
+  play_with_small_case((boss, ann, id) => {
     tab = ann.open_tab("/cases/{id}")
     tab.type("What they said (optional)", "We ran.")
     if each(true, false) {
@@ -182,7 +182,7 @@ test "a remark is quoted back if its question is answered in another tab, or wit
 }
 
 test "a remark that's on its way isn't left under a question that's picked meanwhile" {
-  play_with_case((_, ann, id) => {
+  play_with_small_case((_, ann, id) => {
     tab = ann.open_tab("/cases/{id}")
     tab.type("What they said (optional)", "We ran.")
     tab.set_network(:late_request(5s))
@@ -198,7 +198,7 @@ test "a remark that's on its way isn't left under a question that's picked meanw
 }
 
 test "an answer is changed, and then removed so that it's asked again" {
-  play_with_case((_, ann, id) => {
+  play_with_small_case((_, ann, id) => {
     tab = ann.open_tab("/cases/{id}")
     tab.click("After")
     tab.click("Change the answer about the flood")
@@ -213,7 +213,7 @@ test "an answer is changed, and then removed so that it's asked again" {
 }
 
 test "a range is widened without losing its answers, and the case is then deleted" {
-  play_with_case((_, ann, id) => {
+  play_with_small_case((_, ann, id) => {
     tab = ann.open_tab("/cases/{id}")
     tab.click("Before")
     tab.click("More")

@@ -8,7 +8,7 @@ import ../share/landmarks { LandmarkName }
 import ./account { UserName }
 import ./cases
 import ./helpers/accounts { id_of }
-import ./helpers/calendars { play_with_case }
+import ./helpers/calendars { play_with_small_case }
 import ./helpers/requests {
   add_event, answer, born_between, dated, open_case, reword, send_back, submit,
 }
@@ -21,7 +21,7 @@ with scenarios, test_tabs
 fn longest(letter: Str) -> PersonName { PersonName.of(letter.repeat(100)) else panic("not a name") }
 
 test "a case's name of 100 letters fits a phone, on its page and in the list" {
-  play_with_case((_, ann, _) => {
+  play_with_small_case((_, ann, _) => {
     id = open_case(ann, longest("m"))
     tab = ann.open_tab(each("/cases/{id}", "/"))
     tab.resize(375, 800)
@@ -60,7 +60,7 @@ fn overflows(tab: BrowserTab, screen: Str) -> List<Text> {
 
 test "the longest name of every kind fits each screen and dialog that shows it" {
   set_time_limit(3m)
-  play_with_case((boss, _, _) => {
+  play_with_small_case((boss, _, _) => {
     id = open_case(boss)
     (first, name) = (born_between(1975, 1984), longest("W"))
     long_details = CaseDetails { ..first, name, birthplace: name, informant: name }
@@ -107,7 +107,7 @@ test "the longest name of every kind fits each screen and dialog that shows it" 
 
 test "the longest family event and gap fit the case, its dialogs, its follow-up and its review" {
   set_time_limit(3m)
-  play_with_case((boss, ann, id) => {
+  play_with_small_case((boss, ann, id) => {
     name = LandmarkName.of("W".repeat(80)) else panic("not a name")
     source = Source.of("W".repeat(200)) else panic("not a source")
     add_event(ann, id, dated(name, "1980-03", source: source))
@@ -138,7 +138,7 @@ test "the longest family event and gap fit the case, its dialogs, its follow-up 
 }
 
 test "the longest event that's suggested for a gap fits the interview and the review" {
-  play_with_case((boss, ann, _) => {
+  play_with_small_case((boss, ann, _) => {
     name = LandmarkName.of("W".repeat(80)) else panic("not a name")
     reword(boss, "the election", to: name)
     id = open_case(ann, from: 2016, to: 2025)
@@ -151,7 +151,7 @@ test "the longest event that's suggested for a gap fits the interview and the re
 }
 
 test "a match with the longest registrar and a scattered estimate fits the notice" {
-  play_with_case((boss, ann, id) => {
+  play_with_small_case((boss, ann, id) => {
     answer(ann, open_case(ann), "the harvest", :during)
     renaming = Edit<UserName>.of("ann", longest("W"))
     _ = boss.send(Server.people.rename(id_of(boss, "ann"), renaming))

@@ -5,7 +5,7 @@ import server/scenarios { TestClient, kill, start }
 import ../share/case_details { CaseDetails, PersonName }
 import ./cases
 import ./helpers/accounts { registrar, signed_in }
-import ./helpers/calendars { interview_and_submit, play_with_case, three_harvests }
+import ./helpers/calendars { interview_and_submit, play_with_small_case, three_harvests }
 import ./helpers/requests {
   answer, approve, as_seen, born_between, changes_to, estimate_of, hand_over, look, open_case,
   send_back,
@@ -21,7 +21,7 @@ fn matches_of(reader: TestClient, id: Str) -> (List<Int>, Int) {
 }
 
 test "names are compared as those of events are, and other spellings don't match" {
-  play_with_case((_, ann, id) => {
+  play_with_small_case((_, ann, id) => {
     for name in ["MINA DAS", " mina\u{a0}das ", "MinaDas", "Mi\u{200b}na Das"] {
       _ = open_case(ann, PersonName.of(name) else panic("not a name"))
     }
@@ -36,7 +36,7 @@ test "names are compared as those of events are, and other spellings don't match
 }
 
 test "ranges have to share a month, and a correction to the years is followed" {
-  play_with_case((_, ann, id) => {
+  play_with_small_case((_, ann, id) => {
     other = open_case(ann)
     for (from, to, count) in [
       (1970, 1974, 0), (1970, 1975, 1), (1980, 1980, 1), (1900, 2020, 1), (1984, 1990, 1),
@@ -51,7 +51,7 @@ test "ranges have to share a month, and a correction to the years is followed" {
 }
 
 test "a match is the very row that the list has, whatever its status, with the approved first" {
-  play_with_case((boss, ann, id) => {
+  play_with_small_case((boss, ann, id) => {
     others = List.filled_by(5, _ => open_case(ann))
     for other in others[..4] { interview_and_submit(ann, other) }
     for i in [0, 2] { approve(boss, others[i]) }
@@ -65,7 +65,7 @@ test "a match is the very row that the list has, whatever its status, with the a
 }
 
 test "a registrar's matches are among their own cases, and follow a handover" {
-  play_with_case((boss, ann, id) => {
+  play_with_small_case((boss, ann, id) => {
     bo = registrar("bo")
     (own, others) = (open_case(ann), List.filled_by(6, _ => open_case(bo)))
     expect matches_of(ann, id) == ([2], 1) and matches_of(bo, others[0]) == ([8, 7, 6, 5, 4], 5)
@@ -77,7 +77,7 @@ test "a registrar's matches are among their own cases, and follow a handover" {
 }
 
 test "a match that comes after a case was shown doesn't stop it being sent or approved" {
-  play_with_case((boss, ann, id) => {
+  play_with_small_case((boss, ann, id) => {
     answer(ann, id, "the flood", :after)
     seen_by_ann = as_seen(ann, id)
     other = open_case(ann)
@@ -94,7 +94,7 @@ test "a match that comes after a case was shown doesn't stop it being sent or ap
 }
 
 test "cases that are opened at once all open, and match each other after a restart" {
-  play_with_case((_, ann, id) => {
+  play_with_small_case((_, ann, id) => {
     clients = [ann, registrar("bo"), registrar("cy")]
     opening = Server.cases.open(born_between(1975, 1984))
     simulate(only: [], () => {

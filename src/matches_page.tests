@@ -6,7 +6,7 @@ import ../share/case_details { CaseDetails }
 import ../share/samples { event, years }
 import ./cases
 import ./helpers/accounts { registrar }
-import ./helpers/calendars { play_with_example_case }
+import ./helpers/calendars { great_flood, play_with_example_case }
 import ./helpers/requests {
   answer, as_seen, born_between, correct_to, open_case, send_and_approve, submit,
 }
@@ -79,9 +79,9 @@ test "the notice follows a correction and a deletion, and adds nothing to the hi
 
 test "an approved match has its fixed estimate, and the notice isn't printed" {
   play_with_example_case((boss, ann, id) => {
-    answer(ann, id, "the great flood", :before, gap: years(2))
+    answer(ann, id, great_flood, :before, gap: years(2))
     send_and_approve(boss, ann, id)
-    correct_to(boss, event("the great flood", "1980-08", "1980-09"))
+    correct_to(boss, event(great_flood, "1980-08", "1980-09"))
     tab = ann.open_tab("/cases/{open_case(ann, from: 1970, to: 1975)}")
     expect notice(tab) == ["Case 1 · Approved · Registrar: ann · Aug 1976 – Aug 1977"]
     expect tab.is_visible("72 months fit equally well")
@@ -99,7 +99,7 @@ test "a supervisor is shown another registrar's match, and can still approve" {
   play_with_example_case((boss, ann, id) => {
     bo = registrar("bo")
     second = open_case(bo, from: 1978, to: 1982)
-    answer(ann, id, "the great flood", :after)
+    answer(ann, id, great_flood, :after)
     submit(ann, id)
     desk = ann.open_tab("/cases/{id}")
     expect notice(desk) == [] and match_warnings(desk) == [] and notice_on(bo, second) == []
@@ -120,7 +120,7 @@ test "five matches are listed, with the approved first, and the rest are counted
     expect notice_on(ann, ids[4]) == [5, 4, 3, 2, 1].map(unanswered)
 
     seventh = open_case(ann)
-    answer(ann, ids[0], "the great flood", :after)
+    answer(ann, ids[0], great_flood, :after)
     send_and_approve(boss, ann, ids[0])
     expect notice_on(ann, seventh) == [
       "Case 2 · Approved · Registrar: ann · Sep 1979 – Dec 1984",
@@ -131,7 +131,7 @@ test "five matches are listed, with the approved first, and the rest are counted
       "and 1 more",
     ]
 
-    answer(ann, seventh, "the great flood", :after)
+    answer(ann, seventh, great_flood, :after)
     submit(ann, seventh)
     for reader in [copy ann, copy boss] {
       tab = reader.open_tab("/cases/{seventh}")

@@ -6,31 +6,20 @@ import ../share/case_details { CaseDetails }
 import ../share/samples { event, years }
 import ./account
 import ./cases
-import ./example_calendar
-import ./helpers/accounts { id_of, invited, registrar }
-import ./helpers/calendars { play_with_example_case }
+import ./helpers/accounts { id_of, other_supervisor, registrar }
+import ./helpers/calendars { great_flood, play_with_example_calendar, play_with_example_case }
 import ./helpers/requests {
   answer, approve, as_seen, born_between, change_first, correct_to, following_up, hand_over, look,
   open_case, reword, send_and_approve, send_back, submit, take_back,
 }
 import ./helpers/screens { shown_estimate, tick_gap_in_dialog }
-import ./main { play }
 import ./people
 
 with scenarios, test_tabs
 
-// Gives the scene the example calendar, the supervisors A and B, and the registrar R.
-fn play_with_example(scene: fn(TestClient, TestClient, TestClient)) {
-  play(() => {
-    (a, b) = (invited("a", :supervisor).0, invited("b", :supervisor).0)
-    a.send(Server.example_calendar.load())
-    scene(a, b, registrar("r"))
-  })
-}
-
 fn flood_case(owner: TestClient) -> Text {
   id = open_case(owner)
-  answer(owner, id, "the great flood", :after)
+  answer(owner, id, great_flood, :after)
   id
 }
 
@@ -39,7 +28,8 @@ fn flood_case(owner: TestClient) -> Text {
 const own_work = "Approved by someone who worked on this case."
 
 test "an approval under a colleague's name shows whose account made it" {
-  play_with_example((a, b, _) => {
+  play_with_example_calendar(() => {
+    (a, b) = (other_supervisor("a"), other_supervisor("b"))
     id = flood_case(a)
     submit(a, id)
     _ = a.send(Server.account.rename(Edit.of("a", "b")))
@@ -55,7 +45,8 @@ test "an approval under a colleague's name shows whose account made it" {
 }
 
 test "a registrar is told if the approver once had the case, and isn't sent their address" {
-  play_with_example((a, _, r) => {
+  play_with_example_calendar(() => {
+    (a, r) = (other_supervisor("a"), registrar("r"))
     (first, second) = (flood_case(r), flood_case(r))
     hand_over(a, first, to: "a")
     hand_over(a, first, to: "r")
@@ -69,7 +60,8 @@ test "a registrar is told if the approver once had the case, and isn't sent thei
 }
 
 test "a supervisor can tell apart two interviewers of one name, and a namesake who approves" {
-  play_with_example((a, b, r) => {
+  play_with_example_calendar(() => {
+    (a, b, r) = (other_supervisor("a"), other_supervisor("b"), registrar("r"))
     _ = a.send(Server.account.rename(Edit.of("a", "r")))
     _ = b.send(Server.account.rename(Edit.of("b", "r")))
     id = flood_case(r)
@@ -93,7 +85,8 @@ fn is_offered_deletion(owner: TestClient, id: Str) -> Bool {
 }
 
 test "a case that was sent back or taken back is kept, and can be corrected and sent again" {
-  play_with_example((a, _, r) => {
+  play_with_example_calendar(() => {
+    (a, r) = (other_supervisor("a"), registrar("r"))
     (sent_back, taken_back, unsent) = (flood_case(r), flood_case(r), flood_case(r))
     submit(r, sent_back)
     send_back(a, sent_back, "Ask again.")
@@ -115,7 +108,8 @@ test "a case that was sent back or taken back is kept, and can be corrected and 
 }
 
 test "handing a case over makes no difference to whether it's kept" {
-  play_with_example((a, b, r) => {
+  play_with_example_calendar(() => {
+    (a, b, r) = (other_supervisor("a"), other_supervisor("b"), registrar("r"))
     (sent, unsent) = (flood_case(r), flood_case(r))
     submit(r, sent)
     hand_over(a, sent, to: "b")
@@ -129,7 +123,8 @@ test "handing a case over makes no difference to whether it's kept" {
 // ## What a correction replaced
 
 test "the history shows whose case it was before a correction" {
-  play_with_example((_, _, r) => {
+  play_with_example_calendar(() => {
+    r = registrar("r")
     minas = CaseDetails { ..born_between(1975, 1984), birthplace: "Char", informant: "" }
     tab = r.open_tab("/cases/{r.send(Server.cases.open(minas))}")
     tab.click("More")
@@ -147,30 +142,31 @@ test "the history shows whose case it was before a correction" {
 const as_asked = "asked as “the great flood”"
 
 test "an answer shows the name that it was asked by, and an approval fixes that" {
-  play_with_example((a, _, r) => {
-    id = flood_case(r)
-    submit(r, id)
-    reword(a, "the great flood", to: "the landslide")
-    tab = a.open_tab("/cases/{id}")
+  play_with_example_case((boss, ann, id) => {
+    answer(ann, id, great_flood, :after)
+    submit(ann, id)
+    reword(boss, great_flood, to: "the landslide")
+    tab = boss.open_tab("/cases/{id}")
     expect tab.is_visible("After the landslide") and tab.is_visible(as_asked)
     expect tab.texts(css(".review .doubt")).has("The question about the landslide was {as_asked}.")
     expect shown_estimate(tab) == ["Sep 1979 – Dec 1984"]
 
     tab.click("Approve")
     tab.click("Approve for good")
-    reword(a, "the landslide", to: "the great flood")
-    desk = r.open_tab("/cases/{id}")
+    reword(boss, "the landslide", to: great_flood)
+    desk = ann.open_tab("/cases/{id}")
     expect desk.is_visible("After the landslide") and desk.is_visible(as_asked)
     expect desk.is_visible("64 months fit equally well")
   })
 }
 
 test "an answer follows corrected dates, and only a new name brings a note" {
-  play_with_example((a, _, r) => {
-    (id, is_renamed) = (flood_case(r), each(false, true))
-    correct_to(a, event("the great flood", "1980-08", "1980-09"))
-    if is_renamed { reword(a, "the great flood", to: "the landslide") }
-    tab = r.open_tab("/cases/{id}")
+  play_with_example_case((boss, ann, id) => {
+    answer(ann, id, great_flood, :after)
+    is_renamed = each(false, true)
+    correct_to(boss, event(great_flood, "1980-08", "1980-09"))
+    if is_renamed { reword(boss, great_flood, to: "the landslide") }
+    tab = ann.open_tab("/cases/{id}")
     expect shown_estimate(tab) == ["Sep 1980 – Dec 1984"]
     expect tab.is_visible("52 months fit equally well")
     expect tab.has_text(css("main"), "asked as") == is_renamed
@@ -184,10 +180,10 @@ test "an answer that's changed or removed leaves the name it was asked by in the
     ("Remove", "Removed the answer “After” {about}"),
   )
 
-  play_with_example((a, _, r) => {
-    id = flood_case(r)
-    reword(a, "the great flood", to: "the landslide")
-    tab = r.open_tab("/cases/{id}")
+  play_with_example_case((boss, ann, id) => {
+    answer(ann, id, great_flood, :after)
+    reword(boss, great_flood, to: "the landslide")
+    tab = ann.open_tab("/cases/{id}")
     tab.click("Change the answer about the landslide")
     if button == "Save" { tab.type("Answer", "Before") }
     tab.click(button)
@@ -197,10 +193,10 @@ test "an answer that's changed or removed leaves the name it was asked by in the
 }
 
 test "an answer keeps the name it was asked by until its reply changes" {
-  play_with_example((a, _, r) => {
-    id = flood_case(r)
-    reword(a, "the great flood", to: "the landslide")
-    tab = r.open_tab("/cases/{id}")
+  play_with_example_case((boss, ann, id) => {
+    answer(ann, id, great_flood, :after)
+    reword(boss, great_flood, to: "the landslide")
+    tab = ann.open_tab("/cases/{id}")
     tab.click("Change the answer about the landslide")
     tab.type("What they said", "The water had gone.")
     tab.click("Save")
@@ -220,12 +216,12 @@ test "an answer keeps the name it was asked by until its reply changes" {
 }
 
 test "a new reply is refused if its event was renamed after the dialog opened" {
-  play_with_example((a, _, r) => {
-    id = flood_case(r)
-    tab = r.open_tab("/cases/{id}")
+  play_with_example_case((boss, ann, id) => {
+    answer(ann, id, great_flood, :after)
+    tab = ann.open_tab("/cases/{id}")
     tab.click("Change the answer about the great flood")
     tab.type("Answer", "Before")
-    reword(a, "the great flood", to: "the landslide")
+    reword(boss, great_flood, to: "the landslide")
     wait(each(0s, 15s))  // The page hears of it after the save, or before.
     for _ in 0..2 {
       tab.click("Save")
@@ -257,7 +253,7 @@ test "a handover and a remark, a gap or a follow-up leave the first registrar an
 
   play_with_example_case((boss, ann, id) => {
     bo = registrar("bo")
-    answer(ann, id, "the great flood", :after)
+    answer(ann, id, great_flood, :after)
     hand_over(boss, id, to: "bo")
     desk = bo.open_tab("/cases/{id}")
     desk.click("Change the answer about the great flood")
@@ -272,9 +268,7 @@ test "a handover and a remark, a gap or a follow-up leave the first registrar an
     }
 
     desk.click("Save")
-    if work == "follow-up" {
-      bo.send(following_up(bo, id, "the great flood", :after, none))
-    }
+    if work == "follow-up" { bo.send(following_up(bo, id, great_flood, :after, none)) }
 
     send_and_approve(boss, bo, id)
     with_addresses = names.map(name => "{name} ({name}@example.com)").join(" and ")
@@ -285,7 +279,8 @@ test "a handover and a remark, a gap or a follow-up leave the first registrar an
 }
 
 test "each account is named once, answer by answer, whatever it's called" {
-  play_with_example((a, b, r) => {
+  play_with_example_calendar(() => {
+    (a, b, r) = (other_supervisor("a"), other_supervisor("b"), registrar("r"))
     id = flood_case(r)
     _ = a.send(Server.people.rename(id_of(a, "r"), Edit.of("r", "b")))
     answer(r, id, "the monsoon", :during)

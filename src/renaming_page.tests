@@ -2,7 +2,7 @@
 import test_tabs { BrowserTab, css }
 import server/scenarios { TestClient, wait }
 import ../share/gaps
-import ./helpers/calendars { play_with_case }
+import ./helpers/calendars { play_with_small_case }
 import ./helpers/requests { add_event, answer, answer_about_event, correcting, dated, look, reword }
 
 with scenarios, test_tabs
@@ -62,7 +62,7 @@ test "a reply is saved unless its question is renamed meanwhile, and then she's 
   (subject, way, renaming) = (each(Subject.all), each(Way.all), each(Renaming.all))
   if subject is :season and way is :follow_up { return }
 
-  play_with_case((boss, ann, id) => {
+  play_with_small_case((boss, ann, id) => {
     add_event(ann, id, dated("the wedding", "1980-03"))
     if way is not :first_answer { answer_and_run_out_of_questions(subject, ann, id) }
     (earlier, tab) = (what_was_said(ann, id), ann.open_tab("/cases/{id}"))
@@ -82,7 +82,7 @@ test "a reply is saved unless its question is renamed meanwhile, and then she's 
 }
 
 test "a remark that's typed during a rename is saved, under the name that its reply was asked by" {
-  play_with_case((boss, ann, id) => {
+  play_with_small_case((boss, ann, id) => {
     answer(ann, id, "the flood", :after)
     tab = ann.open_tab("/cases/{id}")
     tab.click("Change the answer about the flood")

@@ -7,7 +7,7 @@ import ../share/samples { event, span, years }
 import ./calendar
 import ./cases
 import ./helpers/accounts { invited, registrar }
-import ./helpers/calendars { interview_and_submit, play_with_case, three_harvests }
+import ./helpers/calendars { interview_and_submit, play_with_small_case, three_harvests }
 import ./helpers/requests {
   about, add_event, answer, approve, as_seen, born_between, correct_to, dated, estimate_of,
   following_up, hand_over, look, named, submit, take_back, withdraw,
@@ -30,7 +30,7 @@ fn expect_locked(owner: TestClient, id: Str, why: Str) {
 }
 
 test "only a supervisor approves, and only once the case has been sent" with scenarios {
-  play_with_case((boss, ann, id) => {
+  play_with_small_case((boss, ann, id) => {
     expect submit(ann, id) fails e and e.message == "Ask at least one question first."
     expect approve(boss, id) fails e and e.message == "This case isn't awaiting approval."
     interview_and_submit(ann, id)
@@ -50,7 +50,7 @@ test "only a supervisor approves, and only once the case has been sent" with sce
 }
 
 test "a waiting case is locked until its registrar takes it back" with scenarios {
-  play_with_case((boss, ann, id) => {
+  play_with_small_case((boss, ann, id) => {
     interview_and_submit(ann, id)
     expect_locked(ann, id, "This case is awaiting approval. Take it back to change it.")
     expect take_back(boss, id) fails e and e.kind is :forbidden
@@ -60,7 +60,7 @@ test "a waiting case is locked until its registrar takes it back" with scenarios
 }
 
 test "an approved estimate outlasts corrections, a restart and everyone's calls" with scenarios {
-  play_with_case((boss, ann, id) => {
+  play_with_small_case((boss, ann, id) => {
     interview_and_submit(ann, id)
     approve(boss, id)
     approved = look(ann, id).basis
@@ -86,7 +86,7 @@ test "an approved estimate outlasts corrections, a restart and everyone's calls"
 }
 
 test "a supervisor can't approve what has changed since they looked" with scenarios {
-  play_with_case((boss, ann, id) => {
+  play_with_small_case((boss, ann, id) => {
     interview_and_submit(ann, id)
     stale = as_seen(boss, id)
     if each(true, false) {
@@ -104,7 +104,7 @@ test "a supervisor can't approve what has changed since they looked" with scenar
 }
 
 test "an approval is refused if any part of what was shown isn't the case's" with scenarios {
-  play_with_case((boss, ann, id) => {
+  play_with_small_case((boss, ann, id) => {
     add_event(ann, id, dated("the wedding", "1974-02"))
     interview_and_submit(ann, id)
     real = look(boss, id).basis
@@ -126,7 +126,7 @@ test "an approval is refused if any part of what was shown isn't the case's" wit
 }
 
 test "when an approval races a taking back, just one of them happens" with scenarios {
-  play_with_case((boss, ann, id) => {
+  play_with_small_case((boss, ann, id) => {
     interview_and_submit(ann, id)
     seen = as_seen(ann, id)
     racing = [(copy boss, Server.review.approve(seen)), (copy ann, Server.review.take_back(seen))]
@@ -138,7 +138,7 @@ test "when an approval races a taking back, just one of them happens" with scena
 }
 
 test "when an approval races a correction, it fixes what was shown or nothing" with scenarios {
-  play_with_case((boss, ann, id) => {
+  play_with_small_case((boss, ann, id) => {
     interview_and_submit(ann, id)
     flood = named(boss, "the flood")
     moving = calls.Edit.of(
@@ -161,7 +161,7 @@ test "when an approval races a correction, it fixes what was shown or nothing" w
 
 test "an approval is saved once, even if the server crashes or its disk fails" with scenarios {
   set_time_limit(5m)
-  play_with_case((boss, ann, id) => {
+  play_with_small_case((boss, ann, id) => {
     interview_and_submit(ann, id)
     same_call = boss.with_header("idempotency-key", "approval")
     approving = Server.review.approve(as_seen(boss, id))
@@ -172,7 +172,7 @@ test "an approval is saved once, even if the server crashes or its disk fails" w
 }
 
 test "a case that's handed over moves to someone who can sign in" with scenarios {
-  play_with_case((boss, ann, id) => {
+  play_with_small_case((boss, ann, id) => {
     (bo, (_, cy_id)) = (registrar("bo"), invited("cy"))
     boss.send(Server.people.set_disabled(cy_id, true))
     for nobody in [cy_id, "no such id"] {

@@ -4,7 +4,7 @@ import server/scenarios { becomes_true, wait }
 import ../share/estimate { Reply }
 import ../share/samples { event, season }
 import ./helpers/accounts { registrar }
-import ./helpers/calendars { interview_and_submit, play_with_case, three_harvests }
+import ./helpers/calendars { interview_and_submit, play_with_small_case, three_harvests }
 import ./helpers/requests {
   add_landmark, answer, approve, correct_to, hand_over, look, open_case, submit, withdraw,
 }
@@ -13,7 +13,7 @@ import ./helpers/screens { shown_estimate }
 with scenarios, test_tabs
 
 test "a case is sent, sent back with a reason, sent again and taken back" {
-  play_with_case((boss, ann, id) => {
+  play_with_small_case((boss, ann, id) => {
     desk = ann.open_tab("/cases/{id}")
     expect desk.is_disabled("Send for approval")
     desk.click("After")
@@ -70,7 +70,7 @@ test "a supervisor is told what's weak about a case, and what isn't" {
     ),
   )
 
-  play_with_case((boss, ann, id) => {
+  play_with_small_case((boss, ann, id) => {
     for (name, reply) in answers { answer(ann, id, name, reply) }
     submit(ann, id)
     office = boss.open_tab("/cases/{id}")
@@ -80,7 +80,7 @@ test "a supervisor is told what's weak about a case, and what isn't" {
 }
 
 test "a supervisor is told if only the registrar's guess at the years narrows the estimate" {
-  play_with_case((boss, ann, _) => {
+  play_with_small_case((boss, ann, _) => {
     add_landmark(boss, season("the rains", 5, 8))
     id = open_case(ann, from: 1983, to: 1983)
     answer(ann, id, "the election", :after)
@@ -97,7 +97,7 @@ test "a supervisor is told if only the registrar's guess at the years narrows th
 }
 
 test "a season that's still to come casts no doubt on the range" {
-  play_with_case((boss, ann, _) => {
+  play_with_small_case((boss, ann, _) => {
     add_landmark(boss, season("the rains", 5, 8))
     add_landmark(boss, event("the fair", "2026-02", "2026-02"))
     id = open_case(ann, from: 2026, to: 2026)
@@ -109,7 +109,7 @@ test "a season that's still to come casts no doubt on the range" {
 }
 
 test "an approved estimate stays on the screen when the calendar is corrected" {
-  play_with_case((boss, ann, id) => {
+  play_with_small_case((boss, ann, id) => {
     interview_and_submit(ann, id)
     office = boss.open_tab("/cases/{id}")
     office.click("Approve")
@@ -129,7 +129,7 @@ test "an approved estimate stays on the screen when the calendar is corrected" {
 }
 
 test "an approval is stopped if the estimate moves while the supervisor is confirming it" {
-  play_with_case((boss, ann, id) => {
+  play_with_small_case((boss, ann, id) => {
     interview_and_submit(ann, id)
     office = boss.open_tab("/cases/{id}")
     office.click("Approve")
@@ -142,7 +142,7 @@ test "an approval is stopped if the estimate moves while the supervisor is confi
 }
 
 test "a case that's handed over leaves its first registrar's screen" {
-  play_with_case((boss, ann, id) => {
+  play_with_small_case((boss, ann, id) => {
     (bo, desk, office) =
       (registrar("bo"), ann.open_tab("/cases/{id}"), boss.open_tab("/cases/{id}"))
     office.click("More")
@@ -155,7 +155,7 @@ test "a case that's handed over leaves its first registrar's screen" {
 }
 
 test "an approved case names everyone who had a part in it" {
-  play_with_case((boss, ann, id) => {
+  play_with_small_case((boss, ann, id) => {
     bo = registrar("bo")
     answer(ann, id, "the fire", :after)
     hand_over(boss, id, to: "bo")

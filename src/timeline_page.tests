@@ -2,14 +2,14 @@
 import test_tabs { css }
 import server/scenarios
 import ../share/samples { season }
-import ./helpers/calendars { play_with_case }
+import ./helpers/calendars { play_with_small_case }
 import ./helpers/requests { add_landmark, answer, open_case, withdraw }
 import ./helpers/screens { marks }
 
 with scenarios, test_tabs
 
 test "the timeline draws each answer's months, and how many answers each month fits" {
-  play_with_case((_, ann, id) => {
+  play_with_small_case((_, ann, id) => {
     answer(ann, id, "the flood", :after)
     answer(ann, id, "the election", :before)
     answer(ann, id, "the harvest", :dont_know)
@@ -28,7 +28,7 @@ test "the timeline draws each answer's months, and how many answers each month f
 }
 
 test "a mark is as far along and as wide as its months, in the whole range and close up" {
-  play_with_case((_, ann, id) => {
+  play_with_small_case((_, ann, id) => {
     answer(ann, id, "the flood", :after)
     answer(ann, id, "the election", :before)
     tab = ann.open_tab("/cases/{id}")
@@ -43,7 +43,7 @@ test "a mark is as far along and as wide as its months, in the whole range and c
 }
 
 test "tied months are carried down through each answer, beside its event" {
-  play_with_case((_, ann, id) => {
+  play_with_small_case((_, ann, id) => {
     answer(ann, id, "the flood", :during)
     answer(ann, id, "the fire", :during)
     tab = ann.open_tab("/cases/{id}")
@@ -58,7 +58,7 @@ test "tied months are carried down through each answer, beside its event" {
 }
 
 test "a short range has its months labeled, and an answer says why it isn't counted" {
-  play_with_case((boss, ann, _) => {
+  play_with_small_case((boss, ann, _) => {
     id = open_case(ann, from: 1979, to: 1979)
     answer(ann, id, "the flood", :after)
     answer(ann, id, "the harvest", :dont_know)
@@ -72,7 +72,7 @@ test "a short range has its months labeled, and an answer says why it isn't coun
 }
 
 test "an answer that disagrees says with what" {
-  play_with_case((_, ann, id) => {
+  play_with_small_case((_, ann, id) => {
     answer(ann, id, "the fire", :before)
     answer(ann, id, "the flood", :after)
     tab = ann.open_tab("/cases/{id}")
@@ -87,7 +87,7 @@ test "an answer that disagrees says with what" {
 }
 
 test "two answers that could both be true aren't said to disagree with each other" {
-  play_with_case((_, ann, _) => {
+  play_with_small_case((_, ann, _) => {
     id = open_case(ann, from: 1978, to: 1984)
     answer(ann, id, "the flood", :before)
     answer(ann, id, "the election", :after)
@@ -101,7 +101,7 @@ test "two answers that could both be true aren't said to disagree with each othe
 }
 
 test "answers that only clash because of the range say so" {
-  play_with_case((boss, ann, _) => {
+  play_with_small_case((boss, ann, _) => {
     add_landmark(boss, season("the rains", 5, 8))
     id = open_case(ann, from: 1982, to: 1982)
     answer(ann, id, "the election", :before)
@@ -112,7 +112,7 @@ test "answers that only clash because of the range say so" {
 }
 
 test "an answer that points outside the range says so" {
-  play_with_case((_, ann, _) => {
+  play_with_small_case((_, ann, _) => {
     id = open_case(ann, from: 1980, to: 1984)
     answer(ann, id, "the fire", :before)
     tab = ann.open_tab("/cases/{id}")
@@ -121,7 +121,7 @@ test "an answer that points outside the range says so" {
 }
 
 test "a phone has room for the whole timeline, even if a year begins at its very end" {
-  play_with_case((_, ann, _) => {
+  play_with_small_case((_, ann, _) => {
     id = open_case(ann, from: each(1972, 1950), to: 1990)
     tab = ann.open_tab("/cases/{id}")
     tab.resize(390, 800)
@@ -130,7 +130,7 @@ test "a phone has room for the whole timeline, even if a year begins at its very
 }
 
 test "the widest range is drawn, with room for its labels" {
-  play_with_case((_, ann, _) => {
+  play_with_small_case((_, ann, _) => {
     id = open_case(ann, from: 1900, to: 2027)
     answer(ann, id, "the harvest", :during)
     tab = ann.open_tab("/cases/{id}")

@@ -4,7 +4,7 @@ import test_tabs { BrowserTab, css }
 import server/scenarios { TestClient, wait }
 import ../share/samples { event }
 import ./calendar
-import ./helpers/calendars { narrow_to_three_decembers, play_with_example_case }
+import ./helpers/calendars { great_flood, narrow_to_three_decembers, play_with_example_case }
 import ./helpers/requests {
   add_landmark, answer, brother, change_first, look, named, reword, withdraw,
 }
@@ -70,7 +70,7 @@ test "typing isn't filled in once its question has been answered in another tab"
   play_with_example_case((_, ann, id) => {
     tab = ann.open_tab("/cases/{id}")
     type_two_years(tab)
-    leave_and_return(tab, each(WayBack.all), () => answer(ann, id, "the great flood", :after))
+    leave_and_return(tab, each(WayBack.all), () => answer(ann, id, great_flood, :after))
     expect question(tab) == "Was the birth before, during or after the ferry disaster?"
     expect filled_in(tab) == []
   })
@@ -88,8 +88,6 @@ test "typing comes back if its own question does" {
 }
 
 // ## Any question or follow-up, whatever happens while she's away
-
-const flood = "the great flood"
 
 type Typing = suggested | then_picked | picked_first | picked_during_a_save | follow_up
 
@@ -117,27 +115,27 @@ fn begin(typing: Typing, ann: TestClient, id: Str) -> BrowserTab {
 type Change = nothing | better_question | renamed | withdrawn | answered | follow_up_due
 
 fn make(change: Change, boss: TestClient, ann: TestClient, id: Str) {
-  has_answer = look(ann, id).basis.clues.any(clue => clue.landmark.name == flood)
+  has_answer = look(ann, id).basis.clues.any(clue => clue.landmark.name == great_flood)
   match change {
     :nothing => {}
     :better_question => add_landmark(boss, event("the eclipse", "1980-01", "1980-01"))
-    :renamed => reword(boss, flood, to: "the landslide")
-    :withdrawn => withdraw(boss, flood)
+    :renamed => reword(boss, great_flood, to: "the landslide")
+    :withdrawn => withdraw(boss, great_flood)
     :answered if has_answer => ann.send(
-      Server.interview.remove(id, named(ann, flood).id, Seen.of(Response { reply: :after }))
+      Server.interview.remove(id, named(ann, great_flood).id, Seen.of(Response { reply: :after }))
     )
-    :answered => answer(ann, id, flood, :after)
+    :answered => answer(ann, id, great_flood, :after)
 
     // This leaves a follow-up about the flood, and not the one that may have been begun.
     :follow_up_due => {
       for landmark in ann.send(Server.calendar.list()) {
-        if landmark.name != flood { withdraw(boss, landmark.name) }
+        if landmark.name != great_flood { withdraw(boss, landmark.name) }
       }
 
       if has_answer {
         change_first(ann, id, :before, none)
       } else {
-        answer(ann, id, flood, :before)
+        answer(ann, id, great_flood, :before)
       }
     }
   }

@@ -11,6 +11,7 @@ import ../roles { Role }
 // The settings in `play` add this one.
 pub fn supervisor() -> TestClient { signed_in("admin") }
 
+pub fn other_supervisor(name: Str) -> TestClient { invited(name, :supervisor).0 }
 pub fn registrar(name: Str) -> TestClient { invited(name).0 }
 
 // Returns someone whom the supervisor has invited, and their account's id.

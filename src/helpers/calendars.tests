@@ -1,4 +1,8 @@
-// The calendars that a scene can begin with.
+// A scene begins with one of two calendars, which have no name in common. "The flood" is in the
+// small one, and "the great flood" is in the app's example, though both have the same dates.
+//
+// A `play_with_…_case` gives its scene the supervisor, the registrar Ann, and the id of her case
+// for Mina Das, for 1975 to 1984.
 import server/scenarios { TestClient }
 import ../../share/samples { event, season }
 import ../example_calendar
@@ -6,10 +10,14 @@ import ../main { play }
 import ./accounts { registrar, supervisor }
 import ./requests { add_landmark, answer, open_case, submit }
 
+fn with_anns_case(scene: fn(TestClient, TestClient, Text)) {
+  ann = registrar("ann")
+  scene(supervisor(), ann, open_case(ann))
+}
+
 // ## The small calendar
 
-// Starts a district with a small calendar.
-pub fn play_with_calendar(scene: fn()) {
+pub fn play_with_small_calendar(scene: fn()) {
   play(() => {
     boss = supervisor()
     add_landmark(boss, event("the fire", "1977-02", "1977-02"))
@@ -20,12 +28,8 @@ pub fn play_with_calendar(scene: fn()) {
   })
 }
 
-// Also gives the scene the supervisor, the registrar Ann, and the id of her case for 1975 to 1984.
-pub fn play_with_case(scene: fn(TestClient, TestClient, Text)) {
-  play_with_calendar(() => {
-    ann = registrar("ann")
-    scene(supervisor(), ann, open_case(ann))
-  })
+pub fn play_with_small_case(scene: fn(TestClient, TestClient, Text)) {
+  play_with_small_calendar(() => with_anns_case(scene))
 }
 
 // Leaves the case waiting, with Nov 1979 – Jan 1980 and the next two harvests as its estimate.
@@ -42,20 +46,23 @@ pub const three_harvests: List<Text> = [
   "Nov 1981 – Jan 1982",
 ]
 
-// ## The example calendar
+// ## The example calendar, from src/example_calendar.stet
 
-// Gives the scene the example calendar, the supervisor, the registrar Ann, and the id of her case
-// for 1975 to 1984.
-pub fn play_with_example_case(scene: fn(TestClient, TestClient, Text)) {
+pub const great_flood = "the great flood"
+
+pub fn play_with_example_calendar(scene: fn()) {
   play(() => {
-    (boss, ann) = (supervisor(), registrar("ann"))
-    boss.send(Server.example_calendar.load())
-    scene(boss, ann, open_case(ann))
+    supervisor().send(Server.example_calendar.load())
+    scene()
   })
 }
 
+pub fn play_with_example_case(scene: fn(TestClient, TestClient, Text)) {
+  play_with_example_calendar(() => with_anns_case(scene))
+}
+
 pub fn narrow_to_three_decembers(owner: TestClient, id: Str) {
-  answer(owner, id, "the great flood", :after)
+  answer(owner, id, great_flood, :after)
   answer(owner, id, "the ferry disaster", :before)
   answer(owner, id, "the rice harvest", :during)
   answer(owner, id, "the cold fogs", :during)
@@ -63,5 +70,6 @@ pub fn narrow_to_three_decembers(owner: TestClient, id: Str) {
 
 pub const three_decembers: List<Text> = ["Dec 1979", "Dec 1980", "Dec 1981"]
 
-pub const about_the_flood = "How long after the great flood ended was the birth?"
+// The two follow-ups that those answers leave.
+pub const about_the_great_flood = "How long after the great flood ended was the birth?"
 pub const about_the_ferry = "How old was the child when the ferry disaster began?"

@@ -5,6 +5,9 @@ import ./requests { certificate, submit, take_back }
 
 pub fn question(tab: BrowserTab) -> Text { tab.texts(css(".question h2")).join("") }
 
+// What stands in place of the question once there's nothing left to ask.
+pub const nothing_else = "Nothing else in the calendar can narrow this down."
+
 pub fn shown_estimate(tab: BrowserTab) -> List<Text> { tab.texts(css(".runs li")) }
 
 pub const has_a_gap = "They can say how long before or after"
