@@ -1,11 +1,120 @@
-// However a reply is given, it's only saved under the name that the registrar was shown.
+// What becomes of a question and its answer when the event or season is renamed.
 import test_tabs { BrowserTab, css }
 import server/scenarios { TestClient, wait }
 import ../share/gaps
-import ./helpers/calendars { play_with_small_case }
-import ./helpers/requests { add_event, answer, answer_about_event, correcting, dated, look, reword }
+import ../share/samples { event }
+import ./helpers/calendars { great_flood, play_with_example_case, play_with_small_case }
+import ./helpers/requests {
+  add_event, answer, answer_about_event, correct_to, correcting, dated, look, reword, submit,
+}
+import ./helpers/screens { shown_estimate, tick_gap_in_dialog }
 
 with scenarios, test_tabs
+
+// ## An answer keeps the name that it was asked by
+
+const as_asked = "asked as “the great flood”"
+
+test "an answer shows the name that it was asked by, and an approval fixes that" {
+  play_with_example_case((boss, ann, id) => {
+    answer(ann, id, great_flood, :after)
+    submit(ann, id)
+    reword(boss, great_flood, to: "the landslide")
+    tab = boss.open_tab("/cases/{id}")
+    expect tab.is_visible("After the landslide") and tab.is_visible(as_asked)
+    expect tab.texts(css(".review .doubt")).has("The question about the landslide was {as_asked}.")
+    expect shown_estimate(tab) == ["Sep 1979 – Dec 1984"]
+
+    tab.click("Approve")
+    tab.click("Approve for good")
+    reword(boss, "the landslide", to: great_flood)
+    desk = ann.open_tab("/cases/{id}")
+    expect desk.is_visible("After the landslide") and desk.is_visible(as_asked)
+    expect desk.is_visible("64 months fit equally well")
+  })
+}
+
+test "an answer follows corrected dates, and only a new name brings a note" {
+  play_with_example_case((boss, ann, id) => {
+    answer(ann, id, great_flood, :after)
+    is_renamed = each(false, true)
+    correct_to(boss, event(great_flood, "1980-08", "1980-09"))
+    if is_renamed { reword(boss, great_flood, to: "the landslide") }
+    tab = ann.open_tab("/cases/{id}")
+    expect shown_estimate(tab) == ["Sep 1980 – Dec 1984"]
+    expect tab.is_visible("52 months fit equally well")
+    expect tab.has_text(css("main"), "asked as") == is_renamed
+  })
+}
+
+test "an answer that's changed or removed leaves the name it was asked by in the history" {
+  about = "about the landslide ({as_asked})"
+  (button, line) = each(
+    ("Save", "Changed the answer {about} from “After” to “Before”"),
+    ("Remove", "Removed the answer “After” {about}"),
+  )
+
+  play_with_example_case((boss, ann, id) => {
+    answer(ann, id, great_flood, :after)
+    reword(boss, great_flood, to: "the landslide")
+    tab = ann.open_tab("/cases/{id}")
+    tab.click("Change the answer about the landslide")
+    if button == "Save" { tab.type("Answer", "Before") }
+    tab.click(button)
+    expect tab.texts(css(".history p"))[1..] == [line]
+    expect not tab.has_text(css(".timeline"), "asked as")
+  })
+}
+
+test "an answer keeps the name it was asked by until its reply changes" {
+  play_with_example_case((boss, ann, id) => {
+    answer(ann, id, great_flood, :after)
+    reword(boss, great_flood, to: "the landslide")
+    tab = ann.open_tab("/cases/{id}")
+    tab.click("Change the answer about the landslide")
+    tab.type("What they said", "The water had gone.")
+    tab.click("Save")
+    expect tab.texts(css(".clue q")) == ["The water had gone."] and tab.is_visible(as_asked)
+
+    tab.click("Change the answer about the landslide")
+    tick_gap_in_dialog(tab)
+    tab.type("How many", "2")
+    tab.click("Save")
+    expect tab.is_visible("After the landslide, by 2 years") and tab.is_visible(as_asked)
+
+    tab.click("Change the answer about the landslide")
+    tab.type("Answer", "Before")
+    tab.click("Save")
+    expect not tab.has_text(css(".timeline"), "asked as")
+  })
+}
+
+test "a new reply is refused if its event was renamed after the dialog opened" {
+  play_with_example_case((boss, ann, id) => {
+    answer(ann, id, great_flood, :after)
+    tab = ann.open_tab("/cases/{id}")
+    tab.click("Change the answer about the great flood")
+    tab.type("Answer", "Before")
+    reword(boss, great_flood, to: "the landslide")
+    wait(each(0s, 15s))  // The page hears of it after the save, or before.
+    for _ in 0..2 {
+      tab.click("Save")
+      wait(15s)
+      expect tab.is_visible("After the landslide") and tab.is_visible(as_asked)
+      expect tab.has_text(css("dialog"), "has just been reworded")
+    }
+
+    tab.click("Cancel")
+    tab.click("Change the answer about the landslide")
+    tab.type("Answer", "Before")
+    tab.click("Save")
+    expect tab.texts(css(".clue strong")) == ["Before the landslide"]
+    expect not tab.has_text(css(".timeline"), "asked as")
+    expect shown_estimate(tab) == ["Jan 1975 – Aug 1979"]
+  })
+}
+
+// ## However a reply is given, it's only saved under the name that the registrar was shown
 
 table Subject  | title: Str {
   event        | "the flood"
