@@ -3,7 +3,9 @@ import server/scenarios { TestClient }
 import ../share/case_details { CaseDetails, PersonName }
 import ./cases
 import ./helpers/accounts { registrar }
-import ./helpers/calendars { interview_and_submit, play_with_small_case, three_harvests }
+import ./helpers/calendars {
+  interview_and_submit, play_with_example_case, play_with_small_case, three_harvests,
+}
 import ./helpers/requests { answer, born_between, open_case }
 import ./main { play }
 
@@ -49,6 +51,19 @@ test "the list and its counts cover just the cases that their reader may see" wi
     bos_tab = bo.open_tab("/")
     expect bos_tab.texts(css(".row-link")) == ["Asha Roy", "Ravi Sen"]
     expect bos_tab.texts(css(".counts strong")) == ["2", "0", "0", "0"]
+  })
+}
+
+test "the list gives up to three runs of months, and sums up any more" with test_tabs {
+  play_with_example_case((_, ann, _) => {
+    for last_year in [2018, 2019] {
+      id = open_case(ann, from: 2016, to: last_year)
+      answer(ann, id, "the cold fogs", :during)
+      answer(ann, id, "the rice harvest", :during)
+    }
+
+    expect ann.open_tab("/").texts(css(".summary"))[..2]
+      == ["4 scattered months in Dec 2016 – Dec 2019", "Dec 2016 or Dec 2017 or Dec 2018"]
   })
 }
 

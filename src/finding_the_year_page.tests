@@ -1,12 +1,13 @@
 // When the seasons have given the month, and only a gap from an event can give the year.
 import test_tabs { BrowserTab, css }
-import server/scenarios { TestClient }
+import server/scenarios { TestClient, wait }
 import ../share/estimate { Reply }
 import ../share/landmarks { Landmark }
 import ../share/months { Month, MonthOfYear }
+import ../share/samples { event }
 import ./calendar
 import ./helpers/calendars { play_with_example_case, play_with_small_case }
-import ./helpers/requests { answer, look, open_case, withdraw }
+import ./helpers/requests { add_landmark, answer, look, open_case, withdraw }
 import ./helpers/screens { add_in_march, has_a_gap, nothing_else, question, shown_estimate }
 
 with scenarios, test_tabs
@@ -73,6 +74,34 @@ test "an event is suggested for a case with no answers, if the calendar has no o
     expect question(tab) == suggestion("the election")
     tab.visit("/cases/{open_case(ann, from: 2025, to: 2025)}")
     expect question(tab) == "The calendar has nothing for these years."
+  })
+}
+
+test "an event that lasted through the whole estimate is suggested, and then the next nearest" {
+  play_with_example_case((boss, ann, _) => {
+    add_landmark(boss, event("the long war", "2015-06", "2026-03"))
+    tab = ann.open_tab("/cases/{open_with_ten_decembers(ann)}")
+    expect question(tab) == suggestion("the long war")
+    tab.click(ask_it)
+    tab.click("During")
+    expect has_ten_decembers(tab) and question(tab) == suggestion("the school's move")
+  })
+}
+
+test "a suggestion follows the calendar until it's taken up, unlike a question" {
+  play_with_example_case((boss, ann, _) => {
+    tab = ann.open_tab("/cases/{open_with_ten_decembers(ann)}")
+    add_landmark(boss, event("the fair", "2015-09", "2015-09"))
+    wait(15s)
+    expect question(tab) == suggestion("the fair")
+    is_taken_up = each(true, false)
+    if is_taken_up { tab.click(ask_it) }
+    for (name, month) in [("the storm", "2018-06"), ("the eclipse", "2021-06")] {
+      add_landmark(boss, event(name, month, month))
+      wait(15s)
+      asked = if is_taken_up { "the fair" } else { "the storm" }
+      expect question(tab) == "Was the birth before, during or after {asked}?"
+    }
   })
 }
 

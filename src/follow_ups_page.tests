@@ -1,12 +1,12 @@
 // Follow-ups, as a registrar asks them and a supervisor is warned of them.
 import test_tabs { css }
 import server/scenarios { wait }
-import ../share/samples { event }
+import ../share/samples { event, years }
 import ./helpers/calendars {
   about_the_ferry, about_the_great_flood, great_flood, narrow_to_three_decembers,
   play_with_example_case, three_decembers,
 }
-import ./helpers/requests { add_landmark, change_first, changes_to, reword, withdraw }
+import ./helpers/requests { add_landmark, answer, change_first, changes_to, reword, withdraw }
 import ./helpers/screens { nothing_else, question, shown_estimate, warnings }
 
 with scenarios, test_tabs
@@ -78,5 +78,16 @@ test "a gap that's being typed is dropped if the reply that it's for is changed 
     wait(15s)
     expect question(tab) == "Was the birth before, during or after the bazaar fire?"
     expect not tab.is_visible("How many")
+  })
+}
+
+test "one gap in years can leave two years and nothing to ask, and the review warns of just that" {
+  play_with_example_case((boss, ann, id) => {
+    answer(ann, id, "the ferry disaster", :before, gap: years(0))
+    answer(ann, id, "the mango season", :during)
+    answer(ann, id, "the monsoon", :not_during)
+    tab = ann.open_tab("/cases/{id}")
+    expect shown_estimate(tab) == ["May 1981", "May 1982"] and question(tab) == nothing_else
+    expect warnings(boss, ann, id) == ["Just one answer has a gap, so no other gap checks it."]
   })
 }

@@ -9,8 +9,8 @@ import ./cases
 import ./helpers/accounts { id_of, other_supervisor, registrar }
 import ./helpers/calendars { great_flood, play_with_example_calendar, play_with_example_case }
 import ./helpers/requests {
-  answer, approve, as_seen, born_between, change_first, following_up, hand_over, look, open_case,
-  send_and_approve, send_back, submit, take_back,
+  add_event, answer, approve, as_seen, born_between, brother, certificate, change_first, changes_to,
+  dated, following_up, hand_over, look, open_case, send_and_approve, send_back, submit, take_back,
 }
 import ./helpers/screens { tick_gap_in_dialog }
 import ./people
@@ -134,6 +134,30 @@ test "the history shows whose case it was before a correction" {
     tab.click("Save")
     expect tab.texts(css(".history p"))[1..]
       == ["Corrected the name from “Mina Das” to “Rina Roy”; the informant from (blank) to “aunt”"]
+  })
+}
+
+test "saving what hasn't changed adds no line, and a correction with Withdraw adds two" {
+  play_with_example_case((boss, ann, id) => {
+    answer(ann, id, great_flood, :after)
+    add_event(ann, id, dated(brother, "1980-03"))
+    (earlier, tab) = (changes_to(ann, id), ann.open_tab("/cases/{id}"))
+    for button in ["Edit {brother}", "Change the answer about the great flood"] {
+      tab.click(button)
+      tab.click("Save")
+      expect tab.count(css("dialog")) == 0
+    }
+
+    hand_over(boss, id, to: "ann")
+    expect changes_to(ann, id) == earlier
+    tab.click("Edit {brother}")
+    tab.type("Year", "1981")
+    tab.click("Withdraw")
+    expect changes_to(ann, id)
+      == earlier + [
+        "Corrected the family event “her brother's birth”: the dates from Mar 1980 to Mar 1981",
+        "Withdrew the family event “her brother's birth”, Mar 1981, with the source “{certificate}”",
+      ]
   })
 }
 

@@ -5,7 +5,8 @@ import ../share/gaps
 import ../share/samples { event }
 import ./helpers/calendars { great_flood, play_with_example_case, play_with_small_case }
 import ./helpers/requests {
-  add_event, answer, answer_about_event, correct_to, correcting, dated, look, reword, submit,
+  add_event, answer, answer_about_event, correct_to, correcting, dated, look, reword,
+  send_and_approve, submit,
 }
 import ./helpers/screens { shown_estimate, tick_gap_in_dialog }
 
@@ -31,6 +32,25 @@ test "an answer shows the name that it was asked by, and an approval fixes that"
     desk = ann.open_tab("/cases/{id}")
     expect desk.is_visible("After the landslide") and desk.is_visible(as_asked)
     expect desk.is_visible("64 months fit equally well")
+  })
+}
+
+test "an approved case keeps its names, and only tells of dates that differ from today's" {
+  play_with_example_case((boss, ann, id) => {
+    answer(ann, id, great_flood, :after)
+    send_and_approve(boss, ann, id)
+    reword(boss, great_flood, to: "the landslide")
+    tab = ann.open_tab("/cases/{id}")
+    for year in [1979, 1980, 1979] {
+      correct_to(boss, event("the landslide", "{year}-08", "{year}-09"))
+      tab.reload()
+      expect tab.is_visible("After the great flood")
+      expect shown_estimate(tab) == ["Sep 1979 – Dec 1984"]
+      expect tab.is_visible("This estimate is fixed, even if the calendar is corrected.")
+        == (year == 1979)
+      expect tab.has_text(css(".seal"), "The calendar has since changed for the great flood.")
+        == (year == 1980)
+    }
   })
 }
 

@@ -2,11 +2,15 @@
 import test_tabs { css }
 import server/scenarios { becomes_true, wait }
 import ../share/estimate { Reply }
-import ../share/samples { event, season }
+import ../share/samples { event, season, years }
 import ./helpers/accounts { registrar }
-import ./helpers/calendars { interview_and_submit, play_with_small_case, three_harvests }
+import ./helpers/calendars {
+  great_flood, interview_and_submit, narrow_to_three_decembers, play_with_example_case,
+  play_with_small_case, three_harvests,
+}
 import ./helpers/requests {
-  add_landmark, answer, approve, correct_to, hand_over, look, open_case, submit, withdraw,
+  add_event, add_landmark, answer, approve, correct_to, dated, following_up, hand_over, look,
+  open_case, reword, submit, withdraw,
 }
 import ./helpers/screens { shown_estimate }
 
@@ -76,6 +80,32 @@ test "a supervisor is told what's weak about a case, and what isn't" {
     office = boss.open_tab("/cases/{id}")
     expect office.texts(css(".review li")) == expected
     expect office.count(css(".review .doubt")) == if answers.size == 3 { 1 } else { 3 }
+  })
+}
+
+test "a review has its three ticks first, and then each kind of warning in turn" {
+  play_with_example_case((boss, ann, id) => {
+    narrow_to_three_decembers(ann, id)
+    ann.send(following_up(ann, id, great_flood, :after, years(1)))
+    _ = open_case(ann)
+    add_event(ann, id, dated("the wedding", "1960-03"))
+    add_landmark(boss, event("the wedding", "1961-07", "1961-07"))
+    reword(boss, great_flood, to: "the landslide")
+    submit(ann, id)
+    office = boss.open_tab("/cases/{id}")
+    expect office.texts(css(".estimate h2")) == ["December 1980"]
+    lines = office.texts(css(".review > ul:first-of-type > li"))
+    expect office.texts(css(".review .doubt")) == lines[3..]
+      and lines == [
+        "The answers agree.",
+        "Nothing else in the calendar can narrow it.",
+        "It lies inside the range of years.",
+        "A follow-up is still to be asked: How old was the child when the ferry disaster began?",
+        "Just one answer has a gap, so no other gap checks it.",
+        "The question about the landslide was asked as “the great flood”.",
+        "“the wedding” is both a family event and in the calendar, so one memory could have two votes.",
+        "1 other case may be for the same person.",
+      ]
   })
 }
 
