@@ -4,6 +4,7 @@ import server/backend { User }
 import server/private_rows { Private }
 import ../share/case_details { Status }
 import ./case_file { Account, CaseFile }
+import ./naming { name_key }
 import ./roles
 import ./state { State }
 
@@ -89,7 +90,7 @@ pub fn visible_cases(db: State, user: User) -> List<Case> {
 pub spec fn is_visible_namesake(db: State, user: User, name: Str, id: Str) -> Bool {
   may_see(db, user, id)
     and db.file(id) is some(file)
-    and state.name_key(file.details.name) == state.name_key(name)
+    and name_key(file.details.name) == name_key(name)
 }
 
 // Those of the visible cases whose person has this name. It reads no case with another name.
@@ -107,10 +108,9 @@ pub fn visible_cases_named(db: State, user: User, name: Str) -> List<Case> {
     }
   }
 
-  ids = db.cases.all_with_key(it => it.name, state.name_key(name)).keys()
+  ids = db.cases.all_with_key(it => it.name, name_key(name)).keys()
   prove every id: Text {
-    ids.has(id)
-      == (db.file(id) is some(file) and state.name_key(file.details.name) == state.name_key(name))
+    ids.has(id) == (db.file(id) is some(file) and name_key(file.details.name) == name_key(name))
   }
 
   prove ids.strictly_sorted((a, b) => a < b)

@@ -11,7 +11,9 @@ import ../share/questions
 import ./access { Action, Case }
 import ./account
 import ./case_file { Account, Approval, CaseFile }
+import ./lookup
 import ./matches { Matches }
+import ./naming
 import ./state { State }
 
 // What a decision about a case rests on. The page draws from it and sends it back, so that nobody
@@ -71,7 +73,7 @@ pub fn findings(db: State, file: CaseFile) -> Findings {
   claim if file.stage is :approved(approval) {
     result.best_months == approval.months and result.clues == approval.clues
   } else {
-    result.clues == db.clues_for(file)
+    result.clues == lookup.clues_for(db, file)
       and result.best_months == estimate.best_months(file.range, result.clues)
   }
 
@@ -79,7 +81,7 @@ pub fn findings(db: State, file: CaseFile) -> Findings {
     return Findings { clues: approval.clues, best_months: approval.months }
   }
 
-  clues = db.clues_for(file)
+  clues = lookup.clues_for(db, file)
   Findings { best_months: estimate.best_months(file.range, clues), clues }
 }
 
@@ -100,7 +102,7 @@ pub fn basis(db: State, case: Case) -> Basis {
 pub fn CaseView.new(db: State, user: User, case: Case) -> CaseView {
   file = case.file
   shown = basis(db, case)
-  landmarks = db.landmarks_for(file)
+  landmarks = lookup.landmarks_for(db, file)
   next_question = questions.next(landmarks, shown.clues, shown.best_months)
   CaseView {
     number: file.number,
@@ -134,7 +136,7 @@ pub fn CaseView.new(db: State, user: User, case: Case) -> CaseView {
 
 fn shared_names(db: State, file: CaseFile) -> List<Text> {
   file.family_events
-    .filter(event => not event.is_withdrawn and db.calendar_uses(event.name))
+    .filter(event => not event.is_withdrawn and naming.calendar_uses(db, event.name))
     .map(event => Text(event.name))
 }
 
@@ -176,6 +178,6 @@ fn has_been_registrar(case: Case, id: Str) -> Bool {
 }
 
 fn has_been_corrected(db: State, file: CaseFile, used: Landmark) -> Bool {
-  today = db.landmark_for(file, used.id) else panic("a landmark is never deleted")
+  today = lookup.landmark_for(db, file, used.id) else panic("a landmark is never deleted")
   today.timing != used.timing or today.is_withdrawn != used.is_withdrawn
 }

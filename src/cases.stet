@@ -12,6 +12,7 @@ import ./access { Case }
 import ./account
 import ./case_file { CaseFile, Step }
 import ./case_view { Basis, CaseView }
+import ./lookup
 import ./matches { Matches }
 import ./roles
 import ./state { State }
@@ -32,7 +33,7 @@ export query get(user: User, db: State, id: Text) -> CaseView {
       and if file.stage is :approved(approval) {
         shown.clues == approval.clues and shown.best_months == approval.months
       } else {
-        shown.clues == db.clues_for(file)
+        shown.clues == lookup.clues_for(db, file)
           and shown.best_months == estimate.best_months(file.range, shown.clues)
       }
   }
@@ -40,7 +41,8 @@ export query get(user: User, db: State, id: Text) -> CaseView {
   // Its next question is the best of the whole calendar and its own family events, for those very
   // months.
   claim if succeeds and db.file(id) is some(file) {
-    result.next_question == questions.next(db.landmarks_for(file), shown.clues, shown.best_months)
+    result.next_question
+      == questions.next(lookup.landmarks_for(db, file), shown.clues, shown.best_months)
   }
 
   // It only has a follow-up, or an event to ask a gap from, once there's no such question.
@@ -48,7 +50,7 @@ export query get(user: User, db: State, id: Text) -> CaseView {
     if result.next_question is none {
       result.follow_up == follow_ups.next(shown.clues, shown.best_months)
         and result.gap_question
-          == gap_questions.next(db.landmarks_for(file), shown.clues, shown.best_months)
+          == gap_questions.next(lookup.landmarks_for(db, file), shown.clues, shown.best_months)
     } else {
       result.follow_up is none and result.gap_question is none
     }

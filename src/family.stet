@@ -6,13 +6,18 @@ import ./access { Case }
 import ./calendar
 import ./case_file { CaseFile }
 import ./cases { quoted }
+import ./lookup
+import ./naming { name_key }
 import ./state { State }
 
 export mutation add(user: User, edit db: State, edit tx: Tx, id: Text, details: FamilyDetails) {
   var case = access.case_to(:work_on, db, user, id)
   dates = calendar.span_of(details.dates, tx.now)
   event = FamilyEvent { id: tx.new_id(), name: details.name, dates, source: details.source }
-  if db.landmark_for(case.file, event.id) is not none { panic("a new id is already in use") }
+  if lookup.landmark_for(db, case.file, event.id) is not none {
+    panic("a new id is already in use")
+  }
+
   check_name(db, case.file, event)
   what = "Added {in_full(event)}"
   case.file.family_events.push(event)
@@ -67,7 +72,7 @@ fn corrected(
   now = FamilyEvent { ..was, name: details.name, dates, source: details.source }
 
   // If the calendar has since taken its name, its dates and source can still be corrected.
-  if state.name_key(now.name) != state.name_key(was.name) { check_name(db, file, now) }
+  if name_key(now.name) != name_key(was.name) { check_name(db, file, now) }
   now
 }
 
@@ -110,11 +115,11 @@ fn find(file: CaseFile, event_id: Str) -> (Int, FamilyEvent) {
 }
 
 fn check_name(db: State, file: CaseFile, event: FamilyEvent) {
-  if db.calendar_uses(event.name) {
+  if naming.calendar_uses(db, event.name) {
     fail calls.invalid("The calendar already has “{event.name}”.", field: "name")
   }
 
-  if state.has_namesake(file, event) {
+  if naming.has_namesake(file, event) {
     fail calls.invalid("This case already has “{event.name}”.", field: "name")
   }
 }

@@ -8,6 +8,7 @@ import ./access
 import ./account
 import ./case_file { Answer, CaseFile, Signature }
 import ./cases
+import ./lookup
 import ./state { State }
 
 pub data Response { reply: Reply, remark: Note = "", gap: Gap? = none }
@@ -116,7 +117,8 @@ export mutation remove(
 }
 
 fn find_landmark(db: State, file: CaseFile, id: Str) -> Landmark {
-  landmark = db.landmark_for(file, id) else fail calls.not_found("That isn't in the calendar.")
+  landmark =
+    lookup.landmark_for(db, file, id) else fail calls.not_found("That isn't in the calendar.")
   if landmark.id != id { panic("a landmark is saved under its own id") }
   landmark
 }

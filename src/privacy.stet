@@ -10,15 +10,16 @@ import ../share/family_events { FamilyDetails, FamilyEvent }
 import ../share/gaps { Gap }
 import ./access { Case }
 import ./case_file { CaseFile }
+import ./case_list
 import ./case_view { Basis, CaseView }
 import ./cases
 import ./family
 import ./interview { Asked, Response }
 import ./matches { Matches, is_match }
+import ./naming { name_key }
 import ./review { Reason }
 import ./roles
 import ./state { State }
-import ./case_list
 
 // Every mutation that names a case, with its arguments. Add one here for each new one.
 pub type Attempt =
@@ -134,7 +135,7 @@ pub fn cases_stand_alone(
 fn is_alike(db: State, user: User, case: Case, id: Str) -> Bool {
   row = db.cases.get(id) else return false
   file = access.unlock(user, row) else return false
-  state.name_key(file.details.name) == state.name_key(case.file.details.name)
+  name_key(file.details.name) == name_key(case.file.details.name)
     and file.range.overlaps(case.file.range)
 }
 

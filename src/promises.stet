@@ -15,6 +15,7 @@ import ./case_view { Basis }
 import ./cases
 import ./family
 import ./interview { Asked, Response }
+import ./lookup
 import ./review
 import ./roles
 import ./state { State }
@@ -55,7 +56,7 @@ pub fn recording(
     == (may_work_on(old db, user, id)
       and (old db).file(id) is some(was)
       and (every answer in was.answers { answer.landmark_id != asked.landmark_id })
-      and (old db).landmark_for(was, asked.landmark_id) is some(landmark)
+      and lookup.landmark_for(old db, was, asked.landmark_id) is some(landmark)
       and landmark.name == asked.name
       and not landmark.is_withdrawn
       and (response.reply is :dont_know or estimate.replies_to(landmark.timing).has(response.reply))
@@ -261,6 +262,6 @@ spec fn is_as_shown(db: State, file: CaseFile, shown: Basis) -> Bool {
     and shown.details == file.details
     and shown.range == file.range
     and shown.family_events == file.family_events
-    and shown.clues == db.clues_for(file)
+    and shown.clues == lookup.clues_for(db, file)
     and shown.best_months == estimate.best_months(file.range, shown.clues)
 }

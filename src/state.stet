@@ -6,11 +6,13 @@ import server/private_rows { Private }
 import server/saved_state
 import server/store
 import ../share/case_details { Status }
-import ../share/estimate { Clue }
+import ../share/estimate
 import ../share/family_events { FamilyEvent }
 import ../share/landmarks { Landmark }
 import ../share/months
 import ./case_file { Account, Answer, CaseFile, Signature }
+import ./lookup
+import ./naming { name_key }
 import ./roles { Role }
 
 // A form shows the message that follows each `where`.
@@ -54,63 +56,6 @@ pub CaseIndexes is store.Indexes<Text, Private<CaseFile>> {
   fn add_keys(edit self, _id: Text, row: Private<CaseFile>) {
     @name.add(name_key(row.read_for_index(@name).details.name))
   }
-}
-
-// Two names are the same if their keys are.
-pub fn name_key(name: Str) -> Text { unicode.name_key(ink_of(name)) }
-
-// Text that's pasted often brings spaces of other kinds, and characters that can't be seen.
-fn ink_of(name: Str) -> Text {
-  unicode.split_where(name, char => char.is_space() or unicode.is_default_ignorable(char)).join("")
-}
-
-pub fn State.calendar_uses(self, name: Str) -> Bool {
-  @calendar.find(it => it.name, name_key(name)) is not none
-}
-
-// Whether another of the case's family events is in use under this one's name.
-pub fn has_namesake(file: CaseFile, event: FamilyEvent) -> Bool {
-  wanted = name_key(event.name)
-  file.family_events.any(
-    other => other.id != event.id and not other.is_withdrawn and name_key(other.name) == wanted
-  )
-}
-
-// All that a case can ask about: the calendar, and its own family events.
-pub fn State.landmarks_for(self, file: CaseFile) -> List<Landmark> {
-  @calendar.all().values() + file.family_events.map(event => event.landmark())
-}
-
-pub fn State.landmark_for(self, file: CaseFile, id: Str) -> Landmark? {
-  if family_events.with_id(file.family_events, id) is some(event) { return event.landmark() }
-  @calendar.get(id)
-}
-
-// A case's answers, with the dates that their events have today.
-pub fn State.clues_for(self, file: CaseFile) -> List<Clue> {
-  claim result.size == file.answers.size and every i, answer in file.answers {
-    result[i].reply == answer.reply
-      and result[i].remark == answer.remark
-      and result[i].gap == answer.gap
-      and result[i].is_gap_unknown == answer.is_gap_unknown
-      and @landmark_for(file, answer.landmark_id) == result[i].landmark
-  }
-
-  // An answer is shown under the name that it was asked by, or else with a note of that name.
-  claim every i, answer in file.answers {
-    if answer.asked_as is some(asked) and asked != result[i].landmark.name {
-      result[i].asked_as == asked
-    } else {
-      result[i].asked_as is none
-    }
-  }
-
-  file.answers.map(answer => {
-    landmark = @landmark_for(file, answer.landmark_id) else panic("a landmark is never deleted")
-    asked_as = answer.earlier_name(landmark)
-    Answer { reply, remark, gap, is_gap_unknown, .. } = answer
-    Clue { landmark, reply, remark, asked_as, gap, is_gap_unknown }
-  })
 }
 
 pub const database = saved_state.Database<State>.new()
@@ -172,7 +117,7 @@ pub State is saved_state.Stored {
     approval_is_sound = cases.all_changes(before.cases, (_, _, new_row) => {
       file = inside(new_row else return true)
       :approved(approval) = file.stage else return true
-      approval.clues == after.clues_for(file)
+      approval.clues == lookup.clues_for(after, file)
         and approval.months == estimate.best_months(file.range, approval.clues)
     })
 
@@ -341,7 +286,7 @@ pub State is saved_state.Stored {
       if replaced is some(was) and was.reply == answer.reply {
         answer.asked_as == was.asked_as
       } else {
-        answer.asked_as == after.landmark_for(file, answer.landmark_id)?.name
+        answer.asked_as == lookup.landmark_for(after, file, answer.landmark_id)?.name
       }
     })
 
@@ -377,7 +322,7 @@ pub State is saved_state.Stored {
       file.family_events.all(event => {
         event.is_withdrawn
           or (old_row is some(was) and had_its_name(inside(was), event))
-          or not (after.calendar_uses(event.name) or has_namesake(file, event))
+          or not (naming.calendar_uses(after, event.name) or naming.has_namesake(file, event))
       })
     })
 

@@ -1,7 +1,8 @@
 // These tests break each rule and invariant on purpose. The mutations never do, so nothing else
 // would notice if a rule were weakened or removed. The same works for a rule that you add.
+import unicode
 import ../share/case_details { CaseDetails }
-import ../share/estimate { Reply }
+import ../share/estimate { Clue, Reply }
 import ../share/landmarks { LandmarkName }
 import ../share/samples { event, season, span, years }
 import ./case_file { Answer, Approval, Stage, Step }
