@@ -5,7 +5,7 @@ import ../share/case_details { CaseDetails }
 import ../share/estimate { Clue, Reply }
 import ../share/landmarks { LandmarkName }
 import ../share/samples { event, season, span, years }
-import ./case_file { Answer, Approval, Stage, Step }
+import ./case_file { Stage, Step }
 
 const today = Moment.epoch() + 24h * 365 * 57
 const harvest = season("harvest", 10, 0)
