@@ -1,18 +1,21 @@
 // Signing in, and a user's own account.
 import calls { Edit }
 import server/backend { Password, Session, Staff, Tx, User }
-import ./case_file { Account }
+import ./case_file { Account, Signature }
 import ./roles
-import ./state { database, State }
+import ./state { State, database }
 
 pub type UserName = state.UserName
 
 pub fn name_of(db: State, user_id: Str) -> Text { db.names.get(user_id) else "" }
 
-// The account that's making this change.
-pub fn acting(tx: Tx) -> Account {
+// Whoever is making this change.
+pub fn signature(db: State, tx: Tx) -> Signature {
   member = tx.members.get(tx.user_id) else panic("whoever is signed in has an account")
-  Account { id: tx.user_id, email: member.name }
+  Signature {
+    name: name_of(db, tx.user_id),
+    account: Account { id: tx.user_id, email: member.name },
+  }
 }
 
 export query my_name(user: User, db: State) -> Text { name_of(db, user.id) }

@@ -10,7 +10,9 @@ import ../share/months { Month, Span }
 // supervisor can take any. Records from before accounts were kept have none.
 pub data Account { id: Text, email: Text }
 
-// Who did something, by the name that they had then.
+// Who did something, by the name that they had then. An Answer, an Approval and a Step each save
+// one as two loose fields, as earlier releases did. So build those with their `new`, which takes a
+// Signature, and read it back with `signed_by`.
 pub data Signature { name: Text, account: Account? }
 
 // Two records with no account can only be told apart by their names.
@@ -39,9 +41,33 @@ pub data Answer {
   amended_by: List<Signature> = [],
 }
 
-pub fn Answer.signatures(self) -> List<Signature> {
-  [Signature { name: @interviewer, account: @account }] + @amended_by
+pub fn Answer.new(
+  take signature: Signature,
+  landmark: Landmark,
+  reply: Reply,
+  remark: Note,
+  gap: Gap?,
+) -> Answer {
+  Signature { name, account } = take signature
+  Answer {
+    landmark_id: landmark.id,
+    reply,
+    remark,
+    interviewer: name,
+    account,
+    asked_as: landmark.name,
+    gap,
+  }
 }
+
+// Whoever took its reply.
+pub fn Answer.signed_by(self) -> Signature {
+  claim result.name == @interviewer and result.account == @account
+
+  Signature { name: @interviewer, account: @account }
+}
+
+pub fn Answer.signatures(self) -> List<Signature> { [@signed_by()] + @amended_by }
 
 // The name that it was asked by, if the landmark now has another.
 pub fn Answer.earlier_name(self, landmark: Landmark) -> LandmarkName? {
@@ -59,10 +85,38 @@ pub data Approval {
   interviewers: List<Signature>? = none,
 }
 
+pub fn Approval.new(
+  take signature: Signature,
+  at: Moment,
+  take clues: List<Clue>,
+  take months: List<Month>,
+  take interviewers: List<Signature>,
+) -> Approval {
+  Signature { name, account } = take signature
+  Approval { supervisor: name, at, clues, months, account, interviewers }
+}
+
+pub fn Approval.signed_by(self) -> Signature {
+  claim result.name == @supervisor and result.account == @account
+
+  Signature { name: @supervisor, account: @account }
+}
+
 pub type Stage = interviewing | sent_back(reason: Text) | waiting | approved(Approval)
 
-// A line of a case's history. People are named as they were at the time.
+// A line of a case's history.
 pub data Step { at: Moment, who: Text, what: Text, account: Account? = none }
+
+pub fn Step.new(take signature: Signature, at: Moment, what: Str) -> Step {
+  Signature { name, account } = take signature
+  Step { at, who: name, what, account }
+}
+
+pub fn Step.signed_by(self) -> Signature {
+  claim result.name == @who and result.account == @account
+
+  Signature { name: @who, account: @account }
+}
 
 pub data CaseFile {
   number: Int,

@@ -10,7 +10,7 @@ import ../share/months { Month, Span }
 import ../share/questions
 import ./access { Action, Case }
 import ./account
-import ./case_file { Account, Approval, CaseFile }
+import ./case_file { Approval, CaseFile, Signature }
 import ./lookup
 import ./matches { Matches }
 import ./naming
@@ -29,10 +29,11 @@ pub data Basis {
   best_months: List<Month>,
 }
 
-// Who did something, by the name that they had then. Only a supervisor is sent the `email`.
+// A Signature as the page is shown it. Only a supervisor is sent the `email`.
 pub data Author { name: Text, email: Text? }
 
-fn author(reader: User, name: Str, made_by: Account?) -> Author {
+fn author(reader: User, take signature: Signature) -> Author {
+  Signature { name, account: made_by } = take signature
   Author { name, email: access.visible_email(reader, made_by) }
 }
 
@@ -127,7 +128,7 @@ pub fn CaseView.new(db: State, user: User, case: Case) -> CaseView {
     basis: shown,
     history: file.history.map(step => HistoryLine {
       at: step.at,
-      who: author(user, step.who, step.account),
+      who: author(user, step.signed_by()),
       what: step.what,
     }),
     allowed: access.allowed(user, case),
@@ -143,9 +144,10 @@ fn shared_names(db: State, file: CaseFile) -> List<Text> {
 fn seal(db: State, user: User, case: Case) -> Seal? {
   :approved(approval) = case.file.stage else return none
   corrected = approval.clues.filter(clue => has_been_corrected(db, case.file, clue.landmark))
+  signature = approval.signed_by()
   Seal {
-    supervisor: author(user, approval.supervisor, approval.account),
-    is_own_work: approval.account is some(approver) and has_been_registrar(case, approver.id),
+    is_own_work: signature.account is some(approver) and has_been_registrar(case, approver.id),
+    supervisor: author(user, signature),
     at: approval.at,
     interviewers: interviewers(user, case.file, approval),
     corrected_since: corrected.map(clue => Text(clue.landmark.name)),
@@ -155,18 +157,15 @@ fn seal(db: State, user: User, case: Case) -> Seal? {
 fn interviewers(reader: User, file: CaseFile, approval: Approval) -> List<Author> {
   // An earlier approval goes on reading as it did, with those who look alike named once.
   claim if approval.interviewers is none {
-    (every answer in file.answers {
-      result.has(author(reader, answer.interviewer, answer.account))
-    }) and every i, shown in result { not result[..i].has(shown) }
+    (every answer in file.answers { result.has(author(reader, answer.signed_by())) })
+      and every i, shown in result { not result[..i].has(shown) }
   }
 
-  if approval.interviewers is some(listed) {
-    return listed.map(it => author(reader, it.name, it.account))
-  }
+  if approval.interviewers is some(listed) { return listed.map(it => author(reader, it)) }
 
   var shown = List<Author>()
   for answer in file.answers {
-    interviewer = author(reader, answer.interviewer, answer.account)
+    interviewer = author(reader, answer.signed_by())
     if not shown.has(interviewer) { shown.push(interviewer) }
   }
 

@@ -186,6 +186,4 @@ pub fn save_step(edit db: State, tx: Tx, take case: Case, what: Str) {
   save(edit db, case)
 }
 
-pub fn step(db: State, tx: Tx, what: Str) -> Step {
-  Step { at: tx.now, who: account.name_of(db, tx.user_id), what, account: account.acting(tx) }
-}
+pub fn step(db: State, tx: Tx, what: Str) -> Step { Step(account.signature(db, tx), tx.now, what) }

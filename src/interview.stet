@@ -30,7 +30,9 @@ export mutation record(
     fail calls.invalid("That question already has an answer. You can change it on the timeline.")
   }
 
-  case.file.answers.push(answer_to(db, tx, landmark, response))
+  check_suits(landmark, response)
+  Response { reply, remark, gap } = response
+  case.file.answers.push(Answer(account.signature(db, tx), landmark, reply, remark, gap))
   cases.save(edit db, case)
 }
 
@@ -60,7 +62,7 @@ export mutation change(
 
   was = case.file.answers[position]
   what = change_in_words(was, landmark, response)
-  case.file.answers[position] = in_place_of(was, db, tx, landmark, response)
+  case.file.answers[position] = in_place_of(was, account.signature(db, tx), landmark, response)
   cases.save_step(edit db, tx, case, what)
   response
 }
@@ -94,7 +96,7 @@ export mutation follow_up(
     change_in_words(was, landmark, response)
   }
 
-  now = in_place_of(was, db, tx, landmark, response)
+  now = in_place_of(was, account.signature(db, tx), landmark, response)
   case.file.answers[position] = Answer { ..now, is_gap_unknown: gap is none }
   cases.save_step(edit db, tx, case, what)
 }
@@ -136,31 +138,26 @@ fn still_asked(db: State, file: CaseFile, asked: Asked) -> Landmark {
 
 // Only a new reply is a new answer to the question as it's now worded, with a follow-up to come.
 // Otherwise it's still the answer of whoever took it.
-fn in_place_of(was: Answer, db: State, tx: Tx, landmark: Landmark, response: Response) -> Answer {
-  answer = answer_to(db, tx, landmark, response)
-  if answer.reply != was.reply { return answer }
-  signature = Signature { name: answer.interviewer, account: answer.account }
-  Answer { ..was, remark: answer.remark, gap: answer.gap, amended_by: was.amended_by + [signature] }
+fn in_place_of(
+  was: Answer,
+  signature: Signature,
+  landmark: Landmark,
+  response: Response,
+) -> Answer {
+  check_suits(landmark, response)
+  Response { reply, remark, gap } = response
+  if reply != was.reply { return Answer(signature, landmark, reply, remark, gap) }
+  Answer { ..was, remark, gap, amended_by: was.amended_by + [signature] }
 }
 
-fn answer_to(db: State, tx: Tx, landmark: Landmark, response: Response) -> Answer {
-  Response { reply, remark, gap } = response
+fn check_suits(landmark: Landmark, response: Response) {
+  Response { reply, gap, .. } = response
   if reply != :dont_know and not estimate.replies_to(landmark.timing).has(reply) {
     fail calls.invalid("“{reply.label}” isn't an answer to that question.")
   }
 
   if gap is not none and not reply.takes_gap() {
     fail calls.invalid("Only “Before” or “After” can have a gap.")
-  }
-
-  Answer {
-    landmark_id: landmark.id,
-    reply,
-    remark,
-    interviewer: account.name_of(db, tx.user_id),
-    account: account.acting(tx),
-    asked_as: landmark.name,
-    gap,
   }
 }
 

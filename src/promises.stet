@@ -246,12 +246,13 @@ spec fn is_as_entered(event: FamilyEvent, details: FamilyDetails) -> Bool {
 }
 
 spec fn as_given(db: State, tx: Tx, asked: Asked, response: Response) -> Answer {
+  signature = account.signature(db, tx)
   Answer {
     landmark_id: asked.landmark_id,
     reply: response.reply,
     remark: response.remark,
-    interviewer: account.name_of(db, tx.user_id),
-    account: account.acting(tx),
+    interviewer: signature.name,
+    account: signature.account,
     asked_as: LandmarkName.of(asked.name),
     gap: response.gap,
   }

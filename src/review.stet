@@ -50,16 +50,8 @@ export mutation send_back(
 export mutation approve(user: User, edit db: State, edit tx: Tx, seen: Seen<Basis>) {
   var case = case_as_seen(:decide, db, user, seen)
   Findings { clues, best_months } = case_view.findings(db, case.file)
-  supervisor = account.name_of(db, user.id)
-  case.file.stage = :approved(Approval {
-    supervisor,
-    at: tx.now,
-    clues,
-    months: best_months,
-    account: account.acting(tx),
-    interviewers: case.file.interviewers(),
-  })
-
+  (signature, interviewers) = (account.signature(db, tx), case.file.interviewers())
+  case.file.stage = :approved(Approval(signature, tx.now, clues, best_months, interviewers))
   save_step(edit db, tx, case, "Approved the estimate")
 }
 

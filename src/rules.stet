@@ -195,14 +195,12 @@ fn check_record(before: State, after: State, edit tx: Tx, author: Signature) {
       file = inside(new_row else return true)
       old_lines = if old_row is some(was) { inside(was).history.size } else { 0 }
       if file.stage is :approved(approval)
-          and (approval.supervisor != author.name
-            or approval.account != author.account
-            or approval.at != tx.now) {
+          and (approval.signed_by() != author or approval.at != tx.now) {
         return false
       }
 
       file.history[min(old_lines, file.history.size)..].all(
-        step => step.who == author.name and step.account == author.account and step.at == tx.now
+        step => step.signed_by() == author and step.at == tx.now
       )
     }),
   )
@@ -236,8 +234,8 @@ fn check_answers(before: State, after: State, edit tx: Tx, author: Signature) {
   var kept = tx.keeps_rule(
     "an answer says who took its reply",
     all_new_answers(before, after, (_, answer, change) => match change {
-      :new_reply => answer.interviewer == author.name and answer.account == author.account
-      :amends(was) => answer.interviewer == was.interviewer and answer.account == was.account
+      :new_reply => answer.signed_by() == author
+      :amends(was) => answer.signed_by() == was.signed_by()
     }),
   )
   proved require kept
