@@ -12,6 +12,7 @@ import ./access { Case }
 import ./account
 import ./case_file { CaseFile, Step }
 import ./case_view { Basis, CaseView }
+import ./history
 import ./lookup
 import ./matches { Matches }
 import ./roles
@@ -127,36 +128,12 @@ export mutation correct(
   if details == case.file.details { return details }
 
   range = range_of(details, case.file.opened_at)
-  what = "Corrected {corrections(case.file.details, details)}"
+  what = history.corrected_details(case.file.details, details)
   case.file.details = details
   case.file.range = range
   save_step(edit db, tx, case, what)
   details
 }
-
-fn corrections(was: CaseDetails, now: CaseDetails) -> Text {
-  differences([
-    ("name", quoted(was.name), quoted(now.name)),
-    ("birthplace", quoted(was.birthplace), quoted(now.birthplace)),
-    ("informant", quoted(was.informant), quoted(now.informant)),
-    ("years", years(was), years(now)),
-  ])
-}
-
-// Gives the old and the new value of each detail that has changed.
-pub fn differences(details: [(Str, Text, Text)]) -> Text {
-  details
-    .filter_map(((detail, before, after)) => {
-      if before == after { none } else { some("the {detail} from {before} to {after}") }
-    })
-    .join("; ")
-}
-
-pub fn quoted(value: Str) -> Text {
-  if value.is_empty() { "(blank)" } else { "“{value}”" }
-}
-
-fn years(details: CaseDetails) -> Text { "{details.earliest_year}–{details.latest_year}" }
 
 // allow(mass-assignment): what was seen is only compared.
 export mutation delete(user: User, edit db: State, seen: Seen<Basis>) {

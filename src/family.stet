@@ -5,7 +5,8 @@ import ../share/family_events { FamilyDetails, FamilyEvent }
 import ./access { Case }
 import ./calendar
 import ./case_file { CaseFile }
-import ./cases { quoted }
+import ./cases
+import ./history
 import ./lookup
 import ./naming { name_key }
 import ./state { State }
@@ -19,7 +20,7 @@ export mutation add(user: User, edit db: State, edit tx: Tx, id: Text, details: 
   }
 
   check_name(db, case.file, event)
-  what = "Added {in_full(event)}"
+  what = history.added_event(event)
   case.file.family_events.push(event)
   cases.save_step(edit db, tx, case, what)
 }
@@ -89,19 +90,12 @@ fn save(
   if now == was and is_withdrawn == was.is_withdrawn { return }
 
   if now != was {
-    changes = cases.differences([
-      ("name", quoted(was.name), quoted(now.name)),
-      ("dates", was.dates.label(), now.dates.label()),
-      ("source", quoted(was.source), quoted(now.source)),
-    ])
-
-    what = "Corrected the family event {quoted(was.name)}: {changes}"
-    case.file.history.push(cases.step(db, tx, what))
+    case.file.history.push(cases.step(db, tx, history.corrected_event(was, now)))
   }
 
   if is_withdrawn != was.is_withdrawn {
-    verb = if is_withdrawn { "Withdrew" } else { "Restored" }
-    case.file.history.push(cases.step(db, tx, "{verb} {in_full(now)}"))
+    what = history.withdrew_or_restored(FamilyEvent { ..now, is_withdrawn })
+    case.file.history.push(cases.step(db, tx, what))
   }
 
   case.file.family_events[position] = FamilyEvent { ..now, is_withdrawn }
@@ -122,8 +116,4 @@ fn check_name(db: State, file: CaseFile, event: FamilyEvent) {
   if naming.has_namesake(file, event) {
     fail calls.invalid("This case already has “{event.name}”.", field: "name")
   }
-}
-
-fn in_full(event: FamilyEvent) -> Text {
-  "the family event {quoted(event.name)}, {event.dates.label()}, with the source {quoted(event.source)}"
 }

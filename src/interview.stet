@@ -8,6 +8,7 @@ import ./access
 import ./account
 import ./case_file { Answer, CaseFile, Signature }
 import ./cases
+import ./history
 import ./lookup
 import ./state { State }
 
@@ -61,8 +62,9 @@ export mutation change(
   }
 
   was = case.file.answers[position]
-  what = change_in_words(was, landmark, response)
-  case.file.answers[position] = in_place_of(was, account.signature(db, tx), landmark, response)
+  now = in_place_of(was, account.signature(db, tx), landmark, response)
+  what = history.changed_answer(landmark, was, now)
+  case.file.answers[position] = now
   cases.save_step(edit db, tx, case, what)
   response
 }
@@ -89,14 +91,13 @@ export mutation follow_up(
     fail calls.invalid("That follow-up already has an answer. You can change it on the timeline.")
   }
 
-  response = Response { ..earlier, gap }
+  now = in_place_of(was, account.signature(db, tx), landmark, Response { ..earlier, gap })
   what = if gap is none {
-    "Recorded “Don't know” for how long {reply.name} {subject(was, landmark)}"
+    history.unknown_gap(landmark, was)
   } else {
-    change_in_words(was, landmark, response)
+    history.changed_answer(landmark, was, now)
   }
 
-  now = in_place_of(was, account.signature(db, tx), landmark, response)
   case.file.answers[position] = Answer { ..now, is_gap_unknown: gap is none }
   cases.save_step(edit db, tx, case, what)
 }
@@ -112,9 +113,8 @@ export mutation remove(
   var case = access.case_to(:work_on, db, user, id)
   (position, earlier) = find_response(case.file, landmark_id)
   seen.check_unchanged(earlier)
-  about = subject(case.file.answers[position], find_landmark(db, case.file, landmark_id))
-  what = "Removed the answer {quoted(earlier)} about {about}"
-  _ = case.file.answers.remove(position)
+  landmark = find_landmark(db, case.file, landmark_id)
+  what = history.removed_answer(landmark, case.file.answers.remove(position))
   cases.save_step(edit db, tx, case, what)
 }
 
@@ -164,23 +164,6 @@ fn check_suits(landmark: Landmark, response: Response) {
 fn find_response(file: CaseFile, landmark_id: Str) -> (Int, Response) {
   position = file.answers.find_where(answer => answer.landmark_id == landmark_id)
     else fail calls.invalid("That answer has been removed.")
-  (position, response_in(file.answers[position]))
-}
-
-fn response_in(answer: Answer) -> Response {
-  Response { reply: answer.reply, remark: answer.remark, gap: answer.gap }
-}
-
-fn change_in_words(was: Answer, landmark: Landmark, now: Response) -> Text {
-  "Changed the answer about {subject(was, landmark)} from {quoted(response_in(was))} to {quoted(now)}"
-}
-
-fn subject(answer: Answer, landmark: Landmark) -> Text {
-  asked_as = answer.earlier_name(landmark) else return landmark.name
-  "{landmark.name} (asked as “{asked_as}”)"
-}
-
-fn quoted(response: Response) -> Text {
-  aside = if response.remark.is_blank() { "" } else { " ({response.remark})" }
-  "“{response.reply.label}{gaps.suffix(response.gap)}”{aside}"
+  Answer { reply, remark, gap, .. } = file.answers[position]
+  (position, Response { reply, remark, gap })
 }
