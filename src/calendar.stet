@@ -12,7 +12,9 @@ export mutation add(_: Staff, edit db: State, edit tx: Tx, details: Details) {
   timing = timing_of(details, tx.now)
   id = tx.new_id()
   if db.calendar.has(id) { panic("a new id is already in use") }
-  save(edit db, Landmark { id, name: details.name, cue: details.cue, timing })
+  landmark = Landmark { id, name: details.name, cue: details.cue, timing }
+  check_name(db, landmark)
+  db.calendar.put(id, landmark)
 }
 
 export mutation correct(
@@ -22,33 +24,39 @@ export mutation correct(
   id: Text,
   change: Edit<Details>,
 ) -> Details {
-  saved = find(db, id)
-  details = change.over(Details.of_landmark(saved))
-  timing = timing_of(details, tx.now)
-  if (timing is :event(_)) != (saved.timing is :event(_)) {
-    fail calls.invalid("An event can't become a season, or a season an event. Add a new one.")
-  }
-
-  corrected = Landmark { ..saved, name: details.name, cue: details.cue, timing }
-  save(edit db, corrected)
-  Details.of_landmark(corrected)
+  now = corrected(db, find(db, id), change, tx.now)
+  db.calendar.put(now.id, now)
+  Details.of_landmark(now)
 }
 
 // A landmark is never deleted, since answers refer to it. Whatever has been typed in its dialog is
 // saved first, and if either part is refused, so are both.
 export mutation set_withdrawn(
-  staff: Staff,
+  _: Staff,
   edit db: State,
   edit tx: Tx,
   seen: Seen<Listing>,
   is_withdrawn: Bool,
   change: Edit<Details>,
 ) -> Details {
-  id = seen.value.id
-  seen.check_unchanged(Listing.of_landmark(find(db, id)))
-  details = correct(staff, edit db, edit tx, id, change)
-  save(edit db, Landmark { ..find(db, id), is_withdrawn })
-  details
+  was = find(db, seen.value.id)
+  seen.check_unchanged(Listing.of_landmark(was))
+  now = Landmark { ..corrected(db, was, change, tx.now), is_withdrawn }
+  if was.is_withdrawn and not is_withdrawn { check_name(db, now) }
+  db.calendar.put(now.id, now)
+  Details.of_landmark(now)
+}
+
+fn corrected(db: State, was: Landmark, change: Edit<Details>, at: Moment) -> Landmark {
+  details = change.over(Details.of_landmark(was))
+  timing = timing_of(details, at)
+  if (timing is :event(_)) != (was.timing is :event(_)) {
+    fail calls.invalid("An event can't become a season, or a season an event. Add a new one.")
+  }
+
+  now = Landmark { ..was, name: details.name, cue: details.cue, timing }
+  check_name(db, now)
+  now
 }
 
 fn find(db: State, id: Str) -> Landmark {
@@ -57,12 +65,11 @@ fn find(db: State, id: Str) -> Landmark {
   landmark
 }
 
-fn save(edit db: State, landmark: Landmark) {
+// One that's withdrawn may have any name.
+fn check_name(db: State, landmark: Landmark) {
   if db.calendar.has_conflict(landmark.id, landmark) {
     fail calls.invalid("The calendar already has “{landmark.name}”.", field: "name")
   }
-
-  db.calendar.put(landmark.id, landmark)
 }
 
 fn timing_of(details: Details, now: Moment) -> Timing {

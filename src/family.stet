@@ -36,7 +36,7 @@ export mutation correct(
   case = access.case_to(:work_on, db, user, id)
   (position, was) = find(case.file, event_id)
   now = corrected(db, case.file, was, change, tx.now)
-  save(edit db, tx, case, position, now, was.is_withdrawn)
+  save(edit db, tx, case, position, now)
   now.details()
 }
 
@@ -55,9 +55,9 @@ export mutation set_withdrawn(
   case = access.case_to(:work_on, db, user, id)
   (position, was) = find(case.file, seen.value.id)
   seen.check_unchanged(was)
-  now = corrected(db, case.file, was, change, tx.now)
+  now = FamilyEvent { ..corrected(db, case.file, was, change, tx.now), is_withdrawn }
   if was.is_withdrawn and not is_withdrawn { check_name(db, case.file, now) }
-  save(edit db, tx, case, position, now, is_withdrawn)
+  save(edit db, tx, case, position, now)
   now.details()
 }
 
@@ -78,27 +78,20 @@ fn corrected(
 }
 
 // The history gets a line for any correction, and another if the event is withdrawn or restored.
-fn save(
-  edit db: State,
-  tx: Tx,
-  take case: Case,
-  position: Int,
-  now: FamilyEvent,
-  is_withdrawn: Bool,
-) {
+// Both go in one save, since the rules on saved data aren't proved for a route that saves twice.
+fn save(edit db: State, tx: Tx, take case: Case, position: Int, now: FamilyEvent) {
   was = case.file.family_events[position]
-  if now == was and is_withdrawn == was.is_withdrawn { return }
+  if now == was { return }
 
-  if now != was {
+  if now.details() != was.details() {
     case.file.history.push(cases.step(db, tx, history.corrected_event(was, now)))
   }
 
-  if is_withdrawn != was.is_withdrawn {
-    what = history.withdrew_or_restored(FamilyEvent { ..now, is_withdrawn })
-    case.file.history.push(cases.step(db, tx, what))
+  if now.is_withdrawn != was.is_withdrawn {
+    case.file.history.push(cases.step(db, tx, history.withdrew_or_restored(now)))
   }
 
-  case.file.family_events[position] = FamilyEvent { ..now, is_withdrawn }
+  case.file.family_events[position] = now
   cases.save(edit db, case)
 }
 
