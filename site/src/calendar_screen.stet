@@ -8,7 +8,8 @@ import ../../share/months
 import ../../src/account
 import ../../src/calendar
 import ../../src/example_calendar
-import ./landmark_forms { CorrectionDialog, EditButton, NewLandmarkDialog }
+import ./correction_buttons { EditButton }
+import ./landmark_forms { CorrectLandmarkDialog, NewLandmarkDialog }
 import ./layout { Shell }
 import ./year_coverage { YearCoverage }
 
@@ -39,7 +40,7 @@ view CalendarScreen() at "/calendar" in Shell {
   }
   if @is_adding { <NewLandmarkDialog on.close={@is_adding = false}/> }
   if @landmarks.first_where(it => it.id == @correcting_id) is some(landmark) {
-    <CorrectionDialog key={landmark.id} landmark={landmark} on.close={@correcting_id = ""}/>
+    <CorrectLandmarkDialog key={landmark.id} landmark={landmark} on.close={@correcting_id = ""}/>
   }
 }
 

@@ -1,12 +1,12 @@
 // A case's family events, and the dialogs in which its registrar adds, corrects or withdraws one.
-import calls { Seen }
 import editing { Draft }
 import icons { Icon }
 import widgets/dialog
 import ../../share/family_events { FamilyDetails, FamilyEvent }
 import ../../src/case_view { CaseView }
 import ../../src/family
-import ./landmark_forms { EditButton, EventFields, NameField }
+import ./correction_buttons { CorrectionButtons, EditButton, deciding_once_on }
+import ./landmark_forms { EventFields, NameField }
 import ./layout { Field }
 
 pub view FamilySection(case: CaseView) {
@@ -52,7 +52,7 @@ pub view FamilyList(case: CaseView) {
     }
   </ul>
   if family_events.with_id(case.basis.family_events, @correcting_id) is some(saved) {
-    <CorrectionDialog
+    <CorrectEventDialog
       key={saved.id}
       case_id={case.basis.id}
       saved={saved}
@@ -84,12 +84,9 @@ view NewEventDialog(case_id: Text, on.close) {
   </dialog.Dialog>
 }
 
-view CorrectionDialog(case_id: Text, saved: FamilyEvent, on.close) {
+view CorrectEventDialog(case_id: Text, saved: FamilyEvent, on.close) {
   var draft = Draft.of(saved.details())
-  live decision = calls.deciding_on(saved)
-
-  // allow(unchecked-edit): once there's typing, the form itself stops a press after a change.
-  live seen = if @draft.value() == saved.details() { @decision.seen } else { Seen.of(saved) }
+  live decision = deciding_once_on(saved, has_typing: @draft.value() != saved.details())
 
   <dialog.Dialog aria-label="Correct a family event" on.close={on.close()}>
     <h2>"Correct a family event"</h2>
@@ -105,20 +102,14 @@ view CorrectionDialog(case_id: Text, saved: FamilyEvent, on.close) {
       <p class="muted">
         "An answer about it follows the new dates, or stops counting if you withdraw it. The change goes in the case's history."
       </p>
-      <footer>
-        <button
-          type="button"
-          class="ghost"
-          on.click={
-            await Server.family.set_withdrawn(case_id, @seen, not saved.is_withdrawn, form)
-            on.close()
-          }
-        >
-          if saved.is_withdrawn { "Restore" } else { "Withdraw" }
-        </button>
-        <button type="button" class="end" on.click={on.close()}>"Cancel"</button>
-        <button class="primary">"Save"</button>
-      </footer>
+      <CorrectionButtons
+        is_withdrawn={saved.is_withdrawn}
+        on.click={
+          await Server.family.set_withdrawn(case_id, @decision.seen, not saved.is_withdrawn, form)
+          on.close()
+        }
+        on.cancel={on.close()}
+      />
     </form>
   </dialog.Dialog>
 }

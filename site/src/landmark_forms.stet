@@ -1,12 +1,11 @@
 // The dialogs in which a supervisor adds, corrects or withdraws an event or a season.
-import calls { Seen }
 import editing { Draft }
-import icons { Icon }
 import widgets/dialog
 import ../../share/landmark_details { Details, EventDates, Listing }
 import ../../share/landmarks { Landmark, LandmarkName }
 import ../../share/months { MonthOfYear }
 import ../../src/calendar
+import ./correction_buttons { CorrectionButtons, deciding_once_on }
 import ./layout { Field }
 
 pub view NewLandmarkDialog(on.close) {
@@ -39,13 +38,10 @@ pub view NewLandmarkDialog(on.close) {
   </dialog.Dialog>
 }
 
-pub view CorrectionDialog(landmark: Landmark, on.close) {
+pub view CorrectLandmarkDialog(landmark: Landmark, on.close) {
   var draft = Draft.of(Details.of_landmark(landmark))
   live listing = Listing.of_landmark(landmark)
-  live decision = calls.deciding_on(@listing)
-
-  // allow(unchecked-edit): once there's typing, the form itself stops a press after a change.
-  live seen = if @draft.value() == @listing.details { @decision.seen } else { Seen.of(@listing) }
+  live decision = deciding_once_on(@listing, has_typing: @draft.value() != @listing.details)
 
   <dialog.Dialog aria-label="Correct the calendar" on.close={on.close()}>
     <h2>"Correct the calendar"</h2>
@@ -61,20 +57,14 @@ pub view CorrectionDialog(landmark: Landmark, on.close) {
       <p class="alert">
         "Cases in progress will follow the new dates, or stop counting this if you withdraw it. Approved estimates stay as they are."
       </p>
-      <footer>
-        <button
-          type="button"
-          class="ghost"
-          on.click={
-            await Server.calendar.set_withdrawn(@seen, not landmark.is_withdrawn, form)
-            on.close()
-          }
-        >
-          if landmark.is_withdrawn { "Restore" } else { "Withdraw" }
-        </button>
-        <button type="button" class="end" on.click={on.close()}>"Cancel"</button>
-        <button class="primary">"Save"</button>
-      </footer>
+      <CorrectionButtons
+        is_withdrawn={landmark.is_withdrawn}
+        on.click={
+          await Server.calendar.set_withdrawn(@decision.seen, not landmark.is_withdrawn, form)
+          on.close()
+        }
+        on.cancel={on.close()}
+      />
     </form>
   </dialog.Dialog>
 }
@@ -134,10 +124,4 @@ view MonthField(label: Str, edit month: Draft<MonthOfYear>) {
       </select>
     </label>
   </div>
-}
-
-pub view EditButton(name: Str, ...button) {
-  <button class="ghost icon" aria-label="Edit {name}" data-tip="Correct or withdraw" ...>
-    <Icon name={icons.pencil}/>
-  </button>
 }
