@@ -105,7 +105,7 @@ Apart from the rules and an index of names, just one function can look inside a 
 `stet prove --thorough` checks the proofs, and `stet test --thorough --scripts` runs all the tests.
 
 ## Reading the code
-Start with share/estimate.stet, share/gaps.stet, share/questions.stet, share/follow_ups.stet and share/gap_questions.stet, which are the method. src/state.stet has the saved data and its rules, and src/access.stet says who may do what. src/promises.stet and src/privacy.stet are only proofs. The rest of src/ exports what the screens in site/src/ call. After changing a saved type, run `stet accept`.
+Start with share/estimate.stet, share/gaps.stet, share/questions.stet, share/follow_ups.stet and share/suggested_events.stet, which are the method. src/state.stet has the saved data and its rules, and src/access.stet says who may do what. src/promises.stet and src/privacy.stet are only proofs. The rest of src/ exports what the screens in site/src/ call. After changing a saved type, run `stet accept`.
 
 The page uses Stet's look, tables, dialogs, menus, toasts, tooltips and combobox. It leaves out these parts where they might have fitted:
 - extra/data_table could list a case's matches, but they're five lines at most, in a fixed order.

@@ -1,4 +1,4 @@
-// Choosing what to ask next.
+// Choosing the question that best halves the remaining months.
 import ./estimate { Clue, Reply, allows, replies_to }
 import ./gaps { Gap }
 import ./landmarks { Landmark, Timing }
@@ -51,13 +51,13 @@ fn is_worth_asking(landmark: Landmark, clues: [Clue], remaining: [Month]) -> Boo
 }
 
 // The landmark that best halves the remaining months, or none if nothing can narrow them.
-pub fn next(calendar: [Landmark], clues: [Clue], remaining: [Month]) -> Landmark? {
-  claim (result is none) == every other in calendar {
+pub fn next(landmarks: [Landmark], clues: [Clue], remaining: [Month]) -> Landmark? {
+  claim (result is none) == every other in landmarks {
     not is_unasked(other, clues) or not can_narrow(other.timing, remaining)
   }
 
   claim if result is some(chosen) {
-    calendar.has(chosen) and can_narrow(chosen.timing, remaining) and every other in calendar {
+    landmarks.has(chosen) and can_narrow(chosen.timing, remaining) and every other in landmarks {
       if is_unasked(other, clues) and can_narrow(other.timing, remaining) {
         most_left(chosen.timing, remaining) <= most_left(other.timing, remaining)
       }
@@ -69,7 +69,7 @@ pub fn next(calendar: [Landmark], clues: [Clue], remaining: [Month]) -> Landmark
     not chosen.is_withdrawn and every clue in clues { clue.landmark.id != chosen.id }
   }
 
-  candidates = calendar.filter(landmark => is_worth_asking(landmark, clues, remaining))
+  candidates = landmarks.filter(landmark => is_worth_asking(landmark, clues, remaining))
   candidates.min_by(landmark => most_left(landmark.timing, remaining))
 }
 

@@ -1,8 +1,8 @@
 import ./estimate { best_months }
 import ./samples { event, month_at, season, span }
 
-fn chosen(calendar: [Landmark], clues: [Clue] = []) -> Text? {
-  next(calendar, clues, best_months(span("1970-01", "1979-12"), clues))?.id
+fn chosen(landmarks: [Landmark], clues: [Clue] = []) -> Text? {
+  next(landmarks, clues, best_months(span("1970-01", "1979-12"), clues))?.id
 }
 
 test "the event nearest the middle is asked first, wherever it is in the calendar" {

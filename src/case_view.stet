@@ -4,7 +4,7 @@ import ../share/case_details { CaseDetails, Status }
 import ../share/estimate { Clue }
 import ../share/family_events { FamilyEvent }
 import ../share/follow_ups
-import ../share/gap_questions
+import ../share/suggested_events
 import ../share/landmarks { Landmark }
 import ../share/months { Month, Span }
 import ../share/questions
@@ -118,7 +118,7 @@ pub fn CaseView.new(db: State, user: User, case: Case) -> CaseView {
       none
     },
     gap_question: if next_question is none {
-      gap_questions.next(landmarks, shown.clues, shown.best_months)
+      suggested_events.next(landmarks, shown.clues, shown.best_months)
     } else {
       none
     },

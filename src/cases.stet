@@ -5,7 +5,7 @@ import server/private_rows { Private }
 import ../share/case_details { CaseDetails }
 import ../share/estimate
 import ../share/follow_ups
-import ../share/gap_questions
+import ../share/suggested_events
 import ../share/months { Span }
 import ../share/questions
 import ./access { Case }
@@ -51,7 +51,7 @@ export query get(user: User, db: State, id: Text) -> CaseView {
     if result.next_question is none {
       result.follow_up == follow_ups.next(shown.clues, shown.best_months)
         and result.gap_question
-          == gap_questions.next(lookup.landmarks_for(db, file), shown.clues, shown.best_months)
+          == suggested_events.next(lookup.landmarks_for(db, file), shown.clues, shown.best_months)
     } else {
       result.follow_up is none and result.gap_question is none
     }

@@ -6,7 +6,7 @@ import widgets/combobox
 import ../../share/estimate { Clue, Reply }
 import ../../share/family_events { FamilyEvent }
 import ../../share/follow_ups
-import ../../share/gap_questions
+import ../../share/suggested_events
 import ../../share/gaps { Gap }
 import ../../share/landmarks { Landmark, Note }
 import ../../share/questions
@@ -106,7 +106,7 @@ pub view QuestionCard(case: CaseView) {
         <Overtaken name={clue.landmark.name} on.next={go_to_next()}/>
       }
     } else if case.gap_question is some(landmark) {
-      <h2>{gap_questions.suggestion(landmark)}</h2>
+      <h2>{suggested_events.wording(landmark)}</h2>
       <div><button class="primary" on.click={pick(landmark)}>"Ask that question"</button></div>
     } else if case.basis.clues.is_empty() {
       <h2>"The calendar has nothing for these years."</h2>

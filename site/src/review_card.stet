@@ -2,7 +2,7 @@
 import icons { Icon }
 import ../../share/estimate { Clue, score }
 import ../../share/follow_ups
-import ../../share/gap_questions
+import ../../share/suggested_events
 import ../../share/months { Month }
 import ../../src/case_view { CaseView }
 import ./family_list { FamilyList }
@@ -58,7 +58,7 @@ fn agreement(case: CaseView) -> Check {
 fn thoroughness(case: CaseView) -> Check {
   claim result.is_fine == (case.next_question is none and case.gap_question is none)
 
-  if case.gap_question is some(event) { return doubt(gap_questions.suggestion(event)) }
+  if case.gap_question is some(event) { return doubt(suggested_events.wording(event)) }
   landmark = case.next_question else return fine("Nothing else in the calendar can narrow it.")
   doubt("Asking about {landmark.name} could narrow it.")
 }

@@ -5,7 +5,7 @@ import ./landmarks { Landmark }
 import ./months { Month, Span }
 import ./questions { is_unasked }
 
-pub fn suggestion(event: Landmark) -> Text {
+pub fn wording(event: Landmark) -> Text {
   "Asking how long before or after {event.name} could narrow it."
 }
 
