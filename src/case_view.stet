@@ -1,13 +1,14 @@
-// A case as the page is shown it, with its estimate and its next question.
+// A case as the page is shown it, with its estimate and what to ask next.
 import server/backend { User }
 import ../share/case_details { CaseDetails, Status }
 import ../share/estimate { Clue }
 import ../share/family_events { FamilyEvent }
 import ../share/follow_ups
-import ../share/suggested_events
 import ../share/landmarks { Landmark }
 import ../share/months { Month, Span }
+import ../share/prompts { Prompt }
 import ../share/questions
+import ../share/suggested_events
 import ./access { Action, Case }
 import ./account
 import ./case_file { Approval, CaseFile, Signature }
@@ -58,9 +59,7 @@ pub data CaseView {
   status: Status,
   sent_back_because: Text?,
   seal: Seal?,
-  next_question: Landmark?,
-  follow_up: Clue?,
-  gap_question: Landmark?,
+  next_prompt: Prompt?,
   shared_names: List<Text>,
   matches: Matches,
   history: List<HistoryLine>,
@@ -103,8 +102,6 @@ pub fn basis(db: State, case: Case) -> Basis {
 pub fn CaseView.new(db: State, user: User, case: Case) -> CaseView {
   file = case.file
   shown = basis(db, case)
-  landmarks = lookup.landmarks_for(db, file)
-  next_question = questions.next(landmarks, shown.clues, shown.best_months)
   CaseView {
     number: file.number,
     opened_in: months.current(file.opened_at),
@@ -112,17 +109,7 @@ pub fn CaseView.new(db: State, user: User, case: Case) -> CaseView {
     status: file.status(),
     sent_back_because: if file.stage is :sent_back(reason) { reason } else { none },
     seal: seal(db, user, case),
-    follow_up: if next_question is none {
-      follow_ups.next(shown.clues, shown.best_months)
-    } else {
-      none
-    },
-    gap_question: if next_question is none {
-      suggested_events.next(landmarks, shown.clues, shown.best_months)
-    } else {
-      none
-    },
-    next_question,
+    next_prompt: prompts.next(lookup.landmarks_for(db, file), shown.clues, shown.best_months),
     shared_names: shared_names(db, file),
     matches: Matches(db, user, case),
     basis: shown,

@@ -5,9 +5,10 @@ import server/private_rows { Private }
 import ../share/case_details { CaseDetails }
 import ../share/estimate
 import ../share/follow_ups
-import ../share/suggested_events
 import ../share/months { Span }
+import ../share/prompts
 import ../share/questions
+import ../share/suggested_events
 import ./access { Case }
 import ./account
 import ./case_file { CaseFile, Step }
@@ -39,22 +40,11 @@ export query get(user: User, db: State, id: Text) -> CaseView {
       }
   }
 
-  // Its next question is the best of the whole calendar and its own family events, for those very
+  // What it asks next is chosen from the whole calendar and its own family events, for those very
   // months.
   claim if succeeds and db.file(id) is some(file) {
-    result.next_question
-      == questions.next(lookup.landmarks_for(db, file), shown.clues, shown.best_months)
-  }
-
-  // It only has a follow-up, or an event to ask a gap from, once there's no such question.
-  claim if succeeds and db.file(id) is some(file) {
-    if result.next_question is none {
-      result.follow_up == follow_ups.next(shown.clues, shown.best_months)
-        and result.gap_question
-          == suggested_events.next(lookup.landmarks_for(db, file), shown.clues, shown.best_months)
-    } else {
-      result.follow_up is none and result.gap_question is none
-    }
+    result.next_prompt
+      == prompts.next(lookup.landmarks_for(db, file), shown.clues, shown.best_months)
   }
 
   // Its matches are this case's, for this reader.

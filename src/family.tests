@@ -6,7 +6,7 @@ import ./helpers/accounts { registrar }
 import ./helpers/calendars { play_with_example_case }
 import ./helpers/requests {
   add_event, add_landmark, answer_about_event, brother, certificate, changes_to, correcting, dated,
-  estimate_of, look, open_case, withdraw, withdrawing,
+  estimate_of, look, next_question, open_case, withdraw, withdrawing,
 }
 import ./interview { Asked, Response }
 
@@ -15,7 +15,7 @@ with scenarios
 test "a family event is asked about, corrected, withdrawn and restored, all in the history" {
   play_with_example_case((_, ann, id) => {
     add_event(ann, id, dated(brother, "1980-03"))
-    expect look(ann, id).next_question?.name == brother
+    expect next_question(ann, id)?.name == brother
     answer_about_event(ann, id, :after, gap: years(2))
     expect estimate_of(ann, id) == ["Mar 1982 – Mar 1983"]
     for _ in 0..2 { _ = ann.send(correcting(ann, id, dated(brother, "1981-03"))) }

@@ -14,7 +14,10 @@ import ./helpers/requests {
 
 with scenarios
 
-fn asked(owner: TestClient, id: Str) -> Text? { follow_ups.wording(try look(owner, id).follow_up) }
+fn asked(owner: TestClient, id: Str) -> Text? {
+  some(:follow_up(clue)) = look(owner, id).next_prompt else return none
+  follow_ups.wording(clue)
+}
 
 test "there's no follow-up while a question can narrow the estimate" {
   play_with_example_case((_, ann, id) => {

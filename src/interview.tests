@@ -4,17 +4,18 @@ import ../share/samples { event }
 import ./helpers/accounts { registrar }
 import ./helpers/calendars { play_with_small_case }
 import ./helpers/requests {
-  about, answer, answering, correct_to, estimate_of, following_up, look, named, withdraw,
+  about, answer, answering, correct_to, estimate_of, following_up, look, named, next_question,
+  withdraw,
 }
 
 test "an open case follows corrections to the calendar" with scenarios {
   play_with_small_case((boss, ann, id) => {
     answer(ann, id, "the flood", :after)
     expect estimate_of(ann, id) == ["Sep 1979 – Dec 1984"]
-    expect look(ann, id).next_question?.name == "the election"
+    expect next_question(ann, id)?.name == "the election"
     correct_to(boss, event("the flood", "1983-07", "1983-07"))
     expect estimate_of(ann, id) == ["Jul 1983 – Dec 1984"]
-    expect look(ann, id).next_question?.name == "the harvest"
+    expect next_question(ann, id)?.name == "the harvest"
     withdraw(boss, "the flood")
     expect estimate_of(ann, id) == ["Jan 1975 – Dec 1984"]
   })

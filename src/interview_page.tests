@@ -4,7 +4,9 @@ import server/scenarios { TestClient, wait }
 import ../share/questions
 import ../share/samples { event, season }
 import ./helpers/calendars { play_with_small_case, three_harvests }
-import ./helpers/requests { add_landmark, answer, correct_to, look, open_case, withdraw }
+import ./helpers/requests {
+  add_landmark, answer, correct_to, look, next_question, open_case, withdraw,
+}
 import ./helpers/screens { nothing_else, question, shown_estimate }
 
 with scenarios, test_tabs
@@ -160,7 +162,7 @@ test "whatever interrupts a question that's begun, its answer is saved with what
     expect saved.landmark.name == name and saved.remark == remark
 
     // Nothing is left over for the next question.
-    expect question(tab) == questions.wording(look(ann, id).next_question else panic("none left"))
+    expect question(tab) == questions.wording(next_question(ann, id) else panic("none left"))
     expect tab.value("What they said (optional)") == ""
     expect not tab.has_text(css("body"), "You had typed")
   })

@@ -59,9 +59,7 @@ pub view CaseActions(case: CaseView) {
     }
     if case.allowed.has(:work_on) {
       <button
-        class.primary={
-          case.next_question is none and case.follow_up is none and case.gap_question is none
-        }
+        class.primary={case.next_prompt is none}
         disabled={case.basis.clues.is_empty()}
         on.click={
           await Server.review.submit(@decision.seen)

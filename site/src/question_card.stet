@@ -6,27 +6,22 @@ import widgets/combobox
 import ../../share/estimate { Clue, Reply }
 import ../../share/family_events { FamilyEvent }
 import ../../share/follow_ups
-import ../../share/suggested_events
 import ../../share/gaps { Gap }
 import ../../share/landmarks { Landmark, Note }
+import ../../share/prompts { Prompt }
 import ../../share/questions
+import ../../share/suggested_events
 import ../../src/calendar
 import ../../src/case_view { CaseView }
 import ../../src/interview { Asked, Response }
 import ./gap_fields { GapFields, OptionalGap }
 import ./layout { Field }
 
-type Prompt = question(Landmark) | follow_up(Clue)
-
-fn next_prompt(case: CaseView) -> Prompt? {
-  if case.next_question is some(landmark) { return :question(landmark) }
-  :follow_up(try case.follow_up)
-}
-
 // A follow-up is also over once the answer that it's about is removed, or has another reply.
-fn Prompt.is_answered(self, clues: [Clue]) -> Bool {
-  match self {
-    :question(landmark) => clues.any(clue => clue.landmark.id == landmark.id)
+fn is_over(prompt: Prompt, clues: [Clue]) -> Bool {
+  match prompt {
+    :question(landmark) | :suggested_event(landmark) =>
+      clues.any(clue => clue.landmark.id == landmark.id)
     :follow_up(asked) => {
       clue = clues.first_where(it => it.landmark.id == asked.landmark.id) else return true
       clue.reply != asked.reply or clue.gap is not none or clue.is_gap_unknown
@@ -37,14 +32,14 @@ fn Prompt.is_answered(self, clues: [Clue]) -> Bool {
 pub view QuestionCard(case: CaseView) {
   // Once a question is on the screen it stays until it's answered, even if a change to the calendar
   // brings a better one. Otherwise an answer could be filed under a question that nobody asked.
-  var held = next_prompt(case)
+  var held = case.next_prompt
   var is_begun = false  // The registrar has picked it, or typed what was said or a gap.
 
   // The form starts over after an answer. It stays through a pick, since a memory is often typed
   // before it's looked up.
   var turn = 0
 
-  live is_answered = @held is some(prompt) and prompt.is_answered(case.basis.clues)
+  live is_answered = @held is some(prompt) and is_over(prompt, case.basis.clues)
   live landmarks = Server.calendar.list()
   live family = case.basis.family_events
   live unasked = ((@landmarks else []) + @family.map(it => it.landmark())).filter(
@@ -52,9 +47,9 @@ pub view QuestionCard(case: CaseView) {
   )
 
   task hold_next {
-    restart on case.next_question, case.follow_up
+    restart on case.next_prompt
 
-    if @held is none { @held = next_prompt(case) }
+    if @held is none | some(:suggested_event(_)) { @held = case.next_prompt }
   }
 
   // A change to the case itself brings the best question, unless this one has been begun.
@@ -65,7 +60,7 @@ pub view QuestionCard(case: CaseView) {
   }
 
   fn go_to_next() {
-    (@held, @is_begun) = (next_prompt(case), false)
+    (@held, @is_begun) = (case.next_prompt, false)
     @turn += 1
   }
 
@@ -76,7 +71,7 @@ pub view QuestionCard(case: CaseView) {
       match @held {
         some(:question(_)) => "Question {case.basis.clues.size + 1}"
         some(:follow_up(_)) => "Follow-up"
-        none => "Interview"
+        some(:suggested_event(_)) | none => "Interview"
       }
     </p>
     if @held is some(:question(landmark)) {
@@ -105,7 +100,7 @@ pub view QuestionCard(case: CaseView) {
       } else {
         <Overtaken name={clue.landmark.name} on.next={go_to_next()}/>
       }
-    } else if case.gap_question is some(landmark) {
+    } else if @held is some(:suggested_event(landmark)) {
       <h2>{suggested_events.wording(landmark)}</h2>
       <div><button class="primary" on.click={pick(landmark)}>"Ask that question"</button></div>
     } else if case.basis.clues.is_empty() {

@@ -55,17 +55,21 @@ fn agreement(case: CaseView) -> Check {
   if counted.size == 1 { doubt("It rests on a single answer.") } else { fine("The answers agree.") }
 }
 
+// A follow-up leaves the tick, since it's about an answer that's been given. It has its own
+// warning.
 fn thoroughness(case: CaseView) -> Check {
-  claim result.is_fine == (case.next_question is none and case.gap_question is none)
+  claim result.is_fine == (case.next_prompt is not some(:question(_) | :suggested_event(_)))
 
-  if case.gap_question is some(event) { return doubt(suggested_events.wording(event)) }
-  landmark = case.next_question else return fine("Nothing else in the calendar can narrow it.")
-  doubt("Asking about {landmark.name} could narrow it.")
+  match case.next_prompt {
+    some(:question(landmark)) => doubt("Asking about {landmark.name} could narrow it.")
+    some(:suggested_event(event)) => doubt(suggested_events.wording(event))
+    some(:follow_up(_)) | none => fine("Nothing else in the calendar can narrow it.")
+  }
 }
 
 fn gap_doubts(case: CaseView) -> List<Check> {
   var doubts = List<Check>()
-  if case.follow_up is some(clue) {
+  if case.next_prompt is some(:follow_up(clue)) {
     doubts.push(doubt("A follow-up is still to be asked: {follow_ups.wording(clue)}"))
   }
 

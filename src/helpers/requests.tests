@@ -81,6 +81,11 @@ pub fn look(reader: TestClient, id: Str) -> CaseView { reader.send(Server.cases.
 
 pub fn as_seen(reader: TestClient, id: Str) -> Seen<Basis> { Seen.of(look(reader, id).basis) }
 
+pub fn next_question(reader: TestClient, id: Str) -> Landmark? {
+  some(:question(landmark)) = look(reader, id).next_prompt else return none
+  landmark
+}
+
 pub fn estimate_of(reader: TestClient, id: Str) -> List<Text> {
   months.runs(look(reader, id).basis.best_months).map(run => run.label())
 }
