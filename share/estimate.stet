@@ -167,6 +167,19 @@ pub fn Clue.verdict(self, best: [Month]) -> Verdict {
   if best.any(month => @fits(month)) { :disputed } else { :outvoted }
 }
 
+// An answer that counts can still fit no month, if its gap lies wholly before 1900.
+pub fn Clue.fits_some_month(self) -> Bool {
+  claim result == any month: Month { @fits(month) }
+
+  // From the first month that it allows, only a season comes round again, so a year is enough.
+  a_year = year_from(@earliest_month())
+  prove every month: Month {
+    if @fits(month) { @fits(a_year.months()[(month - a_year.first) % 12]) }
+  }
+
+  a_year.months().any(month => @fits(month))
+}
+
 // Whether these two answers can't both be true, whenever the birth was.
 pub fn Clue.contradicts(self, other: Clue) -> Bool {
   claim result
@@ -178,7 +191,7 @@ pub fn Clue.contradicts(self, other: Clue) -> Bool {
 
   // From the first month that both allow, only seasons come round again, so a year is enough.
   first = max(@earliest_month(), other.earliest_month())
-  a_year = Span { first, last: min(first + 11, months.latest) }
+  a_year = year_from(first)
   prove every month: Month {
     if @fits(month) and other.fits(month) {
       spec sooner = a_year.months()[(month - first) % 12]
@@ -188,6 +201,8 @@ pub fn Clue.contradicts(self, other: Clue) -> Bool {
 
   not a_year.months().any(month => @fits(month) and other.fits(month))
 }
+
+fn year_from(first: Month) -> Span { Span { first, last: min(first + 11, months.latest) } }
 
 fn Clue.earliest_month(self) -> Month {
   claim every month: Month {

@@ -82,7 +82,7 @@ test "a gap that reaches past the first or the last month that there is fits non
   end = Clue { landmark: event("end", "9999-01", "9999-01"), reply: :after }
   clue = with_gap(each(flood(:before), end), years(99))
   expect estimated([clue]) == ["Jan 1978 – Dec 1979"] and verdicts([clue]) == [:outvoted]
-  expect clue.contradicts(clue)
+  expect clue.contradicts(clue) and not clue.fits_some_month()
 }
 
 test "a gap only contradicts a season that none of its months is in" {

@@ -124,7 +124,8 @@ pub fn cases_stand_alone(
     else return proof_only(identical(before, after))
 
   only_matches_matter(earlier, db, user, case, other_id)
-  if not is_alike(earlier, user, case, other_id) and not is_alike(db, user, case, other_id) {
+  if not is_match_in_code(earlier, user, case, other_id)
+      and not is_match_in_code(db, user, case, other_id) {
     return proof_only(identical(before, after))
   }
 
@@ -132,7 +133,12 @@ pub fn cases_stand_alone(
   proof_only(identical(CaseView { ..was, matches: now.matches }, now))
 }
 
-fn is_alike(db: State, user: User, case: Case, id: Str) -> Bool {
+// `cases_stand_alone` has to branch on `is_match`, but it's code, and code can't call a spec
+// function. So this says the same in code, and its claim keeps the two in step.
+fn is_match_in_code(db: State, user: User, case: Case, id: Str) -> Bool {
+  claim result == is_match(db, user, case, id)
+
+  if id == case.id { return false }
   row = db.cases.get(id) else return false
   file = access.unlock(user, row) else return false
   name_key(file.details.name) == name_key(case.file.details.name)

@@ -167,9 +167,8 @@ fn objection(case: CaseView, clue: Clue, verdict: Verdict) -> Text {
     return "Disagrees with the range of years, which may be too narrow."
   }
 
-  // A gap that lies wholly before 1900 fits no month at all, so it's no particular answer's rival.
-  rivals =
-    case.basis.clues.filter(other => clue.contradicts(other) and not other.contradicts(other))
+  // An answer that fits no month at all contradicts every other, so it's no particular one's rival.
+  rivals = case.basis.clues.filter(other => clue.contradicts(other) and other.fits_some_month())
   names = rivals.map(rival => "“{statement(rival)}”").join(" and ")
   opponent = if rivals.is_empty() { "the other answers in this range of years" } else { names }
   if verdict is :outvoted {
