@@ -55,7 +55,7 @@ The page now says "Approved estimate" and "December 1980".
 `stet prove --thorough` checks the proofs. They trust Stet's store, its sign-in and the page's runtime, and say nothing of a call that panics.
 
 For any range, calendar and answers:
-- The estimate is just the months of the range that fit the most answers, with every tie. "Don't know", a withdrawn event and the order of the answers make no difference to it.
+- The estimate is just the months of the range that fit the most answers, with every tie. "Don't know", an answer about something withdrawn, and the order of the answers make no difference to it.
 - If the range holds the birth, and every answer, gap and date is true, the real month is in the estimate.
 - An answer that counts is marked just when some month of the estimate doesn't fit it.
 - The next question best halves the remaining months, and hasn't been asked or withdrawn. A follow-up or a suggested event is the nearest one that may be asked.
@@ -69,9 +69,10 @@ For every change that the server can make, even by a route that's added later:
 - Each new line and approval says who made it, and when. An answer keeps who took its reply, who has amended it and the name that it was asked by, until its reply changes.
 
 For today's routes and screens:
-- Only a case's registrar and the supervisors can read it. A registrar learns nothing of another's case from the reply when they ask for a case or try to change that one, and a case's page sends them no email address.
-- A case's matches are just the other cases that its reader may see, with the same name and a month in common. Apart from that list, one case makes no difference to another.
-- A new answer is saved as it was sent, and an approval has just what the supervisor's page sent back as shown.
+- Only a case's registrar and the supervisors can read it. A registrar isn't sent the email addresses in its record.
+- Another registrar's case makes no difference to what a registrar gets when they ask for a case, and trying to change it is refused as if it didn't exist. That says nothing of how long a reply takes.
+- A case's matches are just the other cases that its reader may see, with the same name and a month in common. Apart from that list, one case makes no difference to how another reads.
+- A new answer is saved as it was sent, and an approval has the very details, answers and months that the supervisor's page sent back as shown.
 - A valid request to open a case, record an answer, send a case or approve it is accepted, if it's within 2 MB.
 - The page asks before it approves or deletes a case.
 
