@@ -114,8 +114,8 @@ export mutation remove(
   (position, earlier) = find_response(case.file, landmark_id)
   seen.check_unchanged(earlier)
   landmark = find_landmark(db, case.file, landmark_id)
-  what = history.removed_answer(landmark, case.file.answers.remove(position))
-  cases.save_step(edit db, tx, case, what)
+  removed = case.file.answers.remove(position)
+  cases.save_step(edit db, tx, case, history.removed_answer(landmark, removed))
 }
 
 fn find_landmark(db: State, file: CaseFile, id: Str) -> Landmark {

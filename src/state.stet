@@ -1,6 +1,5 @@
 // What the server saves, and the rules that it follows. Rows are held in memory, and each change is
 // synced to a log on disk before the reply is sent.
-import unicode
 import server/members
 import server/private_rows { Private }
 import server/saved_state { Checks, Tx }
